@@ -1,0 +1,26 @@
+// The routes by which the archive posts what its authors and readers do.
+import error
+import json { Json }
+import server/http { Request, Response }
+import server/verbs { Verbs }
+import ./callers { Archive }
+import ./state { database }
+import ./stories { ArchiveId, Refusal }
+
+pub fn add_routes(edit router: http.Router<Text>) { router.write("POST /publications", publish) }
+
+data Publication is Json { story: ArchiveId, at: Moment? }
+
+fn publish(archive: Archive, request: Request, posted: Publication) -> Response {
+  database.write(request, archive.caller, (state, tx) => {
+    state.library.publish(posted.story, posted.at, tx.now) catch refusal { fail explain(refusal) }
+    http.empty(204)
+  })
+}
+
+fn explain(refusal: Refusal) -> error.Error {
+  match refusal {
+    :already_published => error.conflict("That story is already published.", code: "{refusal}")
+    :in_the_future => error.bad_request("That time hasn't come yet.", code: "{refusal}")
+  }
+}

@@ -1,0 +1,38 @@
+// What the archive has posted. Nothing here depends on how the tags are arranged.
+import server/store
+
+// The archive's own name for a story or a reader.
+pub type ArchiveId = Text where 1 <= it.size <= 200
+
+// Stories are numbered from 1, in the order that they were posted.
+pub type StoryNumber = Int
+
+pub data Story { id: ArchiveId, published: Moment }
+
+pub data StoryIndexes { id: store.Index<Text> }
+
+StoryIndexes is store.Indexes<StoryNumber, Story> {
+  fn add_keys(edit self, _number: StoryNumber, story: Story) { @id.add_unique(story.id) }
+}
+
+pub type Library {
+  pub readonly stories: store.Table<StoryNumber, Story, store.InMemory, StoryIndexes> =
+    store.Table(),
+}
+
+pub Library is store.Tables { may edit }
+
+pub fn Library.new() -> Library { Library {} }
+
+pub type Refusal = already_published | in_the_future
+
+pub fn Library.publish(edit self, id: ArchiveId, at: Moment?, now: Moment) {
+  if @stories.find(it => it.id, id) is not none { fail Refusal.already_published }
+  if at is some(given) and given > now { fail Refusal.in_the_future }
+  @stories.insert(@stories.size() + 1, Story { id, published: at else now })
+}
+
+// Whether every story in `earlier` is still here, as it was published.
+pub fn Library.keeps_all_of(self, earlier: Library) -> Bool {
+  @stories.all_old_rows(earlier.stories, _ => false)
+}
