@@ -6,14 +6,21 @@ import server/verbs { Verbs }
 import ./callers { Archive }
 import ./state { database }
 import ./stories { ArchiveId, Refusal }
+import ./tags { TagName }
 
 pub fn add_routes(edit router: http.Router<Text>) { router.write("POST /publications", publish) }
 
-data Publication is Json { story: ArchiveId, at: Moment? }
+type TagNames = List<TagName> where it.size <= 200, "can have at most 200 tags"
+
+data Publication is Json { story: ArchiveId, tags: TagNames, at: Moment? }
 
 fn publish(archive: Archive, request: Request, posted: Publication) -> Response {
   database.write(request, archive.caller, (state, tx) => {
-    state.library.publish(posted.story, posted.at, tx.now) catch refusal { fail explain(refusal) }
+    tags = state.tags.find_or_add_all(posted.tags)
+    state.library.publish(posted.story, tags, posted.at, tx.now) catch refusal {
+      fail explain(refusal)
+    }
+
     http.empty(204)
   })
 }

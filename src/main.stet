@@ -8,10 +8,12 @@ import server/http
 import server/saved_state
 import ./archive_routes
 import ./callers
+import ./report_routes
 import ./state { database }
 
 fn add_routes(edit router: http.Router<Text>) {
   archive_routes.add_routes(edit router)
+  report_routes.add_routes(edit router)
   router.health("/healthz", () => true)
 }
 
@@ -20,7 +22,7 @@ fn main() {
   host = settings.host("HOST") else "127.0.0.1"
   port = settings.port("PORT") else 8080
   tokens = callers.read_tokens()
-  http_config = http.Config { max_body: 262_144 }
+  http_config = http.Config { max_body: 524_288 }
 
   // Check the settings first, since opening the data may upgrade it, and that can't be undone.
   http_config.validate(host)

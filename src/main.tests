@@ -1,5 +1,6 @@
 // These tests run the real server on a simulated network, disk and clock, which starts on
 // 2027-03-01 just after 09:00 UTC.
+import json
 import server/scenarios { Reply, TestClient, anonymous, as_user, kill, start }
 
 with scenarios
@@ -19,28 +20,60 @@ fn archive() -> TestClient { client("archive") }
 
 fn refusal(reply: Reply) -> Text { "{reply.status()} {reply.text_at("error")}" }
 
+fn publish(story: Str, tags: List<Text>) {
+  body = json.object().put("story", story).put("tags", tags).finish()
+  expect archive().post("/publications", body).status() == 204
+}
+
+fn counts(tag: Str) -> Reply { archive().get("/counts?tag={tag.percent_encode()}") }
+
+fn stories_under(tag: Str) -> Int { counts(tag).int_at("stories") }
+
 test "a story survives a crash, and can't be published again" {
   with_server(() => {
-    expect archive().post("/publications", `{"story":"s1"}`).status() == 204
+    expect archive().post("/publications", `{"story":"s1","tags":["a"]}`).status() == 204
     kill()
     start([])
-    expect refusal(archive().post("/publications", `{"story":"s1"}`)) == "409 already_published"
+    expect refusal(archive().post("/publications", `{"story":"s1","tags":["a"]}`))
+      == "409 already_published"
   })
 }
 
 test "a publication may be dated in the past, but not in the future" {
   with_server(() => {
-    future = archive().post("/publications", `{"story":"s1","at":"2027-03-01T10:00:00Z"}`)
+    future =
+      archive().post("/publications", `{"story":"s1","tags":["a"],"at":"2027-03-01T10:00:00Z"}`)
     expect refusal(future) == "400 in_the_future"
-    past = archive().post("/publications", `{"story":"s1","at":"2009-11-14T10:00:00Z"}`)
+    past =
+      archive().post("/publications", `{"story":"s1","tags":["a"],"at":"2009-11-14T10:00:00Z"}`)
     expect past.status() == 204
   })
 }
 
 test "only the archive posts publications" {
   with_server(() => {
-    expect anonymous().post("/publications", `{"story":"s1"}`).status() == 401
-    expect client("stranger").post("/publications", `{"story":"s1"}`).status() == 401
-    expect client("vera").post("/publications", `{"story":"s1"}`).status() == 403
+    expect anonymous().post("/publications", `{"story":"s1","tags":["a"]}`).status() == 401
+    expect client("stranger").post("/publications", `{"story":"s1","tags":["a"]}`).status() == 401
+    expect client("vera").post("/publications", `{"story":"s1","tags":["a"]}`).status() == 403
+  })
+}
+
+test "a story counts once under each of its tags, however they're spelled" {
+  with_server(() => {
+    publish("s1", ["Kirk/Spock", "kirk/spock ", "Fluff & Angst"])
+    publish("s2", ["KIRK/SPOCK"])
+    expect stories_under("kirk/spock") == 2 and stories_under("Fluff & Angst") == 1
+    expect counts("kirk/spock").text_at("tag") == "Kirk/Spock"
+    expect refusal(counts("Kirk")) == "404 unknown_tag"
+    expect anonymous().get("/counts?tag=Kirk").status() == 401
+  })
+}
+
+test "a refused publication leaves no tag behind" {
+  with_server(() => {
+    publish("s1", [])
+    expect archive().post("/publications", `{"story":"s1","tags":["a"]}`).status() == 409
+    expect archive().post("/publications", `{"story":"s2","tags":["a"," "]}`).status() == 400
+    expect counts("a").status() == 404
   })
 }

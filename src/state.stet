@@ -2,16 +2,18 @@
 import server/saved_state { Tx }
 import server/store
 import ./stories { Library }
+import ./tags { Tags }
 
-pub type State { pub library: Library = Library.new() }
+pub type State { pub tags: Tags = Tags.new(), pub library: Library = Library.new() }
 pub State is store.Tables
 
 pub const database = saved_state.Database<State>.new()
 
 pub State is saved_state.Stored {
   fn rules(before: State, after: State, edit tx: Tx) {
-    State { library } = after
+    State { tags, library } = after
 
+    tx.guard_rule("a tag keeps its name", tags.keeps_all_of(before.tags))
     tx.guard_rule("what was posted is kept", library.keeps_all_of(before.library))
   }
 }

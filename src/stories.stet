@@ -1,5 +1,6 @@
 // What the archive has posted. Nothing here depends on how the tags are arranged.
 import server/store
+import ./tags { TagId }
 
 // The archive's own name for a story or a reader.
 pub type ArchiveId = Text where 1 <= it.size <= 200
@@ -7,12 +8,15 @@ pub type ArchiveId = Text where 1 <= it.size <= 200
 // Stories are numbered from 1, in the order that they were posted.
 pub type StoryNumber = Int
 
-pub data Story { id: ArchiveId, published: Moment }
+pub data Story { id: ArchiveId, published: Moment, tags: List<TagId> }
 
-pub data StoryIndexes { id: store.Index<Text> }
+pub data StoryIndexes { id: store.Index<Text>, tag: store.Index<TagId> }
 
 StoryIndexes is store.Indexes<StoryNumber, Story> {
-  fn add_keys(edit self, _number: StoryNumber, story: Story) { @id.add_unique(story.id) }
+  fn add_keys(edit self, _number: StoryNumber, story: Story) {
+    @id.add_unique(story.id)
+    for tag in story.tags { @tag.add(tag) }
+  }
 }
 
 pub type Library {
@@ -26,10 +30,19 @@ pub fn Library.new() -> Library { Library {} }
 
 pub type Refusal = already_published | in_the_future
 
-pub fn Library.publish(edit self, id: ArchiveId, at: Moment?, now: Moment) {
+pub fn Library.publish(edit self, id: ArchiveId, tags: [TagId], at: Moment?, now: Moment) {
   if @stories.find(it => it.id, id) is not none { fail Refusal.already_published }
   if at is some(given) and given > now { fail Refusal.in_the_future }
-  @stories.insert(@stories.size() + 1, Story { id, published: at else now })
+  @stories.insert(@stories.size() + 1, Story { id, published: at else now, tags })
+}
+
+pub fn Library.tagged_with_any(self, tags: [TagId]) -> Set<StoryNumber> {
+  var found = Set<StoryNumber>()
+  for tag in tags {
+    for row in @stories.all_with_key(it => it.tag, tag) { found.add(row.key()) }
+  }
+
+  found
 }
 
 // Whether every story in `earlier` is still here, as it was published.

@@ -1,0 +1,54 @@
+// The names of the tags. A tag exists from the first time that a story or a decision names it.
+import unicode
+import server/store
+
+pub type TagName = Text
+  where it.char_count() <= 200 and not unicode.trim(it).is_empty(), "must have 1 to 200 characters"
+
+// Tags are numbered from 1, in the order that they were first named.
+pub type TagId = Int
+
+data NameIndexes { key: store.Index<Text> }
+
+NameIndexes is store.Indexes<TagId, Text> {
+  fn add_keys(edit self, _id: TagId, name: Text) { @key.add_unique(unicode.name_key(name)) }
+}
+
+pub type Tags { names: store.Table<TagId, Text, store.InMemory, NameIndexes> = store.Table() }
+pub Tags is store.Tables { may edit }
+
+pub fn Tags.new() -> Tags { Tags {} }
+
+// Case and surrounding space don't matter.
+pub fn Tags.find(self, name: Str) -> TagId? {
+  (id, _) = try @names.find(it => it.key, unicode.name_key(name))
+  id
+}
+
+pub fn Tags.find_or_add(edit self, name: TagName) -> TagId {
+  if @find(name) is some(known) { return known }
+  id = @names.size() + 1
+  @names.insert(id, unicode.trim(name))
+  id
+}
+
+// Returns each tag once, however often it's named.
+pub fn Tags.find_or_add_all(edit self, names: [TagName]) -> List<TagId> {
+  var ids = List<TagId>()
+  for name in names { ids.push_unique(@find_or_add(name)) }
+  ids
+}
+
+// The spelling that was used first.
+pub fn Tags.name(self, id: TagId) -> Text { @names.get(id) else panic("no tag is ever removed") }
+
+pub fn Tags.keeps_all_of(self, earlier: Tags) -> Bool {
+  @names.all_old_rows(earlier.names, _ => false)
+}
+
+test "spellings that differ in case, outer space or how an accent was typed are one tag" {
+  var tags = Tags.new()
+  ids = tags.find_or_add_all([" Café AU", "café au ", "Cafe\u{301} AU", "Cafe AU"])
+  expect ids.map(id => tags.name(id)) == ["Café AU", "Cafe AU"]
+  expect tags.find("CAFÉ AU") == ids[0] and tags.find("Café") is none
+}
