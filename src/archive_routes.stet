@@ -8,7 +8,10 @@ import ./state { database }
 import ./stories { ArchiveId, Refusal }
 import ./tags { TagName }
 
-pub fn add_routes(edit router: http.Router<Text>) { router.write("POST /publications", publish) }
+pub fn add_routes(edit router: http.Router<Text>) {
+  router.write("POST /publications", publish)
+  router.write("POST /thanks", thank)
+}
 
 type TagNames = List<TagName> where it.size <= 200, "can have at most 200 tags"
 
@@ -25,9 +28,24 @@ fn publish(archive: Archive, request: Request, posted: Publication) -> Response 
   })
 }
 
+data Thanks is Json { story: ArchiveId, reader: ArchiveId, at: Moment? }
+data Thanked is Json { counted: Bool }
+
+fn thank(archive: Archive, request: Request, posted: Thanks) -> Response {
+  database.write(request, archive.caller, (state, tx) => {
+    counted = state.library.thank(posted.story, posted.reader, posted.at, tx.now) catch refusal {
+      fail explain(refusal)
+    }
+
+    http.json_of(200, Thanked { counted })
+  })
+}
+
 fn explain(refusal: Refusal) -> error.Error {
   match refusal {
     :already_published => error.conflict("That story is already published.", code: "{refusal}")
+    :unknown_story => error.new(404, "That story hasn't been published.", code: "{refusal}")
+    :before_publication => error.conflict("The story was published later.", code: "{refusal}")
     :in_the_future => error.bad_request("That time hasn't come yet.", code: "{refusal}")
   }
 }

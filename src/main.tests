@@ -1,6 +1,7 @@
 // These tests run the real server on a simulated network, disk and clock, which starts on
 // 2027-03-01 just after 09:00 UTC.
 import json
+import tasks
 import server/scenarios { Reply, TestClient, anonymous, as_user, kill, start }
 
 with scenarios
@@ -23,6 +24,10 @@ fn refusal(reply: Reply) -> Text { "{reply.status()} {reply.text_at("error")}" }
 fn publish(story: Str, tags: List<Text>) {
   body = json.object().put("story", story).put("tags", tags).finish()
   expect archive().post("/publications", body).status() == 204
+}
+
+fn thank(story: Str, reader: Str) -> Reply {
+  archive().post("/thanks", json.object().put("story", story).put("reader", reader).finish())
 }
 
 fn counts(tag: Str) -> Reply { archive().get("/counts?tag={tag.percent_encode()}") }
@@ -75,5 +80,43 @@ test "a refused publication leaves no tag behind" {
     expect archive().post("/publications", `{"story":"s1","tags":["a"]}`).status() == 409
     expect archive().post("/publications", `{"story":"s2","tags":["a"," "]}`).status() == 400
     expect counts("a").status() == 404
+  })
+}
+
+test "a reader's thanks count once for each story" {
+  with_server(() => {
+    publish("s1", ["a", "b"])
+    publish("s2", ["a"])
+    expect thank("s1", "ann").body == `{"counted":true}`
+    expect thank("s1", "ann").body == `{"counted":false}`
+    expect thank("s1", "bo").status() == 200 and thank("s2", "ann").status() == 200
+    expect counts("a").int_at("thanks") == 3 and counts("b").int_at("thanks") == 2
+  })
+}
+
+test "thanks need a story that was published by then" {
+  with_server(() => {
+    expect refusal(thank("s1", "ann")) == "404 unknown_story"
+    publish("s1", ["a"])
+    early = archive().post("/thanks", `{"story":"s1","reader":"ann","at":"2027-02-28T00:00:00Z"}`)
+    expect refusal(early) == "409 before_publication"
+    late = archive().post("/thanks", `{"story":"s1","reader":"ann","at":"2027-03-02T00:00:00Z"}`)
+    expect refusal(late) == "400 in_the_future"
+    expect client("vera").post("/thanks", `{"story":"s1","reader":"ann"}`).status() == 403
+    expect counts("a").int_at("thanks") == 0
+  })
+}
+
+// `simulate` runs this many times, with a crash, a power loss or a bad disk at each write in turn.
+test "whatever fails, acknowledged thanks are kept and a retry doesn't count twice" {
+  with_server(() => {
+    publish("s1", ["a"])
+    replies = simulate(() => tasks.map_index(3, i => thank("s1", "reader {i}")))
+    for i, reply in replies {
+      retry = thank("s1", "reader {i}")
+      if reply.end is :status(200) { expect retry.body == `{"counted":false}` }
+    }
+
+    expect counts("a").int_at("thanks") == 3
   })
 }

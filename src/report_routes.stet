@@ -13,12 +13,13 @@ fn known_tag(state: State, name: Str) -> TagId {
 }
 
 data CountsQuery is http.Query { tag: TagName }
-data CountsReport is Json { tag: Text, stories: Int }
+data CountsReport is Json { tag: Text, stories: Int, thanks: Int }
 
 fn show_counts(_: SignedIn<Text>, request: Request, query: CountsQuery) -> CountsReport {
   database.read(request, state => {
     tag = known_tag(state, query.tag)
     stories = state.library.tagged_with_any([tag])
-    CountsReport { tag: state.tags.name(tag), stories: stories.size }
+    thanks = stories.keys().sum(story => state.library.thanks_count(story))
+    CountsReport { tag: state.tags.name(tag), stories: stories.size, thanks }
   })
 }

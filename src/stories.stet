@@ -22,19 +22,45 @@ StoryIndexes is store.Indexes<StoryNumber, Story> {
 pub type Library {
   pub readonly stories: store.Table<StoryNumber, Story, store.InMemory, StoryIndexes> =
     store.Table(),
+  thanks: store.Table<(StoryNumber, Text), Moment> = store.Table(),  // by story and reader
 }
 
 pub Library is store.Tables { may edit }
 
 pub fn Library.new() -> Library { Library {} }
 
-pub type Refusal = already_published | in_the_future
+pub type Refusal = already_published | unknown_story | in_the_future | before_publication
 
 pub fn Library.publish(edit self, id: ArchiveId, tags: [TagId], at: Moment?, now: Moment) {
   if @stories.find(it => it.id, id) is not none { fail Refusal.already_published }
   if at is some(given) and given > now { fail Refusal.in_the_future }
   @stories.insert(@stories.size() + 1, Story { id, published: at else now, tags })
 }
+
+// Returns false if that reader has already thanked that story, which then changes nothing.
+pub fn Library.thank(
+  edit self,
+  id: ArchiveId,
+  reader: ArchiveId,
+  at: Moment?,
+  now: Moment,
+) -> Bool {
+  (number, story) = @stories.find(it => it.id, id) else fail Refusal.unknown_story
+  given = story.time_of_event(at, now)
+  if @thanks.has((number, reader)) { return false }
+  @thanks.insert((number, reader), given)
+  true
+}
+
+// An event with no time of its own happens now, unless the clock was set back past the publication.
+fn Story.time_of_event(self, at: Moment?, now: Moment) -> Moment {
+  given = at else return max(now, @published)
+  if given > now { fail Refusal.in_the_future }
+  if given < @published { fail Refusal.before_publication }
+  given
+}
+
+pub fn Library.thanks_count(self, number: StoryNumber) -> Int { @thanks.count_under(number) }
 
 pub fn Library.tagged_with_any(self, tags: [TagId]) -> Set<StoryNumber> {
   var found = Set<StoryNumber>()
@@ -45,7 +71,8 @@ pub fn Library.tagged_with_any(self, tags: [TagId]) -> Set<StoryNumber> {
   found
 }
 
-// Whether every story in `earlier` is still here, as it was published.
+// Whether every story in `earlier` is still here, as it was published, with its thanks.
 pub fn Library.keeps_all_of(self, earlier: Library) -> Bool {
   @stories.all_old_rows(earlier.stories, _ => false)
+    and @thanks.all_old_rows(earlier.thanks, _ => false)
 }
