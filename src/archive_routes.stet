@@ -10,17 +10,30 @@ import ./tags { TagName }
 
 pub fn add_routes(edit router: http.Router<Text>) {
   router.write("POST /publications", publish)
+  router.write("POST /retaggings", retag)
   router.write("POST /thanks", thank)
 }
 
 type TagNames = List<TagName> where it.size <= 200, "can have at most 200 tags"
 
-data Publication is Json { story: ArchiveId, tags: TagNames, at: Moment? }
+// A publication, or a retagging, which replaces all of the story's tags.
+data Tagging is Json { story: ArchiveId, tags: TagNames, at: Moment? }
 
-fn publish(archive: Archive, request: Request, posted: Publication) -> Response {
+fn publish(archive: Archive, request: Request, posted: Tagging) -> Response {
   database.write(request, archive.caller, (state, tx) => {
     tags = state.tags.find_or_add_all(posted.tags)
     state.library.publish(posted.story, tags, posted.at, tx.now) catch refusal {
+      fail explain(refusal)
+    }
+
+    http.empty(204)
+  })
+}
+
+fn retag(archive: Archive, request: Request, posted: Tagging) -> Response {
+  database.write(request, archive.caller, (state, tx) => {
+    tags = state.tags.find_or_add_all(posted.tags)
+    state.library.retag(posted.story, tags, posted.at, tx.now) catch refusal {
       fail explain(refusal)
     }
 

@@ -26,6 +26,17 @@ fn publish(story: Str, tags: List<Text>) {
   expect archive().post("/publications", body).status() == 204
 }
 
+fn retag(story: Str, tags: List<Text>) {
+  body = json.object().put("story", story).put("tags", tags).finish()
+  expect archive().post("/retaggings", body).status() == 204
+}
+
+// Posts a publication or a retagging that happened at noon on an earlier day.
+fn post_dated(path: Str, story: Str, tags: List<Text>, date: Str) -> Reply {
+  body = json.object().put("story", story).put("tags", tags).put("at", "{date}T12:00:00Z")
+  archive().post(path, body.finish())
+}
+
 fn thank(story: Str, reader: Str) -> Reply {
   archive().post("/thanks", json.object().put("story", story).put("reader", reader).finish())
 }
@@ -118,5 +129,30 @@ test "whatever fails, acknowledged thanks are kept and a retry doesn't count twi
     }
 
     expect counts("a").int_at("thanks") == 3
+  })
+}
+
+test "a retagging moves a story, with its thanks" {
+  with_server(() => {
+    publish("s1", ["a", "b"])
+    _ = thank("s1", "ann")
+    retag("s1", ["b", "c"])
+    expect ["a", "b", "c"].map(tag => stories_under(tag)) == [0, 1, 1]
+    expect counts("a").int_at("thanks") == 0 and counts("c").int_at("thanks") == 1
+    expect client("vera").post("/retaggings", `{"story":"s1","tags":[]}`).status() == 403
+  })
+}
+
+test "the latest retagging decides, in whatever order they arrive" {
+  with_server(() => {
+    expect refusal(post_dated("/retaggings", "s1", [], "2027-02-01")) == "404 unknown_story"
+    expect post_dated("/publications", "s1", ["first"], "2027-02-01").status() == 204
+    expect refusal(post_dated("/retaggings", "s1", [], "2027-01-31")) == "409 before_publication"
+    expect post_dated("/retaggings", "s1", ["third"], "2027-02-03").status() == 204
+    expect post_dated("/retaggings", "s1", ["second"], "2027-02-02").status() == 204
+    expect ["first", "second", "third"].map(tag => stories_under(tag)) == [0, 0, 1]
+
+    expect post_dated("/retaggings", "s1", ["tied"], "2027-02-03").status() == 204
+    expect stories_under("third") == 0 and stories_under("tied") == 1
   })
 }
