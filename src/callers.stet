@@ -41,3 +41,13 @@ pub Archive is verbs.Caller<Text> {
     Archive { caller: by }
   }
 }
+
+pub check Volunteer { pub caller: SignedIn<Text> }
+
+pub Volunteer is verbs.Caller<Text> {
+  checks = ["volunteer"]
+  fn admit(take by: SignedIn<Text>, _given: (), edit _tx: verbs.NoDatabase) -> Volunteer {
+    if by.role != volunteer_role { fail error.forbidden() }
+    Volunteer { caller: by }
+  }
+}

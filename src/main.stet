@@ -10,9 +10,11 @@ import ./archive_routes
 import ./callers
 import ./report_routes
 import ./state { database }
+import ./volunteer_routes
 
 fn add_routes(edit router: http.Router<Text>) {
   archive_routes.add_routes(edit router)
+  volunteer_routes.add_routes(edit router)
   report_routes.add_routes(edit router)
   router.health("/healthz", () => true)
 }

@@ -41,6 +41,15 @@ fn thank(story: Str, reader: Str) -> Reply {
   archive().post("/thanks", json.object().put("story", story).put("reader", reader).finish())
 }
 
+fn propose(action: Str, tag: Str, target: Str) -> Reply {
+  body = json.object().put("action", action).put("tag", tag).put("target", target)
+  client("vera").post("/decisions", body.finish())
+}
+
+fn decide(action: Str, tag: Str, target: Str) {
+  expect propose(action, tag, target).status() == 201
+}
+
 fn counts(tag: Str) -> Reply { archive().get("/counts?tag={tag.percent_encode()}") }
 
 fn stories_under(tag: Str) -> Int { counts(tag).int_at("stories") }
@@ -154,5 +163,57 @@ test "the latest retagging decides, in whatever order they arrive" {
 
     expect post_dated("/retaggings", "s1", ["tied"], "2027-02-03").status() == 204
     expect stories_under("third") == 0 and stories_under("tied") == 1
+  })
+}
+
+test "a story and its thanks count once under a broad tag, however many paths lead there" {
+  with_server(() => {
+    publish("s1", ["Spock", "Mr. Spock", "Vulcans", "Star Trek"])
+    publish("s2", ["Mr. Spock"])
+    _ = thank("s1", "ann")
+    decide("merge", "Mr. Spock", "Spock")
+    decide("nest", "Spock", "Vulcans")
+    decide("nest", "Mr. Spock", "Starfleet")
+    decide("nest", "Vulcans", "Star Trek")
+    decide("nest", "Starfleet", "Star Trek")
+    for tag in ["Spock", "Mr. Spock", "Vulcans", "Starfleet", "Star Trek"] {
+      expect stories_under(tag) == 2 and counts(tag).int_at("thanks") == 1
+    }
+
+    expect counts("Mr. Spock").text_at("main_tag") == "Spock"
+  })
+}
+
+test "no tag can be its own ancestor, even by way of a synonym" {
+  with_server(() => {
+    decide("nest", "a", "b")
+    decide("merge", "b", "b2")
+    decide("nest", "b2", "c")
+    expect refusal(propose("nest", "a", "A")) == "409 own_ancestor"
+    expect refusal(propose("nest", "c", "a")) == "409 own_ancestor"
+    expect refusal(propose("nest", "b", "b2")) == "409 own_ancestor"
+    expect refusal(propose("merge", "c", "a")) == "409 own_ancestor"
+    expect refusal(propose("merge", "a", "c")) == "409 own_ancestor"
+  })
+}
+
+test "a decision that's already made is refused, and only volunteers decide" {
+  with_server(() => {
+    decide("merge", "a", "b")
+    decide("nest", "a", "c")
+    expect refusal(propose("merge", "b", "a")) == "409 already_synonyms"
+    expect refusal(propose("merge", "a", "d")) == "409 already_merged"
+    expect refusal(propose("nest", "a", "c")) == "409 already_nested"
+    expect archive().post("/decisions", `{"action":"nest","tag":"x","target":"y"}`).status() == 403
+  })
+}
+
+test "when three volunteers close a circle at once, one of them is refused" {
+  with_server(() => {
+    statuses = simulate(only: [], () => tasks.map_index(3, i => {
+      propose(if i == 0 { "merge" } else { "nest" }, "tag {i}", "tag {(i + 1) % 3}").status()
+    }))
+
+    expect statuses.sorted() == [201, 201, 409]
   })
 }

@@ -3,6 +3,7 @@ import error
 import json { Json }
 import server/http { Request, SignedIn }
 import server/verbs { Verbs }
+import ./counts
 import ./state { State, database }
 import ./tags { TagId, TagName }
 
@@ -13,13 +14,17 @@ fn known_tag(state: State, name: Str) -> TagId {
 }
 
 data CountsQuery is http.Query { tag: TagName }
-data CountsReport is Json { tag: Text, stories: Int, thanks: Int }
+data CountsReport is Json { tag: Text, main_tag: Text, stories: Int, thanks: Int }
 
 fn show_counts(_: SignedIn<Text>, request: Request, query: CountsQuery) -> CountsReport {
   database.read(request, state => {
     tag = known_tag(state, query.tag)
-    stories = state.library.tagged_with_any([tag])
-    thanks = stories.keys().sum(story => state.library.thanks_count(story))
-    CountsReport { tag: state.tags.name(tag), stories: stories.size, thanks }
+    counted = counts.count(state.library, state.arrangements, tag)
+    CountsReport {
+      tag: state.tags.name(tag),
+      main_tag: state.tags.name(state.arrangements.main_tag(tag)),
+      stories: counted.stories,
+      thanks: counted.thanks,
+    }
   })
 }

@@ -1,0 +1,37 @@
+// The routes by which volunteers arrange the tags.
+import error
+import json { Json }
+import server/http { Request, Response }
+import server/verbs { Verbs }
+import ./arrangements { Action, Refusal, Version }
+import ./callers { Volunteer }
+import ./state { database }
+import ./tags { TagName }
+
+pub fn add_routes(edit router: http.Router<Text>) { router.write("POST /decisions", decide) }
+
+data NewDecision is Json { action: Action, tag: TagName, target: TagName }
+data Decided is Json { arrangement: Version }
+
+fn decide(volunteer: Volunteer, request: Request, posted: NewDecision) -> Response {
+  database.write(request, volunteer.caller, (state, tx) => {
+    tag = state.tags.find_or_add(posted.tag)
+    target = state.tags.find_or_add(posted.target)
+    arrangement = state.arrangements.decide(
+      posted.action, tag, target, tx.user_id, tx.now,
+    ) catch refusal {
+      fail explain(refusal)
+    }
+
+    http.json_of(201, Decided { arrangement })
+  })
+}
+
+fn explain(refusal: Refusal) -> error.Error {
+  match refusal {
+    :own_ancestor => error.conflict("A tag would be its own ancestor.", code: "{refusal}")
+    :already_synonyms => error.conflict("Those tags are already synonyms.", code: "{refusal}")
+    :already_merged => error.conflict("That tag is merged into another.", code: "{refusal}")
+    :already_nested => error.conflict("That tag is already nested there.", code: "{refusal}")
+  }
+}
