@@ -1,17 +1,30 @@
 // The volunteers' decisions, and the arrangements of the tags that they make.
 //
 // A merge or a nesting is a link between the two tags that it named. Nothing is ever rewritten to
-// point at a main tag, so no decision leaves a trace in any other.
+// point at a main tag, so a link that's undone leaves no trace in any other.
 import server/store
 import ./tags { TagId }
 
 // Decisions are numbered from 1. Arrangement n is how the tags stood after decision n.
 pub type Version = Int
 
-pub type Action = merge | nest
+pub type Action = merge | separate | nest | unnest
 
-// `tag` is merged into `target`, or nested under it.
-pub data Decision { action: Action, tag: TagId, target: TagId, by: Text, at: Moment }
+// `tag` is merged into `target` or nested under it, or else that link is undone.
+pub data Decision {
+  action: Action,
+  tag: TagId,
+  target: TagId,
+  by: Text,
+  at: Moment,
+  undone_by: Version? = none,
+}
+
+// Whether the decision with this number links its tags in the arrangement `version`.
+fn Decision.stands(self, number: Version, version: Version) -> Bool {
+  is_undone = @undone_by is some(undoing) and undoing <= version
+  (@action is :merge | :nest) and number <= version and not is_undone
+}
 
 // A nesting leads up from its tag to its target. A merge leads up and down both ways.
 pub type Direction = up | down
@@ -45,64 +58,82 @@ pub fn Arrangements.new() -> Arrangements { Arrangements {} }
 pub fn Arrangements.latest(self) -> Version { @decisions.size() }
 
 // The tags that one link leads to from `tag`.
-fn Arrangements.neighbors(self, direction: Direction, tag: TagId) -> List<TagId> {
+fn Arrangements.neighbors(self, version: Version, direction: Direction, tag: TagId) -> List<TagId> {
   rows = match direction {
-    :up => @decisions.all_with_key(it => it.up_from, tag).values()
-    :down => @decisions.all_with_key(it => it.down_from, tag).values()
+    :up => @decisions.all_with_key(it => it.up_from, tag).to_list()
+    :down => @decisions.all_with_key(it => it.down_from, tag).to_list()
   }
 
-  rows.map(link => if link.tag == tag { link.target } else { link.tag })
+  var found = List<TagId>()
+  for (number, link) in rows {
+    if link.stands(number, version) {
+      found.push(if link.tag == tag { link.target } else { link.tag })
+    }
+  }
+
+  found
 }
 
 // All the tags that `start` leads to, including itself and its synonyms.
-pub fn Arrangements.walk(self, direction: Direction, start: TagId) -> Set<TagId> {
+pub fn Arrangements.walk(self, version: Version, direction: Direction, start: TagId) -> Set<TagId> {
   var reached = Set.of([start]), next = 0
   while next < reached.size {
-    for neighbor in @neighbors(direction, reached.key_at(next)) { reached.add(neighbor) }
+    for neighbor in @neighbors(version, direction, reached.key_at(next)) { reached.add(neighbor) }
     next += 1
   }
 
   reached
 }
 
-// Whether `tag` is `other`, or one of its synonyms, or anywhere below it.
-fn Arrangements.counts_under(self, tag: TagId, other: TagId) -> Bool { @walk(:up, tag).has(other) }
-
-// The merges and nestings that placed `tag` itself.
-fn Arrangements.links_of(self, tag: TagId) -> List<Decision> {
-  @decisions.all_with_key(it => it.tag, tag).values()
+// Whether `tag` is today `other`, or one of its synonyms, or anywhere below it.
+fn Arrangements.counts_under(self, tag: TagId, other: TagId) -> Bool {
+  @walk(@latest(), :up, tag).has(other)
 }
 
-fn Arrangements.merged_into(self, tag: TagId) -> TagId? {
-  @links_of(tag).first_where(link => link.action is :merge)?.target
-}
-
-// The one among a tag's synonyms that isn't merged into another.
-pub fn Arrangements.main_tag(self, tag: TagId) -> TagId {
-  var main = tag
-  while @merged_into(main) is some(target) { main = target }
-  main
-}
-
-pub type Refusal = own_ancestor | already_synonyms | already_merged | already_nested
-
-fn Arrangements.refusal(self, action: Action, tag: TagId, target: TagId) -> Refusal? {
-  match action {
-    :merge => {
-      (is_below, is_above) = (@counts_under(tag, target), @counts_under(target, tag))
-      if is_below and is_above { return :already_synonyms }
-      if is_below or is_above { return :own_ancestor }
-      if @merged_into(tag) is not none { return :already_merged }
-    }
-    :nest => {
-      if @counts_under(target, tag) { return :own_ancestor }
-      if @links_of(tag).any(link => link.action is :nest and link.target == target) {
-        return :already_nested
-      }
+// The number of the merge or nesting of `tag` and `target` that stands today.
+fn Arrangements.find_link(self, action: Action, tag: TagId, target: TagId) -> Version? {
+  for (number, link) in @decisions.all_with_key(it => it.tag, tag).to_list() {
+    if link.action == action and link.target == target and link.stands(number, @latest()) {
+      return number
     }
   }
 
   none
+}
+
+fn Arrangements.merged_into(self, version: Version, tag: TagId) -> TagId? {
+  for (number, link) in @decisions.all_with_key(it => it.tag, tag).to_list() {
+    if link.action is :merge and link.stands(number, version) { return link.target }
+  }
+
+  none
+}
+
+// The one among a tag's synonyms that isn't merged into another.
+pub fn Arrangements.main_tag(self, version: Version, tag: TagId) -> TagId {
+  var main = tag
+  while @merged_into(version, main) is some(target) { main = target }
+  main
+}
+
+pub type Refusal =
+  | own_ancestor
+  | already_synonyms
+  | already_merged
+  | already_nested
+  | not_merged
+  | not_nested
+
+fn Arrangements.merge_refusal(self, tag: TagId, target: TagId) -> Refusal? {
+  (is_below, is_above) = (@counts_under(tag, target), @counts_under(target, tag))
+  if is_below and is_above { return :already_synonyms }
+  if is_below or is_above { return :own_ancestor }
+  if @merged_into(@latest(), tag) is not none { :already_merged } else { none }
+}
+
+fn Arrangements.nest_refusal(self, tag: TagId, target: TagId) -> Refusal? {
+  if @counts_under(target, tag) { return :own_ancestor }
+  if @find_link(:nest, tag, target) is not none { :already_nested } else { none }
 }
 
 // Returns the decision's number.
@@ -114,12 +145,29 @@ pub fn Arrangements.decide(
   by: Str,
   now: Moment,
 ) -> Version {
-  if @refusal(action, tag, target) is some(refusal) { fail refusal }
   number = @latest() + 1
+  match action {
+    :merge => if @merge_refusal(tag, target) is some(refusal) { fail refusal }
+    :nest => if @nest_refusal(tag, target) is some(refusal) { fail refusal }
+    :separate => @undo(@find_link(:merge, tag, target) else fail Refusal.not_merged, number)
+    :unnest => @undo(@find_link(:nest, tag, target) else fail Refusal.not_nested, number)
+  }
+
   @decisions.insert(number, Decision { action, tag, target, by, at: now })
   number
 }
 
+fn Arrangements.undo(edit self, link: Version, by: Version) {
+  _ = @decisions.update(link, decision => { decision.undone_by = by })
+}
+
+// Whether the decisions in `earlier` are unchanged, except that a later one may have undone them.
 pub fn Arrangements.keeps_all_of(self, earlier: Arrangements) -> Bool {
-  @decisions.all_old_rows(earlier.decisions, _ => false)
+  @decisions.all_changes(earlier.decisions, (number, old_decision, new_decision) => {
+    was = old_decision else return number > earlier.latest()
+    decision = new_decision else return false
+    was == Decision { ..decision, undone_by: none }
+      and decision.undone_by is some(undoing)
+      and undoing > earlier.latest()
+  })
 }

@@ -217,3 +217,36 @@ test "when three volunteers close a circle at once, one of them is refused" {
     expect statuses.sorted() == [201, 201, 409]
   })
 }
+
+test "undoing a merge restores the counts without it, and keeps what was decided since" {
+  with_server(() => {
+    publish("s1", ["a"])
+    publish("s2", ["b"])
+    decide("merge", "a", "b")
+    publish("s3", ["a"])
+    publish("s4", ["c"])
+    decide("merge", "c", "a")
+    decide("nest", "a", "over a")
+    decide("nest", "b", "over b")
+    names = ["a", "b", "c", "over a", "over b"]
+    expect names.map(tag => stories_under(tag)) == [4, 4, 4, 4, 4]
+    expect counts("c").text_at("main_tag") == "b"
+
+    decide("separate", "a", "b")
+    expect names.map(tag => stories_under(tag)) == [3, 1, 3, 3, 1]
+    expect counts("c").text_at("main_tag") == "a"
+  })
+}
+
+test "only a link that stands can be undone, and it can then be made the other way" {
+  with_server(() => {
+    publish("s1", ["a"])
+    decide("nest", "a", "b")
+    expect refusal(propose("separate", "a", "b")) == "409 not_merged"
+    expect refusal(propose("unnest", "b", "a")) == "409 not_nested"
+    decide("unnest", "a", "b")
+    expect refusal(propose("unnest", "a", "b")) == "409 not_nested"
+    decide("nest", "b", "a")
+    expect stories_under("a") == 1 and stories_under("b") == 0
+  })
+}

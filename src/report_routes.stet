@@ -19,10 +19,11 @@ data CountsReport is Json { tag: Text, main_tag: Text, stories: Int, thanks: Int
 fn show_counts(_: SignedIn<Text>, request: Request, query: CountsQuery) -> CountsReport {
   database.read(request, state => {
     tag = known_tag(state, query.tag)
-    counted = counts.count(state.library, state.arrangements, tag)
+    version = state.arrangements.latest()
+    counted = counts.count(state.library, state.arrangements, version, tag)
     CountsReport {
       tag: state.tags.name(tag),
-      main_tag: state.tags.name(state.arrangements.main_tag(tag)),
+      main_tag: state.tags.name(state.arrangements.main_tag(version, tag)),
       stories: counted.stories,
       thanks: counted.thanks,
     }

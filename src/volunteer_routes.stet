@@ -33,5 +33,7 @@ fn explain(refusal: Refusal) -> error.Error {
     :already_synonyms => error.conflict("Those tags are already synonyms.", code: "{refusal}")
     :already_merged => error.conflict("That tag is merged into another.", code: "{refusal}")
     :already_nested => error.conflict("That tag is already nested there.", code: "{refusal}")
+    :not_merged => error.conflict("That tag isn't merged into that target.", code: "{refusal}")
+    :not_nested => error.conflict("That tag isn't nested under that target.", code: "{refusal}")
   }
 }
