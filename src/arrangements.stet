@@ -30,6 +30,8 @@ fn Decision.stands(self, number: Version, version: Version) -> Bool {
 pub type Direction = up | down
 
 data DecisionIndexes {
+  at: store.Index<Moment>,
+  names: store.Index<TagId>,
   tag: store.Index<TagId>,
   up_from: store.Index<TagId>,
   down_from: store.Index<TagId>,
@@ -37,6 +39,9 @@ data DecisionIndexes {
 
 DecisionIndexes is store.Indexes<Version, Decision> {
   fn add_keys(edit self, _number: Version, decision: Decision) {
+    @at.add(decision.at)
+    @names.add(decision.tag)
+    @names.add(decision.target)
     @tag.add(decision.tag)
     @up_from.add(decision.tag)
     @down_from.add(decision.target)
@@ -56,6 +61,23 @@ pub Arrangements is store.Tables { may edit }
 pub fn Arrangements.new() -> Arrangements { Arrangements {} }
 
 pub fn Arrangements.latest(self) -> Version { @decisions.size() }
+
+// The arrangement that stood just before `moment`.
+pub fn Arrangements.before(self, moment: Moment) -> Version {
+  @decisions.all_by(it => it.at).before(moment).count()
+}
+
+// The first `limit` decisions after the one numbered `after`. With a `tag`, only those that name
+// it.
+pub fn Arrangements.history(
+  self,
+  tag: TagId?,
+  after: Version,
+  limit: Int,
+) -> List<(Version, Decision)> {
+  named = tag else return @decisions.all().after(after).limit(limit).to_list()
+  @decisions.all_with_key(it => it.names, named).after(after).limit(limit).to_list()
+}
 
 // The tags that one link leads to from `tag`.
 fn Arrangements.neighbors(self, version: Version, direction: Direction, tag: TagId) -> List<TagId> {
@@ -153,7 +175,9 @@ pub fn Arrangements.decide(
     :unnest => @undo(@find_link(:nest, tag, target) else fail Refusal.not_nested, number)
   }
 
-  @decisions.insert(number, Decision { action, tag, target, by, at: now })
+  // `before` relies on the times being in order, even if the clock is set back.
+  at = if @decisions.get(number - 1) is some(previous) { max(now, previous.at) } else { now }
+  @decisions.insert(number, Decision { action, tag, target, by, at })
   number
 }
 
@@ -170,4 +194,12 @@ pub fn Arrangements.keeps_all_of(self, earlier: Arrangements) -> Bool {
       and decision.undone_by is some(undoing)
       and undoing > earlier.latest()
   })
+}
+
+test "decisions stay in order when the clock is set back" {
+  var arrangements = Arrangements.new()
+  start = Moment.epoch()
+  _ = arrangements.decide(:nest, 1, 2, "vera", start + 2h)
+  _ = arrangements.decide(:nest, 2, 3, "vera", start)
+  expect [1h, 2h, 3h].map(passed => arrangements.before(start + passed)) == [0, 0, 2]
 }

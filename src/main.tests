@@ -2,7 +2,7 @@
 // 2027-03-01 just after 09:00 UTC.
 import json
 import tasks
-import server/scenarios { Reply, TestClient, anonymous, as_user, kill, start }
+import server/scenarios { Reply, TestClient, anonymous, as_user, day, kill, start, wait }
 
 with scenarios
 
@@ -248,5 +248,41 @@ test "only a link that stands can be undone, and it can then be made the other w
     expect refusal(propose("unnest", "a", "b")) == "409 not_nested"
     decide("nest", "b", "a")
     expect stories_under("a") == 1 and stories_under("b") == 0
+  })
+}
+
+test "today's stories are counted under an earlier arrangement, by its number or its date" {
+  with_server(() => {
+    decide("merge", "a", "b")
+    wait(day)
+    decide("separate", "a", "b")
+    publish("s1", ["a"])
+    under = ["0", "1", "2", "2027-02-28", "2027-03-01", "2027-03-02", "9999-12-31"]
+    replies = under.map(wanted => archive().get("/counts?tag=b&arrangement={wanted}"))
+    expect replies.map(reply => reply.int_at("stories")) == [0, 1, 0, 0, 1, 0, 0]
+    expect archive().get("/counts?tag=a&arrangement=2027-03-01").body
+      == `{"tag":"a","main_tag":"b","arrangement":1,"stories":1,"thanks":0}`
+
+    expect refusal(archive().get("/counts?tag=b&arrangement=3")) == "404 unknown_arrangement"
+    for wanted in ["-1", "soon", "2027-02-30"] {
+      expect archive().get("/counts?tag=b&arrangement={wanted}").status() == 400
+    }
+  })
+}
+
+test "decisions are listed in order, in pages and by tag" {
+  with_server(() => {
+    decide("merge", "a", "b")
+    decide("nest", "c", "d")
+    decide("separate", "a", "b")
+    all = archive().get("/decisions")
+    expect all.int_at("decisions.size") == 3 and all.int_at("decisions.0.undone_by") == 3
+    expect ["action", "tag", "target", "by"].map(field => all.text_at("decisions.1.{field}"))
+      == ["nest", "c", "d", "vera"]
+
+    page = archive().get("/decisions?after=1&limit=1")
+    expect page.int_at("decisions.size") == 1 and page.int_at("decisions.0.number") == 2
+    of_b = archive().get("/decisions?tag=b&after=1")
+    expect of_b.int_at("decisions.size") == 1 and of_b.int_at("decisions.0.number") == 3
   })
 }

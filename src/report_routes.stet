@@ -1,31 +1,72 @@
 // The routes that report on tags. A tag is named in the query, since its name may be any text.
-import error
 import json { Json }
 import server/http { Request, SignedIn }
 import server/verbs { Verbs }
+import ./arrangements { Action, Version }
 import ./counts
-import ./state { State, database }
-import ./tags { TagId, TagName }
+import ./queries { WantedArrangement, known_arrangement, known_tag }
+import ./state { database }
+import ./tags { TagName }
 
-pub fn add_routes(edit router: http.Router<Text>) { router.read("GET /counts", show_counts) }
-
-fn known_tag(state: State, name: Str) -> TagId {
-  state.tags.find(name) else fail error.new(404, "Nobody has used that tag.", code: "unknown_tag")
+pub fn add_routes(edit router: http.Router<Text>) {
+  router.read("GET /counts", show_counts)
+  router.read("GET /decisions", list_decisions)
 }
 
-data CountsQuery is http.Query { tag: TagName }
-data CountsReport is Json { tag: Text, main_tag: Text, stories: Int, thanks: Int }
+data CountsQuery is http.Query { tag: TagName, arrangement: WantedArrangement? }
+
+data CountsReport is Json {
+  tag: Text,
+  main_tag: Text,
+  arrangement: Version,
+  stories: Int,
+  thanks: Int,
+}
 
 fn show_counts(_: SignedIn<Text>, request: Request, query: CountsQuery) -> CountsReport {
   database.read(request, state => {
     tag = known_tag(state, query.tag)
-    version = state.arrangements.latest()
+    version = known_arrangement(state, query.arrangement)
     counted = counts.count(state.library, state.arrangements, version, tag)
     CountsReport {
       tag: state.tags.name(tag),
       main_tag: state.tags.name(state.arrangements.main_tag(version, tag)),
+      arrangement: version,
       stories: counted.stories,
       thanks: counted.thanks,
     }
+  })
+}
+
+type PageSize = Int where 1 <= it <= 1000
+
+data DecisionsQuery is http.Query { tag: TagName?, after: Size = 0, limit: PageSize = 100 }
+data DecisionsReport is Json { decisions: List<ListedDecision> }
+
+data ListedDecision {
+  number: Version,
+  action: Action,
+  tag: Text,
+  target: Text,
+  by: Text,
+  at: Moment,
+  undone_by: Version?,
+}
+
+fn list_decisions(_: SignedIn<Text>, request: Request, query: DecisionsQuery) -> DecisionsReport {
+  database.read(request, state => {
+    tag = query.tag.map(name => known_tag(state, name))
+    history = state.arrangements.history(tag, query.after, query.limit)
+    decisions = history.map(((number, decision)) => ListedDecision {
+      number,
+      action: decision.action,
+      tag: state.tags.name(decision.tag),
+      target: state.tags.name(decision.target),
+      by: decision.by,
+      at: decision.at,
+      undone_by: decision.undone_by,
+    })
+
+    DecisionsReport { decisions }
   })
 }

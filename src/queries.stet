@@ -1,0 +1,41 @@
+// What the reports' queries have in common.
+import error
+import time { Date }
+import ./arrangements { Version }
+import ./state { State }
+import ./tags { TagId }
+
+pub fn known_tag(state: State, name: Str) -> TagId {
+  state.tags.find(name) else fail error.new(404, "Nobody has used that tag.", code: "unknown_tag")
+}
+
+// An arrangement, by its number or by the day at whose end it stood.
+pub type WantedArrangement = numbered(Size) | at_end_of(Date)
+
+pub WantedArrangement is Shown {
+  fn text(self) -> Text {
+    match self {
+      :numbered(number) => "{number}"
+      :at_end_of(date) => "{date}"
+    }
+  }
+}
+
+pub WantedArrangement is FromText {
+  misfit = "must be a decision's number or a date"
+  fn read(text: Str) -> WantedArrangement? {
+    if Date.parse(text) is some(date) { return :at_end_of(date) }
+    :numbered(try Size.of(try text.to_int()))
+  }
+}
+
+// With none wanted, this is today's arrangement.
+pub fn known_arrangement(state: State, wanted: WantedArrangement?) -> Version {
+  latest = state.arrangements.latest()
+  chosen = wanted else return latest
+  match chosen {
+    :at_end_of(date) => state.arrangements.before(date.start_of_day() + 24h)
+    :numbered(number) if number <= latest => number
+    :numbered(_) => fail error.new(404, "The latest is {latest}.", code: "unknown_arrangement")
+  }
+}
