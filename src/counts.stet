@@ -1,7 +1,8 @@
 // How many stories and thanks a tag has.
 import json { Json }
 import ./arrangements { Arrangements, Version }
-import ./stories { Library, StoryNumber }
+import ./periods { Period }
+import ./stories { Library, Measure, StoryNumber }
 import ./tags { TagId }
 
 pub data Counts { stories: Int, thanks: Int }
@@ -19,4 +20,21 @@ pub fn stories_under(
 pub fn count(library: Library, arrangements: Arrangements, version: Version, tag: TagId) -> Counts {
   stories = stories_under(library, arrangements, version, tag)
   Counts { stories: stories.size, thanks: stories.keys().sum(story => library.thanks_count(story)) }
+}
+
+// How many of `stories` were published, or how many thanks they got, on each day of the period.
+pub fn by_day(
+  library: Library,
+  stories: Set<StoryNumber>,
+  measure: Measure,
+  period: Period,
+) -> List<Int> {
+  var days = List.filled(period.day_count(), 0)
+  for story in stories {
+    for at in library.events(measure, story) {
+      if period.day_of(at) is some(day) { days[day] += 1 }
+    }
+  }
+
+  days
 }

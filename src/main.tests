@@ -286,3 +286,33 @@ test "decisions are listed in order, in pages and by tag" {
     expect of_b.int_at("decisions.size") == 1 and of_b.int_at("decisions.0.number") == 3
   })
 }
+
+test "a trend counts every day under one arrangement" {
+  with_server(() => {
+    _ = post_dated("/publications", "s1", ["a"], "2027-02-27")
+    _ = post_dated("/publications", "s2", ["a", "b"], "2027-02-28")
+    _ = thank("s1", "ann")
+    decide("merge", "a", "b")
+    days = [
+      `{"date":"2027-02-27","stories":1,"thanks":0}`,
+      `{"date":"2027-02-28","stories":1,"thanks":0}`,
+      `{"date":"2027-03-01","stories":0,"thanks":1}`,
+    ]
+
+    expect archive().get("/trend?tag=b&from=2027-02-27").json_at("days") == "[{days.join(",")}]"
+
+    unmerged = archive().get("/trend?tag=b&arrangement=0")
+    expect unmerged.text_at("days.0.date") == "2027-02-23" and unmerged.int_at("days.size") == 7
+    expect (unmerged.int_at("days.4.stories"), unmerged.int_at("days.5.stories")) == (0, 1)
+  })
+}
+
+test "a trend needs a period that runs forward, for at most a century" {
+  with_server(() => {
+    publish("s1", ["a"])
+    expect refusal(archive().get("/trend?tag=a&from=2027-03-02")) == "400 bad_period"
+    expect refusal(archive().get("/trend?tag=a&from=2000-01-01&to=2100-01-01")) == "400 bad_period"
+    expect archive().get("/trend?tag=a&to=0000-01-01").status() == 400
+    expect archive().get("/trend?tag=a&to=9999-12-31").int_at("days.size") == 7
+  })
+}

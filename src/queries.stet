@@ -2,6 +2,7 @@
 import error
 import time { Date }
 import ./arrangements { Version }
+import ./periods { Period }
 import ./state { State }
 import ./tags { TagId }
 
@@ -38,4 +39,16 @@ pub fn known_arrangement(state: State, wanted: WantedArrangement?) -> Version {
     :numbered(number) if number <= latest => number
     :numbered(_) => fail error.new(404, "The latest is {latest}.", code: "unknown_arrangement")
   }
+}
+
+// By default a period ends today, and is a week long.
+pub fn wanted_period(from: Date?, to: Date?) -> Period {
+  last = to else time.date(Clock.now())
+  first =
+    error.check_field("from", from else last.plus_days(-6), "is needed so early in the year 0")
+  if first > last {
+    fail error.bad_request("The period ends before it starts.", code: "bad_period")
+  }
+
+  Period { first, last }
 }

@@ -1,15 +1,18 @@
 // The routes that report on tags. A tag is named in the query, since its name may be any text.
+import error
 import json { Json }
+import time { Date }
 import server/http { Request, SignedIn }
 import server/verbs { Verbs }
 import ./arrangements { Action, Version }
 import ./counts
-import ./queries { WantedArrangement, known_arrangement, known_tag }
+import ./queries { WantedArrangement, known_arrangement, known_tag, wanted_period }
 import ./state { database }
 import ./tags { TagName }
 
 pub fn add_routes(edit router: http.Router<Text>) {
   router.read("GET /counts", show_counts)
+  router.read("GET /trend", show_trend)
   router.read("GET /decisions", list_decisions)
 }
 
@@ -35,6 +38,39 @@ fn show_counts(_: SignedIn<Text>, request: Request, query: CountsQuery) -> Count
       stories: counted.stories,
       thanks: counted.thanks,
     }
+  })
+}
+
+const max_trend_days = 36_525  // a century
+
+data TrendQuery is http.Query {
+  tag: TagName,
+  from: Date?,
+  to: Date?,
+  arrangement: WantedArrangement?,
+}
+
+data TrendReport is Json { tag: Text, arrangement: Version, days: List<Day> }
+data Day { date: Date, stories: Int, thanks: Int }
+
+fn show_trend(_: SignedIn<Text>, request: Request, query: TrendQuery) -> TrendReport {
+  period = wanted_period(query.from, query.to)
+  if period.day_count() > max_trend_days {
+    fail error.bad_request("A trend can have at most {max_trend_days} days.", code: "bad_period")
+  }
+
+  database.read(request, state => {
+    tag = known_tag(state, query.tag)
+    version = known_arrangement(state, query.arrangement)
+    under = counts.stories_under(state.library, state.arrangements, version, tag)
+    stories = counts.by_day(state.library, under, :stories, period)
+    thanks = counts.by_day(state.library, under, :thanks, period)
+    var days = List<Day>()
+    for day, date in period.first.through(period.last) {
+      days.push(Day { date, stories: stories[day], thanks: thanks[day] })
+    }
+
+    TrendReport { tag: state.tags.name(tag), arrangement: version, days }
   })
 }
 

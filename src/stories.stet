@@ -81,6 +81,21 @@ fn Story.time_of_event(self, at: Moment?, now: Moment) -> Moment {
 
 pub fn Library.thanks_count(self, number: StoryNumber) -> Int { @thanks.count_under(number) }
 
+pub fn Library.story(self, number: StoryNumber) -> Story {
+  @stories.get(number) else panic("no story is ever removed")
+}
+
+// What a report counts.
+pub type Measure = stories | thanks
+
+// When a story was published, or when each of its thanks was given.
+pub fn Library.events(self, measure: Measure, number: StoryNumber) -> List<Moment> {
+  match measure {
+    :stories => [@story(number).published]
+    :thanks => @thanks.all().under(number).values()
+  }
+}
+
 pub fn Library.tagged_with_any(self, tags: [TagId]) -> Set<StoryNumber> {
   var found = Set<StoryNumber>()
   for tag in tags {
