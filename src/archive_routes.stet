@@ -22,7 +22,8 @@ data Tagging is Json { story: ArchiveId, tags: TagNames, at: Moment? }
 fn publish(archive: Archive, request: Request, posted: Tagging) -> Response {
   database.write(request, archive.caller, (state, tx) => {
     tags = state.tags.find_or_add_all(posted.tags)
-    state.library.publish(posted.story, tags, posted.at, tx.now) catch refusal {
+    arrangement = state.arrangements.as_of(posted.at)
+    state.library.publish(posted.story, tags, posted.at, tx.now, arrangement) catch refusal {
       fail explain(refusal)
     }
 
@@ -46,7 +47,10 @@ data Thanked is Json { counted: Bool }
 
 fn thank(archive: Archive, request: Request, posted: Thanks) -> Response {
   database.write(request, archive.caller, (state, tx) => {
-    counted = state.library.thank(posted.story, posted.reader, posted.at, tx.now) catch refusal {
+    arrangement = state.arrangements.as_of(posted.at)
+    counted = state.library.thank(
+      posted.story, posted.reader, posted.at, tx.now, arrangement,
+    ) catch refusal {
       fail explain(refusal)
     }
 

@@ -67,6 +67,11 @@ pub fn Arrangements.before(self, moment: Moment) -> Version {
   @decisions.all_by(it => it.at).before(moment).count()
 }
 
+// The arrangement that stood at `moment`, or with none, the one that stands now.
+pub fn Arrangements.as_of(self, moment: Moment?) -> Version {
+  if moment is some(given) { @before(given) } else { @latest() }
+}
+
 // The first `limit` decisions after the one numbered `after`. With a `tag`, only those that name
 // it.
 pub fn Arrangements.history(
@@ -79,32 +84,51 @@ pub fn Arrangements.history(
   @decisions.all_with_key(it => it.names, named).after(after).limit(limit).to_list()
 }
 
-// The tags that one link leads to from `tag`.
-fn Arrangements.neighbors(self, version: Version, direction: Direction, tag: TagId) -> List<TagId> {
+// The tags that one link leads to from `tag`, each with that link's number.
+fn Arrangements.neighbors(
+  self,
+  version: Version,
+  direction: Direction,
+  tag: TagId,
+) -> List<(TagId, Version)> {
   rows = match direction {
     :up => @decisions.all_with_key(it => it.up_from, tag).to_list()
     :down => @decisions.all_with_key(it => it.down_from, tag).to_list()
   }
 
-  var found = List<TagId>()
+  var found = List<(TagId, Version)>()
   for (number, link) in rows {
     if link.stands(number, version) {
-      found.push(if link.tag == tag { link.target } else { link.tag })
+      found.push((if link.tag == tag { link.target } else { link.tag }, number))
     }
   }
 
   found
 }
 
-// All the tags that `start` leads to, including itself and its synonyms.
-pub fn Arrangements.walk(self, version: Version, direction: Direction, start: TagId) -> Set<TagId> {
-  var reached = Set.of([start]), next = 0
-  while next < reached.size {
-    for neighbor in @neighbors(version, direction, reached.key_at(next)) { reached.add(neighbor) }
+// All the tags that `start` leads to, including itself and its synonyms. Each comes with the
+// decision since which it has: the newest link on its oldest path, or 0 for `start`.
+pub fn Arrangements.walk(
+  self,
+  version: Version,
+  direction: Direction,
+  start: TagId,
+) -> Map<TagId, Version> {
+  var since = Map.of_pairs([(start, 0)]), waiting: List<TagId> = [start], next = 0
+  while next < waiting.size {
+    tag = waiting[next]
+    tag_since = since[tag]
+    for (neighbor, link) in @neighbors(version, direction, tag) {
+      by_this_path = max(tag_since, link)
+      if since.get(neighbor) is some(known) and known <= by_this_path { continue }
+      since[neighbor] = by_this_path
+      waiting.push(neighbor)
+    }
+
     next += 1
   }
 
-  reached
+  since
 }
 
 // Whether `tag` is today `other`, or one of its synonyms, or anywhere below it.

@@ -31,8 +31,8 @@ pub fn by_day(
 ) -> List<Int> {
   var days = List.filled(period.day_count(), 0)
   for story in stories {
-    for at in library.events(measure, story) {
-      if period.day_of(at) is some(day) { days[day] += 1 }
+    for event in library.events(measure, story) {
+      if period.day_of(event.at) is some(day) { days[day] += 1 }
     }
   }
 

@@ -316,3 +316,27 @@ test "a trend needs a period that runs forward, for at most a century" {
     expect archive().get("/trend?tag=a&to=9999-12-31").int_at("days.size") == 7
   })
 }
+
+test "growth is split into new writing and reorganization" {
+  with_server(() => {
+    for story in ["old 1", "old 2"] { _ = post_dated("/publications", story, ["a"], "2027-01-01") }
+    _ = post_dated("/publications", "own", ["b"], "2027-01-01")
+    publish("before the merge", ["a"])
+    _ = thank("old 1", "ann")
+    decide("merge", "a", "b")
+    publish("after the merge", ["a"])
+    _ = thank("old 1", "bo")
+    retag("own", ["c"])
+    merged = archive().get("/growth?tag=b")
+    expect merged.json_at("stories") == `{"before":1,"new_writing":1,"reorganization":2,"after":4}`
+    expect merged.json_at("thanks") == `{"before":0,"new_thanks":1,"reorganization":1,"after":2}`
+
+    wait(day)
+    decide("separate", "a", "b")
+    expect archive().get("/growth?tag=b&from=2027-03-02").json_at("stories")
+      == `{"before":4,"new_writing":0,"reorganization":-4,"after":0}`
+
+    // A period that's over is reported as it was.
+    expect archive().get("/growth?tag=b&to=2027-03-01").body == merged.body
+  })
+}

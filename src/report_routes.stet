@@ -6,6 +6,7 @@ import server/http { Request, SignedIn }
 import server/verbs { Verbs }
 import ./arrangements { Action, Version }
 import ./counts
+import ./growth
 import ./queries { WantedArrangement, known_arrangement, known_tag, wanted_period }
 import ./state { database }
 import ./tags { TagName }
@@ -13,6 +14,7 @@ import ./tags { TagName }
 pub fn add_routes(edit router: http.Router<Text>) {
   router.read("GET /counts", show_counts)
   router.read("GET /trend", show_trend)
+  router.read("GET /growth", show_growth)
   router.read("GET /decisions", list_decisions)
 }
 
@@ -71,6 +73,45 @@ fn show_trend(_: SignedIn<Text>, request: Request, query: TrendQuery) -> TrendRe
     }
 
     TrendReport { tag: state.tags.name(tag), arrangement: version, days }
+  })
+}
+
+data GrowthQuery is http.Query { tag: TagName, from: Date?, to: Date? }
+
+data GrowthReport is Json {
+  tag: Text,
+  from: Date,
+  to: Date,
+  stories: StoryGrowth,
+  thanks: ThanksGrowth,
+}
+
+data StoryGrowth { before: Int, new_writing: Int, reorganization: Int, after: Int }
+data ThanksGrowth { before: Int, new_thanks: Int, reorganization: Int, after: Int }
+
+fn show_growth(_: SignedIn<Text>, request: Request, query: GrowthQuery) -> GrowthReport {
+  period = wanted_period(query.from, query.to)
+  database.read(request, state => {
+    tag = known_tag(state, query.tag)
+    stories = growth.split(state.library, state.arrangements, tag, :stories, period)
+    thanks = growth.split(state.library, state.arrangements, tag, :thanks, period)
+    GrowthReport {
+      tag: state.tags.name(tag),
+      from: period.first,
+      to: period.last,
+      stories: StoryGrowth {
+        before: stories.before,
+        new_writing: stories.earned,
+        reorganization: stories.reorganization(),
+        after: stories.after,
+      },
+      thanks: ThanksGrowth {
+        before: thanks.before,
+        new_thanks: thanks.earned,
+        reorganization: thanks.reorganization(),
+        after: thanks.after,
+      },
+    }
   })
 }
 

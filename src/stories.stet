@@ -1,6 +1,8 @@
-// What the archive has posted. Nothing here depends on how the tags are arranged.
+// What the archive has posted. No decision changes any of it.
 import server/store
+import ./arrangements { Version }
 import ./tags { TagId }
+import ./timelines { Timeline }
 
 // The archive's own name for a story or a reader.
 pub type ArchiveId = Text where 1 <= it.size <= 200
@@ -8,28 +10,47 @@ pub type ArchiveId = Text where 1 <= it.size <= 200
 // Stories are numbered from 1, in the order that they were posted.
 pub type StoryNumber = Int
 
+// A publication, or a reader's thanks. `arrangement` is the one that stood when it happened.
+pub data Event { at: Moment, arrangement: Version }
+
 pub data Story {
   id: ArchiveId,
-  published: Moment,
+  published: Event,
   first_tags: List<TagId>,
   tags: List<TagId>,  // those of its latest retagging, or else its first tags
   tagged: Moment,     // when it got them
 }
 
-pub data StoryIndexes { id: store.Index<Text>, tag: store.Index<TagId> }
+pub data StoryIndexes {
+  id: store.Index<Text>,
+  tag: store.Index<TagId>,
+  dropped_first_tag: store.Index<TagId>,
+}
 
 StoryIndexes is store.Indexes<StoryNumber, Story> {
   fn add_keys(edit self, _number: StoryNumber, story: Story) {
     @id.add_unique(story.id)
     for tag in story.tags { @tag.add(tag) }
+    for tag in story.first_tags {
+      if not story.tags.has(tag) { @dropped_first_tag.add(tag) }
+    }
+  }
+}
+
+data RetaggingIndexes { tag: store.Index<TagId> }
+
+RetaggingIndexes is store.Indexes<(StoryNumber, Moment), List<TagId>> {
+  fn add_keys(edit self, _key: (StoryNumber, Moment), tags: List<TagId>) {
+    for tag in tags { @tag.add(tag) }
   }
 }
 
 pub type Library {
   pub readonly stories: store.Table<StoryNumber, Story, store.InMemory, StoryIndexes> =
     store.Table(),
-  retaggings: store.Table<(StoryNumber, Moment), List<TagId>> = store.Table(),
-  thanks: store.Table<(StoryNumber, Text), Moment> = store.Table(),  // by story and reader
+  retaggings: store.Table<(StoryNumber, Moment), List<TagId>, store.InMemory, RetaggingIndexes> =
+    store.Table(),
+  thanks: store.Table<(StoryNumber, Text), Event> = store.Table(),  // by story and reader
 }
 
 pub Library is store.Tables { may edit }
@@ -38,11 +59,18 @@ pub fn Library.new() -> Library { Library {} }
 
 pub type Refusal = already_published | unknown_story | in_the_future | before_publication
 
-pub fn Library.publish(edit self, id: ArchiveId, tags: [TagId], at: Moment?, now: Moment) {
+pub fn Library.publish(
+  edit self,
+  id: ArchiveId,
+  tags: [TagId],
+  at: Moment?,
+  now: Moment,
+  arrangement: Version,
+) {
   if @stories.find(it => it.id, id) is not none { fail Refusal.already_published }
   if at is some(given) and given > now { fail Refusal.in_the_future }
-  published = at else now
-  story = Story { id, published, first_tags: tags, tags, tagged: published }
+  published = Event { at: at else now, arrangement }
+  story = Story { id, published, first_tags: tags, tags, tagged: published.at }
   @stories.insert(@stories.size() + 1, story)
 }
 
@@ -62,11 +90,12 @@ pub fn Library.thank(
   reader: ArchiveId,
   at: Moment?,
   now: Moment,
+  arrangement: Version,
 ) -> Bool {
   (number, story) = @stories.find(it => it.id, id) else fail Refusal.unknown_story
   given = story.time_of_event(at, now)
   if @thanks.has((number, reader)) { return false }
-  @thanks.insert((number, reader), given)
+  @thanks.insert((number, reader), Event { at: given, arrangement })
   true
 }
 
@@ -75,7 +104,7 @@ pub fn Library.thank(
 fn Story.time_of_event(self, at: Moment?, now: Moment) -> Moment {
   given = at else return max(now, @tagged)
   if given > now { fail Refusal.in_the_future }
-  if given < @published { fail Refusal.before_publication }
+  if given < @published.at { fail Refusal.before_publication }
   given
 }
 
@@ -88,8 +117,8 @@ pub fn Library.story(self, number: StoryNumber) -> Story {
 // What a report counts.
 pub type Measure = stories | thanks
 
-// When a story was published, or when each of its thanks was given.
-pub fn Library.events(self, measure: Measure, number: StoryNumber) -> List<Moment> {
+// A story's publication, or all of its thanks.
+pub fn Library.events(self, measure: Measure, number: StoryNumber) -> List<Event> {
   match measure {
     :stories => [@story(number).published]
     :thanks => @thanks.all().under(number).values()
@@ -103,6 +132,22 @@ pub fn Library.tagged_with_any(self, tags: [TagId]) -> Set<StoryNumber> {
   }
 
   found
+}
+
+// Also finds the stories that no longer have any of `tags`.
+pub fn Library.ever_tagged_with_any(self, tags: [TagId]) -> Set<StoryNumber> {
+  var found = @tagged_with_any(tags)
+  for tag in tags {
+    for row in @stories.all_with_key(it => it.dropped_first_tag, tag) { found.add(row.key()) }
+    for row in @retaggings.all_with_key(it => it.tag, tag) { found.add(row.key().0) }
+  }
+
+  found
+}
+
+pub fn Library.tag_history(self, number: StoryNumber) -> Timeline<List<TagId>> {
+  changes = @retaggings.all().under(number).map(row => (row.key().1, row.value()))
+  Timeline { first: @story(number).first_tags, changes }
 }
 
 // Whether every story in `earlier` is still here, as it was published, with its thanks.
