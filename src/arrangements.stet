@@ -106,15 +106,15 @@ fn Arrangements.neighbors(
   found
 }
 
-// All the tags that `start` leads to, including itself and its synonyms. Each comes with the
-// decision since which it has: the newest link on its oldest path, or 0 for `start`.
+// All the tags that `starts` lead to, including those and their synonyms. Each comes with the
+// decision since which it has: the newest link on its oldest path, or 0 for a start.
 pub fn Arrangements.walk(
   self,
   version: Version,
   direction: Direction,
-  start: TagId,
+  starts: [TagId],
 ) -> Map<TagId, Version> {
-  var since = Map.of_pairs([(start, 0)]), waiting: List<TagId> = [start], next = 0
+  var since = Map.of(starts, start => (start, 0)), waiting = copy starts, next = 0
   while next < waiting.size {
     tag = waiting[next]
     tag_since = since[tag]
@@ -133,7 +133,7 @@ pub fn Arrangements.walk(
 
 // Whether `tag` is today `other`, or one of its synonyms, or anywhere below it.
 fn Arrangements.counts_under(self, tag: TagId, other: TagId) -> Bool {
-  @walk(@latest(), :up, tag).has(other)
+  @walk(@latest(), :up, [tag]).has(other)
 }
 
 // The number of the merge or nesting of `tag` and `target` that stands today.
@@ -147,7 +147,7 @@ fn Arrangements.find_link(self, action: Action, tag: TagId, target: TagId) -> Ve
   none
 }
 
-fn Arrangements.merged_into(self, version: Version, tag: TagId) -> TagId? {
+pub fn Arrangements.merged_into(self, version: Version, tag: TagId) -> TagId? {
   for (number, link) in @decisions.all_with_key(it => it.tag, tag).to_list() {
     if link.action is :merge and link.stands(number, version) { return link.target }
   }

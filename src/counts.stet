@@ -14,7 +14,7 @@ pub fn stories_under(
   version: Version,
   tag: TagId,
 ) -> Set<StoryNumber> {
-  library.tagged_with_any(arrangements.walk(version, :down, tag).keys())
+  library.tagged_with_any(arrangements.walk(version, :down, [tag]).keys())
 }
 
 pub fn count(library: Library, arrangements: Arrangements, version: Version, tag: TagId) -> Counts {

@@ -7,7 +7,7 @@ import ./tags { TagId }
 pub data Scope { since: Map<TagId, Version> }
 
 pub fn scope_of(arrangements: Arrangements, version: Version, tag: TagId) -> Scope {
-  Scope { since: arrangements.walk(version, :down, tag) }
+  Scope { since: arrangements.walk(version, :down, [tag]) }
 }
 
 // The decision since which a story with these tags has counted here, or none if it doesn't count.

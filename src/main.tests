@@ -340,3 +340,59 @@ test "growth is split into new writing and reorganization" {
     expect archive().get("/growth?tag=b&to=2027-03-01").body == merged.body
   })
 }
+
+fn trending(query: Str = "") -> List<Text> {
+  reply = archive().get("/trending?{query}")
+  List.filled_by(reply.int_at("tags.size"), i => reply.text_at("tags.{i}.tag"))
+}
+
+test "tags trend by how much more was written than in the week before" {
+  with_server(() => {
+    decide("nest", "b", "broad")
+    decide("merge", "b2", "b")
+    _ = post_dated("/publications", "long ago", ["a"], "2027-02-15")
+    _ = post_dated("/publications", "last week", ["steady", "c"], "2027-02-22")
+    _ = post_dated("/publications", "this week", ["steady", "c", "a"], "2027-02-23")
+    publish("s1", ["b", "b2", "c"])
+    publish("s2", ["b2"])
+    expect trending() == ["b", "broad", "a", "c"] and trending("limit=1") == ["b"]
+    expect archive().get("/trending").json_at("tags.3")
+      == `{"tag":"c","recent":2,"previous":1,"rise":1}`
+    expect trending("arrangement=0") == ["b2", "a", "b", "c"]
+    expect trending("from=2027-02-15&to=2027-02-15") == ["a"]
+
+    _ = thank("last week", "ann")
+    expect trending("by=thanks") == ["c", "steady"]
+  })
+}
+
+test "merging, nesting and retagging don't make a tag trend" {
+  with_server(() => {
+    _ = post_dated("/publications", "old", ["a"], "2026-01-01")
+    publish("new", ["b"])
+    _ = thank("new", "ann")
+    decide("merge", "a", "quiet")
+    decide("nest", "b", "quiet")
+    retag("old", ["elsewhere"])
+    retag("new", ["b", "added"])
+    expect trending() == ["b"] and trending("by=thanks") == ["b"]
+    decide("merge", "b", "renamed")
+    expect trending() == []
+    decide("separate", "b", "renamed")
+    expect trending() == ["b"]
+  })
+}
+
+test "a steady tag doesn't trend when another joins it, or when an older story leaves it" {
+  with_server(() => {
+    for tag in ["a", "b"] {
+      _ = post_dated("/publications", "old {tag}", [tag], "2027-02-20")
+    }
+
+    decide("merge", "a", "b")
+    for tag in ["a", "b"] { publish("new {tag}", [tag]) }
+    expect trending() == []
+    retag("old b", [])
+    expect trending() == []
+  })
+}

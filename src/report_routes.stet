@@ -9,12 +9,15 @@ import ./counts
 import ./growth
 import ./queries { WantedArrangement, known_arrangement, known_tag, wanted_period }
 import ./state { database }
+import ./stories { Measure }
 import ./tags { TagName }
+import ./trending
 
 pub fn add_routes(edit router: http.Router<Text>) {
   router.read("GET /counts", show_counts)
   router.read("GET /trend", show_trend)
   router.read("GET /growth", show_growth)
+  router.read("GET /trending", list_trending)
   router.read("GET /decisions", list_decisions)
 }
 
@@ -116,6 +119,35 @@ fn show_growth(_: SignedIn<Text>, request: Request, query: GrowthQuery) -> Growt
 }
 
 type PageSize = Int where 1 <= it <= 1000
+
+data TrendingQuery is http.Query {
+  by: Measure = :stories,
+  from: Date?,
+  to: Date?,
+  arrangement: WantedArrangement?,
+  limit: PageSize = 20,
+}
+
+data TrendingReport is Json { from: Date, to: Date, arrangement: Version, tags: List<TrendingTag> }
+data TrendingTag { tag: Text, recent: Int, previous: Int, rise: Int }
+
+fn list_trending(_: SignedIn<Text>, request: Request, query: TrendingQuery) -> TrendingReport {
+  period = wanted_period(query.from, query.to)
+  database.read(request, state => {
+    version = known_arrangement(state, query.arrangement)
+    rising = trending.rising(state.library, state.arrangements, version, query.by, period)
+    var tags = rising.map(((tag, momentum)) => TrendingTag {
+      tag: state.tags.name(tag),
+      recent: momentum.recent,
+      previous: momentum.previous,
+      rise: momentum.rise(),
+    })
+
+    tags.sort_by(listed => (-listed.rise, listed.tag[..]))
+    tags.truncate(query.limit)
+    TrendingReport { from: period.first, to: period.last, arrangement: version, tags }
+  })
+}
 
 data DecisionsQuery is http.Query { tag: TagName?, after: Size = 0, limit: PageSize = 100 }
 data DecisionsReport is Json { decisions: List<ListedDecision> }

@@ -23,6 +23,7 @@ pub data Story {
 
 pub data StoryIndexes {
   id: store.Index<Text>,
+  published: store.Index<Moment>,
   tag: store.Index<TagId>,
   dropped_first_tag: store.Index<TagId>,
 }
@@ -30,6 +31,7 @@ pub data StoryIndexes {
 StoryIndexes is store.Indexes<StoryNumber, Story> {
   fn add_keys(edit self, _number: StoryNumber, story: Story) {
     @id.add_unique(story.id)
+    @published.add(story.published.at)
     for tag in story.tags { @tag.add(tag) }
     for tag in story.first_tags {
       if not story.tags.has(tag) { @dropped_first_tag.add(tag) }
@@ -45,12 +47,19 @@ RetaggingIndexes is store.Indexes<(StoryNumber, Moment), List<TagId>> {
   }
 }
 
+data ThanksIndexes { at: store.Index<Moment> }
+
+ThanksIndexes is store.Indexes<(StoryNumber, Text), Event> {
+  fn add_keys(edit self, _key: (StoryNumber, Text), event: Event) { @at.add(event.at) }
+}
+
 pub type Library {
   pub readonly stories: store.Table<StoryNumber, Story, store.InMemory, StoryIndexes> =
     store.Table(),
   retaggings: store.Table<(StoryNumber, Moment), List<TagId>, store.InMemory, RetaggingIndexes> =
     store.Table(),
-  thanks: store.Table<(StoryNumber, Text), Event> = store.Table(),  // by story and reader
+  // by story and reader
+  thanks: store.Table<(StoryNumber, Text), Event, store.InMemory, ThanksIndexes> = store.Table(),
 }
 
 pub Library is store.Tables { may edit }
@@ -123,6 +132,26 @@ pub fn Library.events(self, measure: Measure, number: StoryNumber) -> List<Event
     :stories => [@story(number).published]
     :thanks => @thanks.all().under(number).values()
   }
+}
+
+// The publications or thanks from `start` until just before `end`, by story.
+pub fn Library.events_between(
+  self,
+  measure: Measure,
+  start: Moment,
+  end: Moment,
+) -> Map<StoryNumber, List<Event>> {
+  var found = Map<StoryNumber, List<Event>>()
+  match measure {
+    :stories => for row in @stories.all_by(it => it.published).from(start).before(end) {
+      found[row.key()] = [row.read(story => story.published)]
+    }
+    :thanks => for row in @thanks.all_by(it => it.at).from(start).before(end) {
+      found.get_or_insert(row.key().0, []).push(row.value())
+    }
+  }
+
+  found
 }
 
 pub fn Library.tagged_with_any(self, tags: [TagId]) -> Set<StoryNumber> {

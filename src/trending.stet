@@ -1,0 +1,86 @@
+// Which tags are rising: those that earned more in a period than they had in the one before it.
+//
+// Both periods are counted under one arrangement, so a merge adds a tag's past along with its
+// present. Every doubt counts against the tag: the recent count has only what the tag earned, while
+// the previous one has all that was or is under it.
+import ./arrangements { Arrangements, Version }
+import ./credit { Scope }
+import ./periods { Period }
+import ./stories { Event, Library, Measure }
+import ./tags { TagId }
+import ./timelines { Timeline }
+
+pub data Momentum { recent: Int = 0, previous: Int = 0 }
+
+pub fn Momentum.rise(self) -> Int { @recent - @previous }
+
+// A story's tags over time, and its events in the two periods.
+data ActiveStory { history: Timeline<List<TagId>>, events: List<Event> }
+
+// `start` is where the recent period takes over from the previous one.
+fn ActiveStory.momentum(self, scope: Scope, start: Moment) -> Momentum {
+  since = @history.map(tags => scope.counts_since(tags))
+  now = since.latest()
+  var momentum = Momentum {}
+  for event in @events {
+    then = since.before(event.at)
+    if event.at >= start {
+      if credit.is_earned(event, then, now) { momentum.recent += 1 }
+    } else if then is not none or now is not none {
+      momentum.previous += 1
+    }
+  }
+
+  momentum
+}
+
+// `ever_tagged` has positions in `stories`.
+type Activity { stories: List<ActiveStory> = [], ever_tagged: Map<TagId, List<Int>> = Map() }
+
+fn Activity.of(library: Library, measure: Measure, start: Moment, end: Moment) -> Activity {
+  var activity = Activity {}
+  for story, events in library.events_between(measure, start, end) {
+    history = library.tag_history(story)
+    for tag in history.values().flat_map(tags => tags) {
+      activity.ever_tagged.get_or_insert(tag, []).push(activity.stories.size)
+    }
+
+    activity.stories.push(ActiveStory { history, events })
+  }
+
+  activity
+}
+
+fn Activity.momentum(self, scope: Scope, start: Moment) -> Momentum {
+  var positions = Set<Int>()
+  for tag, _ in scope.since { positions.extend(@ever_tagged.get(tag) else continue) }
+
+  var total = Momentum {}
+  for position in positions {
+    momentum = @stories[position].momentum(scope, start)
+    total.recent += momentum.recent
+    total.previous += momentum.previous
+  }
+
+  total
+}
+
+// Returns the main tags that are rising, in no particular order.
+pub fn rising(
+  library: Library,
+  arrangements: Arrangements,
+  version: Version,
+  measure: Measure,
+  period: Period,
+) -> List<(TagId, Momentum)> {
+  (start, end) = (period.start(), period.end())
+  activity = Activity.of(library, measure, start - (end - start), end)
+  var found = List<(TagId, Momentum)>()
+  for tag, _ in arrangements.walk(version, :up, activity.ever_tagged.keys()) {
+    if arrangements.merged_into(version, tag) is not none { continue }
+    momentum = activity.momentum(credit.scope_of(arrangements, version, tag), start)
+    if momentum.rise() > 0 { found.push((tag, momentum)) }
+  }
+
+  found
+}
