@@ -5,10 +5,15 @@ import server/http { Request, Response }
 import server/verbs { Verbs }
 import ./arrangements { Action, Refusal, Version }
 import ./callers { Volunteer }
+import ./counts { Counts }
+import ./preview
 import ./state { database }
 import ./tags { TagName }
 
-pub fn add_routes(edit router: http.Router<Text>) { router.write("POST /decisions", decide) }
+pub fn add_routes(edit router: http.Router<Text>) {
+  router.write("POST /decisions", decide)
+  router.read("GET /merge-preview", preview_merge)
+}
 
 data NewDecision is Json { action: Action, tag: TagName, target: TagName }
 data Decided is Json { arrangement: Version }
@@ -24,6 +29,35 @@ fn decide(volunteer: Volunteer, request: Request, posted: NewDecision) -> Respon
     }
 
     http.json_of(201, Decided { arrangement })
+  })
+}
+
+data ProposedMerge is http.Query { tag: TagName, target: TagName }
+data PreviewReport is Json { arrangement: Version, main_tag: Text, changes: List<ListedChange> }
+data ListedChange { tag: Text, before: Counts, after: Counts }
+
+fn preview_merge(_: Volunteer, request: Request, proposed: ProposedMerge) -> PreviewReport {
+  database.read(request, state => {
+    var tags = copy state.tags
+
+    // allow(lost-edit): a merge may name a new tag, which a preview mustn't save.
+    tag = tags.find_or_add(proposed.tag)
+    target = tags.find_or_add(proposed.target)
+    found = preview.merge(state.library, state.arrangements, tag, target) catch refusal {
+      fail explain(refusal)
+    }
+
+    changes = found.changes.map(change => ListedChange {
+      tag: tags.name(change.tag),
+      before: change.before,
+      after: change.after,
+    })
+
+    PreviewReport {
+      arrangement: state.arrangements.latest(),
+      main_tag: tags.name(found.main_tag),
+      changes: changes.sorted_by(change => change.tag[..]),
+    }
   })
 }
 
