@@ -1,8 +1,11 @@
 // These tests run the real server on a simulated network, disk and clock, which starts on
 // 2027-03-01 just after 09:00 UTC.
 import json
+import random { Rng }
 import tasks
+import time
 import server/scenarios { Reply, TestClient, anonymous, as_user, day, kill, start, wait }
+import ./model { Link, Model, Tagging, minutes_a_day, tag_count }
 
 with scenarios
 
@@ -428,5 +431,163 @@ test "a preview is refused as its merge would be" {
     expect refusal(preview("a", "b")) == "409 own_ancestor"
     expect refusal(preview("new", "NEW")) == "409 already_synonyms"
     expect archive().get("/merge-preview?tag=a&target=c").status() == 403
+  })
+}
+
+// The rest of this file runs random histories on the server and on the model in model.tests.
+
+fn moment_of(minute: Int) -> Moment {
+  time.Date { year: 2027, month: 3, day: 1 }.start_of_day() + 1m * minute
+}
+
+fn minute_now() -> Int { (Clock.now() - moment_of(0)).seconds() / 60 }
+
+fn tag_name(tag: Int) -> Text { "t{tag}" }
+
+fn random_tags(edit rng: Rng) -> List<Int> {
+  List.filled_by(rng.below(3), _ => rng.below(tag_count))
+}
+
+fn random_link(edit rng: Rng) -> Link {
+  Link { is_merge: rng.below(3) == 0, tag: rng.below(tag_count), target: rng.below(tag_count) }
+}
+
+// Posts an event that happens now, or at an earlier quarter of a day, so that some fall at midnight
+// or at the same moment as another. Returns its time, or none if it was before `earliest`.
+fn post_event(edit rng: Rng, path: Str, take body: json.Writer, earliest: Int) -> Int? {
+  is_dated = rng.below(3) == 0
+  at = if is_dated { (minute_now() / 360 - rng.below(6)) * 360 } else { minute_now() }
+  reply =
+    archive().post(path, (if is_dated { body.put("at", moment_of(at)) } else { body }).finish())
+  expect reply.status() == if at < earliest { 409 } else if path == "/thanks" { 200 } else { 204 }
+  if at < earliest { none } else { at }
+}
+
+fn post_random_event(edit rng: Rng, edit plain: Model) {
+  number = if rng.below(3) == 0 { plain.stories.size } else { rng.below(plain.stories.size + 1) }
+  body = json.object().put("story", "s{number}")
+  tags = random_tags(edit rng)
+  names = tags.map(tag => tag_name(tag))
+  edit story = plain.stories.get(number) else {
+    at = post_event(edit rng, "/publications", body.put("tags", names), -model.never_yet)
+      else return
+    return plain.stories.push(model.Story { taggings: [Tagging { at, tags }] })
+  }
+
+  published = story.taggings[0].at
+  if rng.below(3) == 0 {
+    at = post_event(edit rng, "/retaggings", body.put("tags", names), published) else return
+    story.taggings.push(Tagging { at, tags })
+  } else {
+    reader = rng.below(4)
+    at = post_event(edit rng, "/thanks", body.put("reader", "r{reader}"), published) else return
+    if not story.thanks.has(reader) { story.thanks[reader] = at }
+  }
+}
+
+fn Model.counts_json(self, links: [Link], tag: Int) -> Text {
+  json.object()
+    .put("stories", @count(links, tag, false))
+    .put("thanks", @count(links, tag, true))
+    .finish()
+}
+
+fn check_preview(plain: Model, merge: Link) {
+  links = plain.links(plain.latest())
+  reply = preview(tag_name(merge.tag), tag_name(merge.target))
+  expect reply.status() == if model.may_add(links, merge) { 200 } else { 409 }
+  if reply.status() != 200 { return }
+  var changes = List<Text>()
+  for tag in 0..tag_count {
+    (before, after) = (plain.counts_json(links, tag), plain.counts_json(links + [merge], tag))
+    if model.is_main(links, tag) and before != after {
+      changes.push("\{\"tag\":\"t{tag}\",\"before\":{before},\"after\":{after}}")
+    }
+  }
+
+  expect reply.json_at("changes") == "[{changes.join(",")}]"
+}
+
+fn post_random_decision(edit rng: Rng, edit plain: Model) {
+  links = plain.links(plain.latest())
+  if rng.below(4) == 0 and rng.choice(links) is some(link) {
+    decide(
+      if link.is_merge { "separate" } else { "unnest" },
+      tag_name(link.tag),
+      tag_name(link.target),
+    )
+    return plain.toggle(link, minute_now())
+  }
+
+  link = random_link(edit rng)
+  if link.is_merge { check_preview(plain, link) }
+  queries = ["from={time.date(Clock.now())}", "by=thanks"]
+  listed = queries.map(query => trending(query))
+  reply =
+    propose(if link.is_merge { "merge" } else { "nest" }, tag_name(link.tag), tag_name(link.target))
+  expect reply.status() == if model.may_add(links, link) { 201 } else { 409 }
+  if reply.status() == 201 { plain.toggle(link, minute_now()) }
+
+  // Whatever the model says, a merge or a nesting never puts a tag on the trending list.
+  for i, query in queries { expect trending(query).all(tag => listed[i].has(tag)) }
+}
+
+fn check_reports(edit rng: Rng, plain: Model) {
+  version = if rng.below(2) == 0 { plain.latest() } else { rng.below(plain.latest() + 1) }
+  links = plain.links(version)
+  from = (minute_now() / minutes_a_day - rng.below(3)) * minutes_a_day
+  end = from + (1 + rng.below(2)) * minutes_a_day
+  period = "from={time.date(moment_of(from))}&to={time.date(moment_of(end - 1))}"
+  for (measure, new, of_thanks) in [
+    ("stories", "new_writing", false),
+    ("thanks", "new_thanks", true),
+  ] {
+    for tag in 0..tag_count {
+      counted = archive().get("/counts?tag=t{tag}&arrangement={version}")
+      expect counted.int_at(measure) == plain.count(links, tag, of_thanks)
+      trend = archive().get("/trend?tag=t{tag}&arrangement={version}&{period}")
+      expect trend.int_at("days.0.{measure}")
+        == plain.count(links, tag, of_thanks, from, from + minutes_a_day)
+      growth = archive().get("/growth?tag=t{tag}&{period}")
+      expect ["before", new, "reorganization", "after"].map(
+        part => growth.int_at("{measure}.{part}")
+      ) == plain.growth(tag, of_thanks, from, end)
+    }
+
+    listed = archive().get("/trending?by={measure}&arrangement={version}&{period}")
+    expect List.filled_by(listed.int_at("tags.size"), i => {
+      (
+        listed.text_at("tags.{i}.tag"),
+        listed.int_at("tags.{i}.recent"),
+        listed.int_at("tags.{i}.previous"),
+      )
+    }) == plain.trending(version, of_thanks, from, end).map(row => (tag_name(row.0), row.1, row.2))
+  }
+}
+
+test "every report agrees with the model" (seed: u64) {
+  set_time_limit(120s)
+  with_server(() => {
+    // This makes every tag known, and leaves nothing counted.
+    _ = post_dated(
+      "/publications",
+      "all",
+      List.filled_by(tag_count, tag => tag_name(tag)),
+      "2020-01-01",
+    )
+    _ = post_dated("/retaggings", "all", [], "2020-01-02")
+
+    wait(5m)  // so that no step shares its minute with a dated event
+    var rng = random.new(seed), plain = Model {}
+    for step in 1..=80 {
+      wait(if rng.below(10) == 0 { 12h } else { 10m })
+      if rng.below(3) == 0 {
+        post_random_decision(edit rng, edit plain)
+      } else {
+        post_random_event(edit rng, edit plain)
+      }
+
+      if step % 20 == 0 { check_reports(edit rng, plain) }
+    }
   })
 }

@@ -1,0 +1,144 @@
+// A slow, plain version of the service, written from README.md. It calls none of the real code.
+// Its time is a count of minutes since 2027-03-01T00:00Z, and its tags are numbers.
+
+pub const tag_count = 6
+pub const minutes_a_day = 1440
+
+pub data Link { is_merge: Bool, tag: Int, target: Int }
+pub data Tagging { at: Int, tags: List<Int> }
+
+// The first tagging is the publication. The others are in the order that they arrived.
+pub data Story { taggings: List<Tagging>, thanks: Map<Int, Int> = Map() }
+
+// Each link that stands, with the time at which it was made.
+pub data Arrangement { at: Int, links: Map<Link, Int> }
+
+pub data Model {
+  stories: List<Story> = [],
+  arrangements: List<Arrangement> = [Arrangement { at: -1, links: Map() }],
+}
+
+pub fn is_under(links: [Link], tags: [Int], broad: Int) -> Bool {
+  var reached = Set.of(tags)
+  for _ in 0..tag_count {
+    for link in links {
+      if reached.has(link.tag) { reached.add(link.target) }
+      if link.is_merge and reached.has(link.target) { reached.add(link.tag) }
+    }
+  }
+
+  reached.has(broad)
+}
+
+pub fn is_main(links: [Link], tag: Int) -> Bool {
+  not links.any(link => link.is_merge and link.tag == tag)
+}
+
+pub fn may_add(links: List<Link>, new: Link) -> Bool {
+  if links.has(new) { return false }
+  if new.is_merge and not is_main(links, new.tag) { return false }
+  if new.is_merge and is_under(links.filter(link => link.is_merge), [new.tag], new.target) {
+    return false
+  }
+
+  all = links + [new]
+  all.all(link => link.is_merge or not is_under(all, [link.target], link.tag))
+}
+
+pub fn Model.links(self, version: Int) -> List<Link> { @arrangements[version].links.keys() }
+
+pub fn Model.latest(self) -> Int { @arrangements.size - 1 }
+
+// Makes the link, or undoes it if it stands.
+pub fn Model.toggle(edit self, link: Link, at: Int) {
+  var links = copy @arrangements[@latest()].links
+  if links.swap_remove(link) is none { links[link] = at }
+  @arrangements.push(Arrangement { at, links })
+}
+
+fn Story.tags_before(self, moment: Int) -> List<Int> {
+  var latest = @taggings[0]
+  for tagging in @taggings {
+    if latest.at <= tagging.at < moment { latest = tagging }
+  }
+
+  latest.tags
+}
+
+fn Story.times(self, of_thanks: Bool) -> List<Int> {
+  if of_thanks { @thanks.values() } else { [@taggings[0].at] }
+}
+
+pub const never_yet = 1 << 40
+
+// The stories, or thanks, from `start` until before `end`, by today's tags.
+pub fn Model.count(
+  self,
+  links: [Link],
+  tag: Int,
+  of_thanks: Bool,
+  start: Int = -never_yet,
+  end: Int = never_yet,
+) -> Int {
+  under = @stories.filter(story => is_under(links, story.tags_before(never_yet), tag))
+  under.sum(story => story.times(of_thanks).count(at => start <= at < end))
+}
+
+fn Model.version_before(self, moment: Int) -> Int {
+  @arrangements[1..].count(arrangement => arrangement.at < moment)
+}
+
+// The count that the tag really had just before `moment`.
+pub fn Model.count_before(self, tag: Int, of_thanks: Bool, moment: Int) -> Int {
+  links = @links(@version_before(moment))
+  under = @stories.filter(story => is_under(links, story.tags_before(moment), tag))
+  under.sum(story => story.times(of_thanks).count(at => at < moment))
+}
+
+// What the tag earned from `start` until before `end`, as judged by the stories' tags at `judged`.
+pub fn Model.earned(
+  self,
+  version: Int,
+  tag: Int,
+  of_thanks: Bool,
+  start: Int,
+  end: Int,
+  judged: Int,
+) -> Int {
+  @stories.sum(story => story.times(of_thanks).count(at => {
+    older = @arrangements[version].links.filter((_, made) => made < at).keys()
+    start <= at < end
+      and is_under(older, story.tags_before(at), tag)
+      and is_under(older, story.tags_before(judged), tag)
+  }))
+}
+
+// Before, new, reorganization and after.
+pub fn Model.growth(self, tag: Int, of_thanks: Bool, start: Int, end: Int) -> List<Int> {
+  (before, after) = (@count_before(tag, of_thanks, start), @count_before(tag, of_thanks, end))
+  new = @earned(@version_before(end), tag, of_thanks, start, end, judged: end)
+  [before, new, after - before - new, after]
+}
+
+// Each trending tag, with its recent and previous counts.
+pub fn Model.trending(
+  self,
+  version: Int,
+  of_thanks: Bool,
+  start: Int,
+  end: Int,
+) -> List<(Int, Int, Int)> {
+  links = @links(version)
+  var found = List<(Int, Int, Int)>()
+  for tag in 0..tag_count {
+    recent = @earned(version, tag, of_thanks, start, end, judged: never_yet)
+    previous = @stories.sum(story => story.times(of_thanks).count(at => {
+      start - (end - start) <= at < start
+        and is_under(links, story.tags_before(at) + story.tags_before(never_yet), tag)
+    }))
+
+    if is_main(links, tag) and recent > previous { found.push((tag, recent, previous)) }
+  }
+
+  found.sorted_by(((tag, recent, previous)) => (previous - recent, tag))
+}
