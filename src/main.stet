@@ -15,7 +15,9 @@ import ./volunteer_routes
 fn add_routes(edit router: http.Router<Text>) {
   archive_routes.add_routes(edit router)
   volunteer_routes.add_routes(edit router)
-  report_routes.add_routes(edit router)
+
+  // A report on one of the broadest tags takes seconds, and should finish even on a busy server.
+  router.with(http.Options { slow: :finish }, group => report_routes.add_routes(edit group))
   router.health("/healthz", () => true)
 }
 

@@ -16,9 +16,12 @@ pub fn merge(library: Library, today: Arrangements, tag: TagId, target: TagId) -
   // allow(lost-edit): this is a dry run.
   version = merged.decide(:merge, tag, target, by: "", now: Moment.epoch())
 
-  // Only the two tags and those above them can gain anything.
+  // A tag can only gain anything if it's above exactly one of the two.
+  above_tag = today.walk(today.latest(), :up, [tag])
+  above_target = today.walk(today.latest(), :up, [target])
   var changes = List<Change>()
-  for above, _ in today.walk(today.latest(), :up, [tag, target]) {
+  for above in above_tag.keys() + above_target.keys() {
+    if above_tag.has(above) and above_target.has(above) { continue }
     if today.merged_into(today.latest(), above) is not none { continue }
     before = counts.count(library, today, today.latest(), above)
     after = counts.count(library, merged, version, above)

@@ -12,7 +12,10 @@ import ./tags { TagName }
 
 pub fn add_routes(edit router: http.Router<Text>) {
   router.write("POST /decisions", decide)
-  router.read("GET /merge-preview", preview_merge)
+  router.with(
+    http.Options { slow: :finish },
+    group => group.read("GET /merge-preview", preview_merge),
+  )
 }
 
 data NewDecision is Json { action: Action, tag: TagName, target: TagName }
