@@ -4,7 +4,9 @@ import json
 import random { Rng }
 import tasks
 import time
-import server/scenarios { Reply, TestClient, anonymous, as_user, day, kill, start, wait }
+import server/scenarios {
+  Reply, TestClient, anonymous, as_user, day, kill, move_clock, run_command, start, wait,
+}
 import ./model { Link, Model, Tagging, minutes_a_day, tag_count }
 
 with scenarios
@@ -434,6 +436,33 @@ test "a preview is refused as its merge would be" {
   })
 }
 
+test "whatever fails, a decision that's retried under its key is made once" {
+  with_server(() => {
+    decide("merge", "a", "b")
+    vera = client("vera").with_header("idempotency-key", "key")
+    body = `{"action":"separate","tag":"a","target":"b"}`
+    _ = simulate(() => vera.post("/decisions", body))
+    expect vera.post("/decisions", body).body == `{"arrangement":2}`
+    expect counts("a").text_at("main_tag") == "a" and counts("a").int_at("arrangement") == 2
+  })
+}
+
+test "a retagging still takes effect after the clock is set back" {
+  with_server(() => {
+    publish("s1", ["a"])
+    move_clock(-1h)
+    retag("s1", ["b"])
+    expect stories_under("a") == 0 and stories_under("b") == 1
+  })
+}
+
+test "the server won't start if a volunteer shares the archive's name or token" {
+  shared = each("archive:token-of-the-vera", "vera:token-of-the-archive")
+  scenarios.run(main, autostart: false, settings: [tokens[0], "VOLUNTEER_TOKENS={shared}"], () => {
+    expect run_command("").exit_code == 2
+  })
+}
+
 // The rest of this file runs random histories on the server and on the model in model.tests.
 
 fn moment_of(minute: Int) -> Moment {
@@ -588,6 +617,43 @@ test "every report agrees with the model" (seed: u64) {
       }
 
       if step % 20 == 0 { check_reports(edit rng, plain) }
+    }
+  })
+}
+
+// This doesn't use the model. The tags "x0", "x1"… get one merge more than "y0", "y1"…, and
+// otherwise the same stories and decisions.
+test "once a merge is undone, nothing shows that it was made" (seed: u64) {
+  with_server(() => {
+    var rng = random.new(seed)
+    for world in ["x", "y"] {
+      publish(world, List.filled_by(tag_count, tag => "{world}{tag}"))
+    }
+
+    decide("merge", "x0", "x1")
+    for step in 0..20 {
+      link = random_link(edit rng)
+      action = if link.is_merge { "merge" } else { "nest" }
+      if propose(action, "x{link.tag}", "x{link.target}").status() == 201 {
+        decide(action, "y{link.tag}", "y{link.target}")
+      }
+
+      tags = random_tags(edit rng)
+      for world in ["x", "y"] {
+        publish("{world}{step}", tags.map(tag => "{world}{tag}"))
+        _ = thank("{world}{step / 2}", "r{step}")
+      }
+    }
+
+    decide("separate", "x0", "x1")
+    for tag in 0..tag_count {
+      expect counts("x{tag}").body.replace(`"x`, `"y`) == counts("y{tag}").body
+    }
+
+    for query in ["by=stories", "by=thanks"] {
+      listed = trending(query)
+      expect listed.filter_map(tag => tag.strip_prefix("x"))
+        == listed.filter_map(tag => tag.strip_prefix("y"))
     }
   })
 }

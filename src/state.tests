@@ -1,0 +1,40 @@
+// Each test breaks a rule in `State.rules` on purpose, so that it's noticed if the rule is weakened
+// or removed.
+
+const now = Moment.epoch()
+
+fn is_allowed(before: State, after: State) -> Bool {
+  var tx = saved_state.fake_tx("", now)
+  saved_state.run_rules(before, after, edit tx)
+  tx.broken_rule is none
+}
+
+// Returns a state in which one story has one tag, and maybe thanks.
+fn with_story(tag: Str, is_thanked: Bool) -> State {
+  var state = State {}
+  state.library.publish("s1", [state.tags.find_or_add(tag)], none, now, 0)
+  if is_thanked { _ = state.library.thank("s1", "ann", none, now, 0) }
+  state
+}
+
+test "no tag is renamed, and no story or thanks is lost" {
+  before = with_story("a", is_thanked: true)
+  expect is_allowed(State {}, before)
+  expect not is_allowed(before, with_story("b", is_thanked: true))
+  expect not is_allowed(before, with_story("a", is_thanked: false))
+  expect not is_allowed(with_story("a", is_thanked: false), State { tags: before.tags })
+}
+
+fn with_decisions(actions: [arrangements.Action]) -> State {
+  var state = State {}
+  for action in actions { _ = state.arrangements.decide(action, 1, 2, "vera", now) }
+  state
+}
+
+test "a decision can be undone, but not removed, replaced or revived" {
+  merged = with_decisions([:merge])
+  separated = with_decisions([:merge, :separate])
+  expect is_allowed(merged, separated)
+  expect not is_allowed(merged, State {}) and not is_allowed(merged, with_decisions([:nest]))
+  expect not is_allowed(separated, merged)
+}
