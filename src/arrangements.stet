@@ -2,6 +2,8 @@
 //
 // A merge or a nesting is a link between the two tags that it named. Nothing is ever rewritten to
 // point at a main tag, so a link that's undone leaves no trace in any other.
+part proofs/arrangements
+
 import server/store
 import ./tags { TagId }
 
@@ -62,6 +64,51 @@ pub fn Arrangements.new() -> Arrangements { Arrangements {} }
 
 pub fn Arrangements.latest(self) -> Version { @decisions.size() }
 
+// Whether, in the arrangement `version`, the decision `link` puts `lower` directly under `upper`.
+// Two merged tags are each under the other.
+pub spec fn Arrangements.joins(
+  self,
+  version: Int,
+  link: Version,
+  lower: TagId,
+  upper: TagId,
+) -> Bool {
+  if not (Int.min_value() <= link <= Int.max_value()) { return false }
+  decision = @decisions.row(link) else return false
+  if link > version or (decision.undone_by is some(undoing) and undoing <= version) { return false }
+  match decision.action {
+    :nest => (decision.tag, decision.target) == (lower, upper)
+    :merge => (decision.tag, decision.target) == (lower, upper)
+      or (decision.tag, decision.target) == (upper, lower)
+    :separate | :unnest => false
+  }
+}
+
+// Which links a path may follow: those that stand in `version`, and are no newer than `newest`.
+pub spec data Way { version: Int, newest: Int, direction: Direction }
+
+// A path's last step crosses the link `link` from the tag `from`.
+pub spec type Path = empty | step(earlier: Path, from: TagId, link: Version)
+
+pub spec fn Arrangements.crosses(self, way: Way, link: Version, from: TagId, to: TagId) -> Bool {
+  link <= way.newest and match way.direction {
+    :up => @joins(way.version, link, from, to)
+    :down => @joins(way.version, link, to, from)
+  }
+}
+
+pub spec fn Arrangements.is_path(self, way: Way, path: Path, start: TagId, end: TagId) -> Bool {
+  match path {
+    :empty => start == end
+    :step(earlier, from, link) =>
+      @is_path(way, earlier, start, from) and @crosses(way, link, from, end)
+  }
+}
+
+pub spec fn Arrangements.reaches(self, way: Way, start: TagId, end: TagId) -> Bool {
+  any path: Path { @is_path(way, path, start, end) }
+}
+
 // The arrangement that stood just before `moment`.
 pub fn Arrangements.before(self, moment: Moment) -> Version {
   @decisions.all_by(it => it.at).before(moment).count()
@@ -91,13 +138,26 @@ fn Arrangements.neighbors(
   direction: Direction,
   tag: TagId,
 ) -> List<(TagId, Version)> {
+  spec way = Way { version, newest: version, direction }
+  claim every found in result { @crosses(way, found.1, tag, found.0) }
+  claim every link: Version, to: TagId {
+    if @crosses(way, link, tag, to) { result.has((to, link)) }
+  }
+
   rows = match direction {
     :up => @decisions.all_with_key(it => it.up_from, tag).to_list()
     :down => @decisions.all_with_key(it => it.down_from, tag).to_list()
   }
 
   var found = List<(TagId, Version)>()
-  for (number, link) in rows {
+  for done, (number, link) in rows {
+    invariant every step in found { @crosses(way, step.1, tag, step.0) }
+    invariant every i in 0..done {
+      every to: TagId {
+        if @crosses(way, rows[i].0, tag, to) { found.has((to, rows[i].0)) }
+      }
+    }
+
     if link.stands(number, version) {
       found.push((if link.tag == tag { link.target } else { link.tag }, number))
     }
@@ -114,13 +174,53 @@ pub fn Arrangements.walk(
   direction: Direction,
   starts: [TagId],
 ) -> Map<TagId, Version> {
+  claim every tag: TagId, newest: Version {
+    if newest >= 0 {
+      (result.get(tag) is some(since) and since <= newest)
+        == any start in starts { @reaches(Way { version, newest, direction }, start, tag) }
+    }
+  }
+
   var since = Map.of(starts, start => (start, 0)), waiting = copy starts, next = 0
+  prove every start in starts {
+    @reaches(Way { version, newest: 0, direction }, start, start)
+  } by {
+    @reaches_itself(Way { version, newest: 0, direction }, start)
+  }
+
   while next < waiting.size {
+    invariant 0 <= next <= waiting.size
+    invariant every start in starts { since.get(start) == some(0) }
+    invariant @are_reached(version, direction, starts, since)
+    invariant every tag: TagId {
+      if since.has(tag) {
+        waiting[next..].has(tag) or @is_spread(version, direction, since, tag, since[tag])
+      }
+    }
+
     tag = waiting[next]
     tag_since = since[tag]
-    for (neighbor, link) in @neighbors(version, direction, tag) {
+    neighbors = @neighbors(version, direction, tag)
+    for done, (neighbor, link) in neighbors {
+      invariant 0 <= next < waiting.size
+        and waiting[next] == tag
+        and since.get(tag) == some(tag_since)
+      invariant every start in starts { since.get(start) == some(0) }
+      invariant @are_reached(version, direction, starts, since)
+      invariant every other: TagId {
+        if since.has(other) and other != tag {
+          waiting[next + 1..].has(other)
+            or @is_spread(version, direction, since, other, since[other])
+        }
+      }
+
+      invariant every i in 0..done {
+        since.get(neighbors[i].0) is some(known) and known <= max(tag_since, neighbors[i].1)
+      }
+
       by_this_path = max(tag_since, link)
       if since.get(neighbor) is some(known) and known <= by_this_path { continue }
+      proof @reaches_further(version, direction, starts, tag, tag_since, link, neighbor)
       since[neighbor] = by_this_path
       waiting.push(neighbor)
     }
@@ -128,6 +228,7 @@ pub fn Arrangements.walk(
     next += 1
   }
 
+  proof @walk_is_exact(version, direction, starts, since)
   since
 }
 
