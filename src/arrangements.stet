@@ -2,7 +2,7 @@
 //
 // A merge or a nesting is a link between the two tags that it named. Nothing is ever rewritten to
 // point at a main tag, so a link that's undone leaves no trace in any other.
-part proofs/arrangements
+part proofs/arrangements, proofs/cycles
 
 import server/store
 import ./tags { TagId }
@@ -64,8 +64,16 @@ pub fn Arrangements.new() -> Arrangements { Arrangements {} }
 
 pub fn Arrangements.latest(self) -> Version { @decisions.size() }
 
-// Whether, in the arrangement `version`, the decision `link` puts `lower` directly under `upper`.
-// Two merged tags are each under the other.
+// Whether this decision puts `lower` directly under `upper`. Merged tags are each under the other.
+pub spec fn is_link(action: Action, tag: TagId, target: TagId, lower: TagId, upper: TagId) -> Bool {
+  match action {
+    :nest => (tag, target) == (lower, upper)
+    :merge => (tag, target) == (lower, upper) or (tag, target) == (upper, lower)
+    :separate | :unnest => false
+  }
+}
+
+// Whether the decision `link` stands in the arrangement `version`, and puts `lower` under `upper`.
 pub spec fn Arrangements.joins(
   self,
   version: Int,
@@ -76,12 +84,7 @@ pub spec fn Arrangements.joins(
   if not (Int.min_value() <= link <= Int.max_value()) { return false }
   decision = @decisions.row(link) else return false
   if link > version or (decision.undone_by is some(undoing) and undoing <= version) { return false }
-  match decision.action {
-    :nest => (decision.tag, decision.target) == (lower, upper)
-    :merge => (decision.tag, decision.target) == (lower, upper)
-      or (decision.tag, decision.target) == (upper, lower)
-    :separate | :unnest => false
-  }
+  is_link(decision.action, decision.tag, decision.target, lower, upper)
 }
 
 // Which links a path may follow: those that stand in `version`, and are no newer than `newest`.
@@ -107,6 +110,35 @@ pub spec fn Arrangements.is_path(self, way: Way, path: Path, start: TagId, end: 
 
 pub spec fn Arrangements.reaches(self, way: Way, start: TagId, end: TagId) -> Bool {
   any path: Path { @is_path(way, path, start, end) }
+}
+
+// Whether `tag` is `broad`, or one of its synonyms, or anywhere below it.
+pub spec fn Arrangements.is_under(self, version: Int, tag: TagId, broad: TagId) -> Bool {
+  @reaches(Way { version, newest: Int.max_value(), direction: :up }, tag, broad)
+}
+
+// No path leads from a broader tag back up to one that's nested under it.
+pub spec fn Arrangements.has_no_cycle(self, version: Int) -> Bool {
+  every link: Version, lower: TagId, upper: TagId {
+    if @joins(version, link, lower, upper) and @decisions.row(link)?.action == :nest {
+      not @is_under(version, upper, lower)
+    }
+  }
+}
+
+spec fn Arrangements.is_numbered(self) -> Bool {
+  every number: Version {
+    if @decisions.row(number) is some(decision) {
+      1 <= number <= @latest() and (decision.undone_by else 0) <= @latest()
+    }
+  }
+}
+
+// state.stet proves that every change keeps this true.
+pub spec fn Arrangements.is_valid(self) -> Bool {
+  @is_numbered() and every version: Version {
+    if version <= @latest() { @has_no_cycle(version) }
+  }
 }
 
 // The arrangement that stood just before `moment`.
@@ -234,11 +266,21 @@ pub fn Arrangements.walk(
 
 // Whether `tag` is today `other`, or one of its synonyms, or anywhere below it.
 fn Arrangements.counts_under(self, tag: TagId, other: TagId) -> Bool {
+  claim result == @is_under(@latest(), tag, other)
+
   @walk(@latest(), :up, [tag]).has(other)
 }
 
 // The number of the merge or nesting of `tag` and `target` that stands today.
 fn Arrangements.find_link(self, action: Action, tag: TagId, target: TagId) -> Version? {
+  claim if result is some(link) {
+    @decisions.row(link) is some(found)
+      and found.action == action
+      and found.tag == tag
+      and found.target == target
+      and @joins(@latest(), link, tag, target)
+  }
+
   for (number, link) in @decisions.all_with_key(it => it.tag, tag).to_list() {
     if link.action == action and link.target == target and link.stands(number, @latest()) {
       return number
@@ -292,6 +334,51 @@ pub fn Arrangements.decide(
   by: Str,
   now: Moment,
 ) -> Version {
+  spec earlier = old self
+  claim if fails { identical(self, earlier) }
+  claim if succeeds { result == earlier.latest() + 1 and result == @latest() }
+
+  // No tag becomes its own ancestor, and that's never the excuse for refusing a harmless link.
+  claim if earlier.is_valid() { @is_valid() }
+  claim if fails :own_ancestor {
+    earlier.is_under(earlier.latest(), target, tag)
+      or (action is :merge and earlier.is_under(earlier.latest(), tag, target))
+  }
+
+  // The earlier arrangements stay as they were.
+  claim if succeeds and earlier.is_valid() {
+    every version: Version, link: Version, lower: TagId, upper: TagId {
+      if version < result {
+        @joins(version, link, lower, upper) == earlier.joins(version, link, lower, upper)
+      }
+    }
+  }
+
+  // A merge or a nesting adds its own link, and touches no other.
+  claim if succeeds and earlier.is_valid() and action is :merge | :nest {
+    every link: Version, lower: TagId, upper: TagId {
+      @joins(result, link, lower, upper)
+        == if link == result {
+          is_link(action, tag, target, lower, upper)
+        } else {
+          earlier.joins(result - 1, link, lower, upper)
+        }
+    }
+  }
+
+  // An undoing removes the link that it names, and touches no other.
+  claim if succeeds and earlier.is_valid() and action is :separate | :unnest {
+    any undone: Version {
+      earlier.joins(result - 1, undone, tag, target)
+        and earlier.decisions.row(undone)?.action
+          == (if action is :separate { Action.merge } else { Action.nest })
+        and every link: Version, lower: TagId, upper: TagId {
+          @joins(result, link, lower, upper)
+            == (link != undone and earlier.joins(result - 1, link, lower, upper))
+        }
+    }
+  }
+
   number = @latest() + 1
   match action {
     :merge => if @merge_refusal(tag, target) is some(refusal) { fail refusal }
@@ -303,6 +390,7 @@ pub fn Arrangements.decide(
   // `before` relies on the times being in order, even if the clock is set back.
   at = if @decisions.get(number - 1) is some(previous) { max(now, previous.at) } else { now }
   @decisions.insert(number, Decision { action, tag, target, by, at })
+  proof if earlier.is_valid() { @stays_valid(earlier, action, tag, target) }
   number
 }
 

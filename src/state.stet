@@ -25,5 +25,12 @@ pub State is saved_state.Stored {
       "an earlier arrangement never changes",
       arrangements.keeps_all_of(before.arrangements),
     )
+
+    // No tag is its own ancestor, in today's arrangement or any earlier one.
+    if not tx.skips_proof {
+      proved require if before.arrangements.is_valid() { arrangements.is_valid() }
+    }
   }
 }
+
+pub proof fn new_state_is_valid() { claim State {}.arrangements.is_valid() }

@@ -184,3 +184,32 @@ proof fn Arrangements.walk_is_exact(
     @path_is_found(version, newest, direction, since, path, start, tag)
   }
 }
+
+proof fn Arrangements.path_follows(
+  self,
+  way: Way,
+  path: Path,
+  start: TagId,
+  middle: TagId,
+  end: TagId,
+) {
+  require @reaches(way, start, middle), @is_path(way, path, middle, end)
+  claim @reaches(way, start, end)
+
+  if path is :step(earlier, from, link) {
+    @path_follows(way, earlier, start, middle, from)
+    @one_more_step(way, start, from, link, end)
+  }
+}
+
+proof fn Arrangements.reach_is_transitive(self, way: Way, start: TagId, middle: TagId, end: TagId) {
+  claim if @reaches(way, start, middle) and @reaches(way, middle, end) { @reaches(way, start, end) }
+
+  prove every path: Path {
+    if @reaches(way, start, middle) and @is_path(way, path, middle, end) {
+      @reaches(way, start, end)
+    }
+  } by {
+    @path_follows(way, path, start, middle, end)
+  }
+}
