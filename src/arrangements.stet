@@ -264,6 +264,14 @@ pub fn Arrangements.walk(
   since
 }
 
+// The tags that count under `broad`.
+pub fn Arrangements.tags_under(self, version: Version, broad: TagId) -> List<TagId> {
+  claim every tag: TagId { result.has(tag) == @is_under(version, tag, broad) }
+
+  proof @down_mirrors_up(version, Int.max_value())
+  @walk(version, :down, [broad]).keys()
+}
+
 // Whether `tag` is today `other`, or one of its synonyms, or anywhere below it.
 fn Arrangements.counts_under(self, tag: TagId, other: TagId) -> Bool {
   claim result == @is_under(@latest(), tag, other)

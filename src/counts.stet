@@ -14,10 +14,21 @@ pub fn stories_under(
   version: Version,
   tag: TagId,
 ) -> Set<StoryNumber> {
-  library.tagged_with_any(arrangements.walk(version, :down, [tag]).keys())
+  // It's a set, so a story is in it once, however many of its tags and their paths lead there.
+  claim every number: StoryNumber {
+    result.has(number)
+      == (library.stories.row(number) is some(story)
+        and any own in story.tags { arrangements.is_under(version, own, tag) })
+  }
+
+  library.tagged_with_any(arrangements.tags_under(version, tag))
 }
 
 pub fn count(library: Library, arrangements: Arrangements, version: Version, tag: TagId) -> Counts {
+  spec under = stories_under(library, arrangements, version, tag)
+  claim result.stories == under.size
+  claim result.thanks == under.keys().sum(story => library.thanks_count(story))
+
   stories = stories_under(library, arrangements, version, tag)
   Counts { stories: stories.size, thanks: stories.keys().sum(story => library.thanks_count(story)) }
 }

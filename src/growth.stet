@@ -14,8 +14,13 @@ pub type Growth {
   pub readonly moved_in: Int = 0,
   pub readonly moved_out: Int = 0,
 }
+  claim @after == @before + @earned + @moved_in - @moved_out
 
-pub fn Growth.reorganization(self) -> Int { @moved_in - @moved_out }
+pub fn Growth.reorganization(self) -> Int {
+  claim @after - @before == @earned + result
+
+  @moved_in - @moved_out
+}
 
 fn Growth.add(edit self, counted_before: Bool, counts_after: Bool, is_earned: Bool) {
   if counted_before { @before += 1 }

@@ -30,6 +30,10 @@ pub data StoryIndexes {
 
 StoryIndexes is store.Indexes<StoryNumber, Story> {
   fn add_keys(edit self, _number: StoryNumber, story: Story) {
+    claim every tag: TagId {
+      @tag.has(tag) == ((old self).tag.has(tag) or story.tags.has(tag))
+    }
+
     @id.add_unique(story.id)
     @published.add(story.published.at)
     for tag in story.tags { @tag.add(tag) }
@@ -154,10 +158,28 @@ pub fn Library.events_between(
   found
 }
 
+fn Library.tagged_with(self, tag: TagId) -> List<StoryNumber> {
+  claim every number: StoryNumber {
+    result.has(number) == (@stories.row(number) is some(story) and story.tags.has(tag))
+  }
+
+  @stories.all_with_key(it => it.tag, tag).keys()
+}
+
 pub fn Library.tagged_with_any(self, tags: [TagId]) -> Set<StoryNumber> {
+  claim every number: StoryNumber {
+    result.has(number)
+      == (@stories.row(number) is some(story) and any tag in tags { story.tags.has(tag) })
+  }
+
   var found = Set<StoryNumber>()
-  for tag in tags {
-    for row in @stories.all_with_key(it => it.tag, tag) { found.add(row.key()) }
+  for done, tag in tags {
+    invariant every number: StoryNumber {
+      found.has(number)
+        == (@stories.row(number) is some(story) and any i in 0..done { story.tags.has(tags[i]) })
+    }
+
+    found.extend(@tagged_with(tag))
   }
 
   found

@@ -213,3 +213,43 @@ proof fn Arrangements.reach_is_transitive(self, way: Way, start: TagId, middle: 
     @path_follows(way, path, start, middle, end)
   }
 }
+
+proof fn Arrangements.path_reverses(
+  self,
+  way: Way,
+  back: Way,
+  path: Path,
+  start: TagId,
+  end: TagId,
+) {
+  require back == Way { ..way, direction: back.direction }, back.direction != way.direction
+  require @is_path(way, path, start, end)
+  claim @reaches(back, end, start)
+
+  @reaches_itself(back, end)
+  if path is :step(earlier, from, link) {
+    @path_reverses(way, back, earlier, start, from)
+    @one_more_step(back, end, end, link, from)
+    @reach_is_transitive(back, end, from, start)
+  }
+}
+
+pub proof fn Arrangements.down_mirrors_up(self, version: Version, newest: Version) {
+  spec up = Way { version, newest, direction: :up }
+  spec down = Way { version, newest, direction: :down }
+  claim every lower: TagId, upper: TagId {
+    @reaches(down, upper, lower) == @reaches(up, lower, upper)
+  }
+
+  prove every lower: TagId, upper: TagId, path: Path {
+    if @is_path(down, path, upper, lower) { @reaches(up, lower, upper) }
+  } by {
+    @path_reverses(down, up, path, upper, lower)
+  }
+
+  prove every lower: TagId, upper: TagId, path: Path {
+    if @is_path(up, path, lower, upper) { @reaches(down, upper, lower) }
+  } by {
+    @path_reverses(up, down, path, lower, upper)
+  }
+}
