@@ -206,6 +206,10 @@ pub fn Arrangements.walk(
   direction: Direction,
   starts: [TagId],
 ) -> Map<TagId, Version> {
+  claim every tag: TagId {
+    if result.get(tag) is some(since) { since >= 0 }
+  }
+
   claim every tag: TagId, newest: Version {
     if newest >= 0 {
       (result.get(tag) is some(since) and since <= newest)

@@ -3,7 +3,7 @@
 // Both periods are counted under one arrangement, so a merge adds a tag's past along with its
 // present. Every doubt counts against the tag: the recent count has only what the tag earned, while
 // the previous one has all that was or is under it.
-import ./arrangements { Arrangements, Version }
+import ./arrangements { Arrangements, Version, Way }
 import ./credit { Scope }
 import ./periods { Period }
 import ./stories { Event, Library, Measure }
@@ -17,8 +17,21 @@ pub fn Momentum.rise(self) -> Int { @recent - @previous }
 // A story's tags over time, and its events in the two periods.
 data ActiveStory { history: Timeline<List<TagId>>, events: List<Event> }
 
+// Whether something happened from `start` on, while the story had a tag that was already in
+// `scope`.
+spec fn ActiveStory.has_news_in(self, scope: Scope, start: Moment) -> Bool {
+  any event in @events {
+    event.at >= start and any own in @history.before(event.at) {
+      scope.since.get(own) is some(since) and since <= event.arrangement
+    }
+  }
+}
+
 // `start` is where the recent period takes over from the previous one.
 fn ActiveStory.momentum(self, scope: Scope, start: Moment) -> Momentum {
+  claim result.recent >= 0 and result.previous >= 0
+  claim if result.recent > 0 { @has_news_in(scope, start) }
+
   since = @history.map(tags => scope.counts_since(tags))
   now = since.latest()
   var momentum = Momentum {}
@@ -52,6 +65,10 @@ fn Activity.of(library: Library, measure: Measure, start: Moment, end: Moment) -
 }
 
 fn Activity.momentum(self, scope: Scope, start: Moment) -> Momentum {
+  claim if result.rise() > 0 {
+    any story in @stories { story.has_news_in(scope, start) }
+  }
+
   var positions = Set<Int>()
   for tag, _ in scope.since { positions.extend(@ever_tagged.get(tag) else continue) }
 
@@ -65,6 +82,45 @@ fn Activity.momentum(self, scope: Scope, start: Moment) -> Momentum {
   total
 }
 
+fn Activity.rising(
+  self,
+  arrangements: Arrangements,
+  version: Version,
+  start: Moment,
+) -> List<(TagId, Momentum)> {
+  // Reorganization alone never lists a tag. Something was published or thanked in the period, and
+  // the tags that the story had then led to it by decisions that were already made.
+  claim every listed in result { @has_news_under(arrangements, version, listed.0, start) }
+
+  var found = List<(TagId, Momentum)>()
+  for tag, _ in arrangements.walk(version, :up, @ever_tagged.keys()) {
+    invariant every listed in found { @has_news_under(arrangements, version, listed.0, start) }
+
+    if arrangements.merged_into(version, tag) is not none { continue }
+    momentum = @momentum(credit.scope_of(arrangements, version, tag), start)
+    if momentum.rise() > 0 { found.push((tag, momentum)) }
+  }
+
+  found
+}
+
+spec fn Activity.has_news_under(
+  self,
+  arrangements: Arrangements,
+  version: Version,
+  tag: TagId,
+  start: Moment,
+) -> Bool {
+  any story in @stories {
+    any event in story.events {
+      already_made = Way { version, newest: event.arrangement, direction: :up }
+      event.at >= start and any own in story.history.before(event.at) {
+        arrangements.reaches(already_made, own, tag)
+      }
+    }
+  }
+}
+
 // Returns the main tags that are rising, in no particular order.
 pub fn rising(
   library: Library,
@@ -74,13 +130,5 @@ pub fn rising(
   period: Period,
 ) -> List<(TagId, Momentum)> {
   (start, end) = (period.start(), period.end())
-  activity = Activity.of(library, measure, start - (end - start), end)
-  var found = List<(TagId, Momentum)>()
-  for tag, _ in arrangements.walk(version, :up, activity.ever_tagged.keys()) {
-    if arrangements.merged_into(version, tag) is not none { continue }
-    momentum = activity.momentum(credit.scope_of(arrangements, version, tag), start)
-    if momentum.rise() > 0 { found.push((tag, momentum)) }
-  }
-
-  found
+  Activity.of(library, measure, start - (end - start), end).rising(arrangements, version, start)
 }
