@@ -80,6 +80,16 @@ test "a publication may be dated in the past, but not in the future" {
   })
 }
 
+test "the archive's clock may be up to a minute ahead" {
+  with_server(() => {
+    body = json.object().put("story", "s1").put("tags", ["a"]).put("at", Clock.now() + 59s)
+    expect archive().post("/publications", body.finish()).status() == 204
+    expect thank("s1", "ann").status() == 200
+    retag("s1", ["b"])
+    expect counts("b").int_at("thanks") == 1
+  })
+}
+
 test "only the archive posts publications" {
   with_server(() => {
     expect anonymous().post("/publications", `{"story":"s1","tags":["a"]}`).status() == 401

@@ -72,6 +72,9 @@ pub fn Library.new() -> Library { Library {} }
 
 pub type Refusal = already_published | unknown_story | in_the_future | before_publication
 
+// The archive's clock may be a little ahead of this machine's.
+fn is_in_the_future(at: Moment, now: Moment) -> Bool { at > now + 1m }
+
 pub fn Library.publish(
   edit self,
   id: ArchiveId,
@@ -81,7 +84,7 @@ pub fn Library.publish(
   arrangement: Version,
 ) {
   if @stories.find(it => it.id, id) is not none { fail Refusal.already_published }
-  if at is some(given) and given > now { fail Refusal.in_the_future }
+  if at is some(given) and is_in_the_future(given, now) { fail Refusal.in_the_future }
   published = Event { at: at else now, arrangement }
   story = Story { id, published, first_tags: tags, tags, tagged: published.at }
   @stories.insert(@stories.size() + 1, story)
@@ -116,7 +119,7 @@ pub fn Library.thank(
 // story's publication and retaggings.
 fn Story.time_of_event(self, at: Moment?, now: Moment) -> Moment {
   given = at else return max(now, @tagged)
-  if given > now { fail Refusal.in_the_future }
+  if is_in_the_future(given, now) { fail Refusal.in_the_future }
   if given < @published.at { fail Refusal.before_publication }
   given
 }
