@@ -224,9 +224,8 @@ pub fn Arrangements.walk(
     @reaches_itself(Way { version, newest: 0, direction }, start)
   }
 
+  // A tag waits again whenever an older path to it is found, so that its neighbors get that too.
   while next < waiting.size {
-    invariant 0 <= next <= waiting.size
-    invariant every start in starts { since.get(start) == some(0) }
     invariant @are_reached(version, direction, starts, since)
     invariant every tag: TagId {
       if since.has(tag) {
@@ -241,7 +240,6 @@ pub fn Arrangements.walk(
       invariant 0 <= next < waiting.size
         and waiting[next] == tag
         and since.get(tag) == some(tag_since)
-      invariant every start in starts { since.get(start) == some(0) }
       invariant @are_reached(version, direction, starts, since)
       invariant every other: TagId {
         if since.has(other) and other != tag {

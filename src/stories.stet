@@ -176,14 +176,7 @@ pub fn Library.tagged_with_any(self, tags: [TagId]) -> Set<StoryNumber> {
   }
 
   var found = Set<StoryNumber>()
-  for done, tag in tags {
-    invariant every number: StoryNumber {
-      found.has(number)
-        == (@stories.row(number) is some(story) and any i in 0..done { story.tags.has(tags[i]) })
-    }
-
-    found.extend(@tagged_with(tag))
-  }
+  for tag in tags { found.extend(@tagged_with(tag)) }
 
   found
 }

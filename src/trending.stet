@@ -94,8 +94,6 @@ fn Activity.rising(
 
   var found = List<(TagId, Momentum)>()
   for tag, _ in arrangements.walk(version, :up, @ever_tagged.keys()) {
-    invariant every listed in found { @has_news_under(arrangements, version, listed.0, start) }
-
     if arrangements.merged_into(version, tag) is not none { continue }
     momentum = @momentum(credit.scope_of(arrangements, version, tag), start)
     if momentum.rise() > 0 { found.push((tag, momentum)) }

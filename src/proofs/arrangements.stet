@@ -1,4 +1,4 @@
-// Why a walk finds exactly the tags that a path leads to.
+// Why a walk finds exactly the tags that a path leads to, and how paths are joined and reversed.
 part of arrangements
 
 spec fn Arrangements.is_reached(self, way: Way, starts: [TagId], tag: TagId) -> Bool {
@@ -138,7 +138,6 @@ proof fn Arrangements.path_is_found(
 
   if path is :step(earlier, from, link) {
     @path_is_found(version, newest, direction, since, earlier, start, from)
-    prove @crosses(Way { version, newest: version, direction }, link, from, end)
   }
 }
 

@@ -58,11 +58,8 @@ proof fn Arrangements.path_with_link(
   if path is :step(rest, from, link) {
     @path_with_link(earlier, action, tag, target, rest, start, from)
     if link != @latest() {
-      earlier.reaches_itself(way, from)
       earlier.one_more_step(way, from, from, link, end)
       earlier.reach_is_transitive(way, start, from, end)
-      earlier.reach_is_transitive(way, tag, from, end)
-      earlier.reach_is_transitive(way, target, from, end)
     }
   }
 }
