@@ -23,3 +23,25 @@ SPEC.md is a short brief. These are the readings that were chosen, for the owner
 5. A tag's growth is exactly its new writing plus its reorganization.
 6. A preview shows what the merge would really do, and changes nothing.
 7. Nothing that was acknowledged is lost or counted twice, and an earlier arrangement never changes.
+
+## Other rules
+- Tags that differ only in case, in outer spaces or in how an accent was typed are one tag, which is
+  shown as it was first spelled.
+- A tag exists once a story or a decision has named it. A report on any other gets 404.
+- Synonyms have the same counts, whichever of them a story or a nesting named.
+- A tag is merged into at most one other at a time. Merging it into a synonym is allowed, and it
+  goes with that synonym if they're separated from the rest.
+- A tag can't be merged with one that's above or below it, until it's unnested.
+- An undoing has to name the same two tags as the decision did, and not their synonyms. Any
+  volunteer may undo any decision.
+- Decisions can't be backdated, so stories that are imported with earlier times reach a broad tag by
+  reorganization.
+- A story is published once. A reader's thanks for it count once, at the time that was posted first.
+- Retaggings may arrive in any order. The latest by `at` decides, and of two with the same time, the
+  last to arrive.
+- An event can't be before its story's publication, or more than a minute ahead of the server.
+- An event that's dated at the very moment of a decision or a retagging comes before it.
+- Any rise of 1 or more is trending, and ties are in the order of the tags' names. A period that ends
+  today is compared with a whole one, though today isn't over.
+- Limits: 200 characters in a tag, 200 tags on a story, 200 bytes in a story's or reader's id, a
+  century in a trend, and 1,000 rows in a list (by default 20 trending tags, or 100 decisions).

@@ -1,3 +1,65 @@
 # Totals Under Changing Tags
 
-An HTTP service that counts a fan fiction archive's stories and thanks by tag, while volunteers merge, separate and nest the tags. SPEC.md is the brief.
+An HTTP service that counts a fan fiction archive's stories and readers' thanks by tag, while volunteers merge, separate and nest the tags. It serves counts and trends under today's arrangement or an earlier one, splits growth into new writing and reorganization, and previews merges. SPEC.md is the brief, and NOTES.md has the open questions and the finer rules.
+
+## Running it
+
+    stet build
+    ARCHIVE_TOKENS=archive:[REDACTED] \
+    VOLUNTEER_TOKENS=vera:[REDACTED] tmp/main
+
+Each setting is a comma-separated list of `name:token`. The server listens on `HOST` and `PORT` (127.0.0.1:8080), and saves its data in the folder `DATA` (data/). In another shell:
+
+    archive() { curl -sH 'authorization: Bearer [REDACTED]' "127.0.0.1:8080$@"; }
+    vera() { curl -sH 'authorization: Bearer [REDACTED]' "127.0.0.1:8080$@"; }
+
+    archive /publications --json '{"story":"1","tags":["Spirk"]}'
+    archive /thanks --json '{"story":"1","reader":"ann"}'
+    vera /decisions --json '{"action":"nest","tag":"Kirk/Spock","target":"Star Trek"}'
+    vera '/merge-preview?tag=Spirk&target=Kirk/Spock'
+    vera /decisions --json '{"action":"merge","tag":"Spirk","target":"Kirk/Spock"}'
+    archive /publications --json '{"story":"2","tags":["Spirk","Star Trek"]}'
+
+    archive '/counts?tag=Star+Trek'                # 2 stories
+    archive '/counts?tag=Star+Trek&arrangement=1'  # 1 story, without the merge
+    archive '/growth?tag=Star+Trek'                # 1 by new writing, and 1 by reorganization
+    archive /trending
+
+## Routes
+
+| Route | Who | Takes | Gives |
+|-|-|-|-|
+| `POST /publications` | archive | `story`, `tags`, [`at`] | 204 |
+| `POST /retaggings` | archive | `story`, all of its `tags`, [`at`] | 204 |
+| `POST /thanks` | archive | `story`, `reader`, [`at`] | `counted`, which is false for a repeat |
+| `POST /decisions` | volunteer | `action`, `tag`, `target` | 201, and the new `arrangement` |
+| `GET /merge-preview` | volunteer | `tag`, `target` | The main tags whose counts would change, with both counts, or the merge's refusal |
+| `GET /counts` | either | `tag`, [`arrangement`] | Its `main_tag`, `stories` and `thanks` |
+| `GET /trend` | either | `tag`, [`from`, `to`, `arrangement`] | Its new stories and thanks on each day |
+| `GET /growth` | either | `tag`, [`from`, `to`] | Its counts `before` and `after`, and the difference as what's new and `reorganization` |
+| `GET /trending` | either | [`by`, `from`, `to`, `arrangement`, `limit`] | The rising main tags, steepest first. `by` is `stories` or `thanks` |
+| `GET /decisions` | either | [`tag`, `after`, `limit`] | The decisions in order, each with its `number`, and `undone_by` if it was undone |
+| `GET /healthz` | anyone | | 200 |
+
+- A POST takes JSON, and may have an `idempotency-key` header. A GET takes a query. A refusal is `{"error":"own_ancestor","message":"…"}`.
+- `action` is `merge` (`tag` into `target`) or `nest` (`tag` under `target`). `separate` and `unnest` undo those, given the same two tags. A *main tag* is one that isn't merged into another.
+- `arrangement` is a decision's number, for how the tags stood after it, or a date, for how they stood at its end. 0 is before any decision, and the default is today's.
+- `at` is an RFC 3339 time, and is now by default. `from` and `to` are dates in UTC, and both are included. By default `to` is today, and the period is seven days.
+
+**What's new.** A tag *earns* a publication or a thanks if the story counted under it at that moment and still does, both by decisions that were already made and still stand. Growth calls that new, and everything else reorganization. A tag is trending if it earned more in the period (`recent`) than it had in the equally long period before (`previous`). `previous` is counted under the same arrangement, with every story that was under the tag then or is now.
+
+## What's proved
+The proofs take the store's word for its tables.
+- A tag's stories are exactly those with a tag from which some path leads up to it, and each counts once. Its thanks are added up once for each of those stories.
+- No route can make a tag its own ancestor, even by way of a synonym, in today's arrangement or an earlier one. A decision is only refused as a cycle if it would make one.
+- A merge or a nesting adds just its own link, an undoing removes just the link that it names, and neither changes an earlier arrangement. With the first point, an undone merge leaves the counts that there would have been without it.
+- A trending tag has a publication or a thanks from the period, on a story whose tags then led to it by decisions that were already made. Finding the period's events, and a story's tags at the time, is only tested.
+- Growth's parts add up to `after` minus `before`. That each number is right is only tested.
+
+## What's only tested or checked
+- Every report is compared with a plain model (src/model.tests) on random histories, sent over HTTP. That covers trends, growth, the trending list, previews, and which decisions are accepted. Those runs also check that no merge or nesting puts a tag on the trending list.
+- Simulations check that crashes and disk faults lose no acknowledged thanks and repeat no decision, and that volunteers who act at once can't make a cycle. Plain tests cover who may call what, and how tags are spelled.
+- It's checked on every write that no tag, story, thanks or decision is removed or rewritten, apart from a retagging or an undoing.
+
+## Size
+All of the data is in memory, and each write is on disk before its reply. With 300,000 stories of ten tags each, a million thanks and 57,000 decisions, the server took 300 MB on four cores. A small tag's reports took about 1 ms. Those of a tag over every story took 0.4 to 3.5 s, and the week's trending list 0.3 s by stories or 1.2 s by thanks. Nothing is cached.
