@@ -412,6 +412,80 @@ test "a steady tag doesn't trend when another joins it, or when an older story l
   })
 }
 
+// Each trending tag, with its `recent` and `previous`.
+fn trending_rows(query: Str = "") -> List<(Text, Int, Int)> {
+  reply = archive().get("/trending?{query}")
+  List.filled_by(reply.int_at("tags.size"), i => {
+    (
+      reply.text_at("tags.{i}.tag"),
+      reply.int_at("tags.{i}.recent"),
+      reply.int_at("tags.{i}.previous"),
+    )
+  })
+}
+
+// Before, new, reorganization and after.
+fn growth_of(tag: Str, measure: Str = "stories") -> List<Int> {
+  reply = archive().get("/growth?tag={tag.percent_encode()}")
+  new = if measure == "stories" { "new_writing" } else { "new_thanks" }
+  ["before", new, "reorganization", "after"].map(part => reply.int_at("{measure}.{part}"))
+}
+
+test "a tag keeps its new writing when another is put between it and the stories" {
+  with_server(() => {
+    decide("nest", "Kirk/Spock", "Star Trek")
+    for story in ["s1", "s2", "s3"] { publish(story, ["Kirk/Spock"]) }
+    for reader in ["ann", "bo"] { _ = thank("s1", reader) }
+    decide("nest", "Original Series", "Star Trek")
+    decide("nest", "Kirk/Spock", "Original Series")
+    decide("unnest", "Kirk/Spock", "Star Trek")
+    expect growth_of("Star Trek") == [0, 3, 0, 3]
+    expect growth_of("Star Trek", "thanks") == [0, 2, 0, 2]
+    expect growth_of("Original Series") == [0, 0, 3, 3]
+    expect growth_of("Original Series", "thanks") == [0, 0, 2, 2]
+    expect trending_rows() == [("Kirk/Spock", 3, 0), ("Star Trek", 3, 0)]
+    expect trending_rows("by=thanks") == [("Kirk/Spock", 2, 0), ("Star Trek", 2, 0)]
+  })
+}
+
+test "a nesting that's made again brings back the new writing that the tag had, and no other" {
+  with_server(() => {
+    decide("nest", "Kirk/Spock", "Star Trek")
+    for story in ["s1", "s2", "s3"] { publish(story, ["Kirk/Spock"]) }
+    decide("unnest", "Kirk/Spock", "Star Trek")
+    expect growth_of("Star Trek") == [0, 0, 0, 0] and trending_rows() == [("Kirk/Spock", 3, 0)]
+
+    publish("s4", ["Kirk/Spock"])
+    decide("nest", "Kirk/Spock", "Star Trek")
+    expect growth_of("Star Trek") == [0, 3, 1, 4]
+    expect trending_rows() == [("Kirk/Spock", 4, 0), ("Star Trek", 3, 0)]
+    expect trending_rows("arrangement=1") == [("Kirk/Spock", 4, 0), ("Star Trek", 4, 0)]
+    expect trending_rows("arrangement=2") == [("Kirk/Spock", 4, 0)]
+  })
+}
+
+test "a tag keeps a story that's retagged with one that was nested under it later" {
+  with_server(() => {
+    decide("nest", "Kirk/Spock", "Star Trek")
+    publish("s1", ["Kirk/Spock"])
+    decide("nest", "Spock/McCoy", "Star Trek")
+    retag("s1", ["Spock/McCoy"])
+    expect growth_of("Star Trek") == [0, 1, 0, 1] and trending_rows() == [("Star Trek", 1, 0)]
+  })
+}
+
+test "a merge that was separated earns a tag nothing, however the story comes back" {
+  with_server(() => {
+    decide("merge", "A", "B")
+    publish("s1", ["A"])
+    decide("separate", "A", "B")
+    action = each("nest", "merge")
+    decide(action, "A", "B")
+    expect growth_of("B") == [0, 0, 1, 1]
+    expect trending_rows() == if action == "nest" { [("A", 1, 0)] } else { [] }
+  })
+}
+
 fn preview(tag: Str, target: Str) -> Reply {
   client("vera").get("/merge-preview?tag={tag}&target={target}")
 }
@@ -593,14 +667,8 @@ fn check_reports(edit rng: Rng, plain: Model) {
       ) == plain.growth(tag, of_thanks, from, end)
     }
 
-    listed = archive().get("/trending?by={measure}&arrangement={version}&{period}")
-    expect List.filled_by(listed.int_at("tags.size"), i => {
-      (
-        listed.text_at("tags.{i}.tag"),
-        listed.int_at("tags.{i}.recent"),
-        listed.int_at("tags.{i}.previous"),
-      )
-    }) == plain.trending(version, of_thanks, from, end).map(row => (tag_name(row.0), row.1, row.2))
+    expect trending_rows("by={measure}&arrangement={version}&{period}")
+      == plain.trending(version, of_thanks, from, end).map(row => (tag_name(row.0), row.1, row.2))
   }
 }
 
