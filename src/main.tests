@@ -735,3 +735,57 @@ test "once a merge is undone, nothing shows that it was made" (seed: u64) {
     }
   })
 }
+
+// The tests below use no model. They learn what a tag had by watching its count as each event is
+// posted. They have few tags, so that a story often has several paths to one.
+const few_tags: List<Text> = ["a", "b", "c", "d"]
+
+fn one_of_few(edit rng: Rng) -> Text { few_tags[rng.below(few_tags.size)] }
+
+fn make_few_tags_known() {
+  _ = post_dated("/publications", "all", few_tags, "2020-01-01")
+  _ = post_dated("/retaggings", "all", [], "2020-01-02")
+}
+
+// Adds to `had` how much `post` raises each tag's count.
+fn watch(edit had: Map<Text, Int>, measure: Str, post: fn()) {
+  before = few_tags.map(tag => counts(tag).int_at(measure))
+  post()
+  for i, tag in few_tags {
+    had.get_or_insert(tag, 0) += counts(tag).int_at(measure) - before[i]
+  }
+}
+
+// Makes or undoes a nesting, or now and then proposes a merge. It never separates.
+fn rearrange(edit rng: Rng) {
+  (tag, target) = (one_of_few(edit rng), one_of_few(edit rng))
+  if rng.below(20) == 0 {
+    _ = propose("merge", tag, target)
+  } else if propose("unnest", tag, target).status() != 201 {
+    _ = propose("nest", tag, target)
+  }
+}
+
+fn refile(edit rng: Rng, story: Str) {
+  if rng.below(5) > 0 { return rearrange(edit rng) }
+  retag(story, [one_of_few(edit rng), one_of_few(edit rng)])
+}
+
+test "however a story is refiled, a tag that it's under keeps just what it had as new" (seed: u64) {
+  set_time_limit(120s)
+  with_server(() => {
+    var rng = random.new(seed), stories = Map<Text, Int>(), thanks = Map<Text, Int>()
+    make_few_tags_known()
+    for _ in 0..6 { rearrange(edit rng) }
+    watch(edit stories, "stories", () => publish("s1", [one_of_few(edit rng)]))
+    for round in 0..6 {
+      watch(edit thanks, "thanks", () => { _ = thank("s1", "r{round}") })
+      for _ in 0..3 { refile(edit rng, "s1") }
+      for tag in few_tags {
+        growth = archive().get("/growth?tag={tag}")
+        expect (growth.int_at("stories.new_writing"), growth.int_at("thanks.new_thanks"))
+          == if stories_under(tag) == 1 { (stories[tag], thanks[tag]) } else { (0, 0) }
+      }
+    }
+  })
+}

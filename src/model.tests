@@ -95,6 +95,16 @@ pub fn Model.count_before(self, tag: Int, of_thanks: Bool, moment: Int) -> Int {
   under.sum(story => story.times(of_thanks).count(at => at < moment))
 }
 
+// Whether the story counted under the tag at the time `at`, for a report on the arrangement
+// `version`. A merge that no longer stands there was never made, even if a later one is just like
+// it.
+fn Model.had(self, version: Int, tag: Int, story: Story, at: Int) -> Bool {
+  reported = @arrangements[version].links
+  then = @arrangements[min(@version_before(at), version)].links
+  links = then.filter((link, made) => not link.is_merge or reported.get(link) == made).keys()
+  is_under(links, story.tags_before(at), tag)
+}
+
 // What the tag earned from `start` until before `end`, as judged by the stories' tags at `judged`.
 pub fn Model.earned(
   self,
@@ -106,10 +116,9 @@ pub fn Model.earned(
   judged: Int,
 ) -> Int {
   @stories.sum(story => story.times(of_thanks).count(at => {
-    older = @arrangements[version].links.filter((_, made) => made < at).keys()
     start <= at < end
-      and is_under(older, story.tags_before(at), tag)
-      and is_under(older, story.tags_before(judged), tag)
+      and @had(version, tag, story, at)
+      and is_under(@links(version), story.tags_before(judged), tag)
   }))
 }
 
