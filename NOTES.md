@@ -23,6 +23,8 @@ SPEC.md is a short brief. These are the readings that were chosen, for the owner
 5. A tag's growth is exactly its new writing plus its reorganization.
 6. A preview shows what the merge would really do, and changes nothing.
 7. Nothing that was acknowledged is lost or counted twice, and an earlier arrangement never changes.
+8. Refiling that leaves a story under a broad tag never turns that tag's new writing into
+   reorganization, unless the story was there only by a merge that has been separated.
 
 ## Other rules
 - Tags that differ only in case, in outer spaces or in how an accent was typed are one tag, which is

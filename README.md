@@ -46,18 +46,25 @@ Each setting is a comma-separated list of `name:token`. The server listens on `H
 - `arrangement` is a decision's number, for how the tags stood after it, or a date, for how they stood at its end. 0 is before any decision, and the default is today's.
 - `at` is an RFC 3339 time, and is now by default. `from` and `to` are dates in UTC, and both are included. By default `to` is today, and the period is seven days.
 
-**What's new.** A tag *earns* a publication or a thanks if the story counted under it at that moment and still does, both by decisions that were already made and still stand. Growth calls that new, and everything else reorganization. A tag is trending if it earned more in the period (`recent`) than it had in the equally long period before (`previous`). `previous` is counted under the same arrangement, with every story that was under the tag then or is now.
+**What's new.** A tag *had* a publication or a thanks if the story counted under it at that moment, by the story's tags and the decisions that stood then.
+- A nesting that was undone later still counts for this. A merge that has been separated, in the report's arrangement, is treated as never made, even if the same two tags were merged again.
+- If the report's arrangement is older than the event, it stands in for the one at that moment.
+
+A tag *earns* an event if it had it, and the story counts under it in the end, by any path, even if it was out of the tag in between. For growth, the end is the tags and the arrangement at the period's end. For trending, it's the story's present tags and the report's arrangement. Growth calls what the tag earned new, and everything else reorganization. So a story that first comes under a tag by a later decision or retagging is reorganization for that tag.
+
+A tag is trending if it earned more in the period (`recent`) than it had in the equally long period before (`previous`). `previous` is counted under the same arrangement, with every story that was under the tag then or is now.
 
 ## What's proved
 The proofs take the store's word for its tables.
 - A tag's stories are exactly those with a tag from which some path leads up to it, and each counts once. Its thanks are added up once for each of those stories.
 - No route can make a tag its own ancestor, even by way of a synonym, in today's arrangement or an earlier one. A decision is only refused as a cycle if it would make one.
 - A merge or a nesting adds just its own link, an undoing removes just the link that it names, and neither changes an earlier arrangement. With the first point, an undone merge leaves the counts that there would have been without it.
-- A trending tag has a publication or a thanks from the period, on a story whose tags then led to it by decisions that were already made. Finding the period's events, and a story's tags at the time, is only tested.
+- A trending tag has a publication or a thanks from the period, on a story whose tags then led to it by the decisions that stood then, leaving out separated merges. Finding the period's events, and a story's tags at the time, is only tested.
 - Growth's parts add up to `after` minus `before`. That each number is right is only tested.
 
 ## What's only tested or checked
-- Every report is compared with a plain model (src/model.tests) on random histories, sent over HTTP. That covers trends, growth, the trending list, previews, and which decisions are accepted. Those runs also check that no merge or nesting puts a tag on the trending list.
+- Every report is compared with a plain model (src/model.tests) on random histories, sent over HTTP. That covers trends, growth, the trending list, previews, and which decisions are accepted. Those runs also check that a merge or a nesting only puts a tag on the trending list by bringing back events that it had.
+- Without the model, a story is refiled at random, and each tag over it has to keep as new just the events that raised its count when they were posted.
 - Simulations check that crashes and disk faults lose no acknowledged thanks and repeat no decision, and that volunteers who act at once can't make a cycle. Plain tests cover who may call what, and how tags are spelled.
 - It's checked on every write that no tag, story, thanks or decision is removed or rewritten, apart from a retagging or an undoing.
 

@@ -5,6 +5,7 @@
 part proofs/arrangements, proofs/cycles
 
 import server/store
+import ./spans { Span, SpanSet }
 import ./tags { TagId }
 
 // Decisions are numbered from 1. Arrangement n is how the tags stood after decision n.
@@ -26,6 +27,13 @@ pub data Decision {
 fn Decision.stands(self, number: Version, version: Version) -> Bool {
   is_undone = @undone_by is some(undoing) and undoing <= version
   (@action is :merge | :nest) and number <= version and not is_undone
+}
+
+// The arrangements in which the decision with this number links its tags, as seen from the
+// arrangement `seen_from`. A merge that's separated by then was never made.
+fn Decision.span(self, number: Version, seen_from: Version) -> Span {
+  has_linked = @action is :nest or @stands(number, seen_from)
+  Span { start: number, end: if has_linked { @undone_by else seen_from + 1 } else { number } }
 }
 
 // A nesting leads up from its tag to its target. A merge leads up and down both ways.
@@ -87,14 +95,22 @@ pub spec fn Arrangements.joins(
   is_link(decision.action, decision.tag, decision.target, lower, upper)
 }
 
-// Which links a path may follow: those that stand in `version`, and are no newer than `newest`.
-pub spec data Way { version: Int, newest: Int, direction: Direction }
+// Whether the decision `link` is a merge that has been separated in the arrangement `version`.
+pub spec fn Arrangements.is_separated(self, version: Int, link: Version) -> Bool {
+  if not (Int.min_value() <= link <= Int.max_value()) { return false }
+  decision = @decisions.row(link) else return false
+  decision.action is :merge and decision.undone_by is some(undoing) and undoing <= version
+}
+
+// Which links a path may follow: those that stand in `version`, apart from the merges that have
+// been separated in `seen_from`.
+pub spec data Way { version: Int, seen_from: Int, direction: Direction }
 
 // A path's last step crosses the link `link` from the tag `from`.
 pub spec type Path = empty | step(earlier: Path, from: TagId, link: Version)
 
 pub spec fn Arrangements.crosses(self, way: Way, link: Version, from: TagId, to: TagId) -> Bool {
-  link <= way.newest and match way.direction {
+  not @is_separated(way.seen_from, link) and match way.direction {
     :up => @joins(way.version, link, from, to)
     :down => @joins(way.version, link, to, from)
   }
@@ -114,7 +130,7 @@ pub spec fn Arrangements.reaches(self, way: Way, start: TagId, end: TagId) -> Bo
 
 // Whether `tag` is `broad`, or one of its synonyms, or anywhere below it.
 pub spec fn Arrangements.is_under(self, version: Int, tag: TagId, broad: TagId) -> Bool {
-  @reaches(Way { version, newest: Int.max_value(), direction: :up }, tag, broad)
+  @reaches(Way { version, seen_from: version, direction: :up }, tag, broad)
 }
 
 // No path leads from a broader tag back up to one that's nested under it.
@@ -163,17 +179,29 @@ pub fn Arrangements.history(
   @decisions.all_with_key(it => it.names, named).after(after).limit(limit).to_list()
 }
 
-// The tags that one link leads to from `tag`, each with that link's number.
-fn Arrangements.neighbors(
+// The tags that a walk has come to, each with the arrangements in which one link has led there.
+type Arrivals = Map<TagId, List<SpanSet>>
+
+// Follows each link from `tag`, in those of `versions` in which the link is there.
+fn Arrangements.follow_links(
   self,
-  version: Version,
+  seen_from: Version,
   direction: Direction,
   tag: TagId,
-) -> List<(TagId, Version)> {
-  spec way = Way { version, newest: version, direction }
-  claim every found in result { @crosses(way, found.1, tag, found.0) }
-  claim every link: Version, to: TagId {
-    if @crosses(way, link, tag, to) { result.has((to, link)) }
+  versions: SpanSet,
+  edit waiting: Arrivals,
+) {
+  spec earlier = old waiting
+  proved require every version: Version {
+    if versions.holds(version) { version <= seen_from }
+  }
+
+  claim every to: TagId, version: Version {
+    has_arrived(waiting, to, version)
+      == (has_arrived(earlier, to, version)
+        or (versions.holds(version) and any link: Version {
+          @crosses(Way { version, seen_from, direction }, link, tag, to)
+        }))
   }
 
   rows = match direction {
@@ -181,97 +209,158 @@ fn Arrangements.neighbors(
     :down => @decisions.all_with_key(it => it.down_from, tag).to_list()
   }
 
-  var found = List<(TagId, Version)>()
   for done, (number, link) in rows {
-    invariant every step in found { @crosses(way, step.1, tag, step.0) }
-    invariant every i in 0..done {
-      every to: TagId {
-        if @crosses(way, rows[i].0, tag, to) { found.has((to, rows[i].0)) }
+    invariant every to: TagId, version: Version {
+      has_arrived(waiting, to, version)
+        == (has_arrived(earlier, to, version)
+          or (versions.holds(version) and any i in 0..done {
+            @crosses(Way { version, seen_from, direction }, rows[i].0, tag, to)
+          }))
+    }
+
+    neighbor = if link.tag == tag { link.target } else { link.tag }
+    span = link.span(number, seen_from)
+    prove every to: TagId, version: Version {
+      if version <= seen_from {
+        @crosses(Way { version, seen_from, direction }, number, tag, to)
+          == (to == neighbor and span.has(version))
       }
     }
 
-    if link.stands(number, version) {
-      found.push((if link.tag == tag { link.target } else { link.tag }, number))
+    if versions.within(span) is some(linked) { arrive(edit waiting, neighbor, linked) }
+  }
+}
+
+fn arrive(edit waiting: Arrivals, tag: TagId, take versions: SpanSet) {
+  claim every to: TagId, version: Version {
+    has_arrived(waiting, to, version)
+      == (has_arrived(old waiting, to, version) or (to == tag and (old versions).holds(version)))
+  }
+
+  waiting.get_or_insert(tag, []).push(versions)
+}
+
+// Returns false if `found` had the tag in all of these arrangements already.
+fn record(edit found: Map<TagId, SpanSet>, tag: TagId, arrivals: [SpanSet]) -> Bool {
+  claim every other: TagId, version: Version {
+    is_found(found, other, version)
+      == (is_found(old found, other, version)
+        or (other == tag and any versions in arrivals { versions.holds(version) }))
+  }
+
+  claim result or every version: Version {
+    is_found(found, tag, version) == is_found(old found, tag, version)
+  }
+
+  if edit found.get(tag) is some(known) { return known.add_all(arrivals) }
+  var versions = arrivals[0]
+  _ = versions.add_all(arrivals[1..])
+  found[tag] = versions
+  true
+}
+
+pub spec fn is_found(found: Map<TagId, SpanSet>, tag: TagId, version: Int) -> Bool {
+  found.get(tag) is some(versions) and versions.holds(version)
+}
+
+// All the tags that `starts` lead to in any arrangement from `oldest` to `newest`, including those
+// and their synonyms. Each comes with the arrangements in which they do, as seen from `newest`.
+pub fn Arrangements.walk_history(
+  self,
+  oldest: Version,
+  newest: Version,
+  direction: Direction,
+  starts: [TagId],
+) -> Map<TagId, SpanSet> {
+  spec walk = Walk { oldest, newest, direction, starts }
+  require oldest <= newest
+  claim every tag: TagId, version: Version {
+    is_found(result, tag, version)
+      == (oldest <= version <= newest and any start in starts {
+        @reaches(Way { version, seen_from: newest, direction }, start, tag)
+      })
+  }
+
+  all = SpanSet.of(Span { start: oldest, end: newest + 1 })
+  var found = Map<TagId, SpanSet>(), waiting = Arrivals()
+  for done, start in starts {
+    invariant every tag: TagId, version: Version {
+      has_arrived(waiting, tag, version) == (starts[..done].has(tag) and all.holds(version))
     }
+
+    arrive(edit waiting, start, all)
+  }
+
+  proof @starts_are_reached(walk)
+
+  // A tag's links are followed again whenever it's found in more arrangements.
+  while not waiting.is_empty() {
+    invariant every tag: TagId, version: Version {
+      if is_found(found, tag, version) or has_arrived(waiting, tag, version) {
+        @is_reached(walk, tag, version)
+      }
+    }
+
+    invariant every tag: TagId, version: Version {
+      if @is_due(walk, found, tag, version) {
+        is_found(found, tag, version) or has_arrived(waiting, tag, version)
+      }
+    }
+
+    round = replace(edit waiting, Map())
+    for next, arrivals in round {
+      invariant every tag: TagId, version: Version {
+        if is_found(found, tag, version) or has_arrived(waiting, tag, version) {
+          @is_reached(walk, tag, version)
+        }
+      }
+
+      invariant every tag: TagId, version: Version {
+        if @is_due(walk, found, tag, version) {
+          is_found(found, tag, version)
+            or has_arrived(waiting, tag, version)
+            or (_rest.has(tag) and has_arrived(round, tag, version))
+        }
+      }
+
+      if record(edit found, next, arrivals) {
+        proof @links_lead_further(walk, next)
+        @follow_links(newest, direction, next, found[next], edit waiting)
+      }
+    }
+  }
+
+  prove every tag: TagId, version: Version {
+    if @is_reached(walk, tag, version) { is_found(found, tag, version) }
+  } by {
+    @walk_is_complete(walk, found, version, tag)
   }
 
   found
 }
 
-// All the tags that `starts` lead to, including those and their synonyms. Each comes with the
-// decision since which it has: the newest link on its oldest path, or 0 for a start.
+// All the tags that `starts` lead to in one arrangement, including those and their synonyms.
 pub fn Arrangements.walk(
   self,
   version: Version,
   direction: Direction,
   starts: [TagId],
-) -> Map<TagId, Version> {
+) -> List<TagId> {
   claim every tag: TagId {
-    if result.get(tag) is some(since) { since >= 0 }
-  }
-
-  claim every tag: TagId, newest: Version {
-    if newest >= 0 {
-      (result.get(tag) is some(since) and since <= newest)
-        == any start in starts { @reaches(Way { version, newest, direction }, start, tag) }
+    result.has(tag) == any start in starts {
+      @reaches(Way { version, seen_from: version, direction }, start, tag)
     }
   }
 
-  var since = Map.of(starts, start => (start, 0)), waiting = copy starts, next = 0
-  prove every start in starts {
-    @reaches(Way { version, newest: 0, direction }, start, start)
-  } by {
-    @reaches_itself(Way { version, newest: 0, direction }, start)
-  }
-
-  // A tag waits again whenever an older path to it is found, so that its neighbors get that too.
-  while next < waiting.size {
-    invariant @are_reached(version, direction, starts, since)
-    invariant every tag: TagId {
-      if since.has(tag) {
-        waiting[next..].has(tag) or @is_spread(version, direction, since, tag, since[tag])
-      }
-    }
-
-    tag = waiting[next]
-    tag_since = since[tag]
-    neighbors = @neighbors(version, direction, tag)
-    for done, (neighbor, link) in neighbors {
-      invariant 0 <= next < waiting.size
-        and waiting[next] == tag
-        and since.get(tag) == some(tag_since)
-      invariant @are_reached(version, direction, starts, since)
-      invariant every other: TagId {
-        if since.has(other) and other != tag {
-          waiting[next + 1..].has(other)
-            or @is_spread(version, direction, since, other, since[other])
-        }
-      }
-
-      invariant every i in 0..done {
-        since.get(neighbors[i].0) is some(known) and known <= max(tag_since, neighbors[i].1)
-      }
-
-      by_this_path = max(tag_since, link)
-      if since.get(neighbor) is some(known) and known <= by_this_path { continue }
-      proof @reaches_further(version, direction, starts, tag, tag_since, link, neighbor)
-      since[neighbor] = by_this_path
-      waiting.push(neighbor)
-    }
-
-    next += 1
-  }
-
-  proof @walk_is_exact(version, direction, starts, since)
-  since
+  @walk_history(version, version, direction, starts).keys()
 }
 
 // The tags that count under `broad`.
 pub fn Arrangements.tags_under(self, version: Version, broad: TagId) -> List<TagId> {
   claim every tag: TagId { result.has(tag) == @is_under(version, tag, broad) }
 
-  proof @down_mirrors_up(version, Int.max_value())
-  @walk(version, :down, [broad]).keys()
+  proof @down_mirrors_up(version, version)
+  @walk(version, :down, [broad])
 }
 
 // Whether `tag` is today `other`, or one of its synonyms, or anywhere below it.

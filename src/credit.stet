@@ -1,52 +1,84 @@
-// Which publications and thanks a tag earned itself, and which came to it by reorganization.
-import ./arrangements { Arrangements, Version, Way }
+// Which publications and thanks a tag had when they happened, and which came to it by
+// reorganization.
+import ./arrangements { Arrangements, Version, Way, is_found }
+import ./spans { SpanSet }
 import ./stories { Event }
 import ./tags { TagId }
 
-// The tags that count under one tag in one arrangement, each with the decision since which it has.
-pub data Scope { since: Map<TagId, Version> }
+// Whether a story with these tags counted under `broad` in the arrangement `version`, for a report
+// on the arrangement `seen_from`.
+pub spec fn counted(
+  arrangements: Arrangements,
+  version: Int,
+  seen_from: Int,
+  tags: [TagId],
+  broad: TagId,
+) -> Bool {
+  any own in tags {
+    arrangements.reaches(Way { version, seen_from, direction: :up }, own, broad)
+  }
+}
 
-pub fn scope_of(arrangements: Arrangements, version: Version, tag: TagId) -> Scope {
-  claim every own: TagId, newest: Version {
-    if result.since.get(own) is some(since) and since <= newest {
-      arrangements.reaches(Way { version, newest, direction: :up }, own, tag)
-    }
+// What's under one tag, for a report on the arrangement `version`. `under` has each tag that is or
+// was, with the arrangements in which it was.
+pub data Scope { version: Version, under: Map<TagId, SpanSet> }
+
+pub spec fn Scope.covers(self, version: Int, tags: [TagId]) -> Bool {
+  any own in tags { is_found(@under, own, version) }
+}
+
+// The scope knows of no arrangement before `oldest`.
+pub fn scope_of(
+  arrangements: Arrangements,
+  oldest: Version,
+  version: Version,
+  tag: TagId,
+) -> Scope {
+  claim result.version == version
+  claim every then: Version, tags: List<TagId> {
+    result.covers(then, tags)
+      == (oldest <= then <= version and counted(arrangements, then, version, tags, tag))
   }
 
-  prove every newest: Version, own: TagId {
-    arrangements.reaches(Way { version, newest, direction: :down }, tag, own)
-      == arrangements.reaches(Way { version, newest, direction: :up }, own, tag)
+  prove every then: Version, own: TagId {
+    arrangements.reaches(Way { version: then, seen_from: version, direction: :down }, tag, own)
+      == arrangements.reaches(Way { version: then, seen_from: version, direction: :up }, own, tag)
   } by {
-    arrangements.down_mirrors_up(version, newest)
+    arrangements.down_mirrors_up(then, version)
   }
 
-  Scope { since: arrangements.walk(version, :down, [tag]) }
+  Scope { version, under: arrangements.walk_history(oldest, version, :down, [tag]) }
 }
 
-// The decision since which a story with these tags has counted here, or none if it doesn't count.
-pub fn Scope.counts_since(self, tags: [TagId]) -> Version? {
-  claim if result is some(since) {
-    any tag in tags { @since.get(tag) == some(since) }
-  }
+// The tags that count here in the report's arrangement.
+pub fn Scope.tags(self) -> List<TagId> { @under.keys().filter(tag => @under[tag].has(@version)) }
 
-  claim every tag in tags {
-    if @since.get(tag) is some(since) { result is some(first) and first <= since }
-  }
+// When a story with certain tags counts in a scope. It's worked out once for all of its events.
+pub type Standing { pub readonly version: Version, by_tag: List<read SpanSet> }
 
-  var earliest: Version? = none
-  for tag in tags {
-    since = @since.get(tag) else continue
-    earliest = min(since, earliest else since)
-  }
+pub fn Scope.standing(self, tags: [TagId]) -> Standing {
+  from self
+  claim result.version == @version
+  claim every version: Version { result.holds(version) == @covers(version, tags) }
 
-  earliest
+  var by_tag = List<read SpanSet>()
+  for tag in tags { by_tag.push(@under.get(tag) else continue) }
+  Standing { version: @version, by_tag }
 }
 
-// A tag earns an event if the story counted under it when that happened, and still does, by
-// decisions that were already made. `then` and `now` are `counts_since` for the tags that the story
-// had at the event, and for those that it ended up with.
-pub fn is_earned(event: Event, then: Version?, now: Version?) -> Bool {
-  then is some(since_then)
-    and now is some(since_now)
-    and max(since_then, since_now) <= event.arrangement
+pub spec fn Standing.holds(self, version: Int) -> Bool {
+  any versions in @by_tag { versions.holds(version) }
 }
+
+fn Standing.counts_in(self, version: Version) -> Bool {
+  claim result == @holds(version)
+
+  @by_tag.any(versions => versions.has(version))
+}
+
+// Whether the story counts in the report's arrangement.
+pub fn Standing.counts(self) -> Bool { @counts_in(@version) }
+
+// Whether the story counted when the event happened. If the report's arrangement is older than the
+// event, it stands in for the event's.
+pub fn Standing.had(self, event: Event) -> Bool { @counts_in(min(event.arrangement, @version)) }

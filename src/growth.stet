@@ -22,11 +22,11 @@ pub fn Growth.reorganization(self) -> Int {
   @moved_in - @moved_out
 }
 
-fn Growth.add(edit self, counted_before: Bool, counts_after: Bool, is_earned: Bool) {
+fn Growth.add(edit self, counted_before: Bool, counts_after: Bool, is_new: Bool) {
   if counted_before { @before += 1 }
   if counts_after { @after += 1 }
   match (counted_before, counts_after) {
-    (false, true) => if is_earned { @earned += 1 } else { @moved_in += 1 }
+    (false, true) => if is_new { @earned += 1 } else { @moved_in += 1 }
     (true, false) => @moved_out += 1
     (true, true) | (false, false) => {}
   }
@@ -40,19 +40,22 @@ pub fn split(
   period: Period,
 ) -> Growth {
   (start, end) = (period.start(), period.end())
-  first_scope = credit.scope_of(arrangements, arrangements.before(start), tag)
-  last_scope = credit.scope_of(arrangements, arrangements.before(end), tag)
+  (first, last) = (arrangements.before(start), arrangements.before(end))
+  first_scope = credit.scope_of(arrangements, first, first, tag)
+
+  // An event's arrangement can be older than `first`, if the archive's clock was ahead.
+  last_scope = credit.scope_of(arrangements, 0, last, tag)
   var growth = Growth {}
-  for story in library.ever_tagged_with_any(first_scope.since.keys() + last_scope.since.keys()) {
+  for story in library.ever_tagged_with_any(first_scope.tags() + last_scope.tags()) {
     history = library.tag_history(story)
-    was_under = first_scope.counts_since(history.before(start)) is not none
-    since = history.map(tags => last_scope.counts_since(tags))
-    at_end = since.before(end)
+    was_under = first_scope.standing(history.before(start)).counts()
+    standings = history.map(tags => last_scope.standing(tags))
+    ends_under = standings.before(end).counts()
     for event in library.events(measure, story) {
       growth.add(
         counted_before: was_under and event.at < start,
-        counts_after: at_end is not none and event.at < end,
-        is_earned: event.at >= start and credit.is_earned(event, since.before(event.at), at_end),
+        counts_after: ends_under and event.at < end,
+        is_new: event.at >= start and standings.before(event.at).had(event),
       )
     }
   }

@@ -634,15 +634,27 @@ fn post_random_decision(edit rng: Rng, edit plain: Model) {
 
   link = random_link(edit rng)
   if link.is_merge { check_preview(plain, link) }
-  queries = ["from={time.date(Clock.now())}", "by=thanks"]
-  listed = queries.map(query => trending(query))
+  end = (minute_now() / minutes_a_day + 1) * minutes_a_day
+  reports = [("from={time.date(Clock.now())}", false, 1), ("by=thanks", true, 7)]
+  listed = reports.map(report => trending(report.0))
+  earlier = plain.latest()
   reply =
     propose(if link.is_merge { "merge" } else { "nest" }, tag_name(link.tag), tag_name(link.target))
   expect reply.status() == if model.may_add(links, link) { 201 } else { 409 }
   if reply.status() == 201 { plain.toggle(link, minute_now()) }
 
-  // Whatever the model says, a merge or a nesting never puts a tag on the trending list.
-  for i, query in queries { expect trending(query).all(tag => listed[i].has(tag)) }
+  // A merge or a nesting only puts a tag on the trending list by bringing back events that it had.
+  for i, (query, of_thanks, days) in reports {
+    now_listed = trending(query)
+    for tag in 0..tag_count {
+      if listed[i].has(tag_name(tag)) or not now_listed.has(tag_name(tag)) { continue }
+      earned = [earlier, plain.latest()].map(version => {
+        plain.earned(version, tag, of_thanks, end - days * minutes_a_day, end, model.never_yet)
+      })
+
+      expect earned[1] > earned[0]
+    }
+  }
 }
 
 fn check_reports(edit rng: Rng, plain: Model) {

@@ -17,8 +17,8 @@ pub fn merge(library: Library, today: Arrangements, tag: TagId, target: TagId) -
   version = merged.decide(:merge, tag, target, by: "", now: Moment.epoch())
 
   // A tag can only gain anything if it's above exactly one of the two.
-  above_tag = today.walk(today.latest(), :up, [tag])
-  above_target = today.walk(today.latest(), :up, [target])
+  above_tag = Set.of(today.walk(today.latest(), :up, [tag]))
+  above_target = Set.of(today.walk(today.latest(), :up, [target]))
   var changes = List<Change>()
   for above in above_tag.keys() + above_target.keys() {
     if above_tag.has(above) and above_target.has(above) { continue }

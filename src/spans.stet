@@ -91,54 +91,58 @@ pub fn SpanSet.within(self, span: Span) -> SpanSet? {
   SpanSet { spans: @spans, bounds: Span { start: first.start, end: min(span.end, @bounds.end) } }
 }
 
-// Returns false if the set had all of `other` already.
-pub fn SpanSet.add_all(edit self, other: SpanSet) -> Bool {
+fn SpanSet.runs(self) -> List<Span> {
+  claim are_apart(result)
+  claim every number: Int { is_in(result, number) == @holds(number) }
+
+  from = @spans.partition_point(span => span.end <= @bounds.start)
+  to = @spans.partition_point(span => span.start < @bounds.end)
+  @spans[from..to].map(span => span.overlap(@bounds))
+}
+
+// Those of `spans` that aren't wholly in the set.
+fn SpanSet.lacking(self, spans: [Span]) -> List<Span> {
+  claim every span in result { spans.has(span) }
+  claim every number: Int {
+    if not @holds(number) { is_in(result, number) == is_in(spans, number) }
+  }
+
+  spans.filter(span => @run_from(span.start).overlap(span) != span)
+}
+
+// Returns false if the set had all of their numbers already. Otherwise it copies its spans, so add
+// many sets in one call.
+pub fn SpanSet.add_all(edit self, others: [SpanSet]) -> Bool {
   spec earlier = old self
   claim every number: Int {
-    @holds(number) == (earlier.holds(number) or other.holds(number))
+    @holds(number) == (earlier.holds(number) or any other in others { other.holds(number) })
   }
 
   claim result or identical(self, earlier)
 
-  var has_grown = false, run = other.run_from(other.bounds.start)
-  while not run.is_empty() {
-    invariant has_grown or identical(self, earlier)
+  var missing = List<Span>()
+  for done, other in others {
+    invariant every run in missing { run.start < run.end }
     invariant every number: Int {
-      @holds(number)
-        == (earlier.holds(number)
-          or (other.holds(number) and (run.is_empty() or number < run.start)))
+      (@holds(number) or is_in(missing, number))
+        == (@holds(number) or any i in 0..done { others[i].holds(number) })
     }
 
-    invariant every number: Int {
-      if run.has(number) { other.holds(number) }
-    }
-
-    if @run_from(run.start).overlap(run) != run {
-      @add(run)
-      has_grown = true
-    }
-
-    run = other.run_from(run.end)
+    missing.append(@lacking(other.runs()))
   }
 
-  has_grown
-}
+  if missing.is_empty() { return false }
+  var spans = @runs()
+  for done, run in missing {
+    invariant are_apart(spans)
+    invariant every number: Int {
+      is_in(spans, number) == (@holds(number) or is_in(missing[..done], number))
+    }
 
-fn SpanSet.add(edit self, new: Span) {
-  require not new.is_empty()
-  claim every number: Int {
-    @holds(number) == ((old self).holds(number) or new.has(number))
+    join(edit spans, run)
   }
 
-  bounds = @bounds
-  @spans.edit_value(spans => {
-    // What's out of bounds has to go before they're widened.
-    spans.truncate(spans.partition_point(span => span.start < bounds.end))
-    spans.remove_range(0, spans.partition_point(span => span.end <= bounds.start))
-    spans[0].start = bounds.start
-    spans[spans.size - 1].end = min(spans[spans.size - 1].end, bounds.end)
-    join(edit spans, new)
-  })
-
-  @bounds = Span { start: min(bounds.start, new.start), end: max(bounds.end, new.end) }
+  bounds = Span { start: spans[0].start, end: spans[spans.size - 1].end }
+  self = SpanSet { spans: Frozen.of(spans), bounds }
+  true
 }

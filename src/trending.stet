@@ -3,7 +3,7 @@
 // Both periods are counted under one arrangement, so a merge adds a tag's past along with its
 // present. Every doubt counts against the tag: the recent count has only what the tag earned, while
 // the previous one has all that was or is under it.
-import ./arrangements { Arrangements, Version, Way }
+import ./arrangements { Arrangements, Version }
 import ./credit { Scope }
 import ./periods { Period }
 import ./stories { Event, Library, Measure }
@@ -17,13 +17,11 @@ pub fn Momentum.rise(self) -> Int { @recent - @previous }
 // A story's tags over time, and its events in the two periods.
 data ActiveStory { history: Timeline<List<TagId>>, events: List<Event> }
 
-// Whether something happened from `start` on, while the story had a tag that was already in
-// `scope`.
+// Whether something happened from `start` on, while the story counted in `scope`.
 spec fn ActiveStory.has_news_in(self, scope: Scope, start: Moment) -> Bool {
   any event in @events {
-    event.at >= start and any own in @history.before(event.at) {
-      scope.since.get(own) is some(since) and since <= event.arrangement
-    }
+    event.at >= start
+      and scope.covers(min(event.arrangement, scope.version), @history.before(event.at))
   }
 }
 
@@ -32,14 +30,21 @@ fn ActiveStory.momentum(self, scope: Scope, start: Moment) -> Momentum {
   claim result.recent >= 0 and result.previous >= 0
   claim if result.recent > 0 { @has_news_in(scope, start) }
 
-  since = @history.map(tags => scope.counts_since(tags))
-  now = since.latest()
+  standings = @history.map(tags => scope.standing(tags))
+  counts_now = standings.latest().counts()
   var momentum = Momentum {}
   for event in @events {
-    then = since.before(event.at)
+    invariant momentum.recent >= 0 and momentum.previous >= 0
+    invariant if momentum.recent > 0 { @has_news_in(scope, start) }
+
+    then = standings.before(event.at)
+    prove then.version == scope.version and every version: Version {
+      then.holds(version) == scope.covers(version, @history.before(event.at))
+    }
+
     if event.at >= start {
-      if credit.is_earned(event, then, now) { momentum.recent += 1 }
-    } else if then is not none or now is not none {
+      if counts_now and then.had(event) { momentum.recent += 1 }
+    } else if counts_now or then.counts() {
       momentum.previous += 1
     }
   }
@@ -70,7 +75,7 @@ fn Activity.momentum(self, scope: Scope, start: Moment) -> Momentum {
   }
 
   var positions = Set<Int>()
-  for tag, _ in scope.since { positions.extend(@ever_tagged.get(tag) else continue) }
+  for tag in scope.tags() { positions.extend(@ever_tagged.get(tag) else continue) }
 
   var total = Momentum {}
   for position in positions {
@@ -89,13 +94,18 @@ fn Activity.rising(
   start: Moment,
 ) -> List<(TagId, Momentum)> {
   // Reorganization alone never lists a tag. Something was published or thanked in the period, and
-  // the tags that the story had then led to it by decisions that were already made.
+  // the tags that the story had then led to it by the decisions that stood then.
   claim every listed in result { @has_news_under(arrangements, version, listed.0, start) }
 
+  var oldest = version
+  for story in @stories {
+    for event in story.events { oldest = min(oldest, event.arrangement) }
+  }
+
   var found = List<(TagId, Momentum)>()
-  for tag, _ in arrangements.walk(version, :up, @ever_tagged.keys()) {
+  for tag in arrangements.walk(version, :up, @ever_tagged.keys()) {
     if arrangements.merged_into(version, tag) is not none { continue }
-    momentum = @momentum(credit.scope_of(arrangements, version, tag), start)
+    momentum = @momentum(credit.scope_of(arrangements, oldest, version, tag), start)
     if momentum.rise() > 0 { found.push((tag, momentum)) }
   }
 
@@ -111,10 +121,9 @@ spec fn Activity.has_news_under(
 ) -> Bool {
   any story in @stories {
     any event in story.events {
-      already_made = Way { version, newest: event.arrangement, direction: :up }
-      event.at >= start and any own in story.history.before(event.at) {
-        arrangements.reaches(already_made, own, tag)
-      }
+      then = min(event.arrangement, version)
+      event.at >= start
+        and credit.counted(arrangements, then, version, story.history.before(event.at), tag)
     }
   }
 }

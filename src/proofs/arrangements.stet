@@ -1,39 +1,33 @@
 // Why a walk finds exactly the tags that a path leads to, and how paths are joined and reversed.
 part of arrangements
 
-spec fn Arrangements.is_reached(self, way: Way, starts: [TagId], tag: TagId) -> Bool {
-  any start in starts { @reaches(way, start, tag) }
+spec data Walk { oldest: Int, newest: Int, direction: Direction, starts: List<TagId> }
+
+spec fn Walk.way(self, version: Int) -> Way {
+  Way { version, seen_from: @newest, direction: @direction }
 }
 
-// Each tag in `since` has a path whose links are no newer than it says.
-spec fn Arrangements.are_reached(
-  self,
-  version: Version,
-  direction: Direction,
-  starts: [TagId],
-  since: Map<TagId, Version>,
-) -> Bool {
-  every tag: TagId {
-    if since.get(tag) is some(newest) {
-      newest >= 0 and @is_reached(Way { version, newest, direction }, starts, tag)
-    }
-  }
+spec fn has_arrived(waiting: Arrivals, tag: TagId, version: Int) -> Bool {
+  waiting.get(tag) is some(arrivals) and any versions in arrivals { versions.holds(version) }
 }
 
-// No link from `tag` gives a neighbor an older path than the one in `since`.
-spec fn Arrangements.is_spread(
+spec fn Arrangements.is_reached(self, walk: Walk, tag: TagId, version: Int) -> Bool {
+  walk.oldest <= version <= walk.newest
+    and any start in walk.starts { @reaches(walk.way(version), start, tag) }
+}
+
+// Whether `tag` is a start, or one link away from a tag that's found.
+spec fn Arrangements.is_due(
   self,
-  version: Version,
-  direction: Direction,
-  since: Map<TagId, Version>,
+  walk: Walk,
+  found: Map<TagId, SpanSet>,
   tag: TagId,
-  tag_since: Version,
+  version: Int,
 ) -> Bool {
-  every link: Version, to: TagId {
-    if @crosses(Way { version, newest: version, direction }, link, tag, to) {
-      since.get(to) is some(known) and known <= max(tag_since, link)
+  (walk.oldest <= version <= walk.newest and walk.starts.has(tag))
+    or any from: TagId, link: Version {
+      is_found(found, from, version) and @crosses(walk.way(version), link, from, tag)
     }
-  }
 }
 
 // Whether `other` allows every step that `way` does.
@@ -95,92 +89,86 @@ proof fn Arrangements.one_more_step(
   }
 }
 
-proof fn Arrangements.reaches_further(
+proof fn Arrangements.starts_are_reached(self, walk: Walk) {
+  claim every start: TagId, version: Version {
+    if walk.starts.has(start) { @reaches(walk.way(version), start, start) }
+  } by {
+    @reaches_itself(walk.way(version), start)
+  }
+}
+
+proof fn Arrangements.link_leads_further(
   self,
+  walk: Walk,
   version: Version,
-  direction: Direction,
-  starts: [TagId],
-  tag: TagId,
-  newest: Version,
+  from: TagId,
   link: Version,
   to: TagId,
 ) {
-  require @is_reached(Way { version, newest, direction }, starts, tag)
-  require @crosses(Way { version, newest: version, direction }, link, tag, to)
-  claim @is_reached(Way { version, newest: max(newest, link), direction }, starts, to)
+  require @is_reached(walk, from, version), @crosses(walk.way(version), link, from, to)
+  claim @is_reached(walk, to, version)
 
-  wider = Way { version, newest: max(newest, link), direction }
-  @reach_stays(Way { version, newest, direction }, self, wider)
-  prove every start in starts {
-    if @reaches(wider, start, tag) { @reaches(wider, start, to) }
+  way = walk.way(version)
+  prove every start in walk.starts {
+    if @reaches(way, start, from) { @reaches(way, start, to) }
   } by {
-    @one_more_step(wider, start, tag, link, to)
+    @one_more_step(way, start, from, link, to)
+  }
+}
+
+proof fn Arrangements.links_lead_further(self, walk: Walk, from: TagId) {
+  claim every version: Version, link: Version, to: TagId {
+    if @is_reached(walk, from, version) and @crosses(walk.way(version), link, from, to) {
+      @is_reached(walk, to, version)
+    }
+  } by {
+    @link_leads_further(walk, version, from, link, to)
   }
 }
 
 proof fn Arrangements.path_is_found(
   self,
+  walk: Walk,
+  found: Map<TagId, SpanSet>,
   version: Version,
-  newest: Version,
-  direction: Direction,
-  since: Map<TagId, Version>,
   path: Path,
   start: TagId,
   end: TagId,
 ) {
-  require newest >= 0, since.get(start) == some(0)
   require every tag: TagId {
-    if since.has(tag) { @is_spread(version, direction, since, tag, since[tag]) }
+    if @is_due(walk, found, tag, version) { is_found(found, tag, version) }
   }
 
-  require @is_path(Way { version, newest, direction }, path, start, end)
-  claim since.get(end) is some(known) and known <= newest
+  require is_found(found, start, version), @is_path(walk.way(version), path, start, end)
+  claim is_found(found, end, version)
 
-  if path is :step(earlier, from, link) {
-    @path_is_found(version, newest, direction, since, earlier, start, from)
+  if path is :step(earlier, from, _) {
+    @path_is_found(walk, found, version, earlier, start, from)
+    prove @is_due(walk, found, end, version)
   }
 }
 
-proof fn Arrangements.walk_is_exact(
+proof fn Arrangements.walk_is_complete(
   self,
+  walk: Walk,
+  found: Map<TagId, SpanSet>,
   version: Version,
-  direction: Direction,
-  starts: [TagId],
-  since: Map<TagId, Version>,
+  end: TagId,
 ) {
-  require every start in starts { since.get(start) == some(0) }
-  require @are_reached(version, direction, starts, since)
   require every tag: TagId {
-    if since.has(tag) { @is_spread(version, direction, since, tag, since[tag]) }
+    if @is_due(walk, found, tag, version) { is_found(found, tag, version) }
   }
 
-  claim every tag: TagId, newest: Version {
-    if newest >= 0 {
-      (since.get(tag) is some(known) and known <= newest)
-        == @is_reached(Way { version, newest, direction }, starts, tag)
-    }
-  }
+  require every start in walk.starts { Int.min_value() <= start <= Int.max_value() }
+  require @is_reached(walk, end, version)
+  claim is_found(found, end, version)
 
-  prove every tag: TagId, newest: Version {
-    if since.has(tag) and since[tag] <= newest {
-      @is_reached(Way { version, newest, direction }, starts, tag)
-    }
+  way = walk.way(version)
+  prove every start: TagId, path: Path {
+    if walk.starts.has(start) and @is_path(way, path, start, end) { is_found(found, end, version) }
   } by {
-    @reach_stays(Way { version, newest: since[tag], direction }, self, Way {
-      version,
-      newest,
-      direction,
-    })
-  }
-
-  prove every tag: TagId, newest: Version, start: TagId, path: Path {
-    if newest >= 0
-        and starts.has(start)
-        and @is_path(Way { version, newest, direction }, path, start, tag) {
-      since.get(tag) is some(known) and known <= newest
-    }
-  } by {
-    @path_is_found(version, newest, direction, since, path, start, tag)
+    prove @is_due(walk, found, start, version)
+    @path_is_found(walk, found, version, path, start, end)
   }
 }
 
@@ -233,9 +221,9 @@ proof fn Arrangements.path_reverses(
   }
 }
 
-pub proof fn Arrangements.down_mirrors_up(self, version: Version, newest: Version) {
-  spec up = Way { version, newest, direction: :up }
-  spec down = Way { version, newest, direction: :down }
+pub proof fn Arrangements.down_mirrors_up(self, version: Version, seen_from: Version) {
+  spec up = Way { version, seen_from, direction: :up }
+  spec down = Way { version, seen_from, direction: :down }
   claim every lower: TagId, upper: TagId {
     @reaches(down, upper, lower) == @reaches(up, lower, upper)
   }

@@ -1,7 +1,7 @@
 // Why no decision that's accepted makes a tag its own ancestor.
 part of arrangements
 
-spec fn upward(version: Int) -> Way { Way { version, newest: Int.max_value(), direction: :up } }
+spec fn upward(version: Int) -> Way { Way { version, seen_from: version, direction: :up } }
 
 // Whether the latest arrangement has no link that `earlier`'s latest lacks, apart from this one.
 spec fn Arrangements.adds_only(
