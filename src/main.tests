@@ -486,6 +486,37 @@ test "a merge that was separated earns a tag nothing, however the story comes ba
   })
 }
 
+// Nests A and B under P on 1 March, publishes two stories tagged A on the 3rd, and waits for the
+// 10th.
+fn write_under_p_last_week() {
+  for tag in ["A", "B"] { decide("nest", tag, "P") }
+  wait(2 * day)
+  for story in ["old 1", "old 2"] { publish(story, ["A"]) }
+  wait(7 * day)
+}
+
+test "a level tag doesn't trend when last week's stories are unnested from it" {
+  with_server(() => {
+    write_under_p_last_week()
+    for story in ["new 1", "new 2"] { publish(story, ["B"]) }
+    expect trending_rows() == [("B", 2, 0)]
+    decide("unnest", "A", "P")
+    expect trending_rows() == [("B", 2, 0)]
+    publish("new 3", ["B"])
+    expect trending_rows() == [("B", 3, 0), ("P", 3, 2)]
+  })
+}
+
+test "a level tag doesn't trend when only this week's stories are refiled under it" {
+  with_server(() => {
+    write_under_p_last_week()
+    for story in ["new 1", "new 2"] { publish(story, ["A"]) }
+    for story in ["new 1", "new 2"] { retag(story, ["B"]) }
+    decide("unnest", "A", "P")
+    expect growth_of("P") == [2, 2, -2, 2] and trending_rows() == []
+  })
+}
+
 fn preview(tag: Str, target: Str) -> Reply {
   client("vera").get("/merge-preview?tag={tag}&target={target}")
 }
