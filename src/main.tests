@@ -832,3 +832,35 @@ test "however a story is refiled, a tag that it's under keeps just what it had a
     }
   })
 }
+
+test "however stories are refiled, a tag only trends if it had more than the day before" (
+  seed: u64,
+) {
+  set_time_limit(120s)
+  with_server(() => {
+    var rng = random.new(seed), had = List.filled(2, Map<Text, Int>())
+    measure = if rng.below(2) == 0 { "stories" } else { "thanks" }
+    make_few_tags_known()
+    for (tag, target) in [("a", "c"), ("b", "c"), ("c", "d"), ("b", "d")] {
+      decide("nest", tag, target)
+    }
+
+    for number in 0..12 {
+      is_second_day = number >= 4
+      if number == 4 { wait(day) }
+      watch(edit had[if is_second_day { 1 } else { 0 }], measure, () => {
+        publish("s{number}", [one_of_few(edit rng)])
+        _ = thank("s{rng.below(number + 1)}", "r{number}")
+      })
+
+      for _ in 0..(if is_second_day { 3 } else { 1 }) {
+        story = "s{rng.below(number + 1)}"
+        refile(edit rng, story)
+        if not is_second_day { continue }
+        for (tag, recent, previous) in trending_rows("by={measure}&from=2027-03-02") {
+          expect had[0][tag] <= previous < recent <= had[1][tag]
+        }
+      }
+    }
+  })
+}

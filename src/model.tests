@@ -143,7 +143,8 @@ pub fn Model.trending(
     recent = @earned(version, tag, of_thanks, start, end, judged: never_yet)
     previous = @stories.sum(story => story.times(of_thanks).count(at => {
       start - (end - start) <= at < start
-        and is_under(links, story.tags_before(at) + story.tags_before(never_yet), tag)
+        and (is_under(links, story.tags_before(at) + story.tags_before(never_yet), tag)
+          or @had(version, tag, story, at))
     }))
 
     if is_main(links, tag) and recent > previous { found.push((tag, recent, previous)) }
