@@ -25,6 +25,7 @@ SPEC.md is a short brief. These are the readings that were chosen, for the owner
 7. Nothing that was acknowledged is lost or counted twice, and an earlier arrangement never changes.
 8. Refiling that leaves a story under a broad tag never turns that tag's new writing into
    reorganization, unless the story was there only by a merge that has been separated.
+9. A tag is listed as trending only if it had more in the period than in the one before.
 
 ## Other rules
 - Tags that differ only in case, in outer spaces or in how an accent was typed are one tag, which is

@@ -52,7 +52,7 @@ Each setting is a comma-separated list of `name:token`. The server listens on `H
 
 A tag *earns* an event if it had it, and the story counts under it in the end, by any path, even if it was out of the tag in between. For growth, the end is the tags and the arrangement at the period's end. For trending, it's the story's present tags and the report's arrangement. Growth calls what the tag earned new, and everything else reorganization. So a story that first comes under a tag by a later decision or retagging is reorganization for that tag.
 
-A tag is trending if it earned more in the period (`recent`) than it had in the equally long period before (`previous`). `previous` is counted under the same arrangement, with every story that was under the tag then or is now.
+A tag is trending if it earned more in the period (`recent`) than `previous`, which is for the equally long period before. That counts each event once, if the tag had it, or if the story's tags, then or now, are under the tag in the report's arrangement. So a merge or a nesting can return a tag to the list, by bringing back stories whose events it had, but never credits it with an event that happened outside it.
 
 ## What's proved
 The proofs take the store's word for its tables.
@@ -64,7 +64,7 @@ The proofs take the store's word for its tables.
 
 ## What's only tested or checked
 - Every report is compared with a plain model (src/model.tests) on random histories, sent over HTTP. That covers trends, growth, the trending list, previews, and which decisions are accepted. Those runs also check that a merge or a nesting only puts a tag on the trending list by bringing back events that it had.
-- Without the model, a story is refiled at random, and each tag over it has to keep as new just the events that raised its count when they were posted.
+- Without the model, a story is refiled at random, and each tag over it has to keep as new just the events that raised its count when they were posted. In the same way, a tag that's listed as trending has to have had more than in the period before.
 - Simulations check that crashes and disk faults lose no acknowledged thanks and repeat no decision, and that volunteers who act at once can't make a cycle. Plain tests cover who may call what, and how tags are spelled.
 - It's checked on every write that no tag, story, thanks or decision is removed or rewritten, apart from a retagging or an undoing.
 

@@ -1,8 +1,8 @@
 // Which tags are rising: those that earned more in a period than they had in the one before it.
 //
-// Both periods are counted under one arrangement, so a merge adds a tag's past along with its
-// present. Every doubt counts against the tag: the recent count has only what the tag earned, while
-// the previous one has all that was or is under it.
+// Every doubt counts against the tag. The recent count has only what the tag earned. The previous
+// one has all that it had, and all that the report's arrangement puts under it, so a merge adds a
+// tag's past along with its present, and an unnesting doesn't take it away.
 import ./arrangements { Arrangements, Version }
 import ./credit { Scope }
 import ./periods { Period }
@@ -44,7 +44,7 @@ fn ActiveStory.momentum(self, scope: Scope, start: Moment) -> Momentum {
 
     if event.at >= start {
       if counts_now and then.had(event) { momentum.recent += 1 }
-    } else if counts_now or then.counts() {
+    } else if counts_now or then.counts() or then.had(event) {
       momentum.previous += 1
     }
   }
@@ -75,7 +75,7 @@ fn Activity.momentum(self, scope: Scope, start: Moment) -> Momentum {
   }
 
   var positions = Set<Int>()
-  for tag in scope.tags() { positions.extend(@ever_tagged.get(tag) else continue) }
+  for tag, _ in scope.under { positions.extend(@ever_tagged.get(tag) else continue) }
 
   var total = Momentum {}
   for position in positions {
