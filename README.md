@@ -59,7 +59,7 @@ The proofs take the store's word for its tables.
 - A tag's stories are exactly those with a tag from which some path leads up to it, and each counts once. Its thanks are added up once for each of those stories.
 - No route can make a tag its own ancestor, even by way of a synonym, in today's arrangement or an earlier one. A decision is only refused as a cycle if it would make one.
 - A merge or a nesting adds just its own link, an undoing removes just the link that it names, and neither changes an earlier arrangement. With the first point, an undone merge leaves the counts that there would have been without it.
-- A trending tag has a publication or a thanks from the period, on a story whose tags then led to it by the decisions that stood then, leaving out separated merges. Finding the period's events, and a story's tags at the time, is only tested.
+- A trending tag had a publication or a thanks in the period, so reorganization alone never lists it, and it had more of them than in the period before. Finding the two periods' events, and a story's tags and the arrangement at the time of each, is only tested. So are the numbers that are shown, and that every rising tag is listed.
 - Growth's parts add up to `after` minus `before`. That each number is right is only tested.
 
 ## What's only tested or checked
