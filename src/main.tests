@@ -486,6 +486,37 @@ test "a merge that was separated earns a tag nothing, however the story comes ba
   })
 }
 
+test "a merge counts for what a tag had until the report's arrangement separates it" {
+  with_server(() => {
+    decide("merge", "A", "B")
+    publish("s1", ["A"])
+    wait(day)
+    decide("separate", "A", "B")
+    decide("merge", "A", "B")
+    expect trending_rows() == [] and trending_rows("arrangement=1") == [("B", 1, 0)]
+    expect archive().get("/growth?tag=B&to=2027-03-01").int_at("stories.new_writing") == 1
+  })
+}
+
+test "a story that's dated ahead, into the next day, is had by the tags over it when it was posted" {
+  with_server(() => {
+    decide("nest", "A", "P")
+    midnight = moment_of(minutes_a_day)
+    wait(midnight - 30s - Clock.now())
+    body = json.object().put("story", "s1").put("tags", ["A"]).put("at", midnight + 10s)
+    expect archive().post("/publications", body.finish()).status() == 204
+    for (action, target) in [("unnest", "P"), ("nest", "Q"), ("nest", "P")] {
+      decide(action, "A", target)
+    }
+
+    wait(1h)
+    expect ["P", "Q"].map(
+      tag => archive().get("/growth?tag={tag}&from=2027-03-02").int_at("stories.new_writing")
+    ) == [1, 0]
+    expect trending_rows("from=2027-03-02") == [("A", 1, 0), ("P", 1, 0)]
+  })
+}
+
 // Nests A and B under P on 1 March, publishes two stories tagged A on the 3rd, and waits for the
 // 10th.
 fn write_under_p_last_week() {
@@ -745,18 +776,28 @@ test "every report agrees with the model" (seed: u64) {
 // This doesn't use the model. The tags "x0", "x1"… get one merge more than "y0", "y1"…, and
 // otherwise the same stories and decisions.
 test "once a merge is undone, nothing shows that it was made" (seed: u64) {
+  set_time_limit(120s)
   with_server(() => {
-    var rng = random.new(seed)
+    var rng = random.new(seed), nested = List<Link>()
     for world in ["x", "y"] {
       publish(world, List.filled_by(tag_count, tag => "{world}{tag}"))
     }
 
     decide("merge", "x0", "x1")
     for step in 0..20 {
+      if step == 8 { wait(day) }
       link = random_link(edit rng)
       action = if link.is_merge { "merge" } else { "nest" }
       if propose(action, "x{link.tag}", "x{link.target}").status() == 201 {
         decide(action, "y{link.tag}", "y{link.target}")
+        if not link.is_merge { nested.push(link) }
+      }
+
+      if rng.below(4) == 0 and not nested.is_empty() {
+        undone = nested.swap_remove(rng.below(nested.size))
+        for world in ["x", "y"] {
+          decide("unnest", "{world}{undone.tag}", "{world}{undone.target}")
+        }
       }
 
       tags = random_tags(edit rng)
@@ -769,12 +810,15 @@ test "once a merge is undone, nothing shows that it was made" (seed: u64) {
     decide("separate", "x0", "x1")
     for tag in 0..tag_count {
       expect counts("x{tag}").body.replace(`"x`, `"y`) == counts("y{tag}").body
+      for measure in ["stories", "thanks"] {
+        expect growth_of("x{tag}", measure) == growth_of("y{tag}", measure)
+      }
     }
 
-    for query in ["by=stories", "by=thanks"] {
-      listed = trending(query)
-      expect listed.filter_map(tag => tag.strip_prefix("x"))
-        == listed.filter_map(tag => tag.strip_prefix("y"))
+    for query in ["by=stories", "by=thanks", "from=2027-03-02", "from=2027-03-02&by=thanks"] {
+      listed = trending_rows(query).map(((tag, recent, previous)) => "{tag} {recent}/{previous}")
+      expect listed.filter_map(row => row.strip_prefix("x"))
+        == listed.filter_map(row => row.strip_prefix("y"))
     }
   })
 }

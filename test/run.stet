@@ -1,5 +1,6 @@
 // A short check of the built server, on real sockets and files: the largest request, a hierarchy
-// with too many paths to follow one by one, and a restart after a kill.
+// with too many paths to follow one by one, a link below it that's often remade, and a restart
+// after a kill.
 import exec
 import json { Json }
 import settings
@@ -8,6 +9,7 @@ import web
 const archive_token = "token-of-the-archive"
 const volunteer_token = "token-of-the-volunteer"
 const layers = 200
+const remakings = 200
 
 data Counts is Json { stories: Int, thanks: Int }
 data Listed is Json { tag: Text }
@@ -36,8 +38,8 @@ fn client(token: Str) -> web.Client {
   web.Client { site: web.site(url), auth: web.bearer_from_secret(copy token, url) }
 }
 
-fn nest(volunteer: web.Client, tag: Str, target: Str) {
-  body = json.object().put("action", "nest").put("tag", tag).put("target", target)
+fn decide(volunteer: web.Client, action: Str, tag: Str, target: Str) {
+  body = json.object().put("action", action).put("tag", tag).put("target", target)
   _ = volunteer.post("/decisions", :json(body.finish()))
 }
 
@@ -48,14 +50,14 @@ fn main() {
   // Each layer doubles the number of paths from the bottom to the top.
   for layer in 0..layers {
     for side in ["left", "right"] {
-      nest(volunteer, "layer{layer}", "{side}{layer}")
-      nest(volunteer, "{side}{layer}", "layer{layer + 1}")
+      decide(volunteer, "nest", "layer{layer}", "{side}{layer}")
+      decide(volunteer, "nest", "{side}{layer}", "layer{layer + 1}")
     }
   }
 
   // The most tags, each with the longest name.
   tags = List.filled_by(200, i => i.zero_pad(3) + "🚀".repeat(197))
-  nest(volunteer, tags[199], "layer0")
+  decide(volunteer, "nest", tags[199], "layer0")
   story = "s".repeat(200)
   _ = archive.post(
     "/publications",
@@ -65,6 +67,11 @@ fn main() {
     "/thanks",
     :json(json.object().put("story", story).put("reader", story).finish()),
   )
+
+  // Every tag in the hierarchy has to keep the story as new, though its only link there is remade.
+  for _ in 0..remakings {
+    for action in ["unnest", "nest"] { decide(volunteer, action, tags[199], "layer0") }
+  }
 
   _ = exec.stop(server, :kill, 0s)
   server = start()
