@@ -1,23 +1,14 @@
 # Notes
 
 ## Open questions
-SPEC.md is a short brief. These are the readings that were chosen, for the owner to confirm.
-
-- **Is a new story that a later decision moves under a tag "new writing" for that tag?** No, it's
-  reorganization. So merging a trending tag into a quiet one takes the first off the trending list
-  and doesn't put the second on it, until more is written.
-- **Is an author's retagging "reorganization"?** Yes, since nothing new was written.
-- **Does "an earlier arrangement" also mean earlier stories?** No. It's today's stories, with
-  today's tags and thanks, counted by the decisions that stood then. Growth gives the counts that a
-  tag really had on earlier days.
-- **Who may read?** Only the archive and the volunteers, by their tokens. The archive is expected
-  to show the numbers to its readers.
-- **Can a story be deleted, or thanks be withdrawn?** The spec has neither, so no. A story that's
-  retagged with no tags counts nowhere.
+- **Which decisions stood at an event that's dated ahead of the server's clock?** Those that stood
+  when it was posted. The archive may date it up to a minute ahead, and a decision that's made in
+  that minute comes after it.
 
 ## Rules that must always hold
 1. A story counts once under a broad tag, however many paths lead there, and so do its thanks.
-2. Undoing a merge restores exactly the counts that would have existed without it.
+2. Undoing a merge restores exactly the counts and the trending list that would have existed
+   without it.
 3. A tag is never listed as trending because of reorganization alone.
 4. No tag is its own ancestor, even by way of a synonym.
 5. A tag's growth is exactly its new writing plus its reorganization.
@@ -28,6 +19,14 @@ SPEC.md is a short brief. These are the readings that were chosen, for the owner
 9. A tag is listed as trending only if it had more in the period than in the one before.
 
 ## Other rules
+- Merging a trending tag into a quiet one takes the first off the trending list, and doesn't put the
+  second on it for events that it never had.
+- An undoing can list a tag that did rise. Nesting a tag adds its past to the broad one's `previous`,
+  and unnesting it takes back what the broad one never had.
+- An earlier arrangement counts today's stories, with today's tags and thanks, by the decisions that
+  stood then. Growth gives the counts that a tag really had on earlier days.
+- A story can't be deleted, and thanks can't be withdrawn. A story that's retagged with no tags
+  counts nowhere.
 - Tags that differ only in case, in outer spaces or in how an accent was typed are one tag, which is
   shown as it was first spelled.
 - A tag exists once a story or a decision has named it. A report on any other gets 404.

@@ -1,6 +1,6 @@
 # Totals Under Changing Tags
 
-An HTTP service that counts a fan fiction archive's stories and readers' thanks by tag, while volunteers merge, separate and nest the tags. It serves counts and trends under today's arrangement or an earlier one, splits growth into new writing and reorganization, and previews merges. SPEC.md is the brief, and NOTES.md has the open questions and the finer rules.
+An HTTP service that counts a fan fiction archive's stories and readers' thanks by tag, while volunteers merge, separate and nest the tags. It serves counts and trends under today's arrangement or an earlier one, splits growth into new writing and reorganization, and previews merges. SPEC.md is the brief, and NOTES.md has an open question and the finer rules.
 
 ## Running it
 
@@ -65,6 +65,7 @@ The proofs take the store's word for its tables.
 ## What's only tested or checked
 - Every report is compared with a plain model (src/model.tests) on random histories, sent over HTTP. That covers trends, growth, the trending list, previews, and which decisions are accepted. Those runs also check that a merge or a nesting only puts a tag on the trending list by bringing back events that it had.
 - Without the model, a story is refiled at random, and each tag over it has to keep as new just the events that raised its count when they were posted. In the same way, a tag that's listed as trending has to have had more than in the period before.
+- Two sets of tags get the same random history, except for one merge. Once it's separated, their counts, growth and trending rows have to be the same.
 - Simulations check that crashes and disk faults lose no acknowledged thanks and repeat no decision, and that volunteers who act at once can't make a cycle. Plain tests cover who may call what, and how tags are spelled.
 - It's checked on every write that no tag, story, thanks or decision is removed or rewritten, apart from a retagging or an undoing.
 
