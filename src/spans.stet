@@ -122,7 +122,6 @@ pub fn SpanSet.add_all(edit self, others: [SpanSet]) -> Bool {
 
   var missing = List<Span>()
   for done, other in others {
-    invariant every run in missing { run.start < run.end }
     invariant every number: Int {
       (@holds(number) or is_in(missing, number))
         == (@holds(number) or any i in 0..done { others[i].holds(number) })
@@ -134,7 +133,6 @@ pub fn SpanSet.add_all(edit self, others: [SpanSet]) -> Bool {
   if missing.is_empty() { return false }
   var spans = @runs()
   for done, run in missing {
-    invariant are_apart(spans)
     invariant every number: Int {
       is_in(spans, number) == (@holds(number) or is_in(missing[..done], number))
     }

@@ -142,10 +142,7 @@ proof fn Arrangements.path_is_found(
   require is_found(found, start, version), @is_path(walk.way(version), path, start, end)
   claim is_found(found, end, version)
 
-  if path is :step(earlier, from, _) {
-    @path_is_found(walk, found, version, earlier, start, from)
-    prove @is_due(walk, found, end, version)
-  }
+  if path is :step(earlier, from, _) { @path_is_found(walk, found, version, earlier, start, from) }
 }
 
 proof fn Arrangements.walk_is_complete(
@@ -167,7 +164,6 @@ proof fn Arrangements.walk_is_complete(
   prove every start: TagId, path: Path {
     if walk.starts.has(start) and @is_path(way, path, start, end) { is_found(found, end, version) }
   } by {
-    prove @is_due(walk, found, start, version)
     @path_is_found(walk, found, version, path, start, end)
   }
 }

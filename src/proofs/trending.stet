@@ -27,7 +27,6 @@ proof fn zeros_add_nothing(counts: [Int], positions: [Int]) {
   others = positions[..positions.size - 1]
   rest = if 0 <= last < counts.size { counts.with_item_at(last, 0) } else { counts }
   zeros_add_nothing(rest, others)
-  sum_same(others, position => counts.get(position) else 0, position => rest.get(position) else 0)
 }
 
 proof fn Activity.scope_shows_what_was_had(
