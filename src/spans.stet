@@ -127,6 +127,8 @@ pub fn SpanSet.add_all(edit self, others: [SpanSet]) -> Bool {
         == (@holds(number) or any i in 0..done { others[i].holds(number) })
     }
 
+    // This is usual for a synonym or a second path, and saves a search for each of its runs.
+    if other.bounds.overlap(@bounds) == other.bounds and other.spans == @spans { continue }
     missing.append(@lacking(other.runs()))
   }
 
