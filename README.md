@@ -70,4 +70,4 @@ The proofs take the store's word for its tables.
 - It's checked on every write that no tag, story, thanks or decision is removed or rewritten, apart from a retagging or an undoing.
 
 ## Size
-All of the data is in memory, and each write is on disk before its reply. With 300,000 stories of ten tags each, a million thanks and 57,000 decisions, the server took 300 MB on four cores. A small tag's reports took about 1 ms. Those of a tag over every story took 0.4 to 3.5 s, and the week's trending list 0.3 s by stories or 1.2 s by thanks. Nothing is cached.
+All of the data is in memory, and each write is on disk before its reply. With 150,000 stories of ten tags each, 600,000 thanks and 56,000 decisions, the server took 200 MB on four cores. A small tag's reports took about 1 ms, and those of a tag over every story 0.3 to 1.9 s. With half of the stories, all of the thanks and all of the decisions in one week, its trending list took 1 to 2 s by stories, or 2 to 3.5 s by thanks. Nothing is cached.
