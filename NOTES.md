@@ -43,6 +43,9 @@
   last to arrive.
 - An event can't be before its story's publication, or more than a minute ahead of the server.
 - An event that's dated at the very moment of a decision or a retagging comes before it.
+- An undated thanks follows the story's retaggings that were already posted, and an undated retagging
+  follows its thanks too, even in the same millisecond, after the clock was set back, or if they were
+  dated ahead.
 - Any rise of 1 or more is trending, and ties are in the order of the tags' names. A period that ends
   today is compared with a whole one, though today isn't over.
 - Limits: 200 characters in a tag, 200 tags on a story, 200 bytes in a story's or reader's id, a

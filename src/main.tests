@@ -602,6 +602,39 @@ test "a retagging still takes effect after the clock is set back" {
   })
 }
 
+// The store's clock stands still through a step back of up to a minute, and follows a larger one.
+// So with the small step, every request here has the same millisecond.
+test "undated thanks and retaggings keep their order, even if the clock stops or goes back" {
+  with_server(() => {
+    step_back = each(0s, 10s, 1h)
+    publish("s1", ["a"])
+    wait(5h)
+    for tag in ["b", "c"] {
+      expect thank("s1", "before {tag}").status() == 200
+      move_clock(-step_back)
+      retag("s1", [tag])
+      expect thank("s1", "after {tag}").status() == 200
+    }
+
+    retag("s1", ["a", "b", "c", "d"])
+    expect ["a", "b", "c", "d"].map(tag => growth_of(tag, "thanks")[1]) == [1, 2, 1, 0]
+    expect trending_rows("by=thanks") == [("b", 2, 0), ("a", 1, 0), ("c", 1, 0)]
+  })
+}
+
+test "an undated event follows one that was posted earlier and dated ahead" {
+  with_server(() => {
+    publish("s1", ["a"])
+    body = json.object().put("story", "s1").put("tags", ["b"]).put("at", Clock.now() + 20s)
+    expect archive().post("/retaggings", body.finish()).status() == 204
+    expect thank("s1", "ann").status() == 200
+    thanks = json.object().put("story", "s1").put("reader", "bo").put("at", Clock.now() + 40s)
+    expect archive().post("/thanks", thanks.finish()).status() == 200
+    retag("s1", ["a", "b", "c"])
+    expect trending_rows("by=thanks") == [("b", 2, 0)]
+  })
+}
+
 test "the server won't start if a volunteer shares the archive's name or token" {
   shared = each("archive:token-of-the-vera", "vera:token-of-the-archive")
   scenarios.run(main, autostart: false, settings: [tokens[0], "VOLUNTEER_TOKENS={shared}"], () => {

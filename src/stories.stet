@@ -94,9 +94,16 @@ pub fn Library.publish(
 // with the same time, the one that arrives last.
 pub fn Library.retag(edit self, id: ArchiveId, tags: [TagId], at: Moment?, now: Moment) {
   (number, story) = @stories.find(it => it.id, id) else fail Refusal.unknown_story
-  tagged = story.time_of_event(at, now)
+  tagged = story.time_of_event(at, if at is none { @not_before_thanks(number, now) } else { now })
   @retaggings.put((number, tagged), tags)
   if tagged >= story.tagged { @stories.put(number, Story { ..story, tags, tagged }) }
+}
+
+// A retagging that went before a thanks would give it to tags that never had it.
+fn Library.not_before_thanks(self, number: StoryNumber, now: Moment) -> Moment {
+  var latest = now
+  for event in @events(:thanks, number) { latest = max(latest, event.at) }
+  latest
 }
 
 // Returns false if that reader has already thanked that story, which then changes nothing.
@@ -115,10 +122,11 @@ pub fn Library.thank(
   true
 }
 
-// An event with no time of its own happens now. If the clock was set back, it still follows the
-// story's publication and retaggings.
+// An event with no time of its own happens now. It still follows the story's publication and
+// retaggings, if one of those has the same millisecond or a later one. An event at the very moment
+// of a retagging would come before it.
 fn Story.time_of_event(self, at: Moment?, now: Moment) -> Moment {
-  given = at else return max(now, @tagged)
+  given = at else return max(now, @tagged + 1us)
   if is_in_the_future(given, now) { fail Refusal.in_the_future }
   if given < @published.at { fail Refusal.before_publication }
   given
