@@ -7,7 +7,7 @@ import time
 import server/scenarios {
   Reply, TestClient, anonymous, as_user, day, kill, move_clock, run_command, start, wait,
 }
-import ./model { Link, Model, Tagging, minutes_a_day, tag_count }
+import ./model { Event, Link, Model, Tagging, one_day, one_minute, tag_count }
 
 with scenarios
 
@@ -501,7 +501,7 @@ test "a merge counts for what a tag had until the report's arrangement separates
 test "a story that's dated ahead, into the next day, is had by the tags over it when it was posted" {
   with_server(() => {
     decide("nest", "A", "P")
-    midnight = moment_of(minutes_a_day)
+    midnight = moment_of(one_day)
     wait(midnight - 30s - Clock.now())
     body = json.object().put("story", "s1").put("tags", ["A"]).put("at", midnight + 10s)
     expect archive().post("/publications", body.finish()).status() == 204
@@ -628,10 +628,26 @@ test "an undated event follows one that was posted earlier and dated ahead" {
     body = json.object().put("story", "s1").put("tags", ["b"]).put("at", Clock.now() + 20s)
     expect archive().post("/retaggings", body.finish()).status() == 204
     expect thank("s1", "ann").status() == 200
-    thanks = json.object().put("story", "s1").put("reader", "bo").put("at", Clock.now() + 40s)
-    expect archive().post("/thanks", thanks.finish()).status() == 200
+    later = json.object().put("story", "s1").put("at", Clock.now() + 40s)
+    expect archive().post("/thanks", later.put("reader", "bo").finish()).status() == 200
     retag("s1", ["a", "b", "c"])
     expect trending_rows("by=thanks") == [("b", 2, 0)]
+
+    // The undated retagging is after that date, so one with that date doesn't replace it.
+    expect archive().post("/retaggings", later.put("tags", ["d"]).finish()).status() == 204
+    expect stories_under("c") == 1 and stories_under("d") == 0
+  })
+}
+
+test "an event that's dated at the very moment of a decision or a retagging comes before it" {
+  with_server(() => {
+    _ = post_dated("/publications", "s1", ["a"], "2027-02-27")
+    decide("nest", "a", "broad")
+    at = archive().get("/decisions").text_at("decisions.0.at")
+    body = json.object().put("story", "s1").put("at", at)
+    expect archive().post("/retaggings", body.put("tags", ["a", "b"]).finish()).status() == 204
+    expect archive().post("/thanks", body.put("reader", "ann").finish()).status() == 200
+    expect trending_rows("by=thanks") == [("a", 1, 0)]
   })
 }
 
@@ -644,11 +660,13 @@ test "the server won't start if a volunteer shares the archive's name or token" 
 
 // The rest of this file runs random histories on the server and on the model in model.tests.
 
-fn moment_of(minute: Int) -> Moment {
-  time.Date { year: 2027, month: 3, day: 1 }.start_of_day() + 1m * minute
+const quarter_day = one_day / 4
+
+fn moment_of(ms: Int) -> Moment {
+  time.Date { year: 2027, month: 3, day: 1 }.start_of_day() + 1ms * ms
 }
 
-fn minute_now() -> Int { (Clock.now() - moment_of(0)).seconds() / 60 }
+fn time_now() -> Int { (Clock.now() - moment_of(0)).ms() }
 
 fn tag_name(tag: Int) -> Text { "t{tag}" }
 
@@ -660,37 +678,75 @@ fn random_link(edit rng: Rng) -> Link {
   Link { is_merge: rng.below(3) == 0, tag: rng.below(tag_count), target: rng.below(tag_count) }
 }
 
-// Posts an event that happens now, or at an earlier quarter of a day, so that some fall at midnight
-// or at the same moment as another. Returns its time, or none if it was before `earliest`.
-fn post_event(edit rng: Rng, path: Str, take body: json.Writer, earliest: Int) -> Int? {
+// The start of an earlier quarter of a day, so that some events fall at midnight or at the same
+// moment as another. If the next quarter is less than a minute away, it may be that one.
+fn random_date(edit rng: Rng) -> Int {
+  next = (time_now() / quarter_day + 1) * quarter_day
+  if next - time_now() < one_minute and rng.below(2) == 0 { return next }
+  next - (1 + rng.below(6)) * quarter_day
+}
+
+// Posts an event with a random date, or with none, and then it happens at `undated`. Returns none
+// if it was before `earliest`.
+fn post_event(
+  edit rng: Rng,
+  plain: Model,
+  path: Str,
+  take body: json.Writer,
+  undated: Int,
+  earliest: Int,
+) -> Event? {
   is_dated = rng.below(3) == 0
-  at = if is_dated { (minute_now() / 360 - rng.below(6)) * 360 } else { minute_now() }
+  at = if is_dated { random_date(edit rng) } else { undated }
   reply =
     archive().post(path, (if is_dated { body.put("at", moment_of(at)) } else { body }).finish())
   expect reply.status() == if at < earliest { 409 } else if path == "/thanks" { 200 } else { 204 }
-  if at < earliest { none } else { at }
+  if at < earliest { return none }
+  Event { at, version: if is_dated { plain.version_before(at) } else { plain.latest() } }
 }
 
-fn post_random_event(edit rng: Rng, edit plain: Model) {
-  number = if rng.below(3) == 0 { plain.stories.size } else { rng.below(plain.stories.size + 1) }
+// Publishes the story with this number, or if it's published, retags or thanks it.
+fn post_random_event(edit rng: Rng, edit plain: Model, number: Int) {
   body = json.object().put("story", "s{number}")
   tags = random_tags(edit rng)
   names = tags.map(tag => tag_name(tag))
-  edit story = plain.stories.get(number) else {
-    at = post_event(edit rng, "/publications", body.put("tags", names), -model.never_yet)
-      else return
-    return plain.stories.push(model.Story { taggings: [Tagging { at, tags }] })
+  story = plain.stories.get(number) else {
+    published = post_event(
+      edit rng,
+      plain,
+      "/publications",
+      body.put("tags", names),
+      time_now(),
+      -model.never_yet,
+    ) else return
+    return plain.stories.push(model.Story {
+      published,
+      taggings: [Tagging { at: published.at, tags }],
+    })
   }
 
-  published = story.taggings[0].at
-  if rng.below(3) == 0 {
-    at = post_event(edit rng, "/retaggings", body.put("tags", names), published) else return
-    story.taggings.push(Tagging { at, tags })
+  is_retagging = rng.below(3) == 0
+  (undated, earliest) = (story.time_of_undated(is_retagging, time_now()), story.published.at)
+  if is_retagging {
+    event = post_event(edit rng, plain, "/retaggings", body.put("tags", names), undated, earliest)
+      else return
+    plain.stories[number].taggings.push(Tagging { at: event.at, tags })
   } else {
-    reader = rng.below(4)
-    at = post_event(edit rng, "/thanks", body.put("reader", "r{reader}"), published) else return
-    if not story.thanks.has(reader) { story.thanks[reader] = at }
+    reader = rng.below(6)
+    event = post_event(
+      edit rng,
+      plain,
+      "/thanks",
+      body.put("reader", "r{reader}"),
+      undated,
+      earliest,
+    ) else return
+    _ = plain.stories[number].thanks.get_or_insert(reader, event)
   }
+}
+
+fn random_story(edit rng: Rng, plain: Model) -> Int {
+  if rng.below(3) == 0 { plain.stories.size } else { rng.below(plain.stories.size + 1) }
 }
 
 fn Model.counts_json(self, links: [Link], tag: Int) -> Text {
@@ -724,19 +780,19 @@ fn post_random_decision(edit rng: Rng, edit plain: Model) {
       tag_name(link.tag),
       tag_name(link.target),
     )
-    return plain.toggle(link, minute_now())
+    return plain.toggle(link, time_now())
   }
 
   link = random_link(edit rng)
   if link.is_merge { check_preview(plain, link) }
-  end = (minute_now() / minutes_a_day + 1) * minutes_a_day
+  end = (time_now() / one_day + 1) * one_day
   reports = [("from={time.date(Clock.now())}", false, 1), ("by=thanks", true, 7)]
   listed = reports.map(report => trending(report.0))
   earlier = plain.latest()
   reply =
     propose(if link.is_merge { "merge" } else { "nest" }, tag_name(link.tag), tag_name(link.target))
   expect reply.status() == if model.may_add(links, link) { 201 } else { 409 }
-  if reply.status() == 201 { plain.toggle(link, minute_now()) }
+  if reply.status() == 201 { plain.toggle(link, time_now()) }
 
   // A merge or a nesting only puts a tag on the trending list by bringing back events that it had.
   for i, (query, of_thanks, days) in reports {
@@ -744,7 +800,7 @@ fn post_random_decision(edit rng: Rng, edit plain: Model) {
     for tag in 0..tag_count {
       if listed[i].has(tag_name(tag)) or not now_listed.has(tag_name(tag)) { continue }
       earned = [earlier, plain.latest()].map(version => {
-        plain.earned(version, tag, of_thanks, end - days * minutes_a_day, end, model.never_yet)
+        plain.earned(version, tag, of_thanks, end - days * one_day, end, model.never_yet)
       })
 
       expect earned[1] > earned[0]
@@ -755,8 +811,8 @@ fn post_random_decision(edit rng: Rng, edit plain: Model) {
 fn check_reports(edit rng: Rng, plain: Model) {
   version = if rng.below(2) == 0 { plain.latest() } else { rng.below(plain.latest() + 1) }
   links = plain.links(version)
-  from = (minute_now() / minutes_a_day - rng.below(3)) * minutes_a_day
-  end = from + (1 + rng.below(2)) * minutes_a_day
+  from = ((time_now() + one_minute) / one_day - rng.below(3)) * one_day
+  end = from + (1 + rng.below(2)) * one_day
   period = "from={time.date(moment_of(from))}&to={time.date(moment_of(end - 1))}"
   for (measure, new, of_thanks) in [
     ("stories", "new_writing", false),
@@ -767,7 +823,7 @@ fn check_reports(edit rng: Rng, plain: Model) {
       expect counted.int_at(measure) == plain.count(links, tag, of_thanks)
       trend = archive().get("/trend?tag=t{tag}&arrangement={version}&{period}")
       expect trend.int_at("days.0.{measure}")
-        == plain.count(links, tag, of_thanks, from, from + minutes_a_day)
+        == plain.count(links, tag, of_thanks, from, from + one_day)
       growth = archive().get("/growth?tag=t{tag}&{period}")
       expect ["before", new, "reorganization", "after"].map(
         part => growth.int_at("{measure}.{part}")
@@ -779,18 +835,16 @@ fn check_reports(edit rng: Rng, plain: Model) {
   }
 }
 
+// This leaves nothing counted.
+fn make_known(tags: List<Text>) {
+  _ = post_dated("/publications", "all", tags, "2020-01-01")
+  _ = post_dated("/retaggings", "all", [], "2020-01-02")
+}
+
 test "every report agrees with the model" (seed: u64) {
   set_time_limit(120s)
   with_server(() => {
-    // This makes every tag known, and leaves nothing counted.
-    _ = post_dated(
-      "/publications",
-      "all",
-      List.filled_by(tag_count, tag => tag_name(tag)),
-      "2020-01-01",
-    )
-    _ = post_dated("/retaggings", "all", [], "2020-01-02")
-
+    make_known(List.filled_by(tag_count, tag => tag_name(tag)))
     wait(5m)  // so that no step shares its minute with a dated event
     var rng = random.new(seed), plain = Model {}
     for step in 1..=80 {
@@ -798,10 +852,38 @@ test "every report agrees with the model" (seed: u64) {
       if rng.below(3) == 0 {
         post_random_decision(edit rng, edit plain)
       } else {
-        post_random_event(edit rng, edit plain)
+        story = random_story(edit rng, plain)
+        post_random_event(edit rng, edit plain, story)
       }
 
       if step % 20 == 0 { check_reports(edit rng, plain) }
+    }
+  })
+}
+
+// Each burst comes just before a quarter of a day, so its events may be dated ahead, even into the
+// next day. It's all in one millisecond, since the store's clock stands still while the machine's
+// steps back a little. Now and then the clock is set back by hours between two bursts.
+test "every report agrees with the model, for bursts of requests on an unsteady clock" (seed: u64) {
+  set_time_limit(120s)
+  with_server(() => {
+    make_known(List.filled_by(tag_count, tag => tag_name(tag)))
+    var rng = random.new(seed), plain = Model {}, quarter = 20
+    for burst in 1..=6 {
+      quarter += if rng.below(4) == 0 { -1 } else { 1 + rng.below(2) }
+      move_clock(moment_of(quarter * quarter_day) - 10s - Clock.now())
+      story = rng.below(plain.stories.size + 1)
+      for _ in 0..8 {
+        if rng.below(4) == 0 {
+          post_random_decision(edit rng, edit plain)
+        } else {
+          post_random_event(edit rng, edit plain, story)
+        }
+
+        move_clock(-1s)
+      }
+
+      if burst % 3 == 0 { check_reports(edit rng, plain) }
     }
   })
 }
@@ -862,11 +944,6 @@ const few_tags: List<Text> = ["a", "b", "c", "d"]
 
 fn one_of_few(edit rng: Rng) -> Text { few_tags[rng.below(few_tags.size)] }
 
-fn make_few_tags_known() {
-  _ = post_dated("/publications", "all", few_tags, "2020-01-01")
-  _ = post_dated("/retaggings", "all", [], "2020-01-02")
-}
-
 // Adds to `had` how much `post` raises each tag's count.
 fn watch(edit had: Map<Text, Int>, measure: Str, post: fn()) {
   before = few_tags.map(tag => counts(tag).int_at(measure))
@@ -895,7 +972,7 @@ test "however a story is refiled, a tag that it's under keeps just what it had a
   set_time_limit(120s)
   with_server(() => {
     var rng = random.new(seed), stories = Map<Text, Int>(), thanks = Map<Text, Int>()
-    make_few_tags_known()
+    make_known(few_tags)
     for _ in 0..6 { rearrange(edit rng) }
     watch(edit stories, "stories", () => publish("s1", [one_of_few(edit rng)]))
     for round in 0..6 {
@@ -917,7 +994,7 @@ test "however stories are refiled, a tag only trends if it had more than the day
   with_server(() => {
     var rng = random.new(seed), had = List.filled(2, Map<Text, Int>())
     measure = if rng.below(2) == 0 { "stories" } else { "thanks" }
-    make_few_tags_known()
+    make_known(few_tags)
     for (tag, target) in [("a", "c"), ("b", "c"), ("c", "d"), ("b", "d")] {
       decide("nest", tag, target)
     }

@@ -1,16 +1,20 @@
 // A slow, plain version of the service, written from README.md. It calls none of the real code.
-// Its time is a count of minutes since 2027-03-01T00:00Z, and its tags are numbers.
+// Its time is a count of milliseconds since 2027-03-01T00:00Z, and its tags are numbers.
 
 pub const tag_count = 6
-pub const minutes_a_day = 1440
+pub const one_minute = 60_000
+pub const one_day = 1440 * one_minute
 
 pub data Link { is_merge: Bool, tag: Int, target: Int }
 pub data Tagging { at: Int, tags: List<Int> }
 
-// The first tagging is the publication. The others are in the order that they arrived.
-pub data Story { taggings: List<Tagging>, thanks: Map<Int, Int> = Map() }
+// A publication or a thanks, and the arrangement that stood at it.
+pub data Event { at: Int, version: Int }
 
-// Each link that stands, with the time at which it was made.
+// The first tagging is the publication's. The others are in the order that they arrived.
+pub data Story { published: Event, taggings: List<Tagging>, thanks: Map<Int, Event> = Map() }
+
+// Each link that stands, with the number of the decision that made it.
 pub data Arrangement { at: Int, links: Map<Link, Int> }
 
 pub data Model {
@@ -52,8 +56,8 @@ pub fn Model.latest(self) -> Int { @arrangements.size - 1 }
 // Makes the link, or undoes it if it stands.
 pub fn Model.toggle(edit self, link: Link, at: Int) {
   var links = copy @arrangements[@latest()].links
-  if links.swap_remove(link) is none { links[link] = at }
-  @arrangements.push(Arrangement { at, links })
+  if links.swap_remove(link) is none { links[link] = @arrangements.size }
+  @arrangements.push(Arrangement { at: max(at, @arrangements[@latest()].at), links })
 }
 
 fn Story.tags_before(self, moment: Int) -> List<Int> {
@@ -65,8 +69,20 @@ fn Story.tags_before(self, moment: Int) -> List<Int> {
   latest.tags
 }
 
-fn Story.times(self, of_thanks: Bool) -> List<Int> {
-  if of_thanks { @thanks.values() } else { [@taggings[0].at] }
+fn Story.events(self, of_thanks: Bool) -> List<Event> {
+  if of_thanks { @thanks.values() } else { [@published] }
+}
+
+// When an undated event happens. It follows the story's taggings, and a retagging follows its
+// thanks too.
+pub fn Story.time_of_undated(self, is_retagging: Bool, now: Int) -> Int {
+  var at = now
+  for tagging in @taggings { at = max(at, tagging.at + 1) }
+  if is_retagging {
+    for event in @thanks.values() { at = max(at, event.at + 1) }
+  }
+
+  at
 }
 
 pub const never_yet = 1 << 40
@@ -81,10 +97,10 @@ pub fn Model.count(
   end: Int = never_yet,
 ) -> Int {
   under = @stories.filter(story => is_under(links, story.tags_before(never_yet), tag))
-  under.sum(story => story.times(of_thanks).count(at => start <= at < end))
+  under.sum(story => story.events(of_thanks).count(event => start <= event.at < end))
 }
 
-fn Model.version_before(self, moment: Int) -> Int {
+pub fn Model.version_before(self, moment: Int) -> Int {
   @arrangements[1..].count(arrangement => arrangement.at < moment)
 }
 
@@ -92,17 +108,16 @@ fn Model.version_before(self, moment: Int) -> Int {
 pub fn Model.count_before(self, tag: Int, of_thanks: Bool, moment: Int) -> Int {
   links = @links(@version_before(moment))
   under = @stories.filter(story => is_under(links, story.tags_before(moment), tag))
-  under.sum(story => story.times(of_thanks).count(at => at < moment))
+  under.sum(story => story.events(of_thanks).count(event => event.at < moment))
 }
 
-// Whether the story counted under the tag at the time `at`, for a report on the arrangement
-// `version`. A merge that no longer stands there was never made, even if a later one is just like
-// it.
-fn Model.had(self, version: Int, tag: Int, story: Story, at: Int) -> Bool {
+// Whether the story counted under the tag at the event, for a report on the arrangement `version`.
+// A merge that no longer stands there was never made, even if a later one is just like it.
+fn Model.had(self, version: Int, tag: Int, story: Story, event: Event) -> Bool {
   reported = @arrangements[version].links
-  then = @arrangements[min(@version_before(at), version)].links
+  then = @arrangements[min(event.version, version)].links
   links = then.filter((link, made) => not link.is_merge or reported.get(link) == made).keys()
-  is_under(links, story.tags_before(at), tag)
+  is_under(links, story.tags_before(event.at), tag)
 }
 
 // What the tag earned from `start` until before `end`, as judged by the stories' tags at `judged`.
@@ -115,9 +130,9 @@ pub fn Model.earned(
   end: Int,
   judged: Int,
 ) -> Int {
-  @stories.sum(story => story.times(of_thanks).count(at => {
-    start <= at < end
-      and @had(version, tag, story, at)
+  @stories.sum(story => story.events(of_thanks).count(event => {
+    start <= event.at < end
+      and @had(version, tag, story, event)
       and is_under(@links(version), story.tags_before(judged), tag)
   }))
 }
@@ -141,10 +156,10 @@ pub fn Model.trending(
   var found = List<(Int, Int, Int)>()
   for tag in 0..tag_count {
     recent = @earned(version, tag, of_thanks, start, end, judged: never_yet)
-    previous = @stories.sum(story => story.times(of_thanks).count(at => {
-      start - (end - start) <= at < start
-        and (is_under(links, story.tags_before(at) + story.tags_before(never_yet), tag)
-          or @had(version, tag, story, at))
+    previous = @stories.sum(story => story.events(of_thanks).count(event => {
+      start - (end - start) <= event.at < start
+        and (is_under(links, story.tags_before(event.at) + story.tags_before(never_yet), tag)
+          or @had(version, tag, story, event))
     }))
 
     if is_main(links, tag) and recent > previous { found.push((tag, recent, previous)) }

@@ -94,15 +94,16 @@ pub fn Library.publish(
 // with the same time, the one that arrives last.
 pub fn Library.retag(edit self, id: ArchiveId, tags: [TagId], at: Moment?, now: Moment) {
   (number, story) = @stories.find(it => it.id, id) else fail Refusal.unknown_story
-  tagged = story.time_of_event(at, if at is none { @not_before_thanks(number, now) } else { now })
+  tagged = story.time_of_event(at, if at is none { @after_thanks(number, now) } else { now })
   @retaggings.put((number, tagged), tags)
   if tagged >= story.tagged { @stories.put(number, Story { ..story, tags, tagged }) }
 }
 
-// A retagging that went before a thanks would give it to tags that never had it.
-fn Library.not_before_thanks(self, number: StoryNumber, now: Moment) -> Moment {
+// Now, or else just after the story's last thanks. A retagging that went before a thanks would give
+// it to tags that never had it.
+fn Library.after_thanks(self, number: StoryNumber, now: Moment) -> Moment {
   var latest = now
-  for event in @events(:thanks, number) { latest = max(latest, event.at) }
+  for event in @events(:thanks, number) { latest = max(latest, event.at + 1us) }
   latest
 }
 
