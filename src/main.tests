@@ -5,7 +5,8 @@ import random { Rng }
 import tasks
 import time
 import server/scenarios {
-  Reply, TestClient, anonymous, as_user, day, kill, move_clock, run_command, start, wait,
+  Reply, TestClient, anonymous, as_user, day, kill, move_clock, power_loss, run_command, start,
+  wait,
 }
 import ./model { Event, Link, Model, Tagging, one_day, one_minute, tag_count }
 
@@ -590,6 +591,33 @@ test "whatever fails, a decision that's retried under its key is made once" {
     _ = simulate(() => vera.post("/decisions", body))
     expect vera.post("/decisions", body).body == `{"arrangement":2}`
     expect counts("a").text_at("main_tag") == "a" and counts("a").int_at("arrangement") == 2
+  })
+}
+
+// Only the retagging of the 24th, which arrives last, says that "b" had the second thanks.
+test "whatever fails, a story's earlier retaggings are kept" {
+  with_server(() => {
+    _ = post_dated("/publications", "s1", ["a"], "2027-02-20")
+    for date in [23, 25, 27] {
+      body = json.object().put("story", "s1").put("reader", "r{date}")
+      _ = archive().post("/thanks", body.put("at", "2027-02-{date}T12:00:00Z").finish())
+    }
+
+    retag("s1", ["a", "b", "c"])
+    late = [("c", "2027-02-26"), ("b", "2027-02-24")]
+    replies =
+      simulate(() => late.map(((tag, date)) => post_dated("/retaggings", "s1", [tag], date)))
+    for i, (tag, date) in late {
+      if replies[i].end is not :status(204) {
+        expect post_dated("/retaggings", "s1", [tag], date).status() == 204
+      }
+    }
+
+    power_loss()
+    start([])
+    expect trending_rows("by=thanks") == [("a", 1, 0), ("b", 1, 0), ("c", 1, 0)]
+    expect archive().get("/growth?tag=b&from=2027-02-25&to=2027-02-25").json_at("thanks")
+      == `{"before":1,"new_thanks":1,"reorganization":0,"after":2}`
   })
 }
 

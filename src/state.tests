@@ -25,6 +25,31 @@ test "no tag is renamed, and no story or thanks is lost" {
   expect not is_allowed(with_story("a", is_thanked: false), State { tags: before.tags })
 }
 
+// Returns a state in which one story was retagged at each of these hours.
+fn with_retaggings(hours: [Int]) -> State {
+  var state = with_story("a", is_thanked: false)
+  for hour in hours { state.library.retag("s1", [], now + 1h * hour, now + 24h) }
+  state
+}
+
+test "no retagging is lost or moved, even if a later one decides the story's tags" {
+  before = with_retaggings([1, 3])
+  expect is_allowed(before, with_retaggings([1, 3, 2]))
+  expect is_allowed(before, with_retaggings([1, 3, 4]))
+  expect not is_allowed(before, with_retaggings([1]))
+  expect not is_allowed(before, with_retaggings([3]))
+  expect not is_allowed(before, with_retaggings([2, 3]))
+}
+
+test "a change may replace one retagging, and no more" {
+  before = with_retaggings([1, 2, 3])
+  var after = copy before
+  after.library.retag("s1", [1], now + 1h, now + 24h)
+  expect is_allowed(before, after)
+  after.library.retag("s1", [1], now + 2h, now + 24h)
+  expect not is_allowed(before, after)
+}
+
 fn with_decisions(actions: [arrangements.Action]) -> State {
   var state = State {}
   for action in actions { _ = state.arrangements.decide(action, 1, 2, "vera", now) }

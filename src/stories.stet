@@ -30,6 +30,7 @@ pub data StoryIndexes {
 
 StoryIndexes is store.Indexes<StoryNumber, Story> {
   fn add_keys(edit self, _number: StoryNumber, story: Story) {
+    claim every id: Text { @id.has(id) == ((old self).id.has(id) or id == story.id) }
     claim every tag: TagId {
       @tag.has(tag) == ((old self).tag.has(tag) or story.tags.has(tag))
     }
@@ -70,6 +71,26 @@ pub Library is store.Tables { may edit }
 
 pub fn Library.new() -> Library { Library {} }
 
+// Each story's `tags` are those of its latest retagging, or else its first. state.stet proves that
+// every change keeps this true.
+pub spec fn Library.is_valid(self) -> Bool {
+  (every number: StoryNumber, at: Moment {
+    if @retaggings.row((number, at)) is not none {
+      @stories.row(number) is some(story) and story.published.at <= at <= story.tagged
+    }
+  })
+    and every number: StoryNumber {
+      if @stories.row(number) is some(story) { @agrees_with_retaggings(number, story) }
+    }
+}
+
+spec fn Library.agrees_with_retaggings(self, number: StoryNumber, story: Story) -> Bool {
+  match @retaggings.row((number, story.tagged)) {
+    some(tags) => story.tags == tags
+    none => story.tags == story.first_tags and story.tagged == story.published.at
+  }
+}
+
 pub type Refusal = already_published | unknown_story | in_the_future | before_publication
 
 // The archive's clock may be a little ahead of this machine's.
@@ -93,6 +114,17 @@ pub fn Library.publish(
 // Retaggings may arrive in any order. The latest by its time decides the story's tags, and of two
 // with the same time, the one that arrives last.
 pub fn Library.retag(edit self, id: ArchiveId, tags: [TagId], at: Moment?, now: Moment) {
+  spec earlier = old self
+  claim if fails { identical(self, earlier) }
+  claim if succeeds {
+    any number: StoryNumber, then: Moment {
+      @stories.row(number)?.id == id
+        and (at else then) == then
+        and @retaggings.row((number, then)) == tags
+        and @retaggings.differs_only_at(earlier.retaggings, (number, then))
+    }
+  }
+
   (number, story) = @stories.find(it => it.id, id) else fail Refusal.unknown_story
   tagged = story.time_of_event(at, if at is none { @after_thanks(number, now) } else { now })
   @retaggings.put((number, tagged), tags)
@@ -206,12 +238,21 @@ pub fn Library.tag_history(self, number: StoryNumber) -> Timeline<List<TagId>> {
   Timeline { first: @story(number).first_tags, changes }
 }
 
-// Whether every story in `earlier` is still here, as it was published, with its thanks.
+// Whether every story in `earlier` is still here, as it was published, with its retaggings and
+// its thanks.
 pub fn Library.keeps_all_of(self, earlier: Library) -> Bool {
   keeps_stories = @stories.all_changes(earlier.stories, (_, old_story, new_story) => {
     was = old_story else return true
     new_story is some(story) and story == Story { ..was, tags: story.tags, tagged: story.tagged }
   })
 
-  keeps_stories and @thanks.all_old_rows(earlier.thanks, _ => false)
+  // A retagging with the same time replaces one, but no change may rewrite a story's past
+  // wholesale.
+  keeps_retaggings = @retaggings.all_changes(earlier.retaggings, (key, old_tags, new_tags) => {
+    if old_tags is none { return true }
+    new_tags is not none
+      and @retaggings.all_changes(earlier.retaggings, (other, _, _) => other == key)
+  })
+
+  keeps_stories and keeps_retaggings and @thanks.all_old_rows(earlier.thanks, _ => false)
 }
