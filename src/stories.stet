@@ -1,6 +1,9 @@
 // What the archive has posted. No decision changes any of it.
+part proofs/stories
+
 import server/store
 import ./arrangements { Version }
+import ./sums
 import ./tags { TagId }
 import ./timelines { Timeline }
 
@@ -30,9 +33,19 @@ pub data StoryIndexes {
 
 StoryIndexes is store.Indexes<StoryNumber, Story> {
   fn add_keys(edit self, _number: StoryNumber, story: Story) {
+    claim every at: Moment {
+      @published.has(at) == ((old self).published.has(at) or at == story.published.at)
+    }
+
     claim every id: Text { @id.has(id) == ((old self).id.has(id) or id == story.id) }
     claim every tag: TagId {
       @tag.has(tag) == ((old self).tag.has(tag) or story.tags.has(tag))
+    }
+
+    claim every tag: TagId {
+      @dropped_first_tag.has(tag)
+        == ((old self).dropped_first_tag.has(tag)
+          or (story.first_tags.has(tag) and not story.tags.has(tag)))
     }
 
     @id.add_unique(story.id)
@@ -48,9 +61,14 @@ data RetaggingIndexes { tag: store.Index<TagId> }
 
 RetaggingIndexes is store.Indexes<(StoryNumber, Moment), List<TagId>> {
   fn add_keys(edit self, _key: (StoryNumber, Moment), tags: List<TagId>) {
+    claim every tag: TagId { @tag.has(tag) == ((old self).tag.has(tag) or tags.has(tag)) }
+
     for tag in tags { @tag.add(tag) }
   }
 }
+
+// A story, and the reader who thanked it.
+type ThanksKey = (StoryNumber, Text)
 
 data ThanksIndexes { at: store.Index<Moment> }
 
@@ -165,7 +183,15 @@ fn Story.time_of_event(self, at: Moment?, now: Moment) -> Moment {
   given
 }
 
-pub fn Library.thanks_count(self, number: StoryNumber) -> Int { @thanks.count_under(number) }
+pub spec fn Library.thanks_total(self, number: StoryNumber) -> Int {
+  @thanks.count_in(:under(number))
+}
+
+pub fn Library.thanks_count(self, number: StoryNumber) -> Int {
+  claim result == @thanks_total(number)
+
+  @thanks.count_under(number)
+}
 
 pub fn Library.story(self, number: StoryNumber) -> Story {
   @stories.get(number) else panic("no story is ever removed")
@@ -175,11 +201,55 @@ pub fn Library.story(self, number: StoryNumber) -> Story {
 pub type Measure = stories | thanks
 
 // A story's publication, or all of its thanks.
+pub spec fn Library.events_of(self, measure: Measure, number: StoryNumber) -> List<Event> {
+  match measure {
+    :stories => if @stories.row(number) is some(story) { [story.published] } else { [] }
+    :thanks => thanks_in(@thanks.entries(), number)
+  }
+}
+
+spec fn thanks_in(rows: [(ThanksKey, Event)], number: StoryNumber) -> List<Event> {
+  rows.filter(row => row.0.0 == number).map(row => row.1)
+}
+
+// The tags of the story's latest retagging before `moment`, or else its first ones.
+pub spec fn Library.tags_before(self, number: StoryNumber, moment: Moment) -> List<TagId> {
+  earlier = @retaggings.entries().filter(row => row.0.0 == number and row.0.1 < moment)
+  earlier.last()?.1 else @stories.row(number)?.first_tags else []
+}
+
+pub spec fn Library.present_tags(self, number: StoryNumber) -> List<TagId> {
+  @stories.row(number)?.tags else []
+}
+
 pub fn Library.events(self, measure: Measure, number: StoryNumber) -> List<Event> {
+  claim is_permutation(result, @events_of(measure, number))
+
   match measure {
     :stories => [@story(number).published]
-    :thanks => @thanks.all().under(number).values()
+    :thanks => @thanks_for(number)
   }
+}
+
+fn Library.thanks_for(self, number: StoryNumber) -> List<Event> {
+  claim is_permutation(result, @events_of(:thanks, number))
+
+  spec var seen = List<(ThanksKey, Event)>()
+  var found = List<Event>()
+  for row in @thanks.all().under(number) {
+    invariant are_storable(seen)
+    invariant found == thanks_in(seen, number) and seen.all_distinct(it => it.0)
+    invariant every key: ThanksKey, event: Event {
+      seen.has((key, event))
+        == (key.0 == number and @thanks.row(key) == event and not _rest.rows_left().has(key))
+    }
+
+    spec seen = seen + [(row.key(), row.value())]
+    found.push(row.value())
+  }
+
+  proof @has_each_thanks_once(seen, number, _ => true)
+  found
 }
 
 // The publications or thanks from `start` until just before `end`, by story.
@@ -189,14 +259,105 @@ pub fn Library.events_between(
   start: Moment,
   end: Moment,
 ) -> Map<StoryNumber, List<Event>> {
-  var found = Map<StoryNumber, List<Event>>()
+  claim every number: StoryNumber {
+    is_permutation(
+      result.get(number) else [],
+      @events_of(measure, number).filter(event => start <= event.at < end),
+    )
+  }
+
   match measure {
-    :stories => for row in @stories.all_by(it => it.published).from(start).before(end) {
-      found[row.key()] = [row.read(story => story.published)]
+    :stories => @publications_between(start, end)
+    :thanks => @thanks_between(start, end)
+  }
+}
+
+fn Library.publications_between(self, start: Moment, end: Moment) -> Map<StoryNumber, List<Event>> {
+  claim every number: StoryNumber {
+    (result.get(number) else [])
+      == @events_of(:stories, number).filter(event => start <= event.at < end)
+  }
+
+  var found = Map<StoryNumber, List<Event>>()
+  for row in @stories.all_by(it => it.published).from(start).before(end) {
+    invariant every number, events in found {
+      @stories.row(number) is some(story)
+        and events == [story.published]
+        and start <= story.published.at < end
     }
-    :thanks => for row in @thanks.all_by(it => it.at).from(start).before(end) {
-      found.get_or_insert(row.key().0, []).push(row.value())
+
+    invariant every number: StoryNumber {
+      if @stories.row(number) is some(story) and start <= story.published.at < end {
+        found.has(number) or _rest.rows_left().has(number)
+      }
     }
+
+    published = row.read(story => story.published)
+    if not (start <= published.at < end) { panic("a walk gives only the rows in its range") }
+    found[row.key()] = [published]
+  }
+
+  found
+}
+
+fn Library.thanks_between(self, start: Moment, end: Moment) -> Map<StoryNumber, List<Event>> {
+  claim every number: StoryNumber {
+    is_permutation(
+      result.get(number) else [],
+      @events_of(:thanks, number).filter(event => start <= event.at < end),
+    )
+  }
+
+  spec var seen = List<(ThanksKey, Event)>()
+  var found = Map<StoryNumber, List<Event>>(), last: (Moment, ThanksKey)? = none
+  for row in @thanks.all_by(it => it.at).from(start).before(end) {
+    invariant every number: StoryNumber { (found.get(number) else []) == thanks_in(seen, number) }
+    invariant seen.all_distinct(it => it.0) and are_storable(seen)
+    invariant every (key, event) in seen {
+      @thanks.row(key) == event
+        and start <= event.at < end
+        and last is some(place)
+        and (event.at, key) <= place
+    }
+
+    invariant every key: ThanksKey {
+      if @thanks.row(key) is some(event) and start <= event.at < end {
+        seen.has((key, event)) or _rest.rows_left().has(key)
+      }
+    }
+
+    (key, event) = (row.key(), row.value())
+
+    // The store promises this order, but doesn't tell a proof that no row comes twice.
+    if last is some(place) and (event.at, key) <= place {
+      panic("a walk gives each row once, in order")
+    }
+
+    spec seen = seen + [(key, event)]
+    found.get_or_insert(key.0, []).push(event)
+    last = (event.at, key)
+  }
+
+  prove every key: ThanksKey, event: Event {
+    seen.has((key, event)) == (@thanks.row(key) == event and start <= event.at < end)
+  }
+
+  prove every number: StoryNumber {
+    is_permutation(
+      thanks_in(seen, number),
+      @events_of(:thanks, number).filter(event => start <= event.at < end),
+    )
+  } by {
+    own = seen.filter(row => row.0.0 == number)
+    prove own.size == (found.get(number) else []).size
+    prove are_storable(own)
+    prove own.all_distinct(row => row.0)
+    prove every reader: Text, event: Event {
+      own.has(((number, reader), event)) == seen.has(((number, reader), event))
+    }
+
+    @has_each_thanks_once(own, number, event => start <= event.at < end)
+    prove thanks_in(own, number) == thanks_in(seen, number)
   }
 
   found
@@ -222,19 +383,59 @@ pub fn Library.tagged_with_any(self, tags: [TagId]) -> Set<StoryNumber> {
   found
 }
 
+fn Library.formerly_tagged_with(self, tag: TagId) -> List<StoryNumber> {
+  claim every number: StoryNumber, moment: Moment {
+    if @tags_before(number, moment).has(tag) {
+      result.has(number) or @present_tags(number).has(tag)
+    }
+  }
+
+  dropped = @stories.all_with_key(it => it.dropped_first_tag, tag).keys()
+  retagged = @retaggings.all_with_key(it => it.tag, tag).keys()
+  prove every number: StoryNumber, at: Moment {
+    if @retaggings.row((number, at)) is some(tags) and tags.has(tag) { retagged.has((number, at)) }
+  }
+
+  dropped + retagged.map(key => key.0)
+}
+
 // Also finds the stories that no longer have any of `tags`.
 pub fn Library.ever_tagged_with_any(self, tags: [TagId]) -> Set<StoryNumber> {
+  claim every number: StoryNumber, moment: Moment {
+    if any tag in tags { @tags_before(number, moment).has(tag) } { result.has(number) }
+  }
+
   var found = @tagged_with_any(tags)
-  for tag in tags {
-    for row in @stories.all_with_key(it => it.dropped_first_tag, tag) { found.add(row.key()) }
-    for row in @retaggings.all_with_key(it => it.tag, tag) { found.add(row.key().0) }
+  for done, tag in tags {
+    invariant every number: StoryNumber {
+      if any own in tags { @present_tags(number).has(own) } { found.has(number) }
+    }
+
+    invariant every number: StoryNumber, moment: Moment {
+      if any i in 0..done { @tags_before(number, moment).has(tags[i]) } { found.has(number) }
+    }
+
+    found.extend(@formerly_tagged_with(tag))
   }
 
   found
 }
 
 pub fn Library.tag_history(self, number: StoryNumber) -> Timeline<List<TagId>> {
-  changes = @retaggings.all().under(number).map(row => (row.key().1, row.value()))
+  claim @stories.row(number) is not none
+  claim every moment: Moment { result.before(moment) == @tags_before(number, moment) }
+  claim if @is_valid() { result.latest() == @present_tags(number) }
+
+  changes = @retaggings.all().under(number).to_list().map(((key, tags)) => (key.1, tags))
+  prove every j in 0..changes.size {
+    every i in 0..j { changes[i].0 < changes[j].0 }
+  }
+
+  prove every change in changes { @retaggings.row((number, change.0)) == change.1 }
+  prove every at: Moment {
+    if @retaggings.row((number, at)) is some(tags) { changes.has((at, tags)) }
+  }
+
   Timeline { first: @story(number).first_tags, changes }
 }
 

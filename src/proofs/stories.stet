@@ -1,0 +1,43 @@
+// Why a walk over the thanks gives each of a story's once.
+part of stories
+
+// A proof's own lists have no limits, so it has to say that one holds what a table could.
+spec fn are_storable(rows: [(ThanksKey, Event)]) -> Bool {
+  every (key, _) in rows {
+    Int.min_value() <= key.0 <= Int.max_value() and key.1.size <= Size.max_items()
+  }
+}
+
+proof fn Library.has_each_thanks_once(
+  self,
+  seen: [(ThanksKey, Event)],
+  number: StoryNumber,
+  is_wanted: fn(Event) -> Bool,
+) {
+  require seen.all_distinct(row => row.0)
+  require every reader: Text, event: Event {
+    seen.has(((number, reader), event))
+      == (@thanks.row((number, reader)) == event and is_wanted(event))
+  }
+
+  claim is_permutation(thanks_in(seen, number), @events_of(:thanks, number).filter(is_wanted))
+
+  own = seen.filter(row => row.0.0 == number)
+  stored = @thanks.entries().filter(row => row.0.0 == number and is_wanted(row.1))
+  prove @thanks.entries().all_distinct(row => row)
+  prove seen.all_distinct(row => row)
+  prove own.all_distinct(row => row)
+  prove stored.all_distinct(row => row)
+  sums.same_members_permute(own, stored)
+  permutation_map(own, stored, row => row.1)
+  filters_join(@thanks.entries(), number, is_wanted)
+}
+
+proof fn filters_join(
+  rows: [(ThanksKey, Event)],
+  number: StoryNumber,
+  is_wanted: fn(Event) -> Bool,
+) {
+  claim thanks_in(rows, number).filter(is_wanted)
+    == rows.filter(row => row.0.0 == number and is_wanted(row.1)).map(row => row.1)
+}
