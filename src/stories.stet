@@ -200,6 +200,13 @@ pub fn Library.story(self, number: StoryNumber) -> Story {
 // What a report counts.
 pub type Measure = stories | thanks
 
+pub spec fn Library.numbers(self) -> List<StoryNumber> { @stories.entries().map(row => row.0) }
+
+// How many of all the publications, or all the thanks, pass a test. Each is looked at once.
+pub spec fn Library.tally(self, measure: Measure, passes: fn(StoryNumber, Event) -> Bool) -> Int {
+  @numbers().sum(number => @events_of(measure, number).count(event => passes(number, event)))
+}
+
 // A story's publication, or all of its thanks.
 pub spec fn Library.events_of(self, measure: Measure, number: StoryNumber) -> List<Event> {
   match measure {

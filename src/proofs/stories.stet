@@ -1,4 +1,4 @@
-// Why a walk over the thanks gives each of a story's once.
+// Why a walk over the thanks gives each of a story's once, and when a report may skip stories.
 part of stories
 
 // A proof's own lists have no limits, so it has to say that one holds what a table could.
@@ -40,4 +40,25 @@ proof fn filters_join(
 ) {
   claim thanks_in(rows, number).filter(is_wanted)
     == rows.filter(row => row.0.0 == number and is_wanted(row.1)).map(row => row.1)
+}
+
+pub proof fn Library.lists_each_story_once(self) {
+  claim @numbers().all_distinct(number => number)
+  claim every number: StoryNumber { @numbers().has(number) == (@stories.row(number) is not none) }
+  claim every number in @numbers() { Int.min_value() <= number <= Int.max_value() }
+}
+
+// A sum over the stories that a report visits is the sum over all, if the others add nothing.
+pub proof fn Library.skips_only_zeros(
+  self,
+  visited: [StoryNumber],
+  amount: fn(StoryNumber) -> Int,
+) {
+  require visited.all_distinct(number => number)
+  require every number in visited { amount(number) == 0 or @stories.row(number) is not none }
+  require every number in @numbers() { amount(number) == 0 or visited.has(number) }
+  claim visited.sum(amount) == @numbers().sum(amount)
+
+  @lists_each_story_once()
+  sums.zeros_add_nothing(visited, @numbers(), amount)
 }
