@@ -2,7 +2,7 @@
 // reorganization.
 import ./arrangements { Arrangements, Version, Way, is_found }
 import ./spans { SpanSet }
-import ./stories { Event }
+import ./stories { Event, Library, StoryNumber }
 import ./tags { TagId }
 
 // Whether a story with these tags counted under `broad` in the arrangement `version`, for a report
@@ -17,6 +17,49 @@ pub spec fn counted(
   any own in tags {
     arrangements.reaches(Way { version, seen_from, direction: :up }, own, broad)
   }
+}
+
+// Whether `tag` had this event of a story's, for a report on the arrangement `version`.
+pub spec fn had(
+  library: Library,
+  arrangements: Arrangements,
+  version: Int,
+  tag: TagId,
+  number: StoryNumber,
+  event: Event,
+) -> Bool {
+  counted(
+    arrangements,
+    min(event.arrangement, version),
+    version,
+    library.tags_before(number, event.at),
+    tag,
+  )
+}
+
+// What a tag had is what it really counted at the time, however the tags were refiled afterward.
+// The one exception is a merge that stood then and has been separated.
+pub proof fn refiling_keeps_what_was_had(
+  arrangements: Arrangements,
+  then: Version,
+  seen_from: Version,
+  tags: [TagId],
+  broad: TagId,
+) {
+  spec was_under = any own in tags { arrangements.is_under(then, own, broad) }
+  spec loses_a_merge = any link: Version, lower: TagId, upper: TagId {
+    arrangements.joins(then, link, lower, upper) and arrangements.is_separated(seen_from, link)
+  }
+
+  claim if counted(arrangements, then, seen_from, tags, broad) { was_under }
+  claim if was_under and not loses_a_merge { counted(arrangements, then, seen_from, tags, broad) }
+
+  (real, seen) = (
+    Way { version: then, seen_from: then, direction: :up },
+    Way { version: then, seen_from, direction: :up },
+  )
+  arrangements.reach_stays(seen, arrangements, real)
+  if not loses_a_merge { arrangements.reach_stays(real, arrangements, seen) }
 }
 
 // What's under one tag, for a report on the arrangement `version`. `under` has each tag that is or
@@ -51,7 +94,11 @@ pub fn scope_of(
 }
 
 // The tags that count here in the report's arrangement.
-pub fn Scope.tags(self) -> List<TagId> { @under.keys().filter(tag => @under[tag].has(@version)) }
+pub fn Scope.tags(self) -> List<TagId> {
+  claim every tag: TagId { result.has(tag) == is_found(@under, tag, @version) }
+
+  @under.keys().filter(tag => @under[tag].has(@version))
+}
 
 // When a story with certain tags counts in a scope. It's worked out once for all of its events.
 pub type Standing { pub readonly version: Version, by_tag: List<read SpanSet> }

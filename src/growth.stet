@@ -1,8 +1,10 @@
 // Splits a tag's growth over a period into what's new and what was reorganized.
+part proofs/growth
+
 import ./arrangements { Arrangements }
-import ./credit
+import ./credit { Scope }
 import ./periods { Period }
-import ./stories { Library, Measure }
+import ./stories { Event, Library, Measure, StoryNumber }
 import ./tags { TagId }
 
 // `before` and `after` are the counts that the tag had at the period's start and end. What it has
@@ -32,6 +34,109 @@ fn Growth.add(edit self, counted_before: Bool, counts_after: Bool, is_new: Bool)
   }
 }
 
+// A moment at which a period starts or ends, and what was under the tag then.
+data Edge { at: Moment, scope: Scope }
+
+fn Growth.add_story(
+  edit self,
+  library: Library,
+  measure: Measure,
+  story: StoryNumber,
+  start: Edge,
+  end: Edge,
+) {
+  spec earlier = old self
+  claim library.stories.row(story) is not none
+  claim every part: Part {
+    @part(part)
+      == earlier.part(part) + library.events_of(measure, story)
+        .count(event => is_in_scope(part, library, start, end, story, event))
+  }
+
+  history = library.tag_history(story)
+  was_under = start.scope.standing(history.before(start.at)).counts()
+  standings = history.map(tags => end.scope.standing(tags))
+  ends_under = standings.before(end.at).counts()
+  prove ends_under == end.scope.covers(end.scope.version, library.tags_before(story, end.at))
+  events = library.events(measure, story)
+  for done, event in events {
+    invariant every part: Part {
+      @part(part)
+        == earlier.part(part)
+          + events[..done].count(it => is_in_scope(part, library, start, end, story, it))
+    }
+
+    then = standings.before(event.at)
+    prove then.version == end.scope.version and every version: Int {
+      then.holds(version) == end.scope.covers(version, history.before(event.at))
+    }
+
+    @add(
+      counted_before: was_under and event.at < start.at,
+      counts_after: ends_under and event.at < end.at,
+      is_new: event.at >= start.at and then.had(event),
+    )
+  }
+}
+
+// The stories that may count at the period's start or end.
+fn stories_at(library: Library, start: Edge, end: Edge) -> List<StoryNumber> {
+  claim result.all_distinct(number => number)
+  claim every number: StoryNumber {
+    if start.has(library, number) or end.has(library, number) { result.has(number) }
+  }
+
+  tags = start.scope.tags() + end.scope.tags()
+  prove every number: StoryNumber {
+    (if start.has(library, number) {
+      any tag in tags { library.tags_before(number, start.at).has(tag) }
+    })
+      and (if end.has(library, number) {
+        any tag in tags { library.tags_before(number, end.at).has(tag) }
+      })
+  }
+
+  library.ever_tagged_with_any(tags).keys()
+}
+
+// What a report on growth is about. `first` and `last` are the arrangements at its start and end.
+pub spec data Subject {
+  library: Library,
+  arrangements: Arrangements,
+  tag: TagId,
+  start: Moment,
+  first: Int,
+  end: Moment,
+  last: Int,
+}
+
+// Whether the tag counted the event at the period's start, by the story's tags then.
+pub spec fn Subject.counts_before(self, number: StoryNumber, event: Event) -> Bool {
+  event.at < @start
+    and credit.counted(@arrangements, @first, @first, @library.tags_before(number, @start), @tag)
+}
+
+pub spec fn Subject.counts_after(self, number: StoryNumber, event: Event) -> Bool {
+  event.at < @end
+    and credit.counted(@arrangements, @last, @last, @library.tags_before(number, @end), @tag)
+}
+
+// Whether the event is in the period, and the tag had it, and counts it in the end by any path.
+pub spec fn Subject.earns(self, number: StoryNumber, event: Event) -> Bool {
+  event.at >= @start
+    and @counts_after(number, event)
+    and credit.had(@library, @arrangements, @last, @tag, number, event)
+}
+
+// Whether `before`, `after` and `earned` are just what they should be, out of all the events.
+pub spec fn Growth.is_of(self, subject: Subject, measure: Measure) -> Bool {
+  opaque
+  library = subject.library
+  @before == library.tally(measure, (number, event) => subject.counts_before(number, event))
+    and @after == library.tally(measure, (number, event) => subject.counts_after(number, event))
+    and @earned == library.tally(measure, (number, event) => subject.earns(number, event))
+}
+
 pub fn split(
   library: Library,
   arrangements: Arrangements,
@@ -39,26 +144,42 @@ pub fn split(
   measure: Measure,
   period: Period,
 ) -> Growth {
-  (start, end) = (period.start(), period.end())
-  (first, last) = (arrangements.before(start), arrangements.before(end))
-  first_scope = credit.scope_of(arrangements, first, first, tag)
-
-  // An event's arrangement can be older than `first`, if the archive's clock was ahead.
-  last_scope = credit.scope_of(arrangements, 0, last, tag)
-  var growth = Growth {}
-  for story in library.ever_tagged_with_any(first_scope.tags() + last_scope.tags()) {
-    history = library.tag_history(story)
-    was_under = first_scope.standing(history.before(start)).counts()
-    standings = history.map(tags => last_scope.standing(tags))
-    ends_under = standings.before(end).counts()
-    for event in library.events(measure, story) {
-      growth.add(
-        counted_before: was_under and event.at < start,
-        counts_after: ends_under and event.at < end,
-        is_new: event.at >= start and standings.before(event.at).had(event),
-      )
-    }
+  spec subject = Subject {
+    library,
+    arrangements,
+    tag,
+    start: period.start(),
+    first: arrangements.before(period.start()),
+    end: period.end(),
+    last: arrangements.before(period.end()),
   }
 
+  claim result.is_of(subject, measure)
+
+  (first, last) = (arrangements.before(period.start()), arrangements.before(period.end()))
+  start = Edge { at: period.start(), scope: credit.scope_of(arrangements, first, first, tag) }
+
+  // An event's arrangement can be older than `first`, if the archive's clock was ahead.
+  end = Edge { at: period.end(), scope: credit.scope_of(arrangements, Int.min_value(), last, tag) }
+  stories = stories_at(library, start, end)
+  prove every part: Part, number: StoryNumber, event: Event {
+    is_in_scope(part, library, start, end, number, event) == subject.is_in(part, number, event)
+  }
+
+  var growth = Growth {}
+  for done, story in stories {
+    invariant every i in 0..done { library.stories.row(stories[i]) is not none }
+    invariant every part: Part {
+      growth.part(part) == stories[..done].sum(number => subject.share(part, measure, number))
+    }
+
+    growth.add_story(library, measure, story, start, end)
+  }
+
+  prove every part: Part, number: StoryNumber, event: Event {
+    if is_in_scope(part, library, start, end, number, event) { stories.has(number) }
+  }
+
+  proof growth.misses_nothing(subject, measure, stories)
   growth
 }

@@ -31,7 +31,7 @@ spec fn Arrangements.is_due(
 }
 
 // Whether `other` allows every step that `way` does.
-spec fn Arrangements.is_within(self, way: Way, wider: Arrangements, other: Way) -> Bool {
+pub spec fn Arrangements.is_within(self, way: Way, wider: Arrangements, other: Way) -> Bool {
   every link: Version, from: TagId, to: TagId {
     if @crosses(way, link, from, to) { wider.crosses(other, link, from, to) }
   }
@@ -52,7 +52,7 @@ proof fn Arrangements.path_stays(
   if path is :step(earlier, from, _) { @path_stays(way, wider, other, earlier, start, from) }
 }
 
-proof fn Arrangements.reach_stays(self, way: Way, wider: Arrangements, other: Way) {
+pub proof fn Arrangements.reach_stays(self, way: Way, wider: Arrangements, other: Way) {
   require @is_within(way, wider, other)
   claim every start: TagId, end: TagId {
     if @reaches(way, start, end) { wider.reaches(other, start, end) }

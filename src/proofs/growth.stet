@@ -1,0 +1,89 @@
+// Why a tag's growth counts every event, though only some of the stories are visited.
+part of growth
+
+spec type Part = before | after | earned
+
+spec fn Growth.part(self, part: Part) -> Int {
+  match part {
+    :before => @before
+    :after => @after
+    :earned => @earned
+  }
+}
+
+spec fn Subject.is_in(self, part: Part, number: StoryNumber, event: Event) -> Bool {
+  match part {
+    :before => @counts_before(number, event)
+    :after => @counts_after(number, event)
+    :earned => @earns(number, event)
+  }
+}
+
+// What one story adds to a part.
+spec fn Subject.share(self, part: Part, measure: Measure, number: StoryNumber) -> Int {
+  @library.events_of(measure, number).count(event => @is_in(part, number, event))
+}
+
+spec fn Edge.has(self, library: Library, number: StoryNumber) -> Bool {
+  @scope.covers(@scope.version, library.tags_before(number, @at))
+}
+
+// The same as `Subject.is_in`, as the scopes show it.
+spec fn is_in_scope(
+  part: Part,
+  library: Library,
+  start: Edge,
+  end: Edge,
+  number: StoryNumber,
+  event: Event,
+) -> Bool {
+  match part {
+    :before => event.at < start.at and start.has(library, number)
+    :after => event.at < end.at and end.has(library, number)
+    :earned => event.at >= start.at
+      and event.at < end.at
+      and end.has(library, number)
+      and end.scope.covers(
+        min(event.arrangement, end.scope.version),
+        library.tags_before(number, event.at),
+      )
+  }
+}
+
+proof fn Subject.adds_up(self, part: Part, measure: Measure, visited: [StoryNumber]) {
+  require visited.all_distinct(number => number)
+  require every number in visited { @library.stories.row(number) is not none }
+  require every number: StoryNumber, event: Event {
+    if @is_in(part, number, event) { visited.has(number) }
+  }
+
+  claim visited.sum(number => @share(part, measure, number))
+    == @library.tally(measure, (number, event) => @is_in(part, number, event))
+
+  @library.lists_each_story_once()
+  @library.skips_only_zeros(visited, number => @share(part, measure, number))
+}
+
+proof fn Growth.misses_nothing(self, subject: Subject, measure: Measure, visited: [StoryNumber]) {
+  require visited.all_distinct(number => number)
+  require every number in visited { subject.library.stories.row(number) is not none }
+  require every part: Part, number: StoryNumber, event: Event {
+    if subject.is_in(part, number, event) { visited.has(number) }
+  }
+
+  require every part: Part {
+    @part(part) == visited.sum(number => subject.share(part, measure, number))
+  }
+
+  claim @is_of(subject, measure)
+
+  subject.adds_up(:before, measure, visited)
+  prove @part(:before)
+    == subject.library.tally(measure, (number, event) => subject.counts_before(number, event))
+  subject.adds_up(:after, measure, visited)
+  prove @part(:after)
+    == subject.library.tally(measure, (number, event) => subject.counts_after(number, event))
+  subject.adds_up(:earned, measure, visited)
+  prove @part(:earned)
+    == subject.library.tally(measure, (number, event) => subject.earns(number, event))
+}
