@@ -352,6 +352,8 @@ pub fn Arrangements.walk(
     }
   }
 
+  claim result.all_distinct(tag => tag)
+
   @walk_history(version, version, direction, starts).keys()
 }
 
@@ -389,7 +391,20 @@ fn Arrangements.find_link(self, action: Action, tag: TagId, target: TagId) -> Ve
   none
 }
 
+// Whether `tag` isn't merged into another.
+pub spec fn Arrangements.is_main(self, version: Int, tag: TagId) -> Bool {
+  every link: Version {
+    if @decisions.row(link) is some(decision)
+        and decision.action is :merge
+        and decision.tag == tag {
+      not @joins(version, link, tag, decision.target)
+    }
+  }
+}
+
 pub fn Arrangements.merged_into(self, version: Version, tag: TagId) -> TagId? {
+  claim (result is none) == @is_main(version, tag)
+
   for (number, link) in @decisions.all_with_key(it => it.tag, tag).to_list() {
     if link.action is :merge and link.stands(number, version) { return link.target }
   }

@@ -225,8 +225,20 @@ pub spec fn Library.tags_before(self, number: StoryNumber, moment: Moment) -> Li
   earlier.last()?.1 else @stories.row(number)?.first_tags else []
 }
 
+// The tags of the story's latest retagging, or else its first ones.
+pub spec fn Library.latest_tags(self, number: StoryNumber) -> List<TagId> {
+  own = @retaggings.entries().filter(row => row.0.0 == number)
+  own.last()?.1 else @stories.row(number)?.first_tags else []
+}
+
+// The tags that the story's row has. In a valid library, those are its latest.
 pub spec fn Library.present_tags(self, number: StoryNumber) -> List<TagId> {
   @stories.row(number)?.tags else []
+}
+
+// So counts and the trending list agree on what a story's tags are.
+pub proof fn Library.present_tags_are_latest(self, number: StoryNumber) {
+  claim if @is_valid() { @present_tags(number) == @latest_tags(number) }
 }
 
 pub fn Library.events(self, measure: Measure, number: StoryNumber) -> List<Event> {
@@ -431,7 +443,7 @@ pub fn Library.ever_tagged_with_any(self, tags: [TagId]) -> Set<StoryNumber> {
 pub fn Library.tag_history(self, number: StoryNumber) -> Timeline<List<TagId>> {
   claim @stories.row(number) is not none
   claim every moment: Moment { result.before(moment) == @tags_before(number, moment) }
-  claim if @is_valid() { result.latest() == @present_tags(number) }
+  claim result.latest() == @latest_tags(number)
 
   changes = @retaggings.all().under(number).to_list().map(((key, tags)) => (key.1, tags))
   prove every j in 0..changes.size {

@@ -8,7 +8,7 @@ part proofs/trending
 import ./arrangements { Arrangements, Version }
 import ./credit { Scope }
 import ./periods { Period }
-import ./stories { Event, Library, Measure }
+import ./stories { Event, Library, Measure, StoryNumber }
 import ./tags { TagId }
 import ./timelines { Timeline }
 
@@ -17,19 +17,20 @@ pub data Momentum { recent: Int = 0, previous: Int = 0 }
 pub fn Momentum.rise(self) -> Int { @recent - @previous }
 
 // A story's tags over time, and its events in the two periods.
-data ActiveStory { history: Timeline<List<TagId>>, events: List<Event> }
+data ActiveStory { number: StoryNumber, history: Timeline<List<TagId>>, events: List<Event> }
 
 // `start` is where the recent period takes over from the previous one.
 fn ActiveStory.momentum(self, scope: Scope, start: Moment) -> Momentum {
-  claim result.recent <= @count_in(scope, start, :recent)
-  claim result.previous >= @count_in(scope, start, :previous)
+  claim result.recent == @count_in(scope, start, :recent)
+  claim result.previous == @count_in(scope, start, :previous)
 
   standings = @history.map(tags => scope.standing(tags))
   counts_now = standings.latest().counts()
+  prove counts_now == scope.covers(scope.version, @history.latest())
   var momentum = Momentum {}
   for done, event in @events {
-    invariant momentum.recent <= @events[..done].count(it => @is_in(scope, start, :recent, it))
-    invariant momentum.previous >= @events[..done].count(it => @is_in(scope, start, :previous, it))
+    invariant momentum.recent == @events[..done].count(it => @is_in(scope, start, :recent, it))
+    invariant momentum.previous == @events[..done].count(it => @is_in(scope, start, :previous, it))
 
     then = standings.before(event.at)
     prove then.version == scope.version and every version: Version {
@@ -49,25 +50,45 @@ fn ActiveStory.momentum(self, scope: Scope, start: Moment) -> Momentum {
 // `ever_tagged` has positions in `stories`.
 type Activity { stories: List<ActiveStory> = [], ever_tagged: Map<TagId, List<Int>> = Map() }
   claim every position in 0..@stories.size {
-    every at: Moment {
-      every tag in @stories[position].history.before(at) { is_filed(@ever_tagged, tag, position) }
+    every tag: TagId {
+      if @stories[position].ever_has(tag) { is_filed(@ever_tagged, tag, position) }
     }
   }
 
 fn Activity.of(library: Library, measure: Measure, start: Moment, end: Moment) -> Activity {
+  claim result.mirrors(library, measure, start, end)
+
+  found = library.events_between(measure, start, end)
   var activity = Activity {}
-  for story, events in library.events_between(measure, start, end) {
-    activity.add(ActiveStory { history: library.tag_history(story), events })
+  for number, events in found {
+    invariant every story in activity.stories {
+      story.mirrors(library, measure, start, end)
+        and found.has(story.number)
+        and not _rest.has(story.number)
+    }
+
+    invariant activity.stories.all_distinct(story => story.number)
+    invariant every other: StoryNumber {
+      if found.has(other) and not _rest.has(other) {
+        any story in activity.stories { story.number == other }
+      }
+    }
+
+    activity.add(ActiveStory { number, history: library.tag_history(number), events })
   }
 
   activity
 }
 
 fn Activity.add(edit self, take story: ActiveStory) {
+  claim @stories == old @stories + [old story]
+
   tags = story.history.values().flat_map(tagging => tagging)
   prove every at: Moment {
     every tag in story.history.before(at) { tags.has(tag) }
   }
+
+  prove every tag in story.history.latest() { tags.has(tag) }
 
   file_under(edit @ever_tagged, tags, @stories.size)
   @stories.push(story)
@@ -97,13 +118,13 @@ fn Activity.positions_in(self, scope: Scope) -> Set<Int> {
 fn Activity.momentum(self, scope: Scope, start: Moment) -> Momentum {
   spec recent = @stories.map(story => story.count_in(scope, start, :recent))
   spec previous = @stories.map(story => story.count_in(scope, start, :previous))
-  claim result.recent <= recent.sum() and result.previous >= previous.sum()
+  claim result.recent == recent.sum() and result.previous == previous.sum()
 
   positions = @positions_in(scope).keys()
   var total = Momentum {}
   for done, position in positions {
-    invariant total.recent <= sum_at(recent, positions[..done])
-    invariant total.previous >= sum_at(previous, positions[..done])
+    invariant total.recent == sum_at(recent, positions[..done])
+    invariant total.previous == sum_at(previous, positions[..done])
 
     momentum = @stories[position].momentum(scope, start)
     total.recent += momentum.recent
@@ -115,35 +136,24 @@ fn Activity.momentum(self, scope: Scope, start: Moment) -> Momentum {
   total
 }
 
-fn Activity.rising(
-  self,
-  arrangements: Arrangements,
-  version: Version,
-  start: Moment,
-) -> List<(TagId, Momentum)> {
-  // Reorganization alone never lists a tag. Something was published or thanked in the period, and
-  // the tags that the story had then led to it by the decisions that stood then.
-  claim every listed in result { @has_news_under(arrangements, version, listed.0, start) }
-
-  // Nor does anything list a tag that had no more in the period than in the one before.
-  claim every listed in result {
-    @count_had(arrangements, version, listed.0, start, :recent)
-      > @count_had(arrangements, version, listed.0, start, :previous)
+// The tags that any of the stories count under, or did by their earlier tags.
+fn Activity.tags_above(self, arrangements: Arrangements, version: Version) -> List<TagId> {
+  claim result.all_distinct(tag => tag)
+  claim every tag: TagId {
+    every story in @stories {
+      if credit.counted(arrangements, version, version, story.history.latest(), tag) {
+        result.has(tag)
+      }
+    }
   }
 
-  oldest = @oldest_arrangement(version)
-  var found = List<(TagId, Momentum)>()
-  for tag in arrangements.walk(version, :up, @ever_tagged.keys()) {
-    if arrangements.merged_into(version, tag) is not none { continue }
-    scope = credit.scope_of(arrangements, oldest, version, tag)
-    momentum = @momentum(scope, start)
-    proof @scope_shows_what_was_had(scope, arrangements, tag, start, :recent)
-    proof @scope_shows_what_was_had(scope, arrangements, tag, start, :previous)
-    proof @a_rise_is_news(arrangements, version, tag, start)
-    if momentum.rise() > 0 { found.push((tag, momentum)) }
+  prove every position in 0..@stories.size {
+    every tag in @stories[position].history.latest() {
+      @stories[position].ever_has(tag) and @ever_tagged.has(tag)
+    }
   }
 
-  found
+  arrangements.walk(version, :up, @ever_tagged.keys())
 }
 
 // The oldest arrangement that a report on `version` has to look at.
@@ -161,55 +171,65 @@ fn Activity.oldest_arrangement(self, version: Version) -> Version {
   oldest
 }
 
-// Which of the two periods an event is in.
-spec type Half = previous | recent
-
-spec fn half_of(event: Event, start: Moment) -> Half {
-  if event.at >= start { :recent } else { :previous }
+// What a trending list is about. The period before runs from `earliest` until `start`.
+pub spec data Subject {
+  library: Library,
+  arrangements: Arrangements,
+  version: Int,
+  measure: Measure,
+  earliest: Moment,
+  start: Moment,
+  end: Moment,
 }
 
-// Whether `tag` had this event of the story's, for a report on the arrangement `version`.
-spec fn ActiveStory.was_under(
-  self,
-  arrangements: Arrangements,
-  version: Version,
-  tag: TagId,
-  event: Event,
-) -> Bool {
-  credit.counted(
-    arrangements,
-    min(event.arrangement, version),
-    version,
-    @history.before(event.at),
-    tag,
+// Whether a story with these tags is under `tag` in the report's arrangement.
+pub spec fn Subject.is_under(self, tags: [TagId], tag: TagId) -> Bool {
+  credit.counted(@arrangements, @version, @version, tags, tag)
+}
+
+pub spec fn Subject.had(self, tag: TagId, number: StoryNumber, event: Event) -> Bool {
+  credit.had(@library, @arrangements, @version, tag, number, event)
+}
+
+// The period's events that the tag had, and whose stories count under it now.
+pub spec fn Subject.recent(self, tag: TagId) -> Int {
+  opaque
+  @library.tally(
+    @measure,
+    (number, event) => @start <= event.at < @end
+      and @had(tag, number, event)
+      and @is_under(@library.latest_tags(number), tag),
   )
 }
 
-spec fn Activity.count_had(
-  self,
-  arrangements: Arrangements,
-  version: Version,
-  tag: TagId,
-  start: Moment,
-  half: Half,
-) -> Int {
-  @stories.sum(
-    story => story.events.count(
-      event => half_of(event, start) == half and story.was_under(arrangements, version, tag, event)
-    )
+// The earlier period's events that the tag had, or whose stories' tags, then or now, are under it.
+pub spec fn Subject.previous(self, tag: TagId) -> Int {
+  opaque
+  @library.tally(
+    @measure,
+    (number, event) => @earliest <= event.at < @start
+      and (@had(tag, number, event)
+        or @is_under(@library.tags_before(number, event.at), tag)
+        or @is_under(@library.latest_tags(number), tag)),
   )
 }
 
-spec fn Activity.has_news_under(
-  self,
-  arrangements: Arrangements,
-  version: Version,
-  tag: TagId,
-  start: Moment,
-) -> Bool {
-  any story in @stories {
-    any event in story.events {
-      event.at >= start and story.was_under(arrangements, version, tag, event)
+pub spec fn Subject.is_rising(self, tag: TagId) -> Bool {
+  @arrangements.is_main(@version, tag) and @recent(tag) > @previous(tag)
+}
+
+pub spec fn Subject.count_had(self, tag: TagId, from: Moment, until: Moment) -> Int {
+  opaque
+  @library.tally(@measure, (number, event) => from <= event.at < until and @had(tag, number, event))
+}
+
+// Whether something was published or thanked in the period, and the tags that the story had then
+// led to `tag` by the decisions that stood then.
+pub spec fn Subject.has_news_under(self, tag: TagId) -> Bool {
+  opaque
+  any number in @library.numbers() {
+    any event in @library.events_of(@measure, number) {
+      @start <= event.at < @end and @had(tag, number, event)
     }
   }
 }
@@ -222,6 +242,74 @@ pub fn rising(
   measure: Measure,
   period: Period,
 ) -> List<(TagId, Momentum)> {
+  spec subject = Subject {
+    library,
+    arrangements,
+    version,
+    measure,
+    earliest: period.start() - (period.end() - period.start()),
+    start: period.start(),
+    end: period.end(),
+  }
+
+  // Every rising tag is listed once, with the right numbers, and no other is.
+  claim every tag: TagId {
+    subject.is_rising(tag) == any listed in result { listed.0 == tag }
+  }
+
+  claim result.all_distinct(listed => listed.0)
+  claim every (tag, momentum) in result {
+    momentum.recent == subject.recent(tag) and momentum.previous == subject.previous(tag)
+  }
+
+  // Reorganization alone never lists a tag.
+  claim every (tag, _) in result { subject.has_news_under(tag) }
+
+  // Nor does anything list a tag that had no more in the period than in the one before.
+  claim every (tag, _) in result {
+    subject.count_had(tag, subject.start, subject.end)
+      > subject.count_had(tag, subject.earliest, subject.start)
+  }
+
   (start, end) = (period.start(), period.end())
-  Activity.of(library, measure, start - (end - start), end).rising(arrangements, version, start)
+  activity = Activity.of(library, measure, start - (end - start), end)
+  prove subject.earliest <= start <= end
+  oldest = activity.oldest_arrangement(version)
+  candidates = activity.tags_above(arrangements, version)
+  var found = List<(TagId, Momentum)>()
+  for done, tag in candidates {
+    invariant every other: TagId {
+      (candidates[..done].has(other) and subject.is_rising(other))
+        == any listed in found { listed.0 == other }
+    }
+
+    invariant found.all_distinct(listed => listed.0)
+    invariant every listed in found {
+      listed.1.recent == subject.recent(listed.0)
+        and listed.1.previous == subject.previous(listed.0)
+    }
+
+    if arrangements.merged_into(version, tag) is not none { continue }
+    scope = credit.scope_of(arrangements, oldest, version, tag)
+    momentum = activity.momentum(scope, start)
+    proof activity.scope_shows_both_counts(subject, scope, oldest, tag)
+    if momentum.rise() > 0 { found.push((tag, momentum)) }
+  }
+
+  prove every tag: TagId {
+    if subject.is_rising(tag) { candidates.has(tag) }
+  } by {
+    activity.rising_tag_is_above_a_story(subject, tag)
+  }
+
+  prove every tag: TagId {
+    if subject.is_rising(tag) {
+      subject.has_news_under(tag)
+        and subject.count_had(tag, start, end) > subject.count_had(tag, subject.earliest, start)
+    }
+  } by {
+    subject.a_rise_is_news(tag)
+  }
+
+  found
 }
