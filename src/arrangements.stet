@@ -372,14 +372,30 @@ fn Arrangements.counts_under(self, tag: TagId, other: TagId) -> Bool {
   @walk(@latest(), :up, [tag]).has(other)
 }
 
+// Whether the decision `link` is this merge or nesting, and stands today.
+pub spec fn Arrangements.is_standing(
+  self,
+  link: Version,
+  action: Action,
+  tag: TagId,
+  target: TagId,
+) -> Bool {
+  @decisions.row(link) is some(found)
+    and found.action == action
+    and found.tag == tag
+    and found.target == target
+    and @joins(@latest(), link, tag, target)
+}
+
+pub spec fn Arrangements.has_link(self, action: Action, tag: TagId, target: TagId) -> Bool {
+  any link: Version { @is_standing(link, action, tag, target) }
+}
+
 // The number of the merge or nesting of `tag` and `target` that stands today.
 fn Arrangements.find_link(self, action: Action, tag: TagId, target: TagId) -> Version? {
-  claim if result is some(link) {
-    @decisions.row(link) is some(found)
-      and found.action == action
-      and found.tag == tag
-      and found.target == target
-      and @joins(@latest(), link, tag, target)
+  claim if result is some(link) { @is_standing(link, action, tag, target) }
+  claim every link: Version {
+    if @is_standing(link, action, tag, target) { result is some(first) and first <= link }
   }
 
   for (number, link) in @decisions.all_with_key(it => it.tag, tag).to_list() {
@@ -427,6 +443,39 @@ pub type Refusal =
   | not_merged
   | not_nested
 
+// Why a decision can't be made today, or none if it can.
+pub spec fn Arrangements.refusal(self, action: Action, tag: TagId, target: TagId) -> Refusal? {
+  (is_below, is_above) = (@is_under(@latest(), tag, target), @is_under(@latest(), target, tag))
+  match action {
+    :merge if is_below and is_above => :already_synonyms
+    :merge if is_below or is_above => :own_ancestor
+    :merge if not @is_main(@latest(), tag) => :already_merged
+    :nest if is_above => :own_ancestor
+    :nest if @has_link(:nest, tag, target) => :already_nested
+    :separate if not @has_link(:merge, tag, target) => :not_merged
+    :unnest if not @has_link(:nest, tag, target) => :not_nested
+    else => none
+  }
+}
+
+// Whether the latest arrangement is `earlier`'s, with this merge or nesting and no other change.
+pub spec fn Arrangements.adds_link(
+  self,
+  earlier: Arrangements,
+  action: Action,
+  tag: TagId,
+  target: TagId,
+) -> Bool {
+  @latest() == earlier.latest() + 1 and every link: Version, lower: TagId, upper: TagId {
+    @joins(@latest(), link, lower, upper)
+      == if link == @latest() {
+        is_link(action, tag, target, lower, upper)
+      } else {
+        earlier.joins(earlier.latest(), link, lower, upper)
+      }
+  }
+}
+
 fn Arrangements.merge_refusal(self, tag: TagId, target: TagId) -> Refusal? {
   (is_below, is_above) = (@counts_under(tag, target), @counts_under(target, tag))
   if is_below and is_above { return :already_synonyms }
@@ -452,6 +501,10 @@ pub fn Arrangements.decide(
   claim if fails { identical(self, earlier) }
   claim if succeeds { result == earlier.latest() + 1 and result == @latest() }
 
+  // A decision is accepted unless there's a reason, which doesn't depend on who asks or when.
+  claim succeeds == (earlier.refusal(action, tag, target) is none)
+  claim if fails reason { earlier.refusal(action, tag, target) == reason }
+
   // No tag becomes its own ancestor, and that's never the excuse for refusing a harmless link.
   claim if earlier.is_valid() { @is_valid() }
   claim if fails :own_ancestor {
@@ -470,14 +523,7 @@ pub fn Arrangements.decide(
 
   // A merge or a nesting adds its own link, and touches no other.
   claim if succeeds and earlier.is_valid() and action is :merge | :nest {
-    every link: Version, lower: TagId, upper: TagId {
-      @joins(result, link, lower, upper)
-        == if link == result {
-          is_link(action, tag, target, lower, upper)
-        } else {
-          earlier.joins(result - 1, link, lower, upper)
-        }
-    }
+    @adds_link(earlier, action, tag, target)
   }
 
   // An undoing removes the link that it names, and touches no other.

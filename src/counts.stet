@@ -36,21 +36,38 @@ pub spec fn is_counted(
   any own in library.present_tags(number) { arrangements.is_under(version, own, tag) }
 }
 
-// Whether these are the tag's counts, with each story and its thanks taken once.
-pub spec fn Counts.are_of(
-  self,
+// The tag's stories and thanks, out of all that there are, with each story taken once.
+pub spec fn totals(
   library: Library,
   arrangements: Arrangements,
   version: Int,
   tag: TagId,
-) -> Bool {
+) -> (Int, Int) {
+  opaque
   under =
     library.numbers().filter(number => is_counted(library, arrangements, version, tag, number))
-  @stories == under.size and @thanks == under.sum(number => library.thanks_total(number))
+  (under.size, under.sum(number => library.thanks_total(number)))
+}
+
+pub spec fn Counts.pair(self) -> (Int, Int) { (@stories, @thanks) }
+
+// A tag's counts depend only on which tags are under it.
+pub proof fn same_tags_same_totals(library: Library, a: Arrangements, b: Arrangements, tag: TagId) {
+  require every own: TagId {
+    a.is_under(a.latest(), own, tag) == b.is_under(b.latest(), own, tag)
+  }
+
+  claim totals(library, a, a.latest(), tag) == totals(library, b, b.latest(), tag)
+
+  filter_same(
+    library.numbers(),
+    number => is_counted(library, a, a.latest(), tag, number),
+    number => is_counted(library, b, b.latest(), tag, number),
+  )
 }
 
 pub fn count(library: Library, arrangements: Arrangements, version: Version, tag: TagId) -> Counts {
-  claim result.are_of(library, arrangements, version, tag)
+  claim result.pair() == totals(library, arrangements, version, tag)
 
   stories = stories_under(library, arrangements, version, tag).keys()
   spec under =

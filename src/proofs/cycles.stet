@@ -1,4 +1,4 @@
-// Why no decision that's accepted makes a tag its own ancestor.
+// Why no decision that's accepted makes a tag its own ancestor, and what else a new link does.
 part of arrangements
 
 spec fn upward(version: Int) -> Way { Way { version, seen_from: version, direction: :up } }
@@ -50,7 +50,8 @@ proof fn Arrangements.path_with_link(
   start: TagId,
   end: TagId,
 ) {
-  require @adds_only(earlier, action, tag, target), @is_path(upward(@latest()), path, start, end)
+  require @adds_only(earlier, action, tag, target) or @adds_link(earlier, action, tag, target)
+  require @is_path(upward(@latest()), path, start, end)
   claim earlier.would_be_under(action, tag, target, start, end)
 
   way = upward(earlier.latest())
@@ -62,6 +63,50 @@ proof fn Arrangements.path_with_link(
       earlier.reach_is_transitive(way, start, from, end)
     }
   }
+}
+
+// A merge gives nothing to a tag that was above both of the two, or above neither.
+pub proof fn Arrangements.merge_is_local(
+  self,
+  earlier: Arrangements,
+  tag: TagId,
+  target: TagId,
+  broad: TagId,
+) {
+  spec version = earlier.latest()
+
+  require @adds_link(earlier, :merge, tag, target), earlier.is_valid()
+  require earlier.is_under(version, tag, broad) == earlier.is_under(version, target, broad)
+
+  claim every own: TagId {
+    @is_under(@latest(), own, broad) == earlier.is_under(version, own, broad)
+  }
+
+  earlier.reach_stays(upward(version), self, upward(@latest()))
+  prove every own: TagId, path: Path {
+    if @is_path(upward(@latest()), path, own, broad) { earlier.is_under(version, own, broad) }
+  } by {
+    @path_with_link(earlier, :merge, tag, target, path, own, broad)
+    earlier.reach_is_transitive(upward(version), own, tag, broad)
+    earlier.reach_is_transitive(upward(version), own, target, broad)
+  }
+}
+
+// It doesn't matter who made a merge, or when.
+pub proof fn Arrangements.same_link_same_paths(
+  self,
+  other: Arrangements,
+  earlier: Arrangements,
+  tag: TagId,
+  target: TagId,
+) {
+  require @adds_link(earlier, :merge, tag, target), other.adds_link(earlier, :merge, tag, target)
+  claim every own: TagId, broad: TagId {
+    @is_under(@latest(), own, broad) == other.is_under(@latest(), own, broad)
+  }
+
+  @reach_stays(upward(@latest()), other, upward(@latest()))
+  other.reach_stays(upward(@latest()), self, upward(@latest()))
 }
 
 spec fn Arrangements.is_harmless(self, action: Action, tag: TagId, target: TagId) -> Bool {
