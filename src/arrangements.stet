@@ -2,7 +2,7 @@
 //
 // A merge or a nesting is a link between the two tags that it named. Nothing is ever rewritten to
 // point at a main tag, so a link that's undone leaves no trace in any other.
-part proofs/arrangements, proofs/cycles
+part proofs/arrangements, proofs/cycles, proofs/undoing
 
 import server/store
 import ./spans { Span, SpanSet }
@@ -476,6 +476,52 @@ pub spec fn Arrangements.adds_link(
   }
 }
 
+// A decision, apart from who made it and when.
+pub spec data Entry { action: Action, tag: TagId, target: TagId, undone_by: Int? }
+
+pub spec fn Arrangements.entry(self, number: Int) -> Entry? {
+  if not (Int.min_value() <= number <= Int.max_value()) { return none }
+  Decision { action, tag, target, undone_by, .. } = @decisions.row(number) else return none
+  Entry { action, tag, target, undone_by }
+}
+
+// Whether this decision would undo `link`, which is the first such link that stands.
+pub spec fn Arrangements.would_undo(
+  self,
+  action: Action,
+  tag: TagId,
+  target: TagId,
+  link: Version,
+) -> Bool {
+  linking = if action is :separate { Action.merge } else { Action.nest }
+  (action is :separate | :unnest)
+    and @is_standing(link, linking, tag, target)
+    and every other: Version {
+      if @is_standing(other, linking, tag, target) { link <= other }
+    }
+}
+
+// Whether this is `earlier` with one more decision.
+pub spec fn Arrangements.records(
+  self,
+  earlier: Arrangements,
+  action: Action,
+  tag: TagId,
+  target: TagId,
+) -> Bool {
+  @latest() == earlier.latest() + 1
+    and @entry(@latest()) == (Entry { action, tag, target, undone_by: none })
+    and every link: Version {
+      if link != @latest() {
+        if earlier.would_undo(action, tag, target, link) and earlier.entry(link) is some(was) {
+          @entry(link) == (Entry { ..was, undone_by: @latest() })
+        } else {
+          @entry(link) == earlier.entry(link)
+        }
+      }
+    }
+}
+
 fn Arrangements.merge_refusal(self, tag: TagId, target: TagId) -> Refusal? {
   (is_below, is_above) = (@counts_under(tag, target), @counts_under(target, tag))
   if is_below and is_above { return :already_synonyms }
@@ -511,6 +557,9 @@ pub fn Arrangements.decide(
     earlier.is_under(earlier.latest(), target, tag)
       or (action is :merge and earlier.is_under(earlier.latest(), tag, target))
   }
+
+  // It's recorded, and no other decision changes but the one that it undoes.
+  claim if succeeds and earlier.is_valid() { @records(earlier, action, tag, target) }
 
   // The earlier arrangements stay as they were.
   claim if succeeds and earlier.is_valid() {

@@ -30,11 +30,17 @@ spec fn Arrangements.is_due(
     }
 }
 
-// Whether `other` allows every step that `way` does.
+// Whether `other` allows every step that `way` does, maybe by a link with another number.
 pub spec fn Arrangements.is_within(self, way: Way, wider: Arrangements, other: Way) -> Bool {
   every link: Version, from: TagId, to: TagId {
-    if @crosses(way, link, from, to) { wider.crosses(other, link, from, to) }
+    if @crosses(way, link, from, to) {
+      wider.crosses(other, link, from, to) or wider.has_step(other, from, to)
+    }
   }
+}
+
+spec fn Arrangements.has_step(self, way: Way, from: TagId, to: TagId) -> Bool {
+  any link: Version { @crosses(way, link, from, to) }
 }
 
 proof fn Arrangements.path_stays(
@@ -47,9 +53,18 @@ proof fn Arrangements.path_stays(
   end: TagId,
 ) {
   require @is_within(way, wider, other), @is_path(way, path, start, end)
-  claim wider.is_path(other, path, start, end)
+  claim wider.reaches(other, start, end)
 
-  if path is :step(earlier, from, _) { @path_stays(way, wider, other, earlier, start, from) }
+  wider.reaches_itself(other, start)
+  if path is :step(earlier, from, link) {
+    @path_stays(way, wider, other, earlier, start, from)
+    prove wider.has_step(other, from, end)
+    prove every next: Version {
+      if wider.crosses(other, next, from, end) { wider.reaches(other, start, end) }
+    } by {
+      wider.one_more_step(other, start, from, next, end)
+    }
+  }
 }
 
 pub proof fn Arrangements.reach_stays(self, way: Way, wider: Arrangements, other: Way) {
@@ -59,7 +74,7 @@ pub proof fn Arrangements.reach_stays(self, way: Way, wider: Arrangements, other
   }
 
   prove every start: TagId, end: TagId, path: Path {
-    if @is_path(way, path, start, end) { wider.is_path(other, path, start, end) }
+    if @is_path(way, path, start, end) { wider.reaches(other, start, end) }
   } by {
     @path_stays(way, wider, other, path, start, end)
   }
