@@ -191,27 +191,30 @@ pub spec fn Subject.had(self, tag: TagId, number: StoryNumber, event: Event) -> 
   credit.had(@library, @arrangements, @version, tag, number, event)
 }
 
-// The period's events that the tag had, and whose stories count under it now.
-pub spec fn Subject.recent(self, tag: TagId) -> Int {
-  opaque
-  @library.tally(
-    @measure,
-    (number, event) => @start <= event.at < @end
-      and @had(tag, number, event)
-      and @is_under(@library.latest_tags(number), tag),
-  )
+// Whether the event is in the period, and the tag had it, and its story counts there now.
+pub spec fn Subject.is_recent(self, tag: TagId, number: StoryNumber, event: Event) -> Bool {
+  @start <= event.at < @end
+    and @had(tag, number, event)
+    and @is_under(@library.latest_tags(number), tag)
 }
 
-// The earlier period's events that the tag had, or whose stories' tags, then or now, are under it.
+// Whether it's in the period before, and the tag had it, or the story's tags then or now are under
+// it.
+pub spec fn Subject.is_previous(self, tag: TagId, number: StoryNumber, event: Event) -> Bool {
+  @earliest <= event.at < @start
+    and (@had(tag, number, event)
+      or @is_under(@library.tags_before(number, event.at), tag)
+      or @is_under(@library.latest_tags(number), tag))
+}
+
+pub spec fn Subject.recent(self, tag: TagId) -> Int {
+  opaque
+  @library.tally(@measure, (number, event) => @is_recent(tag, number, event))
+}
+
 pub spec fn Subject.previous(self, tag: TagId) -> Int {
   opaque
-  @library.tally(
-    @measure,
-    (number, event) => @earliest <= event.at < @start
-      and (@had(tag, number, event)
-        or @is_under(@library.tags_before(number, event.at), tag)
-        or @is_under(@library.latest_tags(number), tag)),
-  )
+  @library.tally(@measure, (number, event) => @is_previous(tag, number, event))
 }
 
 pub spec fn Subject.is_rising(self, tag: TagId) -> Bool {

@@ -1,8 +1,11 @@
 // The claim that an undone merge leaves no trace. The server never runs this code.
-import ./arrangements { Action, Arrangements, Version }
+part proofs/reports_restored
+
+import ./arrangements { Action, Arrangements, Version, renumbered }
 import ./counts { totals }
-import ./stories { Library }
+import ./stories { Event, Library, Measure, StoryNumber }
 import ./tags { TagId }
+import ./trending { Subject }
 
 pub data Proposal { action: Action, tag: TagId, target: TagId }
 
@@ -12,6 +15,56 @@ fn make(edit arrangements: Arrangements, action: Action, tag: TagId, target: Tag
 
 // `undone` has had the decision `merge`, and has just separated it. `plain` never had it.
 pub data Outcomes { undone: Arrangements, plain: Arrangements, merge: Version }
+
+// Whether `plain` has the same stories, retaggings and thanks as `library`. Only the number of the
+// arrangement at each event differs, since the decision `merge` was never made.
+pub spec fn has_same_posts(library: Library, plain: Library, merge: Version) -> Bool {
+  library.numbers() == plain.numbers()
+    and (every number: StoryNumber { library.latest_tags(number) == plain.latest_tags(number) })
+    and (every number: StoryNumber, at: Moment {
+      library.tags_before(number, at) == plain.tags_before(number, at)
+    })
+    and every measure: Measure, number: StoryNumber {
+      are_same_events(library.events_of(measure, number), plain.events_of(measure, number), merge)
+    }
+}
+
+pub spec fn are_same_events(events: [Event], plain: [Event], merge: Version) -> Bool {
+  events.size == plain.size and every i in 0..events.size {
+    plain[i].at == events[i].at and plain[i].arrangement == renumbered(events[i].arrangement, merge)
+  }
+}
+
+// Whether both histories now have the same trending list, for any period and either measure.
+pub spec fn Outcomes.trend_alike(self, library: Library, plain_library: Library) -> Bool {
+  opaque
+  every measure: Measure, earliest: Moment, start: Moment, end: Moment, tag: TagId {
+    undone = Subject {
+      library,
+      arrangements: @undone,
+      version: @undone.latest(),
+      measure,
+      earliest,
+      start,
+      end,
+    }
+
+    plain = Subject {
+      ..undone,
+      library: plain_library,
+      arrangements: @plain,
+      version: @plain.latest(),
+    }
+
+    agree_on(undone, plain, tag)
+  }
+}
+
+pub spec fn agree_on(a: Subject, b: Subject, tag: TagId) -> Bool {
+  a.is_rising(tag) == b.is_rising(tag)
+    and a.recent(tag) == b.recent(tag)
+    and a.previous(tag) == b.previous(tag)
+}
 
 // Runs two histories from `start`. One merges `tag` into `target`, makes whichever of `later` are
 // accepted until it comes to the separation, and then separates the two. The other makes just the
@@ -32,6 +85,13 @@ pub fn with_and_without_merge(
     if succeeds {
       totals(library, result.undone, result.undone.latest(), broad)
         == totals(library, result.plain, result.plain.latest(), broad)
+    }
+  }
+
+  // And so is the trending list the same.
+  claim every library: Library, plain_library: Library {
+    if succeeds and has_same_posts(library, plain_library, result.merge) {
+      result.trend_alike(library, plain_library)
     }
   }
 
@@ -63,20 +123,16 @@ pub fn with_and_without_merge(
     counts_are_restored(library, merged, plain, merge, broad)
   }
 
-  Outcomes { undone: merged, plain, merge }
-}
+  outcomes = Outcomes { undone: merged, plain, merge }
+  prove every library: Library, plain_library: Library {
+    if has_same_posts(library, plain_library, merge) {
+      outcomes.trend_alike(library, plain_library)
+    }
+  } by {
+    outcomes.trends_are_restored(library, plain_library)
+  }
 
-proof fn counts_are_restored(
-  library: Library,
-  undone: Arrangements,
-  plain: Arrangements,
-  merge: Version,
-  tag: TagId,
-) {
-  require undone.looks_like(plain, merge)
-  claim totals(library, undone, undone.latest(), tag) == totals(library, plain, plain.latest(), tag)
-
-  counts.same_tags_same_totals(library, undone, plain, tag)
+  outcomes
 }
 
 test "both histories make the decisions that were accepted beside the merge" {

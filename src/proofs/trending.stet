@@ -78,13 +78,9 @@ proof fn zeros_add_nothing(counts: [Int], positions: [Int]) {
 
 // The same as `ActiveStory.is_in`, from the stored rows.
 spec fn Subject.is_in(self, tag: TagId, half: Half, number: StoryNumber, event: Event) -> Bool {
-  counts_now = @is_under(@library.latest_tags(number), tag)
   match half {
-    :recent => @start <= event.at < @end and @had(tag, number, event) and counts_now
-    :previous => @earliest <= event.at < @start
-      and (@had(tag, number, event)
-        or @is_under(@library.tags_before(number, event.at), tag)
-        or counts_now)
+    :recent => @is_recent(tag, number, event)
+    :previous => @is_previous(tag, number, event)
   }
 }
 

@@ -1,0 +1,172 @@
+// Why two arrangements with the same paths give the same counts and the same trending list.
+part of undoing
+
+proof fn counts_are_restored(
+  library: Library,
+  undone: Arrangements,
+  plain: Arrangements,
+  merge: Version,
+  tag: TagId,
+) {
+  require undone.looks_like(plain, merge)
+  claim totals(library, undone, undone.latest(), tag) == totals(library, plain, plain.latest(), tag)
+
+  counts.same_tags_same_totals(library, undone, plain, tag)
+}
+
+spec fn are_twins(undone: Subject, plain: Subject, merge: Version) -> Bool {
+  undone.arrangements.looks_like(plain.arrangements, merge)
+    and has_same_posts(undone.library, plain.library, merge)
+    and undone.version == undone.arrangements.latest()
+    and plain.version == plain.arrangements.latest()
+    and undone.measure == plain.measure
+    and undone.earliest == plain.earliest
+    and undone.start == plain.start
+    and undone.end == plain.end
+}
+
+proof fn event_counts_alike(
+  undone: Subject,
+  plain: Subject,
+  merge: Version,
+  tag: TagId,
+  number: StoryNumber,
+  event: Event,
+  twin: Event,
+) {
+  require are_twins(undone, plain, merge),
+    twin.at == event.at,
+    twin.arrangement == renumbered(event.arrangement, merge)
+  claim undone.is_recent(tag, number, event) == plain.is_recent(tag, number, twin)
+  claim undone.is_previous(tag, number, event) == plain.is_previous(tag, number, twin)
+
+  then = undone.library.tags_before(number, event.at)
+  now = undone.library.latest_tags(number)
+  prove then == plain.library.tags_before(number, twin.at)
+    and now == plain.library.latest_tags(number)
+  prove renumbered(undone.version, merge) == plain.version + 1
+  prove min(renumbered(min(event.arrangement, undone.version), merge), plain.version)
+    == min(twin.arrangement, plain.version)
+  prove undone.had(tag, number, event) == plain.had(tag, number, twin)
+  prove undone.is_under(then, tag) == plain.is_under(then, tag)
+  prove undone.is_under(now, tag) == plain.is_under(now, tag)
+}
+
+proof fn pairs_count_alike(
+  a: [Event],
+  b: [Event],
+  in_a: fn(Event) -> Bool,
+  in_b: fn(Event) -> Bool,
+) {
+  require a.size == b.size, every i in 0..a.size { in_a(a[i]) == in_b(b[i]) }
+  claim a.count(in_a) == b.count(in_b)
+
+  if a.size > 0 {
+    pairs_count_alike(a[..a.size - 1], b[..b.size - 1], in_a, in_b)
+  }
+}
+
+proof fn story_counts_alike(
+  undone: Subject,
+  plain: Subject,
+  merge: Version,
+  tag: TagId,
+  number: StoryNumber,
+) {
+  spec events = undone.library.events_of(undone.measure, number)
+  spec twins = plain.library.events_of(plain.measure, number)
+
+  require are_twins(undone, plain, merge)
+
+  claim events.count(event => undone.is_recent(tag, number, event))
+    == twins.count(event => plain.is_recent(tag, number, event))
+  claim events.count(event => undone.is_previous(tag, number, event))
+    == twins.count(event => plain.is_previous(tag, number, event))
+
+  prove are_same_events(events, twins, merge)
+  prove every i in 0..events.size {
+    undone.is_recent(tag, number, events[i]) == plain.is_recent(tag, number, twins[i])
+      and undone.is_previous(tag, number, events[i]) == plain.is_previous(tag, number, twins[i])
+  } by {
+    event_counts_alike(undone, plain, merge, tag, number, events[i], twins[i])
+  }
+
+  pairs_count_alike(
+    events,
+    twins,
+    event => undone.is_recent(tag, number, event),
+    event => plain.is_recent(tag, number, event),
+  )
+  pairs_count_alike(
+    events,
+    twins,
+    event => undone.is_previous(tag, number, event),
+    event => plain.is_previous(tag, number, event),
+  )
+}
+
+proof fn tag_trends_alike(undone: Subject, plain: Subject, merge: Version, tag: TagId) {
+  require are_twins(undone, plain, merge)
+  claim agree_on(undone, plain, tag)
+
+  undone.library.lists_each_story_once()
+  prove every number in undone.library.numbers() {
+    events = undone.library.events_of(undone.measure, number)
+    twins = plain.library.events_of(plain.measure, number)
+    events.count(event => undone.is_recent(tag, number, event))
+        == twins.count(event => plain.is_recent(tag, number, event))
+      and events.count(event => undone.is_previous(tag, number, event))
+        == twins.count(event => plain.is_previous(tag, number, event))
+  } by {
+    story_counts_alike(undone, plain, merge, tag, number)
+  }
+
+  prove undone.recent(tag) == plain.recent(tag)
+  prove undone.previous(tag) == plain.previous(tag)
+}
+
+proof fn Outcomes.trends_are_restored(self, library: Library, plain_library: Library) {
+  require @undone.looks_like(@plain, @merge), has_same_posts(library, plain_library, @merge)
+  claim @trend_alike(library, plain_library)
+
+  prove every measure: Measure, earliest: Moment, start: Moment, end: Moment, tag: TagId {
+    agree_on(
+      Subject {
+        library,
+        arrangements: @undone,
+        version: @undone.latest(),
+        measure,
+        earliest,
+        start,
+        end,
+      },
+      Subject {
+        library: plain_library,
+        arrangements: @plain,
+        version: @plain.latest(),
+        measure,
+        earliest,
+        start,
+        end,
+      },
+      tag,
+    )
+  } by {
+    undone = Subject {
+      library,
+      arrangements: @undone,
+      version: @undone.latest(),
+      measure,
+      earliest,
+      start,
+      end,
+    }
+
+    tag_trends_alike(
+      undone,
+      Subject { ..undone, library: plain_library, arrangements: @plain, version: @plain.latest() },
+      @merge,
+      tag,
+    )
+  }
+}
