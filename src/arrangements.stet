@@ -159,6 +159,9 @@ pub spec fn Arrangements.is_valid(self) -> Bool {
 
 // The arrangement that stood just before `moment`.
 pub fn Arrangements.before(self, moment: Moment) -> Version {
+  // The store doesn't tell a proof what a count by an index is.
+  tested claim result == @decisions.entries().count(row => row.1.at < moment)
+
   @decisions.all_by(it => it.at).before(moment).count()
 }
 

@@ -122,6 +122,13 @@ pub fn Library.publish(
   now: Moment,
   arrangement: Version,
 ) {
+  claim if succeeds {
+    @stories.row(@stories.size()) is some(story)
+      and story.id == id
+      and story.first_tags == tags
+      and story.published == (Event { at: at else now, arrangement })
+  }
+
   if @stories.find(it => it.id, id) is not none { fail Refusal.already_published }
   if at is some(given) and is_in_the_future(given, now) { fail Refusal.in_the_future }
   published = Event { at: at else now, arrangement }
@@ -140,6 +147,10 @@ pub fn Library.retag(edit self, id: ArchiveId, tags: [TagId], at: Moment?, now: 
         and (at else then) == then
         and @retaggings.row((number, then)) == tags
         and @retaggings.differs_only_at(earlier.retaggings, (number, then))
+        // An undated retagging leaves each earlier thanks with the tags that had it.
+        and if at is none {
+          every event in earlier.events_of(:thanks, number) { event.at <= then }
+        }
     }
   }
 
@@ -152,9 +163,36 @@ pub fn Library.retag(edit self, id: ArchiveId, tags: [TagId], at: Moment?, now: 
 // Now, or else just after the story's last thanks. A retagging that went before a thanks would give
 // it to tags that never had it.
 fn Library.after_thanks(self, number: StoryNumber, now: Moment) -> Moment {
+  claim every event in @events_of(:thanks, number) { event.at <= result }
+
+  events = @events(:thanks, number)
   var latest = now
-  for event in @events(:thanks, number) { latest = max(latest, event.at + 1us) }
+  for done, event in events {
+    invariant every i in 0..done { events[i].at <= latest }
+
+    latest = max(latest, event.at + 1us)
+  }
+
   latest
+}
+
+// Whether a thanks has its date, or else follows all of the story's retaggings. Nothing can follow
+// the last moment that there is, 18,000 years from now.
+spec fn Library.is_posted_as(
+  self,
+  number: StoryNumber,
+  event: Event,
+  at: Moment?,
+  arrangement: Version,
+) -> Bool {
+  event.arrangement == arrangement and match at {
+    some(given) => event.at == given
+    none => every then: Moment {
+      if @is_valid() and @retaggings.row((number, then)) is not none and then < then + 1us {
+        then < event.at
+      }
+    }
+  }
 }
 
 // Returns false if that reader has already thanked that story, which then changes nothing.
@@ -166,6 +204,20 @@ pub fn Library.thank(
   now: Moment,
   arrangement: Version,
 ) -> Bool {
+  spec earlier = old self
+  claim if fails or not result { identical(self, earlier) }
+  claim if succeeds {
+    any number: StoryNumber {
+      @stories.row(number)?.id == id
+        and result == (earlier.thanks.row((number, reader)) is none)
+        and @thanks.differs_only_at(earlier.thanks, (number, reader))
+        and if result {
+          @thanks.row((number, reader)) is some(event)
+            and @is_posted_as(number, event, at, arrangement)
+        }
+    }
+  }
+
   (number, story) = @stories.find(it => it.id, id) else fail Refusal.unknown_story
   given = story.time_of_event(at, now)
   if @thanks.has((number, reader)) { return false }
