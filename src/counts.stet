@@ -2,7 +2,7 @@
 import json { Json }
 import ./arrangements { Arrangements, Version }
 import ./periods { Period }
-import ./stories { Library, Measure, StoryNumber }
+import ./stories { Event, Library, Measure, StoryNumber }
 import ./sums
 import ./tags { TagId }
 
@@ -85,12 +85,79 @@ pub fn by_day(
   measure: Measure,
   period: Period,
 ) -> List<Int> {
+  proved require every number in stories { library.stories.row(number) is not none }
+  claim result.size == period.day_count()
+  claim every day in 0..result.size {
+    result[day] == library.tally(
+      measure,
+      (number, event) => stories.has(number) and period.day_of(event.at) == day,
+    )
+  }
+
+  numbers = stories.keys()
   var days = List.filled(period.day_count(), 0)
-  for story in stories {
-    for event in library.events(measure, story) {
-      if period.day_of(event.at) is some(day) { days[day] += 1 }
+  for done, story in numbers {
+    invariant days.size == period.day_count()
+    invariant every day in 0..days.size {
+      days[day]
+        == numbers[..done].sum(number => on_day(library, stories, measure, period, day, number))
     }
+
+    events = library.events(measure, story)
+    prove stories.has(story)
+    prove every day in 0..days.size {
+      events.count(event => period.day_of(event.at) == day)
+        == on_day(library, stories, measure, period, day, story)
+    } by {
+      prove events.count(event => period.day_of(event.at) == day)
+        == library.events_of(measure, story).count(event => period.day_of(event.at) == day)
+    }
+
+    add_by_day(edit days, events, period)
+  }
+
+  prove every day in 0..days.size {
+    days[day]
+      == library.numbers().sum(number => on_day(library, stories, measure, period, day, number))
+  } by {
+    library.lists_each_story_once()
+    prove numbers.all_distinct(number => number)
+    prove every number in numbers { library.stories.row(number) is not none }
+    prove every number in library.numbers() { stories.has(number) == numbers.has(number) }
+    library.skips_only_zeros(
+      numbers,
+      number => on_day(library, stories, measure, period, day, number),
+    )
   }
 
   days
+}
+
+spec fn on_day(
+  library: Library,
+  stories: Set<StoryNumber>,
+  measure: Measure,
+  period: Period,
+  day: Int,
+  number: StoryNumber,
+) -> Int {
+  library.events_of(measure, number)
+    .count(event => stories.has(number) and period.day_of(event.at) == day)
+}
+
+fn add_by_day(edit days: List<Int>, events: [Event], period: Period) {
+  spec earlier = old days
+  claim days.size == earlier.size
+  claim every day in 0..days.size {
+    days[day] == earlier[day] + events.count(event => period.day_of(event.at) == day)
+  }
+
+  for done, event in events {
+    invariant days.size == earlier.size
+    invariant every day in 0..days.size {
+      days[day] == earlier[day] + events[..done].count(it => period.day_of(it.at) == day)
+    }
+
+    if period.day_of(event.at) is some(day) { days[day] += 1 }
+  }
 }
