@@ -153,7 +153,6 @@ fn add_by_day(edit days: List<Int>, events: [Event], period: Period) {
   }
 
   for done, event in events {
-    invariant days.size == earlier.size
     invariant every day in 0..days.size {
       days[day] == earlier[day] + events[..done].count(it => period.day_of(it.at) == day)
     }

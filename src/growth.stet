@@ -71,11 +71,15 @@ fn Growth.add_story(
       then.holds(version) == end.scope.covers(version, history.before(event.at))
     }
 
-    @add(
-      counted_before: was_under and event.at < start.at,
-      counts_after: ends_under and event.at < end.at,
-      is_new: event.at >= start.at and then.had(event),
-    )
+    counted_before = was_under and event.at < start.at
+    counts_after = ends_under and event.at < end.at
+    is_new = event.at >= start.at and then.had(event)
+
+    // The three tests are the three parts' rules.
+    prove counted_before == is_in_scope(:before, library, start, end, story, event)
+      and counts_after == is_in_scope(:after, library, start, end, story, event)
+      and (is_new and counts_after) == is_in_scope(:earned, library, start, end, story, event)
+    @add(counted_before, counts_after, is_new)
   }
 }
 

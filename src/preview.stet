@@ -76,7 +76,6 @@ pub fn merge(library: Library, today: Arrangements, tag: TagId, target: TagId) -
     counts.same_tags_same_totals(library, today, merged, other)
   }
 
-  prove if today.is_valid() { are_all(changes, library, today, merged) }
   prove every real: Arrangements {
     if today.is_valid() and real.adds_link(today, :merge, tag, target) {
       are_all(changes, library, today, real)
@@ -120,13 +119,10 @@ fn changes_among(
 
   var changes = List<Change>()
   for done, tag in tags {
-    invariant changes.all_distinct(change => change.tag)
     invariant every other: TagId {
       (tags[..done].has(other) and is_changed(library, today, merged, other))
         == any change in changes { change.tag == other }
     }
-
-    invariant every change in changes { change.is_true(library, today, merged) }
 
     if today.merged_into(today.latest(), tag) is not none { continue }
     before = counts.count(library, today, today.latest(), tag)

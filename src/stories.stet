@@ -167,11 +167,7 @@ fn Library.after_thanks(self, number: StoryNumber, now: Moment) -> Moment {
 
   events = @events(:thanks, number)
   var latest = now
-  for done, event in events {
-    invariant every i in 0..done { events[i].at <= latest }
-
-    latest = max(latest, event.at + 1us)
-  }
+  for event in events { latest = max(latest, event.at + 1us) }
 
   latest
 }

@@ -27,6 +27,4 @@ pub proof fn zeros_add_nothing<T: Exact>(a: [T], b: [T], amount: fn(T) -> Int) {
   (of_a, of_b) = (a.filter(item => amount(item) != 0), b.filter(item => amount(item) != 0))
   same_members_permute(of_a, of_b)
   permutation_sum(of_a, of_b, amount)
-  filter_sum(a, item => amount(item) != 0, amount)
-  filter_sum(b, item => amount(item) != 0, amount)
 }

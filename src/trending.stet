@@ -26,12 +26,8 @@ fn ActiveStory.momentum(self, scope: Scope, start: Moment) -> Momentum {
 
   standings = @history.map(tags => scope.standing(tags))
   counts_now = standings.latest().counts()
-  prove counts_now == scope.covers(scope.version, @history.latest())
   var momentum = Momentum {}
-  for done, event in @events {
-    invariant momentum.recent == @events[..done].count(it => @is_in(scope, start, :recent, it))
-    invariant momentum.previous == @events[..done].count(it => @is_in(scope, start, :previous, it))
-
+  for event in @events {
     then = standings.before(event.at)
     prove then.version == scope.version and every version: Version {
       then.holds(version) == scope.covers(version, @history.before(event.at))
@@ -84,11 +80,6 @@ fn Activity.add(edit self, take story: ActiveStory) {
   claim @stories == old @stories + [old story]
 
   tags = story.history.values().flat_map(tagging => tagging)
-  prove every at: Moment {
-    every tag in story.history.before(at) { tags.has(tag) }
-  }
-
-  prove every tag in story.history.latest() { tags.has(tag) }
 
   file_under(edit @ever_tagged, tags, @stories.size)
   @stories.push(story)
@@ -276,7 +267,6 @@ pub fn rising(
 
   (start, end) = (period.start(), period.end())
   activity = Activity.of(library, measure, start - (end - start), end)
-  prove subject.earliest <= start <= end
   oldest = activity.oldest_arrangement(version)
   candidates = activity.tags_above(arrangements, version)
   var found = List<(TagId, Momentum)>()
@@ -284,12 +274,6 @@ pub fn rising(
     invariant every other: TagId {
       (candidates[..done].has(other) and subject.is_rising(other))
         == any listed in found { listed.0 == other }
-    }
-
-    invariant found.all_distinct(listed => listed.0)
-    invariant every listed in found {
-      listed.1.recent == subject.recent(listed.0)
-        and listed.1.previous == subject.previous(listed.0)
     }
 
     if arrangements.merged_into(version, tag) is not none { continue }

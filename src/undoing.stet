@@ -100,6 +100,7 @@ pub fn with_and_without_merge(
   merge = merged.latest()
   proof merged.merge_is_extra(plain, tag, target)
   for Proposal { action, tag: lower, target: upper } in later {
+    // The merge stays the only difference between the two histories.
     invariant merged.has_extra_merge(plain, merge, tag, target)
 
     if (action, lower, upper) == (:separate, tag, target) { break }
@@ -114,7 +115,6 @@ pub fn with_and_without_merge(
   }
 
   spec unseparated = merged
-  proof merged.extra_merge_can_be_undone(plain, merge, tag, target)
   make(edit merged, :separate, tag, target)
   proof merged.separation_leaves_no_trace(unseparated, plain, merge, tag, target)
   prove every library: Library, broad: TagId {

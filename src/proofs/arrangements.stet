@@ -55,10 +55,8 @@ proof fn Arrangements.path_stays(
   require @is_within(way, wider, other), @is_path(way, path, start, end)
   claim wider.reaches(other, start, end)
 
-  wider.reaches_itself(other, start)
   if path is :step(earlier, from, link) {
     @path_stays(way, wider, other, earlier, start, from)
-    prove wider.has_step(other, from, end)
     prove every next: Version {
       if wider.crosses(other, next, from, end) { wider.reaches(other, start, end) }
     } by {

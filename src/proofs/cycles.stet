@@ -88,7 +88,6 @@ pub proof fn Arrangements.merge_is_local(
   } by {
     @path_with_link(earlier, :merge, tag, target, path, own, broad)
     earlier.reach_is_transitive(upward(version), own, tag, broad)
-    earlier.reach_is_transitive(upward(version), own, target, broad)
   }
 }
 

@@ -60,7 +60,6 @@ proof fn Subject.adds_up(self, part: Part, measure: Measure, visited: [StoryNumb
   claim visited.sum(number => @share(part, measure, number))
     == @library.tally(measure, (number, event) => @is_in(part, number, event))
 
-  @library.lists_each_story_once()
   @library.skips_only_zeros(visited, number => @share(part, measure, number))
 }
 

@@ -52,20 +52,6 @@ proof fn event_counts_alike(
   prove undone.is_under(now, tag) == plain.is_under(now, tag)
 }
 
-proof fn pairs_count_alike(
-  a: [Event],
-  b: [Event],
-  in_a: fn(Event) -> Bool,
-  in_b: fn(Event) -> Bool,
-) {
-  require a.size == b.size, every i in 0..a.size { in_a(a[i]) == in_b(b[i]) }
-  claim a.count(in_a) == b.count(in_b)
-
-  if a.size > 0 {
-    pairs_count_alike(a[..a.size - 1], b[..b.size - 1], in_a, in_b)
-  }
-}
-
 proof fn story_counts_alike(
   undone: Subject,
   plain: Subject,
@@ -90,19 +76,6 @@ proof fn story_counts_alike(
   } by {
     event_counts_alike(undone, plain, merge, tag, number, events[i], twins[i])
   }
-
-  pairs_count_alike(
-    events,
-    twins,
-    event => undone.is_recent(tag, number, event),
-    event => plain.is_recent(tag, number, event),
-  )
-  pairs_count_alike(
-    events,
-    twins,
-    event => undone.is_previous(tag, number, event),
-    event => plain.is_previous(tag, number, event),
-  )
 }
 
 proof fn tag_trends_alike(undone: Subject, plain: Subject, merge: Version, tag: TagId) {

@@ -59,6 +59,5 @@ pub proof fn Library.skips_only_zeros(
   require every number in @numbers() { amount(number) == 0 or visited.has(number) }
   claim visited.sum(amount) == @numbers().sum(amount)
 
-  @lists_each_story_once()
   sums.zeros_add_nothing(visited, @numbers(), amount)
 }

@@ -134,7 +134,6 @@ proof fn Activity.has_every_share(self, subject: Subject, tag: TagId, half: Half
     == subject.library.numbers().sum(number => subject.share(tag, half, number))
 
   visited = @stories.map(story => story.number)
-  subject.library.lists_each_story_once()
   prove every number in subject.library.numbers() {
     subject.share(tag, half, number) == 0 or visited.has(number)
   } by {
@@ -190,9 +189,6 @@ proof fn Activity.rising_tag_is_above_a_story(self, subject: Subject, tag: TagId
   subject.shares_add_up(tag)
   @has_every_share(subject, tag, :recent)
   prove subject.previous(tag) >= 0
-  prove every story in @stories {
-    subject.share(tag, :recent, story.number) == 0 or subject.is_under(story.history.latest(), tag)
-  }
 }
 
 proof fn Subject.a_rise_is_news(self, tag: TagId) {

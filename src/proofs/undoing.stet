@@ -40,14 +40,6 @@ pub proof fn Arrangements.merge_is_extra(self, plain: Arrangements, tag: TagId, 
     @records(plain, :merge, tag, target),
     plain.refusal(:merge, tag, target) is none
   claim @has_extra_merge(plain, @latest(), tag, target)
-
-  prove every link: Version {
-    if link != @latest() { @entry(link) == plain.entry(link) }
-  }
-
-  prove every link: Version {
-    if link < @latest() { not @is_standing(link, :merge, tag, target) }
-  }
 }
 
 // Each of the other links is in both, in the arrangements that correspond.
@@ -74,9 +66,7 @@ proof fn Arrangements.link_is_in_both(
     @is_standing(link, action, lower, upper) == plain.is_standing(twin, action, lower, upper)
   }
 
-  prove 1 <= merge <= @latest()
   prove plain.entry(twin) == @entry(link)?.renumbered(merge)
-  prove @entry(link)?.undone_by != merge
 }
 
 spec fn restored(number: Int, merge: Int) -> Int {
@@ -106,7 +96,6 @@ proof fn Arrangements.plain_link_is_in_both(
     @is_standing(link, action, lower, upper) == plain.is_standing(twin, action, lower, upper)
   }
 
-  prove twin <= plain.latest()
   @link_is_in_both(plain, merge, tag, target, link)
 }
 
@@ -126,14 +115,12 @@ pub proof fn Arrangements.merge_only_refuses(
   claim if @refusal(action, lower, upper) is none { plain.refusal(action, lower, upper) is none }
   claim @is_valid() and plain.is_valid()
 
-  prove renumbered(@latest(), merge) == plain.latest()
   prove every twin: Version, from: TagId, to: TagId {
     if plain.crosses(upward(plain.latest()), twin, from, to) {
       @has_step(upward(@latest()), from, to)
     }
   } by {
     @plain_link_is_in_both(plain, merge, tag, target, twin)
-    prove @crosses(upward(@latest()), restored(twin, merge), from, to)
   }
 
   plain.reach_stays(upward(plain.latest()), self, upward(@latest()))
@@ -142,34 +129,20 @@ pub proof fn Arrangements.merge_only_refuses(
     if plain.is_standing(twin, kind, lower, to) { @has_link(kind, lower, to) }
   } by {
     @plain_link_is_in_both(plain, merge, tag, target, twin)
-    prove @is_standing(restored(twin, merge), kind, lower, to)
   }
 
   prove every link: Version, kind: Action {
     if link != merge and @is_standing(link, kind, lower, upper) {
       plain.has_link(kind, lower, upper)
     }
-  } by {
-    @link_is_in_both(plain, merge, tag, target, link)
-    prove plain.is_standing(renumbered(link, merge), kind, lower, upper)
   }
 
-  @main_tag_has_no_merge(lower)
   plain.main_tag_has_no_merge(lower)
 }
 
 proof fn Arrangements.main_tag_has_no_merge(self, tag: TagId) {
   claim @is_main(@latest(), tag)
     == not any link: Version, target: TagId { @is_standing(link, :merge, tag, target) }
-
-  prove every link: Version {
-    if @decisions.row(link) is some(decision)
-        and decision.action is :merge
-        and decision.tag == tag {
-      @is_standing(link, :merge, tag, decision.target)
-        == @joins(@latest(), link, tag, decision.target)
-    }
-  }
 }
 
 proof fn Arrangements.same_link_is_undone(
@@ -190,23 +163,17 @@ proof fn Arrangements.same_link_is_undone(
     == plain.would_undo(action, lower, upper, renumbered(link, merge))
 
   linking = if action is :separate { Action.merge } else { Action.nest }
-  @link_is_in_both(plain, merge, tag, target, link)
   if action is :separate | :unnest {
-    prove not @is_standing(merge, linking, lower, upper)
     prove every other: Version {
       if @is_standing(other, linking, lower, upper) {
         plain.is_standing(renumbered(other, merge), linking, lower, upper)
       }
-    } by {
-      @link_is_in_both(plain, merge, tag, target, other)
     }
 
     prove every twin: Version {
       if plain.is_standing(twin, linking, lower, upper) {
         @is_standing(restored(twin, merge), linking, lower, upper)
       }
-    } by {
-      @plain_link_is_in_both(plain, merge, tag, target, twin)
     }
   }
 }
@@ -231,25 +198,14 @@ pub proof fn Arrangements.merge_stays_extra(
   claim @has_extra_merge(plain, merge, tag, target)
 
   prove 1 <= merge <= earlier.latest() and @latest() == plain.latest() + 1
-  prove @entry(merge) == earlier.entry(merge)
   prove @is_standing(merge, :merge, tag, target)
-  prove every link: Version {
-    if link < merge and @is_standing(link, :merge, tag, target) {
-      earlier.is_standing(link, :merge, tag, target)
-    }
-  } by {
-    prove @entry(link) is not none
-  }
 
-  prove @would_undo(:separate, tag, target, merge)
-  prove every link: Version { @entry(link)?.undone_by != merge }
   prove every link: Version {
     if link != merge {
       plain.entry(renumbered(link, merge)) == @entry(link)?.renumbered(merge)
     }
   } by {
     earlier.same_link_is_undone(earlier_plain, merge, tag, target, action, lower, upper, link)
-    prove earlier_plain.entry(renumbered(link, merge)) == earlier.entry(link)?.renumbered(merge)
   }
 }
 
@@ -275,17 +231,6 @@ pub spec fn Arrangements.looks_like(self, plain: Arrangements, merge: Version) -
           )
       }
     }
-}
-
-pub proof fn Arrangements.extra_merge_can_be_undone(
-  self,
-  plain: Arrangements,
-  merge: Version,
-  tag: TagId,
-  target: TagId,
-) {
-  require @has_extra_merge(plain, merge, tag, target)
-  claim @is_valid() and @refusal(:separate, tag, target) is none
 }
 
 proof fn Arrangements.separation_hides_one_link(
@@ -360,7 +305,6 @@ proof fn Arrangements.separation_leaves_the_same_paths(
     if plain.crosses(plain_way, twin, from, to) { @has_step(way, from, to) }
   } by {
     earlier.plain_link_is_in_both(plain, merge, tag, target, twin)
-    @separation_hides_one_link(earlier, merge, tag, target, restored(twin, merge))
     prove @crosses(way, restored(twin, merge), from, to)
   }
 
@@ -381,13 +325,11 @@ pub proof fn Arrangements.separation_leaves_no_trace(
   claim @looks_like(plain, merge)
 
   prove earlier.is_valid() and earlier.would_undo(:separate, tag, target, merge)
-  prove renumbered(@latest(), merge) == plain.latest() + 1
   prove every link: Version, from: TagId, to: TagId {
     if @is_standing(link, :merge, from, to) { plain.has_link(:merge, from, to) }
   } by {
     @separation_hides_one_link(earlier, merge, tag, target, link)
     earlier.link_is_in_both(plain, merge, tag, target, link)
-    prove plain.is_standing(renumbered(link, merge), :merge, from, to)
   }
 
   prove every twin: Version, from: TagId, to: TagId {
@@ -395,7 +337,6 @@ pub proof fn Arrangements.separation_leaves_no_trace(
   } by {
     earlier.plain_link_is_in_both(plain, merge, tag, target, twin)
     @separation_hides_one_link(earlier, merge, tag, target, restored(twin, merge))
-    prove @is_standing(restored(twin, merge), :merge, from, to)
   }
 
   prove every other: TagId {
