@@ -3,7 +3,7 @@
 ## Open questions
 - **Which decisions stood at an event that's dated ahead of the server's clock?** Those that stood
   when it was posted. The archive may date it up to a minute ahead, and a decision that's made in
-  that minute comes after it.
+  that minute comes after it. So does an undated retagging.
 
 ## Rules that must always hold
 1. A story counts once under a broad tag, however many paths lead there, and so do its thanks.

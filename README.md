@@ -55,19 +55,27 @@ A tag *earns* an event if it had it, and the story counts under it in the end, b
 A tag is trending if it earned more in the period (`recent`) than `previous`, which is for the equally long period before. That counts each event once, if the tag had it, or if the story's tags, then or now, are under the tag in the report's arrangement. So a merge or a nesting can return a tag to the list, by bringing back stories whose events it had, but never credits it with an event that happened outside it.
 
 ## What's proved
-The proofs take the store's word for its tables.
-- A tag's stories are exactly those with a tag from which some path leads up to it, and each counts once. Its thanks are added up once for each of those stories.
-- No route can make a tag its own ancestor, even by way of a synonym, in today's arrangement or an earlier one. A decision is only refused as a cycle if it would make one.
-- A merge or a nesting adds just its own link, an undoing removes just the link that it names, and neither changes an earlier arrangement. With the first point, an undone merge leaves the counts that there would have been without it.
-- A trending tag had a publication or a thanks in the period, so reorganization alone never lists it, and it had more of them than in the period before. Finding the two periods' events, and a story's tags and the arrangement at the time of each, is only tested. So are the numbers that are shown, and that every rising tag is listed.
-- Growth's parts add up to `after` minus `before`. That each number is right is only tested.
+The numbers are those of the rules in NOTES.md.
+- **Counts (1).** A tag's stories are exactly those with a tag from which some path leads up to it. Each counts once, and so do its thanks, in a count and in a trend. A story's tags are those of its latest retagging.
+- **Undoing (2).** Take a merge, any other decisions that are accepted after it, and then its separation. A history with just those other decisions accepts them all. Both end with the same counts for every tag, and the same trending tags and numbers, if the same things were posted between the same decisions (src/undoing.stet). That's for the arrangement just after the separation.
+- **Trending (3, 9).** The tags found are exactly the main tags that earned more than `previous`, each once, with both numbers as defined above, out of all the stored events. Each had a publication or a thanks in the period, and had more of them than in the period before.
+- **Decisions (4).** No route can make a tag its own ancestor, even by way of a synonym, in today's arrangement or an earlier one. A decision is accepted unless it would do that, repeats a link that stands, merges synonyms or a tag that's already merged, or undoes a link that doesn't stand. A merge or a nesting adds just its own link, and an undoing removes just the one that it names.
+- **Growth (5, 8).** `before` and `after` are what the tag counted at the period's start and end, what's new is exactly what it earned, and reorganization is the rest. What a tag had is what it really counted at the time, however it was refiled afterward, unless a merge that stood then has been separated.
+- **Previews (6).** A preview is refused just when its merge would be, for the same reason. Otherwise it lists each main tag whose counts the real merge would change, with both counts, and no other.
+- **What's saved (7).** No route removes or rewrites a tag, a publication, a thanks or a decision, apart from marking a decision as undone. None removes a retagging, and one that replaces a retagging touches no other. This is also checked on every write. A retagging is saved under its own story and time, and a repeated thanks changes nothing. An undated thanks follows the story's retaggings, and an undated retagging never goes before its thanks.
 
-## What's only tested or checked
-- Every report is compared with a plain model (src/model.tests) on random histories, sent over HTTP. That covers trends, growth, the trending list, previews, and which decisions are accepted. Those runs also check that a merge or a nesting only puts a tag on the trending list by bringing back events that it had.
+**Where the proofs stop.**
+- They take the store's word for its tables. That its walks by time keep to their range and repeat no thanks is checked as the trending list reads them.
+- They start from a tag's number, an arrangement's number, a period and the stored rows. Getting those from a request is only tested, and so are which arrangement stood at a given time or event, and which day a moment falls on.
+- They end at a report's numbers. The tags' names, `main_tag`, the order of a list, its `limit` and the JSON are only tested.
+- A new store starts with no cycle and with each story's tags agreeing with its retaggings, and every route keeps it so. Several proofs rely on that, and nothing checks it of data that's already on disk.
+
+## What's only tested
+- Every report is compared with a plain model (src/model.tests) on random histories, sent over HTTP. Some histories come in bursts that share a millisecond, with events dated ahead, even into the next day, and a clock that's set back. Those runs also check that a merge or a nesting only puts a tag on the trending list by bringing back events that it had.
 - Without the model, a story is refiled at random, and each tag over it has to keep as new just the events that raised its count when they were posted. In the same way, a tag that's listed as trending has to have had more than in the period before.
 - Two sets of tags get the same random history, except for one merge. Once it's separated, their counts, growth and trending rows have to be the same.
-- Simulations check that crashes and disk faults lose no acknowledged thanks and repeat no decision, and that volunteers who act at once can't make a cycle. Plain tests cover who may call what, and how tags are spelled.
-- It's checked on every write that no tag, story, thanks or decision is removed or rewritten, apart from a retagging or an undoing.
+- Simulations check that crashes and disk faults lose no acknowledged thanks or retagging and repeat no decision, and that volunteers who act at once can't make a cycle.
+- Plain tests cover who may call what, how tags are spelled, which posts are refused, and that a preview saves nothing.
 
 ## Size
 All of the data is in memory, and each write is on disk before its reply. With 150,000 stories of ten tags each, 600,000 thanks and 56,000 decisions, the server took 200 MB on four cores. A small tag's reports took about 1 ms, and those of a tag over every story 0.3 to 1.9 s. With half of the stories, all of the thanks and all of the decisions in one week, its trending list took 1 to 2 s by stories, or 2 to 3.5 s by thanks. Nothing is cached.
