@@ -3,11 +3,8 @@
 // after a kill.
 import exec
 import json { Json }
-import settings
-import web
+import ./service { decide, start }
 
-const archive_token = "token-of-the-archive"
-const volunteer_token = "token-of-the-volunteer"
 const layers = 200
 const remakings = 200
 
@@ -16,36 +13,9 @@ data Listed is Json { tag: Text }
 data Trending is Json { tags: List<Listed> }
 data Preview is Json { changes: List<Listed> }
 
-// Starts the server, and waits until it says that it's ready.
-fn start() -> exec.Child {
-  program = settings.program("PROGRAM") else panic("PROGRAM isn't set")
-  options = exec.Start {
-    output: :pipe,
-    overrides: exec.any_environment(),
-    env: [
-      exec.Variable { name: "ARCHIVE_TOKENS", value: "archive:{archive_token}" },
-      exec.Variable { name: "VOLUNTEER_TOKENS", value: "vera:{volunteer_token}" },
-    ],
-  }
-
-  :started(server) = exec.start(program, options) else panic("the server didn't start")
-  if Exec.stream(server, :output)?.next() is none { panic("the server didn't start") }
-  server
-}
-
-fn client(token: Str) -> web.Client {
-  url = settings.url("URL") else panic("URL isn't set")
-  web.Client { site: web.site(url), auth: web.bearer_from_secret(copy token, url) }
-}
-
-fn decide(volunteer: web.Client, action: Str, tag: Str, target: Str) {
-  body = json.object().put("action", action).put("tag", tag).put("target", target)
-  _ = volunteer.post("/decisions", :json(body.finish()))
-}
-
 fn main() {
   var server = start()
-  (archive, volunteer) = (client(archive_token), client(volunteer_token))
+  (archive, volunteer) = (service.archive(), service.volunteer())
 
   // Each layer doubles the number of paths from the bottom to the top.
   for layer in 0..layers {
@@ -91,5 +61,5 @@ fn main() {
   _ = archive.get("/trend?tag=layer0&from=2000-01-01&to=2099-12-31")
   _ = archive.get("/growth?tag=layer{layers}&from=0000-01-01&to=9999-12-31")
   _ = archive.get("/trending?by=thanks&from=0000-01-01&to=9999-12-31")
-  if exec.stop(server, :term, 10s) is not :exited(0) { panic("the server didn't stop cleanly") }
+  service.stop(server)
 }
