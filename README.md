@@ -41,7 +41,7 @@ Each setting is a comma-separated list of `name:token`. The server listens on `H
 | `GET /decisions` | either | [`tag`, `after`, `limit`] | The decisions in order, each with its `number`, and `undone_by` if it was undone |
 | `GET /healthz` | anyone | | 200 |
 
-- A POST takes JSON, and may have an `idempotency-key` header. A GET takes a query. A refusal is `{"error":"own_ancestor","message":"…"}`.
+- A POST takes JSON, and may have an `idempotency-key` header, so that a retry within a day gets the first reply. A GET takes a query. A refusal is `{"error":"own_ancestor","message":"…"}`.
 - `action` is `merge` (`tag` into `target`) or `nest` (`tag` under `target`). `separate` and `unnest` undo those, given the same two tags. A *main tag* is one that isn't merged into another.
 - `arrangement` is a decision's number, for how the tags stood after it, or a date, for how they stood at its end. 0 is before any decision, and the default is today's.
 - `at` is an RFC 3339 time, and is now by default. `from` and `to` are dates in UTC, and both are included. By default `to` is today, and the period is seven days.
@@ -78,4 +78,4 @@ The numbers are those of the rules in NOTES.md.
 - Plain tests cover who may call what, how tags are spelled, which posts are refused, and that a preview saves nothing.
 
 ## Size
-All of the data is in memory, and each write is on disk before its reply. With 150,000 stories of ten tags each, 600,000 thanks and 56,000 decisions, the server took 200 MB on four cores. A small tag's reports took about 1 ms, and those of a tag over every story 0.3 to 1.9 s. With half of the stories, all of the thanks and all of the decisions in one week, its trending list took 1 to 2 s by stories, or 2 to 3.5 s by thanks. Nothing is cached.
+All of the data is in memory, along with a day's idempotency keys, and each write is on disk before its reply. With 150,000 stories of ten tags each, 600,000 thanks and 56,000 decisions, the server took 200 MB on four cores. A small tag's reports took about 1 ms, and those of a tag over every story 0.3 to 1.9 s. With half of the stories, all of the thanks and all of the decisions in one week, its trending list took 1 to 2 s by stories, or 2 to 3.5 s by thanks. Nothing is cached.

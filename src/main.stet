@@ -28,9 +28,12 @@ fn main() {
   tokens = callers.read_tokens()
   http_config = http.Config { max_body: 524_288 }
 
+  // The archive is one caller, and posts for all of its authors and readers.
+  store_options = saved_state.Options { max_idempotency_keys_per_caller: system.no_limit }
+
   // Check the settings first, since opening the data may upgrade it, and that can't be undone.
   http_config.validate(host)
-  with saved_state.Store = database.open() {
+  with saved_state.Store = database.open(store_options) {
     cores.each(config.core_count(port), _ => {
       http.serve(
         host,
