@@ -1,29 +1,101 @@
 // An author may retag a story as often as they like, and that mustn't hold up everyone's reports.
+// Each kind of history gets a new server, and then every report is timed.
 import json
 import web
 import ./service
 
-const retaggings = 600
+const retaggings = 500
 const most_tags = 200
 
-fn post_tags(archive: web.Client, path: Url, story: Str, round: Int) {
-  tags = List.filled_by(most_tags, i => "tag {round}-{i}")
-  _ = archive.post(path, :json(json.object().put("story", story).put("tags", tags).finish()))
+// Whether other new stories have the tags that the story drops, so that those are trending too.
+type Dropped = unused | used
+
+// When the story is thanked.
+type Thanked = at_the_end | after_each_retagging
+
+// When it was published and retagged. Long ago, only its last thanks is in the reports' periods.
+type Age = today | long_ago
+
+data History { dropped: Dropped, thanked: Thanked, age: Age }
+
+fn post(archive: web.Client, path: Url, take body: json.Writer, at: Moment?) {
+  _ = archive.post(
+    path,
+    :json((if at is some(given) { body.put("at", given) } else { body }).finish()),
+  )
 }
 
-fn main() {
-  server = service.start()
-  archive = service.archive()
+fn tagging(story: Str, round: Int) -> json.Writer {
+  json.object().put("story", story).put("tags", List.filled_by(most_tags, i => "t{round}-{i}"))
+}
+
+fn thanks(reader: Str) -> json.Writer { json.object().put("story", "s1").put("reader", reader) }
+
+fn History.post(self, archive: web.Client) {
+  for round in 0..=retaggings {
+    at = if @age is :long_ago { some(Moment.epoch() + 1h * round) } else { none }
+    post(
+      archive,
+      if round == 0 { "/publications" } else { "/retaggings" },
+      tagging("s1", round),
+      at,
+    )
+    if @thanked is :after_each_retagging { post(archive, "/thanks", thanks("r{round}"), at) }
+    if @dropped is :used and round < retaggings {
+      other = "other {round}"
+      post(archive, "/publications", tagging(other, round), none)
+      post(archive, "/thanks", json.object().put("story", other).put("reader", "ann"), none)
+    }
+  }
+
+  post(archive, "/thanks", thanks("last"), none)
+}
+
+// Returns a line for each report that took too long.
+fn History.slow_reports(self) -> List<Text> {
+  server = service.start("{@dropped}-{@thanked}-{@age}")
+  volunteer = service.volunteer()
+  tag = "t{retaggings}-0"
+  for nested in ["t0-0", tag] { service.decide(volunteer, "nest", nested, "broad") }
   started = Clock.monotonic()
-  post_tags(archive, "/publications", "s1", 0)
-  for round in 1..=retaggings { post_tags(archive, "/retaggings", "s1", round) }
+  @post(service.archive())
 
   // A report should take about as long as reading its data, which is far less than posting it.
   // So this limit suits a slow machine too.
   limit = Clock.monotonic() - started + 2s
-  asked = Clock.monotonic()
-  _ = archive.get("/trending")
-  taken = Clock.monotonic() - asked
-  if taken > limit { panic("the trending list took {taken}") }
+  reports: List<Url> = [
+    "/counts?tag=broad",
+    "/trend?tag=broad",
+    "/growth?tag=broad",
+    "/merge-preview?tag={tag}&target=t1-0",
+    "/trending?by=stories",
+    "/trending?by=thanks",
+  ]
+
+  var slow = List<Text>()
+  for number, report in reports {
+    asked = Clock.monotonic()
+    _ = volunteer.get(report)
+    taken = Clock.monotonic() - asked
+    if taken > limit {
+      slow.push("{self}: reports[{number}] took {taken}, and may take {limit}")
+    }
+  }
+
   service.stop(server)
+  slow
+}
+
+fn main() -> u8 {
+  var slow = List<Text>()
+  for dropped in Dropped.all {
+    for thanked in Thanked.all {
+      for age in Age.all {
+        slow.append(History { dropped, thanked, age }.slow_reports())
+      }
+    }
+  }
+
+  for line in slow { Console.print(line) }
+  if slow.is_empty() { 0 } else { 1 }
 }

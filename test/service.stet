@@ -7,13 +7,14 @@ import web
 const archive_token = "token-of-the-archive"
 const volunteer_token = "token-of-the-volunteer"
 
-// Starts the server, and waits until it says that it's ready.
-pub fn start() -> exec.Child {
+// Starts the server on the data in `folder`, and waits until it says that it's ready.
+pub fn start(folder: Str = "data") -> exec.Child {
   program = settings.program("PROGRAM") else panic("PROGRAM isn't set")
   options = exec.Start {
     output: :pipe,
     overrides: exec.any_environment(),
     env: [
+      exec.Variable { name: "DATA", value: folder },
       exec.Variable { name: "ARCHIVE_TOKENS", value: "archive:{archive_token}" },
       exec.Variable { name: "VOLUNTEER_TOKENS", value: "vera:{volunteer_token}" },
     ],
@@ -30,7 +31,7 @@ pub fn stop(server: exec.Child) {
 
 fn client(token: Str) -> web.Client {
   url = settings.url("URL") else panic("URL isn't set")
-  web.Client { site: web.site(url), auth: web.bearer_from_secret(copy token, url) }
+  web.Client { site: web.site(url), auth: web.bearer_from_secret(copy token, url), timeout: 40s }
 }
 
 pub fn archive() -> web.Client { client(archive_token) }
