@@ -13,8 +13,6 @@ pub fn Timeline.latest(self) -> read T {
   if @changes.is_empty() { @first } else { @changes[@changes.size - 1].1 }
 }
 
-pub fn Timeline.values<T: Copy>(self) -> List<T> { [@first] + @changes.map(change => change.1) }
-
 pub fn Timeline.map<T, U>(self, f: fn(T) -> U) -> Timeline<U> {
   Timeline { first: f(@first), changes: @changes.map(change => (change.0, f(change.1))) }
 }

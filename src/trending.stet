@@ -10,29 +10,34 @@ import ./credit { Scope }
 import ./periods { Period }
 import ./stories { Event, Library, Measure, StoryNumber }
 import ./tags { TagId }
-import ./timelines { Timeline }
 
 pub data Momentum { recent: Int = 0, previous: Int = 0 }
 
 pub fn Momentum.rise(self) -> Int { @recent - @previous }
 
-// A story's tags over time, and its events in the two periods.
-data ActiveStory { number: StoryNumber, history: Timeline<List<TagId>>, events: List<Event> }
+// A run of a story's events in the two periods, at all of which it had the same tags. A tag's
+// momentum visits only the stints that could count for it, and never a story's whole history.
+data Stint {
+  story: StoryNumber,
+  tags_then: List<TagId>,
+  tags_now: List<TagId>,
+  events: List<Event>,
+}
 
 // `start` is where the recent period takes over from the previous one.
-fn ActiveStory.momentum(self, scope: Scope, start: Moment) -> Momentum {
+fn Stint.momentum(self, scope: Scope, start: Moment) -> Momentum {
   claim result.recent == @count_in(scope, start, :recent)
   claim result.previous == @count_in(scope, start, :previous)
 
-  standings = @history.map(tags => scope.standing(tags))
-  counts_now = standings.latest().counts()
+  then = scope.standing(@tags_then)
+  counts_now = if @tags_now == @tags_then {
+    then.counts()
+  } else {
+    scope.standing(@tags_now).counts()
+  }
+
   var momentum = Momentum {}
   for event in @events {
-    then = standings.before(event.at)
-    prove then.version == scope.version and every version: Version {
-      then.holds(version) == scope.covers(version, @history.before(event.at))
-    }
-
     if event.at >= start {
       if counts_now and then.had(event) { momentum.recent += 1 }
     } else if counts_now or then.counts() or then.had(event) {
@@ -43,11 +48,11 @@ fn ActiveStory.momentum(self, scope: Scope, start: Moment) -> Momentum {
   momentum
 }
 
-// `ever_tagged` has positions in `stories`.
-type Activity { stories: List<ActiveStory> = [], ever_tagged: Map<TagId, List<Int>> = Map() }
-  claim every position in 0..@stories.size {
+// `tagged` has the positions of the stints that had each tag, or whose stories have it now.
+type Activity { stints: List<Stint> = [], tagged: Map<TagId, List<Int>> = Map() }
+  claim every position in 0..@stints.size {
     every tag: TagId {
-      if @stories[position].ever_has(tag) { is_filed(@ever_tagged, tag, position) }
+      if @stints[position].has(tag) { is_filed(@tagged, tag, position) }
     }
   }
 
@@ -56,33 +61,53 @@ fn Activity.of(library: Library, measure: Measure, start: Moment, end: Moment) -
 
   found = library.events_between(measure, start, end)
   var activity = Activity {}
-  for number, events in found {
-    invariant every story in activity.stories {
-      story.mirrors(library, measure, start, end)
-        and found.has(story.number)
-        and not _rest.has(story.number)
+  for story, events in found {
+    invariant every stint in activity.stints { stint.mirrors(library) }
+    invariant every number: StoryNumber {
+      events_in(activity.stints, number)
+        == if _rest.has(number) { [] } else { found.get(number) else [] }
     }
 
-    invariant activity.stories.all_distinct(story => story.number)
-    invariant every other: StoryNumber {
-      if found.has(other) and not _rest.has(other) {
-        any story in activity.stories { story.number == other }
-      }
-    }
-
-    activity.add(ActiveStory { number, history: library.tag_history(number), events })
+    activity.add_story(library, story, events)
   }
 
   activity
 }
 
-fn Activity.add(edit self, take story: ActiveStory) {
-  claim @stories == old @stories + [old story]
+fn Activity.add_story(edit self, library: Library, story: StoryNumber, events: [Event]) {
+  spec earlier = old @stints
+  proved require every stint in @stints { stint.mirrors(library) }
+  claim every stint in @stints { stint.mirrors(library) }
+  claim every number: StoryNumber {
+    events_in(@stints, number)
+      == events_in(earlier, number) + if number == story { events } else { [] }
+  }
 
-  tags = story.history.values().flat_map(tagging => tagging)
+  history = library.tag_history(story)
+  runs = events.chunks_by(event => history.before(event.at)[..])
+  for done, run in runs {
+    invariant every stint in @stints { stint.mirrors(library) }
+    invariant every number: StoryNumber {
+      events_in(@stints, number)
+        == events_in(earlier, number)
+          + if number == story { runs[..done].flat_map(it => it) } else { [] }
+    }
 
-  file_under(edit @ever_tagged, tags, @stories.size)
-  @stories.push(story)
+    @add(Stint {
+      story,
+      tags_then: history.before(run[0].at),
+      tags_now: history.latest(),
+      events: run,
+    })
+  }
+}
+
+fn Activity.add(edit self, take stint: Stint) {
+  claim @stints == old @stints + [old stint]
+
+  file_under(edit @tagged, stint.tags_then, @stints.size)
+  if stint.tags_now != stint.tags_then { file_under(edit @tagged, stint.tags_now, @stints.size) }
+  @stints.push(stint)
 }
 
 fn file_under(edit positions: Map<TagId, List<Int>>, tags: [TagId], position: Int) {
@@ -94,21 +119,21 @@ fn file_under(edit positions: Map<TagId, List<Int>>, tags: [TagId], position: In
   for tag in tags { positions.get_or_insert(tag, []).push(position) }
 }
 
-// The positions of the stories that were ever tagged with anything that was ever in the scope.
+// The positions of the stints with a tag, then or now, that was ever in the scope.
 fn Activity.positions_in(self, scope: Scope) -> Set<Int> {
   claim every tag: TagId, position: Int {
-    if scope.under.has(tag) and is_filed(@ever_tagged, tag, position) { result.has(position) }
+    if scope.under.has(tag) and is_filed(@tagged, tag, position) { result.has(position) }
   }
 
   var positions = Set<Int>()
-  for tag, _ in scope.under { positions.extend(@ever_tagged.get(tag) else continue) }
+  for tag, _ in scope.under { positions.extend(@tagged.get(tag) else continue) }
 
   positions
 }
 
 fn Activity.momentum(self, scope: Scope, start: Moment) -> Momentum {
-  spec recent = @stories.map(story => story.count_in(scope, start, :recent))
-  spec previous = @stories.map(story => story.count_in(scope, start, :previous))
+  spec recent = @stints.map(stint => stint.count_in(scope, start, :recent))
+  spec previous = @stints.map(stint => stint.count_in(scope, start, :previous))
   claim result.recent == recent.sum() and result.previous == previous.sum()
 
   positions = @positions_in(scope).keys()
@@ -117,7 +142,7 @@ fn Activity.momentum(self, scope: Scope, start: Moment) -> Momentum {
     invariant total.recent == sum_at(recent, positions[..done])
     invariant total.previous == sum_at(previous, positions[..done])
 
-    momentum = @stories[position].momentum(scope, start)
+    momentum = @stints[position].momentum(scope, start)
     total.recent += momentum.recent
     total.previous += momentum.previous
   }
@@ -127,36 +152,32 @@ fn Activity.momentum(self, scope: Scope, start: Moment) -> Momentum {
   total
 }
 
-// The tags that any of the stories count under, or did by their earlier tags.
+// The tags that any of the stories count under, or did by their tags at an event.
 fn Activity.tags_above(self, arrangements: Arrangements, version: Version) -> List<TagId> {
   claim result.all_distinct(tag => tag)
   claim every tag: TagId {
-    every story in @stories {
-      if credit.counted(arrangements, version, version, story.history.latest(), tag) {
-        result.has(tag)
-      }
+    every stint in @stints {
+      if credit.counted(arrangements, version, version, stint.tags_now, tag) { result.has(tag) }
     }
   }
 
-  prove every position in 0..@stories.size {
-    every tag in @stories[position].history.latest() {
-      @stories[position].ever_has(tag) and @ever_tagged.has(tag)
-    }
+  prove every position in 0..@stints.size {
+    every tag in @stints[position].tags_now { @stints[position].has(tag) and @tagged.has(tag) }
   }
 
-  arrangements.walk(version, :up, @ever_tagged.keys())
+  arrangements.walk(version, :up, @tagged.keys())
 }
 
 // The oldest arrangement that a report on `version` has to look at.
 fn Activity.oldest_arrangement(self, version: Version) -> Version {
   claim result <= version
-  claim every story in @stories {
-    every event in story.events { result <= event.arrangement }
+  claim every stint in @stints {
+    every event in stint.events { result <= event.arrangement }
   }
 
   var oldest = version
-  for story in @stories {
-    for event in story.events { oldest = min(oldest, event.arrangement) }
+  for stint in @stints {
+    for event in stint.events { oldest = min(oldest, event.arrangement) }
   }
 
   oldest

@@ -1,4 +1,4 @@
-// Why a tag's momentum counts every event that it should, though only some of the stories are
+// Why a tag's momentum counts every event that it should, though only some of the stints are
 // visited.
 part of trending
 
@@ -6,28 +6,22 @@ spec fn is_filed(positions: Map<TagId, List<Int>>, tag: TagId, position: Int) ->
   positions.get(tag) is some(filed) and filed.has(position)
 }
 
-spec fn ActiveStory.ever_has(self, tag: TagId) -> Bool {
-  @history.latest().has(tag) or any at: Moment { @history.before(at).has(tag) }
+spec fn Stint.has(self, tag: TagId) -> Bool { @tags_then.has(tag) or @tags_now.has(tag) }
+
+// Whether this is of a stored story, with the tags that it had at each event and has now.
+spec fn Stint.mirrors(self, library: Library) -> Bool {
+  library.stories.row(@story) is not none
+    and @tags_now == library.latest_tags(@story)
+    and every event in @events { @tags_then == library.tags_before(@story, event.at) }
 }
 
-// Whether this is a stored story, with its tags over time and just its events in that time.
-spec fn ActiveStory.mirrors(
-  self,
-  library: Library,
-  measure: Measure,
-  start: Moment,
-  end: Moment,
-) -> Bool {
-  library.stories.row(@number) is not none
-    and @history.latest() == library.latest_tags(@number)
-    and (every at: Moment { @history.before(at) == library.tags_before(@number, at) })
-    and is_permutation(
-      @events,
-      library.events_of(measure, @number).filter(event => start <= event.at < end),
-    )
+// One story's events, from all of its stints.
+spec fn events_in(stints: [Stint], number: StoryNumber) -> [Event] {
+  last = stints.last() else return []
+  events_in(stints[..stints.size - 1], number) + if last.story == number { last.events } else { [] }
 }
 
-// Whether this has each story with an event in that time, once.
+// Whether this has each event in that time, once.
 spec fn Activity.mirrors(
   self,
   library: Library,
@@ -35,29 +29,28 @@ spec fn Activity.mirrors(
   start: Moment,
   end: Moment,
 ) -> Bool {
-  @stories.all_distinct(story => story.number)
-    and (every story in @stories { story.mirrors(library, measure, start, end) })
-    and every number: StoryNumber {
-      (any story in @stories { story.number == number })
-        or library.events_of(measure, number).filter(event => start <= event.at < end).size == 0
-    }
+  (every stint in @stints { stint.mirrors(library) }) and every number: StoryNumber {
+    is_permutation(
+      events_in(@stints, number),
+      library.events_of(measure, number).filter(event => start <= event.at < end),
+    )
+  }
 }
 
 // Which of the two periods an event is in.
 spec type Half = previous | recent
 
 // Whether the event counts in that half of the momentum, as the scope shows it.
-spec fn ActiveStory.is_in(self, scope: Scope, start: Moment, half: Half, event: Event) -> Bool {
-  then = @history.before(event.at)
-  had = scope.covers(min(event.arrangement, scope.version), then)
-  counts_now = scope.covers(scope.version, @history.latest())
+spec fn Stint.is_in(self, scope: Scope, start: Moment, half: Half, event: Event) -> Bool {
+  had = scope.covers(min(event.arrangement, scope.version), @tags_then)
+  counts_now = scope.covers(scope.version, @tags_now)
   match half {
     :recent => event.at >= start and had and counts_now
-    :previous => event.at < start and (had or counts_now or scope.covers(scope.version, then))
+    :previous => event.at < start and (had or counts_now or scope.covers(scope.version, @tags_then))
   }
 }
 
-spec fn ActiveStory.count_in(self, scope: Scope, start: Moment, half: Half) -> Int {
+spec fn Stint.count_in(self, scope: Scope, start: Moment, half: Half) -> Int {
   @events.count(it => @is_in(scope, start, half, it))
 }
 
@@ -76,7 +69,7 @@ proof fn zeros_add_nothing(counts: [Int], positions: [Int]) {
   zeros_add_nothing(rest, others)
 }
 
-// The same as `ActiveStory.is_in`, from the stored rows.
+// The same as `Stint.is_in`, from the stored rows.
 spec fn Subject.is_in(self, tag: TagId, half: Half, number: StoryNumber, event: Event) -> Bool {
   match half {
     :recent => @is_recent(tag, number, event)
@@ -84,14 +77,18 @@ spec fn Subject.is_in(self, tag: TagId, half: Half, number: StoryNumber, event: 
   }
 }
 
-// What one story adds to a half.
-spec fn Subject.share(self, tag: TagId, half: Half, number: StoryNumber) -> Int {
-  @library.events_of(@measure, number).count(event => @is_in(tag, half, number, event))
+// What some of a story's events add to a half.
+spec fn Subject.share(self, tag: TagId, half: Half, number: StoryNumber, events: [Event]) -> Int {
+  events.count(event => @is_in(tag, half, number, event))
+}
+
+spec fn Subject.total(self, tag: TagId, half: Half) -> Int {
+  @library.numbers().sum(number => @share(tag, half, number, @library.events_of(@measure, number)))
 }
 
 proof fn Subject.shares_add_up(self, tag: TagId) {
-  claim @recent(tag) == @library.numbers().sum(number => @share(tag, :recent, number))
-  claim @previous(tag) == @library.numbers().sum(number => @share(tag, :previous, number))
+  claim @recent(tag) == @total(tag, :recent)
+  claim @previous(tag) == @total(tag, :previous)
 }
 
 spec fn Subject.is_shown_by(self, scope: Scope, oldest: Int, tag: TagId) -> Bool {
@@ -101,7 +98,7 @@ spec fn Subject.is_shown_by(self, scope: Scope, oldest: Int, tag: TagId) -> Bool
   }
 }
 
-proof fn ActiveStory.scope_shows_share(
+proof fn Stint.scope_shows_share(
   self,
   subject: Subject,
   scope: Scope,
@@ -109,41 +106,77 @@ proof fn ActiveStory.scope_shows_share(
   tag: TagId,
   half: Half,
 ) {
-  require @mirrors(subject.library, subject.measure, subject.earliest, subject.end)
-  require subject.earliest <= subject.start <= subject.end, subject.is_shown_by(scope, oldest, tag)
-  require every event in @events { oldest <= event.arrangement }
-  claim @count_in(scope, subject.start, half) == subject.share(tag, half, @number)
-
-  all = subject.library.events_of(subject.measure, @number)
-  in_time = all.filter(event => subject.earliest <= event.at < subject.end)
-  prove every event in @events { subject.earliest <= event.at < subject.end }
-  prove every event in @events {
-    @is_in(scope, subject.start, half, event) == subject.is_in(tag, half, @number, event)
+  require @mirrors(subject.library), subject.is_shown_by(scope, oldest, tag)
+  require every event in @events {
+    oldest <= event.arrangement and subject.earliest <= event.at < subject.end
   }
 
-  prove @count_in(scope, subject.start, half)
-    == @events.count(event => subject.is_in(tag, half, @number, event))
-  prove @events.count(event => subject.is_in(tag, half, @number, event))
-    == in_time.count(event => subject.is_in(tag, half, @number, event))
+  claim @count_in(scope, subject.start, half) == subject.share(tag, half, @story, @events)
+
+  prove every event in @events {
+    @is_in(scope, subject.start, half, event) == subject.is_in(tag, half, @story, event)
+  }
+}
+
+proof fn stint_is_in_its_story(stints: [Stint], position: Int) {
+  require 0 <= position < stints.size
+  claim every event in stints[position].events {
+    events_in(stints, stints[position].story).has(event)
+  }
+
+  if position < stints.size - 1 { stint_is_in_its_story(stints[..stints.size - 1], position) }
+}
+
+// Adding up stint by stint is the same as adding up story by story.
+proof fn Subject.stints_add_up(self, stints: [Stint], tag: TagId, half: Half) {
+  require every stint in stints { @library.stories.row(stint.story) is not none }
+  claim stints.sum(stint => @share(tag, half, stint.story, stint.events))
+    == @library.numbers().sum(number => @share(tag, half, number, events_in(stints, number)))
+
+  last = stints.last() else return
+  others = stints[..stints.size - 1]
+  @stints_add_up(others, tag, half)
+  @library.lists_each_story_once()
+  at = @library.numbers().find(last.story) else return
+  sum_differs_at(
+    @library.numbers(),
+    at,
+    number => @share(tag, half, number, events_in(stints, number)),
+    number => @share(tag, half, number, events_in(others, number)),
+  )
+}
+
+proof fn Subject.only_its_periods_count(
+  self,
+  tag: TagId,
+  half: Half,
+  number: StoryNumber,
+  events: [Event],
+) {
+  spec all = @library.events_of(@measure, number)
+  spec in_time = all.filter(event => @earliest <= event.at < @end)
+
+  require @earliest <= @start <= @end, is_permutation(events, in_time)
+
+  claim @share(tag, half, number, events) == @share(tag, half, number, all)
+
+  prove events.count(event => @is_in(tag, half, number, event))
+    == in_time.count(event => @is_in(tag, half, number, event))
 }
 
 proof fn Activity.has_every_share(self, subject: Subject, tag: TagId, half: Half) {
   require @mirrors(subject.library, subject.measure, subject.earliest, subject.end)
   require subject.earliest <= subject.start <= subject.end
-  claim @stories.sum(story => subject.share(tag, half, story.number))
-    == subject.library.numbers().sum(number => subject.share(tag, half, number))
+  claim @stints.sum(stint => subject.share(tag, half, stint.story, stint.events))
+    == subject.total(tag, half)
 
-  visited = @stories.map(story => story.number)
+  subject.stints_add_up(@stints, tag, half)
   prove every number in subject.library.numbers() {
-    subject.share(tag, half, number) == 0 or visited.has(number)
+    subject.share(tag, half, number, events_in(@stints, number))
+      == subject.share(tag, half, number, subject.library.events_of(subject.measure, number))
   } by {
-    filter_is(
-      subject.library.events_of(subject.measure, number),
-      event => subject.earliest <= event.at < subject.end,
-    )
+    subject.only_its_periods_count(tag, half, number, events_in(@stints, number))
   }
-
-  subject.library.skips_only_zeros(visited, number => subject.share(tag, half, number))
 }
 
 proof fn Activity.scope_shows_both_counts(
@@ -155,25 +188,33 @@ proof fn Activity.scope_shows_both_counts(
 ) {
   require @mirrors(subject.library, subject.measure, subject.earliest, subject.end)
   require subject.earliest <= subject.start <= subject.end, subject.is_shown_by(scope, oldest, tag)
-  require every story in @stories {
-    every event in story.events { oldest <= event.arrangement }
+  require every stint in @stints {
+    every event in stint.events { oldest <= event.arrangement }
   }
 
-  claim @stories.map(story => story.count_in(scope, subject.start, :recent)).sum()
+  claim @stints.map(stint => stint.count_in(scope, subject.start, :recent)).sum()
     == subject.recent(tag)
-  claim @stories.map(story => story.count_in(scope, subject.start, :previous)).sum()
+  claim @stints.map(stint => stint.count_in(scope, subject.start, :previous)).sum()
     == subject.previous(tag)
 
-  prove every story in @stories {
-    story.count_in(scope, subject.start, :recent) == subject.share(tag, :recent, story.number)
+  prove every position in 0..@stints.size {
+    every event in @stints[position].events { subject.earliest <= event.at < subject.end }
   } by {
-    story.scope_shows_share(subject, scope, oldest, tag, :recent)
+    stint_is_in_its_story(@stints, position)
   }
 
-  prove every story in @stories {
-    story.count_in(scope, subject.start, :previous) == subject.share(tag, :previous, story.number)
+  prove every stint in @stints {
+    stint.count_in(scope, subject.start, :recent)
+      == subject.share(tag, :recent, stint.story, stint.events)
   } by {
-    story.scope_shows_share(subject, scope, oldest, tag, :previous)
+    stint.scope_shows_share(subject, scope, oldest, tag, :recent)
+  }
+
+  prove every stint in @stints {
+    stint.count_in(scope, subject.start, :previous)
+      == subject.share(tag, :previous, stint.story, stint.events)
+  } by {
+    stint.scope_shows_share(subject, scope, oldest, tag, :previous)
   }
 
   @has_every_share(subject, tag, :recent)
@@ -184,7 +225,7 @@ proof fn Activity.scope_shows_both_counts(
 proof fn Activity.rising_tag_is_above_a_story(self, subject: Subject, tag: TagId) {
   require @mirrors(subject.library, subject.measure, subject.earliest, subject.end)
   require subject.earliest <= subject.start <= subject.end, subject.is_rising(tag)
-  claim any story in @stories { subject.is_under(story.history.latest(), tag) }
+  claim any stint in @stints { subject.is_under(stint.tags_now, tag) }
 
   subject.shares_add_up(tag)
   @has_every_share(subject, tag, :recent)
