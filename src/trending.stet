@@ -62,7 +62,6 @@ fn Activity.of(library: Library, measure: Measure, start: Moment, end: Moment) -
   found = library.events_between(measure, start, end)
   var activity = Activity {}
   for story, events in found {
-    invariant every stint in activity.stints { stint.mirrors(library) }
     invariant every number: StoryNumber {
       events_in(activity.stints, number)
         == if _rest.has(number) { [] } else { found.get(number) else [] }
@@ -159,10 +158,6 @@ fn Activity.tags_above(self, arrangements: Arrangements, version: Version) -> Li
     every stint in @stints {
       if credit.counted(arrangements, version, version, stint.tags_now, tag) { result.has(tag) }
     }
-  }
-
-  prove every position in 0..@stints.size {
-    every tag in @stints[position].tags_now { @stints[position].has(tag) and @tagged.has(tag) }
   }
 
   arrangements.walk(version, :up, @tagged.keys())

@@ -112,10 +112,6 @@ proof fn Stint.scope_shows_share(
   }
 
   claim @count_in(scope, subject.start, half) == subject.share(tag, half, @story, @events)
-
-  prove every event in @events {
-    @is_in(scope, subject.start, half, event) == subject.is_in(tag, half, @story, event)
-  }
 }
 
 proof fn stint_is_in_its_story(stints: [Stint], position: Int) {
@@ -136,7 +132,6 @@ proof fn Subject.stints_add_up(self, stints: [Stint], tag: TagId, half: Half) {
   last = stints.last() else return
   others = stints[..stints.size - 1]
   @stints_add_up(others, tag, half)
-  @library.lists_each_story_once()
   at = @library.numbers().find(last.story) else return
   sum_differs_at(
     @library.numbers(),
