@@ -19,9 +19,13 @@ pub fn Momentum.rise(self) -> Int { @recent - @previous }
 // momentum visits only the stints that could count for it, and never a story's whole history.
 data Stint {
   story: StoryNumber,
-  tags_then: List<TagId>,
   tags_now: List<TagId>,
+  earlier_tags: List<TagId>?,  // none if it had its present ones, as is usual
   events: List<Event>,
+}
+
+fn Stint.tags_then(self) -> [TagId] {
+  if @earlier_tags is some(earlier) { earlier } else { @tags_now }
 }
 
 // `start` is where the recent period takes over from the previous one.
@@ -29,8 +33,8 @@ fn Stint.momentum(self, scope: Scope, start: Moment) -> Momentum {
   claim result.recent == @count_in(scope, start, :recent)
   claim result.previous == @count_in(scope, start, :previous)
 
-  then = scope.standing(@tags_then)
-  counts_now = if @tags_now == @tags_then {
+  then = scope.standing(@tags_then())
+  counts_now = if @earlier_tags is none {
     then.counts()
   } else {
     scope.standing(@tags_now).counts()
@@ -92,20 +96,17 @@ fn Activity.add_story(edit self, library: Library, story: StoryNumber, events: [
           + if number == story { runs[..done].flat_map(it => it) } else { [] }
     }
 
-    @add(Stint {
-      story,
-      tags_then: history.before(run[0].at),
-      tags_now: history.latest(),
-      events: run,
-    })
+    (then, now) = (history.before(run[0].at)[..], history.latest()[..])
+    earlier_tags: List<TagId>? = if then == now { none } else { copy then }
+    @add(Stint { story, tags_now: now, earlier_tags, events: run })
   }
 }
 
 fn Activity.add(edit self, take stint: Stint) {
   claim @stints == old @stints + [old stint]
 
-  file_under(edit @tagged, stint.tags_then, @stints.size)
-  if stint.tags_now != stint.tags_then { file_under(edit @tagged, stint.tags_now, @stints.size) }
+  file_under(edit @tagged, stint.tags_now, @stints.size)
+  if stint.earlier_tags is some(earlier) { file_under(edit @tagged, earlier, @stints.size) }
   @stints.push(stint)
 }
 

@@ -6,13 +6,13 @@ spec fn is_filed(positions: Map<TagId, List<Int>>, tag: TagId, position: Int) ->
   positions.get(tag) is some(filed) and filed.has(position)
 }
 
-spec fn Stint.has(self, tag: TagId) -> Bool { @tags_then.has(tag) or @tags_now.has(tag) }
+spec fn Stint.has(self, tag: TagId) -> Bool { @tags_then().has(tag) or @tags_now.has(tag) }
 
 // Whether this is of a stored story, with the tags that it had at each event and has now.
 spec fn Stint.mirrors(self, library: Library) -> Bool {
   library.stories.row(@story) is not none
     and @tags_now == library.latest_tags(@story)
-    and every event in @events { @tags_then == library.tags_before(@story, event.at) }
+    and every event in @events { @tags_then() == library.tags_before(@story, event.at) }
 }
 
 // One story's events, from all of its stints.
@@ -42,11 +42,12 @@ spec type Half = previous | recent
 
 // Whether the event counts in that half of the momentum, as the scope shows it.
 spec fn Stint.is_in(self, scope: Scope, start: Moment, half: Half, event: Event) -> Bool {
-  had = scope.covers(min(event.arrangement, scope.version), @tags_then)
+  had = scope.covers(min(event.arrangement, scope.version), @tags_then())
   counts_now = scope.covers(scope.version, @tags_now)
   match half {
     :recent => event.at >= start and had and counts_now
-    :previous => event.at < start and (had or counts_now or scope.covers(scope.version, @tags_then))
+    :previous =>
+      event.at < start and (had or counts_now or scope.covers(scope.version, @tags_then()))
   }
 }
 
