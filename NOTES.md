@@ -3,7 +3,19 @@
 ## Open questions
 - **Which decisions stood at an event that's dated ahead of the server's clock?** Those that stood
   when it was posted. The archive may date it up to a minute ahead, and a decision that's made in
-  that minute comes after it. So does an undated retagging.
+  that minute comes after it. So does an undated retagging. Two stories with the same date can then
+  differ: one is new writing for a broad tag, and the other reorganization. Going by the date alone
+  would instead credit a tag with a story that was posted before the decision that put it there.
+- **What if a decision is made while the server's clock is wrongly far ahead?** It keeps that time,
+  and so does every later decision until the clock catches up, since their times never go back.
+  Meanwhile growth, an arrangement by date and dated events leave those decisions out, with no
+  warning, though today's counts have them. If times could go back, a clock that was wrongly behind
+  would change earlier arrangements. The service could instead refuse decisions until it's mended.
+- **Should ties ignore case?** Trending tags with the same rise, and a preview's changes, are in the
+  order of their names' bytes as first spelled. So "Zed" comes before "alpha", and may take its place
+  within `limit`.
+- **Should a query with an unknown field be refused?** The field is ignored, so a misspelled
+  `arrangement` gets today's, and `/growth` takes no notice of one. In a body, such a field gets 400.
 
 ## Rules that must always hold
 1. A story counts once under a broad tag, however many paths lead there, and so do its thanks.
@@ -46,7 +58,8 @@
 - An undated thanks follows the story's retaggings that were already posted, and an undated retagging
   follows its thanks too, even in the same millisecond, after the clock was set back, or if they were
   dated ahead.
-- Any rise of 1 or more is trending, and ties are in the order of the tags' names. A period that ends
-  today is compared with a whole one, though today isn't over.
-- Limits: 200 characters in a tag, 200 tags on a story, 200 bytes in a story's or reader's id, a
-  century in a trend, and 1,000 rows in a list (by default 20 trending tags, or 100 decisions).
+- Any rise of 1 or more is trending. A period that ends today is compared with a whole one, though
+  today isn't over.
+- Limits: 200 characters in a tag as it's sent, 200 tags on a story, 200 bytes in a story's or
+  reader's id, a century in a trend, and 1,000 rows in a list (by default 20 trending tags, or 100
+  decisions). Only memory limits a story's retaggings, or a day's posts and their keys.

@@ -1,6 +1,6 @@
 # Totals Under Changing Tags
 
-An HTTP service that counts a fan fiction archive's stories and readers' thanks by tag, while volunteers merge, separate and nest the tags. It serves counts and trends under today's arrangement or an earlier one, splits growth into new writing and reorganization, and previews merges. SPEC.md is the brief, and NOTES.md has an open question and the finer rules.
+An HTTP service that counts a fan fiction archive's stories and readers' thanks by tag, while volunteers merge, separate and nest the tags. It serves counts and trends under today's arrangement or an earlier one, splits growth into new writing and reorganization, and previews merges. SPEC.md is the brief, and NOTES.md has the open questions and the finer rules.
 
 ## Running it
 
@@ -67,6 +67,7 @@ The numbers are those of the rules in NOTES.md.
 **Where the proofs stop.**
 - They take the store's word for its tables. That its walks by time keep to their range and repeat no thanks is checked as the trending list reads them.
 - They start from a tag's number, an arrangement's number, a period and the stored rows. Getting those from a request is only tested, and so are which arrangement stood at a given time or event, and which day a moment falls on.
+- They don't say which posts are accepted, that an undated thanks or retagging is put no later than it has to be, or how long a report takes. Those are only tested.
 - They end at a report's numbers. The tags' names, `main_tag`, the order of a list, its `limit` and the JSON are only tested.
 - A new store starts with no cycle and with each story's tags agreeing with its retaggings, and every route keeps it so. Several proofs rely on that, and nothing checks it of data that's already on disk.
 
@@ -76,6 +77,9 @@ The numbers are those of the rules in NOTES.md.
 - Two sets of tags get the same random history, except for one merge. Once it's separated, their counts, growth and trending rows have to be the same.
 - Simulations check that crashes and disk faults lose no acknowledged thanks or retagging and repeat no decision, and that volunteers who act at once can't make a cycle.
 - Plain tests cover who may call what, how tags are spelled, which posts are refused, and that a preview saves nothing.
+- Scripts run the built server on the largest request, on 110,000 posts with idempotency keys, and on stories that were retagged 500 times, where no report may take much longer than the posting did.
 
 ## Size
 All of the data is in memory, along with a day's idempotency keys, and each write is on disk before its reply. With 150,000 stories of ten tags each, 600,000 thanks and 56,000 decisions, the server took 200 MB on four cores. A small tag's reports took about 1 ms, and those of a tag over every story 0.3 to 1.9 s. With half of the stories, all of the thanks and all of the decisions in one week, its trending list took 1 to 2 s by stories, or 2 to 3.5 s by thanks. Nothing is cached.
+
+A report gets 30 s and 256 MB, so a trending list with more than about 480,000 such stories in its two periods gets 507. If one caller asks for many slow reports at once, some get 429: 8 all finished, and of 40, about half did.
