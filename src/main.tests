@@ -686,6 +686,56 @@ test "the server won't start if a volunteer shares the archive's name or token" 
   })
 }
 
+fn merge_spirk() {
+  publish("1", ["Spirk"])
+  publish("2", ["Kirk/Spock"])
+  decide("merge", "Spirk", "Kirk/Spock")
+}
+
+// The field that a request was refused for having.
+fn unknown_field(reply: Reply) -> Text {
+  expect reply.status() == 400 and reply.text_at("error") == "unknown_name"
+  reply.text_at("field")
+}
+
+test "a query's unknown field is refused, and named" {
+  with_server(() => {
+    merge_spirk()
+    for (target, field) in [
+      ("/counts?tag=Kirk/Spock&arrangment=0", "arrangment"),
+      ("/counts?tag=Kirk/Spock&Arrangement=0", "Arrangement"),
+      ("/growth?tag=Spirk&arrangement=0", "arrangement"),
+      ("/trending?tag=Spirk&x=1", "tag"),
+      ("/trend?tag=Spirk&by=thanks", "by"),
+      ("/decisions?verbose", "verbose"),
+      ("/counts?tag=Spirk+&+Comfort", " Comfort"),
+      ("/counts?tag=Nobody&x=1", "x"),
+      ("/merge-preview?tag=Spirk&target=Kirk/Spock&x=1", "x"),
+    ] {
+      expect unknown_field(client("vera").get(target)) == field
+    }
+
+    expect archive().get("/merge-preview?tag=Spirk&target=Kirk/Spock&x=1").status() == 403
+    for end in ["", "&"] {
+      expect archive().get("/counts?tag=Kirk/Spock&arrangement=0{end}").int_at("stories") == 1
+    }
+
+    expect archive().get("/trending?").status() == 200
+    expect anonymous().get("/healthz?x=1").status() == 200
+  })
+}
+
+test "a post with a query field is refused, and saves nothing" {
+  with_server(() => {
+    merge_spirk()
+    body = `{"story":"3","tags":["Spirk"]}`
+    expect unknown_field(archive().post("/publications?at=2020-01-01T00:00:00Z", body)) == "at"
+    expect stories_under("Kirk/Spock") == 2
+    expect archive().post("/publications", body).status() == 204
+    expect stories_under("Kirk/Spock") == 3
+  })
+}
+
 // The rest of this file runs random histories on the server and on the model in model.tests.
 
 const quarter_day = one_day / 4
