@@ -736,6 +736,64 @@ test "a post with a query field is refused, and saves nothing" {
   })
 }
 
+// A request that works, with every query field that README.md gives its route.
+data Sample { caller: Text, query: List<Text> = [], body: Text = "" }
+
+fn sample_for(route: Str) -> Sample {
+  (tag, from, to) = ("tag=Spirk", "from=2027-02-01", "to=2027-03-01")
+  match route {
+    "POST /publications" => Sample { caller: "archive", body: `{"story":"3","tags":["new"]}` }
+    "POST /retaggings" => Sample { caller: "archive", body: `{"story":"1","tags":["new"]}` }
+    "POST /thanks" => Sample { caller: "archive", body: `{"story":"1","reader":"ann"}` }
+    "POST /decisions" => Sample { caller: "vera", body: `{"action":"nest","tag":"a","target":"b"}` }
+    "GET /merge-preview" => Sample { caller: "vera", query: ["tag=a", "target=Spirk"] }
+    "GET /counts" => Sample { caller: "vera", query: [tag, "arrangement=0"] }
+    "GET /trend" => Sample { caller: "vera", query: [tag, from, to, "arrangement=0"] }
+    "GET /growth" => Sample { caller: "vera", query: [tag, from, to] }
+    "GET /trending" => Sample {
+      caller: "vera",
+      query: ["by=thanks", from, to, "arrangement=0", "limit=1"],
+    }
+    "GET /decisions" => Sample { caller: "vera", query: [tag, "after=0", "limit=1"] }
+    else => panic("{route} needs a sample")
+  }
+}
+
+fn field_name(pair: Str) -> Text { pair.cut('=').0 }
+
+// The routes come from the server, so one that's added later is tested too.
+test "every route takes its own query fields, and refuses any other" {
+  set_time_limit(120s)
+  with_server(() => {
+    merge_spirk()
+    routes = scenarios.served_routes().filter(route => route.1 != "/healthz")
+    var names = Set.of<Text>(["at", "story", "TAG", "ta", "tags", " tag", "tag[]", "a&b=c", "é"])
+    for (method, path) in routes {
+      names.extend(sample_for("{method} {path}").query.map(pair => field_name(pair)))
+    }
+
+    for (method, path) in routes {
+      Sample { caller, query, body } = sample_for("{method} {path}")
+      keyed = client(caller).with_header("idempotency-key", path)
+      saved = scenarios.stored_rows()
+      for i, name in names.keys() {
+        if query.any(pair => field_name(pair) == name) { continue }
+        var pairs = copy query
+        pairs.insert(i % (query.size + 1), name.percent_encode() + ["=1", "=", ""][i % 3])
+        reply = keyed.call(method, "{path}?{pairs.join("&")}&later=1", body)
+        expect unknown_field(reply) == name
+      }
+
+      expect client("stranger").call(method, "{path}?x=1", body).status() == 401
+      expect scenarios.stored_rows() == saved
+      expect keyed.call(method, "{path}?&{query.join("&&")}&", body).status() < 300
+
+      // For a post, this is a retry of one that was accepted.
+      expect unknown_field(keyed.call(method, "{path}?{query.join("&")}&x", body)) == "x"
+    }
+  })
+}
+
 // The rest of this file runs random histories on the server and on the model in model.tests.
 
 const quarter_day = one_day / 4
