@@ -14,8 +14,6 @@
 - **Should ties ignore case?** Trending tags with the same rise, and a preview's changes, are in the
   order of their names' bytes as first spelled. So "Zed" comes before "alpha", and may take its place
   within `limit`.
-- **Should a query with an unknown field be refused?** The field is ignored, so a misspelled
-  `arrangement` gets today's, and `/growth` takes no notice of one. In a body, such a field gets 400.
 
 ## Rules that must always hold
 1. A story counts once under a broad tag, however many paths lead there, and so do its thanks.
@@ -29,6 +27,7 @@
 8. Refiling that leaves a story under a broad tag never turns that tag's new writing into
    reorganization, unless the story was there only by a merge that has been separated.
 9. A tag is listed as trending only if it had more in the period than in the one before.
+10. No request succeeds with a query field that its route doesn't take, except on `/healthz`.
 
 ## Other rules
 - Merging a trending tag into a quiet one takes the first off the trending list, and doesn't put the
@@ -60,6 +59,7 @@
   dated ahead.
 - Any rise of 1 or more is trending. A period that ends today is compared with a whole one, though
   today isn't over.
+- A query field with an empty name, as in `?=1`, is unknown too. Its refusal has no `field`.
 - Limits: 200 characters in a tag as it's sent, 200 tags on a story, 200 bytes in a story's or
   reader's id, a century in a trend, and 1,000 rows in a list (by default 20 trending tags, or 100
   decisions). Only memory limits a story's retaggings, or a day's posts and their keys.

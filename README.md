@@ -42,6 +42,7 @@ Each setting is a comma-separated list of `name:token`. The server listens on `H
 | `GET /healthz` | anyone | | 200 |
 
 - A POST takes JSON, and may have an `idempotency-key` header, so that a retry within a day gets the first reply. A GET takes a query. A refusal is `{"error":"own_ancestor","message":"…"}`.
+- A field that the route doesn't take, in a query or a body, gets 400 `unknown_name`, and `field` names the first one. Names match exactly, case included. A POST takes no query fields, and only `/healthz` ignores its query. This comes after a 401 or a 403, and before any 404 or 409. Write an ampersand in a tag as `%26`.
 - `action` is `merge` (`tag` into `target`) or `nest` (`tag` under `target`). `separate` and `unnest` undo those, given the same two tags. A *main tag* is one that isn't merged into another.
 - `arrangement` is a decision's number, for how the tags stood after it, or a date, for how they stood at its end. 0 is before any decision, and the default is today's.
 - `at` is an RFC 3339 time, and is now by default. `from` and `to` are dates in UTC, and both are included. By default `to` is today, and the period is seven days.
@@ -63,6 +64,7 @@ The numbers are those of the rules in NOTES.md.
 - **Growth (5, 8).** `before` and `after` are what the tag counted at the period's start and end, what's new is exactly what it earned, and reorganization is the rest. What a tag had is what it really counted at the time, however it was refiled afterward, unless a merge that stood then has been separated.
 - **Previews (6).** A preview is refused just when its merge would be, for the same reason. Otherwise it lists each main tag whose counts the real merge would change, with both counts, and no other.
 - **What's saved (7).** No route removes or rewrites a tag, a publication, a thanks or a decision, apart from marking a decision as undone. None removes a retagging, and one that replaces a retagging touches no other. This is also checked on every write. A retagging is saved under its own story and time, and a repeated thanks changes nothing. An undated thanks follows the story's retaggings, and an undated retagging never goes before its thanks.
+- **Query fields (10).** No route but `/healthz` succeeds, reads the data or saves anything until its query has passed the check for unknown fields. That the check refuses just the right names is only tested.
 
 **Where the proofs stop.**
 - They take the store's word for its tables. That its walks by time keep to their range and repeat no thanks is checked as the trending list reads them.
@@ -76,6 +78,7 @@ The numbers are those of the rules in NOTES.md.
 - Without the model, a story is refiled at random, and each tag over it has to keep as new just the events that raised its count when they were posted. In the same way, a tag that's listed as trending has to have had more than in the period before.
 - Two sets of tags get the same random history, except for one merge. Once it's separated, their counts, growth and trending rows have to be the same.
 - Simulations check that crashes and disk faults lose no acknowledged thanks or retagging and repeat no decision, and that volunteers who act at once can't make a cycle.
+- Every route that the server has is sent its own query fields, every other route's, and some near misses.
 - Plain tests cover who may call what, how tags are spelled, which posts are refused, and that a preview saves nothing.
 - Scripts run the built server on the largest request, on 110,000 posts with idempotency keys, and on stories that were retagged 500 times, where no report may take much longer than the posting did.
 

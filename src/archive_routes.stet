@@ -4,6 +4,7 @@ import json { Json }
 import server/http { Request, Response }
 import server/verbs { Verbs }
 import ./callers { Archive }
+import ./query_fields
 import ./state { database }
 import ./stories { ArchiveId, Refusal }
 import ./tags { TagName }
@@ -20,6 +21,7 @@ type TagNames = List<TagName> where it.size <= 200, "can have at most 200 tags"
 data Tagging is Json { story: ArchiveId, tags: TagNames, at: Moment? }
 
 fn publish(archive: Archive, request: Request, posted: Tagging) -> Response {
+  query_fields.refuse_all(request)
   database.write(request, archive.caller, (state, tx) => {
     tags = state.tags.find_or_add_all(posted.tags)
     arrangement = state.arrangements.as_of(posted.at)
@@ -32,6 +34,7 @@ fn publish(archive: Archive, request: Request, posted: Tagging) -> Response {
 }
 
 fn retag(archive: Archive, request: Request, posted: Tagging) -> Response {
+  query_fields.refuse_all(request)
   database.write(request, archive.caller, (state, tx) => {
     tags = state.tags.find_or_add_all(posted.tags)
     state.library.retag(posted.story, tags, posted.at, tx.now) catch refusal {
@@ -46,6 +49,7 @@ data Thanks is Json { story: ArchiveId, reader: ArchiveId, at: Moment? }
 data Thanked is Json { counted: Bool }
 
 fn thank(archive: Archive, request: Request, posted: Thanks) -> Response {
+  query_fields.refuse_all(request)
   database.write(request, archive.caller, (state, tx) => {
     arrangement = state.arrangements.as_of(posted.at)
     counted = state.library.thank(

@@ -8,9 +8,23 @@ import server/http
 import server/saved_state
 import ./archive_routes
 import ./callers
+import ./query_fields
 import ./report_routes
 import ./state { database }
 import ./volunteer_routes
+
+// No route succeeds, or reads or changes the data, until its query's fields have been checked.
+claim before http.route_answers(_, _, answer) inside http.run_route {
+  answer is :refused(_) or query_fields.refuse_others returned _
+}
+
+claim before saved_state.Database.read inside http.run_route {
+  query_fields.refuse_others returned _
+}
+
+claim before saved_state.Database.write inside http.run_route {
+  query_fields.refuse_others returned _
+}
 
 fn add_routes(edit router: http.Router<Text>) {
   archive_routes.add_routes(edit router)

@@ -725,6 +725,20 @@ test "a query's unknown field is refused, and named" {
   })
 }
 
+test "a query field's name is decoded, and one that's damaged or empty is unknown" {
+  with_server(() => {
+    merge_spirk()
+    expect archive().get("/counts?%74ag=Kirk/Spock&%61rrangement=0").int_at("stories") == 1
+    for (sent, field) in [("%zz", "%zz"), ("%ff", "\u{fffd}"), ("?tag", "?tag"), ("a;b", "a;b")] {
+      expect unknown_field(archive().get("/counts?tag=Spirk&{sent}=1")) == field
+    }
+
+    for sent in ["=", "=1", "%00", "x".repeat(3000)] {
+      expect refusal(archive().get("/counts?tag=Spirk&{sent}")) == "400 unknown_name"
+    }
+  })
+}
+
 test "a post with a query field is refused, and saves nothing" {
   with_server(() => {
     merge_spirk()

@@ -8,6 +8,7 @@ import ./arrangements { Action, Version }
 import ./counts
 import ./growth
 import ./queries { WantedArrangement, known_arrangement, known_tag, wanted_period }
+import ./query_fields
 import ./state { database }
 import ./stories { Measure }
 import ./tags { TagName }
@@ -32,6 +33,7 @@ data CountsReport is Json {
 }
 
 fn show_counts(_: SignedIn<Text>, request: Request, query: CountsQuery) -> CountsReport {
+  query_fields.refuse_others(request, query)
   database.read(request, state => {
     tag = known_tag(state, query.tag)
     version = known_arrangement(state, query.arrangement)
@@ -59,6 +61,7 @@ data TrendReport is Json { tag: Text, arrangement: Version, days: List<Day> }
 data Day { date: Date, stories: Int, thanks: Int }
 
 fn show_trend(_: SignedIn<Text>, request: Request, query: TrendQuery) -> TrendReport {
+  query_fields.refuse_others(request, query)
   period = wanted_period(query.from, query.to)
   if period.day_count() > max_trend_days {
     fail error.bad_request("A trend can have at most {max_trend_days} days.", code: "bad_period")
@@ -93,6 +96,7 @@ data StoryGrowth { before: Int, new_writing: Int, reorganization: Int, after: In
 data ThanksGrowth { before: Int, new_thanks: Int, reorganization: Int, after: Int }
 
 fn show_growth(_: SignedIn<Text>, request: Request, query: GrowthQuery) -> GrowthReport {
+  query_fields.refuse_others(request, query)
   period = wanted_period(query.from, query.to)
   database.read(request, state => {
     tag = known_tag(state, query.tag)
@@ -132,6 +136,7 @@ data TrendingReport is Json { from: Date, to: Date, arrangement: Version, tags: 
 data TrendingTag { tag: Text, recent: Int, previous: Int, rise: Int }
 
 fn list_trending(_: SignedIn<Text>, request: Request, query: TrendingQuery) -> TrendingReport {
+  query_fields.refuse_others(request, query)
   period = wanted_period(query.from, query.to)
   database.read(request, state => {
     version = known_arrangement(state, query.arrangement)
@@ -163,6 +168,7 @@ data ListedDecision {
 }
 
 fn list_decisions(_: SignedIn<Text>, request: Request, query: DecisionsQuery) -> DecisionsReport {
+  query_fields.refuse_others(request, query)
   database.read(request, state => {
     tag = query.tag.map(name => known_tag(state, name))
     history = state.arrangements.history(tag, query.after, query.limit)

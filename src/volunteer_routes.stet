@@ -7,6 +7,7 @@ import ./arrangements { Action, Refusal, Version }
 import ./callers { Volunteer }
 import ./counts { Counts }
 import ./preview
+import ./query_fields
 import ./state { database }
 import ./tags { TagName }
 
@@ -22,6 +23,7 @@ data NewDecision is Json { action: Action, tag: TagName, target: TagName }
 data Decided is Json { arrangement: Version }
 
 fn decide(volunteer: Volunteer, request: Request, posted: NewDecision) -> Response {
+  query_fields.refuse_all(request)
   database.write(request, volunteer.caller, (state, tx) => {
     tag = state.tags.find_or_add(posted.tag)
     target = state.tags.find_or_add(posted.target)
@@ -40,6 +42,7 @@ data PreviewReport is Json { arrangement: Version, main_tag: Text, changes: List
 data ListedChange { tag: Text, before: Counts, after: Counts }
 
 fn preview_merge(_: Volunteer, request: Request, proposed: ProposedMerge) -> PreviewReport {
+  query_fields.refuse_others(request, proposed)
   database.read(request, state => {
     var tags = copy state.tags
 
