@@ -808,6 +808,52 @@ test "every route takes its own query fields, and refuses any other" {
   })
 }
 
+// A reply's `decisions_ahead`, or none if it has no such field.
+fn decisions_ahead(reply: Reply) -> Int? {
+  expect reply.status() < 300
+  json.parse(reply.body).at("decisions_ahead").opt_int()
+}
+
+// The same for each kind of report, all of which have to agree.
+fn reported_ahead(tag: Str) -> Int? {
+  query = "tag={tag.percent_encode()}"
+  found = decisions_ahead(archive().get("/trending"))
+  for report in ["counts?", "counts?arrangement=0&", "trend?", "growth?"] {
+    expect decisions_ahead(archive().get("/{report}{query}")) == found
+  }
+
+  found
+}
+
+test "reports say that decisions are dated ahead, until the clock has passed them" {
+  with_server(() => {
+    move_clock(365 * day)
+    expect propose("nest", "Fluff", "Moods").body == `{"arrangement":1}`
+    move_clock(-365 * day)
+    expect propose("nest", "Kirk/Spock", "Star Trek").body
+      == `{"arrangement":2,"decisions_ahead":2}`
+    for story in ["s1", "s2"] { publish(story, ["Kirk/Spock"]) }
+    expect stories_under("Star Trek") == 2 and growth_of("Star Trek") == [0, 0, 0, 0]
+    expect reported_ahead("Star Trek") == 2
+
+    kill()
+    start([])
+    expect reported_ahead("Star Trek") == 2
+    move_clock(365 * day)
+    expect reported_ahead("Star Trek") is none
+  })
+}
+
+test "a decision that's less than a minute ahead isn't reported" {
+  with_server(() => {
+    decide("nest", "a", "b")
+    move_clock(-30s)
+    expect reported_ahead("a") is none
+    move_clock(-1h)
+    expect reported_ahead("a") == 1
+  })
+}
+
 // The rest of this file runs random histories on the server and on the model in model.tests.
 
 const quarter_day = one_day / 4
