@@ -1024,6 +1024,9 @@ fn check_reports(edit rng: Rng, plain: Model) {
       expect ["before", new, "reorganization", "after"].map(
         part => growth.int_at("{measure}.{part}")
       ) == plain.growth(tag, of_thanks, from, end)
+      for reply in [counted, trend, growth] {
+        expect decisions_ahead(reply) == plain.decisions_ahead(time_now())
+      }
     }
 
     expect trending_rows("by={measure}&arrangement={version}&{period}")
@@ -1130,6 +1133,42 @@ test "once a merge is undone, nothing shows that it was made" (seed: u64) {
       listed = trending_rows(query).map(((tag, recent, previous)) => "{tag} {recent}/{previous}")
       expect listed.filter_map(row => row.strip_prefix("x"))
         == listed.filter_map(row => row.strip_prefix("y"))
+    }
+  })
+}
+
+// This doesn't use the model either. No two of the clock's settings are within seconds of a minute
+// apart, so it doesn't matter how long a request takes.
+test "however the clock jumps, no report leaves out a decision in silence" (seed: u64) {
+  set_time_limit(120s)
+  with_server(() => {
+    var rng = random.new(seed)
+    for tag in few_tags { _ = post_dated("/publications", tag, [tag], "2020-01-01") }
+    base = Clock.now() + 1m
+    offsets = [0s, 28s, 56s, 63s, 91s, 119s, 126s, 1h, day, 365 * day]
+    for step in 0..20 {
+      if step == 12 { start([]) }
+      now = base + offsets[rng.below(if step < 8 { 7 } else { offsets.size })]
+      move_clock(now - Clock.now())
+      action = ["merge", "separate", "nest", "unnest"][rng.below(4)]
+      decided = propose(action, one_of_few(edit rng), one_of_few(edit rng))
+      listed = archive().get("/decisions")
+      dates = List.filled_by(listed.int_at("decisions.size"), i => {
+        time.parse(listed.text_at("decisions.{i}.at")) else panic("that isn't a time")
+      })
+
+      ahead = dates.count(at => at - now > 1m)
+      expected: Int? = if ahead == 0 { none } else { ahead }
+      tag = one_of_few(edit rng)
+      expect reported_ahead(tag) == expected
+      if decided.status() == 201 { expect decisions_ahead(decided) == expected }
+
+      // With no warning, the reports that go by date agree with today's counts.
+      if decisions_ahead(counts(tag)) is none {
+        expect growth_of(tag)[3] == stories_under(tag)
+        by_date = archive().get("/counts?tag={tag}&arrangement={time.date(now)}")
+        expect by_date.body == counts(tag).body
+      }
     }
   })
 }

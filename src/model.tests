@@ -104,6 +104,12 @@ pub fn Model.version_before(self, moment: Int) -> Int {
   @arrangements[1..].count(arrangement => arrangement.at < moment)
 }
 
+// What a report says about the decisions that are dated more than a minute after `now`.
+pub fn Model.decisions_ahead(self, now: Int) -> Int? {
+  count = @arrangements[1..].count(arrangement => arrangement.at - now > one_minute)
+  if count == 0 { none } else { count }
+}
+
 // The count that the tag really had just before `moment`.
 pub fn Model.count_before(self, tag: Int, of_thanks: Bool, moment: Int) -> Int {
   links = @links(@version_before(moment))
