@@ -6,11 +6,6 @@
   that minute comes after it. So does an undated retagging. Two stories with the same date can then
   differ: one is new writing for a broad tag, and the other reorganization. Going by the date alone
   would instead credit a tag with a story that was posted before the decision that put it there.
-- **What if a decision is made while the server's clock is wrongly far ahead?** It keeps that time,
-  and so does every later decision until the clock catches up, since their times never go back.
-  Meanwhile growth, an arrangement by date and dated events leave those decisions out, with no
-  warning, though today's counts have them. If times could go back, a clock that was wrongly behind
-  would change earlier arrangements. The service could instead refuse decisions until it's mended.
 - **Should ties ignore case?** Trending tags with the same rise, and a preview's changes, are in the
   order of their names' bytes as first spelled. So "Zed" comes before "alpha", and may take its place
   within `limit`.
@@ -28,6 +23,8 @@
    reorganization, unless the story was there only by a merge that has been separated.
 9. A tag is listed as trending only if it had more in the period than in the one before.
 10. No request succeeds with a query field that its route doesn't take, except on `/healthz`.
+11. While a decision is dated more than a minute ahead, every count, trend, growth and trending list
+    says so.
 
 ## Other rules
 - Merging a trending tag into a quiet one takes the first off the trending list, and doesn't put the

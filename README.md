@@ -55,6 +55,15 @@ A tag *earns* an event if it had it, and the story counts under it in the end, b
 
 A tag is trending if it earned more in the period (`recent`) than `previous`, which is for the equally long period before. That counts each event once, if the tag had it, or if the story's tags, then or now, are under the tag in the report's arrangement. So a merge or a nesting can return a tag to the list, by bringing back stories whose events it had, but never credits it with an event that happened outside it.
 
+**After a wrong clock.** A decision is dated by the server's clock, but never before the previous decision. So if one is made while the clock is ahead, every later one gets that date too, until the clock catches up. The service can't know which clock was right, so it accepts them, and warns. While any decision is dated more than a minute after its clock, the successful replies of `/counts`, `/trend`, `/growth`, `/trending` and `POST /decisions` have `decisions_ahead`, which is the number of such decisions, whatever was asked for. Otherwise the field is absent. A retry under an idempotency key gets its first reply, with the number as it was then.
+
+Those decisions are in today's arrangement, and in one that's asked for by number. They're left out of whatever goes by an earlier date:
+- growth for a period that ends before their date, so a tag may count 2 stories while its growth is all zeros;
+- an `arrangement` that's given as a date before theirs, even today's;
+- what a tag had at an event whose `at` is before their date, so that a nesting or a merge among them earns the tag nothing for it, in growth or in the trending list. An undated event is judged with them.
+
+Once the clock has caught up, the field goes, but the decisions keep their wrong date, and nothing warns of it any more. Growth and arrangements by date still leave them out for the days in between. Growth shows all that they had moved by then as reorganization on that date, even stories that were written after they were really made. Events that are dated in between stay judged without them. An undated event that was posted while the clock was ahead keeps its wrong date too, and `decisions_ahead` never counts those.
+
 ## What's proved
 The numbers are those of the rules in NOTES.md.
 - **Counts (1).** A tag's stories are exactly those with a tag from which some path leads up to it. Each counts once, and so do its thanks, in a count and in a trend. A story's tags are those of its latest retagging.
@@ -78,6 +87,7 @@ The numbers are those of the rules in NOTES.md.
 - Without the model, a story is refiled at random, and each tag over it has to keep as new just the events that raised its count when they were posted. In the same way, a tag that's listed as trending has to have had more than in the period before.
 - Two sets of tags get the same random history, except for one merge. Once it's separated, their counts, growth and trending rows have to be the same.
 - Simulations check that crashes and disk faults lose no acknowledged thanks or retagging and repeat no decision, and that volunteers who act at once can't make a cycle.
+- `decisions_ahead` (11) is compared with the listed decisions' dates while the clock jumps at random. Whenever it's absent there, growth and today's arrangement by date have to agree with the counts.
 - Every route that the server has is sent its own query fields, every other route's, and some near misses.
 - Plain tests cover who may call what, how tags are spelled, which posts are refused, and that a preview saves nothing.
 - Scripts run the built server on the largest request, on 110,000 posts with idempotency keys, and on stories that were retagged 500 times, where no report may take much longer than the posting did.

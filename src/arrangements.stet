@@ -170,6 +170,17 @@ pub fn Arrangements.as_of(self, moment: Moment?) -> Version {
   if moment is some(given) { @before(given) } else { @latest() }
 }
 
+// How many decisions are dated more than a minute after `now`, or none if there aren't any. There
+// only are after the clock has gone back, and whatever goes by an earlier date leaves them out.
+pub fn Arrangements.decisions_ahead(self, now: Moment) -> Int? {
+  // As with `before`, the count can't be proved.
+  tested claim (result else 0) == @decisions.entries().count(row => row.1.at - now > 1m)
+  claim result != 0
+
+  count = @decisions.all_by(it => it.at).after(now + 1m).count()
+  if count == 0 { none } else { count }
+}
+
 // The first `limit` decisions after the one numbered `after`. With a `tag`, only those that name
 // it.
 pub fn Arrangements.history(
@@ -627,4 +638,16 @@ test "decisions stay in order when the clock is set back" {
   _ = arrangements.decide(:nest, 1, 2, "vera", start + 2h)
   _ = arrangements.decide(:nest, 2, 3, "vera", start)
   expect [1h, 2h, 3h].map(passed => arrangements.before(start + passed)) == [0, 0, 2]
+}
+
+test "a decision is ahead if it's dated more than a minute after the clock" {
+  var arrangements = Arrangements.new()
+  start = Moment.epoch()
+  for tag, at in [start, start + 1h, start + 1h] {
+    _ = arrangements.decide(:nest, tag, 9, "vera", at)
+  }
+
+  expect [-1m - 1us, -1m, 59m - 1us, 59m].map(
+    passed => arrangements.decisions_ahead(start + passed)
+  ) == [3, 2, 2, none]
 }

@@ -811,7 +811,7 @@ test "every route takes its own query fields, and refuses any other" {
 // A reply's `decisions_ahead`, or none if it has no such field.
 fn decisions_ahead(reply: Reply) -> Int? {
   expect reply.status() < 300
-  json.parse(reply.body).at("decisions_ahead").opt_int()
+  if reply.body.contains("decisions_ahead") { reply.int_at("decisions_ahead") } else { none }
 }
 
 // The same for each kind of report, all of which have to agree.
@@ -851,6 +851,45 @@ test "a decision that's less than a minute ahead isn't reported" {
     expect reported_ahead("a") is none
     move_clock(-1h)
     expect reported_ahead("a") == 1
+  })
+}
+
+test "a decision's reply goes by the same clock as the reports, and a retry gets the first reply" {
+  with_server(() => {
+    move_clock(90s)
+    decide("nest", "a", "b")
+    move_clock(-90s)
+    decide("nest", "b", "c")
+    move_clock(50s)
+    expect decisions_ahead(propose("nest", "c", "d")) is none
+
+    // The store's clock stands still through this step.
+    move_clock(-50s)
+    vera = client("vera").with_header("idempotency-key", "key")
+    body = `{"action":"unnest","tag":"a","target":"b"}`
+    first = vera.post("/decisions", body)
+    expect decisions_ahead(first) == 4 and reported_ahead("a") == 4
+    wait(2m)
+    expect vera.post("/decisions", body).body == first.body and reported_ahead("a") is none
+  })
+}
+
+test "decisions keep their wrong date after the clock has caught up" {
+  with_server(() => {
+    move_clock(3 * day)
+    decide("nest", "a", "broad")
+    move_clock(-3 * day)
+    publish("undated", ["a"])
+    body = json.object().put("story", "dated").put("tags", ["a"]).put("at", Clock.now())
+    expect archive().post("/publications", body.finish()).status() == 204
+    expect trending_rows() == [("a", 2, 0), ("broad", 1, 0)]
+
+    move_clock(4 * day)
+    expect reported_ahead("broad") is none and growth_of("broad") == [0, 1, 1, 2]
+    expect archive().get("/counts?tag=broad&arrangement=2027-03-03").int_at("stories") == 0
+    expect archive().get("/growth?tag=broad&to=2027-03-03").int_at("stories.after") == 0
+    expect archive().get("/growth?tag=broad&from=2027-03-04&to=2027-03-04").json_at("stories")
+      == `{"before":0,"new_writing":0,"reorganization":2,"after":2}`
   })
 }
 

@@ -30,10 +30,12 @@ data CountsReport is Json {
   arrangement: Version,
   stories: Int,
   thanks: Int,
+  decisions_ahead: Int?,
 }
 
 fn show_counts(_: SignedIn<Text>, request: Request, query: CountsQuery) -> CountsReport {
   query_fields.refuse_others(request, query)
+  now = Clock.now()
   database.read(request, state => {
     tag = known_tag(state, query.tag)
     version = known_arrangement(state, query.arrangement)
@@ -44,6 +46,7 @@ fn show_counts(_: SignedIn<Text>, request: Request, query: CountsQuery) -> Count
       arrangement: version,
       stories: counted.stories,
       thanks: counted.thanks,
+      decisions_ahead: state.arrangements.decisions_ahead(now),
     }
   })
 }
@@ -57,7 +60,7 @@ data TrendQuery is http.Query {
   arrangement: WantedArrangement?,
 }
 
-data TrendReport is Json { tag: Text, arrangement: Version, days: List<Day> }
+data TrendReport is Json { tag: Text, arrangement: Version, days: List<Day>, decisions_ahead: Int? }
 data Day { date: Date, stories: Int, thanks: Int }
 
 fn show_trend(_: SignedIn<Text>, request: Request, query: TrendQuery) -> TrendReport {
@@ -67,6 +70,7 @@ fn show_trend(_: SignedIn<Text>, request: Request, query: TrendQuery) -> TrendRe
     fail error.bad_request("A trend can have at most {max_trend_days} days.", code: "bad_period")
   }
 
+  now = Clock.now()
   database.read(request, state => {
     tag = known_tag(state, query.tag)
     version = known_arrangement(state, query.arrangement)
@@ -78,7 +82,12 @@ fn show_trend(_: SignedIn<Text>, request: Request, query: TrendQuery) -> TrendRe
       days.push(Day { date, stories: stories[day], thanks: thanks[day] })
     }
 
-    TrendReport { tag: state.tags.name(tag), arrangement: version, days }
+    TrendReport {
+      tag: state.tags.name(tag),
+      arrangement: version,
+      days,
+      decisions_ahead: state.arrangements.decisions_ahead(now),
+    }
   })
 }
 
@@ -90,6 +99,7 @@ data GrowthReport is Json {
   to: Date,
   stories: StoryGrowth,
   thanks: ThanksGrowth,
+  decisions_ahead: Int?,
 }
 
 data StoryGrowth { before: Int, new_writing: Int, reorganization: Int, after: Int }
@@ -98,6 +108,7 @@ data ThanksGrowth { before: Int, new_thanks: Int, reorganization: Int, after: In
 fn show_growth(_: SignedIn<Text>, request: Request, query: GrowthQuery) -> GrowthReport {
   query_fields.refuse_others(request, query)
   period = wanted_period(query.from, query.to)
+  now = Clock.now()
   database.read(request, state => {
     tag = known_tag(state, query.tag)
     stories = growth.split(state.library, state.arrangements, tag, :stories, period)
@@ -118,6 +129,7 @@ fn show_growth(_: SignedIn<Text>, request: Request, query: GrowthQuery) -> Growt
         reorganization: thanks.reorganization(),
         after: thanks.after,
       },
+      decisions_ahead: state.arrangements.decisions_ahead(now),
     }
   })
 }
@@ -132,12 +144,20 @@ data TrendingQuery is http.Query {
   limit: PageSize = 20,
 }
 
-data TrendingReport is Json { from: Date, to: Date, arrangement: Version, tags: List<TrendingTag> }
+data TrendingReport is Json {
+  from: Date,
+  to: Date,
+  arrangement: Version,
+  tags: List<TrendingTag>,
+  decisions_ahead: Int?,
+}
+
 data TrendingTag { tag: Text, recent: Int, previous: Int, rise: Int }
 
 fn list_trending(_: SignedIn<Text>, request: Request, query: TrendingQuery) -> TrendingReport {
   query_fields.refuse_others(request, query)
   period = wanted_period(query.from, query.to)
+  now = Clock.now()
   database.read(request, state => {
     version = known_arrangement(state, query.arrangement)
     rising = trending.rising(state.library, state.arrangements, version, query.by, period)
@@ -150,7 +170,13 @@ fn list_trending(_: SignedIn<Text>, request: Request, query: TrendingQuery) -> T
 
     tags.sort_by(listed => (-listed.rise, listed.tag[..]))
     tags.truncate(query.limit)
-    TrendingReport { from: period.first, to: period.last, arrangement: version, tags }
+    TrendingReport {
+      from: period.first,
+      to: period.last,
+      arrangement: version,
+      tags,
+      decisions_ahead: state.arrangements.decisions_ahead(now),
+    }
   })
 }
 

@@ -20,7 +20,7 @@ pub fn add_routes(edit router: http.Router<Text>) {
 }
 
 data NewDecision is Json { action: Action, tag: TagName, target: TagName }
-data Decided is Json { arrangement: Version }
+data Decided is Json { arrangement: Version, decisions_ahead: Int? }
 
 fn decide(volunteer: Volunteer, request: Request, posted: NewDecision) -> Response {
   query_fields.refuse_all(request)
@@ -33,7 +33,9 @@ fn decide(volunteer: Volunteer, request: Request, posted: NewDecision) -> Respon
       fail explain(refusal)
     }
 
-    http.json_of(201, Decided { arrangement })
+    // This goes by the reports' clock, since `tx.now` stands still through a small step back.
+    decisions_ahead = state.arrangements.decisions_ahead(Clock.now())
+    http.json_of(201, Decided { arrangement, decisions_ahead })
   })
 }
 
