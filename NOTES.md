@@ -1,14 +1,7 @@
 # Notes
 
 ## Open questions
-- **Which decisions stood at an event that's dated ahead of the server's clock?** Those that stood
-  when it was posted. The archive may date it up to a minute ahead, and a decision that's made in
-  that minute comes after it. So does an undated retagging. Two stories with the same date can then
-  differ: one is new writing for a broad tag, and the other reorganization. Going by the date alone
-  would instead credit a tag with a story that was posted before the decision that put it there.
-- **Should ties ignore case?** Trending tags with the same rise, and a preview's changes, are in the
-  order of their names' bytes as first spelled. So "Zed" comes before "alpha", and may take its place
-  within `limit`.
+None.
 
 ## Rules that must always hold
 1. A story counts once under a broad tag, however many paths lead there, and so do its thanks.
@@ -25,8 +18,17 @@
 10. No request succeeds with a query field that its route doesn't take, except on `/healthz`.
 11. While a decision is dated more than a minute ahead, every count, trend, growth and trending list
     says so.
+12. The case in which a tag was first typed never changes its place in a list.
 
 ## Other rules
+The owner has settled these four:
+- An event that's dated ahead is judged by the decisions that stood when it was posted. So two
+  stories with the same date can differ, if a decision was made between their posts.
+- Undoing a merge doesn't bring back a decision that was refused because of it.
+- Growth still shows a separated merge on the days that it stood.
+- An undated retagging beats one that arrives later with an earlier date.
+
+The rest:
 - Merging a trending tag into a quiet one takes the first off the trending list, and doesn't put the
   second on it for events that it never had.
 - An undoing can list a tag that did rise. Nesting a tag adds its past to the broad one's `previous`,
@@ -37,6 +39,9 @@
   counts nowhere.
 - Tags that differ only in case, in outer spaces or in how an accent was typed are one tag, which is
   shown as it was first spelled.
+- Trending tags with the same rise, and a preview's changes, go in the order of the lower-case form
+  by which two spellings are one tag. It's compared character by character, in no language's own
+  alphabet, so "é" comes after "z". `limit` cuts the list after that.
 - A tag exists once a story or a decision has named it. A report on any other gets 404.
 - Synonyms have the same counts, whichever of them a story or a nesting named.
 - A tag is merged into at most one other at a time. Merging it into a synonym is allowed, and it

@@ -1,6 +1,6 @@
 # Totals Under Changing Tags
 
-An HTTP service that counts a fan fiction archive's stories and readers' thanks by tag, while volunteers merge, separate and nest the tags. It serves counts and trends under today's arrangement or an earlier one, splits growth into new writing and reorganization, and previews merges. SPEC.md is the brief, and NOTES.md has the open questions and the finer rules.
+An HTTP service that counts a fan fiction archive's stories and readers' thanks by tag, while volunteers merge, separate and nest the tags. It serves counts and trends under today's arrangement or an earlier one, splits growth into new writing and reorganization, and previews merges. SPEC.md is the brief, and NOTES.md has the finer rules.
 
 ## Running it
 
@@ -46,6 +46,7 @@ Each setting is a comma-separated list of `name:token`. The server listens on `H
 - `action` is `merge` (`tag` into `target`) or `nest` (`tag` under `target`). `separate` and `unnest` undo those, given the same two tags. A *main tag* is one that isn't merged into another.
 - `arrangement` is a decision's number, for how the tags stood after it, or a date, for how they stood at its end. 0 is before any decision, and the default is today's.
 - `at` is an RFC 3339 time, and is now by default. `from` and `to` are dates in UTC, and both are included. By default `to` is today, and the period is seven days.
+- An archive should date all of its posts or none. An undated retagging gets the server's time, so it beats one that arrives later with an earlier date, as from an archive whose clock is behind.
 
 **What's new.** A tag *had* a publication or a thanks if the story counted under it at that moment, by the story's tags and the decisions that stood then.
 - A nesting that was undone later still counts for this. A merge that has been separated, in the report's arrangement, is treated as never made, even if the same two tags were merged again.
