@@ -89,6 +89,7 @@ The numbers are those of the rules in NOTES.md.
 - Two sets of tags get the same random history, except for one merge. Once it's separated, their counts, growth and trending rows have to be the same.
 - Simulations check that crashes and disk faults lose no acknowledged thanks or retagging and repeat no decision, and that volunteers who act at once can't make a cycle.
 - `decisions_ahead` (11) is compared with the listed decisions' dates while the clock jumps at random. Whenever it's absent there, growth and today's arrangement by date have to agree with the counts.
+- Tags that were first typed in a random order and case have to come in one order, in the trending list and in a preview (12).
 - Every route that the server has is sent its own query fields, every other route's, and some near misses.
 - Plain tests cover who may call what, how tags are spelled, which posts are refused, and that a preview saves nothing.
 - Scripts run the built server on the largest request, on 110,000 posts with idempotency keys, and on stories that were retagged 500 times, where no report may take much longer than the posting did.

@@ -893,6 +893,63 @@ test "decisions keep their wrong date after the clock has caught up" {
   })
 }
 
+fn changed_tags(previewed: Reply) -> List<Text> {
+  List.filled_by(previewed.int_at("changes.size"), i => previewed.text_at("changes.{i}.tag"))
+}
+
+test "ties in the trending list, and a preview's changes, are in order whatever their case" {
+  with_server(() => {
+    publish("1", ["Zed", "alpha", "Beta"])
+    for story in ["2", "3"] { publish(story, ["omega"]) }
+    expect trending_rows() == [("omega", 2, 0), ("alpha", 1, 0), ("Beta", 1, 0), ("Zed", 1, 0)]
+    expect trending("limit=2") == ["omega", "alpha"]
+
+    for target in ["Zed", "Beta"] { decide("nest", "alpha", target) }
+    previewed = preview("omega", "alpha")
+    expect changed_tags(previewed) == ["alpha", "Beta", "omega", "Zed"]
+    for i, before in [1, 1, 2, 1] {
+      expect previewed.int_at("changes.{i}.before.stories") == before
+      expect previewed.int_at("changes.{i}.after.stories") == 3
+    }
+  })
+}
+
+// The tags in their order, each with some of its spellings. "_" is between the capitals and the
+// small letters, "ß" counts as "ss", and an accent counts as part of its letter.
+const spellings: List<List<Text>> = [
+  ["_x", "_X"],
+  ["a", "A", " a"],
+  ["a b", "A B", "a B"],
+  ["ab", "AB", "Ab"],
+  ["f", "F"],
+  ["ssa", "ßa", "SSA", "ẞA"],
+  ["st", "ST"],
+  ["z", "Z"],
+  ["à", "À"],
+  ["é", "É", "e\u{301}", "E\u{301}"],
+  ["οδος", "ΟΔΟΣ", "οδοσ"],
+  ["οδοσα", "ΟΔΟΣΑ"],
+  ["ｚ", "Ｚ"],
+  ["🚀"],
+]
+
+test "how and when a tag was first typed never changes its place in a list" (seed: u64) {
+  with_server(() => {
+    var rng = random.new(seed)
+    in_order = spellings.map(ways => copy ways[rng.below(ways.size)])
+    var typed = copy in_order
+    rng.shuffle(edit typed)
+    publish("s1", typed)
+    shown = in_order.map(name => copy name.trim())
+    limit = 1 + rng.below(shown.size)
+    expect trending() == shown and trending("limit={limit}") == shown[..limit]
+
+    publish("s2", ["other"])
+    for name in typed { decide("nest", "narrow", name) }
+    expect changed_tags(preview("narrow", "other")).filter(name => name != "narrow") == shown
+  })
+}
+
 // The rest of this file runs random histories on the server and on the model in model.tests.
 
 const quarter_day = one_day / 4

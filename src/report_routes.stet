@@ -160,16 +160,16 @@ fn list_trending(_: SignedIn<Text>, request: Request, query: TrendingQuery) -> T
   now = Clock.now()
   database.read(request, state => {
     version = known_arrangement(state, query.arrangement)
-    rising = trending.rising(state.library, state.arrangements, version, query.by, period)
-    var tags = rising.map(((tag, momentum)) => TrendingTag {
+    var rising = trending.rising(state.library, state.arrangements, version, query.by, period)
+    rising.sort_by(((tag, momentum)) => (-momentum.rise(), state.tags.sort_key(tag)))
+    rising.truncate(query.limit)
+    tags = rising.map(((tag, momentum)) => TrendingTag {
       tag: state.tags.name(tag),
       recent: momentum.recent,
       previous: momentum.previous,
       rise: momentum.rise(),
     })
 
-    tags.sort_by(listed => (-listed.rise, listed.tag[..]))
-    tags.truncate(query.limit)
     TrendingReport {
       from: period.first,
       to: period.last,

@@ -42,6 +42,9 @@ pub fn Tags.find_or_add_all(edit self, names: [TagName]) -> List<TagId> {
 // The spelling that was used first.
 pub fn Tags.name(self, id: TagId) -> Text { @names.get(id) else panic("no tag is ever removed") }
 
+// What a list orders its tags by. It's the same for every spelling of a tag.
+pub fn Tags.sort_key(self, id: TagId) -> Text { unicode.name_key(@name(id)) }
+
 pub fn Tags.keeps_all_of(self, earlier: Tags) -> Bool {
   @names.all_old_rows(earlier.names, _ => false)
 }

@@ -55,7 +55,8 @@ fn preview_merge(_: Volunteer, request: Request, proposed: ProposedMerge) -> Pre
       fail explain(refusal)
     }
 
-    changes = found.changes.map(change => ListedChange {
+    in_order = found.changes.sorted_by(change => tags.sort_key(change.tag))
+    changes = in_order.map(change => ListedChange {
       tag: tags.name(change.tag),
       before: change.before,
       after: change.after,
@@ -64,7 +65,7 @@ fn preview_merge(_: Volunteer, request: Request, proposed: ProposedMerge) -> Pre
     PreviewReport {
       arrangement: state.arrangements.latest(),
       main_tag: tags.name(found.main_tag),
-      changes: changes.sorted_by(change => change.tag[..]),
+      changes,
     }
   })
 }
