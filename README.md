@@ -74,7 +74,7 @@ The numbers are those of the rules in NOTES.md.
 - **Growth (5, 8).** `before` and `after` are what the tag counted at the period's start and end, what's new is exactly what it earned, and reorganization is the rest. What a tag had is what it really counted at the time, however it was refiled afterward, unless a merge that stood then has been separated.
 - **Previews (6).** A preview is refused just when its merge would be, for the same reason. Otherwise it lists each main tag whose counts the real merge would change, with both counts, and no other.
 - **What's saved (7).** No route removes or rewrites a tag, a publication, a thanks or a decision, apart from marking a decision as undone. None removes a retagging, and one that replaces a retagging touches no other. This is also checked on every write. A retagging is saved under its own story and time, and a repeated thanks changes nothing. An undated thanks follows the story's retaggings, and an undated retagging never goes before its thanks.
-- **Query fields (10).** No route but `/healthz` succeeds, reads the data or saves anything until its query has passed the check for unknown fields. That the check refuses just the right names is only tested.
+- **Query fields (10).** No route but `/healthz` succeeds until its query has passed the check for unknown fields. Nor does it call the store's `read` or `write` before then. That the check refuses just the right names is only tested.
 
 **Where the proofs stop.**
 - They take the store's word for its tables. That its walks by time keep to their range and repeat no thanks is checked as the trending list reads them.
