@@ -9,24 +9,31 @@ None.
    without it.
 3. A tag is never listed as trending because of reorganization alone.
 4. No tag is its own ancestor, even by way of a synonym.
-5. A tag's growth is exactly its new writing plus its reorganization.
+5. A tag's growth is exactly its new writing, plus its reorganization and what was restored, less
+   what was removed.
 6. A preview shows what the merge would really do, and changes nothing.
 7. Nothing that was acknowledged is lost or counted twice, and an earlier arrangement never changes.
 8. Refiling that leaves a story under a broad tag never turns that tag's new writing into
    reorganization, unless the story was there only by a merge that has been separated.
-9. A tag is listed as trending only if it had more in the period than in the one before.
+9. A tag is listed as trending only if it had more in the period than in the one before, leaving
+   out marked spam.
 10. No request succeeds with a query field that its route doesn't take, except on `/healthz`.
 11. While a decision is dated more than a minute ahead, every count, trend, growth and trending list
     says so.
 12. The case in which a tag was first typed never changes its place in a list.
+13. Restoring a story or clearing a mark gives exactly the counts, trends and trending list that
+    would have existed without that removal or mark, whatever was posted or decided in between.
+14. A removal never puts a tag on the trending list, apart from making room under `limit`.
+15. Marked spam adds to no number in any report.
 
 ## Other rules
-The owner has settled these four:
+The owner has settled these five:
 - An event that's dated ahead is judged by the decisions that stood when it was posted. So two
   stories with the same date can differ, if a decision was made between their posts.
 - Undoing a merge doesn't bring back a decision that was refused because of it.
 - Growth still shows a separated merge on the days that it stood.
 - An undated retagging beats one that arrives later with an earlier date.
+- A known query field with an empty value gets its default.
 
 The rest:
 - Merging a trending tag into a quiet one takes the first off the trending list, and doesn't put the
@@ -35,8 +42,20 @@ The rest:
   and unnesting it takes back what the broad one never had.
 - An earlier arrangement counts today's stories, with today's tags and thanks, by the decisions that
   stood then. Growth gives the counts that a tag really had on earlier days.
-- A story can't be deleted, and thanks can't be withdrawn. A story that's retagged with no tags
-  counts nowhere.
+- Nothing is erased by a removal or a mark, and a single thanks can't be withdrawn. A story that's
+  retagged with no tags counts nowhere.
+- A removed story keeps its id and its tags. Its retaggings and thanks are accepted as before, and
+  count once it's restored. What a tag had takes no notice of removals.
+- Removals and restorations may arrive in any order. The latest by `at` decides, even if it's dated
+  ahead, and of two with the same time, the last to arrive. A repeat is kept under its own time.
+- An undated removal or restoration follows the story's publication and the removals and
+  restorations that were already posted. It neither waits for retaggings and thanks nor delays them.
+- A removal or a restoration at midnight belongs to the day that starts then.
+- A mark has no date, and the last to arrive decides. A reader may be marked before thanking
+  anything. A `story` or a `reader` that's null is taken as left out, as an `at` is.
+- Marks change no reply to any post, so `counted` is false only for a repeat. Tags that only spam
+  named still exist.
+- Marks and removals are independent. Clearing one never clears another.
 - Tags that differ only in case, in outer spaces or in how an accent was typed are one tag, which is
   shown as it was first spelled.
 - Trending tags with the same rise, and a preview's changes, go in the order of the lower-case form
@@ -58,10 +77,11 @@ The rest:
 - An event that's dated at the very moment of a decision or a retagging comes before it.
 - An undated thanks follows the story's retaggings that were already posted, and an undated retagging
   follows its thanks too, even in the same millisecond, after the clock was set back, or if they were
-  dated ahead.
+  dated ahead. That includes marked thanks, since the mark may be cleared.
 - Any rise of 1 or more is trending. A period that ends today is compared with a whole one, though
   today isn't over.
 - A query field with an empty name, as in `?=1`, is unknown too. Its refusal has no `field`.
 - Limits: 200 characters in a tag as it's sent, 200 tags on a story, 200 bytes in a story's or
   reader's id, a century in a trend, and 1,000 rows in a list (by default 20 trending tags, or 100
-  decisions). Only memory limits a story's retaggings, or a day's posts and their keys.
+  decisions). Only memory limits a story's retaggings, removals and restorations, the marks, or a
+  day's posts and their keys.
