@@ -13,6 +13,8 @@ pub fn add_routes(edit router: http.Router<Text>) {
   router.write("POST /publications", publish)
   router.write("POST /retaggings", retag)
   router.write("POST /thanks", thank)
+  router.write("POST /removals", remove)
+  router.write("POST /restorations", restore)
 }
 
 type TagNames = List<TagName> where it.size <= 200, "can have at most 200 tags"
@@ -59,6 +61,28 @@ fn thank(archive: Archive, request: Request, posted: Thanks) -> Response {
     }
 
     http.json_of(200, Thanked { counted })
+  })
+}
+
+// A removal, or a restoration.
+data Removal is Json { story: ArchiveId, at: Moment? }
+
+fn remove(archive: Archive, request: Request, posted: Removal) -> Response {
+  set_removed(archive, request, posted, is_removed: true)
+}
+
+fn restore(archive: Archive, request: Request, posted: Removal) -> Response {
+  set_removed(archive, request, posted, is_removed: false)
+}
+
+fn set_removed(archive: Archive, request: Request, posted: Removal, is_removed: Bool) -> Response {
+  query_fields.refuse_all(request)
+  database.write(request, archive.caller, (state, tx) => {
+    state.library.set_removed(posted.story, is_removed, posted.at, tx.now) catch refusal {
+      fail explain(refusal)
+    }
+
+    http.empty(204)
   })
 }
 

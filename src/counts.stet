@@ -19,13 +19,16 @@ pub fn stories_under(
   claim every number: StoryNumber {
     result.has(number)
       == (library.stories.row(number) is some(story)
+        and not library.removals.stands(number)
         and any own in story.tags { arrangements.is_under(version, own, tag) })
   }
 
-  library.tagged_with_any(arrangements.tags_under(version, tag))
+  var found = library.tagged_with_any(arrangements.tags_under(version, tag))
+  found.retain(number => not library.removals.has(number))
+  found
 }
 
-// Whether some path leads from one of the story's present tags up to `tag`.
+// Whether the story isn't removed, and some path leads from one of its present tags up to `tag`.
 pub spec fn is_counted(
   library: Library,
   arrangements: Arrangements,
@@ -33,7 +36,8 @@ pub spec fn is_counted(
   tag: TagId,
   number: StoryNumber,
 ) -> Bool {
-  any own in library.present_tags(number) { arrangements.is_under(version, own, tag) }
+  not library.removals.stands(number)
+    and any own in library.present_tags(number) { arrangements.is_under(version, own, tag) }
 }
 
 // The tag's stories and thanks, out of all that there are, with each story taken once.

@@ -759,6 +759,7 @@ fn sample_for(route: Str) -> Sample {
     "POST /publications" => Sample { caller: "archive", body: `{"story":"3","tags":["new"]}` }
     "POST /retaggings" => Sample { caller: "archive", body: `{"story":"1","tags":["new"]}` }
     "POST /thanks" => Sample { caller: "archive", body: `{"story":"1","reader":"ann"}` }
+    "POST /removals" | "POST /restorations" => Sample { caller: "archive", body: `{"story":"1"}` }
     "POST /decisions" => Sample { caller: "vera", body: `{"action":"nest","tag":"a","target":"b"}` }
     "GET /merge-preview" => Sample { caller: "vera", query: ["tag=a", "target=Spirk"] }
     "GET /counts" => Sample { caller: "vera", query: [tag, "arrangement=0"] }
@@ -947,6 +948,122 @@ test "how and when a tag was first typed never changes its place in a list" (see
     publish("s2", ["other"])
     for name in typed { decide("nest", "narrow", name) }
     expect changed_tags(preview("narrow", "other")).filter(name => name != "narrow") == shown
+  })
+}
+
+fn days_ago(days: Int) -> Text { "{time.date(Clock.now() - days * day)}" }
+
+// Posts a removal or a restoration.
+fn post_change(path: Str, story: Str, at: Moment? = none) -> Reply {
+  body = json.object().put("story", story)
+  archive().post(path, (if at is some(given) { body.put("at", given) } else { body }).finish())
+}
+
+fn remove(story: Str, at: Moment? = none) {
+  expect post_change("/removals", story, at).status() == 204
+}
+
+fn restore(story: Str, at: Moment? = none) {
+  expect post_change("/restorations", story, at).status() == 204
+}
+
+// A tag's stories and thanks.
+fn both_counts(tag: Str, query: Str = "") -> (Int, Int) {
+  reply = archive().get("/counts?tag={tag.percent_encode()}&{query}")
+  (reply.int_at("stories"), reply.int_at("thanks"))
+}
+
+// Stories 1 and 2 are ten days old, 1 was thanked nine days ago, and 3 is new.
+fn write_fluff() {
+  for story in ["1", "2"] {
+    _ = post_dated("/publications", story, ["Fluff"], days_ago(10))
+  }
+
+  body = json.object().put("story", "1").put("reader", "ann").put("at", Clock.now() - 9 * day)
+  _ = archive().post("/thanks", body.finish())
+  publish("3", ["Fluff"])
+}
+
+test "a removed story is in no count or trend, and comes back with what was posted meanwhile" {
+  with_server(() => {
+    write_fluff()
+    remove("1")
+    expect both_counts("Fluff") == (2, 0) and both_counts("Fluff", "arrangement=0") == (2, 0)
+    trend = archive().get("/trend?tag=Fluff&from={days_ago(10)}")
+    expect (trend.int_at("days.0.stories"), trend.int_at("days.1.thanks")) == (1, 0)
+
+    for story in ["2", "2", "3"] { remove(story) }
+    retag("1", ["Angst"])
+    expect thank("1", "bob").body == `{"counted":true}`
+    expect thank("1", "ann").body == `{"counted":false}`
+    expect refusal(archive().post("/publications", `{"story":"1","tags":[]}`))
+      == "409 already_published"
+    decide("nest", "Angst", "Moods")
+    expect both_counts("Moods") == (0, 0)
+
+    restore("1")
+    expect both_counts("Moods") == (1, 2)
+    kill()
+    start([])
+    expect both_counts("Moods") == (1, 2) and both_counts("Fluff") == (0, 0)
+  })
+}
+
+test "the latest removal or restoration decides, in whatever order they arrive" {
+  with_server(() => {
+    _ = post_dated("/publications", "1", ["Fluff"], days_ago(20))
+    restored = Clock.now() - 2 * day
+    restore("1", restored)
+    remove("1", Clock.now() - 10 * day)
+    decide("nest", "Fluff", "Moods")
+    expect stories_under("Fluff") == 1
+
+    remove("1", restored)
+    expect stories_under("Fluff") == 0
+    restore("1", restored)
+    expect stories_under("Fluff") == 1
+  })
+}
+
+test "an undated removal or restoration follows the others, even if the clock stops or goes back" {
+  with_server(() => {
+    step_back = each(0s, 10s, 1h)
+    publish("1", ["a"])
+    ahead = Clock.now() + 30s
+    restore("1", ahead)
+    for _ in 0..2 {
+      move_clock(-step_back)
+      remove("1")
+      expect stories_under("a") == 0
+      restore("1")
+      expect stories_under("a") == 1
+    }
+
+    wait(3h)
+    remove("1", ahead)
+    expect stories_under("a") == 1
+  })
+}
+
+test "a removal or a restoration has a retagging's limits and refusals" {
+  with_server(() => {
+    path = each("/removals", "/restorations")
+    for story in ["1", "2"] { publish(story, ["a"]) }
+    saved = scenarios.stored_rows()
+    expect client("vera").post(path, `{"story":"1"}`).status() == 403
+    expect refusal(post_change(path, "99")) == "404 unknown_story"
+    expect refusal(post_change(path, "1", Clock.now() - day)) == "409 before_publication"
+    for ahead in [61s, day] {
+      expect refusal(post_change(path, "1", Clock.now() + ahead)) == "400 in_the_future"
+    }
+
+    expect unknown_field(archive().post("{path}?at=1", `{"story":"1"}`)) == "at"
+    expect unknown_field(archive().post(path, `{"story":"1","tags":[]}`)) == "tags"
+    for story in ["", "s".repeat(201)] { expect post_change(path, story).status() == 400 }
+    expect scenarios.stored_rows() == saved
+
+    restore("2")
+    expect stories_under("a") == 2
   })
 }
 

@@ -50,6 +50,29 @@ test "a change may replace one retagging, and no more" {
   expect not is_allowed(before, after)
 }
 
+// Returns a state in which one story was removed at each of these hours.
+fn with_removals(hours: [Int]) -> State {
+  var state = with_story("a", is_thanked: false)
+  for hour in hours {
+    state.library.set_removed("s1", true, now + 1h * hour, now + 24h)
+  }
+
+  state
+}
+
+test "no removal is lost or moved, and a change may replace just one" {
+  before = with_removals([1, 3])
+  expect is_allowed(before, with_removals([1, 3, 2]))
+  expect not is_allowed(before, with_removals([3]))
+  expect not is_allowed(before, with_removals([2, 3]))
+
+  var after = copy before
+  after.library.set_removed("s1", false, now + 1h, now + 24h)
+  expect is_allowed(before, after)
+  after.library.set_removed("s1", false, now + 3h, now + 24h)
+  expect not is_allowed(before, after)
+}
+
 fn with_decisions(actions: [arrangements.Action]) -> State {
   var state = State {}
   for action in actions { _ = state.arrangements.decide(action, 1, 2, "vera", now) }

@@ -3,6 +3,7 @@ part proofs/stories
 
 import server/store
 import ./arrangements { Version }
+import ./removals { Removals }
 import ./sums
 import ./tags { TagId }
 import ./timelines { Timeline }
@@ -83,6 +84,7 @@ pub type Library {
     store.Table(),
   // by story and reader
   thanks: store.Table<(StoryNumber, Text), Event, store.InMemory, ThanksIndexes> = store.Table(),
+  pub readonly removals: Removals = Removals.new(),
 }
 
 pub Library is store.Tables { may edit }
@@ -226,9 +228,38 @@ pub fn Library.thank(
 // of a retagging would come before it.
 fn Story.time_of_event(self, at: Moment?, now: Moment) -> Moment {
   given = at else return max(now, @tagged + 1us)
+  @checked_date(given, now)
+}
+
+fn Story.checked_date(self, given: Moment, now: Moment) -> Moment {
   if is_in_the_future(given, now) { fail Refusal.in_the_future }
   if given < @published.at { fail Refusal.before_publication }
   given
+}
+
+// Takes a story down, or puts it back. These may arrive in any order, as retaggings may.
+pub fn Library.set_removed(edit self, id: ArchiveId, is_removed: Bool, at: Moment?, now: Moment) {
+  spec earlier = old self
+  claim if fails { identical(self, earlier) }
+  claim identical(self, Library { ..earlier, removals: @removals })
+  claim if succeeds {
+    any number: StoryNumber, then: Moment {
+      @stories.row(number)?.id == id
+        and (at else then) == then
+        and @removals.records(earlier.removals, number, then, is_removed)
+        // An undated one always takes effect.
+        and if at is none { @removals.stands(number) == is_removed }
+    }
+  }
+
+  (number, story) = @stories.find(it => it.id, id) else fail Refusal.unknown_story
+  then = if at is some(given) {
+    story.checked_date(given, now)
+  } else {
+    max(now, (@removals.latest(number)?.0 else story.published.at) + 1us)
+  }
+
+  @removals.record(number, then, is_removed)
 }
 
 pub spec fn Library.thanks_total(self, number: StoryNumber) -> Int {
@@ -506,8 +537,8 @@ pub fn Library.tag_history(self, number: StoryNumber) -> Timeline<List<TagId>> {
   Timeline { first: @story(number).first_tags, changes }
 }
 
-// Whether every story in `earlier` is still here, as it was published, with its retaggings and
-// its thanks.
+// Whether every story in `earlier` is still here, as it was published, with its retaggings, its
+// thanks, and its removals and restorations.
 pub fn Library.keeps_all_of(self, earlier: Library) -> Bool {
   keeps_stories = @stories.all_changes(earlier.stories, (_, old_story, new_story) => {
     was = old_story else return true
@@ -522,5 +553,8 @@ pub fn Library.keeps_all_of(self, earlier: Library) -> Bool {
       and @retaggings.all_changes(earlier.retaggings, (other, _, _) => other == key)
   })
 
-  keeps_stories and keeps_retaggings and @thanks.all_old_rows(earlier.thanks, _ => false)
+  keeps_stories
+    and keeps_retaggings
+    and @thanks.all_old_rows(earlier.thanks, _ => false)
+    and @removals.keeps_all_of(earlier.removals)
 }
