@@ -1067,6 +1067,30 @@ test "a removal or a restoration has a retagging's limits and refusals" {
   })
 }
 
+test "a removed story earns nothing in the trending list, but still counts in the period before" {
+  with_server(() => {
+    write_fluff()
+    last_week = "to={days_ago(7)}"
+    expect trending_rows(last_week) == [("Fluff", 2, 0)]
+    remove("1")
+    expect trending_rows(last_week) == [("Fluff", 1, 0)]
+    expect trending_rows("by=thanks&{last_week}") == []
+
+    for story in ["2", "2"] { remove(story) }
+    expect trending_rows() == []
+    for story in ["4", "5"] { publish(story, ["Fluff"]) }
+    expect trending_rows() == [("Fluff", 3, 2)]
+    remove("5")
+    expect trending_rows() == []
+
+    // The tag had these thanks, though their story was down.
+    for reader in ["bo", "cy"] { _ = thank("5", reader) }
+    expect trending_rows("by=thanks") == []
+    restore("5")
+    expect trending_rows() == [("Fluff", 3, 2)] and trending_rows("by=thanks") == [("Fluff", 2, 1)]
+  })
+}
+
 // The rest of this file runs random histories on the server and on the model in model.tests.
 
 const quarter_day = one_day / 4

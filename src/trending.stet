@@ -2,7 +2,7 @@
 //
 // Every doubt counts against the tag. The recent count has only what the tag earned. The previous
 // one has all that it had, and all that the report's arrangement puts under it, so a merge adds a
-// tag's past along with its present, and an unnesting doesn't take it away.
+// tag's past along with its present, and an unnesting doesn't take it away. Nor does a removal.
 part proofs/trending
 
 import ./arrangements { Arrangements, Version }
@@ -19,6 +19,7 @@ pub fn Momentum.rise(self) -> Int { @recent - @previous }
 // momentum visits only the stints that could count for it, and never a story's whole history.
 data Stint {
   story: StoryNumber,
+  is_removed: Bool,
   tags_now: List<TagId>,
   earlier_tags: List<TagId>?,  // none if it had its present ones, as is usual
   events: List<Event>,
@@ -43,7 +44,7 @@ fn Stint.momentum(self, scope: Scope, start: Moment) -> Momentum {
   var momentum = Momentum {}
   for event in @events {
     if event.at >= start {
-      if counts_now and then.had(event) { momentum.recent += 1 }
+      if counts_now and not @is_removed and then.had(event) { momentum.recent += 1 }
     } else if counts_now or then.counts() or then.had(event) {
       momentum.previous += 1
     }
@@ -87,6 +88,7 @@ fn Activity.add_story(edit self, library: Library, story: StoryNumber, events: [
   }
 
   history = library.tag_history(story)
+  is_removed = library.removals.has(story)
   runs = events.chunks_by(event => history.before(event.at)[..])
   for done, run in runs {
     invariant every stint in @stints { stint.mirrors(library) }
@@ -98,7 +100,7 @@ fn Activity.add_story(edit self, library: Library, story: StoryNumber, events: [
 
     (then, now) = (history.before(run[0].at)[..], history.latest()[..])
     earlier_tags: List<TagId>? = if then == now { none } else { copy then }
-    @add(Stint { story, tags_now: now, earlier_tags, events: run })
+    @add(Stint { story, is_removed, tags_now: now, earlier_tags, events: run })
   }
 }
 
@@ -204,10 +206,11 @@ pub spec fn Subject.is_recent(self, tag: TagId, number: StoryNumber, event: Even
   @start <= event.at < @end
     and @had(tag, number, event)
     and @is_under(@library.latest_tags(number), tag)
+    and not @library.removals.stands(number)
 }
 
 // Whether it's in the period before, and the tag had it, or the story's tags then or now are under
-// it.
+// it. It doesn't matter whether the story has been removed.
 pub spec fn Subject.is_previous(self, tag: TagId, number: StoryNumber, event: Event) -> Bool {
   @earliest <= event.at < @start
     and (@had(tag, number, event)

@@ -16,11 +16,12 @@ fn make(edit arrangements: Arrangements, action: Action, tag: TagId, target: Tag
 // `undone` has had the decision `merge`, and has just separated it. `plain` never had it.
 pub data Outcomes { undone: Arrangements, plain: Arrangements, merge: Version }
 
-// Whether `plain` has the same stories, retaggings and thanks as `library`. Only the number of the
-// arrangement at each event differs, since the decision `merge` was never made.
+// Whether `plain` has the same stories, retaggings, thanks and removals as `library`. Only the
+// number of the arrangement at each event differs, since the decision `merge` was never made.
 pub spec fn has_same_posts(library: Library, plain: Library, merge: Version) -> Bool {
   library.numbers() == plain.numbers()
     and (every number: StoryNumber { library.latest_tags(number) == plain.latest_tags(number) })
+    and identical(library.removals, plain.removals)
     and (every number: StoryNumber, at: Moment {
       library.tags_before(number, at) == plain.tags_before(number, at)
     })

@@ -11,6 +11,7 @@ spec fn Stint.has(self, tag: TagId) -> Bool { @tags_then().has(tag) or @tags_now
 // Whether this is of a stored story, with the tags that it had at each event and has now.
 spec fn Stint.mirrors(self, library: Library) -> Bool {
   library.stories.row(@story) is not none
+    and @is_removed == library.removals.stands(@story)
     and @tags_now == library.latest_tags(@story)
     and every event in @events { @tags_then() == library.tags_before(@story, event.at) }
 }
@@ -45,7 +46,7 @@ spec fn Stint.is_in(self, scope: Scope, start: Moment, half: Half, event: Event)
   had = scope.covers(min(event.arrangement, scope.version), @tags_then())
   counts_now = scope.covers(scope.version, @tags_now)
   match half {
-    :recent => event.at >= start and had and counts_now
+    :recent => event.at >= start and had and counts_now and not @is_removed
     :previous =>
       event.at < start and (had or counts_now or scope.covers(scope.version, @tags_then()))
   }
