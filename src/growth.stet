@@ -1,4 +1,5 @@
-// Splits a tag's growth over a period into what's new and what was reorganized.
+// Splits a tag's growth over a period into what's new, what was reorganized, and what was removed
+// or restored.
 part proofs/growth
 
 import ./arrangements { Arrangements }
@@ -8,28 +9,40 @@ import ./stories { Event, Library, Measure, StoryNumber }
 import ./tags { TagId }
 
 // `before` and `after` are the counts that the tag had at the period's start and end. What it has
-// only at the end is either `earned` or `moved_in`, and what it had only at the start `moved_out`.
+// only at the end is `earned`, `restored` or `moved_in`, and what it had only at the start is
+// `removed` or `moved_out`.
 pub type Growth {
   pub readonly before: Int = 0,
   pub readonly after: Int = 0,
   pub readonly earned: Int = 0,
   pub readonly moved_in: Int = 0,
   pub readonly moved_out: Int = 0,
+  pub readonly restored: Int = 0,
+  pub readonly removed: Int = 0,
 }
-  claim @after == @before + @earned + @moved_in - @moved_out
+  claim @after == @before + @earned + @moved_in - @moved_out + @restored - @removed
+  claim @restored >= 0 and @removed >= 0
 
 pub fn Growth.reorganization(self) -> Int {
-  claim @after - @before == @earned + result
+  claim @after - @before == @earned + result + @restored - @removed
 
   @moved_in - @moved_out
 }
 
-fn Growth.add(edit self, counted_before: Bool, counts_after: Bool, is_new: Bool) {
+fn Growth.add(
+  edit self,
+  counted_before: Bool,
+  counts_after: Bool,
+  is_new: Bool,
+  was_down: Bool,
+  ends_down: Bool,
+) {
   if counted_before { @before += 1 }
   if counts_after { @after += 1 }
   match (counted_before, counts_after) {
-    (false, true) => if is_new { @earned += 1 } else { @moved_in += 1 }
-    (true, false) => @moved_out += 1
+    (false, true) if is_new => @earned += 1
+    (false, true) => if was_down { @restored += 1 } else { @moved_in += 1 }
+    (true, false) => if ends_down { @removed += 1 } else { @moved_out += 1 }
     (true, true) | (false, false) => {}
   }
 }
@@ -58,6 +71,8 @@ fn Growth.add_story(
   standings = history.map(tags => end.scope.standing(tags))
   ends_under = standings.before(end.at).counts()
   prove ends_under == end.scope.covers(end.scope.version, library.tags_before(story, end.at))
+  was_removed = library.removals.had_before(story, start.at)
+  ends_removed = library.removals.had_before(story, end.at)
   events = library.events(measure, story)
   for done, event in events {
     invariant every part: Part {
@@ -71,15 +86,19 @@ fn Growth.add_story(
       then.holds(version) == end.scope.covers(version, history.before(event.at))
     }
 
-    counted_before = was_under and event.at < start.at
-    counts_after = ends_under and event.at < end.at
+    counted_before = was_under and not was_removed and event.at < start.at
+    counts_after = ends_under and not ends_removed and event.at < end.at
     is_new = event.at >= start.at and then.had(event)
+    was_down = was_removed and event.at < start.at
 
-    // The three tests are the three parts' rules.
+    // These tests are the parts' rules.
     prove counted_before == is_in_scope(:before, library, start, end, story, event)
       and counts_after == is_in_scope(:after, library, start, end, story, event)
       and (is_new and counts_after) == is_in_scope(:earned, library, start, end, story, event)
-    @add(counted_before, counts_after, is_new)
+      and (was_down and counts_after) == is_in_scope(:restored, library, start, end, story, event)
+      and (ends_removed and counted_before)
+        == is_in_scope(:removed, library, start, end, story, event)
+    @add(counted_before, counts_after, is_new, was_down, ends_removed)
   }
 }
 
@@ -117,11 +136,13 @@ pub spec data Subject {
 // Whether the tag counted the event at the period's start, by the story's tags then.
 pub spec fn Subject.counts_before(self, number: StoryNumber, event: Event) -> Bool {
   event.at < @start
+    and not @library.removals.stood_before(number, @start)
     and credit.counted(@arrangements, @first, @first, @library.tags_before(number, @start), @tag)
 }
 
 pub spec fn Subject.counts_after(self, number: StoryNumber, event: Event) -> Bool {
   event.at < @end
+    and not @library.removals.stood_before(number, @end)
     and credit.counted(@arrangements, @last, @last, @library.tags_before(number, @end), @tag)
 }
 
@@ -132,13 +153,28 @@ pub spec fn Subject.earns(self, number: StoryNumber, event: Event) -> Bool {
     and credit.had(@library, @arrangements, @last, @tag, number, event)
 }
 
-// Whether `before`, `after` and `earned` are just what they should be, out of all the events.
+// Whether the tag counted it at the start, and its story stands removed at the end, with any tags.
+pub spec fn Subject.is_removed(self, number: StoryNumber, event: Event) -> Bool {
+  @counts_before(number, event) and @library.removals.stood_before(number, @end)
+}
+
+// Whether it's older than the period and counts at the end, and its story stood removed at the
+// start, with any tags.
+pub spec fn Subject.is_restored(self, number: StoryNumber, event: Event) -> Bool {
+  event.at < @start
+    and @counts_after(number, event)
+    and @library.removals.stood_before(number, @start)
+}
+
+// Whether the numbers are just what they should be, out of all the events.
 pub spec fn Growth.is_of(self, subject: Subject, measure: Measure) -> Bool {
   opaque
   library = subject.library
   @before == library.tally(measure, (number, event) => subject.counts_before(number, event))
     and @after == library.tally(measure, (number, event) => subject.counts_after(number, event))
     and @earned == library.tally(measure, (number, event) => subject.earns(number, event))
+    and @removed == library.tally(measure, (number, event) => subject.is_removed(number, event))
+    and @restored == library.tally(measure, (number, event) => subject.is_restored(number, event))
 }
 
 pub fn split(

@@ -344,13 +344,15 @@ test "growth is split into new writing and reorganization" {
     _ = thank("old 1", "bo")
     retag("own", ["c"])
     merged = archive().get("/growth?tag=b")
-    expect merged.json_at("stories") == `{"before":1,"new_writing":1,"reorganization":2,"after":4}`
-    expect merged.json_at("thanks") == `{"before":0,"new_thanks":1,"reorganization":1,"after":2}`
+    expect merged.json_at("stories")
+      == `{"before":1,"new_writing":1,"reorganization":2,"restored":0,"removed":0,"after":4}`
+    expect merged.json_at("thanks")
+      == `{"before":0,"new_thanks":1,"reorganization":1,"restored":0,"removed":0,"after":2}`
 
     wait(day)
     decide("separate", "a", "b")
     expect archive().get("/growth?tag=b&from=2027-03-02").json_at("stories")
-      == `{"before":4,"new_writing":0,"reorganization":-4,"after":0}`
+      == `{"before":4,"new_writing":0,"reorganization":-4,"restored":0,"removed":0,"after":0}`
 
     // A period that's over is reported as it was.
     expect archive().get("/growth?tag=b&to=2027-03-01").body == merged.body
@@ -425,9 +427,10 @@ fn trending_rows(query: Str = "") -> List<(Text, Int, Int)> {
   })
 }
 
-// Before, new, reorganization and after.
+// Before, new, reorganization and after, where nothing was removed or restored.
 fn growth_of(tag: Str, measure: Str = "stories") -> List<Int> {
   reply = archive().get("/growth?tag={tag.percent_encode()}")
+  for part in ["restored", "removed"] { expect reply.int_at("{measure}.{part}") == 0 }
   new = if measure == "stories" { "new_writing" } else { "new_thanks" }
   ["before", new, "reorganization", "after"].map(part => reply.int_at("{measure}.{part}"))
 }
@@ -617,7 +620,7 @@ test "whatever fails, a story's earlier retaggings are kept" {
     start([])
     expect trending_rows("by=thanks") == [("a", 1, 0), ("b", 1, 0), ("c", 1, 0)]
     expect archive().get("/growth?tag=b&from=2027-02-25&to=2027-02-25").json_at("thanks")
-      == `{"before":1,"new_thanks":1,"reorganization":0,"after":2}`
+      == `{"before":1,"new_thanks":1,"reorganization":0,"restored":0,"removed":0,"after":2}`
   })
 }
 
@@ -890,7 +893,7 @@ test "decisions keep their wrong date after the clock has caught up" {
     expect archive().get("/counts?tag=broad&arrangement=2027-03-03").int_at("stories") == 0
     expect archive().get("/growth?tag=broad&to=2027-03-03").int_at("stories.after") == 0
     expect archive().get("/growth?tag=broad&from=2027-03-04&to=2027-03-04").json_at("stories")
-      == `{"before":0,"new_writing":0,"reorganization":2,"after":2}`
+      == `{"before":0,"new_writing":0,"reorganization":2,"restored":0,"removed":0,"after":2}`
   })
 }
 
@@ -1088,6 +1091,67 @@ test "a removed story earns nothing in the trending list, but still counts in th
     expect trending_rows("by=thanks") == []
     restore("5")
     expect trending_rows() == [("Fluff", 3, 2)] and trending_rows("by=thanks") == [("Fluff", 2, 1)]
+  })
+}
+
+// A growth's numbers that aren't 0.
+fn growth_parts(tag: Str, measure: Str = "stories", query: Str = "") -> Text {
+  reply = archive().get("/growth?tag={tag.percent_encode()}&{query}")
+  new = if measure == "stories" { "new_writing" } else { "new_thanks" }
+  parts = ["before", new, "reorganization", "restored", "removed", "after"]
+  numbered = parts.map(part => "{part} {reply.int_at("{measure}.{part}")}")
+  numbered.filter(part => not part.ends_with(" 0")).join(", ")
+}
+
+test "growth shows a removal apart from reorganization, and keeps the periods before it" {
+  with_server(() => {
+    write_fluff()
+    remove("1")
+    expect growth_parts("Fluff") == "before 2, new_writing 1, removed 1, after 2"
+    expect growth_parts("Fluff", "thanks") == "before 1, removed 1"
+    until_yesterday = "from={days_ago(6)}&to={days_ago(1)}"
+    expect growth_parts("Fluff", "stories", until_yesterday) == "before 2, after 2"
+    expect growth_parts("Fluff", "thanks", until_yesterday) == "before 1, after 1"
+
+    for story in ["2", "2", "3"] { remove(story) }
+    expect growth_parts("Fluff") == "before 2, removed 2"
+    retag("1", ["Angst"])
+    expect growth_parts("Fluff") == "before 2, removed 2"
+
+    for reader in ["bob", "ann"] { _ = thank("1", reader) }
+    decide("nest", "Angst", "Moods")
+    restore("1")
+    expect growth_parts("Fluff") == "before 2, reorganization -1, removed 1"
+    expect growth_parts("Angst") == "reorganization 1, after 1"
+    expect growth_parts("Angst", "thanks") == "new_thanks 1, reorganization 1, after 2"
+  })
+}
+
+test "a story that was down when the period began is restored, however it came under the tag" {
+  with_server(() => {
+    _ = post_dated("/publications", "1", ["Fluff"], days_ago(20))
+    restored = Clock.now() - 2 * day
+    restore("1", restored)
+    remove("1", Clock.now() - 10 * day)
+    _ = thank("1", "ann")
+    decide("nest", "Fluff", "Moods")
+    for tag in ["Fluff", "Moods"] { expect growth_parts(tag) == "restored 1, after 1" }
+    expect growth_parts("Moods", "thanks") == "reorganization 1, after 1"
+    expect trending_rows() == []
+
+    remove("1", restored)
+    expect growth_parts("Fluff") == "" and growth_parts("Fluff", "thanks") == ""
+  })
+}
+
+test "a removal or a restoration at midnight belongs to the day that starts then" {
+  with_server(() => {
+    _ = post_dated("/publications", "1", ["a"], days_ago(20))
+    remove("1", moment_of(-one_day))
+    restore("1", moment_of(0))
+    expect [2, 1, 0].map(
+      days => growth_parts("a", "stories", "from={days_ago(days)}&to={days_ago(days)}")
+    ) == ["before 1, after 1", "before 1, removed 1", "restored 1, after 1"]
   })
 }
 

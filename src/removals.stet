@@ -22,6 +22,15 @@ pub spec fn Removals.stands(self, number: StoryNumber) -> Bool {
   }
 }
 
+// The same, out of those that are dated before `moment`.
+pub spec fn Removals.stood_before(self, number: StoryNumber, moment: Moment) -> Bool {
+  any at: Moment {
+    at < moment and @posted(number, at) == true and every later: Moment {
+      if at < later < moment { @posted(number, later) != false }
+    }
+  }
+}
+
 // Whether this is `earlier` with one more removal or restoration, and no other change.
 pub spec fn Removals.records(
   self,
@@ -55,6 +64,13 @@ pub fn Removals.has(self, number: StoryNumber) -> Bool {
   claim result == @stands(number)
 
   @latest(number) is some((_, true))
+}
+
+pub fn Removals.had_before(self, number: StoryNumber, moment: Moment) -> Bool {
+  claim result == @stood_before(number, moment)
+
+  earlier = @changes.all().under(number).before((number, moment))
+  earlier.reversed().limit(1).to_list() is [(_, true)]
 }
 
 // As with retaggings, a change may replace one row, and may remove none.

@@ -102,8 +102,23 @@ data GrowthReport is Json {
   decisions_ahead: Int?,
 }
 
-data StoryGrowth { before: Int, new_writing: Int, reorganization: Int, after: Int }
-data ThanksGrowth { before: Int, new_thanks: Int, reorganization: Int, after: Int }
+data StoryGrowth {
+  before: Int,
+  new_writing: Int,
+  reorganization: Int,
+  restored: Int,
+  removed: Int,
+  after: Int,
+}
+
+data ThanksGrowth {
+  before: Int,
+  new_thanks: Int,
+  reorganization: Int,
+  restored: Int,
+  removed: Int,
+  after: Int,
+}
 
 fn show_growth(_: SignedIn<Text>, request: Request, query: GrowthQuery) -> GrowthReport {
   query_fields.refuse_others(request, query)
@@ -121,12 +136,16 @@ fn show_growth(_: SignedIn<Text>, request: Request, query: GrowthQuery) -> Growt
         before: stories.before,
         new_writing: stories.earned,
         reorganization: stories.reorganization(),
+        restored: stories.restored,
+        removed: stories.removed,
         after: stories.after,
       },
       thanks: ThanksGrowth {
         before: thanks.before,
         new_thanks: thanks.earned,
         reorganization: thanks.reorganization(),
+        restored: thanks.restored,
+        removed: thanks.removed,
         after: thanks.after,
       },
       decisions_ahead: state.arrangements.decisions_ahead(now),

@@ -1,13 +1,15 @@
 // Why a tag's growth counts every event, though only some of the stories are visited.
 part of growth
 
-spec type Part = before | after | earned
+spec type Part = before | after | earned | restored | removed
 
 spec fn Growth.part(self, part: Part) -> Int {
   match part {
     :before => @before
     :after => @after
     :earned => @earned
+    :restored => @restored
+    :removed => @removed
   }
 }
 
@@ -16,6 +18,8 @@ spec fn Subject.is_in(self, part: Part, number: StoryNumber, event: Event) -> Bo
     :before => @counts_before(number, event)
     :after => @counts_after(number, event)
     :earned => @earns(number, event)
+    :restored => @is_restored(number, event)
+    :removed => @is_removed(number, event)
   }
 }
 
@@ -37,12 +41,17 @@ spec fn is_in_scope(
   number: StoryNumber,
   event: Event,
 ) -> Bool {
+  was_removed = library.removals.stood_before(number, start.at)
+  ends_removed = library.removals.stood_before(number, end.at)
+  counted_before = event.at < start.at and start.has(library, number) and not was_removed
+  counts_after = event.at < end.at and end.has(library, number) and not ends_removed
   match part {
-    :before => event.at < start.at and start.has(library, number)
-    :after => event.at < end.at and end.has(library, number)
+    :before => counted_before
+    :after => counts_after
+    :restored => counts_after and event.at < start.at and was_removed
+    :removed => counted_before and ends_removed
     :earned => event.at >= start.at
-      and event.at < end.at
-      and end.has(library, number)
+      and counts_after
       and end.scope.covers(
         min(event.arrangement, end.scope.version),
         library.tags_before(number, event.at),
@@ -85,4 +94,10 @@ proof fn Growth.misses_nothing(self, subject: Subject, measure: Measure, visited
   subject.adds_up(:earned, measure, visited)
   prove @part(:earned)
     == subject.library.tally(measure, (number, event) => subject.earns(number, event))
+  subject.adds_up(:restored, measure, visited)
+  prove @part(:restored)
+    == subject.library.tally(measure, (number, event) => subject.is_restored(number, event))
+  subject.adds_up(:removed, measure, visited)
+  prove @part(:removed)
+    == subject.library.tally(measure, (number, event) => subject.is_removed(number, event))
 }
