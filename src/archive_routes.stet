@@ -15,6 +15,7 @@ pub fn add_routes(edit router: http.Router<Text>) {
   router.write("POST /thanks", thank)
   router.write("POST /removals", remove)
   router.write("POST /restorations", restore)
+  router.write("POST /spam", mark)
 }
 
 type TagNames = List<TagName> where it.size <= 200, "can have at most 200 tags"
@@ -80,6 +81,24 @@ fn set_removed(archive: Archive, request: Request, posted: Removal, is_removed: 
   database.write(request, archive.caller, (state, tx) => {
     state.library.set_removed(posted.story, is_removed, posted.at, tx.now) catch refusal {
       fail explain(refusal)
+    }
+
+    http.empty(204)
+  })
+}
+
+// `spam` is true to make a mark, and false to clear it.
+data Mark is Json { spam: Bool, story: ArchiveId?, reader: ArchiveId? }
+
+fn mark(archive: Archive, request: Request, posted: Mark) -> Response {
+  query_fields.refuse_all(request)
+  database.write(request, archive.caller, (state, _) => {
+    match (posted.story, posted.reader) {
+      (some(story), none) => state.library.mark_story(story, posted.spam) catch refusal {
+        fail explain(refusal)
+      }
+      (none, some(reader)) => state.library.mark_reader(reader, posted.spam)
+      else => fail error.bad_request("Name either a story or a reader.", code: "bad_mark")
     }
 
     http.empty(204)

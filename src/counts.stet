@@ -19,16 +19,16 @@ pub fn stories_under(
   claim every number: StoryNumber {
     result.has(number)
       == (library.stories.row(number) is some(story)
-        and not library.removals.stands(number)
+        and not library.is_hidden(number)
         and any own in story.tags { arrangements.is_under(version, own, tag) })
   }
 
   var found = library.tagged_with_any(arrangements.tags_under(version, tag))
-  found.retain(number => not library.removals.has(number))
+  found.retain(number => not library.hides(number))
   found
 }
 
-// Whether the story isn't removed, and some path leads from one of its present tags up to `tag`.
+// Whether the story isn't hidden, and some path leads from one of its present tags up to `tag`.
 pub spec fn is_counted(
   library: Library,
   arrangements: Arrangements,
@@ -36,7 +36,7 @@ pub spec fn is_counted(
   tag: TagId,
   number: StoryNumber,
 ) -> Bool {
-  not library.removals.stands(number)
+  not library.is_hidden(number)
     and any own in library.present_tags(number) { arrangements.is_under(version, own, tag) }
 }
 

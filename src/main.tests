@@ -763,6 +763,7 @@ fn sample_for(route: Str) -> Sample {
     "POST /retaggings" => Sample { caller: "archive", body: `{"story":"1","tags":["new"]}` }
     "POST /thanks" => Sample { caller: "archive", body: `{"story":"1","reader":"ann"}` }
     "POST /removals" | "POST /restorations" => Sample { caller: "archive", body: `{"story":"1"}` }
+    "POST /spam" => Sample { caller: "archive", body: `{"spam":true,"reader":"bot"}` }
     "POST /decisions" => Sample { caller: "vera", body: `{"action":"nest","tag":"a","target":"b"}` }
     "GET /merge-preview" => Sample { caller: "vera", query: ["tag=a", "target=Spirk"] }
     "GET /counts" => Sample { caller: "vera", query: [tag, "arrangement=0"] }
@@ -1152,6 +1153,134 @@ test "a removal or a restoration at midnight belongs to the day that starts then
     expect [2, 1, 0].map(
       days => growth_parts("a", "stories", "from={days_ago(days)}&to={days_ago(days)}")
     ) == ["before 1, after 1", "before 1, removed 1", "restored 1, after 1"]
+  })
+}
+
+// `kind` is "story" or "reader".
+fn post_mark(kind: Str, id: Str, is_spam: Bool) -> Reply {
+  archive().post("/spam", json.object().put("spam", is_spam).put(kind, id).finish())
+}
+
+fn mark(kind: Str, id: Str) { expect post_mark(kind, id, true).status() == 204 }
+
+fn clear(kind: Str, id: Str) { expect post_mark(kind, id, false).status() == 204 }
+
+test "marked stories are left out of the past too, and a mark is independent of a removal" {
+  with_server(() => {
+    for story in 1..=7 {
+      _ = post_dated("/publications", "{story}", ["Fluff"], days_ago(10))
+    }
+
+    for story in 8..=10 { publish("{story}", ["Fluff"]) }
+    expect trending_rows() == []
+    for story in [1, 2, 3, 4, 5, 5] { mark("story", "{story}") }
+    expect trending_rows() == [("Fluff", 3, 2)]
+    kill()
+    start([])
+    for is_removed in [false, true] {
+      if is_removed { remove("1") }
+      expect stories_under("Fluff") == 5 and trending_rows() == [("Fluff", 3, 2)]
+      expect growth_parts("Fluff") == "before 2, new_writing 3, after 5"
+      expect growth_parts("Fluff", "stories", "to={days_ago(7)}") == "new_writing 2, after 2"
+    }
+
+    clear("story", "1")
+    expect stories_under("Fluff") == 5 and trending_rows() == []
+    expect growth_parts("Fluff") == "before 3, new_writing 3, removed 1, after 5"
+
+    restore("2")
+    expect stories_under("Fluff") == 5
+  })
+}
+
+test "a marked reader's thanks count nowhere until they're cleared, and nor does a removed story" {
+  with_server(() => {
+    publish("1", ["Spirk"])
+    publish("2", ["Kirk/Spock"])
+    _ = thank("1", "bot")
+    _ = thank("2", "ann")
+    mark("reader", "bot")
+    expect thank("2", "bot").body == `{"counted":true}`
+    expect thank("2", "bot").body == `{"counted":false}`
+    expect trending_rows("by=thanks") == [("Kirk/Spock", 1, 0)]
+    previewed = preview("Spirk", "Kirk/Spock")
+    expect changed_tags(previewed) == ["Kirk/Spock", "Spirk"]
+    for i in 0..2 {
+      expect previewed.json_at("changes.{i}.after") == `{"stories":2,"thanks":1}`
+    }
+
+    clear("reader", "bot")
+    expect both_counts("Spirk") == (1, 1) and both_counts("Kirk/Spock") == (1, 2)
+
+    decide("merge", "Spirk", "Kirk/Spock")
+    remove("1")
+    decide("separate", "Spirk", "Kirk/Spock")
+    expect both_counts("Kirk/Spock", "arrangement=1") == (1, 2)
+    expect preview("Spirk", "Kirk/Spock").json_at("changes")
+      == `[{"tag":"Spirk","before":{"stories":0,"thanks":0},"after":{"stories":1,"thanks":2}}]`
+    restore("1")
+    expect both_counts("Spirk") == (1, 1) and both_counts("Kirk/Spock", "arrangement=1") == (2, 3)
+    expect trending_rows() == [("Kirk/Spock", 1, 0), ("Spirk", 1, 0)]
+  })
+}
+
+test "a mark names one story or one reader, and nothing else" {
+  with_server(() => {
+    publish("1", ["a"])
+    _ = thank("1", "ann")
+    saved = scenarios.stored_rows()
+    expect client("vera").post("/spam", `{"spam":true,"story":"1"}`).status() == 403
+    for is_spam in [true, false] {
+      expect refusal(post_mark("story", "99", is_spam)) == "404 unknown_story"
+    }
+
+    for body in [
+      `{"spam":true,"story":"1","reader":"ann"}`,
+      `{"spam":true,"story":"99","reader":"ann"}`,
+      `{"spam":true}`,
+      `{"spam":true,"story":null}`,
+      `{"story":"1"}`,
+      `{"spam":null,"story":"1"}`,
+      `{"spam":"true","story":"1"}`,
+      `{"spam":true,"reader":""}`,
+      `{"spam":true,"story":"1","at":"2027-03-01T09:00:00Z"}`,
+    ] {
+      expect archive().post("/spam", body).status() == 400
+    }
+
+    expect scenarios.stored_rows() == saved
+
+    // Nobody by these names has thanked anything.
+    for reader in ["Ann", "1"] { mark("reader", reader) }
+    clear("reader", "bo")
+    expect both_counts("a") == (1, 1)
+  })
+}
+
+test "a marked story keeps its id and its tags, and takes posts as before" {
+  with_server(() => {
+    publish("1", ["Cheap Pills"])
+    mark("story", "1")
+    expect refusal(archive().post("/publications", `{"story":"1","tags":[]}`))
+      == "409 already_published"
+    retag("1", ["a"])
+    expect thank("1", "ann").body == `{"counted":true}`
+    expect both_counts("Cheap Pills") == (0, 0) and both_counts("a") == (0, 0)
+    clear("story", "1")
+    expect both_counts("a") == (1, 1)
+  })
+}
+
+test "an undated retagging follows thanks that are marked, since the mark may be cleared" {
+  with_server(() => {
+    (kind, id) = each(("story", "1"), ("reader", "bot"))
+    publish("1", ["a"])
+    mark(kind, id)
+    body = json.object().put("story", "1").put("reader", "bot").put("at", Clock.now() + 40s)
+    expect archive().post("/thanks", body.finish()).status() == 200
+    retag("1", ["a", "b"])
+    clear(kind, id)
+    expect trending_rows("by=thanks") == [("a", 1, 0)]
   })
 }
 

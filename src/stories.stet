@@ -4,6 +4,7 @@ part proofs/stories
 import server/store
 import ./arrangements { Version }
 import ./removals { Removals }
+import ./spam { Spam }
 import ./sums
 import ./tags { TagId }
 import ./timelines { Timeline }
@@ -85,6 +86,7 @@ pub type Library {
   // by story and reader
   thanks: store.Table<(StoryNumber, Text), Event, store.InMemory, ThanksIndexes> = store.Table(),
   pub readonly removals: Removals = Removals.new(),
+  pub readonly spam: Spam = Spam.new(),
 }
 
 pub Library is store.Tables { may edit }
@@ -150,9 +152,7 @@ pub fn Library.retag(edit self, id: ArchiveId, tags: [TagId], at: Moment?, now: 
         and @retaggings.row((number, then)) == tags
         and @retaggings.differs_only_at(earlier.retaggings, (number, then))
         // An undated retagging leaves each earlier thanks with the tags that had it.
-        and if at is none {
-          every event in earlier.events_of(:thanks, number) { event.at <= then }
-        }
+        and if at is none { earlier.has_no_thanks_after(number, then) }
     }
   }
 
@@ -163,15 +163,21 @@ pub fn Library.retag(edit self, id: ArchiveId, tags: [TagId], at: Moment?, now: 
 }
 
 // Now, or else just after the story's last thanks. A retagging that went before a thanks would give
-// it to tags that never had it.
+// it to tags that never had it. That goes for spam too, since its mark may be cleared.
 fn Library.after_thanks(self, number: StoryNumber, now: Moment) -> Moment {
-  claim every event in @events_of(:thanks, number) { event.at <= result }
+  claim @has_no_thanks_after(number, result)
 
-  events = @events(:thanks, number)
+  events = @thanks.all().under(number).values()
   var latest = now
   for event in events { latest = max(latest, event.at + 1us) }
 
   latest
+}
+
+spec fn Library.has_no_thanks_after(self, number: StoryNumber, moment: Moment) -> Bool {
+  every reader: Text {
+    if @thanks.row((number, reader)) is some(event) { event.at <= moment }
+  }
 }
 
 // Whether a thanks has its date, or else follows all of the story's retaggings. Nothing can follow
@@ -262,14 +268,52 @@ pub fn Library.set_removed(edit self, id: ArchiveId, is_removed: Bool, at: Momen
   @removals.record(number, then, is_removed)
 }
 
-pub spec fn Library.thanks_total(self, number: StoryNumber) -> Int {
-  @thanks.count_in(:under(number))
+pub fn Library.mark_story(edit self, id: ArchiveId, is_spam: Bool) {
+  spec earlier = old self
+  claim if fails { identical(self, earlier) }
+  claim identical(self, Library { ..earlier, spam: @spam })
+  claim if succeeds {
+    any number: StoryNumber {
+      @stories.row(number)?.id == id and @spam.marks_story(number) == is_spam
+    }
+  }
+
+  (number, _) = @stories.find(it => it.id, id) else fail Refusal.unknown_story
+  @spam.set_story(number, is_spam)
 }
+
+pub fn Library.mark_reader(edit self, reader: ArchiveId, is_spam: Bool) {
+  claim identical(self, Library { ..old self, spam: @spam })
+  claim @spam.marks_reader(reader) == is_spam
+
+  @spam.set_reader(reader, is_spam)
+}
+
+// Whether the story is removed, or is marked as spam.
+pub spec fn Library.is_hidden(self, number: StoryNumber) -> Bool {
+  @removals.stands(number) or @spam.marks_story(number)
+}
+
+pub fn Library.hides(self, number: StoryNumber) -> Bool {
+  claim result == @is_hidden(number)
+
+  @removals.has(number) or @spam.has_story(number)
+}
+
+// The story's thanks from readers who aren't marked.
+pub spec fn Library.real_thanks(self, number: StoryNumber) -> List<Event> {
+  thanks_in(@thanks.entries().filter(row => not @spam.marks_reader(row.0.1)), number)
+}
+
+pub spec fn Library.thanks_total(self, number: StoryNumber) -> Int { @real_thanks(number).size }
 
 pub fn Library.thanks_count(self, number: StoryNumber) -> Int {
   claim result == @thanks_total(number)
 
-  @thanks.count_under(number)
+  // This goes through the story's thanks or the marked readers, whichever are fewer.
+  posted = @thanks.count_under(number)
+  if posted < @spam.reader_count() { return @thanks_for(number).size }
+  posted - @spam.marked_readers().count(reader => @thanks.has((number, reader)))
 }
 
 pub fn Library.story(self, number: StoryNumber) -> Story {
@@ -281,16 +325,18 @@ pub type Measure = stories | thanks
 
 pub spec fn Library.numbers(self) -> List<StoryNumber> { @stories.entries().map(row => row.0) }
 
-// How many of all the publications, or all the thanks, pass a test. Each is looked at once.
+// How many of all the publications, or all the thanks, pass a test. Each is looked at once,
+// and spam isn't among them.
 pub spec fn Library.tally(self, measure: Measure, passes: fn(StoryNumber, Event) -> Bool) -> Int {
   @numbers().sum(number => @events_of(measure, number).count(event => passes(number, event)))
 }
 
-// A story's publication, or all of its thanks.
+// A story's publication, or all of its thanks. Spam was never real, so it has none.
 pub spec fn Library.events_of(self, measure: Measure, number: StoryNumber) -> List<Event> {
+  if @spam.marks_story(number) { return [] }
   match measure {
     :stories => if @stories.row(number) is some(story) { [story.published] } else { [] }
-    :thanks => thanks_in(@thanks.entries(), number)
+    :thanks => @real_thanks(number)
   }
 }
 
@@ -323,6 +369,7 @@ pub proof fn Library.present_tags_are_latest(self, number: StoryNumber) {
 pub fn Library.events(self, measure: Measure, number: StoryNumber) -> List<Event> {
   claim is_permutation(result, @events_of(measure, number))
 
+  if @spam.has_story(number) { return [] }
   match measure {
     :stories => [@story(number).published]
     :thanks => @thanks_for(number)
@@ -330,7 +377,7 @@ pub fn Library.events(self, measure: Measure, number: StoryNumber) -> List<Event
 }
 
 fn Library.thanks_for(self, number: StoryNumber) -> List<Event> {
-  claim is_permutation(result, @events_of(:thanks, number))
+  claim is_permutation(result, @real_thanks(number))
 
   spec var seen = List<(ThanksKey, Event)>()
   var found = List<Event>()
@@ -339,9 +386,13 @@ fn Library.thanks_for(self, number: StoryNumber) -> List<Event> {
     invariant found == thanks_in(seen, number) and seen.all_distinct(it => it.0)
     invariant every key: ThanksKey, event: Event {
       seen.has((key, event))
-        == (key.0 == number and @thanks.row(key) == event and not _rest.rows_left().has(key))
+        == (key.0 == number
+          and @thanks.row(key) == event
+          and not @spam.marks_reader(key.1)
+          and not _rest.rows_left().has(key))
     }
 
+    if @spam.has_reader(row.key().1) { continue }
     spec seen = seen + [(row.key(), row.value())]
     found.push(row.value())
   }
@@ -380,19 +431,20 @@ fn Library.publications_between(self, start: Moment, end: Moment) -> Map<StoryNu
   for row in @stories.all_by(it => it.published).from(start).before(end) {
     invariant every number, events in found {
       @stories.row(number) is some(story)
+        and not @spam.marks_story(number)
         and events == [story.published]
         and start <= story.published.at < end
     }
 
     invariant every number: StoryNumber {
       if @stories.row(number) is some(story) and start <= story.published.at < end {
-        found.has(number) or _rest.rows_left().has(number)
+        @spam.marks_story(number) or found.has(number) or _rest.rows_left().has(number)
       }
     }
 
     published = row.read(story => story.published)
     if not (start <= published.at < end) { panic("a walk gives only the rows in its range") }
-    found[row.key()] = [published]
+    if not @spam.has_story(row.key()) { found[row.key()] = [published] }
   }
 
   found
@@ -413,6 +465,7 @@ fn Library.thanks_between(self, start: Moment, end: Moment) -> Map<StoryNumber, 
     invariant seen.all_distinct(it => it.0) and are_storable(seen)
     invariant every (key, event) in seen {
       @thanks.row(key) == event
+        and not @is_spam(key)
         and start <= event.at < end
         and last is some(place)
         and (event.at, key) <= place
@@ -420,7 +473,7 @@ fn Library.thanks_between(self, start: Moment, end: Moment) -> Map<StoryNumber, 
 
     invariant every key: ThanksKey {
       if @thanks.row(key) is some(event) and start <= event.at < end {
-        seen.has((key, event)) or _rest.rows_left().has(key)
+        @is_spam(key) or seen.has((key, event)) or _rest.rows_left().has(key)
       }
     }
 
@@ -431,13 +484,17 @@ fn Library.thanks_between(self, start: Moment, end: Moment) -> Map<StoryNumber, 
       panic("a walk gives each row once, in order")
     }
 
-    spec seen = seen + [(key, event)]
-    found.get_or_insert(key.0, []).push(event)
+    if not (@spam.has_story(key.0) or @spam.has_reader(key.1)) {
+      spec seen = seen + [(key, event)]
+      found.get_or_insert(key.0, []).push(event)
+    }
+
     last = (event.at, key)
   }
 
   prove every key: ThanksKey, event: Event {
-    seen.has((key, event)) == (@thanks.row(key) == event and start <= event.at < end)
+    seen.has((key, event))
+      == (@thanks.row(key) == event and not @is_spam(key) and start <= event.at < end)
   }
 
   prove every number: StoryNumber {
@@ -454,7 +511,10 @@ fn Library.thanks_between(self, start: Moment, end: Moment) -> Map<StoryNumber, 
       own.has(((number, reader), event)) == seen.has(((number, reader), event))
     }
 
-    @has_each_thanks_once(own, number, event => start <= event.at < end)
+    if not @spam.marks_story(number) {
+      @has_each_thanks_once(own, number, event => start <= event.at < end)
+    }
+
     prove thanks_in(own, number) == thanks_in(seen, number)
   }
 

@@ -8,6 +8,10 @@ spec fn are_storable(rows: [(ThanksKey, Event)]) -> Bool {
   }
 }
 
+spec fn Library.is_spam(self, key: ThanksKey) -> Bool {
+  @spam.marks_story(key.0) or @spam.marks_reader(key.1)
+}
+
 proof fn Library.has_each_thanks_once(
   self,
   seen: [(ThanksKey, Event)],
@@ -17,20 +21,23 @@ proof fn Library.has_each_thanks_once(
   require seen.all_distinct(row => row.0)
   require every reader: Text, event: Event {
     seen.has(((number, reader), event))
-      == (@thanks.row((number, reader)) == event and is_wanted(event))
+      == (@thanks.row((number, reader)) == event
+        and not @spam.marks_reader(reader)
+        and is_wanted(event))
   }
 
-  claim is_permutation(thanks_in(seen, number), @events_of(:thanks, number).filter(is_wanted))
+  claim is_permutation(thanks_in(seen, number), @real_thanks(number).filter(is_wanted))
 
   own = seen.filter(row => row.0.0 == number)
-  stored = @thanks.entries().filter(row => row.0.0 == number and is_wanted(row.1))
+  real = @thanks.entries().filter(row => not @spam.marks_reader(row.0.1))
+  stored = real.filter(row => row.0.0 == number and is_wanted(row.1))
   prove @thanks.entries().all_distinct(row => row)
   prove seen.all_distinct(row => row)
   prove own.all_distinct(row => row)
   prove stored.all_distinct(row => row)
   sums.same_members_permute(own, stored)
   permutation_map(own, stored, row => row.1)
-  filters_join(@thanks.entries(), number, is_wanted)
+  filters_join(real, number, is_wanted)
 }
 
 proof fn filters_join(
