@@ -1371,6 +1371,36 @@ fn post_random_event(edit rng: Rng, edit plain: Model, number: Int) {
   }
 }
 
+// Removes or restores the story with this number, or makes or clears a mark on it or on a reader.
+fn post_random_takedown(edit rng: Rng, edit plain: Model, number: Int) {
+  story = plain.stories.get(number) else return
+  is_spam = rng.below(3) == 0
+  match rng.below(5) {
+    0 => {
+      expect post_mark("story", "s{number}", is_spam).status() == 204
+      plain.stories[number].is_spam = is_spam
+    }
+    1 => {
+      reader = rng.below(6)
+      is_marked = plain.spam_readers.has(reader)
+      expect post_mark("reader", "r{reader}", not is_marked).status() == 204
+      if is_marked {
+        _ = plain.spam_readers.swap_remove(reader)
+      } else {
+        plain.spam_readers.add(reader)
+      }
+    }
+    else => {
+      is_removed = rng.below(2) == 0
+      path = if is_removed { "/removals" } else { "/restorations" }
+      body = json.object().put("story", "s{number}")
+      undated = story.time_of_undated_change(time_now())
+      event = post_event(edit rng, plain, path, body, undated, story.published.at) else return
+      plain.stories[number].changes.push(model.Change { at: event.at, is_removed })
+    }
+  }
+}
+
 fn random_story(edit rng: Rng, plain: Model) -> Int {
   if rng.below(3) == 0 { plain.stories.size } else { rng.below(plain.stories.size + 1) }
 }
@@ -1451,7 +1481,7 @@ fn check_reports(edit rng: Rng, plain: Model) {
       expect trend.int_at("days.0.{measure}")
         == plain.count(links, tag, of_thanks, from, from + one_day)
       growth = archive().get("/growth?tag=t{tag}&{period}")
-      expect ["before", new, "reorganization", "after"].map(
+      expect ["before", new, "reorganization", "restored", "removed", "after"].map(
         part => growth.int_at("{measure}.{part}")
       ) == plain.growth(tag, of_thanks, from, end)
       for reply in [counted, trend, growth] {
@@ -1485,6 +1515,12 @@ test "every report agrees with the model" (seed: u64) {
         post_random_event(edit rng, edit plain, story)
       }
 
+      if rng.below(2) == 0 {
+        // The oldest stories get most of these, so that they're often down at a period's start.
+        story = rng.below(rng.below(plain.stories.size + 1) + 1)
+        post_random_takedown(edit rng, edit plain, story)
+      }
+
       if step % 20 == 0 { check_reports(edit rng, plain) }
     }
   })
@@ -1509,6 +1545,7 @@ test "every report agrees with the model, for bursts of requests on an unsteady 
           post_random_event(edit rng, edit plain, story)
         }
 
+        if rng.below(3) == 0 { post_random_takedown(edit rng, edit plain, story) }
         move_clock(-1s)
       }
 

@@ -11,14 +11,25 @@ pub data Tagging { at: Int, tags: List<Int> }
 // A publication or a thanks, and the arrangement that stood at it.
 pub data Event { at: Int, version: Int }
 
-// The first tagging is the publication's. The others are in the order that they arrived.
-pub data Story { published: Event, taggings: List<Tagging>, thanks: Map<Int, Event> = Map() }
+// A removal, or a restoration.
+pub data Change { at: Int, is_removed: Bool }
+
+// The first tagging is the publication's. The others, and the changes, are in the order that they
+// arrived.
+pub data Story {
+  published: Event,
+  taggings: List<Tagging>,
+  thanks: Map<Int, Event> = Map(),
+  changes: List<Change> = [],
+  is_spam: Bool = false,
+}
 
 // Each link that stands, with the number of the decision that made it.
 pub data Arrangement { at: Int, links: Map<Link, Int> }
 
 pub data Model {
   stories: List<Story> = [],
+  spam_readers: Set<Int> = Set(),
   arrangements: List<Arrangement> = [Arrangement { at: -1, links: Map() }],
 }
 
@@ -69,8 +80,27 @@ fn Story.tags_before(self, moment: Int) -> List<Int> {
   latest.tags
 }
 
-fn Story.events(self, of_thanks: Bool) -> List<Event> {
-  if of_thanks { @thanks.values() } else { [@published] }
+fn Story.is_removed_before(self, moment: Int) -> Bool {
+  var latest = Change { at: @published.at, is_removed: false }
+  for change in @changes {
+    if latest.at <= change.at < moment { latest = change }
+  }
+
+  latest.is_removed
+}
+
+// The story's publication or its thanks, apart from spam.
+fn Model.events(self, story: Story, of_thanks: Bool) -> List<Event> {
+  if story.is_spam { return [] }
+  if not of_thanks { return [story.published] }
+  story.thanks.filter((reader, _) => not @spam_readers.has(reader)).values()
+}
+
+// When an undated removal or restoration happens.
+pub fn Story.time_of_undated_change(self, now: Int) -> Int {
+  var at = max(now, @published.at + 1)
+  for change in @changes { at = max(at, change.at + 1) }
+  at
 }
 
 // When an undated event happens. It follows the story's taggings, and a retagging follows its
@@ -96,8 +126,9 @@ pub fn Model.count(
   start: Int = -never_yet,
   end: Int = never_yet,
 ) -> Int {
-  under = @stories.filter(story => is_under(links, story.tags_before(never_yet), tag))
-  under.sum(story => story.events(of_thanks).count(event => start <= event.at < end))
+  standing = @stories.filter(story => not story.is_removed_before(never_yet))
+  under = standing.filter(story => is_under(links, story.tags_before(never_yet), tag))
+  under.sum(story => @events(story, of_thanks).count(event => start <= event.at < end))
 }
 
 pub fn Model.version_before(self, moment: Int) -> Int {
@@ -110,11 +141,15 @@ pub fn Model.decisions_ahead(self, now: Int) -> Int? {
   if count == 0 { none } else { count }
 }
 
-// The count that the tag really had just before `moment`.
-pub fn Model.count_before(self, tag: Int, of_thanks: Bool, moment: Int) -> Int {
+// The stories that the tag really had just before `moment`.
+fn Model.stories_before(self, tag: Int, moment: Int) -> List<Story> {
   links = @links(@version_before(moment))
-  under = @stories.filter(story => is_under(links, story.tags_before(moment), tag))
-  under.sum(story => story.events(of_thanks).count(event => event.at < moment))
+  standing = @stories.filter(story => not story.is_removed_before(moment))
+  standing.filter(story => is_under(links, story.tags_before(moment), tag))
+}
+
+fn Model.count_before(self, stories: [Story], of_thanks: Bool, moment: Int) -> Int {
+  stories.sum(story => @events(story, of_thanks).count(event => event.at < moment))
 }
 
 // Whether the story counted under the tag at the event, for a report on the arrangement `version`.
@@ -126,7 +161,8 @@ fn Model.had(self, version: Int, tag: Int, story: Story, event: Event) -> Bool {
   is_under(links, story.tags_before(event.at), tag)
 }
 
-// What the tag earned from `start` until before `end`, as judged by the stories' tags at `judged`.
+// What the tag earned from `start` until before `end`, as judged by how the stories stood at
+// `judged`.
 pub fn Model.earned(
   self,
   version: Int,
@@ -136,18 +172,22 @@ pub fn Model.earned(
   end: Int,
   judged: Int,
 ) -> Int {
-  @stories.sum(story => story.events(of_thanks).count(event => {
+  @stories.sum(story => @events(story, of_thanks).count(event => {
     start <= event.at < end
       and @had(version, tag, story, event)
       and is_under(@links(version), story.tags_before(judged), tag)
+      and not story.is_removed_before(judged)
   }))
 }
 
-// Before, new, reorganization and after.
+// Before, new, reorganization, restored, removed and after.
 pub fn Model.growth(self, tag: Int, of_thanks: Bool, start: Int, end: Int) -> List<Int> {
-  (before, after) = (@count_before(tag, of_thanks, start), @count_before(tag, of_thanks, end))
+  (first, last) = (@stories_before(tag, start), @stories_before(tag, end))
+  (before, after) = (@count_before(first, of_thanks, start), @count_before(last, of_thanks, end))
+  removed = @count_before(first.filter(story => story.is_removed_before(end)), of_thanks, start)
+  restored = @count_before(last.filter(story => story.is_removed_before(start)), of_thanks, start)
   new = @earned(@version_before(end), tag, of_thanks, start, end, judged: end)
-  [before, new, after - before - new, after]
+  [before, new, after - before - new - restored + removed, restored, removed, after]
 }
 
 // Each trending tag, with its recent and previous counts.
@@ -162,7 +202,7 @@ pub fn Model.trending(
   var found = List<(Int, Int, Int)>()
   for tag in 0..tag_count {
     recent = @earned(version, tag, of_thanks, start, end, judged: never_yet)
-    previous = @stories.sum(story => story.events(of_thanks).count(event => {
+    previous = @stories.sum(story => @events(story, of_thanks).count(event => {
       start - (end - start) <= event.at < start
         and (is_under(links, story.tags_before(event.at) + story.tags_before(never_yet), tag)
           or @had(version, tag, story, event))
