@@ -1284,6 +1284,60 @@ test "an undated retagging follows thanks that are marked, since the mark may be
   })
 }
 
+test "whatever fails, removals, restorations and marks are kept, and a retry isn't made again" {
+  with_server(() => {
+    for story in ["1", "2", "3", "4"] { publish(story, [story]) }
+    _ = thank("4", "bot")
+    remove("2")
+    posts = [
+      ("/removals", `{"story":"1"}`),
+      ("/restorations", `{"story":"2"}`),
+      ("/spam", `{"spam":true,"story":"3"}`),
+      ("/spam", `{"spam":true,"reader":"bot"}`),
+    ]
+
+    replies = simulate(() => tasks.map_index(posts.size, i => post_keyed(posts[i], i)))
+    for i, post in posts {
+      if replies[i].end is not :status(204) { expect post_keyed(post, i).status() == 204 }
+    }
+
+    power_loss()
+    start([])
+    expect ["1", "2", "3", "4"].map(tag => both_counts(tag)) == [(0, 0), (1, 0), (0, 0), (1, 0)]
+
+    restore("1")
+    remove("2")
+    clear("story", "3")
+    clear("reader", "bot")
+    for i, post in posts { expect post_keyed(post, i).status() == 204 }
+    expect ["1", "2", "3", "4"].map(tag => both_counts(tag)) == [(1, 0), (0, 0), (1, 0), (1, 1)]
+  })
+}
+
+// `post` is a path and a body.
+fn post_keyed(post: (Str, Str), key: Int) -> Reply {
+  archive().with_header("idempotency-key", "key-{key}").post(post.0, post.1)
+}
+
+test "a removal, a mark and a thanks that come at once each take effect" {
+  with_server(() => {
+    publish("1", ["a"])
+    posts = [
+      ("/removals", `{"story":"1"}`),
+      ("/spam", `{"spam":true,"reader":"bot"}`),
+      ("/thanks", `{"story":"1","reader":"bot"}`),
+      ("/retaggings", `{"story":"1","tags":["b"]}`),
+    ]
+
+    _ = simulate(only: [], () => tasks.map_index(posts.size, i => post_keyed(posts[i], i)))
+    expect both_counts("b") == (0, 0)
+    restore("1")
+    expect both_counts("b") == (1, 0)
+    clear("reader", "bot")
+    expect both_counts("b") == (1, 1)
+  })
+}
+
 // The rest of this file runs random histories on the server and on the model in model.tests.
 
 const quarter_day = one_day / 4
@@ -1554,6 +1608,13 @@ test "every report agrees with the model, for bursts of requests on an unsteady 
   })
 }
 
+// The tags "x0", "x1"… have to be listed just as "y0", "y1"… are.
+fn expect_same_trending(query: Str) {
+  listed = trending_rows(query).map(((tag, recent, previous)) => "{tag} {recent}/{previous}")
+  expect listed.filter_map(row => row.strip_prefix("x"))
+    == listed.filter_map(row => row.strip_prefix("y"))
+}
+
 // This doesn't use the model. The tags "x0", "x1"… get one merge more than "y0", "y1"…, and
 // otherwise the same stories and decisions.
 test "once a merge is undone, nothing shows that it was made" (seed: u64) {
@@ -1597,10 +1658,82 @@ test "once a merge is undone, nothing shows that it was made" (seed: u64) {
     }
 
     for query in ["by=stories", "by=thanks", "from=2027-03-02", "from=2027-03-02&by=thanks"] {
-      listed = trending_rows(query).map(((tag, recent, previous)) => "{tag} {recent}/{previous}")
-      expect listed.filter_map(row => row.strip_prefix("x"))
-        == listed.filter_map(row => row.strip_prefix("y"))
+      expect_same_trending(query)
     }
+  })
+}
+
+// Posts the same random event for the worlds "x" and "y", which have to get the same reply. With
+// `is_spam`, it's for a story or from a reader that only "x" has.
+fn post_in_both(edit rng: Rng, is_spam: Bool) {
+  path = ["/publications", "/retaggings", "/thanks", "/thanks"][rng.below(4)]
+  is_from_bot = is_spam and path == "/thanks" and rng.below(3) > 0
+  story = if is_spam and not is_from_bot { "spam" } else { "{rng.below(4)}" }
+  reader = if is_from_bot { "bot" } else { "{rng.below(4)}" }
+  (tags, is_dated, date) = (random_tags(edit rng), rng.below(3) == 0, random_date(edit rng))
+  var replies = List<(Int, Text)>()
+  for world in ["x", "y"] {
+    if is_spam and world == "y" { break }
+    var body = json.object().put("story", "{world}{story}")
+    if is_dated { body = body.put("at", moment_of(date)) }
+    body = if path == "/thanks" {
+      body.put("reader", "{world}{reader}")
+    } else {
+      body.put("tags", tags.map(tag => "{world}{tag}"))
+    }
+
+    reply = archive().post(path, body.finish())
+    replies.push((reply.status(), reply.body))
+  }
+
+  expect is_spam or replies[0] == replies[1]
+}
+
+// Here "x" also gets spam that's marked in the end, and removals and marks that are then undone.
+test "marked spam, a restored story and a cleared mark leave no trace" (seed: u64) {
+  set_time_limit(120s)
+  with_server(() => {
+    var rng = random.new(seed)
+    make_known(["x", "y"].flat_map(world => List.filled_by(tag_count, tag => "{world}{tag}")))
+    second_day = "from=2027-03-02&to=2027-03-02"
+    queries = ["by=stories", "by=thanks", second_day, "{second_day}&by=thanks"]
+    for step in 0..48 {
+      wait(if step == 24 { day } else { 5m })
+      post_in_both(edit rng, is_spam: false)
+      (link, name) = (random_link(edit rng), "x{rng.below(4)}")
+      match rng.below(6) {
+        0 => for world in ["x", "y"] {
+          action = if link.is_merge { "merge" } else { "nest" }
+          _ = propose(action, "{world}{link.tag}", "{world}{link.target}")
+        }
+        1 | 2 => post_in_both(edit rng, is_spam: true)
+        3 => _ = post_mark(["story", "reader"][rng.below(2)], name, rng.below(2) == 0)
+        4 => _ = post_change("/restorations", name)
+        else => {
+          // A removal never puts a tag on the trending list.
+          listed = queries.map(query => trending(query))
+          _ = post_change("/removals", name)
+          for i, query in queries { expect trending(query).all(tag => listed[i].has(tag)) }
+        }
+      }
+    }
+
+    _ = post_mark("story", "xspam", true)
+    mark("reader", "xbot")
+    for number in 0..4 {
+      _ = post_change("/restorations", "x{number}")
+      for kind in ["story", "reader"] { _ = post_mark(kind, "x{number}", false) }
+    }
+
+    // Growth keeps a removal's history, but not for a period that has both it and its restoration.
+    for report in ["counts?", "counts?arrangement=0&", "trend?", "growth?"] {
+      for tag in 0..tag_count {
+        expect archive().get("/{report}tag=x{tag}").body.replace(`"x`, `"y`)
+          == archive().get("/{report}tag=y{tag}").body
+      }
+    }
+
+    for query in queries { expect_same_trending(query) }
   })
 }
 
