@@ -63,12 +63,13 @@ pub fn Removals.latest(self, number: StoryNumber) -> (Moment, Bool)? {
 pub fn Removals.has(self, number: StoryNumber) -> Bool {
   claim result == @stands(number)
 
-  @latest(number) is some((_, true))
+  @changes.size() > 0 and @latest(number) is some((_, true))
 }
 
 pub fn Removals.had_before(self, number: StoryNumber, moment: Moment) -> Bool {
   claim result == @stood_before(number, moment)
 
+  if @changes.size() == 0 { return false }
   earlier = @changes.all().under(number).before((number, moment))
   earlier.reversed().limit(1).to_list() is [(_, true)]
 }

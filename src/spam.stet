@@ -37,16 +37,22 @@ pub fn Spam.set_reader(edit self, reader: Text, is_spam: Bool) {
 pub fn Spam.has_story(self, number: StoryNumber) -> Bool {
   claim result == @marks_story(number)
 
-  @stories.has(number)
+  @stories.size() > 0 and @stories.has(number)
 }
 
 pub fn Spam.has_reader(self, reader: Text) -> Bool {
   claim result == @marks_reader(reader)
 
-  @readers.has(reader)
+  @readers.size() > 0 and @readers.has(reader)
 }
 
-pub fn Spam.reader_count(self) -> Int { @readers.size() }
+pub fn Spam.reader_count(self) -> Int {
+  claim every reader: Text {
+    if @marks_reader(reader) { result > 0 }
+  }
+
+  @readers.size()
+}
 
 pub fn Spam.marked_readers(self) -> List<Text> {
   claim result.all_distinct(reader => reader)

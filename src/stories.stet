@@ -312,6 +312,7 @@ pub fn Library.thanks_count(self, number: StoryNumber) -> Int {
 
   // This goes through the story's thanks or the marked readers, whichever are fewer.
   posted = @thanks.count_under(number)
+  if @spam.reader_count() == 0 { return posted }
   if posted < @spam.reader_count() { return @thanks_for(number).size }
   posted - @spam.marked_readers().count(reader => @thanks.has((number, reader)))
 }
@@ -381,6 +382,7 @@ fn Library.thanks_for(self, number: StoryNumber) -> List<Event> {
 
   spec var seen = List<(ThanksKey, Event)>()
   var found = List<Event>()
+  has_marks = @spam.reader_count() > 0  // Without any, no reader's name has to be read.
   for row in @thanks.all().under(number) {
     invariant are_storable(seen)
     invariant found == thanks_in(seen, number) and seen.all_distinct(it => it.0)
@@ -392,7 +394,7 @@ fn Library.thanks_for(self, number: StoryNumber) -> List<Event> {
           and not _rest.rows_left().has(key))
     }
 
-    if @spam.has_reader(row.key().1) { continue }
+    if has_marks and @spam.has_reader(row.key().1) { continue }
     spec seen = seen + [(row.key(), row.value())]
     found.push(row.value())
   }
