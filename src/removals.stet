@@ -70,8 +70,16 @@ pub fn Removals.had_before(self, number: StoryNumber, moment: Moment) -> Bool {
   claim result == @stood_before(number, moment)
 
   if @changes.size() == 0 { return false }
-  earlier = @changes.all().under(number).before((number, moment))
-  earlier.reversed().limit(1).to_list() is [(_, true)]
+  last = @changes.all().under(number).before((number, moment)).reversed().limit(1).to_list()
+  prove every (key, is_removed) in last {
+    key.0 == number and key.1 < moment and @posted(number, key.1) == is_removed
+  }
+
+  prove every at: Moment {
+    if at < moment and @posted(number, at) is not none { last.size == 1 and at <= last[0].0.1 }
+  }
+
+  last is [(_, true)]
 }
 
 // As with retaggings, a change may replace one row, and may remove none.

@@ -167,9 +167,16 @@ pub fn Library.retag(edit self, id: ArchiveId, tags: [TagId], at: Moment?, now: 
 fn Library.after_thanks(self, number: StoryNumber, now: Moment) -> Moment {
   claim @has_no_thanks_after(number, result)
 
-  events = @thanks.all().under(number).values()
   var latest = now
-  for event in events { latest = max(latest, event.at + 1us) }
+  for row in @thanks.all().under(number) {
+    invariant every reader: Text {
+      if @thanks.row((number, reader)) is some(event) {
+        event.at <= latest or _rest.rows_left().has((number, reader))
+      }
+    }
+
+    latest = max(latest, row.value().at + 1us)
+  }
 
   latest
 }
@@ -310,11 +317,27 @@ pub spec fn Library.thanks_total(self, number: StoryNumber) -> Int { @real_thank
 pub fn Library.thanks_count(self, number: StoryNumber) -> Int {
   claim result == @thanks_total(number)
 
-  // This goes through the story's thanks or the marked readers, whichever are fewer.
+  // Only the walk's plan tells a proof which rows `count_under` counts.
+  walk = @thanks.all().under(number)
   posted = @thanks.count_under(number)
-  if @spam.reader_count() == 0 { return posted }
-  if posted < @spam.reader_count() { return @thanks_for(number).size }
-  posted - @spam.marked_readers().count(reader => @thanks.has((number, reader)))
+  spec own = walk.plan.rows
+  prove posted == own.size()
+  proof @has_that_many_thanks(number, own.keys())
+  if @spam.reader_count() == 0 {
+    proof @marks_take_one_each(number, [])
+    return posted
+  }
+
+  // This goes through the story's thanks or the marked readers, whichever are fewer.
+  if posted < @spam.reader_count() {
+    keys = walk.keys()
+    proof @has_that_many_thanks(number, keys)
+    return keys.count(key => not @spam.has_reader(key.1))
+  }
+
+  marked = @spam.marked_readers()
+  proof @marks_take_one_each(number, marked)
+  posted - marked.count(reader => @thanks.has((number, reader)))
 }
 
 pub fn Library.story(self, number: StoryNumber) -> Story {

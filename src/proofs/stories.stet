@@ -49,6 +49,55 @@ proof fn filters_join(
     == rows.filter(row => row.0.0 == number and is_wanted(row.1)).map(row => row.1)
 }
 
+spec fn Library.posted_total(self, number: StoryNumber) -> Int {
+  @thanks.entries().count(row => row.0.0 == number)
+}
+
+proof fn Library.has_that_many_thanks(self, number: StoryNumber, keys: [ThanksKey]) {
+  require keys.all_distinct(key => key)
+  require every key in keys { key.0 == number and @thanks.row(key) is not none }
+  require every (key, _) in @thanks.entries() {
+    if key.0 == number { keys.has(key) }
+  }
+
+  claim keys.size == @posted_total(number)
+  claim keys.count(key => not @spam.marks_reader(key.1)) == @thanks_total(number)
+
+  listed = @thanks.entries().filter(row => row.0.0 == number).map(row => row.0)
+  prove listed.all_distinct(key => key)
+  prove every key in listed { keys.has(key) }
+  prove every key in keys { listed.has(key) }
+  sums.same_members_permute(keys, listed)
+  prove keys.count(key => not @spam.marks_reader(key.1))
+    == listed.count(key => not @spam.marks_reader(key.1))
+}
+
+// Each marked reader who thanked the story takes away one of its thanks.
+proof fn Library.marks_take_one_each(self, number: StoryNumber, marked: [Text]) {
+  require marked.all_distinct(reader => reader)
+  require every reader in marked {
+    reader.size <= Size.max_items() and @spam.marks_reader(reader)
+  }
+
+  require every (key, _) in @thanks.entries() {
+    if @spam.marks_reader(key.1) { marked.has(key.1) }
+  }
+
+  claim @thanks_total(number)
+    == @posted_total(number) - marked.count(reader => @thanks.row((number, reader)) is not none)
+
+  rows = @thanks.entries().filter(row => row.0.0 == number and @spam.marks_reader(row.0.1))
+  prove @thanks_total(number) == @posted_total(number) - rows.size
+  (senders, found) =
+    (rows.map(row => row.0.1), marked.filter(reader => @thanks.row((number, reader)) is not none))
+  prove rows.all_distinct(row => row.0)
+  prove senders.all_distinct(reader => reader)
+  prove found.all_distinct(reader => reader)
+  prove every reader in senders { found.has(reader) }
+  prove every reader in found { senders.has(reader) }
+  sums.same_members_permute(senders, found)
+}
+
 pub proof fn Library.lists_each_story_once(self) {
   claim @numbers().all_distinct(number => number)
   claim every number: StoryNumber { @numbers().has(number) == (@stories.row(number) is not none) }
