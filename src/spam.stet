@@ -16,20 +16,27 @@ pub spec fn Spam.marks_story(self, number: StoryNumber) -> Bool { @stories.row(n
 
 pub spec fn Spam.marks_reader(self, reader: Text) -> Bool { @readers.row(reader) is not none }
 
+// Whether this is `earlier` with that story's mark made or cleared, and no other.
+pub spec fn Spam.sets_story(self, earlier: Spam, number: StoryNumber, is_spam: Bool) -> Bool {
+  @marks_story(number) == is_spam
+    and @stories.differs_only_at(earlier.stories, number)
+    and identical(@readers, earlier.readers)
+}
+
+pub spec fn Spam.sets_reader(self, earlier: Spam, reader: Text, is_spam: Bool) -> Bool {
+  @marks_reader(reader) == is_spam
+    and @readers.differs_only_at(earlier.readers, reader)
+    and identical(@stories, earlier.stories)
+}
+
 pub fn Spam.set_story(edit self, number: StoryNumber, is_spam: Bool) {
-  claim identical(@readers, old @readers)
-  claim every other: StoryNumber {
-    @marks_story(other) == if other == number { is_spam } else { (old self).marks_story(other) }
-  }
+  claim @sets_story(old self, number, is_spam)
 
   if is_spam { @stories.put(number, ()) } else { @stories.remove(number) }
 }
 
 pub fn Spam.set_reader(edit self, reader: Text, is_spam: Bool) {
-  claim identical(@stories, old @stories)
-  claim every other: Text {
-    @marks_reader(other) == if other == reader { is_spam } else { (old self).marks_reader(other) }
-  }
+  claim @sets_reader(old self, reader, is_spam)
 
   if is_spam { @readers.put(reader, ()) } else { @readers.remove(reader) }
 }

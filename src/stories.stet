@@ -265,6 +265,12 @@ pub fn Library.set_removed(edit self, id: ArchiveId, is_removed: Bool, at: Momen
     }
   }
 
+  // A removal brings no story back, and a restoration takes none down.
+  claim every number: StoryNumber {
+    @removals.stands(number) == earlier.removals.stands(number)
+      or @removals.stands(number) == is_removed
+  }
+
   (number, story) = @stories.find(it => it.id, id) else fail Refusal.unknown_story
   then = if at is some(given) {
     story.checked_date(given, now)
@@ -281,7 +287,7 @@ pub fn Library.mark_story(edit self, id: ArchiveId, is_spam: Bool) {
   claim identical(self, Library { ..earlier, spam: @spam })
   claim if succeeds {
     any number: StoryNumber {
-      @stories.row(number)?.id == id and @spam.marks_story(number) == is_spam
+      @stories.row(number)?.id == id and @spam.sets_story(earlier.spam, number, is_spam)
     }
   }
 
@@ -291,7 +297,7 @@ pub fn Library.mark_story(edit self, id: ArchiveId, is_spam: Bool) {
 
 pub fn Library.mark_reader(edit self, reader: ArchiveId, is_spam: Bool) {
   claim identical(self, Library { ..old self, spam: @spam })
-  claim @spam.marks_reader(reader) == is_spam
+  claim @spam.sets_reader(old @spam, reader, is_spam)
 
   @spam.set_reader(reader, is_spam)
 }
@@ -362,6 +368,24 @@ pub spec fn Library.events_of(self, measure: Measure, number: StoryNumber) -> Li
     :stories => if @stories.row(number) is some(story) { [story.published] } else { [] }
     :thanks => @real_thanks(number)
   }
+}
+
+// Every report is made from these events. They're all that was posted but spam, and no spam.
+pub proof fn Library.spam_is_no_event(self, number: StoryNumber, event: Event) {
+  spec is_real = not @spam.marks_story(number)
+  claim @events_of(:stories, number).has(event)
+    == (is_real and @stories.row(number)?.published == event)
+  claim @events_of(:thanks, number).has(event)
+    == (is_real and any reader: Text {
+      @thanks.row((number, reader)) == event and not @spam.marks_reader(reader)
+    })
+
+  claim if is_real { @thanks_total(number) == @events_of(:thanks, number).size }
+}
+
+// Whether the same publications, retaggings and thanks were posted to both.
+pub spec fn Library.has_posts_of(self, other: Library) -> Bool {
+  identical(self, Library { ..other, removals: @removals, spam: @spam })
 }
 
 spec fn thanks_in(rows: [(ThanksKey, Event)], number: StoryNumber) -> List<Event> {

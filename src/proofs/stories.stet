@@ -98,6 +98,25 @@ proof fn Library.marks_take_one_each(self, number: StoryNumber, marked: [Text]) 
   sums.same_members_permute(senders, found)
 }
 
+pub proof fn Library.has_the_same_events(self, other: Library) {
+  require @has_posts_of(other)
+  require every number: StoryNumber { @spam.marks_story(number) == other.spam.marks_story(number) }
+  require every reader: Text {
+    @spam.marks_reader(reader) == other.spam.marks_reader(reader)
+  }
+
+  claim every number: StoryNumber { @thanks_total(number) == other.thanks_total(number) }
+  claim every measure: Measure, number: StoryNumber {
+    identical(@events_of(measure, number), other.events_of(measure, number))
+  }
+
+  filter_same(
+    @thanks.entries(),
+    row => not @spam.marks_reader(row.0.1),
+    row => not other.spam.marks_reader(row.0.1),
+  )
+}
+
 pub proof fn Library.lists_each_story_once(self) {
   claim @numbers().all_distinct(number => number)
   claim every number: StoryNumber { @numbers().has(number) == (@stories.row(number) is not none) }
