@@ -57,6 +57,7 @@ pub proof fn trending_keeps_no_trace(subject: Subject, plain: Library, tag: TagI
   require stand_alike(subject.library, plain)
   claim agree_on(subject, Subject { ..subject, library: plain }, tag)
 
+  // Neither has earned more than the other.
   removals_only_lower(subject, plain, tag)
   removals_only_lower(Subject { ..subject, library: plain }, subject.library, tag)
 }

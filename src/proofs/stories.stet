@@ -64,12 +64,8 @@ proof fn Library.has_that_many_thanks(self, number: StoryNumber, keys: [ThanksKe
   claim keys.count(key => not @spam.marks_reader(key.1)) == @thanks_total(number)
 
   listed = @thanks.entries().filter(row => row.0.0 == number).map(row => row.0)
-  prove listed.all_distinct(key => key)
-  prove every key in listed { keys.has(key) }
   prove every key in keys { listed.has(key) }
   sums.same_members_permute(keys, listed)
-  prove keys.count(key => not @spam.marks_reader(key.1))
-    == listed.count(key => not @spam.marks_reader(key.1))
 }
 
 // Each marked reader who thanked the story takes away one of its thanks.
@@ -87,14 +83,9 @@ proof fn Library.marks_take_one_each(self, number: StoryNumber, marked: [Text]) 
     == @posted_total(number) - marked.count(reader => @thanks.row((number, reader)) is not none)
 
   rows = @thanks.entries().filter(row => row.0.0 == number and @spam.marks_reader(row.0.1))
-  prove @thanks_total(number) == @posted_total(number) - rows.size
   (senders, found) =
     (rows.map(row => row.0.1), marked.filter(reader => @thanks.row((number, reader)) is not none))
-  prove rows.all_distinct(row => row.0)
-  prove senders.all_distinct(reader => reader)
   prove found.all_distinct(reader => reader)
-  prove every reader in senders { found.has(reader) }
-  prove every reader in found { senders.has(reader) }
   sums.same_members_permute(senders, found)
 }
 
