@@ -1,6 +1,6 @@
 # Totals Under Changing Tags
 
-An HTTP service that counts a fan fiction archive's stories and readers' thanks by tag, while volunteers merge, separate and nest the tags. It serves counts and trends under today's arrangement or an earlier one, splits growth into new writing and reorganization, and previews merges. SPEC.md is the brief, and NOTES.md has the finer rules.
+An HTTP service that counts a fan fiction archive's stories and readers' thanks by tag, while volunteers merge, separate and nest the tags. It serves counts and trends under today's arrangement or an earlier one, splits growth into new writing and reorganization, and previews merges. The archive can take stories and spam down, and put them back. SPEC.md is the brief, and NOTES.md has the finer rules.
 
 ## Running it
 
@@ -32,11 +32,14 @@ Each setting is a comma-separated list of `name:token`. The server listens on `H
 | `POST /publications` | archive | `story`, `tags`, [`at`] | 204 |
 | `POST /retaggings` | archive | `story`, all of its `tags`, [`at`] | 204 |
 | `POST /thanks` | archive | `story`, `reader`, [`at`] | `counted`, which is false for a repeat |
+| `POST /removals` | archive | `story`, [`at`] | 204, even for a repeat |
+| `POST /restorations` | archive | `story`, [`at`] | 204, even for a repeat |
+| `POST /spam` | archive | `spam` (true to mark, false to clear), and either `story` or `reader` | 204, even for a repeat. With both or neither, 400 `bad_mark` |
 | `POST /decisions` | volunteer | `action`, `tag`, `target` | 201, and the new `arrangement` |
 | `GET /merge-preview` | volunteer | `tag`, `target` | The main tags whose counts would change, with both counts, or the merge's refusal |
 | `GET /counts` | either | `tag`, [`arrangement`] | Its `main_tag`, `stories` and `thanks` |
 | `GET /trend` | either | `tag`, [`from`, `to`, `arrangement`] | Its new stories and thanks on each day |
-| `GET /growth` | either | `tag`, [`from`, `to`] | Its counts `before` and `after`, and the difference as what's new and `reorganization` |
+| `GET /growth` | either | `tag`, [`from`, `to`] | Its counts `before` and `after`, and the difference as what's new, `reorganization`, `restored` and `removed` |
 | `GET /trending` | either | [`by`, `from`, `to`, `arrangement`, `limit`] | The rising main tags, steepest first. `by` is `stories` or `thanks` |
 | `GET /decisions` | either | [`tag`, `after`, `limit`] | The decisions in order, each with its `number`, and `undone_by` if it was undone |
 | `GET /healthz` | anyone | | 200 |
@@ -52,9 +55,17 @@ Each setting is a comma-separated list of `name:token`. The server listens on `H
 - A nesting that was undone later still counts for this. A merge that has been separated, in the report's arrangement, is treated as never made, even if the same two tags were merged again.
 - If the report's arrangement is older than the event, it stands in for the one at that moment.
 
-A tag *earns* an event if it had it, and the story counts under it in the end, by any path, even if it was out of the tag in between. For growth, the end is the tags and the arrangement at the period's end. For trending, it's the story's present tags and the report's arrangement. Growth calls what the tag earned new, and everything else reorganization. So a story that first comes under a tag by a later decision or retagging is reorganization for that tag.
+A tag *earns* an event if it had it, and the story counts under it in the end, by any path, even if it was out of the tag in between. For growth, the end is the tags and the arrangement at the period's end. For trending, it's the story's present tags and the report's arrangement. Growth calls what the tag earned new, and everything else, apart from removals and restorations, reorganization. So a story that first comes under a tag by a later decision or retagging is reorganization for that tag.
 
 A tag is trending if it earned more in the period (`recent`) than `previous`, which is for the equally long period before. That counts each event once, if the tag had it, or if the story's tags, then or now, are under the tag in the report's arrangement. So a merge or a nesting can return a tag to the list, by bringing back stories whose events it had, but never credits it with an event that happened outside it.
+
+**Removals.** A removed story and its thanks are in no count, trend or preview, under any arrangement. In the trending list, a story that's removed now earns nothing, whatever the period, but it still counts in `previous`.
+
+Growth keeps the history. `before` and `after` leave out the stories that stood removed at those moments, and what's new leaves out those that stood removed at the end. So `after` = `before` + new + `reorganization` + `restored` - `removed`.
+- `removed` is the part of `before` whose story stands removed at the period's end, whatever became of its tags.
+- `restored` is the part of `after` that's dated before the period, and whose story stood removed at its start, however it came under the tag.
+
+**Spam** was never real. A marked story and its thanks, and all of a marked reader's thanks, earlier or later, are left out of every number in every report. That includes past growth and `previous`, so a mark may list a tag that really rose. Everything that this page says of stories and thanks in a report is about those that aren't marked.
 
 **After a wrong clock.** A decision is dated by the server's clock, but never before the previous decision. So if one is made while the clock is ahead, every later one gets that date too, until the clock catches up. The service can't know which clock was right, so it accepts them, and warns. While any decision is dated more than a minute after its clock, the successful replies of `/counts`, `/trend`, `/growth`, `/trending` and `POST /decisions` have `decisions_ahead`, which is the number of such decisions, whatever was asked for. Otherwise the field is absent. A retry under an idempotency key gets its first reply, with the number as it was then.
 
@@ -67,34 +78,37 @@ Once the clock has caught up, the field goes, but the decisions keep their wrong
 
 ## What's proved
 The numbers are those of the rules in NOTES.md.
-- **Counts (1).** A tag's stories are exactly those with a tag from which some path leads up to it. Each counts once, and so do its thanks, in a count and in a trend. A story's tags are those of its latest retagging.
+- **Counts (1).** A tag's stories are exactly those that aren't removed or marked, and have a tag from which some path leads up to it. Each counts once, and so do its thanks, in a count and in a trend. A story's tags are those of its latest retagging.
 - **Undoing (2).** Take a merge, any other decisions that are accepted after it, and then its separation. A history with just those other decisions accepts them all. Both end with the same counts for every tag, and the same trending tags and numbers, if the same things were posted between the same decisions (src/undoing.stet). That's for the arrangement just after the separation.
 - **Trending (3, 9).** The tags found are exactly the main tags that earned more than `previous`, each once, with both numbers as defined above, out of all the stored events. Each had a publication or a thanks in the period, and had more of them than in the period before.
 - **Decisions (4).** No route can make a tag its own ancestor, even by way of a synonym, in today's arrangement or an earlier one. A decision is accepted unless it would do that, repeats a link that stands, merges synonyms or a tag that's already merged, or undoes a link that doesn't stand. A merge or a nesting adds just its own link, and an undoing removes just the one that it names.
-- **Growth (5, 8).** `before` and `after` are what the tag counted at the period's start and end, what's new is exactly what it earned, and reorganization is the rest. What a tag had is what it really counted at the time, however it was refiled afterward, unless a merge that stood then has been separated.
+- **Growth (5, 8).** `before` and `after` are what the tag counted at the period's start and end, what's new is exactly what it earned, `removed` and `restored` are as defined above, and reorganization is the rest. What a tag had is what it really counted at the time, however it was refiled afterward, unless a merge that stood then has been separated.
 - **Previews (6).** A preview is refused just when its merge would be, for the same reason. Otherwise it lists each main tag whose counts the real merge would change, with both counts, and no other.
-- **What's saved (7).** No route removes or rewrites a tag, a publication, a thanks or a decision, apart from marking a decision as undone. None removes a retagging, and one that replaces a retagging touches no other. This is also checked on every write. A retagging is saved under its own story and time, and a repeated thanks changes nothing. An undated thanks follows the story's retaggings, and an undated retagging never goes before its thanks.
+- **What's saved (7).** No route removes or rewrites a tag, a publication, a thanks or a decision, apart from marking a decision as undone. None removes a retagging, a removal or a restoration, and one that replaces such a row touches no other of its kind. This is also checked on every write. A retagging is saved under its own story and time, and a repeated thanks changes nothing. An undated thanks follows the story's retaggings, and an undated retagging never goes before its thanks.
+- **Removals (13, 14).** A removal or a restoration is saved under its own story and time, and changes nothing else. The latest by time decides, and an undated one always takes effect. No removal makes a tag rise, for any period or arrangement. Given the same stored publications, retaggings and thanks, the counts, the events in a trend and the trending tags and numbers depend only on what's removed and marked now (src/restoring.stet). That posts are accepted and dated the same with or without a removal or a mark is only tested.
+- **Spam (15).** Making or clearing a mark changes that mark and nothing else. Counts, trends, growth, previews and the trending list are worked out from just the publications and thanks that aren't marked.
 - **Query fields (10).** No route but `/healthz` succeeds until its query has passed the check for unknown fields. Nor does it call the store's `read` or `write` before then. That the check refuses just the right names is only tested.
 
 **Where the proofs stop.**
 - They take the store's word for its tables. That its walks by time keep to their range and repeat no thanks is checked as the trending list reads them.
 - They start from a tag's number, an arrangement's number, a period and the stored rows. Getting those from a request is only tested, and so are which arrangement stood at a given time or event, and which day a moment falls on.
-- They don't say which posts are accepted, that an undated thanks or retagging is put no later than it has to be, or how long a report takes. Those are only tested.
+- They don't say which posts are accepted, that an undated post is put no later than it has to be, that an undated removal or restoration follows the publication, or how long a report takes. Those are only tested.
 - They end at a report's numbers. The tags' names, `main_tag`, the order of a list, its `limit` and the JSON are only tested.
 - A new store starts with no cycle and with each story's tags agreeing with its retaggings, and every route keeps it so. Several proofs rely on that, and nothing checks it of data that's already on disk.
 
 ## What's only tested
-- Every report is compared with a plain model (src/model.tests) on random histories, sent over HTTP. Some histories come in bursts that share a millisecond, with events dated ahead, even into the next day, and a clock that's set back. Those runs also check that a merge or a nesting only puts a tag on the trending list by bringing back events that it had.
+- Every report is compared with a plain model (src/model.tests) on random histories with removals and marks, sent over HTTP. Some histories come in bursts that share a millisecond, with events dated ahead, even into the next day, and a clock that's set back. Those runs also check that a merge or a nesting only puts a tag on the trending list by bringing back events that it had.
 - Without the model, a story is refiled at random, and each tag over it has to keep as new just the events that raised its count when they were posted. In the same way, a tag that's listed as trending has to have had more than in the period before.
 - Two sets of tags get the same random history, except for one merge. Once it's separated, their counts, growth and trending rows have to be the same.
-- Simulations check that crashes and disk faults lose no acknowledged thanks or retagging and repeat no decision, and that volunteers who act at once can't make a cycle.
+- In the same way, one set also gets spam that's marked in the end, and removals and marks that are undone. Both have to give the same replies to their posts and end with the same reports, and no removal may list a tag.
+- Simulations check that crashes and disk faults lose no acknowledged thanks, retagging, removal, restoration or mark and repeat no decision, and that volunteers who act at once can't make a cycle.
 - `decisions_ahead` (11) is compared with the listed decisions' dates while the clock jumps at random. Whenever it's absent there, growth and today's arrangement by date have to agree with the counts.
 - Tags that were first typed in a random order and case have to come in one order, in the trending list and in a preview (12).
 - Every route that the server has is sent its own query fields, every other route's, and some near misses.
 - Plain tests cover who may call what, how tags are spelled, which posts are refused, and that a preview saves nothing.
-- Scripts run the built server on the largest request, on 110,000 posts with idempotency keys, and on stories that were retagged 500 times, where no report may take much longer than the posting did.
+- Scripts run the built server on the largest request, on 110,000 posts with idempotency keys, on a bot that thanked 20,000 stories, and on stories that were retagged 500 times, where no report may take much longer than the posting did.
 
 ## Size
-All of the data is in memory, along with a day's idempotency keys, and each write is on disk before its reply. With 150,000 stories of ten tags each, 600,000 thanks and 56,000 decisions, the server took 200 MB on four cores. A small tag's reports took about 1 ms, and those of a tag over every story 0.3 to 1.9 s. With half of the stories, all of the thanks and all of the decisions in one week, its trending list took 1 to 2 s by stories, or 2 to 3.5 s by thanks. Nothing is cached.
+All of the data is in memory, along with a day's idempotency keys, and each write is on disk before its reply. With 150,000 stories of ten tags each, 600,000 thanks and 56,000 decisions, the server took 200 MB on four cores. A small tag's reports took about 1 ms, and those of a tag over every story 0.3 to 1.9 s. With half of the stories, all of the thanks and all of the decisions in one week, its trending list took 1 to 2 s by stories, or 2 to 3.5 s by thanks. Nothing is cached. With 150,000 stories, marking a reader who had thanked them all took 5 ms. With 20,000 marked readers, 15,000 marked stories and 30,000 removed ones, the broadest tag's reports took up to twice as long as with none.
 
 A report gets 30 s and 256 MB, so a trending list with more than about 480,000 such stories in its two periods gets 507. If one caller asks for many slow reports at once, some get 429: 8 all finished, and of 40, about half did.
