@@ -25,6 +25,8 @@ None.
     would have existed without that removal or mark, whatever was posted or decided in between.
 14. A removal never puts a tag on the trending list, apart from making room under `limit`.
 15. Marked spam adds to no number in any report.
+16. A promotion changes no tag's counts, trend or growth.
+17. A tag and its synonyms have exactly one main tag, which is one of them.
 
 ## Other rules
 The owner has settled these five:
@@ -63,11 +65,18 @@ The rest:
   alphabet, so "é" comes after "z". `limit` cuts the list after that.
 - A tag exists once a story or a decision has named it. A report on any other gets 404.
 - Synonyms have the same counts, whichever of them a story or a nesting named.
-- A tag is merged into at most one other at a time. Merging it into a synonym is allowed, and it
-  goes with that synonym if they're separated from the rest.
+- Only a main tag can be merged, and it takes its synonyms along. Merging it into a synonym is
+  allowed, and it goes with that synonym if they're separated from the rest.
+- After a separation, each side has the main tag that it would have had without that merge (rule 2).
+  So a promotion only holds among the tags that were its synonyms then by merges that still stand,
+  and an earlier promotion on the other side comes back.
+- A promotion isn't undone, and a listed one keeps the `target` that it replaced at the time, even
+  after a separation. An earlier arrangement keeps the main tags that it had.
+- A promotion may put its tag on the trending list, or take the old main tag off, but each tag's
+  `recent` and `previous` stay as they were.
 - A tag can't be merged with one that's above or below it, until it's unnested.
-- An undoing has to name the same two tags as the decision did, and not their synonyms. Any
-  volunteer may undo any decision.
+- An undoing has to name the same two tags as the decision did, in the same order, and not their
+  synonyms, whichever has been promoted since. Any volunteer may undo any merge or nesting.
 - Decisions can't be backdated, so stories that are imported with earlier times reach a broad tag by
   reorganization.
 - A story is published once. A reader's thanks for it count once, at the time that was posted first.
