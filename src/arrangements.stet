@@ -2,7 +2,7 @@
 //
 // A merge or a nesting is a link between the two tags that it named. Nothing is ever rewritten to
 // point at a main tag, so a link that's undone leaves no trace in any other.
-part proofs/arrangements, proofs/cycles, proofs/undoing
+part synonyms, proofs/arrangements, proofs/cycles, proofs/undoing
 
 import server/store
 import ./spans { Span, SpanSet }
@@ -36,8 +36,8 @@ fn Decision.span(self, number: Version, seen_from: Version) -> Span {
   Span { start: number, end: if has_linked { @undone_by else seen_from + 1 } else { number } }
 }
 
-// A nesting leads up from its tag to its target. A merge leads up and down both ways.
-pub type Direction = up | down
+// A nesting leads up from its tag to its target. A merge leads up, down and across, both ways.
+pub type Direction = up | down | across
 
 data DecisionIndexes {
   at: store.Index<Moment>,
@@ -113,6 +113,7 @@ pub spec fn Arrangements.crosses(self, way: Way, link: Version, from: TagId, to:
   not @is_separated(way.seen_from, link) and match way.direction {
     :up => @joins(way.version, link, from, to)
     :down => @joins(way.version, link, to, from)
+    :across => @joins(way.version, link, from, to) and @entry(link)?.action == :merge
   }
 }
 
@@ -219,7 +220,7 @@ fn Arrangements.follow_links(
   }
 
   rows = match direction {
-    :up => @decisions.all_with_key(it => it.up_from, tag).to_list()
+    :up | :across => @decisions.all_with_key(it => it.up_from, tag).to_list()
     :down => @decisions.all_with_key(it => it.down_from, tag).to_list()
   }
 
@@ -232,6 +233,7 @@ fn Arrangements.follow_links(
           }))
     }
 
+    if direction is :across and link.action is not :merge { continue }
     neighbor = if link.tag == tag { link.target } else { link.tag }
     span = link.span(number, seen_from)
     prove every to: TagId, version: Version {
@@ -278,21 +280,21 @@ pub spec fn is_found(found: Map<TagId, SpanSet>, tag: TagId, version: Int) -> Bo
 }
 
 // All the tags that `starts` lead to in any arrangement from `oldest` to `newest`, including those
-// and their synonyms. Each comes with the arrangements in which they do, as seen from `newest`.
+// and their synonyms. Each comes with the arrangements in which they do, as seen from `seen_from`.
 pub fn Arrangements.walk_history(
   self,
   oldest: Version,
   newest: Version,
+  seen_from: Version,
   direction: Direction,
   starts: [TagId],
 ) -> Map<TagId, SpanSet> {
-  spec walk = Walk { oldest, newest, direction, starts }
-  require oldest <= newest
+  spec walk = Walk { oldest, newest, seen_from, direction, starts }
+  require oldest <= newest <= seen_from
   claim every tag: TagId, version: Version {
     is_found(result, tag, version)
-      == (oldest <= version <= newest and any start in starts {
-        @reaches(Way { version, seen_from: newest, direction }, start, tag)
-      })
+      == (oldest <= version <= newest
+        and any start in starts { @reaches(Way { version, seen_from, direction }, start, tag) })
   }
 
   all = SpanSet.of(Span { start: oldest, end: newest + 1 })
@@ -339,7 +341,7 @@ pub fn Arrangements.walk_history(
 
       if record(edit found, next, arrivals) {
         proof @links_lead_further(walk, next)
-        @follow_links(newest, direction, next, found[next], edit waiting)
+        @follow_links(seen_from, direction, next, found[next], edit waiting)
       }
     }
   }
@@ -368,7 +370,7 @@ pub fn Arrangements.walk(
 
   claim result.all_distinct(tag => tag)
 
-  @walk_history(version, version, direction, starts).keys()
+  @walk_history(version, version, version, direction, starts).keys()
 }
 
 // The tags that count under `broad`.

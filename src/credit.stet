@@ -90,7 +90,7 @@ pub fn scope_of(
     arrangements.down_mirrors_up(then, version)
   }
 
-  Scope { version, under: arrangements.walk_history(oldest, version, :down, [tag]) }
+  Scope { version, under: arrangements.walk_history(oldest, version, version, :down, [tag]) }
 }
 
 // The tags that count here in the report's arrangement.

@@ -1,10 +1,16 @@
 // Why a walk finds exactly the tags that a path leads to, and how paths are joined and reversed.
 part of arrangements
 
-spec data Walk { oldest: Int, newest: Int, direction: Direction, starts: List<TagId> }
+spec data Walk {
+  oldest: Int,
+  newest: Int,
+  seen_from: Int,
+  direction: Direction,
+  starts: List<TagId>,
+}
 
 spec fn Walk.way(self, version: Int) -> Way {
-  Way { version, seen_from: @newest, direction: @direction }
+  Way { version, seen_from: @seen_from, direction: @direction }
 }
 
 spec fn has_arrived(waiting: Arrivals, tag: TagId, version: Int) -> Bool {
