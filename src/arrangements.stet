@@ -1,7 +1,8 @@
 // The volunteers' decisions, and the arrangements of the tags that they make.
 //
 // A merge or a nesting is a link between the two tags that it named. Nothing is ever rewritten to
-// point at a main tag, so a link that's undone leaves no trace in any other.
+// point at a main tag, so a link that's undone leaves no trace in any other. A promotion isn't a
+// link, and only changes which synonym is the main tag (synonyms.stet).
 part synonyms, proofs/arrangements, proofs/cycles, proofs/undoing
 
 import server/store
@@ -11,9 +12,10 @@ import ./tags { TagId }
 // Decisions are numbered from 1. Arrangement n is how the tags stood after decision n.
 pub type Version = Int
 
-pub type Action = merge | separate | nest | unnest
+pub type Action = merge | separate | nest | unnest | promote
 
-// `tag` is merged into `target` or nested under it, or else that link is undone.
+// `tag` is merged into `target` or nested under it, or else that link is undone. A promotion's
+// `target` is the main tag that it replaced at the time, and is only for showing.
 pub data Decision {
   action: Action,
   tag: TagId,
@@ -45,6 +47,7 @@ data DecisionIndexes {
   tag: store.Index<TagId>,
   up_from: store.Index<TagId>,
   down_from: store.Index<TagId>,
+  promoted: store.Index<TagId>,
 }
 
 DecisionIndexes is store.Indexes<Version, Decision> {
@@ -52,6 +55,7 @@ DecisionIndexes is store.Indexes<Version, Decision> {
     @at.add(decision.at)
     @names.add(decision.tag)
     @names.add(decision.target)
+    if decision.action is :promote { return @promoted.add(decision.tag) }
     @tag.add(decision.tag)
     @up_from.add(decision.tag)
     @down_from.add(decision.target)
@@ -77,7 +81,7 @@ pub spec fn is_link(action: Action, tag: TagId, target: TagId, lower: TagId, upp
   match action {
     :nest => (tag, target) == (lower, upper)
     :merge => (tag, target) == (lower, upper) or (tag, target) == (upper, lower)
-    :separate | :unnest => false
+    :separate | :unnest | :promote => false
   }
 }
 
@@ -423,39 +427,12 @@ fn Arrangements.find_link(self, action: Action, tag: TagId, target: TagId) -> Ve
   none
 }
 
-// Whether `tag` isn't merged into another.
-pub spec fn Arrangements.is_main(self, version: Int, tag: TagId) -> Bool {
-  every link: Version {
-    if @decisions.row(link) is some(decision)
-        and decision.action is :merge
-        and decision.tag == tag {
-      not @joins(version, link, tag, decision.target)
-    }
-  }
-}
-
-pub fn Arrangements.merged_into(self, version: Version, tag: TagId) -> TagId? {
-  claim (result is none) == @is_main(version, tag)
-
-  for (number, link) in @decisions.all_with_key(it => it.tag, tag).to_list() {
-    if link.action is :merge and link.stands(number, version) { return link.target }
-  }
-
-  none
-}
-
-// The one among a tag's synonyms that isn't merged into another.
-pub fn Arrangements.main_tag(self, version: Version, tag: TagId) -> TagId {
-  var main = tag
-  while @merged_into(version, main) is some(target) { main = target }
-  main
-}
-
 pub type Refusal =
   | own_ancestor
   | already_synonyms
   | already_merged
   | already_nested
+  | already_main
   | not_merged
   | not_nested
 
@@ -470,6 +447,7 @@ pub spec fn Arrangements.refusal(self, action: Action, tag: TagId, target: TagId
     :nest if @has_link(:nest, tag, target) => :already_nested
     :separate if not @has_link(:merge, tag, target) => :not_merged
     :unnest if not @has_link(:nest, tag, target) => :not_nested
+    :promote if @is_main(@latest(), tag) => :already_main
     else => none
   }
 }
@@ -542,7 +520,7 @@ fn Arrangements.merge_refusal(self, tag: TagId, target: TagId) -> Refusal? {
   (is_below, is_above) = (@counts_under(tag, target), @counts_under(target, tag))
   if is_below and is_above { return :already_synonyms }
   if is_below or is_above { return :own_ancestor }
-  if @merged_into(@latest(), tag) is not none { :already_merged } else { none }
+  if @is_main_today(tag) { none } else { :already_merged }
 }
 
 fn Arrangements.nest_refusal(self, tag: TagId, target: TagId) -> Refusal? {
@@ -610,6 +588,7 @@ pub fn Arrangements.decide(
     :nest => if @nest_refusal(tag, target) is some(refusal) { fail refusal }
     :separate => @undo(@find_link(:merge, tag, target) else fail Refusal.not_merged, number)
     :unnest => @undo(@find_link(:nest, tag, target) else fail Refusal.not_nested, number)
+    :promote => if @is_main_today(tag) { fail Refusal.already_main }
   }
 
   // `before` relies on the times being in order, even if the clock is set back.
@@ -617,6 +596,11 @@ pub fn Arrangements.decide(
   @decisions.insert(number, Decision { action, tag, target, by, at })
   proof if earlier.is_valid() { @stays_valid(earlier, action, tag, target) }
   number
+}
+
+// Makes `tag` the main tag of its synonyms, and returns the decision's number.
+pub fn Arrangements.promote(edit self, tag: TagId, by: Str, now: Moment) -> Version {
+  @decide(:promote, tag, @main_tag(@latest(), tag), by, now)
 }
 
 fn Arrangements.undo(edit self, link: Version, by: Version) {

@@ -1338,6 +1338,135 @@ test "a removal, a mark and a thanks that come at once each take effect" {
   })
 }
 
+fn post_promotion(tag: Str) -> Reply {
+  client("vera").post("/decisions", json.object().put("action", "promote").put("tag", tag).finish())
+}
+
+// Returns the new arrangement.
+fn promote(tag: Str) -> Int {
+  reply = post_promotion(tag)
+  expect reply.status() == 201
+  reply.int_at("arrangement")
+}
+
+fn main_tag(tag: Str) -> Text { counts(tag).text_at("main_tag") }
+
+fn promote_spirk() {
+  decide("nest", "Kirk/Spock", "Star Trek")
+  for tag in ["Spirk", "K/S"] { decide("merge", tag, "Kirk/Spock") }
+  for story in ["1", "2"] { publish(story, ["Spirk"]) }
+  publish("3", ["Kirk/Spock"])
+  _ = thank("1", "ann")
+  expect promote("Spirk") == 4
+}
+
+test "a promoted tag is the main tag of its synonyms, and the new writing stays new" {
+  with_server(() => {
+    promote_spirk()
+    for _ in 0..2 {
+      for tag in ["Spirk", "K/S", "Kirk/Spock"] {
+        expect main_tag(tag) == "Spirk" and both_counts(tag) == (3, 1)
+      }
+
+      expect trending_rows() == [("Spirk", 3, 0), ("Star Trek", 3, 0)]
+      expect growth_of("Star Trek") == [0, 3, 0, 3]
+      kill()
+      start([])
+    }
+
+    expect archive().get("/counts?tag=Spirk&arrangement=3").text_at("main_tag") == "Kirk/Spock"
+    expect trending("arrangement=3") == ["Kirk/Spock", "Star Trek"]
+  })
+}
+
+test "a promotion is listed with the main tag that it replaced, and found by either" {
+  with_server(() => {
+    promote_spirk()
+    for tag in ["Kirk/Spock", "Spirk"] {
+      listed = archive().get("/decisions?tag={tag}&after=3")
+      expect listed.int_at("decisions.size") == 1 and listed.int_at("decisions.0.number") == 4
+      expect ["action", "tag", "target", "by"].map(field => listed.text_at("decisions.0.{field}"))
+        == ["promote", "Spirk", "Kirk/Spock", "vera"]
+    }
+
+    expect archive().get("/decisions?tag=K/S&after=3").int_at("decisions.size") == 0
+  })
+}
+
+test "a promoted tag is previewed and merged as a main tag, and the old one as a synonym" {
+  with_server(() => {
+    promote_spirk()
+    publish("4", ["Space Husbands"])
+    previewed = preview("Space+Husbands", "Kirk/Spock")
+    expect previewed.text_at("main_tag") == "Spirk"
+    expect changed_tags(previewed) == ["Space Husbands", "Spirk", "Star Trek"]
+    for i, before in [1, 3, 3] {
+      expect previewed.int_at("changes.{i}.before.stories") == before
+      expect previewed.int_at("changes.{i}.after.stories") == 4
+    }
+
+    expect refusal(propose("merge", "Kirk/Spock", "Space Husbands")) == "409 already_merged"
+    expect refusal(preview("Kirk/Spock", "Space+Husbands")) == "409 already_merged"
+
+    merged = propose("merge", "Spirk", "Space Husbands")
+    expect merged.status() == 201 and merged.int_at("arrangement") == 5
+    expect main_tag("K/S") == "Space Husbands" and stories_under("K/S") == 4
+    expect stories_under("Star Trek") == 4
+    expect promote(" kirk/spock") == 6
+    expect main_tag("Space Husbands") == "Kirk/Spock" and stories_under("Space Husbands") == 4
+    expect trending_rows() == [("Kirk/Spock", 3, 0), ("Star Trek", 3, 0)]
+  })
+}
+
+test "only a volunteer promotes, and only a synonym that exists, with no target" {
+  with_server(() => {
+    promote_spirk()
+    decide("merge", "Spirk", "Space Husbands")
+    expect promote("Kirk/Spock") == 6
+    saved = scenarios.stored_rows()
+    for tag in ["Kirk/Spock", "Star Trek"] {
+      expect refusal(post_promotion(tag)) == "409 already_main"
+    }
+
+    expect refusal(post_promotion("Nobody")) == "404 unknown_tag"
+    expect refusal(counts("Nobody")) == "404 unknown_tag"
+    vera = client("vera")
+    for tag in ["Spirk", "Nobody", "Star Trek"] {
+      reply = propose("promote", tag, "Kirk/Spock")
+      expect refusal(reply) == "400 bad_request" and reply.text_at("field") == "target"
+    }
+
+    for action in ["merge", "separate", "nest", "unnest"] {
+      for (query, target) in [("", ""), ("", `,"target":null`), ("?x=1", "")] {
+        reply =
+          vera.post("/decisions{query}", "\{\"action\":\"{action}\",\"tag\":\"Spirk\"{target}}")
+        expect reply.status() == 400
+        expect reply.body
+          == `{"error":"bad_request","message":"target: is needed","field":"target"}`
+      }
+    }
+
+    body = `{"action":"promote","tag":"Spirk","target":null}`
+    expect archive().post("/decisions", body).status() == 403
+    expect unknown_field(vera.post("/decisions?x=1", body)) == "x"
+    expect scenarios.stored_rows() == saved and counts("Spirk").int_at("arrangement") == 6
+    expect vera.post("/decisions", body).body == `{"arrangement":7}`
+  })
+}
+
+test "the trending list judges a promoted tag by its own numbers" {
+  with_server(() => {
+    _ = post_dated("/publications", "1", ["Jayvik"], days_ago(10))
+    for story in 2..=4 { publish("{story}", ["Jayvik"]) }
+    decide("merge", "Jayvik", "Jayce/Viktor")
+    for promoted in ["", "Jayvik", "Jayce/Viktor"] {
+      if promoted != "" { _ = promote(promoted) }
+      expect trending_rows() == if promoted == "Jayvik" { [("Jayvik", 3, 1)] } else { [] }
+      expect stories_under("Jayvik") == 4 and stories_under("Jayce/Viktor") == 4
+    }
+  })
+}
+
 // The rest of this file runs random histories on the server and on the model in model.tests.
 
 const quarter_day = one_day / 4

@@ -117,14 +117,14 @@ fn changes_among(
 
   claim every change in result { change.is_true(library, today, merged) }
 
+  main_tags = today.main_tags_among(today.latest(), tags)
   var changes = List<Change>()
-  for done, tag in tags {
+  for done, tag in main_tags {
     invariant every other: TagId {
-      (tags[..done].has(other) and is_changed(library, today, merged, other))
+      (main_tags[..done].has(other) and is_changed(library, today, merged, other))
         == any change in changes { change.tag == other }
     }
 
-    if today.merged_into(today.latest(), tag) is not none { continue }
     before = counts.count(library, today, today.latest(), tag)
     after = counts.count(library, merged, merged.latest(), tag)
     if before != after { changes.push(Change { tag, before, after }) }

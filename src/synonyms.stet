@@ -1,4 +1,7 @@
-// Which tags are synonyms.
+// Which tags are synonyms, and which of them is the main tag.
+//
+// That's never stored, since a separation has to leave the main tags that there would have been
+// without its merge. A promotion only holds among the tags that it would then have reached.
 part of arrangements
 
 // Whether merges join the two tags in the arrangement `version`, apart from those that have been
@@ -22,6 +25,109 @@ fn Arrangements.synonyms(self, version: Version, seen_from: Version, tags: [TagI
   @walk_history(version, version, seen_from, :across, tags).keys()
 }
 
+// Whether the decision `number` is a promotion of `tag`.
+spec fn Arrangements.promotes(self, number: Int, tag: TagId) -> Bool {
+  @entry(number) is some(entry) and entry.action is :promote and entry.tag == tag
+}
+
+// Whether it's a promotion of any tag that was then a synonym of `tag`, including that one.
+spec fn Arrangements.promotes_among(self, seen_from: Int, number: Int, tag: TagId) -> Bool {
+  @entry(number) is some(entry)
+    and entry.action is :promote
+    and @are_synonyms(number, seen_from, entry.tag, tag)
+}
+
+// Whether it merges `tag` into another, or promotes another in its place.
+spec fn Arrangements.demotes(self, seen_from: Int, number: Version, tag: TagId) -> Bool {
+  entry = @entry(number) else return false
+  if entry.tag == tag {
+    entry.action is :merge and not @is_separated(seen_from, number)
+  } else {
+    @promotes_among(seen_from, number, tag)
+  }
+}
+
+// Whether `tag` would be a main tag in the arrangement `version`, without the merges that have been
+// separated in `seen_from`. It is if it has been promoted since each decision that demoted it.
+spec fn Arrangements.leads(self, version: Int, seen_from: Int, tag: TagId) -> Bool {
+  every number: Version {
+    if number <= version and @demotes(seen_from, number, tag) {
+      any later: Version { number < later <= version and @promotes(later, tag) }
+    }
+  }
+}
+
+pub spec fn Arrangements.is_main(self, version: Int, tag: TagId) -> Bool {
+  @leads(version, version, tag)
+}
+
+data Promotion { number: Version, tag: TagId }
+
+// The last promotion of each synonym of `tags`, up to the arrangement `version`, oldest first.
+fn Arrangements.last_promotions(self, version: Version, tags: [TagId]) -> List<Promotion> {
+  if @decisions.all_by(it => it.promoted).limit(1).keys().is_empty() { return [] }
+  var found = List<Promotion>()
+  for tag in @synonyms(version, version, tags) {
+    numbers = @decisions.all_with_key(it => it.promoted, tag).through(version).reversed().limit(1)
+    found.push(Promotion { number: numbers.keys().first() else continue, tag })
+  }
+
+  found.sorted_by(promotion => promotion.number)
+}
+
+// For each synonym of `tags`, the last promotion among the synonyms that it had at the time.
+fn Arrangements.promotions_among(self, version: Version, tags: [TagId]) -> Map<TagId, Promotion> {
+  promotions = @last_promotions(version, tags)
+  var found = Map<TagId, Promotion>()
+  for promotion in reverse promotions {
+    // A later promotion that reached this tag reached all that this one did, so none is walked
+    // twice.
+    if found.has(promotion.tag) { continue }
+    for synonym in @synonyms(promotion.number, version, [promotion.tag]) {
+      _ = found.get_or_insert(synonym, promotion)
+    }
+  }
+
+  found
+}
+
+// The tag that `tag` has given way to, or none if it's a main tag. `last` is the last promotion
+// among its synonyms.
+fn Arrangements.successor(self, version: Version, tag: TagId, last: Promotion?) -> TagId? {
+  if last is some(promotion) and promotion.tag != tag { return promotion.tag }
+  for (number, link) in @decisions.all_with_key(it => it.tag, tag).after(last?.number).to_list() {
+    if link.action is :merge and link.stands(number, version) { return link.target }
+  }
+
+  none
+}
+
+// Those of `tags` that are main tags. Ask about many in one call, since it may walk their synonyms.
+pub fn Arrangements.main_tags_among(self, version: Version, tags: [TagId]) -> List<TagId> {
+  claim every tag: TagId {
+    result.has(tag) == (tags.has(tag) and @is_main(version, tag))
+  }
+
+  claim if tags.all_distinct(tag => tag) { result.all_distinct(tag => tag) }
+
+  promotions = @promotions_among(version, tags)
+  tags.filter(tag => @successor(version, tag, promotions.get(tag)) is none)
+}
+
+fn Arrangements.is_main_today(self, tag: TagId) -> Bool {
+  claim result == @is_main(@latest(), tag)
+
+  @main_tags_among(@latest(), [tag]).has(tag)
+}
+
+// The main tag among a tag's synonyms.
+pub fn Arrangements.main_tag(self, version: Version, tag: TagId) -> TagId {
+  promotions = @promotions_among(version, [tag])
+  var main = tag
+  while @successor(version, main, promotions.get(main)) is some(next) { main = next }
+  main
+}
+
 // Each decision is an action, a tag and a target.
 fn arranged(decisions: [(Action, TagId, TagId)]) -> Arrangements {
   var arrangements = Arrangements.new()
@@ -39,4 +145,38 @@ test "synonyms are joined by the merges that were made by then, and haven't been
   expect arrangements.synonyms(3, 4, [2]).sorted() == [1, 2, 3]
   expect arrangements.synonyms(3, 5, [2]) == [2]
   expect arrangements.synonyms(5, 5, [3, 9]).sorted() == [1, 3, 9]
+}
+
+// The main tag of each of the tags from 1 to 4.
+fn Arrangements.first_main_tags(self, version: Version) -> List<TagId> {
+  [1, 2, 3, 4].map(tag => @main_tag(version, tag))
+}
+
+test "a promoted tag leads its synonyms, until it's merged or another is promoted" {
+  var arrangements = arranged([(:merge, 1, 2), (:merge, 2, 3)])
+  expect arrangements.promote(3, "vera", Moment.epoch()) fails :already_main
+  expect arrangements.promote(1, "vera", Moment.epoch()) == 3
+  expect arrangements.decide(:merge, 3, 4, "vera", Moment.epoch()) fails :already_merged
+  _ = arrangements.decide(:merge, 1, 4, "vera", Moment.epoch())
+  _ = arrangements.promote(3, "vera", Moment.epoch())
+  expect [2, 3, 4, 5].map(version => arrangements.first_main_tags(version))
+    == [[3, 3, 3, 4], [1, 1, 1, 4], [4, 4, 4, 4], [3, 3, 3, 3]]
+  expect arrangements.main_tags_among(3, [1, 2, 3, 4]) == [1, 4]
+  expect arrangements.history(none, 2, 3).map(row => row.1.target) == [3, 4, 4]
+}
+
+test "a separation leaves the main tags that there would have been without the merge" {
+  arrangements = arranged([
+    (:merge, 1, 2),
+    (:promote, 1, 2),
+    (:merge, 3, 4),
+    (:merge, 4, 2),
+    (:promote, 3, 1),
+    (:separate, 4, 2),
+    (:separate, 3, 4),
+    (:merge, 3, 4),
+  ])
+
+  expect [5, 6, 7, 8].map(version => arrangements.first_main_tags(version))
+    == [[3, 3, 3, 3], [1, 1, 3, 3], [1, 1, 3, 4], [1, 1, 4, 4]]
 }

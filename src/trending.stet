@@ -288,7 +288,7 @@ pub fn rising(
   (start, end) = (period.start(), period.end())
   activity = Activity.of(library, measure, start - (end - start), end)
   oldest = activity.oldest_arrangement(version)
-  candidates = activity.tags_above(arrangements, version)
+  candidates = arrangements.main_tags_among(version, activity.tags_above(arrangements, version))
   var found = List<(TagId, Momentum)>()
   for done, tag in candidates {
     invariant every other: TagId {
@@ -296,7 +296,6 @@ pub fn rising(
         == any listed in found { listed.0 == other }
     }
 
-    if arrangements.merged_into(version, tag) is not none { continue }
     scope = credit.scope_of(arrangements, oldest, version, tag)
     momentum = activity.momentum(scope, start)
     proof activity.scope_shows_both_counts(subject, scope, oldest, tag)

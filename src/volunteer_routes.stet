@@ -7,6 +7,7 @@ import ./arrangements { Action, Refusal, Version }
 import ./callers { Volunteer }
 import ./counts { Counts }
 import ./preview
+import ./queries { known_tag }
 import ./query_fields
 import ./state { database }
 import ./tags { TagName }
@@ -19,18 +20,33 @@ pub fn add_routes(edit router: http.Router<Text>) {
   )
 }
 
-data NewDecision is Json { action: Action, tag: TagName, target: TagName }
+// A promotion has no `target`, and every other action has one.
+data NewDecision is Json { action: Action, tag: TagName, target: TagName? }
 data Decided is Json { arrangement: Version, decisions_ahead: Int? }
 
+fn NewDecision.check_target(self) {
+  claim succeeds == ((@action is :promote) == (@target is none))
+
+  if @action is not :promote {
+    _ = error.check_field("target", @target, "is needed")
+  } else if @target is not none {
+    fail error.with_field(error.bad_request("must be left out of a promotion"), "target")
+  }
+}
+
 fn decide(volunteer: Volunteer, request: Request, posted: NewDecision) -> Response {
+  posted.check_target()  // A fault in the body comes before one in the query, as on every route.
   query_fields.refuse_all(request)
   database.write(request, volunteer.caller, (state, tx) => {
-    tag = state.tags.find_or_add(posted.tag)
-    target = state.tags.find_or_add(posted.target)
-    arrangement = state.arrangements.decide(
-      posted.action, tag, target, tx.user_id, tx.now,
-    ) catch refusal {
-      fail explain(refusal)
+    arrangement = if posted.target is some(target_name) {
+      tag = state.tags.find_or_add(posted.tag)
+      target = state.tags.find_or_add(target_name)
+      state.arrangements.decide(posted.action, tag, target, tx.user_id, tx.now) catch refusal {
+        fail explain(refusal)
+      }
+    } else {
+      tag = known_tag(state, posted.tag)
+      state.arrangements.promote(tag, tx.user_id, tx.now) catch refusal { fail explain(refusal) }
     }
 
     // This goes by the reports' clock, since `tx.now` stands still through a small step back.
@@ -76,6 +92,7 @@ fn explain(refusal: Refusal) -> error.Error {
     :already_synonyms => error.conflict("Those tags are already synonyms.", code: "{refusal}")
     :already_merged => error.conflict("That tag is merged into another.", code: "{refusal}")
     :already_nested => error.conflict("That tag is already nested there.", code: "{refusal}")
+    :already_main => error.conflict("That tag is already a main tag.", code: "{refusal}")
     :not_merged => error.conflict("That tag isn't merged into that target.", code: "{refusal}")
     :not_nested => error.conflict("That tag isn't nested under that target.", code: "{refusal}")
   }
