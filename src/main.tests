@@ -1598,12 +1598,13 @@ fn Model.counts_json(self, links: [Link], tag: Int) -> Text {
 fn check_preview(plain: Model, merge: Link) {
   links = plain.links(plain.latest())
   reply = preview(tag_name(merge.tag), tag_name(merge.target))
-  expect reply.status() == if model.may_add(links, merge) { 200 } else { 409 }
+  expect reply.status() == if plain.may_add(merge) { 200 } else { 409 }
   if reply.status() != 200 { return }
+  expect reply.text_at("main_tag") == tag_name(plain.main_tags(plain.latest())[merge.target])
   var changes = List<Text>()
   for tag in 0..tag_count {
     (before, after) = (plain.counts_json(links, tag), plain.counts_json(links + [merge], tag))
-    if model.is_main(links, tag) and before != after {
+    if plain.is_main(plain.latest(), tag) and before != after {
       changes.push("\{\"tag\":\"t{tag}\",\"before\":{before},\"after\":{after}}")
     }
   }
@@ -1630,7 +1631,7 @@ fn post_random_decision(edit rng: Rng, edit plain: Model) {
   earlier = plain.latest()
   reply =
     propose(if link.is_merge { "merge" } else { "nest" }, tag_name(link.tag), tag_name(link.target))
-  expect reply.status() == if model.may_add(links, link) { 201 } else { 409 }
+  expect reply.status() == if plain.may_add(link) { 201 } else { 409 }
   if reply.status() == 201 { plain.toggle(link, time_now()) }
 
   // A merge or a nesting only puts a tag on the trending list by bringing back events that it had.
@@ -1647,6 +1648,19 @@ fn post_random_decision(edit rng: Rng, edit plain: Model) {
   }
 }
 
+fn post_random_promotion(edit rng: Rng, edit plain: Model) {
+  (tag, earlier) = (rng.below(tag_count), plain.latest())
+  if plain.is_main(earlier, tag) {
+    expect refusal(post_promotion(tag_name(tag))) == "409 already_main"
+    return
+  }
+
+  expect promote(tag_name(tag)) == earlier + 1
+  expect archive().get("/decisions?after={earlier}").text_at("decisions.0.target")
+    == tag_name(plain.main_tags(earlier)[tag])
+  plain.promote(tag, time_now())
+}
+
 fn check_reports(edit rng: Rng, plain: Model) {
   version = if rng.below(2) == 0 { plain.latest() } else { rng.below(plain.latest() + 1) }
   links = plain.links(version)
@@ -1660,6 +1674,7 @@ fn check_reports(edit rng: Rng, plain: Model) {
     for tag in 0..tag_count {
       counted = archive().get("/counts?tag=t{tag}&arrangement={version}")
       expect counted.int_at(measure) == plain.count(links, tag, of_thanks)
+      expect counted.text_at("main_tag") == tag_name(plain.main_tags(version)[tag])
       trend = archive().get("/trend?tag=t{tag}&arrangement={version}&{period}")
       expect trend.int_at("days.0.{measure}")
         == plain.count(links, tag, of_thanks, from, from + one_day)
@@ -1704,6 +1719,7 @@ test "every report agrees with the model" (seed: u64) {
         post_random_takedown(edit rng, edit plain, story)
       }
 
+      if rng.below(4) == 0 { post_random_promotion(edit rng, edit plain) }
       if step % 20 == 0 { check_reports(edit rng, plain) }
     }
   })
@@ -1729,6 +1745,7 @@ test "every report agrees with the model, for bursts of requests on an unsteady 
         }
 
         if rng.below(3) == 0 { post_random_takedown(edit rng, edit plain, story) }
+        if rng.below(4) == 0 { post_random_promotion(edit rng, edit plain) }
         move_clock(-1s)
       }
 

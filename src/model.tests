@@ -24,8 +24,9 @@ pub data Story {
   is_spam: Bool = false,
 }
 
-// Each link that stands, with the number of the decision that made it.
-pub data Arrangement { at: Int, links: Map<Link, Int> }
+// Each link that stands, with the number of the decision that made it. If this arrangement came of
+// a promotion, `promoted` is its tag.
+pub data Arrangement { at: Int, links: Map<Link, Int>, promoted: Int? = none }
 
 pub data Model {
   stories: List<Story> = [],
@@ -45,13 +46,30 @@ pub fn is_under(links: [Link], tags: [Int], broad: Int) -> Bool {
   reached.has(broad)
 }
 
-pub fn is_main(links: [Link], tag: Int) -> Bool {
-  not links.any(link => link.is_merge and link.tag == tag)
+// Each tag's main tag. The history is run again without the merges that have been separated.
+pub fn Model.main_tags(self, version: Int) -> List<Int> {
+  var mains = List.filled_by(tag_count, tag => tag)
+  for number in 1..=version {
+    if @arrangements[number].promoted is some(tag) {
+      mains = mains.map(main => if main == mains[tag] { tag } else { main })
+    }
+
+    for link, made in @arrangements[version].links {
+      if link.is_merge and made == number {
+        mains = mains.map(main => if main == mains[link.tag] { mains[link.target] } else { main })
+      }
+    }
+  }
+
+  mains
 }
 
-pub fn may_add(links: List<Link>, new: Link) -> Bool {
+pub fn Model.is_main(self, version: Int, tag: Int) -> Bool { @main_tags(version)[tag] == tag }
+
+pub fn Model.may_add(self, new: Link) -> Bool {
+  links = @links(@latest())
   if links.has(new) { return false }
-  if new.is_merge and not is_main(links, new.tag) { return false }
+  if new.is_merge and not @is_main(@latest(), new.tag) { return false }
   if new.is_merge and is_under(links.filter(link => link.is_merge), [new.tag], new.target) {
     return false
   }
@@ -69,6 +87,11 @@ pub fn Model.toggle(edit self, link: Link, at: Int) {
   var links = copy @arrangements[@latest()].links
   if links.swap_remove(link) is none { links[link] = @arrangements.size }
   @arrangements.push(Arrangement { at: max(at, @arrangements[@latest()].at), links })
+}
+
+pub fn Model.promote(edit self, tag: Int, at: Int) {
+  last = @arrangements[@latest()]
+  @arrangements.push(Arrangement { at: max(at, last.at), links: last.links, promoted: tag })
 }
 
 fn Story.tags_before(self, moment: Int) -> List<Int> {
@@ -208,7 +231,7 @@ pub fn Model.trending(
           or @had(version, tag, story, event))
     }))
 
-    if is_main(links, tag) and recent > previous { found.push((tag, recent, previous)) }
+    if @is_main(version, tag) and recent > previous { found.push((tag, recent, previous)) }
   }
 
   found.sorted_by(((tag, recent, previous)) => (previous - recent, tag))
