@@ -1467,6 +1467,58 @@ test "the trending list judges a promoted tag by its own numbers" {
   })
 }
 
+test "a merge is separated as it was made, and takes the promotions that relied on it" {
+  with_server(() => {
+    promote_spirk()
+    decide("merge", "Space Husbands", "Kirk/Spock")
+    _ = promote("Space Husbands")
+    expect refusal(propose("separate", "Kirk/Spock", "Space Husbands")) == "409 not_merged"
+    decide("separate", "Space Husbands", "Kirk/Spock")
+    expect main_tag("K/S") == "Spirk" and main_tag("Space Husbands") == "Space Husbands"
+    expect trending_rows() == [("Spirk", 3, 0), ("Star Trek", 3, 0)]
+    expect archive().get("/decisions?after=5").text_at("decisions.0.target") == "Spirk"
+
+    decide("separate", "Spirk", "Kirk/Spock")
+    expect main_tag("K/S") == "Kirk/Spock" and main_tag("Spirk") == "Spirk"
+    decide("merge", "Spirk", "Kirk/Spock")
+    expect main_tag("Spirk") == "Kirk/Spock"
+  })
+}
+
+test "whatever fails, a promotion is kept, and a retry under its key isn't made again" {
+  with_server(() => {
+    decide("merge", "a", "b")
+    vera = client("vera").with_header("idempotency-key", "key")
+    body = `{"action":"promote","tag":"a"}`
+    first = simulate(() => vera.post("/decisions", body))
+    if first.end is not :status(201) { expect vera.post("/decisions", body).status() == 201 }
+    power_loss()
+    start([])
+    expect main_tag("b") == "a" and promote("b") == 3
+    expect vera.post("/decisions", body).body == `{"arrangement":2}`
+    expect main_tag("a") == "b" and counts("a").int_at("arrangement") == 3
+  })
+}
+
+test "when volunteers promote at once, each replaces the one before, and the last one leads" {
+  with_server(() => {
+    for tag in ["a", "b"] { decide("merge", tag, "c") }
+    tags = ["a", "b", "a"]
+    statuses = simulate(only: [], () => tasks.map_index(3, i => post_promotion(tags[i]).status()))
+    listed = archive().get("/decisions?after=2")
+    count = listed.int_at("decisions.size")
+    expect statuses.sorted() == [201, 201, if count == 3 { 201 } else { 409 }]
+    var leader: Text = "c"
+    for i in 0..count {
+      expect listed.text_at("decisions.{i}.target") == leader
+      expect listed.text_at("decisions.{i}.tag") != leader
+      leader = listed.text_at("decisions.{i}.tag")
+    }
+
+    for tag in ["a", "b", "c"] { expect main_tag(tag) == leader }
+  })
+}
+
 // The rest of this file runs random histories on the server and on the model in model.tests.
 
 const quarter_day = one_day / 4
@@ -1781,6 +1833,12 @@ test "once a merge is undone, nothing shows that it was made" (seed: u64) {
         if not link.is_merge { nested.push(link) }
       }
 
+      // Without the merge, the tag may be a main tag already.
+      promoted = rng.below(tag_count)
+      if rng.below(2) == 0 and post_promotion("x{promoted}").status() == 201 {
+        if main_tag("y{promoted}") != "y{promoted}" { _ = promote("y{promoted}") }
+      }
+
       if rng.below(4) == 0 and not nested.is_empty() {
         undone = nested.swap_remove(rng.below(nested.size))
         for world in ["x", "y"] {
@@ -1880,6 +1938,42 @@ test "marked spam, a restored story and a cleared mark leave no trace" (seed: u6
     }
 
     for query in queries { expect_same_trending(query) }
+  })
+}
+
+// Here "x" also gets promotions. Its tags are merged by their main tags, so both take each merge.
+test "promotions change no count, trend or growth, and synonyms agree on a main tag" (seed: u64) {
+  set_time_limit(120s)
+  with_server(() => {
+    var rng = random.new(seed)
+    make_known(["x", "y"].flat_map(world => List.filled_by(tag_count, tag => "{world}{tag}")))
+    for step in 0..30 {
+      wait(if step == 15 { day } else { 5m })
+      post_in_both(edit rng, is_spam: false)
+      (tag, target) = (rng.below(tag_count), rng.below(tag_count))
+      action = ["merge", "merge", "nest", "unnest"][rng.below(4)]
+      statuses = ["x", "y"].map(world => {
+        name: Text = if action == "merge" { main_tag("{world}{tag}") } else { "{world}{tag}" }
+        propose(action, name, "{world}{target}").status()
+      })
+
+      expect statuses[0] == statuses[1]
+      _ = post_promotion("x{rng.below(tag_count)}")
+    }
+
+    for tag in 0..tag_count {
+      expect both_counts("x{tag}") == both_counts("y{tag}")
+      for report in ["trend?", "growth?", "growth?from=2027-03-02&", "growth?to=2027-03-01&"] {
+        expect archive().get("/{report}tag=x{tag}").body.replace(`"x`, `"y`)
+          == archive().get("/{report}tag=y{tag}").body
+      }
+
+      leader = main_tag("x{tag}")
+      expect refusal(preview("x{tag}", leader)) == "409 already_synonyms"
+      for other in 0..tag_count {
+        expect (main_tag("x{other}") == leader) == (main_tag("y{other}") == main_tag("y{tag}"))
+      }
+    }
   })
 }
 
