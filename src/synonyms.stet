@@ -18,6 +18,7 @@ pub spec fn Arrangements.are_synonyms(
 
 // The synonyms of any of `tags`, including those.
 fn Arrangements.synonyms(self, version: Version, seen_from: Version, tags: [TagId]) -> List<TagId> {
+  require version <= seen_from
   claim every other: TagId {
     result.has(other) == any tag in tags { @are_synonyms(version, seen_from, tag, other) }
   }
@@ -65,27 +66,96 @@ data Promotion { number: Version, tag: TagId }
 
 // The last promotion of each synonym of `tags`, up to the arrangement `version`, oldest first.
 fn Arrangements.last_promotions(self, version: Version, tags: [TagId]) -> List<Promotion> {
-  if @decisions.all_by(it => it.promoted).limit(1).keys().is_empty() { return [] }
+  claim every promotion in result { @is_made(version, promotion) }
+  claim every i in 0..result.size {
+    every j in i..result.size { result[i].number <= result[j].number }
+  }
+
+  claim every tag: TagId, number: Version {
+    if @is_near(version, tags, tag) and number <= version and @promotes(number, tag) {
+      any promotion in result { promotion.tag == tag and promotion.number >= number }
+    }
+  }
+
+  if not @has_promotions() { return [] }
+  synonyms = @synonyms(version, version, tags)
   var found = List<Promotion>()
-  for tag in @synonyms(version, version, tags) {
-    numbers = @decisions.all_with_key(it => it.promoted, tag).through(version).reversed().limit(1)
-    found.push(Promotion { number: numbers.keys().first() else continue, tag })
+  for done, tag in synonyms {
+    invariant every promotion in found { @is_made(version, promotion) }
+    invariant every other: TagId, number: Version {
+      if synonyms[..done].has(other) and number <= version and @promotes(number, other) {
+        any promotion in found { promotion.tag == other and promotion.number >= number }
+      }
+    }
+
+    found.push(Promotion { number: @last_promotion_of(version, tag) else continue, tag })
   }
 
   found.sorted_by(promotion => promotion.number)
 }
 
+fn Arrangements.has_promotions(self) -> Bool {
+  claim every number: Version, tag: TagId {
+    if @promotes(number, tag) { result }
+  }
+
+  not @decisions.all_by(it => it.promoted).limit(1).keys().is_empty()
+}
+
+fn Arrangements.last_promotion_of(self, version: Version, tag: TagId) -> Version? {
+  claim if result is some(last) { last <= version and @promotes(last, tag) }
+  claim every number: Version {
+    if number <= version and @promotes(number, tag) { result is some(last) and number <= last }
+  }
+
+  @decisions
+    .all_with_key(it => it.promoted, tag)
+    .through(version)
+    .reversed()
+    .limit(1)
+    .keys()
+    .first()
+}
+
 // For each synonym of `tags`, the last promotion among the synonyms that it had at the time.
 fn Arrangements.promotions_among(self, version: Version, tags: [TagId]) -> Map<TagId, Promotion> {
+  claim every tag: TagId {
+    if @is_near(version, tags, tag) { @is_last_among(version, tag, result.get(tag)) }
+  }
+
   promotions = @last_promotions(version, tags)
   var found = Map<TagId, Promotion>()
-  for promotion in reverse promotions {
+  for next, promotion in reverse promotions {
+    invariant every tag: TagId {
+      if found.get(tag) is some(last) {
+        @is_made(version, last)
+          and @covers(version, last, tag)
+          and any i in next..promotions.size { promotions[i] == last }
+      }
+    }
+
+    invariant every i in next..promotions.size { @is_outdone(version, promotions[i], found) }
+
     // A later promotion that reached this tag reached all that this one did, so none is walked
     // twice.
-    if found.has(promotion.tag) { continue }
+    if found.get(promotion.tag) is some(later) {
+      proof @later_promotion_covers_more(version, promotion, later)
+      continue
+    }
+
     for synonym in @synonyms(promotion.number, version, [promotion.tag]) {
       _ = found.get_or_insert(synonym, promotion)
     }
+  }
+
+  prove every tag: TagId, number: Version {
+    if @is_near(version, tags, tag)
+        and number <= version
+        and @promotes_among(version, number, tag) {
+      found.get(tag) is some(last) and number <= last.number
+    }
+  } by {
+    @no_promotion_is_missed(version, tags, promotions, found, number, tag)
   }
 
   found
@@ -94,9 +164,40 @@ fn Arrangements.promotions_among(self, version: Version, tags: [TagId]) -> Map<T
 // The tag that `tag` has given way to, or none if it's a main tag. `last` is the last promotion
 // among its synonyms.
 fn Arrangements.successor(self, version: Version, tag: TagId, last: Promotion?) -> TagId? {
-  if last is some(promotion) and promotion.tag != tag { return promotion.tag }
-  for (number, link) in @decisions.all_with_key(it => it.tag, tag).after(last?.number).to_list() {
-    if link.action is :merge and link.stands(number, version) { return link.target }
+  claim if @is_last_among(version, tag, last) { (result is none) == @is_main(version, tag) }
+
+  claim if @is_last_among(version, tag, last) and result is some(next) {
+    @are_synonyms(version, version, tag, next)
+  }
+
+  proof @synonyms_are_mutual(version, version)
+  proof @merges_make_synonyms(version, version)
+  prove every number: Version {
+    if @is_last_among(version, tag, last) and number <= version and @promotes(number, tag) {
+      last is some(promotion) and number <= promotion.number
+    }
+  } by {
+    @reaches_itself(across(number, version), tag)
+    prove @promotes_among(version, number, tag)
+  }
+
+  if last is some(promotion) and promotion.tag != tag {
+    proof if promotion.number <= version {
+      @synonyms_stay(promotion.number, version, version, version)
+    }
+
+    prove if @is_last_among(version, tag, last) { @demotes(version, promotion.number, tag) }
+    prove if @is_last_among(version, tag, last) { not @is_main(version, tag) }
+    return promotion.tag
+  }
+
+  for (number, link) in @decisions.all_with_key(it => it.tag, tag).to_list() {
+    if last is some(promotion) and number < promotion.number { continue }
+    if link.action is :merge and link.stands(number, version) {
+      prove @demotes(version, number, tag)
+      prove if @is_last_among(version, tag, last) { not @is_main(version, tag) }
+      return link.target
+    }
   }
 
   none
@@ -111,6 +212,7 @@ pub fn Arrangements.main_tags_among(self, version: Version, tags: [TagId]) -> Li
   claim if tags.all_distinct(tag => tag) { result.all_distinct(tag => tag) }
 
   promotions = @promotions_among(version, tags)
+  proof @synonyms_are_mutual(version, version)
   tags.filter(tag => @successor(version, tag, promotions.get(tag)) is none)
 }
 
@@ -122,9 +224,18 @@ fn Arrangements.is_main_today(self, tag: TagId) -> Bool {
 
 // The main tag among a tag's synonyms.
 pub fn Arrangements.main_tag(self, version: Version, tag: TagId) -> TagId {
+  claim @is_main(version, result) and @are_synonyms(version, version, tag, result)
+
+  proof @synonyms_are_mutual(version, version)
   promotions = @promotions_among(version, [tag])
   var main = tag
-  while @successor(version, main, promotions.get(main)) is some(next) { main = next }
+  while @successor(version, main, promotions.get(main)) is some(next) {
+    invariant @are_synonyms(version, version, tag, main)
+
+    proof @reach_is_transitive(across(version, version), tag, main, next)
+    main = next
+  }
+
   main
 }
 

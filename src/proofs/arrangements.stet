@@ -216,6 +216,14 @@ proof fn Arrangements.reach_is_transitive(self, way: Way, start: TagId, middle: 
   }
 }
 
+spec fn Direction.opposite(self) -> Direction {
+  match self {
+    :up => :down
+    :down => :up
+    :across => :across
+  }
+}
+
 proof fn Arrangements.path_reverses(
   self,
   way: Way,
@@ -224,7 +232,7 @@ proof fn Arrangements.path_reverses(
   start: TagId,
   end: TagId,
 ) {
-  require back == Way { ..way, direction: back.direction }, back.direction != way.direction
+  require back == Way { ..way, direction: way.direction.opposite() }
   require @is_path(way, path, start, end)
   claim @reaches(back, end, start)
 
