@@ -3,7 +3,7 @@
 // A merge or a nesting is a link between the two tags that it named. Nothing is ever rewritten to
 // point at a main tag, so a link that's undone leaves no trace in any other. A promotion isn't a
 // link, and only changes which synonym is the main tag (synonyms.stet).
-part synonyms, proofs/arrangements, proofs/cycles, proofs/synonyms, proofs/undoing
+part synonyms, proofs/arrangements, proofs/cycles, proofs/synonyms, proofs/main_tags, proofs/undoing
 
 import server/store
 import ./spans { Span, SpanSet }
@@ -155,9 +155,20 @@ spec fn Arrangements.is_numbered(self) -> Bool {
   }
 }
 
+// Whether each merge was of a main tag, into one that wasn't its synonym.
+spec fn Arrangements.merges_only_main_tags(self) -> Bool {
+  opaque
+  every number: Version {
+    if @entry(number) is some(entry) and entry.action is :merge {
+      @is_main(number - 1, entry.tag)
+        and not @are_synonyms(number - 1, number - 1, entry.tag, entry.target)
+    }
+  }
+}
+
 // state.stet proves that every change keeps this true.
 pub spec fn Arrangements.is_valid(self) -> Bool {
-  @is_numbered() and every version: Version {
+  @is_numbered() and @merges_only_main_tags() and every version: Version {
     if version <= @latest() { @has_no_cycle(version) }
   }
 }
@@ -470,13 +481,17 @@ pub spec fn Arrangements.adds_link(
   }
 }
 
-// A decision, apart from who made it and when.
+// A decision, apart from who made it, when, and which main tag a promotion replaced.
 pub spec data Entry { action: Action, tag: TagId, target: TagId, undone_by: Int? }
+
+spec fn entry_for(action: Action, tag: TagId, target: TagId, undone_by: Int?) -> Entry {
+  Entry { action, tag, target: if action is :promote { tag } else { target }, undone_by }
+}
 
 pub spec fn Arrangements.entry(self, number: Int) -> Entry? {
   if not (Int.min_value() <= number <= Int.max_value()) { return none }
   Decision { action, tag, target, undone_by, .. } = @decisions.row(number) else return none
-  Entry { action, tag, target, undone_by }
+  entry_for(action, tag, target, undone_by)
 }
 
 // Whether this decision would undo `link`, which is the first such link that stands.
@@ -504,7 +519,7 @@ pub spec fn Arrangements.records(
   target: TagId,
 ) -> Bool {
   @latest() == earlier.latest() + 1
-    and @entry(@latest()) == (Entry { action, tag, target, undone_by: none })
+    and @entry(@latest()) == entry_for(action, tag, target, none)
     and every link: Version {
       if link != @latest() {
         if earlier.would_undo(action, tag, target, link) and earlier.entry(link) is some(was) {
@@ -564,6 +579,9 @@ pub fn Arrangements.decide(
     }
   }
 
+  // So do their main tags.
+  claim if succeeds and earlier.is_valid() { @keeps_main_tags_of(earlier) }
+
   // A merge or a nesting adds its own link, and touches no other.
   claim if succeeds and earlier.is_valid() and action is :merge | :nest {
     @adds_link(earlier, action, tag, target)
@@ -594,13 +612,48 @@ pub fn Arrangements.decide(
   // `before` relies on the times being in order, even if the clock is set back.
   at = if @decisions.get(number - 1) is some(previous) { max(now, previous.at) } else { now }
   @decisions.insert(number, Decision { action, tag, target, by, at })
-  proof if earlier.is_valid() { @stays_valid(earlier, action, tag, target) }
+  proof if earlier.is_valid() {
+    prove @records(earlier, action, tag, target)
+    @still_merges_only_main_tags(earlier, action, tag, target)
+    @stays_valid(earlier, action, tag, target)
+  }
+
   number
 }
 
 // Makes `tag` the main tag of its synonyms, and returns the decision's number.
 pub fn Arrangements.promote(edit self, tag: TagId, by: Str, now: Moment) -> Version {
-  @decide(:promote, tag, @main_tag(@latest(), tag), by, now)
+  spec earlier = old self
+  spec today = earlier.latest()
+  claim succeeds == not earlier.is_main(today, tag)
+  claim if fails reason { reason == :already_main and identical(self, earlier) }
+  claim if earlier.is_valid() { @is_valid() }
+
+  // It's recorded with the main tag that it replaced.
+  claim if succeeds {
+    result == today + 1
+      and @decisions.row(result) is some(decision)
+      and earlier.is_main(today, decision.target)
+      and earlier.are_synonyms(today, today, tag, decision.target)
+  }
+
+  claim if succeeds and earlier.is_valid() { @records(earlier, :promote, tag, tag) }
+
+  // The tag leads all of its synonyms, and every other tag is as it was.
+  claim every other: TagId {
+    if succeeds and earlier.is_valid() {
+      @is_main(result, other)
+        == if earlier.are_synonyms(today, today, tag, other) {
+          other == tag
+        } else {
+          earlier.is_main(today, other)
+        }
+    }
+  }
+
+  number = @decide(:promote, tag, @main_tag(@latest(), tag), by, now)
+  proof if earlier.is_valid() { @promotion_moves_one_lead(earlier, tag) }
+  number
 }
 
 fn Arrangements.undo(edit self, link: Version, by: Version) {

@@ -62,6 +62,18 @@ pub spec fn Arrangements.is_main(self, version: Int, tag: TagId) -> Bool {
   @leads(version, version, tag)
 }
 
+// Whether the arrangements in `earlier` still have the same synonyms and main tags.
+pub spec fn Arrangements.keeps_main_tags_of(self, earlier: Arrangements) -> Bool {
+  opaque
+  every version: Version, tag: TagId, other: TagId {
+    if version <= earlier.latest() {
+      @is_main(version, tag) == earlier.is_main(version, tag)
+        and @are_synonyms(version, version, tag, other)
+          == earlier.are_synonyms(version, version, tag, other)
+    }
+  }
+}
+
 data Promotion { number: Version, tag: TagId }
 
 // The last promotion of each synonym of `tags`, up to the arrangement `version`, oldest first.
@@ -224,7 +236,13 @@ fn Arrangements.is_main_today(self, tag: TagId) -> Bool {
 
 // The main tag among a tag's synonyms.
 pub fn Arrangements.main_tag(self, version: Version, tag: TagId) -> TagId {
+  // There's exactly one, in today's arrangement and in each earlier one.
   claim @is_main(version, result) and @are_synonyms(version, version, tag, result)
+  claim every other: TagId {
+    if @is_valid() and @is_main(version, other) and @are_synonyms(version, version, tag, other) {
+      other == result
+    }
+  }
 
   proof @synonyms_are_mutual(version, version)
   promotions = @promotions_among(version, [tag])
@@ -236,6 +254,7 @@ pub fn Arrangements.main_tag(self, version: Version, tag: TagId) -> TagId {
     main = next
   }
 
+  proof if @is_valid() { @has_one_main_tag(version, tag) }
   main
 }
 

@@ -152,7 +152,8 @@ proof fn Arrangements.stays_valid(
   tag: TagId,
   target: TagId,
 ) {
-  require earlier.is_valid(), @is_numbered(), @latest() == earlier.latest() + 1
+  require earlier.is_valid(), @is_numbered(), @merges_only_main_tags()
+  require @latest() == earlier.latest() + 1
   require earlier.is_harmless(action, tag, target), @adds_only(earlier, action, tag, target)
   require every version: Version, link: Version, lower: TagId, upper: TagId {
     if version < @latest() and @joins(version, link, lower, upper) {
