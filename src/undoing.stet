@@ -7,18 +7,25 @@ import ./stories { Event, Library, Measure, StoryNumber }
 import ./tags { TagId }
 import ./trending { Subject }
 
+// A promotion's `target` isn't used.
 pub data Proposal { action: Action, tag: TagId, target: TagId }
 
 fn make(edit arrangements: Arrangements, action: Action, tag: TagId, target: TagId) {
-  _ = arrangements.decide(action, tag, target, by: "", now: Moment.epoch())
+  _ = if action is :promote {
+    arrangements.promote(tag, by: "", now: Moment.epoch())
+  } else {
+    arrangements.decide(action, tag, target, by: "", now: Moment.epoch())
+  }
 }
 
-// `undone` has had the decision `merge`, and has just separated it. `plain` never had it.
-pub data Outcomes { undone: Arrangements, plain: Arrangements, merge: Version }
+// `undone` has had a merge, and has just separated it. `plain` never had it. `extra` has the
+// numbers of those two decisions, and of any promotion of a tag that was already a main tag in
+// `plain`.
+pub data Outcomes { undone: Arrangements, plain: Arrangements, extra: List<Version> }
 
 // Whether `plain` has the same stories, retaggings, thanks and removals as `library`. Only the
-// number of the arrangement at each event differs, since the decision `merge` was never made.
-pub spec fn has_same_posts(library: Library, plain: Library, merge: Version) -> Bool {
+// number of the arrangement at each event differs, since the decisions `extra` were never made.
+pub spec fn has_same_posts(library: Library, plain: Library, extra: [Version]) -> Bool {
   library.numbers() == plain.numbers()
     and (every number: StoryNumber { library.latest_tags(number) == plain.latest_tags(number) })
     and identical(library.removals, plain.removals)
@@ -26,13 +33,13 @@ pub spec fn has_same_posts(library: Library, plain: Library, merge: Version) -> 
       library.tags_before(number, at) == plain.tags_before(number, at)
     })
     and every measure: Measure, number: StoryNumber {
-      are_same_events(library.events_of(measure, number), plain.events_of(measure, number), merge)
+      are_same_events(library.events_of(measure, number), plain.events_of(measure, number), extra)
     }
 }
 
-pub spec fn are_same_events(events: [Event], plain: [Event], merge: Version) -> Bool {
+pub spec fn are_same_events(events: [Event], plain: [Event], extra: [Version]) -> Bool {
   events.size == plain.size and every i in 0..events.size {
-    plain[i].at == events[i].at and plain[i].arrangement == renumbered(events[i].arrangement, merge)
+    plain[i].at == events[i].at and plain[i].arrangement == renumbered(events[i].arrangement, extra)
   }
 }
 
@@ -79,6 +86,7 @@ pub fn with_and_without_merge(
   proved require start.is_valid()
 
   // If the merge is accepted, so are the separation and all of the other history's decisions.
+  // That one only skips the promotion of a tag that's already a main tag there.
   claim succeeds == (start.refusal(:merge, tag, target) is none)
 
   // Every tag then has the same counts in both, whatever has been published, retagged or thanked.
@@ -89,44 +97,60 @@ pub fn with_and_without_merge(
     }
   }
 
-  // And so is the trending list the same.
+  // And the main tags are the same.
+  claim every other: TagId {
+    if succeeds {
+      result.undone.is_main(result.undone.latest(), other)
+        == result.plain.is_main(result.plain.latest(), other)
+    }
+  }
+
+  // And so is the trending list.
   claim every library: Library, plain_library: Library {
-    if succeeds and has_same_posts(library, plain_library, result.merge) {
+    if succeeds and has_same_posts(library, plain_library, result.extra) {
       result.trend_alike(library, plain_library)
     }
   }
 
   var merged = copy start, plain = copy start
   make(edit merged, :merge, tag, target)
-  merge = merged.latest()
+  spec merge = merged.latest()
+  var extra: List<Version> = [merged.latest()]
   proof merged.merge_is_extra(plain, tag, target)
   for Proposal { action, tag: lower, target: upper } in later {
-    // The merge stays the only difference between the two histories.
-    invariant merged.has_extra_merge(plain, merge, tag, target)
+    // The merge, and the promotions that only it made possible, stay the only difference.
+    invariant merged.has_extra_merge(plain, extra, merge, tag, target)
 
     if (action, lower, upper) == (:separate, tag, target) { break }
     spec earlier = merged
     spec earlier_plain = plain
-    proof merged.merge_only_refuses(plain, merge, tag, target, action, lower, upper)
+    proof merged.merge_only_refuses(plain, extra, merge, tag, target, action, lower, upper)
     make(edit merged, action, lower, upper) catch _ { continue }
-    make(edit plain, action, lower, upper)
+    make(edit plain, action, lower, upper) catch :already_main {
+      proof merged.promotion_is_extra(earlier, plain, extra, merge, tag, target, lower)
+      extra.push(merged.latest())
+      continue
+    }
+
     proof merged.merge_stays_extra(
-      plain, earlier, earlier_plain, merge, tag, target, action, lower, upper,
+      plain, earlier, earlier_plain, extra, merge, tag, target, action, lower, upper,
     )
   }
 
   spec unseparated = merged
   make(edit merged, :separate, tag, target)
-  proof merged.separation_leaves_no_trace(unseparated, plain, merge, tag, target)
+  spec so_far = extra
+  extra.push(merged.latest())
+  proof merged.separation_leaves_no_trace(unseparated, plain, so_far, extra, merge, tag, target)
   prove every library: Library, broad: TagId {
     totals(library, merged, merged.latest(), broad) == totals(library, plain, plain.latest(), broad)
   } by {
-    counts_are_restored(library, merged, plain, merge, broad)
+    counts_are_restored(library, merged, plain, extra, broad)
   }
 
-  outcomes = Outcomes { undone: merged, plain, merge }
+  outcomes = Outcomes { undone: merged, plain, extra }
   prove every library: Library, plain_library: Library {
-    if has_same_posts(library, plain_library, merge) {
+    if has_same_posts(library, plain_library, outcomes.extra) {
       outcomes.trend_alike(library, plain_library)
     }
   } by {
@@ -144,7 +168,20 @@ test "both histories make the decisions that were accepted beside the merge" {
     2,
     later.map(((action, tag, target)) => Proposal { action, tag, target }),
   )
-  expect (outcomes.undone.latest(), outcomes.plain.latest(), outcomes.merge) == (4, 2, 1)
+  expect (outcomes.undone.latest(), outcomes.plain.latest()) == (4, 2) and outcomes.extra == [1, 4]
   expect outcomes.undone.tags_under(4, 3).sorted() == [1, 3, 4]
   expect outcomes.plain.tags_under(2, 3).sorted() == [1, 3, 4]
+}
+
+test "the history without the merge skips a promotion that it doesn't need" {
+  later = [(Action.promote, 1, 0), (:merge, 3, 2), (:promote, 3, 0), (:promote, 1, 0)]
+  outcomes = with_and_without_merge(
+    Arrangements.new(),
+    1,
+    2,
+    later.map(((action, tag, target)) => Proposal { action, tag, target }),
+  )
+  expect outcomes.extra == [1, 2, 5, 6]
+  expect outcomes.undone.main_tags_among(6, [1, 2, 3]) == [1, 3]
+  expect outcomes.plain.main_tags_among(2, [1, 2, 3]) == [1, 3]
 }

@@ -5,18 +5,18 @@ proof fn counts_are_restored(
   library: Library,
   undone: Arrangements,
   plain: Arrangements,
-  merge: Version,
+  extra: [Version],
   tag: TagId,
 ) {
-  require undone.looks_like(plain, merge)
+  require undone.looks_like(plain, extra)
   claim totals(library, undone, undone.latest(), tag) == totals(library, plain, plain.latest(), tag)
 
   counts.same_tags_same_totals(library, undone, plain, tag)
 }
 
-spec fn are_twins(undone: Subject, plain: Subject, merge: Version) -> Bool {
-  undone.arrangements.looks_like(plain.arrangements, merge)
-    and has_same_posts(undone.library, plain.library, merge)
+spec fn are_twins(undone: Subject, plain: Subject, extra: [Version]) -> Bool {
+  undone.arrangements.looks_like(plain.arrangements, extra)
+    and has_same_posts(undone.library, plain.library, extra)
     and undone.version == undone.arrangements.latest()
     and plain.version == plain.arrangements.latest()
     and undone.measure == plain.measure
@@ -28,15 +28,15 @@ spec fn are_twins(undone: Subject, plain: Subject, merge: Version) -> Bool {
 proof fn event_counts_alike(
   undone: Subject,
   plain: Subject,
-  merge: Version,
+  extra: [Version],
   tag: TagId,
   number: StoryNumber,
   event: Event,
   twin: Event,
 ) {
-  require are_twins(undone, plain, merge),
+  require are_twins(undone, plain, extra),
     twin.at == event.at,
-    twin.arrangement == renumbered(event.arrangement, merge)
+    twin.arrangement == renumbered(event.arrangement, extra)
   claim undone.is_recent(tag, number, event) == plain.is_recent(tag, number, twin)
   claim undone.is_previous(tag, number, event) == plain.is_previous(tag, number, twin)
 
@@ -44,8 +44,8 @@ proof fn event_counts_alike(
   now = undone.library.latest_tags(number)
   prove then == plain.library.tags_before(number, twin.at)
     and now == plain.library.latest_tags(number)
-  prove renumbered(undone.version, merge) == plain.version + 1
-  prove min(renumbered(min(event.arrangement, undone.version), merge), plain.version)
+  prove renumbered(undone.version, extra) == plain.version
+  prove renumbered(min(event.arrangement, undone.version), extra)
     == min(twin.arrangement, plain.version)
   prove undone.had(tag, number, event) == plain.had(tag, number, twin)
   prove undone.is_under(then, tag) == plain.is_under(then, tag)
@@ -55,31 +55,31 @@ proof fn event_counts_alike(
 proof fn story_counts_alike(
   undone: Subject,
   plain: Subject,
-  merge: Version,
+  extra: [Version],
   tag: TagId,
   number: StoryNumber,
 ) {
   spec events = undone.library.events_of(undone.measure, number)
   spec twins = plain.library.events_of(plain.measure, number)
 
-  require are_twins(undone, plain, merge)
+  require are_twins(undone, plain, extra)
 
   claim events.count(event => undone.is_recent(tag, number, event))
     == twins.count(event => plain.is_recent(tag, number, event))
   claim events.count(event => undone.is_previous(tag, number, event))
     == twins.count(event => plain.is_previous(tag, number, event))
 
-  prove are_same_events(events, twins, merge)
+  prove are_same_events(events, twins, extra)
   prove every i in 0..events.size {
     undone.is_recent(tag, number, events[i]) == plain.is_recent(tag, number, twins[i])
       and undone.is_previous(tag, number, events[i]) == plain.is_previous(tag, number, twins[i])
   } by {
-    event_counts_alike(undone, plain, merge, tag, number, events[i], twins[i])
+    event_counts_alike(undone, plain, extra, tag, number, events[i], twins[i])
   }
 }
 
-proof fn tag_trends_alike(undone: Subject, plain: Subject, merge: Version, tag: TagId) {
-  require are_twins(undone, plain, merge)
+proof fn tag_trends_alike(undone: Subject, plain: Subject, extra: [Version], tag: TagId) {
+  require are_twins(undone, plain, extra)
   claim agree_on(undone, plain, tag)
 
   undone.library.lists_each_story_once()
@@ -91,7 +91,7 @@ proof fn tag_trends_alike(undone: Subject, plain: Subject, merge: Version, tag: 
       and events.count(event => undone.is_previous(tag, number, event))
         == twins.count(event => plain.is_previous(tag, number, event))
   } by {
-    story_counts_alike(undone, plain, merge, tag, number)
+    story_counts_alike(undone, plain, extra, tag, number)
   }
 
   prove undone.recent(tag) == plain.recent(tag)
@@ -99,7 +99,7 @@ proof fn tag_trends_alike(undone: Subject, plain: Subject, merge: Version, tag: 
 }
 
 proof fn Outcomes.trends_are_restored(self, library: Library, plain_library: Library) {
-  require @undone.looks_like(@plain, @merge), has_same_posts(library, plain_library, @merge)
+  require @undone.looks_like(@plain, @extra), has_same_posts(library, plain_library, @extra)
   claim @trend_alike(library, plain_library)
 
   prove every measure: Measure, earliest: Moment, start: Moment, end: Moment, tag: TagId {
@@ -138,7 +138,7 @@ proof fn Outcomes.trends_are_restored(self, library: Library, plain_library: Lib
     tag_trends_alike(
       undone,
       Subject { ..undone, library: plain_library, arrangements: @plain, version: @plain.latest() },
-      @merge,
+      @extra,
       tag,
     )
   }
