@@ -101,3 +101,30 @@ proof fn Growth.misses_nothing(self, subject: Subject, measure: Measure, visited
   prove @part(:removed)
     == subject.library.tally(measure, (number, event) => subject.is_removed(number, event))
 }
+
+// Whether both reports put each event in the same parts.
+pub spec fn Subject.counts_just_as(self, other: Subject) -> Bool {
+  identical(@library, other.library) and every number: StoryNumber, event: Event {
+    @counts_before(number, event) == other.counts_before(number, event)
+      and @counts_after(number, event) == other.counts_after(number, event)
+      and @earns(number, event) == other.earns(number, event)
+      and @is_removed(number, event) == other.is_removed(number, event)
+      and @is_restored(number, event) == other.is_restored(number, event)
+  }
+}
+
+pub proof fn Growth.same_events_same_growth(self, a: Subject, b: Subject, measure: Measure) {
+  require a.counts_just_as(b)
+  claim @is_of(a, measure) == @is_of(b, measure)
+
+  prove a.library.tally(measure, (number, event) => a.counts_before(number, event))
+    == b.library.tally(measure, (number, event) => b.counts_before(number, event))
+  prove a.library.tally(measure, (number, event) => a.counts_after(number, event))
+    == b.library.tally(measure, (number, event) => b.counts_after(number, event))
+  prove a.library.tally(measure, (number, event) => a.earns(number, event))
+    == b.library.tally(measure, (number, event) => b.earns(number, event))
+  prove a.library.tally(measure, (number, event) => a.is_removed(number, event))
+    == b.library.tally(measure, (number, event) => b.is_removed(number, event))
+  prove a.library.tally(measure, (number, event) => a.is_restored(number, event))
+    == b.library.tally(measure, (number, event) => b.is_restored(number, event))
+}

@@ -327,6 +327,11 @@ pub proof fn Arrangements.has_one_main_tag(self, version: Version, tag: TagId) {
   @one_synonym_leads(version, version, tag)
 }
 
+// The same way, where there's no arrangement after `latest`.
+pub spec fn Way.up_to(self, latest: Int) -> Way {
+  Way { ..self, version: min(@version, latest), seen_from: min(@seen_from, latest) }
+}
+
 // A promotion makes and breaks no path.
 pub proof fn Arrangements.promotion_leaves_paths(
   self,
@@ -334,11 +339,7 @@ pub proof fn Arrangements.promotion_leaves_paths(
   tag: TagId,
   way: Way,
 ) {
-  spec was = Way {
-    ..way,
-    version: min(way.version, earlier.latest()),
-    seen_from: min(way.seen_from, earlier.latest()),
-  }
+  spec was = way.up_to(earlier.latest())
 
   require earlier.is_valid(), @records(earlier, :promote, tag, tag)
 
