@@ -155,9 +155,12 @@ fn Arrangements.promotions_among(self, version: Version, tags: [TagId]) -> Map<T
       continue
     }
 
-    for synonym in @synonyms(promotion.number, version, [promotion.tag]) {
-      _ = found.get_or_insert(synonym, promotion)
+    prove every tag: TagId {
+      if found.get(tag) is some(later) { promotion.number <= later.number }
     }
+
+    @spread(version, promotion, edit found)
+    prove @is_outdone(version, promotion, found)
   }
 
   prove every tag: TagId, number: Version {
@@ -171,6 +174,40 @@ fn Arrangements.promotions_among(self, version: Version, tags: [TagId]) -> Map<T
   }
 
   found
+}
+
+// Gives the promotion to each of its tag's synonyms at the time, unless `found` has one for it.
+fn Arrangements.spread(
+  self,
+  version: Version,
+  promotion: Promotion,
+  edit found: Map<TagId, Promotion>,
+) {
+  spec earlier = old found
+  require promotion.number <= version
+  claim every tag: TagId {
+    found.get(tag)
+      == if not earlier.has(tag) and @covers(version, promotion, tag) {
+        some(promotion)
+      } else {
+        earlier.get(tag)
+      }
+  }
+
+  synonyms = @synonyms(promotion.number, version, [promotion.tag])
+  prove every tag: TagId { synonyms.has(tag) == @covers(version, promotion, tag) }
+  for done, synonym in synonyms {
+    invariant every tag: TagId {
+      found.get(tag)
+        == if not earlier.has(tag) and synonyms[..done].has(tag) {
+          some(promotion)
+        } else {
+          earlier.get(tag)
+        }
+    }
+
+    _ = found.get_or_insert(synonym, promotion)
+  }
 }
 
 // The tag that `tag` has given way to, or none if it's a main tag. `last` is the last promotion
