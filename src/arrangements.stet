@@ -613,7 +613,6 @@ pub fn Arrangements.decide(
   at = if @decisions.get(number - 1) is some(previous) { max(now, previous.at) } else { now }
   @decisions.insert(number, Decision { action, tag, target, by, at })
   proof if earlier.is_valid() {
-    prove @records(earlier, action, tag, target)
     @still_merges_only_main_tags(earlier, action, tag, target)
     @stays_valid(earlier, action, tag, target)
   }

@@ -58,7 +58,6 @@ pub fn with_promotion(earlier: Arrangements, promoted: TagId) -> Arrangements {
     after.promotion_leaves_paths(earlier, promoted, way)
   }
 
-  prove has_same_paths(after, earlier)
   prove every own: TagId, tag: TagId {
     after.is_under(after.latest(), own, tag) == earlier.is_under(earlier.latest(), own, tag)
   }

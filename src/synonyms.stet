@@ -155,12 +155,12 @@ fn Arrangements.promotions_among(self, version: Version, tags: [TagId]) -> Map<T
       continue
     }
 
+    // The newest go first, so a tag that has a promotion already keeps the later one.
     prove every tag: TagId {
       if found.get(tag) is some(later) { promotion.number <= later.number }
     }
 
     @spread(version, promotion, edit found)
-    prove @is_outdone(version, promotion, found)
   }
 
   prove every tag: TagId, number: Version {
@@ -195,7 +195,6 @@ fn Arrangements.spread(
   }
 
   synonyms = @synonyms(promotion.number, version, [promotion.tag])
-  prove every tag: TagId { synonyms.has(tag) == @covers(version, promotion, tag) }
   for done, synonym in synonyms {
     invariant every tag: TagId {
       found.get(tag)

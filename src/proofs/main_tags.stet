@@ -21,14 +21,6 @@ proof fn Arrangements.decision_leaves_the_past(
     @are_synonyms(version, seen_from, a, b) == earlier.are_synonyms(version, seen_from, a, b)
   }
 
-  prove every link: Version, from: TagId, to: TagId {
-    @crosses(way, link, from, to) == earlier.crosses(way, link, from, to)
-  } by {
-    prove @entry(link) == earlier.entry(link)
-      or link == @latest()
-      or earlier.would_undo(action, tag, target, link)
-  }
-
   @reach_stays(way, earlier, way)
   earlier.reach_stays(way, self, way)
 }
@@ -52,7 +44,6 @@ proof fn Arrangements.main_tag_was_main(
     }
   } by {
     @decision_leaves_the_past(earlier, action, tag, target, number, version)
-    prove @entry(number) == earlier.entry(number) or earlier.would_undo(action, tag, target, number)
   }
 }
 
@@ -81,15 +72,6 @@ proof fn Arrangements.still_merges_only_main_tags(
   }
 
   earlier.reach_stays(across(today, today), earlier, upward(today))
-  prove every number: Version {
-    if @entry(number) is some(entry) and entry.action is :merge {
-      @is_main(number - 1, entry.tag)
-        and not @are_synonyms(number - 1, number - 1, entry.tag, entry.target)
-    }
-  } by {
-    prove 1 <= number <= today + 1
-    cases number == today + 1
-  }
 }
 
 // Leaving out a merge never demotes a tag.
@@ -134,13 +116,8 @@ proof fn Arrangements.path_is_old_or_merged(
   if path is :step(rest, from, link) {
     @path_is_old_or_merged(number, seen_from, rest, start, from)
     if link != number {
-      prove @crosses(way, link, from, end)
       @one_more_step(way, from, from, link, end)
       @reach_is_transitive(way, start, from, end)
-      if @entry(number) is some(entry) {
-        @reach_is_transitive(way, entry.tag, from, end)
-        @reach_is_transitive(way, entry.target, from, end)
-      }
     }
   }
 }
@@ -167,11 +144,7 @@ proof fn Arrangements.one_synonym_leads(self, version: Version, seen_from: Versi
 
   claim @has_leader(version, seen_from, tag)
 
-  @synonyms_are_mutual(version, seen_from)
-  if version <= 0 {
-    prove @leads(version, seen_from, tag)
-    return
-  }
+  if version <= 0 { return }
 
   @one_synonym_leads(version - 1, seen_from, tag)
   @synonyms_stay(version - 1, seen_from, version, seen_from)
@@ -247,8 +220,6 @@ proof fn Arrangements.merge_was_allowed(
   require @is_valid(), number <= seen_from, @unites(seen_from, number, tag, target)
   claim @leads(number - 1, seen_from, tag) and not @are_synonyms(number - 1, seen_from, tag, target)
 
-  prove @is_main(number - 1, tag) and not @are_synonyms(number - 1, number - 1, tag, target)
-
   @main_tag_still_leads(number - 1, seen_from, tag)
   @synonyms_stay(number - 1, seen_from, number - 1, number - 1)
 }
@@ -269,16 +240,9 @@ proof fn Arrangements.no_two_synonyms_lead(
     a == b
   }
 
-  if version <= 0 {
-    prove every path: Path {
-      if @is_path(way, path, a, b) { a == b }
-    }
-
-    return
-  }
+  if version <= 0 { return }
 
   @lead_changes(version, seen_from, a)
-  @lead_changes(version, seen_from, b)
   @synonyms_are_mutual(version, seen_from)
   @no_two_synonyms_lead(version - 1, seen_from, a, b)
 
@@ -345,12 +309,6 @@ pub proof fn Arrangements.promotion_leaves_paths(
 
   claim every from: TagId, to: TagId { @reaches(way, from, to) == earlier.reaches(was, from, to) }
 
-  prove every link: Version, from: TagId, to: TagId {
-    @crosses(way, link, from, to) == earlier.crosses(was, link, from, to)
-  } by {
-    prove link == @latest() or @entry(link) == earlier.entry(link)
-  }
-
   @reach_stays(way, earlier, was)
   earlier.reach_stays(was, self, way)
 }
@@ -370,7 +328,6 @@ proof fn Arrangements.promotion_moves_one_lead(self, earlier: Arrangements, tag:
   } by {
     earlier.reaches_itself(across(today, today), tag)
     @promotion_leaves_paths(earlier, tag, across(@latest(), @latest()))
-    @lead_changes(@latest(), @latest(), other)
     prove every number: Version {
       if number <= today {
         @demotes(@latest(), number, other) == earlier.demotes(today, number, other)
@@ -378,7 +335,6 @@ proof fn Arrangements.promotion_moves_one_lead(self, earlier: Arrangements, tag:
       }
     } by {
       @promotion_leaves_paths(earlier, tag, across(number, @latest()))
-      prove @entry(number) == earlier.entry(number)
     }
 
     prove @leads(today, @latest(), other) == earlier.is_main(today, other)

@@ -130,7 +130,6 @@ proof fn Arrangements.no_promotion_is_missed(
     @reach_is_transitive(across(version, version), start, tag, promoted)
   }
 
-  prove @is_near(version, tags, promoted) and @promotes(number, promoted)
   prove every promotion in promotions {
     if promotion.tag == promoted and promotion.number >= number { @covers(version, promotion, tag) }
   } by {

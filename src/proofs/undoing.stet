@@ -11,24 +11,13 @@ pub spec fn renumbered(number: Int, extra: [Version]) -> Int {
   number - extra.count(it => it <= number)
 }
 
-proof fn numbers_step(extra: [Version], number: Int) {
-  require extra.all_distinct(it => it)
-  claim renumbered(number, extra)
-    == renumbered(number - 1, extra) + if extra.has(number) { 0 } else { 1 }
-
-  if extra.size > 0 { numbers_step(extra[..extra.size - 1], number) }
-}
-
 proof fn numbers_keep_their_order(extra: [Version], low: Int, high: Int) {
   require extra.all_distinct(it => it)
   decreases max(high - low, 0)
   claim if low <= high { renumbered(low, extra) <= renumbered(high, extra) }
   claim if low < high and not extra.has(high) { renumbered(low, extra) < renumbered(high, extra) }
 
-  if low < high {
-    numbers_step(extra, high)
-    numbers_keep_their_order(extra, low, high - 1)
-  }
+  if low < high { numbers_keep_their_order(extra, low, high - 1) }
 }
 
 proof fn no_number_is_skipped(extra: [Version], twin: Int, high: Version) {
@@ -37,7 +26,6 @@ proof fn no_number_is_skipped(extra: [Version], twin: Int, high: Version) {
   decreases high
   claim any link: Version { not extra.has(link) and renumbered(link, extra) == twin }
 
-  numbers_step(extra, high)
   if twin <= renumbered(high - 1, extra) and high > 0 {
     no_number_is_skipped(extra, twin, high - 1)
   }
@@ -134,11 +122,6 @@ proof fn Arrangements.link_is_in_both(self, plain: Arrangements, extra: [Version
   claim @acts_as(plain, extra, link, twin)
 
   prove @has_twin(plain, extra, link)
-  numbers_at_the_ends(extra, @latest(), link)
-  numbers_at_the_ends(extra, @latest(), @latest())
-  numbers_at_the_ends(extra, @latest(), 0)
-  numbers_keep_their_order(extra, 0, link)
-  prove twin <= link
   prove every version: Version { (link <= version) == (twin <= renumbered(version, extra)) } by {
     numbers_keep_their_order(extra, link, version)
     numbers_keep_their_order(extra, version, link)
@@ -163,8 +146,6 @@ proof fn Arrangements.plain_link_is_in_both(
   require @extends(plain, extra), plain.decisions.row(twin) is not none
   claim any link: Version { @acts_as(plain, extra, link, twin) }
 
-  numbers_at_the_ends(extra, @latest(), @latest())
-  numbers_at_the_ends(extra, @latest(), 0)
   no_number_is_skipped(extra, twin, @latest())
   prove every link: Version {
     if not extra.has(link) and renumbered(link, extra) == twin {
@@ -207,9 +188,6 @@ proof fn Arrangements.paths_correspond(
     if plain.crosses(plain_way, twin, from, to) { @has_step(way, from, to) }
   } by {
     @plain_link_is_in_both(plain, extra, twin)
-    prove every link: Version {
-      if @acts_as(plain, extra, link, twin) { @crosses(way, link, from, to) }
-    }
   }
 
   plain.reach_stays(plain_way, self, way)
@@ -268,8 +246,6 @@ proof fn Arrangements.idle_promotion_is_of_a_leader(
 
   claim 0 <= then <= plain.latest() and plain.leads(then, plain.latest(), tag)
 
-  numbers_at_the_ends(extra, @latest(), @latest())
-  numbers_at_the_ends(extra, @latest(), 0)
   numbers_keep_their_order(extra, 0, link)
   numbers_keep_their_order(extra, link, @latest())
   plain.main_tag_still_leads(then, plain.latest(), tag)
@@ -302,7 +278,6 @@ proof fn Arrangements.main_tag_is_plain_main(
           @idle_promotion_is_of_a_leader(plain, extra, later, tag)
         } else {
           @link_is_in_both(plain, extra, later)
-          prove plain.promotes(renumbered(later, extra), tag)
         }
       }
     }
@@ -328,14 +303,11 @@ proof fn Arrangements.plain_main_is_main_tag(
       if @decisions.row(link) is some(promotion) {
         @idle_promotion_is_of_a_leader(plain, extra, link, promotion.tag)
         plain.no_two_synonyms_lead(then, plain.latest(), promotion.tag, tag)
-        prove not plain.leads(then, plain.latest(), tag)
       }
     } else {
       @link_is_in_both(plain, extra, link)
-      prove then <= plain.latest() and plain.demotes(plain.latest(), then, tag)
     }
 
-    prove plain.promotes_after(then, tag)
     @promotions_correspond(plain, extra, link, tag)
   }
 }
@@ -343,8 +315,6 @@ proof fn Arrangements.plain_main_is_main_tag(
 proof fn Arrangements.extends_itself(self) {
   require @is_valid()
   claim @extends(self, [])
-
-  prove every number: Version { renumbered(number, []) == number }
 }
 
 // One more decision that only this history makes.
@@ -373,22 +343,12 @@ proof fn Arrangements.decision_is_extra(
 
   prove every link: Version {
     if not more.has(link) { @has_twin(plain, more, link) }
-  } by {
-    prove not extra.has(link) and link != @latest()
-    prove @entry(link) == earlier.entry(link) and earlier.has_twin(plain, extra, link)
-    numbers_at_the_ends(extra, earlier.latest(), link)
-    cases link < @latest()
   }
 
-  prove @has_twins(plain, more)
   numbers_at_the_ends(extra, earlier.latest(), @latest())
   prove every link: Version, other: TagId {
     if more.has(link) and @promotes(link, other) { plain.is_main(renumbered(link, more), other) }
-  } by {
-    if link != @latest() { prove extra.has(link) and earlier.promotes(link, other) }
   }
-
-  prove @has_idle_promotions(plain, more)
 }
 
 pub proof fn Arrangements.merge_is_extra(self, plain: Arrangements, tag: TagId, target: TagId) {
@@ -407,7 +367,6 @@ pub proof fn Arrangements.merge_is_extra(self, plain: Arrangements, tag: TagId, 
     if @is_standing(link, :merge, tag, target) { link == @latest() }
   } by {
     if link != @latest() {
-      prove @entry(link) == plain.entry(link)
       plain.reaches_itself(upward(today), tag)
       plain.one_more_step(upward(today), tag, tag, link, target)
     }
@@ -435,9 +394,6 @@ pub proof fn Arrangements.merge_only_refuses(
 
   claim @is_valid() and plain.is_valid()
 
-  prove @extends(plain, extra)
-
-  numbers_at_the_ends(extra, @latest(), @latest())
   @paths_correspond(plain, extra, @latest(), :up)
   if @is_main(@latest(), lower) { @main_tag_is_plain_main(plain, extra, lower) }
 
@@ -453,7 +409,6 @@ pub proof fn Arrangements.merge_only_refuses(
     }
   } by {
     @link_is_in_both(plain, extra, link)
-    prove plain.is_standing(renumbered(link, extra), kind, lower, upper)
   }
 }
 
@@ -476,8 +431,6 @@ proof fn Arrangements.same_link_is_undone(
   claim @would_undo(action, lower, upper, link)
     == plain.would_undo(action, lower, upper, renumbered(link, extra))
 
-  prove @extends(plain, extra)
-
   @link_is_in_both(plain, extra, link)
   linking = if action is :separate { Action.merge } else { Action.nest }
   if @would_undo(action, lower, upper, link) {
@@ -485,12 +438,6 @@ proof fn Arrangements.same_link_is_undone(
       if plain.is_standing(twin, linking, lower, upper) { renumbered(link, extra) <= twin }
     } by {
       @plain_link_is_in_both(plain, extra, twin)
-      prove every other: Version {
-        if @acts_as(plain, extra, other, twin) { renumbered(link, extra) <= twin }
-      } by {
-        prove @is_standing(other, linking, lower, upper)
-        numbers_keep_their_order(extra, link, other)
-      }
     }
   }
 
@@ -499,7 +446,6 @@ proof fn Arrangements.same_link_is_undone(
       if @is_standing(other, linking, lower, upper) { link <= other }
     } by {
       @link_is_in_both(plain, extra, other)
-      prove plain.is_standing(renumbered(other, extra), linking, lower, upper)
       numbers_keep_their_order(extra, other, link)
     }
   }
@@ -528,7 +474,6 @@ pub proof fn Arrangements.merge_stays_extra(
   prove earlier.extends(earlier_plain, extra)
 
   numbers_at_the_ends(extra, earlier.latest(), earlier.latest())
-  numbers_at_the_ends(extra, earlier.latest(), @latest())
   prove every link in extra { @entry(link) == earlier.entry(link) }
   prove @is_standing(merge, :merge, tag, target)
   prove every link: Version {
@@ -540,16 +485,12 @@ pub proof fn Arrangements.merge_stays_extra(
   prove every link: Version {
     if not extra.has(link) { @has_twin(plain, extra, link) }
   } by {
-    prove earlier.has_twin(earlier_plain, extra, link)
     earlier.same_link_is_undone(
       earlier_plain, extra, merge, tag, target, action, lower, upper, link,
     )
-    numbers_at_the_ends(extra, earlier.latest(), link)
     numbers_keep_their_order(extra, link, earlier.latest())
-    cases link == @latest()
   }
 
-  prove @has_twins(plain, extra)
   prove every link: Version, other: TagId {
     if extra.has(link) and @promotes(link, other) { plain.is_main(renumbered(link, extra), other) }
   } by {
@@ -557,8 +498,6 @@ pub proof fn Arrangements.merge_stays_extra(
     numbers_keep_their_order(extra, link, earlier.latest())
     plain.main_tag_was_main(earlier_plain, action, lower, upper, renumbered(link, extra), other)
   }
-
-  prove @has_idle_promotions(plain, extra)
 }
 
 // So they are after a promotion that `plain` doesn't need, which is one more of them.
@@ -577,16 +516,10 @@ pub proof fn Arrangements.promotion_is_extra(
   require plain.is_main(plain.latest(), promoted)
   claim @has_extra_merge(plain, extra + [@latest()], merge, tag, target)
 
-  prove earlier.extends(plain, extra)
-
   @decision_is_extra(earlier, plain, extra, :promote, promoted, promoted)
   prove every link: Version {
     @is_standing(link, :merge, tag, target) == earlier.is_standing(link, :merge, tag, target)
-  } by {
-    prove link == @latest() or @entry(link) == earlier.entry(link)
   }
-
-  prove every link in extra { @entry(link) == earlier.entry(link) }
 }
 
 // Whether a report on the latest arrangement finds just the paths and main tags that `plain` has,
@@ -614,8 +547,6 @@ proof fn Arrangements.extra_decisions_leave_no_trace(self, plain: Arrangements, 
   require @extends(plain, extra), @has_no_extra_link(extra)
   claim @looks_like(plain, extra)
 
-  numbers_at_the_ends(extra, @latest(), @latest())
-
   prove every other: TagId {
     @is_main(@latest(), other) == plain.is_main(plain.latest(), other)
   } by {
@@ -627,7 +558,6 @@ proof fn Arrangements.extra_decisions_leave_no_trace(self, plain: Arrangements, 
     renumbered(min(version, @latest()), extra) == min(renumbered(version, extra), plain.latest())
   } by {
     numbers_keep_their_order(extra, version, @latest())
-    numbers_keep_their_order(extra, @latest(), version)
   }
 
   prove every version: Version, lower: TagId, upper: TagId {
@@ -655,12 +585,6 @@ pub proof fn Arrangements.separation_leaves_no_trace(
   require @is_valid(), @records(earlier, :separate, tag, target), all == extra + [@latest()]
   claim @looks_like(plain, all)
 
-  prove earlier.extends(plain, extra) and earlier.would_undo(:separate, tag, target, merge)
-
   @decision_is_extra(earlier, plain, extra, :separate, tag, target)
-  prove @is_separated(@latest(), merge)
-  prove every link in extra { link == merge or @entry(link) == earlier.entry(link) }
-  prove @has_no_extra_link(all)
-  prove @extends(plain, all)
   @extra_decisions_leave_no_trace(plain, all)
 }
