@@ -1,6 +1,6 @@
 # Totals Under Changing Tags
 
-An HTTP service that counts a fan fiction archive's stories and readers' thanks by tag, while volunteers merge, separate and nest the tags. It serves counts and trends under today's arrangement or an earlier one, splits growth into new writing and reorganization, and previews merges. The archive can take stories and spam down, and put them back. SPEC.md is the brief, and NOTES.md has the finer rules.
+An HTTP service that counts a fan fiction archive's stories and readers' thanks by tag, while volunteers merge, separate and nest the tags, and choose which synonym leads. It serves counts and trends under today's arrangement or an earlier one, splits growth into new writing and reorganization, and previews merges. The archive can take stories and spam down, and put them back. SPEC.md is the brief, and NOTES.md has the finer rules.
 
 ## Running it
 
@@ -25,6 +25,9 @@ Each setting is a comma-separated list of `name:token`. The server listens on `H
     archive '/growth?tag=Star+Trek'                # 1 by new writing, and 1 by reorganization
     archive /trending
 
+    vera /decisions --json '{"action":"promote","tag":"Spirk"}'
+    archive '/counts?tag=Kirk/Spock'               # the same 2 stories, with Spirk as main_tag
+
 ## Routes
 
 | Route | Who | Takes | Gives |
@@ -35,7 +38,7 @@ Each setting is a comma-separated list of `name:token`. The server listens on `H
 | `POST /removals` | archive | `story`, [`at`] | 204, even for a repeat |
 | `POST /restorations` | archive | `story`, [`at`] | 204, even for a repeat |
 | `POST /spam` | archive | `spam` (true to mark, false to clear), and either `story` or `reader` | 204, even for a repeat. With both or neither, 400 `bad_mark` |
-| `POST /decisions` | volunteer | `action`, `tag`, `target` | 201, and the new `arrangement` |
+| `POST /decisions` | volunteer | `action`, `tag`, and `target` unless it's a promotion | 201, and the new `arrangement` |
 | `GET /merge-preview` | volunteer | `tag`, `target` | The main tags whose counts would change, with both counts, or the merge's refusal |
 | `GET /counts` | either | `tag`, [`arrangement`] | Its `main_tag`, `stories` and `thanks` |
 | `GET /trend` | either | `tag`, [`from`, `to`, `arrangement`] | Its new stories and thanks on each day |
@@ -46,10 +49,15 @@ Each setting is a comma-separated list of `name:token`. The server listens on `H
 
 - A POST takes JSON, and may have an `idempotency-key` header, so that a retry within a day gets the first reply. A GET takes a query. A refusal is `{"error":"own_ancestor","message":"…"}`.
 - A field that the route doesn't take, in a query or a body, gets 400 `unknown_name`, and `field` names the first one. Names match exactly, case included. A POST takes no query fields, and only `/healthz` ignores its query. This comes after a 401 or a 403, and before any 404 or 409. Write an ampersand in a tag as `%26`.
-- `action` is `merge` (`tag` into `target`) or `nest` (`tag` under `target`). `separate` and `unnest` undo those, given the same two tags. A *main tag* is one that isn't merged into another.
+- `action` is `merge` (`tag` into `target`) or `nest` (`tag` under `target`). `separate` and `unnest` undo those, given the same two tags. `promote` makes `tag` the main tag of all its synonyms.
 - `arrangement` is a decision's number, for how the tags stood after it, or a date, for how they stood at its end. 0 is before any decision, and the default is today's.
 - `at` is an RFC 3339 time, and is now by default. `from` and `to` are dates in UTC, and both are included. By default `to` is today, and the period is seven days.
 - An archive should date all of its posts or none. An undated retagging gets the server's time, so it beats one that arrives later with an earlier date, as from an archive whose clock is behind.
+
+**Main tags.** A tag and its synonyms have one *main tag*, which is the only one of them that can be merged, or be listed as trending or in a preview's changes. A merge keeps the target's main tag, and a promotion chooses another without changing any count, trend or growth. To go back, promote the old one.
+- Promoting a main tag gets 409 `already_main`, an unknown tag gets 404 `unknown_tag`, and a `target` that isn't null gets 400.
+- `GET /decisions` lists a promotion with the main tag that it replaced as its `target`, and finds it by either tag.
+- A merge is still separated by naming its tags as it did. Each side then has the main tag that it would have had without that merge, so an earlier promotion may come back.
 
 **What's new.** A tag *had* a publication or a thanks if the story counted under it at that moment, by the story's tags and the decisions that stood then.
 - A nesting that was undone later still counts for this. A merge that has been separated, in the report's arrangement, is treated as never made, even if the same two tags were merged again.
@@ -79,9 +87,10 @@ Once the clock has caught up, the field goes, but the decisions keep their wrong
 ## What's proved
 The numbers are those of the rules in NOTES.md.
 - **Counts (1).** A tag's stories are exactly those that aren't removed or marked, and have a tag from which some path leads up to it. Each counts once, and so do its thanks, in a count and in a trend. A story's tags are those of its latest retagging.
-- **Undoing (2).** Take a merge, any other decisions that are accepted after it, and then its separation. A history with just those other decisions accepts them all. Both end with the same counts for every tag, and the same trending tags and numbers, if the same things were posted between the same decisions (src/undoing.stet). That's for the arrangement just after the separation.
+- **Undoing (2).** Take a merge, any other decisions that are accepted after it, and then its separation. A history with just those other decisions accepts them all, except a promotion of a tag that's already a main tag there. Both end with the same counts for every tag, the same main tags, and the same trending tags and numbers, if the same things were posted between the same decisions (src/undoing.stet). That's for the arrangement just after the separation.
 - **Trending (3, 9).** The tags found are exactly the main tags that earned more than `previous`, each once, with both numbers as defined above, out of all the stored events. Each had a publication or a thanks in the period, and had more of them than in the period before.
-- **Decisions (4).** No route can make a tag its own ancestor, even by way of a synonym, in today's arrangement or an earlier one. A decision is accepted unless it would do that, repeats a link that stands, merges synonyms or a tag that's already merged, or undoes a link that doesn't stand. A merge or a nesting adds just its own link, and an undoing removes just the one that it names.
+- **Decisions (4).** No route can make a tag its own ancestor, even by way of a synonym, in today's arrangement or an earlier one. A decision is accepted unless it would do that, repeats a link that stands, merges synonyms or a tag that isn't a main tag, promotes one that is, or undoes a link that doesn't stand. A merge or a nesting adds just its own link, and an undoing removes just the one that it names.
+- **Promotions (16, 17).** In today's arrangement and each earlier one, a tag and its synonyms have exactly one main tag, which is one of them, and the search for it returns no other. A promotion makes its tag that one, records the one that it replaced, and changes no other tags' main tag. It changes no tag's counts, growth or the stories in its trend (src/promoting.stet). No decision changes an earlier arrangement's main tags. That the search always ends, and that a merge keeps the target's main tag, are only tested.
 - **Growth (5, 8).** `before` and `after` are what the tag counted at the period's start and end, what's new is exactly what it earned, `removed` and `restored` are as defined above, and reorganization is the rest. What a tag had is what it really counted at the time, however it was refiled afterward, unless a merge that stood then has been separated.
 - **Previews (6).** A preview is refused just when its merge would be, for the same reason. Otherwise it lists each main tag whose counts the real merge would change, with both counts, and no other.
 - **What's saved (7).** No route removes or rewrites a tag, a publication, a thanks or a decision, apart from marking a decision as undone. None removes a retagging, a removal or a restoration, and one that replaces such a row touches no other of its kind. This is also checked on every write. A retagging is saved under its own story and time, and a repeated thanks changes nothing. An undated thanks follows the story's retaggings, and an undated retagging never goes before its thanks.
@@ -93,22 +102,24 @@ The numbers are those of the rules in NOTES.md.
 - They take the store's word for its tables. That its walks by time keep to their range and repeat no thanks is checked as the trending list reads them.
 - They start from a tag's number, an arrangement's number, a period and the stored rows. Getting those from a request is only tested, and so are which arrangement stood at a given time or event, and which day a moment falls on.
 - They don't say which posts are accepted, that an undated post is put no later than it has to be, that an undated removal or restoration follows the publication, or how long a report takes. Those are only tested.
-- They end at a report's numbers. The tags' names, `main_tag`, the order of a list, its `limit` and the JSON are only tested.
-- A new store starts with no cycle and with each story's tags agreeing with its retaggings, and every route keeps it so. Several proofs rely on that, and nothing checks it of data that's already on disk.
+- They end at a report's numbers. The tags' names, that `main_tag` is looked up for the right tag and arrangement, the order of a list, its `limit` and the JSON are only tested.
+- A new store starts with no cycle, with only main tags merged and with each story's tags agreeing with its retaggings, and every route keeps it so. Several proofs rely on that, and nothing checks it of data that's already on disk.
 
 ## What's only tested
-- Every report is compared with a plain model (src/model.tests) on random histories with removals and marks, sent over HTTP. Some histories come in bursts that share a millisecond, with events dated ahead, even into the next day, and a clock that's set back. Those runs also check that a merge or a nesting only puts a tag on the trending list by bringing back events that it had.
+- Every report is compared with a plain model (src/model.tests) on random histories with removals, marks and promotions, sent over HTTP. Some histories come in bursts that share a millisecond, with events dated ahead, even into the next day, and a clock that's set back. Those runs also check that a merge or a nesting only puts a tag on the trending list by bringing back events that it had.
+- Longer histories of just merges, separations and promotions are compared with the model's main tags, in every arrangement.
 - Without the model, a story is refiled at random, and each tag over it has to keep as new just the events that raised its count when they were posted. In the same way, a tag that's listed as trending has to have had more than in the period before.
-- Two sets of tags get the same random history, except for one merge. Once it's separated, their counts, growth and trending rows have to be the same.
+- Two sets of tags get the same random history, with promotions, except for one merge. Once it's separated, their counts, main tags, growth and trending rows have to be the same.
 - In the same way, one set also gets spam that's marked in the end, and removals and marks that are undone. Both have to give the same replies to their posts and end with the same reports, and no removal may list a tag.
-- Simulations check that crashes and disk faults lose no acknowledged thanks, retagging, removal, restoration or mark and repeat no decision, and that volunteers who act at once can't make a cycle.
+- Or one set alone gets promotions. Both have to end with the same counts, trends and growth, and with one main tag for the same synonyms.
+- Simulations check that crashes and disk faults lose no acknowledged thanks, retagging, removal, restoration, mark or promotion and repeat no decision, and that volunteers who act at once can't make a cycle or two main tags.
 - `decisions_ahead` (11) is compared with the listed decisions' dates while the clock jumps at random. Whenever it's absent there, growth and today's arrangement by date have to agree with the counts.
 - Tags that were first typed in a random order and case have to come in one order, in the trending list and in a preview (12).
 - Every route that the server has is sent its own query fields, every other route's, and some near misses.
 - Plain tests cover who may call what, how tags are spelled, which posts are refused, and that a preview saves nothing.
-- Scripts run the built server on the largest request, on 110,000 posts with idempotency keys, on a bot that thanked 20,000 stories, and on stories that were retagged 500 times, where no report may take much longer than the posting did.
+- Scripts run the built server on the largest request, on 110,000 posts with idempotency keys, on a bot that thanked 20,000 stories, on 1,000 synonyms that were each promoted, and on stories that were retagged 500 times, where no report may take much longer than the posting did.
 
 ## Size
-All of the data is in memory, along with a day's idempotency keys, and each write is on disk before its reply. With 150,000 stories of ten tags each, 600,000 thanks and 56,000 decisions, the server took 200 MB on four cores. A small tag's reports took about 1 ms, and those of a tag over every story 0.3 to 1.9 s. With half of the stories, all of the thanks and all of the decisions in one week, its trending list took 1 to 2 s by stories, or 2 to 3.5 s by thanks. Nothing is cached. With 150,000 stories, marking a reader who had thanked them all took 5 ms. With 20,000 marked readers, 15,000 marked stories and 30,000 removed ones, the broadest tag's reports took up to twice as long as with none.
+All of the data is in memory, along with a day's idempotency keys, and each write is on disk before its reply. With 150,000 stories of ten tags each, 600,000 thanks and 56,000 decisions, the server took 200 MB on four cores. A small tag's reports took about 1 ms, and those of a tag over every story 0.3 to 1.9 s. With half of the stories, all of the thanks and all of the decisions in one week, its trending list took 1 to 2 s by stories, or 2 to 3.5 s by thanks. Nothing is cached. With 150,000 stories, marking a reader who had thanked them all took 5 ms. With 20,000 marked readers, 15,000 marked stories and 30,000 removed ones, the broadest tag's reports took up to twice as long as with none. Among 5,000 synonyms, half of which had been promoted, a promotion took 18 ms and their counts 14 ms, where they had taken 7.
 
 A report gets 30 s and 256 MB, so a trending list with more than about 480,000 such stories in its two periods gets 507. If one caller asks for many slow reports at once, some get 429: 8 all finished, and of 40, about half did.
