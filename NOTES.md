@@ -1,7 +1,9 @@
 # Notes
 
 ## Open questions
-None.
+- Should a separation take a merge's tags the other way round after a promotion? For now it doesn't.
+  If Spirk was merged into Kirk/Spock and then promoted, it's still Spirk that's separated from
+  Kirk/Spock, and the reverse gets 409 `not_merged`.
 
 ## Rules that must always hold
 1. A story counts once under a broad tag, however many paths lead there, and so do its thanks.

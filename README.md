@@ -54,7 +54,7 @@ Each setting is a comma-separated list of `name:token`. The server listens on `H
 - `at` is an RFC 3339 time, and is now by default. `from` and `to` are dates in UTC, and both are included. By default `to` is today, and the period is seven days.
 - An archive should date all of its posts or none. An undated retagging gets the server's time, so it beats one that arrives later with an earlier date, as from an archive whose clock is behind.
 
-**Main tags.** A tag and its synonyms have one *main tag*, which is the only one of them that can be merged, or be listed as trending or in a preview's changes. A merge keeps the target's main tag, and a promotion chooses another without changing any count, trend or growth. To go back, promote the old one.
+**Main tags.** A tag and its synonyms have one *main tag*, which is the only one of them that can be merged into another tag, or be listed as trending or in a preview's changes. A merge keeps the target's main tag, and a promotion chooses another without changing any count, trend or growth. To go back, promote the old one.
 - Promoting a main tag gets 409 `already_main`, an unknown tag gets 404 `unknown_tag`, and a `target` that isn't null gets 400.
 - `GET /decisions` lists a promotion with the main tag that it replaced as its `target`, and finds it by either tag.
 - A merge is still separated by naming its tags as it did. Each side then has the main tag that it would have had without that merge, so an earlier promotion may come back.
