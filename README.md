@@ -86,24 +86,32 @@ Once the clock has caught up, the field goes, but the decisions keep their wrong
 
 ## What's proved
 The numbers are those of the rules in NOTES.md.
-- **Counts (1).** A tag's stories are exactly those that aren't removed or marked, and have a tag from which some path leads up to it. Each counts once, and so do its thanks, in a count and in a trend. A story's tags are those of its latest retagging.
-- **Undoing (2).** Take a merge, any other decisions that are accepted after it, and then its separation. A history with just those other decisions accepts them all, except a promotion of a tag that's already a main tag there. Both end with the same counts for every tag, the same main tags, and the same trending tags and numbers, if the same things were posted between the same decisions (src/undoing.stet). That's for the arrangement just after the separation.
-- **Trending (3, 9).** The tags found are exactly the main tags that earned more than `previous`, each once, with both numbers as defined above, out of all the stored events. Each had a publication or a thanks in the period, and had more of them than in the period before.
-- **Decisions (4).** No route can make a tag its own ancestor, even by way of a synonym, in today's arrangement or an earlier one. A decision is accepted unless it would do that, repeats a link that stands, merges synonyms or a tag that isn't a main tag, promotes one that is, or undoes a link that doesn't stand. A merge or a nesting adds just its own link, and an undoing removes just the one that it names.
-- **Promotions (16, 17).** In today's arrangement and each earlier one, a tag and its synonyms have exactly one main tag, which is one of them, and the search for it returns no other. A promotion makes its tag that one, records the one that it replaced, and changes no other tags' main tag. It changes no tag's counts, growth or the stories in its trend (src/promoting.stet). No decision changes an earlier arrangement's main tags. That the search always ends, and that a merge keeps the target's main tag, are only tested.
+- **Counts (1).** A tag counts exactly the stories that have it, a synonym of it or a tag below it, and aren't removed or marked. Each counts once, and so do its thanks, in a count and in a trend. A story's tags are those of the retagging with the latest time, or else its first ones.
+- **Undoing (2).** Just after a merge is separated, the counts, the main tags and the trending tags and numbers are what they would have been without it, given the same posts and the same other decisions, in the same order (src/undoing.stet). Those decisions would all have been accepted without the merge too, apart from promoting a tag that would already have been a main tag.
+- **Trending (3, 9).** The trending tags are exactly the main tags that earned more than `previous`, each once, with both numbers as defined above. Each had a publication or a thanks in the period, and had more of them than in the period before.
+- **Decisions (4).** No route can make a tag its own ancestor, even by way of a synonym, in today's arrangement or an earlier one. A merge or a nesting adds just its own link between two tags, and an undoing removes just the one that it names. A decision is refused just when it:
+  - would make a tag its own ancestor;
+  - repeats a merge or a nesting that stands, or undoes one that doesn't;
+  - merges two synonyms, or a tag that isn't a main tag;
+  - or promotes a main tag.
+- **Promotions (16, 17).** In every arrangement, a tag and its synonyms have exactly one main tag, which is one of them, and looking it up never gives another. A promotion makes its tag the main one, records the one that it replaced, and leaves unrelated tags alone. It changes no tag's counts or growth, or the stories in its trend (src/promoting.stet). No decision changes an earlier arrangement's main tags. That the lookup always finishes, and that a merge keeps the target's main tag, are only tested.
 - **Growth (5, 8).** `before` and `after` are what the tag counted at the period's start and end, what's new is exactly what it earned, `removed` and `restored` are as defined above, and reorganization is the rest. What a tag had is what it really counted at the time, however it was refiled afterward, unless a merge that stood then has been separated.
 - **Previews (6).** A preview is refused just when its merge would be, for the same reason. Otherwise it lists each main tag whose counts the real merge would change, with both counts, and no other.
-- **What's saved (7).** No route removes or rewrites a tag, a publication, a thanks or a decision, apart from marking a decision as undone. None removes a retagging, a removal or a restoration, and one that replaces such a row touches no other of its kind. This is also checked on every write. A retagging is saved under its own story and time, and a repeated thanks changes nothing. An undated thanks follows the story's retaggings, and an undated retagging never goes before its thanks.
-- **Removals (13, 14).** A removal or a restoration is saved under its own story and time, and changes nothing else. The latest by time decides, and an undated one always takes effect. No removal makes a tag rise, for any period or arrangement. Given the same stored publications, retaggings and thanks, the counts, the events in a trend and the trending tags and numbers depend only on what's removed and marked now (src/restoring.stet). That posts are accepted and dated the same with or without a removal or a mark is only tested.
+- **What's saved (7).** No route removes or rewrites a tag, a publication, a thanks or a decision, apart from marking a decision as undone. None deletes a retagging, a removal or a restoration, and a request replaces at most one of each. All of that is also checked on every write. A retagging is saved under its own story and time, and a repeated thanks changes nothing. An undated thanks follows the story's retaggings, and an undated retagging never goes before the story's thanks. That the data outlasts a crash is only tested.
+- **Removals (13, 14).** A removal or a restoration is saved under its own story and time, and changes nothing else. The latest by time decides, and an undated one always takes effect. No removal makes a tag trend, for any period or arrangement. A restored story or a cleared mark leaves no trace in the counts, the events in a trend, or the trending tags and numbers (src/restoring.stet). That a removal or a mark doesn't change how publications, retaggings and thanks are accepted and dated is only tested.
 - **Spam (15).** Making or clearing a mark changes that mark and nothing else. Counts, trends, growth, previews and the trending list are worked out from just the publications and thanks that aren't marked.
-- **Query fields (10).** No route but `/healthz` succeeds until its query has passed the check for unknown fields. Nor does it call the store's `read` or `write` before then. That the check refuses just the right names is only tested.
+- **Query fields (10).** No route but `/healthz` succeeds, or reads or changes the data, until its query has passed the check for unknown fields. That the check refuses just the right names is only tested.
 
-**Where the proofs stop.**
-- They take the store's word for its tables. That its walks by time keep to their range and repeat no thanks is checked as the trending list reads them.
-- They start from a tag's number, an arrangement's number, a period and the stored rows. Getting those from a request is only tested, and so are which arrangement stood at a given time or event, and which day a moment falls on.
-- They don't say which posts are accepted, that an undated post is put no later than it has to be, that an undated removal or restoration follows the publication, or how long a report takes. Those are only tested.
-- They end at a report's numbers. The tags' names, that `main_tag` is looked up for the right tag and arrangement, the order of a list, its `limit` and the JSON are only tested.
-- A new store starts with no cycle, with only main tags merged and with each story's tags agreeing with its retaggings, and every route keeps it so. Several proofs rely on that, and nothing checks it of data that's already on disk.
+**Where the proofs stop.** These are only tested:
+- Reading a request: which tag, arrangement and period it means, and that each route hands the right values to the proved code.
+- Times: which arrangement stood at a given time or event, which day a moment falls on, and what time an undated post gets, beyond the order given above. So it isn't proved that an undated retagging takes effect, or that an undated removal follows the publication.
+- Which posts are accepted.
+- Writing a reply: the tags' names, that `main_tag` is looked up for the right tag and arrangement, a list's order and `limit`, and the JSON.
+- How long a report takes.
+
+The proofs also rely on two things:
+- The store gives back what was saved. The trending list checks on every call that it's given no publication from outside its two periods, and no thanks twice.
+- The data was written by this program. A new store has no cycle, has merged only main tags, and has each story's tags agreeing with its retaggings, and every route is proved to keep it so. Nothing checks that of data that's already on disk.
 
 ## What's only tested
 - Every report is compared with a plain model (src/model.tests) on random histories with removals, marks and promotions, sent over HTTP. Some histories come in bursts that share a millisecond, with events dated ahead, even into the next day, and a clock that's set back. Those runs also check that a merge or a nesting only puts a tag on the trending list by bringing back events that it had.
