@@ -1,5 +1,57 @@
 # Reviews
 
+## 2027-01-09, second review, at b3e3cd4
+One new bug, in how long a preview takes. No wrong count, lost data or panic was found. The bug in
+the first review, below, is still there.
+
+### Bugs
+1. **A merge into a popular tag that's under a few hundred broader ones can't be previewed.**
+   - Input: 150,000 stories tagged Original Characters, with two thanks each, and one story tagged
+     OCs. Nest Original Characters under each of Fandom 0 to Fandom 299. Then ask for
+     `GET /merge-preview?tag=OCs&target=Original+Characters`, on an idle server.
+   - Right answer: 200 within seconds, with each fandom going from 150,000 stories to 150,001.
+     SPEC.md lets a tag be under "one or more broader ones", and has the service preview merges.
+     README.md's "Size" gives 0.3 to 1.9 s for the reports on a tag over this many stories, and names
+     no limit on previews or on broader tags. The merge moves one story, and itself took 2 ms.
+   - What it did: 504 `unavailable` after 30 s, and again after a restart. So did previewing a new
+     tag with no stories, which changes no fandom's counts. The request has nothing to narrow, so a
+     volunteer has to merge without a preview. It took 1.3 s with 10 fandoms, 12 s with 100 and 25 s
+     with 200, while one fandom's `/counts` took 0.06 s.
+   - On a small archive: with 20,000 stories in 3,000 tags under Reader, a preview of merging a new
+     tag into Reader took 11 s with Reader under 1,000 fandoms, and got 504 with 4,000.
+
+### For the owner to decide
+README.md or NOTES.md allows each of these. Each was seen, and could hurt a user.
+1. **The trending list can fail at half the size that README.md gives,** when authors invent tags, as
+   SPEC.md says they do. With ten tags on a story, three of them its own, it worked with 200,000
+   stories in the period, and got 507 with 250,000, even with `limit=1`. With only common tags,
+   480,000 worked. README.md doesn't say that the limit depends on how many different tags there are.
+2. **A spammer can choose for good how a tag is shown.** A story tagged "sTaR tReK" was marked as
+   spam, and three real ones were tagged "Star Trek". The trending list showed "sTaR tReK". Promoting
+   "Star Trek" got 409 `already_main`, and merging the two got 409 `already_synonyms`. Should
+   volunteers be able to choose the spelling?
+3. **A publication's wrong date can't be corrected.** One dated `0001-01-01T00:00:00Z`, which is what
+   an unset time is in some languages, got 204. It's in this week's `before`, and not its
+   `new_writing`. Publishing it again got 409, even after removing it.
+4. **When memory is full, nothing can be taken down, and `/healthz` still gets 200.** With
+   `STET_MEMORY` at 120 MiB, publications got 507 after 205,000 stories. So did removals and spam
+   marks, and a broad tag's counts got 503. After a restart those posts were accepted, but those counts
+   still got 503. Should a takedown work even then?
+
+### What was tried
+- Upgrades. Random histories were saved by the programs at fcd4e0f, 8cd8c58 and bd8a095, stopped or
+  killed, and opened by today's. About 16,000 replies agreed, leaving out those whose rule has changed
+  since fcd4e0f. Old idempotency keys got their first replies, and old merges could be promoted.
+  Going back to bd8a095 after a promotion refused to start, and harmed nothing.
+- Tags made from each of 14,000 characters, against Python's case folding and normal forms, and each
+  space, control and combining character alone, at a tag's edge and 200 times over.
+- Lopsided data: 1,500,000 thanks on one story and then an undated retagging, 30,000 synonyms of one
+  tag, a tag under 4,000 others, and a million tags that were each used once.
+- A data file that can't grow: posts got 507, reports went on, and each retry counted once when there
+  was room again. Twelve kills while the data grew to 480,000 stories lost none.
+- Events a microsecond apart just before midnight, posted out of order, and then a restart.
+- Malformed bodies, query fields and idempotency keys, other methods, and clashing or missing tokens.
+
 ## 2027-01-09, at 24d7a4d
 One small bug. No wrong count, lost data or panic was found.
 
