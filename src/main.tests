@@ -753,6 +753,18 @@ test "a post with a query field is refused, and saves nothing" {
   })
 }
 
+test "a form's blank boxes get their defaults, unless they're required" {
+  with_server(() => {
+    publish("1", ["Fluff"])
+    decide("nest", "Fluff", "Moods")
+    expect trending_rows("by=&limit=") == [("Fluff", 1, 0)]
+    listed = archive().get("/decisions?after=&limit=")
+    expect listed.int_at("decisions.size") == 1 and listed.int_at("decisions.0.number") == 1
+    expect refusal(archive().get("/counts?tag=")) == "400 bad_request"
+    expect refusal(archive().get("/trending?limt=")) == "400 unknown_name"
+  })
+}
+
 // A request that works, with every query field that README.md gives its route.
 data Sample { caller: Text, query: List<Text> = [], body: Text = "" }
 
