@@ -825,6 +825,42 @@ test "every route takes its own query fields, and refuses any other" {
   })
 }
 
+// A field is optional if the request works without it. There's more to list than either default
+// `limit` allows, and the two measures differ, so a wrong default shows too.
+test "on every route, an empty query field gets the same reply as leaving it out" {
+  set_time_limit(120s)
+  with_server(() => {
+    merge_spirk()
+    publish("many", List.filled_by(21, tag => tag_name(tag)))
+    for broad in 0..100 { decide("nest", "Spirk", "broad {broad}") }
+    for (method, path) in scenarios.served_routes().filter(route => route.1 != "/healthz") {
+      Sample { caller, query, body } = sample_for("{method} {path}")
+
+      // Each bit of `blanks` says whether one of the fields is blank.
+      for blanks in 1..(1 << query.size) {
+        var filled = List<Text>(), empty = List<Text>()
+        for i, pair in query {
+          if ((blanks >> i) & 1) == 0 {
+            filled.push(pair)
+          } else {
+            empty.push(field_name(pair) + ["=", ""][(blanks + i) % 2])
+          }
+        }
+
+        left_out = client(caller).call(method, "{path}?{filled.join("&")}", body)
+        sent = client(caller).call(method, "{path}?{(empty + filled).join("&")}", body)
+        if left_out.status() < 300 {
+          expect sent.status() == left_out.status() and sent.body == left_out.body
+        } else {
+          expect refusal(sent) == "400 bad_request"
+        }
+      }
+    }
+
+    expect trending().size == 20 and archive().get("/decisions").int_at("decisions.size") == 100
+  })
+}
+
 // A reply's `decisions_ahead`, or none if it has no such field.
 fn decisions_ahead(reply: Reply) -> Int? {
   expect reply.status() < 300
