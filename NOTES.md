@@ -29,15 +29,15 @@
 15. Marked spam adds to no number in any report.
 16. A promotion changes no tag's counts, trend or growth.
 17. A tag and its synonyms have exactly one main tag, which is one of them.
+18. An empty optional query field gets the same reply as leaving it out, on every route.
 
 ## Other rules
-The owner has settled these five:
+The owner has settled these:
 - An event that's dated ahead is judged by the decisions that stood when it was posted. So two
   stories with the same date can differ, if a decision was made between their posts.
 - Undoing a merge doesn't bring back a decision that was refused because of it.
 - Growth still shows a separated merge on the days that it stood.
 - An undated retagging beats one that arrives later with an earlier date.
-- A known query field with an empty value gets its default.
 
 The rest:
 - Merging a trending tag into a quiet one takes the first off the trending list, and doesn't put the
@@ -92,6 +92,7 @@ The rest:
 - Any rise of 1 or more is trending. A period that ends today is compared with a whole one, though
   today isn't over.
 - A query field with an empty name, as in `?=1`, is unknown too. Its refusal has no `field`.
+- A query field that's sent twice gets 400, even if one of the two is empty.
 - Limits: 200 characters in a tag as it's sent, 200 tags on a story, 200 bytes in a story's or
   reader's id, a century in a trend, and 1,000 rows in a list (by default 20 trending tags, or 100
   decisions). Only memory limits a story's retaggings, removals and restorations, the marks, or a

@@ -155,12 +155,15 @@ fn show_growth(_: SignedIn<Text>, request: Request, query: GrowthQuery) -> Growt
 
 type PageSize = Int where 1 <= it <= 1000
 
+const default_trending_limit = 20
+const default_decisions_limit = 100
+
 data TrendingQuery is http.Query {
-  by: Measure = :stories,
+  by: Measure?,
   from: Date?,
   to: Date?,
   arrangement: WantedArrangement?,
-  limit: PageSize = 20,
+  limit: PageSize?,
 }
 
 data TrendingReport is Json {
@@ -179,9 +182,10 @@ fn list_trending(_: SignedIn<Text>, request: Request, query: TrendingQuery) -> T
   now = Clock.now()
   database.read(request, state => {
     version = known_arrangement(state, query.arrangement)
-    var rising = trending.rising(state.library, state.arrangements, version, query.by, period)
+    measure = query.by else :stories
+    var rising = trending.rising(state.library, state.arrangements, version, measure, period)
     rising.sort_by(((tag, momentum)) => (-momentum.rise(), state.tags.sort_key(tag)))
-    rising.truncate(query.limit)
+    rising.truncate(query.limit else default_trending_limit)
     tags = rising.map(((tag, momentum)) => TrendingTag {
       tag: state.tags.name(tag),
       recent: momentum.recent,
@@ -199,7 +203,7 @@ fn list_trending(_: SignedIn<Text>, request: Request, query: TrendingQuery) -> T
   })
 }
 
-data DecisionsQuery is http.Query { tag: TagName?, after: Size = 0, limit: PageSize = 100 }
+data DecisionsQuery is http.Query { tag: TagName?, after: Size?, limit: PageSize? }
 data DecisionsReport is Json { decisions: List<ListedDecision> }
 
 data ListedDecision {
@@ -216,7 +220,8 @@ fn list_decisions(_: SignedIn<Text>, request: Request, query: DecisionsQuery) ->
   query_fields.refuse_others(request, query)
   database.read(request, state => {
     tag = query.tag.map(name => known_tag(state, name))
-    history = state.arrangements.history(tag, query.after, query.limit)
+    limit = query.limit else default_decisions_limit
+    history = state.arrangements.history(tag, query.after else 0, limit)
     decisions = history.map(((number, decision)) => ListedDecision {
       number,
       action: decision.action,
