@@ -1567,6 +1567,55 @@ test "when volunteers promote at once, each replaces the one before, and the las
   })
 }
 
+// Posts a publication or a retagging.
+fn post_tags(path: Str, story: Str, tags: List<Text>) -> Reply {
+  archive().post(path, json.object().put("story", story).put("tags", tags).finish())
+}
+
+test "a tag with nothing to see is refused, but such characters may be part of a tag" {
+  with_server(() => {
+    expect refusal(post_tags("/publications", "1", ["Fluff", "\u{200b}"])) == "400 bad_request"
+    expect counts("Fluff").status() == 404
+
+    tags: List<Text> = ["Fluff", "Fluff\u{200b}", "\u{1f469}\u{200d}\u{1f680}"]
+    publish("1", tags)
+    expect trending() == tags
+    expect refusal(post_tags("/retaggings", "1", ["\u{0} \u{2060}"])) == "400 bad_request"
+    expect refusal(propose("nest", "Fluff", "\u{200b}")) == "400 bad_request"
+    expect refusal(preview("%E2%80%8B", "Fluff")) == "400 bad_request"
+    expect refusal(counts("\u{200b}")) == "404 unknown_tag"
+  })
+}
+
+// The release at 62e59ff saved this on 2027-01-09. Story 1 is tagged U+200B. Story 2 was tagged
+// Angst, then thanked with a date 50 s ahead, and then also tagged Humor with a date 10 s ahead.
+const older_data = embed "older_data/"
+
+fn with_older_data(scene: fn()) {
+  paths = older_data.map(file => "data/{file.0}")
+  files = List.filled_by(paths.size, i => (paths[i][..], older_data[i].1[..]))
+  scenarios.run(main, settings: tokens, files: files, scene)
+}
+
+test "a tag with nothing to see that's already saved keeps working everywhere" {
+  with_older_data(() => {
+    unseen = "\u{200b}"
+    publish("3", ["Fluff"])
+    expect stories_under(unseen) == 1
+    expect changed_tags(preview("%E2%80%8B", "Fluff")) == ["Fluff", unseen]
+    decide("merge", unseen, "Fluff")
+    expect stories_under("Fluff") == 2
+    _ = promote(unseen)
+    decide("separate", unseen, "Fluff")
+    expect stories_under("Fluff") == 1
+
+    publish("4", [" {unseen} "])
+    retag("3", [unseen])
+    decide("nest", "Angst", unseen)
+    expect stories_under(unseen) == 4 and trending() == [unseen]
+  })
+}
+
 // The rest of this file runs random histories on the server and on the model in model.tests.
 
 const quarter_day = one_day / 4

@@ -1,0 +1,2 @@
+
+2195165863 3062 8 2 2601
