@@ -1587,6 +1587,55 @@ test "a tag with nothing to see is refused, but such characters may be part of a
   })
 }
 
+// Some of Unicode's spaces, Cc and Cf, and some characters that are in none of those, though most
+// of them show nothing either.
+const unseen_chars = " \t\u{a0}\u{2003}\u{2028}\u{3000}\u{0}\u{1f}\u{7f}\u{9f}"
+  + "\u{ad}\u{600}\u{180e}\u{200b}\u{200d}\u{202e}\u{2060}\u{feff}\u{e0041}"
+
+const other_chars = "a.\u{301}\u{34f}\u{2065}\u{2800}\u{3164}\u{e000}\u{fe0f}\u{ffff}"
+
+fn random_chars(edit rng: Rng, chars: Str, count: Int) -> Text {
+  all = chars.char_list()
+  List.filled_by(count, _ => "{all[rng.below(all.size)]}").join("")
+}
+
+// Sends `name` in each of the places where a request can name a new tag.
+fn send_everywhere(name: Str) -> List<Reply> {
+  var replies: List<Reply> = [
+    preview(name.percent_encode(), "new"),
+    preview("new", name.percent_encode()),
+    post_promotion(name),
+    post_tags("/publications", "2", ["new", name]),
+  ]
+
+  for story in ["1", "unknown"] { replies.push(post_tags("/retaggings", story, [name, "new"])) }
+  for action in ["separate", "unnest", "merge", "nest"] {
+    replies.append([propose(action, name, "new"), propose(action, "new", name)])
+  }
+
+  replies
+}
+
+test "a new tag is refused as a space is, just when it has nothing to see" (seed: u64) {
+  with_server(() => {
+    var rng = random.new(seed)
+    publish("1", ["a"])
+    saved = scenarios.stored_rows()
+    unseen = random_chars(edit rng, unseen_chars, 1 + rng.below(4))
+    (replies, for_a_space) = (send_everywhere(unseen), send_everywhere(" "))
+    for i, reply in replies {
+      expect reply.status() == 400 and reply.body == for_a_space[i].body
+    }
+
+    expect scenarios.stored_rows() == saved
+
+    before = random_chars(edit rng, unseen_chars, rng.below(3))
+    seen = before + random_chars(edit rng, other_chars, 1) + unseen
+    expect send_everywhere(seen).all(reply => reply.status() != 400 and reply.status() < 500)
+    expect counts(seen).status() == 200
+  })
+}
+
 // The release at 62e59ff saved this on 2027-01-09. Story 1 is tagged U+200B. Story 2 was tagged
 // Angst, then thanked with a date 50 s ahead, and then also tagged Humor with a date 10 s ahead.
 const older_data = embed "older_data/"

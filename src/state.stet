@@ -22,6 +22,9 @@ pub State is saved_state.Stored {
     keeps_names = tx.keeps_rule("a tag keeps its name", tags.keeps_all_of(before.tags))
     proved require keeps_names
 
+    shows_names = tx.keeps_rule("a new tag can be seen", tags.adds_only_visible_to(before.tags))
+    proved require shows_names
+
     keeps_posts = tx.keeps_rule("what was posted is kept", library.keeps_all_of(before.library))
     proved require keeps_posts
 

@@ -25,6 +25,14 @@ test "no tag is renamed, and no story or thanks is lost" {
   expect not is_allowed(with_story("a", is_thanked: false), State { tags: before.tags })
 }
 
+test "no tag with nothing to see is added, though one may be there already" {
+  unseen = State { tags: tags.holding("\u{200b}") }
+  expect not is_allowed(State {}, unseen)
+  var after = copy unseen
+  _ = after.tags.find_or_add("a")
+  expect is_allowed(unseen, after)
+}
+
 // Returns a state in which one story was retagged at each of these hours.
 fn with_retaggings(hours: [Int]) -> State {
   var state = with_story("a", is_thanked: false)

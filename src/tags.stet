@@ -5,6 +5,12 @@ import server/store
 pub type TagName = Text
   where it.char_count() <= 200 and not unicode.trim(it).is_empty(), "must have 1 to 200 characters"
 
+// Whether it has nothing but spaces, control characters and format characters. This isn't a rule of
+// TagName, since some such tags were saved before they were refused.
+pub fn has_nothing_to_see(name: Str) -> Bool {
+  name.chars.all(char => char.is_space() or unicode.category(char) is :control | :format)
+}
+
 // Tags are numbered from 1, in the order that they were first named.
 pub type TagId = Int
 
@@ -47,6 +53,13 @@ pub fn Tags.sort_key(self, id: TagId) -> Text { unicode.name_key(@name(id)) }
 
 pub fn Tags.keeps_all_of(self, earlier: Tags) -> Bool {
   @names.all_old_rows(earlier.names, _ => false)
+}
+
+pub fn Tags.adds_only_visible_to(self, earlier: Tags) -> Bool {
+  @names.all_changes(earlier.names, (_, _, new_name) => {
+    name = new_name else return true
+    not has_nothing_to_see(name)
+  })
 }
 
 test "spellings that differ in case, outer space or how an accent was typed are one tag" {
