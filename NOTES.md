@@ -30,6 +30,7 @@
 16. A promotion changes no tag's counts, trend or growth.
 17. A tag and its synonyms have exactly one main tag, which is one of them.
 18. An empty optional query field gets the same reply as leaving it out, on every route.
+19. No new tag is made of nothing but spaces, control characters and format characters.
 
 ## Other rules
 The owner has settled these:
@@ -66,6 +67,8 @@ The rest:
   by which two spellings are one tag. It's compared character by character, in no language's own
   alphabet, so "é" comes after "z". `limit` cuts the list after that.
 - A tag exists once a story or a decision has named it. A report on any other gets 404.
+- Promoting an unknown tag with nothing to see gets 400, as any decision on it does, and a report on
+  it gets 404. Other characters that may show nothing, such as U+3164 or a lone accent, make a tag.
 - Synonyms have the same counts, whichever of them a story or a nesting named.
 - Only a main tag can be merged, and it takes its synonyms along. Merging it into a synonym is
   allowed, and it goes with that synonym if they're separated from the rest.

@@ -50,6 +50,7 @@ Each setting is a comma-separated list of `name:token`. The server listens on `H
 - A POST takes JSON, and may have an `idempotency-key` header, so that a retry within a day gets the first reply. A GET takes a query. A refusal is `{"error":"own_ancestor","message":"…"}`.
 - A field that the route doesn't take, in a query or a body, gets 400 `unknown_name`, and `field` names the first one. Names match exactly, case included. A POST takes no query fields, and only `/healthz` ignores its query. This comes after a 401 or a 403, and before any 404 or 409. Write an ampersand in a tag as `%26`.
 - An optional query field that's empty, as from a form's blank box, gets its default. A required one gets 400.
+- A new tag that has nothing but spaces, control characters and format characters (Unicode's Cc and Cf) gets 400 `bad_request`, in a publication, a retagging, a decision or a preview, and nothing of the request is saved. One that's already saved keeps working.
 - `action` is `merge` (`tag` into `target`) or `nest` (`tag` under `target`). `separate` and `unnest` undo those, given the same two tags. `promote` makes `tag` the main tag of all its synonyms.
 - `arrangement` is a decision's number, for how the tags stood after it, or a date, for how they stood at its end. 0 is before any decision, and the default is today's.
 - `at` is an RFC 3339 time, and is now by default. `from` and `to` are dates in UTC, and both are included. By default `to` is today, and the period is seven days.
@@ -125,6 +126,7 @@ The proofs also rely on two things:
 - `decisions_ahead` (11) is compared with the listed decisions' dates while the clock jumps at random. Whenever it's absent there, growth and today's arrangement by date have to agree with the counts.
 - Tags that were first typed in a random order and case have to come in one order, in the trending list and in a preview (12).
 - Every route that the server has is sent its own query fields, every other route's, and some near misses. Each combination of its own is also sent empty, and compared with leaving them out (18).
+- Random names with nothing to see are sent wherever a tag can be named, and have to get the reply that a space gets (19). One that an earlier release saved has to keep working.
 - Plain tests cover who may call what, how tags are spelled, which posts are refused, and that a preview saves nothing.
 - Scripts run the built server on the largest request, on 110,000 posts with idempotency keys, on a bot that thanked 20,000 stories, on 1,000 synonyms that were each promoted, and on stories that were retagged 500 times, where no report may take much longer than the posting did.
 

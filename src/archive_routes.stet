@@ -4,10 +4,11 @@ import json { Json }
 import server/http { Request, Response }
 import server/verbs { Verbs }
 import ./callers { Archive }
+import ./queries { blank_tag }
 import ./query_fields
 import ./state { database }
 import ./stories { ArchiveId, Refusal }
-import ./tags { TagName }
+import ./tags { TagId, TagName, Tags }
 
 pub fn add_routes(edit router: http.Router<Text>) {
   router.write("POST /publications", publish)
@@ -23,10 +24,14 @@ type TagNames = List<TagName> where it.size <= 200, "can have at most 200 tags"
 // A publication, or a retagging, which replaces all of the story's tags.
 data Tagging is Json { story: ArchiveId, tags: TagNames, at: Moment? }
 
+fn Tagging.tag_ids(self, edit known: Tags) -> List<TagId> {
+  known.find_or_add_all(@tags) catch refused { fail blank_tag("tags[{refused.position}]") }
+}
+
 fn publish(archive: Archive, request: Request, posted: Tagging) -> Response {
   query_fields.refuse_all(request)
   database.write(request, archive.caller, (state, tx) => {
-    tags = state.tags.find_or_add_all(posted.tags)
+    tags = posted.tag_ids(edit state.tags)
     arrangement = state.arrangements.as_of(posted.at)
     state.library.publish(posted.story, tags, posted.at, tx.now, arrangement) catch refusal {
       fail explain(refusal)
@@ -39,7 +44,7 @@ fn publish(archive: Archive, request: Request, posted: Tagging) -> Response {
 fn retag(archive: Archive, request: Request, posted: Tagging) -> Response {
   query_fields.refuse_all(request)
   database.write(request, archive.caller, (state, tx) => {
-    tags = state.tags.find_or_add_all(posted.tags)
+    tags = posted.tag_ids(edit state.tags)
     state.library.retag(posted.story, tags, posted.at, tx.now) catch refusal {
       fail explain(refusal)
     }

@@ -1,4 +1,4 @@
-// What the reports' queries have in common.
+// What the routes' inputs have in common.
 import error
 import time { Date }
 import ./arrangements { Version }
@@ -8,6 +8,16 @@ import ./tags { TagId }
 
 pub fn known_tag(state: State, name: Str) -> TagId {
   state.tags.find(name) else fail error.new(404, "Nobody has used that tag.", code: "unknown_tag")
+}
+
+// A new tag with nothing to see is refused just as the server library refuses a TagName that's only
+// a space. Its words for a query's field aren't quite those for a body's.
+pub fn blank_tag(field: Str) -> error.Error {
+  error.with_field(error.bad_request("must have 1 to 200 characters"), field)
+}
+
+pub fn blank_tag_in_query(field: Str) -> error.Error {
+  error.with_field(error.bad_request("it must have 1 to 200 characters"), field)
 }
 
 // An arrangement, by its number or by the day at whose end it stood.

@@ -31,17 +31,25 @@ pub fn Tags.find(self, name: Str) -> TagId? {
   id
 }
 
-pub fn Tags.find_or_add(edit self, name: TagName) -> TagId {
+// Returns none if the tag would be new, and has nothing to see.
+pub fn Tags.find_or_add(edit self, name: TagName) -> TagId? {
   if @find(name) is some(known) { return known }
+  shown = unicode.trim(name)
+  if has_nothing_to_see(shown) { return none }
   id = @names.size() + 1
-  @names.insert(id, unicode.trim(name))
+  @names.insert(id, shown)
   id
 }
+
+pub data NothingToSee { position: Int }
 
 // Returns each tag once, however often it's named.
 pub fn Tags.find_or_add_all(edit self, names: [TagName]) -> List<TagId> {
   var ids = List<TagId>()
-  for name in names { ids.push_unique(@find_or_add(name)) }
+  for position, name in names {
+    ids.push_unique(@find_or_add(name) else fail NothingToSee { position })
+  }
+
   ids
 }
 
