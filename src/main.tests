@@ -1665,6 +1665,82 @@ test "a tag with nothing to see that's already saved keeps working everywhere" {
   })
 }
 
+fn post_tags_at(path: Str, story: Str, tags: List<Text>, at: Moment) {
+  body = json.object().put("story", story).put("tags", tags).put("at", at)
+  expect archive().post(path, body.finish()).status() == 204
+}
+
+fn thank_at(story: Str, reader: Str, at: Moment) {
+  body = json.object().put("story", story).put("reader", reader).put("at", at)
+  expect archive().post("/thanks", body.finish()).body == `{"counted":true}`
+}
+
+test "a thanks that's dated ahead stays with the tags that had it when it was posted" {
+  with_server(() => {
+    decide("nest", "Kirk/Spock", "Star Trek")
+    publish("1", ["Kirk/Spock"])
+    thank_at("1", "ann", Clock.now() + 30s)
+    decide("nest", "Spock/McCoy", "Star Trek")
+    post_tags_at("/retaggings", "1", ["Spock/McCoy"], Clock.now() + 10s)
+    for _ in 0..2 {
+      expect growth_parts("Star Trek", "thanks") == "new_thanks 1, after 1"
+      expect growth_parts("Spock/McCoy", "thanks") == "reorganization 1, after 1"
+      expect trending("by=thanks") == ["Star Trek"]
+      kill()
+      start([])
+    }
+  })
+}
+
+test "an undated retagging doesn't wait for the date of a thanks" {
+  with_server(() => {
+    publish("1", ["Angst"])
+    thank_at("1", "ann", Clock.now() + 50s)
+    retag("1", ["Fluff"])
+    wait(2s)
+    post_tags_at("/retaggings", "1", ["Humor"], Clock.now())
+    expect both_counts("Humor") == (1, 1) and both_counts("Fluff") == (0, 0)
+    for measure in ["stories", "thanks"] {
+      expect growth_parts("Humor", measure) == "reorganization 1, after 1"
+    }
+  })
+}
+
+test "a retagging goes by its date if it was posted before a thanks, or is dated before that" {
+  with_server(() => {
+    for story in ["1", "2"] {
+      post_tags_at("/publications", story, ["Angst"], Clock.now() - 1h)
+    }
+
+    post_tags_at("/retaggings", "1", ["Fluff"], Clock.now() + 20s)
+    for story in ["1", "2"] { thank_at(story, "ann", Clock.now() + 30s) }
+    post_tags_at("/retaggings", "2", ["Fluff"], Clock.now() - 1m)
+    expect growth_parts("Fluff", "thanks") == "new_thanks 2, after 2"
+  })
+}
+
+test "a thanks that's dated into the next day keeps that date, and the tags that had it" {
+  with_server(() => {
+    publish("1", ["a"])
+    midnight = moment_of(one_day)
+    wait(midnight - 30s - Clock.now())
+    thank_at("1", "ann", midnight + 10s)
+    retag("1", ["a", "b"])
+    wait(1h)
+    expect growth_parts("b", "stories", "to=2027-03-01") == "reorganization 1, after 1"
+    expect growth_parts("a", "thanks", "to=2027-03-01") == ""
+    expect growth_parts("a", "thanks", "from=2027-03-02") == "new_thanks 1, after 1"
+    expect archive().get("/trend?tag=a&from=2027-03-02").int_at("days.0.thanks") == 1
+    expect trending_rows("by=thanks&from=2027-03-02") == [("a", 1, 0)]
+  })
+}
+
+test "a thanks that an earlier release saved still goes by its date" {
+  with_older_data(() => {
+    expect trending_rows("by=thanks&from=2027-01-01") == [("Angst", 1, 0), ("Humor", 1, 0)]
+  })
+}
+
 // The rest of this file runs random histories on the server and on the model in model.tests.
 
 const quarter_day = one_day / 4
