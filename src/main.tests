@@ -1779,13 +1779,14 @@ fn post_event(
   undated: Int,
   earliest: Int,
 ) -> Event? {
-  is_dated = rng.below(3) == 0
+  (is_dated, posted) = (rng.below(3) == 0, time_now())
   at = if is_dated { random_date(edit rng) } else { undated }
   reply =
     archive().post(path, (if is_dated { body.put("at", moment_of(at)) } else { body }).finish())
   expect reply.status() == if at < earliest { 409 } else if path == "/thanks" { 200 } else { 204 }
   if at < earliest { return none }
-  Event { at, version: if is_dated { plain.version_before(at) } else { plain.latest() } }
+  version = if is_dated { plain.version_before(at) } else { plain.latest() }
+  Event { at, version, posted }
 }
 
 // Publishes the story with this number, or if it's published, retags or thanks it.
@@ -1824,7 +1825,8 @@ fn post_random_event(edit rng: Rng, edit plain: Model, number: Int) {
       undated,
       earliest,
     ) else return
-    _ = plain.stories[number].thanks.get_or_insert(reader, event)
+    thanks = Event { ..event, earlier_taggings: story.taggings.size }
+    _ = plain.stories[number].thanks.get_or_insert(reader, thanks)
   }
 }
 
@@ -2025,6 +2027,53 @@ test "every report agrees with the model, for bursts of requests on an unsteady 
 
       if burst % 3 == 0 { check_reports(edit rng, plain) }
     }
+  })
+}
+
+// One story's posts come seconds apart, around midnight. Most are dated up to a minute either way,
+// to the nearest ten seconds, so they often tie, or fall between another's posting and its date.
+test "every report agrees with the model, for posts that are dated around each other" (seed: u64) {
+  set_time_limit(120s)
+  with_server(() => {
+    make_known(List.filled_by(tag_count, tag => tag_name(tag)))
+    var rng = random.new(seed)
+    wait(moment_of(5 * one_day - 38_500) - Clock.now())
+    published = Event { at: 5 * one_day - 10_000 * (1 + rng.below(10)), version: 0, posted: 0 }
+    post_tags_at("/publications", "1", ["t0"], moment_of(published.at))
+    var story = model.Story { published, taggings: [Tagging { at: published.at, tags: [0] }] }
+    for step in 0..24 {
+      wait(1s * rng.below(5))
+      (posted, is_retagging, is_dated) = (time_now(), rng.below(2) == 0, rng.below(4) > 0)
+      date = max(published.at, (posted / 10_000 + rng.below(9) - 3) * 10_000)
+      at = if is_dated { date } else { story.time_of_undated(is_retagging, posted) }
+      if is_retagging {
+        tag = rng.below(tag_count)
+        names: List<Text> = [tag_name(tag)]
+        if is_dated {
+          post_tags_at("/retaggings", "1", names, moment_of(at))
+        } else {
+          retag("1", names)
+        }
+
+        story.taggings.push(Tagging { at, tags: [tag] })
+        expect stories_under(tag_name(story.tags_before(model.never_yet)[0])) == 1
+      } else {
+        if is_dated { thank_at("1", "r{step}", moment_of(at)) } else { _ = thank("1", "r{step}") }
+        story.thanks[step] = Event { at, version: 0, posted, earlier_taggings: story.taggings.size }
+      }
+    }
+
+    // With every tag in the end, each earns just the thanks that it had.
+    wait(5m)
+    every_tag = List.filled_by(tag_count, tag => tag)
+    retag("1", every_tag.map(tag => tag_name(tag)))
+    story.taggings.push(Tagging { at: time_now(), tags: every_tag })
+    plain = Model { stories: [story] }
+    for tag in every_tag {
+      expect growth_of(tag_name(tag), "thanks")[1] == plain.growth(tag, true, 0, 6 * one_day)[1]
+    }
+
+    check_reports(edit rng, plain)
   })
 }
 

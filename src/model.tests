@@ -8,8 +8,9 @@ pub const one_day = 1440 * one_minute
 pub data Link { is_merge: Bool, tag: Int, target: Int }
 pub data Tagging { at: Int, tags: List<Int> }
 
-// A publication or a thanks, and the arrangement that stood at it.
-pub data Event { at: Int, version: Int }
+// A publication or a thanks, and the arrangement that stood at it. It arrived at the time `posted`,
+// after that many of its story's taggings.
+pub data Event { at: Int, version: Int, posted: Int, earlier_taggings: Int = 1 }
 
 // A removal, or a restoration.
 pub data Change { at: Int, is_removed: Bool }
@@ -94,13 +95,24 @@ pub fn Model.promote(edit self, tag: Int, at: Int) {
   @arrangements.push(Arrangement { at: max(at, last.at), links: last.links, promoted: tag })
 }
 
-fn Story.tags_before(self, moment: Int) -> List<Int> {
+pub fn Story.tags_before(self, moment: Int) -> List<Int> {
   var latest = @taggings[0]
   for tagging in @taggings {
     if latest.at <= tagging.at < moment { latest = tagging }
   }
 
   latest.tags
+}
+
+// A retagging that arrived after the event comes after it, unless it's dated before the event was
+// posted, or replaces an earlier one.
+fn Story.tags_at(self, event: Event) -> List<Int> {
+  (earlier, later) = (@taggings[..event.earlier_taggings], @taggings[event.earlier_taggings..])
+  also_first = later.filter(tagging => {
+    tagging.at < event.posted or earlier[1..].any(replaced => replaced.at == tagging.at)
+  })
+
+  Story { ..self, taggings: earlier + also_first }.tags_before(event.at)
 }
 
 fn Story.is_removed_before(self, moment: Int) -> Bool {
@@ -127,12 +139,12 @@ pub fn Story.time_of_undated_change(self, now: Int) -> Int {
 }
 
 // When an undated event happens. It follows the story's taggings, and a retagging follows its
-// thanks too.
+// thanks too, though it doesn't wait for the date of one.
 pub fn Story.time_of_undated(self, is_retagging: Bool, now: Int) -> Int {
   var at = now
   for tagging in @taggings { at = max(at, tagging.at + 1) }
   if is_retagging {
-    for event in @thanks.values() { at = max(at, event.at + 1) }
+    for event in @thanks.values() { at = max(at, min(event.at, event.posted) + 1) }
   }
 
   at
@@ -181,7 +193,7 @@ fn Model.had(self, version: Int, tag: Int, story: Story, event: Event) -> Bool {
   reported = @arrangements[version].links
   then = @arrangements[min(event.version, version)].links
   links = then.filter((link, made) => not link.is_merge or reported.get(link) == made).keys()
-  is_under(links, story.tags_before(event.at), tag)
+  is_under(links, story.tags_at(event), tag)
 }
 
 // What the tag earned from `start` until before `end`, as judged by how the stories stood at
@@ -227,7 +239,7 @@ pub fn Model.trending(
     recent = @earned(version, tag, of_thanks, start, end, judged: never_yet)
     previous = @stories.sum(story => @events(story, of_thanks).count(event => {
       start - (end - start) <= event.at < start
-        and (is_under(links, story.tags_before(event.at) + story.tags_before(never_yet), tag)
+        and (is_under(links, story.tags_at(event) + story.tags_before(never_yet), tag)
           or @had(version, tag, story, event))
     }))
 
