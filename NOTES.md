@@ -31,6 +31,8 @@
 17. A tag and its synonyms have exactly one main tag, which is one of them.
 18. An empty optional query field gets the same reply as leaving it out, on every route.
 19. No new tag is made of nothing but spaces, control characters and format characters.
+20. A retagging never changes which tags had an already posted thanks, unless it's dated before that
+    posting or replaces one with the same time.
 
 ## Other rules
 The owner has settled these:
@@ -89,9 +91,12 @@ The rest:
   last to arrive.
 - An event can't be before its story's publication, or more than a minute ahead of the server.
 - An event that's dated at the very moment of a decision or a retagging comes before it.
-- An undated thanks follows the story's retaggings that were already posted, and an undated retagging
-  follows its thanks too, even in the same millisecond, after the clock was set back, or if they were
-  dated ahead. That includes marked thanks, since the mark may be cleared.
+- An undated thanks or retagging follows the story's retaggings that were already posted, even in the
+  same millisecond, after the clock was set back, or if they were dated ahead. An undated retagging
+  follows its thanks too, but doesn't wait for their dates. That includes marked thanks, since the
+  mark may be cleared.
+- A retagging that replaces one with the same time takes its place before any thanks that followed it.
+- A thanks that was saved before rule 20 still goes by its date alone.
 - Any rise of 1 or more is trending. A period that ends today is compared with a whole one, though
   today isn't over.
 - A query field with an empty name, as in `?=1`, is unknown too. Its refusal has no `field`.

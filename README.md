@@ -64,6 +64,7 @@ Each setting is a comma-separated list of `name:token`. The server listens on `H
 **What's new.** A tag *had* a publication or a thanks if the story counted under it at that moment, by the story's tags and the decisions that stood then.
 - A nesting that was undone later still counts for this. A merge that has been separated, in the report's arrangement, is treated as never made, even if the same two tags were merged again.
 - If the report's arrangement is older than the event, it stands in for the one at that moment.
+- A thanks may be dated up to a minute ahead. It keeps that date in trends and periods, but is judged by the decisions that stood when it was posted, and the story's tags are treated alike. A retagging that's posted after the thanks comes after it, unless it's dated before the thanks was posted, or replaces an earlier retagging with the same time. An undated one doesn't wait for the thanks's date. A retagging that was posted before the thanks goes by its date.
 
 A tag *earns* an event if it had it, and the story counts under it in the end, by any path, even if it was out of the tag in between. For growth, the end is the tags and the arrangement at the period's end. For trending, it's the story's present tags and the report's arrangement. Growth calls what the tag earned new, and everything else, apart from removals and restorations, reorganization. So a story that first comes under a tag by a later decision or retagging is reorganization for that tag.
 
@@ -117,6 +118,7 @@ The proofs also rely on two things:
 
 ## What's only tested
 - Every report is compared with a plain model (src/model.tests) on random histories with removals, marks and promotions, sent over HTTP. Some histories come in bursts that share a millisecond, with events dated ahead, even into the next day, and a clock that's set back. Those runs also check that a merge or a nesting only puts a tag on the trending list by bringing back events that it had.
+- One story's thanks and retaggings are dated at random around each other, and compared with the model (20).
 - Longer histories of just merges, separations and promotions are compared with the model's main tags, in every arrangement.
 - Without the model, a story is refiled at random, and each tag over it has to keep as new just the events that raised its count when they were posted. In the same way, a tag that's listed as trending has to have had more than in the period before.
 - Two sets of tags get the same random history, with promotions, except for one merge. Once it's separated, their counts, main tags, growth and trending rows have to be the same.

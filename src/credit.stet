@@ -32,7 +32,7 @@ pub spec fn had(
     arrangements,
     min(event.arrangement, version),
     version,
-    library.tags_before(number, event.at),
+    library.tags_before(number, event.judged_at()),
     tag,
   )
 }

@@ -81,9 +81,9 @@ fn Growth.add_story(
           + events[..done].count(it => is_in_scope(part, library, start, end, story, it))
     }
 
-    then = standings.before(event.at)
+    then = standings.before(event.judged_at())
     prove then.version == end.scope.version and every version: Int {
-      then.holds(version) == end.scope.covers(version, history.before(event.at))
+      then.holds(version) == end.scope.covers(version, history.before(event.judged_at()))
     }
 
     counted_before = was_under and not was_removed and event.at < start.at

@@ -664,9 +664,13 @@ test "an undated event follows one that was posted earlier and dated ahead" {
     retag("s1", ["a", "b", "c"])
     expect trending_rows("by=thanks") == [("b", 2, 0)]
 
-    // The undated retagging is after that date, so one with that date doesn't replace it.
+    // The undated retagging is after the dated one, so one with that date doesn't replace it.
+    expect archive().post("/retaggings", body.finish()).status() == 204
+    expect stories_under("c") == 1
+
+    // It didn't wait for the date of the thanks.
     expect archive().post("/retaggings", later.put("tags", ["d"]).finish()).status() == 204
-    expect stories_under("c") == 1 and stories_under("d") == 0
+    expect stories_under("c") == 0 and stories_under("d") == 1
   })
 }
 

@@ -16,7 +16,14 @@ pub type ArchiveId = Text where 1 <= it.size <= 200
 pub type StoryNumber = Int
 
 // A publication, or a reader's thanks. `arrangement` is the one that stood when it happened.
-pub data Event { at: Moment, arrangement: Version }
+pub data Event {
+  at: Moment,
+  arrangement: Version,
+  tags_as_of: Moment? = none,  // only for a thanks that later retaggings could be dated before
+}
+
+// The event belongs to the tags that its story had just before this moment.
+pub fn Event.judged_at(self) -> Moment { @tags_as_of else @at }
 
 pub data Story {
   id: ArchiveId,
@@ -162,8 +169,9 @@ pub fn Library.retag(edit self, id: ArchiveId, tags: [TagId], at: Moment?, now: 
   if tagged >= story.tagged { @stories.put(number, Story { ..story, tags, tagged }) }
 }
 
-// Now, or else just after the story's last thanks. A retagging that went before a thanks would give
-// it to tags that never had it. That goes for spam too, since its mark may be cleared.
+// Now, or else just after the last moment at which one of the story's thanks is judged. A retagging
+// that went before that would give the thanks to tags that never had it. That goes for spam too,
+// since its mark may be cleared.
 fn Library.after_thanks(self, number: StoryNumber, now: Moment) -> Moment {
   claim @has_no_thanks_after(number, result)
 
@@ -171,11 +179,11 @@ fn Library.after_thanks(self, number: StoryNumber, now: Moment) -> Moment {
   for row in @thanks.all().under(number) {
     invariant every reader: Text {
       if @thanks.row((number, reader)) is some(event) {
-        event.at <= latest or _rest.rows_left().has((number, reader))
+        event.judged_at() <= latest or _rest.rows_left().has((number, reader))
       }
     }
 
-    latest = max(latest, row.value().at + 1us)
+    latest = max(latest, row.value().judged_at() + 1us)
   }
 
   latest
@@ -183,7 +191,7 @@ fn Library.after_thanks(self, number: StoryNumber, now: Moment) -> Moment {
 
 spec fn Library.has_no_thanks_after(self, number: StoryNumber, moment: Moment) -> Bool {
   every reader: Text {
-    if @thanks.row((number, reader)) is some(event) { event.at <= moment }
+    if @thanks.row((number, reader)) is some(event) { event.judged_at() <= moment }
   }
 }
 
@@ -232,8 +240,17 @@ pub fn Library.thank(
   (number, story) = @stories.find(it => it.id, id) else fail Refusal.unknown_story
   given = story.time_of_event(at, now)
   if @thanks.has((number, reader)) { return false }
-  @thanks.insert((number, reader), Event { at: given, arrangement })
+  tags_as_of = @tags_as_of(number, given, now)
+  @thanks.insert((number, reader), Event { at: given, arrangement, tags_as_of })
   true
+}
+
+// A thanks that's dated ahead is judged when it's posted, so that a later retagging can't get in
+// before it. It still follows the retaggings that were already posted with a date before its own.
+fn Library.tags_as_of(self, number: StoryNumber, at: Moment, now: Moment) -> Moment? {
+  if at <= now { return none }
+  last = @retaggings.all().under(number).before((number, at)).reversed().limit(1).keys()
+  if last is [(_, retagged)] { max(now, retagged + 1us) } else { now }
 }
 
 // An event with no time of its own happens now. It still follows the story's publication and

@@ -89,7 +89,7 @@ fn Activity.add_story(edit self, library: Library, story: StoryNumber, events: [
 
   history = library.tag_history(story)
   is_removed = library.removals.has(story)
-  runs = events.chunks_by(event => history.before(event.at)[..])
+  runs = events.chunks_by(event => history.before(event.judged_at())[..])
   for done, run in runs {
     invariant every stint in @stints { stint.mirrors(library) }
     invariant every number: StoryNumber {
@@ -98,7 +98,7 @@ fn Activity.add_story(edit self, library: Library, story: StoryNumber, events: [
           + if number == story { runs[..done].flat_map(it => it) } else { [] }
     }
 
-    (then, now) = (history.before(run[0].at)[..], history.latest()[..])
+    (then, now) = (history.before(run[0].judged_at())[..], history.latest()[..])
     earlier_tags: List<TagId>? = if then == now { none } else { copy then }
     @add(Stint { story, is_removed, tags_now: now, earlier_tags, events: run })
   }
@@ -214,7 +214,7 @@ pub spec fn Subject.is_recent(self, tag: TagId, number: StoryNumber, event: Even
 pub spec fn Subject.is_previous(self, tag: TagId, number: StoryNumber, event: Event) -> Bool {
   @earliest <= event.at < @start
     and (@had(tag, number, event)
-      or @is_under(@library.tags_before(number, event.at), tag)
+      or @is_under(@library.tags_before(number, event.judged_at()), tag)
       or @is_under(@library.latest_tags(number), tag))
 }
 

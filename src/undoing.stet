@@ -39,7 +39,9 @@ pub spec fn has_same_posts(library: Library, plain: Library, extra: [Version]) -
 
 pub spec fn are_same_events(events: [Event], plain: [Event], extra: [Version]) -> Bool {
   events.size == plain.size and every i in 0..events.size {
-    plain[i].at == events[i].at and plain[i].arrangement == renumbered(events[i].arrangement, extra)
+    plain[i].at == events[i].at
+      and plain[i].judged_at() == events[i].judged_at()
+      and plain[i].arrangement == renumbered(events[i].arrangement, extra)
   }
 }
 

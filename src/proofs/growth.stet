@@ -54,7 +54,7 @@ spec fn is_in_scope(
       and counts_after
       and end.scope.covers(
         min(event.arrangement, end.scope.version),
-        library.tags_before(number, event.at),
+        library.tags_before(number, event.judged_at()),
       )
   }
 }

@@ -36,13 +36,14 @@ proof fn event_counts_alike(
 ) {
   require are_twins(undone, plain, extra),
     twin.at == event.at,
+    twin.judged_at() == event.judged_at(),
     twin.arrangement == renumbered(event.arrangement, extra)
   claim undone.is_recent(tag, number, event) == plain.is_recent(tag, number, twin)
   claim undone.is_previous(tag, number, event) == plain.is_previous(tag, number, twin)
 
-  then = undone.library.tags_before(number, event.at)
+  then = undone.library.tags_before(number, event.judged_at())
   now = undone.library.latest_tags(number)
-  prove then == plain.library.tags_before(number, twin.at)
+  prove then == plain.library.tags_before(number, twin.judged_at())
     and now == plain.library.latest_tags(number)
   prove renumbered(undone.version, extra) == plain.version
   prove renumbered(min(event.arrangement, undone.version), extra)

@@ -13,7 +13,9 @@ spec fn Stint.mirrors(self, library: Library) -> Bool {
   library.stories.row(@story) is not none
     and @is_removed == library.removals.stands(@story)
     and @tags_now == library.latest_tags(@story)
-    and every event in @events { @tags_then() == library.tags_before(@story, event.at) }
+    and every event in @events {
+      @tags_then() == library.tags_before(@story, event.judged_at())
+    }
 }
 
 // One story's events, from all of its stints.
