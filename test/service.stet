@@ -1,6 +1,6 @@
 // How the scripts start the built server, and call it.
 import exec
-import json
+import json { Json }
 import settings
 import web
 
@@ -41,4 +41,25 @@ pub fn volunteer() -> web.Client { client(volunteer_token) }
 pub fn decide(caller: web.Client, action: Str, tag: Str, target: Str) {
   body = json.object().put("action", action).put("tag", tag).put("target", target)
   _ = caller.post("/decisions", :json(body.finish()))
+}
+
+pub fn publish(caller: web.Client, story: Str, tags: List<Text>) {
+  body = json.object().put("story", story).put("tags", tags)
+  _ = caller.post("/publications", :json(body.finish()))
+}
+
+pub fn thank(caller: web.Client, story: Str, reader: Str) {
+  _ = caller.post(
+    "/thanks",
+    :json(json.object().put("story", story).put("reader", reader).finish()),
+  )
+}
+
+// Gets a report that a user is waiting for, which may take ten seconds.
+pub fn report<T: Json + Owned>(caller: web.Client, path: Url) -> T {
+  asked = Clock.monotonic()
+  found = caller.get_json<T>(path)
+  taken = Clock.monotonic() - asked
+  if taken > 10s { panic("a report took {taken}") }
+  found
 }
