@@ -130,9 +130,11 @@ The proofs also rely on two things:
 - Every route that the server has is sent its own query fields, every other route's, and some near misses. Each combination of its own is also sent empty, and compared with leaving them out (18).
 - Random names with nothing to see are sent wherever a tag can be named, and have to get the reply that a space gets (19). One that an earlier release saved has to keep working.
 - Plain tests cover who may call what, how tags are spelled, which posts are refused, and that a preview saves nothing.
-- Scripts run the built server on the largest request, on 110,000 posts with idempotency keys, on a bot that thanked 20,000 stories, on 1,000 synonyms that were each promoted, and on stories that were retagged 500 times, where no report may take much longer than the posting did.
+- Scripts run the built server on the largest request, on 110,000 posts with idempotency keys, on a bot that thanked 20,000 stories, on 1,000 synonyms that were each promoted, on previews under hundreds of broader tags in several shapes, and on stories that were retagged 500 times, where no report may take much longer than the posting did.
 
 ## Size
 All of the data is in memory, along with a day's idempotency keys, and each write is on disk before its reply. With 150,000 stories of ten tags each, 600,000 thanks and 56,000 decisions, the server took 200 MB on four cores. A small tag's reports took about 1 ms, and those of a tag over every story 0.3 to 1.9 s. With half of the stories, all of the thanks and all of the decisions in one week, its trending list took 1 to 2 s by stories, or 2 to 3.5 s by thanks. Nothing is cached. With 150,000 stories, marking a reader who had thanked them all took 5 ms. With 20,000 marked readers, 15,000 marked stories and 30,000 removed ones, the broadest tag's reports took up to twice as long as with none. Among 5,000 synonyms, half of which had been promoted, a promotion took 18 ms and their counts 14 ms, where they had taken 7.
+
+A preview counts the stories of its two tags once, however many broader tags they have. With 150,000 stories under 300 broader tags, or under 4,000, it took 0.2 s. What else is under each broader tag is counted for each, so it took 1.5 s when 300 of them all had another 150,000 stories, and 18 s when 4,000 did.
 
 A report gets 30 s and 256 MB, so a trending list with more than about 480,000 such stories in its two periods gets 507. If one caller asks for many slow reports at once, some get 429: 8 all finished, and of 40, about half did.

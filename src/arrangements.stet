@@ -396,6 +396,13 @@ pub fn Arrangements.tags_under(self, version: Version, broad: TagId) -> List<Tag
   @walk(version, :down, [broad])
 }
 
+// The tags that one link puts under `broad`.
+pub fn Arrangements.directly_under(self, version: Version, broad: TagId) -> List<TagId> {
+  rows = @decisions.all_with_key(it => it.down_from, broad).to_list()
+  standing = rows.filter(row => row.1.stands(row.0, version))
+  standing.map(row => if row.1.target == broad { row.1.tag } else { row.1.target })
+}
+
 // Whether `tag` is today `other`, or one of its synonyms, or anywhere below it.
 fn Arrangements.counts_under(self, tag: TagId, other: TagId) -> Bool {
   claim result == @is_under(@latest(), tag, other)

@@ -9,6 +9,14 @@ import ./tags { TagId }
 pub data Counts { stories: Int, thanks: Int }
 pub Counts is Json
 
+pub fn Counts.plus(self, other: Counts) -> Counts {
+  Counts { stories: @stories + other.stories, thanks: @thanks + other.thanks }
+}
+
+pub fn Counts.minus(self, other: Counts) -> Counts {
+  Counts { stories: @stories - other.stories, thanks: @thanks - other.thanks }
+}
+
 pub fn stories_under(
   library: Library,
   arrangements: Arrangements,
@@ -73,13 +81,11 @@ pub proof fn same_tags_same_totals(library: Library, a: Arrangements, b: Arrange
 pub fn count(library: Library, arrangements: Arrangements, version: Version, tag: TagId) -> Counts {
   claim result.pair() == totals(library, arrangements, version, tag)
 
-  stories = stories_under(library, arrangements, version, tag).keys()
-  spec under =
-    library.numbers().filter(number => is_counted(library, arrangements, version, tag, number))
-  proof library.lists_each_story_once()
-  proof sums.same_members_permute(stories, under)
-  proof permutation_sum(stories, under, number => library.thanks_total(number))
-  Counts { stories: stories.size, thanks: stories.sum(story => library.thanks_count(story)) }
+  total(library, stories_under(library, arrangements, version, tag))
+}
+
+pub fn total(library: Library, stories: Set<StoryNumber>) -> Counts {
+  Counts { stories: stories.size, thanks: stories.keys().sum(story => library.thanks_count(story)) }
 }
 
 // How many of `stories` were published, or how many thanks they got, on each day of the period.

@@ -1,9 +1,10 @@
-// What a merge would do, found by making it in a copy of the arrangements.
+// What a merge would do. It's made in a copy of the arrangements, to see if it's refused.
 part proofs/preview
 
 import ./arrangements { Arrangements }
 import ./counts { Counts, totals }
-import ./stories { Library }
+import ./remainder { Remainder }
+import ./stories { Library, StoryNumber }
 import ./tags { TagId }
 
 pub data Change { tag: TagId, before: Counts, after: Counts }
@@ -65,17 +66,8 @@ pub fn merge(library: Library, today: Arrangements, tag: TagId, target: TagId) -
 
   // allow(lost-edit): this is a dry run.
   version = merged.decide(:merge, tag, target, by: "", now: Moment.epoch())
-  affected = above_just_one(today, tag, target)
-  changes = changes_among(affected, library, today, merged)
-  prove every other: TagId {
-    if today.is_valid() and not affected.has(other) {
-      not is_changed(library, today, merged, other)
-    }
-  } by {
-    merged.merge_is_local(today, tag, target, other)
-    counts.same_tags_same_totals(library, today, merged, other)
-  }
-
+  (one, other) = (Side.of(library, today, tag), Side.of(library, today, target))
+  changes = changes_above(library, today, one, other) + changes_above(library, today, other, one)
   prove every real: Arrangements {
     if today.is_valid() and real.adds_link(today, :merge, tag, target) {
       are_all(changes, library, today, real)
@@ -88,45 +80,35 @@ pub fn merge(library: Library, today: Arrangements, tag: TagId, target: TagId) -
   Preview { main_tag: merged.main_tag(version, target), changes }
 }
 
-// A tag can only gain anything by a merge if it's above exactly one of the two.
-fn above_just_one(today: Arrangements, tag: TagId, target: TagId) -> List<TagId> {
-  claim result.all_distinct(above => above)
-  claim every above: TagId {
-    result.has(above)
-      == (today.is_under(today.latest(), tag, above)
-        != today.is_under(today.latest(), target, above))
-  }
-
-  above_tag = Set.of(today.walk(today.latest(), :up, [tag]))
-  above_target = Set.of(today.walk(today.latest(), :up, [target]))
-  above_tag.difference(above_target).union(above_target.difference(above_tag)).keys()
+// The main tags that are above `base` and not above `joining`. Only those can gain what's under
+// `joining` when the two are merged.
+fn above_only(today: Arrangements, base: TagId, joining: TagId) -> List<TagId> {
+  version = today.latest()
+  above_joining = Set.of(today.walk(version, :up, [joining]))
+  above = today.walk(version, :up, [base]).filter(tag => not above_joining.has(tag))
+  today.main_tags_among(version, above)
 }
 
-fn changes_among(
-  tags: [TagId],
-  library: Library,
-  today: Arrangements,
-  merged: Arrangements,
-) -> List<Change> {
-  proved require tags.all_distinct(tag => tag)
-  claim result.all_distinct(change => change.tag)
-  claim every tag: TagId {
-    (tags.has(tag) and is_changed(library, today, merged, tag))
-      == any change in result { change.tag == tag }
-  }
+// One of the two tags of a merge, and its stories.
+data Side { tag: TagId, stories: Set<StoryNumber> }
 
-  claim every change in result { change.is_true(library, today, merged) }
+fn Side.of(library: Library, today: Arrangements, tag: TagId) -> Side {
+  Side { tag, stories: counts.stories_under(library, today, today.latest(), tag) }
+}
 
-  main_tags = today.main_tags_among(today.latest(), tags)
+// What the tags above `base` would gain from `joining`. They all have `base`'s stories, so those
+// are counted just once, however many tags there are.
+fn changes_above(library: Library, today: Arrangements, base: Side, joining: Side) -> List<Change> {
+  gained = joining.stories.difference(base.stories)
+  if gained.is_empty() { return [] }
+  tags = above_only(today, base.tag, joining.tag)
+  rest = Remainder.of(library, today, today.latest(), tags, base.tag, base.stories)
+  (shared, gain) = (counts.total(library, base.stories), counts.total(library, gained))
   var changes = List<Change>()
-  for done, tag in main_tags {
-    invariant every other: TagId {
-      (main_tags[..done].has(other) and is_changed(library, today, merged, other))
-        == any change in changes { change.tag == other }
-    }
-
-    before = counts.count(library, today, today.latest(), tag)
-    after = counts.count(library, merged, merged.latest(), tag)
+  for tag in tags {
+    own = rest.stories_under(tag)
+    before = shared.plus(rest.total(own))
+    after = before.plus(gain).minus(rest.total(own.intersection(gained)))
     if before != after { changes.push(Change { tag, before, after }) }
   }
 

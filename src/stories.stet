@@ -587,7 +587,7 @@ fn Library.thanks_between(self, start: Moment, end: Moment) -> Map<StoryNumber, 
   found
 }
 
-fn Library.tagged_with(self, tag: TagId) -> List<StoryNumber> {
+pub fn Library.tagged_with(self, tag: TagId) -> List<StoryNumber> {
   claim every number: StoryNumber {
     result.has(number) == (@stories.row(number) is some(story) and story.tags.has(tag))
   }
