@@ -209,6 +209,19 @@ pub fn Arrangements.history(
   @decisions.all_with_key(it => it.names, named).after(after).limit(limit).to_list()
 }
 
+// Whether any decision has named the tag, even one that was undone.
+pub spec fn Arrangements.is_named(self, tag: TagId) -> Bool {
+  any number: Version {
+    @decisions.row(number) is some(decision) and (decision.tag == tag or decision.target == tag)
+  }
+}
+
+pub fn Arrangements.names(self, tag: TagId) -> Bool {
+  claim result == @is_named(tag)
+
+  not @decisions.all_with_key(it => it.names, tag).limit(1).keys().is_empty()
+}
+
 // The tags that a walk has come to, each with the arrangements in which one link has led there.
 type Arrivals = Map<TagId, List<SpanSet>>
 

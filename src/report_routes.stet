@@ -11,8 +11,8 @@ import ./queries { WantedArrangement, known_arrangement, known_tag, wanted_perio
 import ./query_fields
 import ./state { database }
 import ./stories { Measure }
-import ./tags { TagName }
-import ./trending
+import ./tags { TagId, TagName, Tags }
+import ./trending { Momentum }
 
 pub fn add_routes(edit router: http.Router<Text>) {
   router.read("GET /counts", show_counts)
@@ -176,6 +176,19 @@ data TrendingReport is Json {
 
 data TrendingTag { tag: Text, recent: Int, previous: Int, rise: Int }
 
+// The first `limit` in the list's order. They're sorted a batch at a time, since there may be too
+// many to hold all of their names at once.
+fn steepest(rising: [(TagId, Momentum)], tags: Tags, limit: PageSize) -> List<(TagId, Momentum)> {
+  var first = List<(TagId, Momentum)>()
+  for batch in rising.chunks(10_000) {
+    first.extend(batch)
+    first.sort_by(((tag, momentum)) => (-momentum.rise(), tags.sort_key(tag)))
+    first.truncate(limit)
+  }
+
+  first
+}
+
 fn list_trending(_: SignedIn<Text>, request: Request, query: TrendingQuery) -> TrendingReport {
   query_fields.refuse_others(request, query)
   period = wanted_period(query.from, query.to)
@@ -183,10 +196,9 @@ fn list_trending(_: SignedIn<Text>, request: Request, query: TrendingQuery) -> T
   database.read(request, state => {
     version = known_arrangement(state, query.arrangement)
     measure = query.by else :stories
-    var rising = trending.rising(state.library, state.arrangements, version, measure, period)
-    rising.sort_by(((tag, momentum)) => (-momentum.rise(), state.tags.sort_key(tag)))
-    rising.truncate(query.limit else default_trending_limit)
-    tags = rising.map(((tag, momentum)) => TrendingTag {
+    rising = trending.rising(state.library, state.arrangements, version, measure, period)
+    listed = steepest(rising, state.tags, query.limit else default_trending_limit)
+    tags = listed.map(((tag, momentum)) => TrendingTag {
       tag: state.tags.name(tag),
       recent: momentum.recent,
       previous: momentum.previous,

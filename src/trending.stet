@@ -5,7 +5,7 @@
 // tag's past along with its present, and an unnesting doesn't take it away. Nor does a removal.
 part proofs/trending
 
-import ./arrangements { Arrangements, Version }
+import ./arrangements { Arrangements, Version, is_found }
 import ./credit { Scope }
 import ./periods { Period }
 import ./stories { Event, Library, Measure, StoryNumber }
@@ -14,6 +14,11 @@ import ./tags { TagId }
 pub data Momentum { recent: Int = 0, previous: Int = 0 }
 
 pub fn Momentum.rise(self) -> Int { @recent - @previous }
+
+fn Momentum.add(edit self, other: Momentum) {
+  @recent += other.recent
+  @previous += other.previous
+}
 
 // A run of a story's events in the two periods, at all of which it had the same tags. A tag's
 // momentum visits only the stints that could count for it, and never a story's whole history.
@@ -53,25 +58,48 @@ fn Stint.momentum(self, scope: Scope, start: Moment) -> Momentum {
   momentum
 }
 
-// `tagged` has the positions of the stints that had each tag, or whose stories have it now.
+// For one of the stint's tags, then or now, if no other tag was ever under it.
+fn Stint.own_momentum(self, tag: TagId, start: Moment) -> Momentum {
+  proved require @has(tag)
+  claim result.recent == @own_count(tag, start, :recent)
+  claim result.previous == @own_count(tag, start, :previous)
+
+  is_kept = @earlier_tags is none or (@tags_then().has(tag) and @tags_now.has(tag))
+  Momentum {
+    recent: if is_kept and not @is_removed { @events.count(event => event.at >= start) } else { 0 },
+    previous: @events.count(event => event.at < start),
+  }
+}
+
+// For some tags, `tagged` has the positions of the stints that had each, or whose stories have it
+// now.
 type Activity { stints: List<Stint> = [], tagged: Map<TagId, List<Int>> = Map() }
   claim every position in 0..@stints.size {
     every tag: TagId {
-      if @stints[position].has(tag) { is_filed(@tagged, tag, position) }
+      if @tagged.has(tag) and @stints[position].has(tag) { is_filed(@tagged, tag, position) }
     }
   }
 
 fn Activity.of(library: Library, measure: Measure, start: Moment, end: Moment) -> Activity {
   claim result.mirrors(library, measure, start, end)
 
-  found = library.events_between(measure, start, end)
+  var found = library.events_between(measure, start, end)
+  spec posted = found
   var activity = Activity {}
-  for story, events in found {
+
+  // Each story's list is freed once it's copied, so no event is held twice.
+  while not found.is_empty() {
+    invariant activity.tagged.is_empty()
     invariant every number: StoryNumber {
-      events_in(activity.stints, number)
-        == if _rest.has(number) { [] } else { found.get(number) else [] }
+      if found.get(number) is some(left) {
+        posted.get(number) == left and events_in(activity.stints, number) == []
+      } else {
+        events_in(activity.stints, number) == (posted.get(number) else [])
+      }
     }
 
+    story = copy found.key_at(found.size - 1)
+    events = found.swap_remove(story) else panic("a map has its own keys")
     activity.add_story(library, story, events)
   }
 
@@ -80,7 +108,8 @@ fn Activity.of(library: Library, measure: Measure, start: Moment, end: Moment) -
 
 fn Activity.add_story(edit self, library: Library, story: StoryNumber, events: [Event]) {
   spec earlier = old @stints
-  proved require every stint in @stints { stint.mirrors(library) }
+  proved require @tagged.is_empty(), every stint in @stints { stint.mirrors(library) }
+  claim @tagged.is_empty()
   claim every stint in @stints { stint.mirrors(library) }
   claim every number: StoryNumber {
     events_in(@stints, number)
@@ -100,25 +129,117 @@ fn Activity.add_story(edit self, library: Library, story: StoryNumber, events: [
 
     (then, now) = (history.before(run[0].judged_at())[..], history.latest()[..])
     earlier_tags: List<TagId>? = if then == now { none } else { copy then }
-    @add(Stint { story, is_removed, tags_now: now, earlier_tags, events: run })
+    @stints.push(Stint { story, is_removed, tags_now: now, earlier_tags, events: run })
   }
 }
 
-fn Activity.add(edit self, take stint: Stint) {
-  claim @stints == old @stints + [old stint]
+// The momentum of each tag that a stint has, as if no other tag were ever under it.
+fn Activity.own_momenta(self, start: Moment) -> Map<TagId, Momentum> {
+  claim every tag: TagId { are_own_counts(result.get(tag), @stints, tag, start) }
 
-  file_under(edit @tagged, stint.tags_now, @stints.size)
-  if stint.earlier_tags is some(earlier) { file_under(edit @tagged, earlier, @stints.size) }
-  @stints.push(stint)
+  var momenta = Map<TagId, Momentum>()
+  for done, stint in @stints {
+    invariant every tag: TagId {
+      are_own_counts(momenta.get(tag), @stints[..done], tag, start)
+    }
+
+    stint.add_own_momenta(edit momenta, start)
+  }
+
+  momenta
+}
+
+fn Stint.add_own_momenta(self, edit momenta: Map<TagId, Momentum>, start: Moment) {
+  spec earlier = old momenta
+  claim every tag: TagId {
+    @adds_own_counts(earlier.get(tag), momenta.get(tag), tag, start)
+  }
+
+  var tags = Set.of(@tags_now)
+  if @earlier_tags is some(then) { tags.extend(then) }
+  for tag in tags {
+    invariant every other: TagId {
+      if _rest.has(other) {
+        momenta.get(other) == earlier.get(other)
+      } else {
+        @adds_own_counts(earlier.get(other), momenta.get(other), other, start)
+      }
+    }
+
+    momenta.get_or_insert(tag, Momentum {}).add(@own_momentum(tag, start))
+  }
+}
+
+// The stints' tags that a decision has named, and those of the others that are rising.
+data Sorted { named: List<TagId>, rising_alone: List<(TagId, Momentum)> }
+
+// Most tags are ones that authors invented, and no decision has named. Each of those is a main tag
+// with nothing above or below it, so it needs no walk, and no memory but its two counts.
+fn Activity.sort_tags(self, arrangements: Arrangements, start: Moment) -> Sorted {
+  claim every tag: TagId {
+    result.named.has(tag)
+      == (arrangements.is_named(tag) and any stint in @stints { stint.has(tag) })
+  }
+
+  claim result.rising_alone.all_distinct(listed => listed.0)
+  claim every (tag, momentum) in result.rising_alone {
+    are_own_counts(momentum, @stints, tag, start)
+  }
+
+  claim every tag: TagId {
+    (any listed in result.rising_alone { listed.0 == tag })
+      == (not arrangements.is_named(tag)
+        and own_total(@stints, tag, start, :recent) > own_total(@stints, tag, start, :previous))
+  }
+
+  own = @own_momenta(start)
+  var named = List<TagId>(), rising_alone = List<(TagId, Momentum)>()
+  rising_alone.reserve(own.size)
+  for tag, momentum in own {
+    if arrangements.names(tag) {
+      named.push(tag)
+    } else if momentum.rise() > 0 {
+      rising_alone.push((tag, momentum))
+    }
+  }
+
+  Sorted { named, rising_alone }
+}
+
+fn Activity.file(edit self, tags: [TagId]) {
+  claim @stints == old @stints
+  claim every tag: TagId { @tagged.has(tag) == tags.has(tag) }
+
+  var tagged = Map<TagId, List<Int>>()
+  for tag in tags { tagged[tag] = [] }
+  for position, stint in @stints {
+    invariant every tag: TagId { tagged.has(tag) == tags.has(tag) }
+    invariant every done in 0..position {
+      every tag in tags {
+        if @stints[done].has(tag) { is_filed(tagged, tag, done) }
+      }
+    }
+
+    file_under(edit tagged, stint.tags_now, position)
+    if stint.earlier_tags is some(earlier) { file_under(edit tagged, earlier, position) }
+  }
+
+  @tagged = tagged
 }
 
 fn file_under(edit positions: Map<TagId, List<Int>>, tags: [TagId], position: Int) {
-  claim every tag in tags { is_filed(positions, tag, position) }
+  claim every tag: TagId { positions.has(tag) == (old positions).has(tag) }
+  claim every tag in tags {
+    if positions.has(tag) { is_filed(positions, tag, position) }
+  }
+
   claim every tag: TagId, other: Int {
     if is_filed(old positions, tag, other) { is_filed(positions, tag, other) }
   }
 
-  for tag in tags { positions.get_or_insert(tag, []).push(position) }
+  for tag in tags {
+    if edit positions.get(tag) is some(filed) { filed.push(position) }
+  }
 }
 
 // The positions of the stints with a tag, then or now, that was ever in the scope.
@@ -136,6 +257,7 @@ fn Activity.positions_in(self, scope: Scope) -> Set<Int> {
 fn Activity.momentum(self, scope: Scope, start: Moment) -> Momentum {
   spec recent = @stints.map(stint => stint.count_in(scope, start, :recent))
   spec previous = @stints.map(stint => stint.count_in(scope, start, :previous))
+  proved require @files_all_in(scope)
   claim result.recent == recent.sum() and result.previous == previous.sum()
 
   positions = @positions_in(scope).keys()
@@ -152,18 +274,6 @@ fn Activity.momentum(self, scope: Scope, start: Moment) -> Momentum {
   proof zeros_add_nothing(recent, positions)
   proof zeros_add_nothing(previous, positions)
   total
-}
-
-// The tags that any of the stories count under, or did by their tags at an event.
-fn Activity.tags_above(self, arrangements: Arrangements, version: Version) -> List<TagId> {
-  claim result.all_distinct(tag => tag)
-  claim every tag: TagId {
-    every stint in @stints {
-      if credit.counted(arrangements, version, version, stint.tags_now, tag) { result.has(tag) }
-    }
-  }
-
-  arrangements.walk(version, :up, @tagged.keys())
 }
 
 // The oldest arrangement that a report on `version` has to look at.
@@ -286,9 +396,17 @@ pub fn rising(
   }
 
   (start, end) = (period.start(), period.end())
-  activity = Activity.of(library, measure, start - (end - start), end)
+  var activity = Activity.of(library, measure, start - (end - start), end)
+  Sorted { named, rising_alone } = activity.sort_tags(arrangements, start)
+  activity.file(named)
   oldest = activity.oldest_arrangement(version)
-  candidates = arrangements.main_tags_among(version, activity.tags_above(arrangements, version))
+  candidates = arrangements.main_tags_among(version, arrangements.walk(version, :up, named))
+  prove every tag: TagId {
+    if candidates.has(tag) { arrangements.is_named(tag) }
+  } by {
+    arrangements.unnamed_tag_is_alone(tag)
+  }
+
   var found = List<(TagId, Momentum)>()
   for done, tag in candidates {
     invariant every other: TagId {
@@ -297,15 +415,28 @@ pub fn rising(
     }
 
     scope = credit.scope_of(arrangements, oldest, version, tag)
+    proof activity.named_tags_fill_scope(subject, scope, oldest, tag)
     momentum = activity.momentum(scope, start)
     proof activity.scope_shows_both_counts(subject, scope, oldest, tag)
     if momentum.rise() > 0 { found.push((tag, momentum)) }
   }
 
   prove every tag: TagId {
-    if subject.is_rising(tag) { candidates.has(tag) }
+    if subject.is_rising(tag) and arrangements.is_named(tag) { candidates.has(tag) }
   } by {
     activity.rising_tag_is_above_a_story(subject, tag)
+    subject.only_named_tags_lead_to(tag)
+  }
+
+  prove every tag: TagId {
+    if not arrangements.is_named(tag) {
+      arrangements.is_main(version, tag)
+        and own_total(activity.stints, tag, start, :recent) == subject.recent(tag)
+        and own_total(activity.stints, tag, start, :previous) == subject.previous(tag)
+    }
+  } by {
+    arrangements.unnamed_tag_is_alone(tag)
+    activity.own_counts_are_whole(subject, tag)
   }
 
   prove every tag: TagId {
@@ -317,5 +448,5 @@ pub fn rising(
     subject.a_rise_is_news(tag)
   }
 
-  found
+  found + rising_alone
 }

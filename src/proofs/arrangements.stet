@@ -263,3 +263,30 @@ pub proof fn Arrangements.down_mirrors_up(self, version: Version, seen_from: Ver
     @path_reverses(up, down, path, lower, upper)
   }
 }
+
+proof fn Arrangements.path_names_its_ends(self, way: Way, path: Path, start: TagId, end: TagId) {
+  require @is_path(way, path, start, end)
+  claim start == end or (@is_named(start) and @is_named(end))
+
+  if path is :step(earlier, from, _) { @path_names_its_ends(way, earlier, start, from) }
+}
+
+// A tag that no decision has named is always a main tag, and no other is above or below it.
+pub proof fn Arrangements.unnamed_tag_is_alone(self, tag: TagId) {
+  claim every way: Way, other: TagId {
+    if not @is_named(tag) {
+      @reaches(way, tag, other) == (other == tag) and @reaches(way, other, tag) == (other == tag)
+    }
+  }
+
+  claim every version: Int {
+    if not @is_named(tag) { @is_main(version, tag) }
+  }
+
+  prove every way: Way { @reaches(way, tag, tag) } by { @reaches_itself(way, tag) }
+  prove every way: Way, path: Path, start: TagId, end: TagId {
+    if @is_path(way, path, start, end) { start == end or (@is_named(start) and @is_named(end)) }
+  } by {
+    @path_names_its_ends(way, path, start, end)
+  }
+}

@@ -240,3 +240,123 @@ proof fn Subject.a_rise_is_news(self, tag: TagId) {
   prove @previous(tag) >= @count_had(tag, @earliest, @start)
   prove @count_had(tag, @earliest, @start) >= 0
 }
+
+// What the stint adds to a half for `tag`, if no other tag was ever under that one.
+spec fn Stint.own_count(self, tag: TagId, start: Moment, half: Half) -> Int {
+  is_earned = @tags_then().has(tag) and @tags_now.has(tag) and not @is_removed
+  match half {
+    :recent => if is_earned { @events.count(event => event.at >= start) } else { 0 }
+    :previous => if @has(tag) { @events.count(event => event.at < start) } else { 0 }
+  }
+}
+
+spec fn own_total(stints: [Stint], tag: TagId, start: Moment, half: Half) -> Int {
+  stints.sum(stint => stint.own_count(tag, start, half))
+}
+
+// A tag that none of the stints has gets no momentum.
+spec fn are_own_counts(momentum: Momentum?, stints: [Stint], tag: TagId, start: Moment) -> Bool {
+  (momentum is not none) == (any stint in stints { stint.has(tag) })
+    and (momentum?.recent else 0) == own_total(stints, tag, start, :recent)
+    and (momentum?.previous else 0) == own_total(stints, tag, start, :previous)
+}
+
+spec fn Stint.adds_own_counts(
+  self,
+  before: Momentum?,
+  after: Momentum?,
+  tag: TagId,
+  start: Moment,
+) -> Bool {
+  (after is not none) == (before is not none or @has(tag))
+    and (after?.recent else 0) == (before?.recent else 0) + @own_count(tag, start, :recent)
+    and (after?.previous else 0) == (before?.previous else 0) + @own_count(tag, start, :previous)
+}
+
+proof fn Stint.own_count_is_share(self, subject: Subject, tag: TagId, half: Half) {
+  require @mirrors(subject.library), not subject.arrangements.is_named(tag)
+  require every event in @events { subject.earliest <= event.at < subject.end }
+  claim @own_count(tag, subject.start, half) == subject.share(tag, half, @story, @events)
+
+  subject.arrangements.unnamed_tag_is_alone(tag)
+  prove every then: Int, tags: List<TagId> {
+    credit.counted(subject.arrangements, then, subject.version, tags, tag) == tags.has(tag)
+  }
+}
+
+// A tag that no decision has named counts just the stints that have it.
+proof fn Activity.own_counts_are_whole(self, subject: Subject, tag: TagId) {
+  require @mirrors(subject.library, subject.measure, subject.earliest, subject.end)
+  require subject.earliest <= subject.start <= subject.end, not subject.arrangements.is_named(tag)
+  claim own_total(@stints, tag, subject.start, :recent) == subject.recent(tag)
+  claim own_total(@stints, tag, subject.start, :previous) == subject.previous(tag)
+
+  prove every position in 0..@stints.size {
+    every event in @stints[position].events { subject.earliest <= event.at < subject.end }
+  } by {
+    stint_is_in_its_story(@stints, position)
+  }
+
+  prove every stint in @stints {
+    stint.own_count(tag, subject.start, :recent)
+      == subject.share(tag, :recent, stint.story, stint.events)
+  } by {
+    stint.own_count_is_share(subject, tag, :recent)
+  }
+
+  prove every stint in @stints {
+    stint.own_count(tag, subject.start, :previous)
+      == subject.share(tag, :previous, stint.story, stint.events)
+  } by {
+    stint.own_count_is_share(subject, tag, :previous)
+  }
+
+  @has_every_share(subject, tag, :recent)
+  @has_every_share(subject, tag, :previous)
+  subject.shares_add_up(tag)
+}
+
+// Whether each of the stints' tags that was ever in the scope is filed.
+spec fn Activity.files_all_in(self, scope: Scope) -> Bool {
+  every stint in @stints {
+    every tag: TagId, version: Int {
+      if stint.has(tag) and is_found(scope.under, tag, version) { @tagged.has(tag) }
+    }
+  }
+}
+
+spec fn Activity.files_named_tags(self, subject: Subject) -> Bool {
+  every stint in @stints {
+    every tag: TagId {
+      if stint.has(tag) and subject.arrangements.is_named(tag) { @tagged.has(tag) }
+    }
+  }
+}
+
+proof fn Activity.named_tags_fill_scope(
+  self,
+  subject: Subject,
+  scope: Scope,
+  oldest: Version,
+  tag: TagId,
+) {
+  require @files_named_tags(subject), subject.is_shown_by(scope, oldest, tag)
+  require subject.arrangements.is_named(tag)
+  claim @files_all_in(scope)
+
+  prove every own: TagId, version: Int {
+    if is_found(scope.under, own, version) { subject.arrangements.is_named(own) }
+  } by {
+    subject.arrangements.unnamed_tag_is_alone(own)
+    prove scope.covers(version, [own])
+  }
+}
+
+proof fn Subject.only_named_tags_lead_to(self, tag: TagId) {
+  require @arrangements.is_named(tag)
+  claim every own: TagId {
+    if @arrangements.is_under(@version, own, tag) { @arrangements.is_named(own) }
+  } by {
+    @arrangements.unnamed_tag_is_alone(own)
+  }
+}
