@@ -409,11 +409,30 @@ pub fn Arrangements.tags_under(self, version: Version, broad: TagId) -> List<Tag
   @walk(version, :down, [broad])
 }
 
+pub spec fn Arrangements.is_directly_under(self, version: Int, tag: TagId, broad: TagId) -> Bool {
+  any link: Version { @joins(version, link, tag, broad) }
+}
+
 // The tags that one link puts under `broad`.
 pub fn Arrangements.directly_under(self, version: Version, broad: TagId) -> List<TagId> {
+  claim every tag: TagId { result.has(tag) == @is_directly_under(version, tag, broad) }
+
   rows = @decisions.all_with_key(it => it.down_from, broad).to_list()
-  standing = rows.filter(row => row.1.stands(row.0, version))
-  standing.map(row => if row.1.target == broad { row.1.tag } else { row.1.target })
+  var found = List<TagId>()
+  for done, (number, link) in rows {
+    invariant every tag: TagId {
+      found.has(tag) == any i in 0..done { @joins(version, rows[i].0, tag, broad) }
+    }
+
+    lower = if link.target == broad { link.tag } else { link.target }
+    prove every tag: TagId {
+      @joins(version, number, tag, broad) == (tag == lower and link.stands(number, version))
+    }
+
+    if link.stands(number, version) { found.push(lower) }
+  }
+
+  found
 }
 
 // Whether `tag` is today `other`, or one of its synonyms, or anywhere below it.

@@ -81,10 +81,49 @@ pub proof fn same_tags_same_totals(library: Library, a: Arrangements, b: Arrange
 pub fn count(library: Library, arrangements: Arrangements, version: Version, tag: TagId) -> Counts {
   claim result.pair() == totals(library, arrangements, version, tag)
 
-  total(library, stories_under(library, arrangements, version, tag))
+  stories = stories_under(library, arrangements, version, tag)
+  proof totals_are_of_the_counted(library, arrangements, version, tag)
+  total(library, stories)
+}
+
+// How many of all the stories pass a test, and how many thanks those have.
+pub spec fn totals_where(library: Library, passes: fn(StoryNumber) -> Bool) -> (Int, Int) {
+  (
+    library.numbers().sum(number => if passes(number) { 1 } else { 0 }),
+    library.numbers().sum(number => if passes(number) { library.thanks_total(number) } else { 0 }),
+  )
+}
+
+pub proof fn totals_are_of_the_counted(
+  library: Library,
+  arrangements: Arrangements,
+  version: Version,
+  tag: TagId,
+) {
+  claim totals(library, arrangements, version, tag)
+    == totals_where(library, number => is_counted(library, arrangements, version, tag, number))
+}
+
+pub spec fn are_stored(library: Library, stories: Set<StoryNumber>) -> Bool {
+  every number in stories { library.stories.row(number) is not none }
+}
+
+pub proof fn set_adds_up(library: Library, stories: Set<StoryNumber>) {
+  require are_stored(library, stories)
+  claim totals_where(library, number => stories.has(number))
+    == (stories.size, stories.keys().sum(number => library.thanks_total(number)))
+
+  among = library.numbers().filter(number => stories.has(number))
+  library.lists_each_story_once()
+  sums.same_members_permute(stories.keys(), among)
+  permutation_sum(stories.keys(), among, number => library.thanks_total(number))
 }
 
 pub fn total(library: Library, stories: Set<StoryNumber>) -> Counts {
+  proved require are_stored(library, stories)
+  claim result.pair() == totals_where(library, number => stories.has(number))
+
+  proof set_adds_up(library, stories)
   Counts { stories: stories.size, thanks: stories.keys().sum(story => library.thanks_count(story)) }
 }
 

@@ -2,7 +2,7 @@
 part proofs/preview
 
 import ./arrangements { Arrangements }
-import ./counts { Counts, totals }
+import ./counts { Counts, is_counted, totals, totals_where }
 import ./remainder { Remainder }
 import ./stories { Library, StoryNumber }
 import ./tags { TagId }
@@ -67,7 +67,13 @@ pub fn merge(library: Library, today: Arrangements, tag: TagId, target: TagId) -
   // allow(lost-edit): this is a dry run.
   version = merged.decide(:merge, tag, target, by: "", now: Moment.epoch())
   (one, other) = (Side.of(library, today, tag), Side.of(library, today, target))
-  changes = changes_above(library, today, one, other) + changes_above(library, today, other, one)
+  over_tag = changes_above(library, today, one, other)
+  over_target = changes_above(library, today, other, one)
+  proof if today.is_valid() {
+    gains_are_all(over_tag, over_target, library, today, merged, tag, target)
+  }
+
+  changes = over_tag + over_target
   prove every real: Arrangements {
     if today.is_valid() and real.adds_link(today, :merge, tag, target) {
       are_all(changes, library, today, real)
@@ -83,6 +89,12 @@ pub fn merge(library: Library, today: Arrangements, tag: TagId, target: TagId) -
 // The main tags that are above `base` and not above `joining`. Only those can gain what's under
 // `joining` when the two are merged.
 fn above_only(today: Arrangements, base: TagId, joining: TagId) -> List<TagId> {
+  claim result.all_distinct(tag => tag)
+  claim every tag: TagId {
+    result.has(tag)
+      == (today.is_main(today.latest(), tag) and is_above_only(today, base, joining, tag))
+  }
+
   version = today.latest()
   above_joining = Set.of(today.walk(version, :up, [joining]))
   above = today.walk(version, :up, [base]).filter(tag => not above_joining.has(tag))
@@ -93,22 +105,48 @@ fn above_only(today: Arrangements, base: TagId, joining: TagId) -> List<TagId> {
 data Side { tag: TagId, stories: Set<StoryNumber> }
 
 fn Side.of(library: Library, today: Arrangements, tag: TagId) -> Side {
+  claim result.tag == tag and result.is_true(library, today)
+
   Side { tag, stories: counts.stories_under(library, today, today.latest(), tag) }
 }
 
 // What the tags above `base` would gain from `joining`. They all have `base`'s stories, so those
 // are counted just once, however many tags there are.
 fn changes_above(library: Library, today: Arrangements, base: Side, joining: Side) -> List<Change> {
+  proved require base.is_true(library, today) and joining.is_true(library, today)
+  claim are_gains(result, library, today, base.tag, joining.tag)
+
   gained = joining.stories.difference(base.stories)
-  if gained.is_empty() { return [] }
+  if gained.is_empty() {
+    prove every tag: TagId {
+      if is_above_only(today, base.tag, joining.tag, tag) {
+        not gains(library, today, joining.tag, tag)
+      }
+    } by {
+      nothing_to_gain(library, today, base.tag, joining.tag, tag)
+    }
+
+    return []
+  }
+
   tags = above_only(today, base.tag, joining.tag)
   rest = Remainder.of(library, today, today.latest(), tags, base.tag, base.stories)
   (shared, gain) = (counts.total(library, base.stories), counts.total(library, gained))
   var changes = List<Change>()
-  for tag in tags {
+  for done, tag in tags {
+    invariant changes.all_distinct(change => change.tag)
+    invariant every change in changes { change.is_gain(library, today, joining.tag) }
+    invariant every other: TagId {
+      (tags[..done].has(other) and gains(library, today, joining.tag, other))
+        == any change in changes { change.tag == other }
+    }
+
     own = rest.stories_under(tag)
+    had_already = own.intersection(gained)
     before = shared.plus(rest.total(own))
-    after = before.plus(gain).minus(rest.total(own.intersection(gained)))
+    after = before.plus(gain).minus(rest.total(had_already))
+    proof parts_add_up(library, today, base, joining, tag, own, gained, had_already)
+    prove (Change { tag, before, after }).is_gain(library, today, joining.tag)
     if before != after { changes.push(Change { tag, before, after }) }
   }
 

@@ -163,10 +163,41 @@ pub fn Library.retag(edit self, id: ArchiveId, tags: [TagId], at: Moment?, now: 
     }
   }
 
+  // It changes no thanks's tags, unless it's dated before that was posted, or replaces another.
+  claim every number: StoryNumber, reader: Text, posted: Moment {
+    if @thanks.row((number, reader)) is some(event) and earlier.is_settled(number, event, posted) {
+      @is_settled(number, event, posted)
+        and if earlier.comes_after(number, at, posted) {
+          @tags_before(number, event.judged_at()) == earlier.tags_before(number, event.judged_at())
+        }
+    }
+  }
+
   (number, story) = @stories.find(it => it.id, id) else fail Refusal.unknown_story
   tagged = story.time_of_event(at, if at is none { @after_thanks(number, now) } else { now })
   @retaggings.put((number, tagged), tags)
   if tagged >= story.tagged { @stories.put(number, Story { ..story, tags, tagged }) }
+  prove every other: StoryNumber, moment: Moment {
+    if other != number or tagged >= moment or earlier.is_outdone(number, tagged, moment) {
+      @tags_before(other, moment) == earlier.tags_before(other, moment)
+    }
+  } by {
+    @same_last_same_tags(earlier, number, tagged, other, moment)
+  }
+}
+
+// Whether a thanks is judged by the time that it was posted, or else just after a retagging. Either
+// way, there's no room before it for a new retagging that isn't dated before its posting.
+spec fn Library.is_settled(self, number: StoryNumber, event: Event, posted: Moment) -> Bool {
+  event.judged_at() <= posted or any then: Moment {
+    @retaggings.row((number, then)) is not none and then < event.judged_at() <= then + 1us
+  }
+}
+
+// Whether a retagging has no date, or else has a new one that isn't before `posted`.
+spec fn Library.comes_after(self, number: StoryNumber, at: Moment?, posted: Moment) -> Bool {
+  given = at else return true
+  given >= posted and @retaggings.row((number, given)) is none
 }
 
 // Now, or else just after the last moment at which one of the story's thanks is judged. A retagging
@@ -233,6 +264,9 @@ pub fn Library.thank(
         and if result {
           @thanks.row((number, reader)) is some(event)
             and @is_posted_as(number, event, at, arrangement)
+            // The retaggings that were already posted go by their dates, and no later one has to.
+            and @tags_before(number, event.judged_at()) == @tags_before(number, event.at)
+            and @is_settled(number, event, now)
         }
     }
   }
@@ -248,8 +282,26 @@ pub fn Library.thank(
 // A thanks that's dated ahead is judged when it's posted, so that a later retagging can't get in
 // before it. It still follows the retaggings that were already posted with a date before its own.
 fn Library.tags_as_of(self, number: StoryNumber, at: Moment, now: Moment) -> Moment? {
+  claim if result is some(judged) {
+    judged <= at and every then: Moment {
+      if @retaggings.row((number, then)) is not none and then < at { then < judged }
+    }
+  }
+
+  claim @is_settled(number, Event { at, arrangement: 0, tags_as_of: result }, now)
+
   if at <= now { return none }
   last = @retaggings.all().under(number).before((number, at)).reversed().limit(1).keys()
+  prove every key in last {
+    key.0 == number and key.1 < at and @retaggings.row(key) is not none
+  }
+
+  prove every then: Moment {
+    if then < at and @retaggings.row((number, then)) is not none {
+      last.size == 1 and then <= last[0].1
+    }
+  }
+
   if last is [(_, retagged)] { max(now, retagged + 1us) } else { now }
 }
 

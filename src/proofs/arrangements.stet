@@ -290,3 +290,81 @@ pub proof fn Arrangements.unnamed_tag_is_alone(self, tag: TagId) {
     @path_names_its_ends(way, path, start, end)
   }
 }
+
+pub proof fn Arrangements.under_is_transitive(self, version: Version, broad: TagId) {
+  claim @is_under(version, broad, broad)
+  claim every lower: TagId, upper: TagId {
+    if (@is_under(version, lower, upper) or @is_directly_under(version, lower, upper))
+        and @is_under(version, upper, broad) {
+      @is_under(version, lower, broad)
+    }
+  }
+
+  way = upward(version)
+  @reaches_itself(way, broad)
+  prove every lower: TagId, upper: TagId, link: Version {
+    if @joins(version, link, lower, upper) { @is_under(version, lower, upper) }
+  } by {
+    @reaches_itself(way, lower)
+    @one_more_step(way, lower, lower, link, upper)
+  }
+
+  prove every lower: TagId, upper: TagId {
+    if @is_under(version, lower, upper) and @is_under(version, upper, broad) {
+      @is_under(version, lower, broad)
+    }
+  } by {
+    @reach_is_transitive(way, lower, upper, broad)
+  }
+}
+
+// Whether each tag that's directly under one of `found` is found too, or else is under `base`.
+pub spec fn Arrangements.is_closed(self, version: Int, found: Set<TagId>, base: TagId) -> Bool {
+  every lower: TagId, upper: TagId {
+    if found.has(upper) and @is_directly_under(version, lower, upper) {
+      found.has(lower) or @is_under(version, lower, base)
+    }
+  }
+}
+
+proof fn Arrangements.path_is_enclosed(
+  self,
+  version: Version,
+  found: Set<TagId>,
+  base: TagId,
+  path: Path,
+  start: TagId,
+  end: TagId,
+) {
+  require @is_closed(version, found, base), @is_path(upward(version), path, start, end)
+  require found.has(end) or @is_under(version, end, base)
+  claim found.has(start) or @is_under(version, start, base)
+
+  if path is :step(earlier, from, _) {
+    @under_is_transitive(version, base)
+    prove @is_directly_under(version, from, end)
+    @path_is_enclosed(version, found, base, earlier, start, from)
+  }
+}
+
+// A walk down from `broad` that stops at the tags under `base` misses no others.
+pub proof fn Arrangements.closed_walk_is_complete(
+  self,
+  version: Version,
+  found: Set<TagId>,
+  base: TagId,
+  broad: TagId,
+) {
+  require @is_closed(version, found, base), found.has(broad) or @is_under(version, broad, base)
+  claim every tag: TagId {
+    if @is_under(version, tag, broad) { found.has(tag) or @is_under(version, tag, base) }
+  }
+
+  prove every tag: TagId, path: Path {
+    if @is_path(upward(version), path, tag, broad) {
+      found.has(tag) or @is_under(version, tag, base)
+    }
+  } by {
+    @path_is_enclosed(version, found, base, path, tag, broad)
+  }
+}

@@ -24,7 +24,7 @@ spec fn Arrangements.adds_only(
 }
 
 // Whether `start` would be under `end` if this link were added.
-spec fn Arrangements.would_be_under(
+pub spec fn Arrangements.would_be_under(
   self,
   action: Action,
   tag: TagId,
@@ -89,6 +89,35 @@ pub proof fn Arrangements.merge_is_local(
     @path_with_link(earlier, :merge, tag, target, path, own, broad)
     earlier.reach_is_transitive(upward(version), own, tag, broad)
   }
+}
+
+// A tag that's above one of the two gains all that's under the other, and nothing else.
+pub proof fn Arrangements.merge_joins_both(
+  self,
+  earlier: Arrangements,
+  tag: TagId,
+  target: TagId,
+  broad: TagId,
+) {
+  spec version = earlier.latest()
+
+  require @adds_link(earlier, :merge, tag, target), earlier.is_valid()
+
+  claim every own: TagId {
+    @is_under(@latest(), own, broad) == earlier.would_be_under(:merge, tag, target, own, broad)
+  }
+
+  earlier.reach_stays(upward(version), self, upward(@latest()))
+  prove every own: TagId, path: Path {
+    if @is_path(upward(@latest()), path, own, broad) {
+      earlier.would_be_under(:merge, tag, target, own, broad)
+    }
+  } by {
+    @path_with_link(earlier, :merge, tag, target, path, own, broad)
+  }
+
+  prove @joins(@latest(), @latest(), tag, target) and @joins(@latest(), @latest(), target, tag)
+  @under_is_transitive(@latest(), broad)
 }
 
 // It doesn't matter who made a merge, or when.
