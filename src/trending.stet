@@ -89,7 +89,6 @@ fn Activity.of(library: Library, measure: Measure, start: Moment, end: Moment) -
 
   // Each story's list is freed once it's copied, so no event is held twice.
   while not found.is_empty() {
-    invariant activity.tagged.is_empty()
     invariant every number: StoryNumber {
       if found.get(number) is some(left) {
         posted.get(number) == left and events_in(activity.stints, number) == []
@@ -138,14 +137,7 @@ fn Activity.own_momenta(self, start: Moment) -> Map<TagId, Momentum> {
   claim every tag: TagId { are_own_counts(result.get(tag), @stints, tag, start) }
 
   var momenta = Map<TagId, Momentum>()
-  for done, stint in @stints {
-    invariant every tag: TagId {
-      are_own_counts(momenta.get(tag), @stints[..done], tag, start)
-    }
-
-    stint.add_own_momenta(edit momenta, start)
-  }
-
+  for stint in @stints { stint.add_own_momenta(edit momenta, start) }
   momenta
 }
 
@@ -214,11 +206,6 @@ fn Activity.file(edit self, tags: [TagId]) {
   for tag in tags { tagged[tag] = [] }
   for position, stint in @stints {
     invariant every tag: TagId { tagged.has(tag) == tags.has(tag) }
-    invariant every done in 0..position {
-      every tag in tags {
-        if @stints[done].has(tag) { is_filed(tagged, tag, done) }
-      }
-    }
 
     file_under(edit tagged, stint.tags_now, position)
     if stint.earlier_tags is some(earlier) { file_under(edit tagged, earlier, position) }
@@ -435,7 +422,6 @@ pub fn rising(
         and own_total(activity.stints, tag, start, :previous) == subject.previous(tag)
     }
   } by {
-    arrangements.unnamed_tag_is_alone(tag)
     activity.own_counts_are_whole(subject, tag)
   }
 

@@ -305,7 +305,6 @@ pub proof fn Arrangements.under_is_transitive(self, version: Version, broad: Tag
   prove every lower: TagId, upper: TagId, link: Version {
     if @joins(version, link, lower, upper) { @is_under(version, lower, upper) }
   } by {
-    @reaches_itself(way, lower)
     @one_more_step(way, lower, lower, link, upper)
   }
 
@@ -342,7 +341,6 @@ proof fn Arrangements.path_is_enclosed(
 
   if path is :step(earlier, from, _) {
     @under_is_transitive(version, base)
-    prove @is_directly_under(version, from, end)
     @path_is_enclosed(version, found, base, earlier, start, from)
   }
 }

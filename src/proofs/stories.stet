@@ -150,14 +150,7 @@ proof fn Library.last_retagging_decides(self, number: StoryNumber, moment: Momen
       })
 
   earlier = @retaggings.entries().filter(row => row.0.0 == number and row.0.1 < moment)
-  prove every at: Moment {
-    if at < moment and @retaggings.row((number, at)) is some(tags) {
-      earlier.has(((number, at), tags))
-    }
-  }
-
   last = earlier.last() else return
-  prove every row in earlier { row.0.1 <= last.0.1 }
   prove @is_last_before(number, last.0.1, moment)
 }
 

@@ -297,6 +297,7 @@ proof fn Activity.own_counts_are_whole(self, subject: Subject, tag: TagId) {
     stint_is_in_its_story(@stints, position)
   }
 
+  // In each half, every stint adds just its share.
   prove every stint in @stints {
     stint.own_count(tag, subject.start, :recent)
       == subject.share(tag, :recent, stint.story, stint.events)
