@@ -1720,6 +1720,11 @@ test "a retagging goes by its date if it was posted before a thanks, or is dated
     for story in ["1", "2"] { thank_at(story, "ann", Clock.now() + 30s) }
     post_tags_at("/retaggings", "2", ["Fluff"], Clock.now() - 1m)
     expect growth_parts("Fluff", "thanks") == "new_thanks 2, after 2"
+
+    // The first thanks is judged a microsecond after its retagging, which has to be saved exactly.
+    kill()
+    start([])
+    expect growth_parts("Fluff", "thanks") == "new_thanks 2, after 2"
   })
 }
 
@@ -2069,6 +2074,8 @@ test "every report agrees with the model, for posts that are dated around each o
 
     // With every tag in the end, each earns just the thanks that it had.
     wait(5m)
+    kill()
+    start([])
     every_tag = List.filled_by(tag_count, tag => tag)
     retag("1", every_tag.map(tag => tag_name(tag)))
     story.taggings.push(Tagging { at: time_now(), tags: every_tag })

@@ -19,11 +19,11 @@ pub type StoryNumber = Int
 pub data Event {
   at: Moment,
   arrangement: Version,
-  tags_as_of: Moment? = none,  // only for a thanks that later retaggings could be dated before
+  judged_early_by: Duration = 0s,  // only for a thanks that's dated ahead
 }
 
 // The event belongs to the tags that its story had just before this moment.
-pub fn Event.judged_at(self) -> Moment { @tags_as_of else @at }
+pub fn Event.judged_at(self) -> Moment { @at - @judged_early_by }
 
 pub data Story {
   id: ArchiveId,
@@ -165,8 +165,9 @@ pub fn Library.retag(edit self, id: ArchiveId, tags: [TagId], at: Moment?, now: 
 
   // It changes no thanks's tags, unless it's dated before that was posted, or replaces another.
   claim every number: StoryNumber, reader: Text, posted: Moment {
-    if @thanks.row((number, reader)) is some(event) and earlier.is_settled(number, event, posted) {
-      @is_settled(number, event, posted)
+    if @thanks.row((number, reader)) is some(event)
+        and earlier.is_settled(number, event.judged_at(), posted) {
+      @is_settled(number, event.judged_at(), posted)
         and if earlier.comes_after(number, at, posted) {
           @tags_before(number, event.judged_at()) == earlier.tags_before(number, event.judged_at())
         }
@@ -188,9 +189,9 @@ pub fn Library.retag(edit self, id: ArchiveId, tags: [TagId], at: Moment?, now: 
 
 // Whether a thanks is judged by the time that it was posted, or else just after a retagging. Either
 // way, there's no room before it for a new retagging that isn't dated before its posting.
-spec fn Library.is_settled(self, number: StoryNumber, event: Event, posted: Moment) -> Bool {
-  event.judged_at() <= posted or any then: Moment {
-    @retaggings.row((number, then)) is not none and then < event.judged_at() <= then + 1us
+spec fn Library.is_settled(self, number: StoryNumber, judged: Moment, posted: Moment) -> Bool {
+  judged <= posted or any then: Moment {
+    @retaggings.row((number, then)) is not none and then < judged <= then + 1us
   }
 }
 
@@ -266,7 +267,7 @@ pub fn Library.thank(
             and @is_posted_as(number, event, at, arrangement)
             // The retaggings that were already posted go by their dates, and no later one has to.
             and @tags_before(number, event.judged_at()) == @tags_before(number, event.at)
-            and @is_settled(number, event, now)
+            and @is_settled(number, event.judged_at(), now)
         }
     }
   }
@@ -274,23 +275,20 @@ pub fn Library.thank(
   (number, story) = @stories.find(it => it.id, id) else fail Refusal.unknown_story
   given = story.time_of_event(at, now)
   if @thanks.has((number, reader)) { return false }
-  tags_as_of = @tags_as_of(number, given, now)
-  @thanks.insert((number, reader), Event { at: given, arrangement, tags_as_of })
+  judged_early_by = given - @time_to_judge(number, given, now)
+  @thanks.insert((number, reader), Event { at: given, arrangement, judged_early_by })
   true
 }
 
 // A thanks that's dated ahead is judged when it's posted, so that a later retagging can't get in
 // before it. It still follows the retaggings that were already posted with a date before its own.
-fn Library.tags_as_of(self, number: StoryNumber, at: Moment, now: Moment) -> Moment? {
-  claim if result is some(judged) {
-    judged <= at and every then: Moment {
-      if @retaggings.row((number, then)) is not none and then < at { then < judged }
-    }
+fn Library.time_to_judge(self, number: StoryNumber, at: Moment, now: Moment) -> Moment {
+  claim result <= at and @is_settled(number, result, now)
+  claim every then: Moment {
+    if @retaggings.row((number, then)) is not none and then < at { then < result }
   }
 
-  claim @is_settled(number, Event { at, arrangement: 0, tags_as_of: result }, now)
-
-  if at <= now { return none }
+  if at <= now { return at }
   last = @retaggings.all().under(number).before((number, at)).reversed().limit(1).keys()
   prove every key in last {
     key.0 == number and key.1 < at and @retaggings.row(key) is not none
