@@ -135,6 +135,23 @@ The proofs also rely on two things:
 ## Size
 All of the data is in memory, along with a day's idempotency keys, and each write is on disk before its reply. With 150,000 stories of ten tags each, 600,000 thanks and 56,000 decisions, the server took 200 MB on four cores. A small tag's reports took about 1 ms, and those of a tag over every story 0.3 to 1.9 s. With half of the stories, all of the thanks and all of the decisions in one week, its trending list took 1 to 2 s by stories, or 2 to 3.5 s by thanks. Nothing is cached. With 150,000 stories, marking a reader who had thanked them all took 5 ms. With 20,000 marked readers, 15,000 marked stories and 30,000 removed ones, the broadest tag's reports took up to twice as long as with none. Among 5,000 synonyms, half of which had been promoted, a promotion took 18 ms and their counts 14 ms, where they had taken 7.
 
-A preview counts the stories of its two tags once, however many broader tags they have. With 150,000 stories under 300 broader tags, or under 4,000, it took 0.2 s. What else is under each broader tag is counted for each, so it took 1.5 s when 300 of them all had another 150,000 stories, and 18 s when 4,000 did.
+A preview counts the stories of its two tags once, however many broader tags they have. With 150,000 stories under 300 broader tags, or under 4,000, it took 0.2 s. What else is under each broader tag is counted for each, so it took 2 s when 300 of them all had another 150,000 stories, and 20 s when 4,000 did.
 
-A report gets 30 s and 256 MB, so a trending list with more than about 480,000 such stories in its two periods gets 507. If one caller asks for many slow reports at once, some get 429: 8 all finished, and of 40, about half did.
+A report gets 30 s and 256 MB. The trending list takes memory for each story in its two periods, and for each different tag on those, and gets 507 when that runs out, whatever its `limit`. These are the most that were measured to work:
+
+| Each story's tags | Stories | Different tags | Time | Got 507 at |
+|-|-:|-:|-:|-:|
+| 10 common ones | 1,040,000 | 100 | 2 s | 1,080,000 |
+| 10 common ones, all nested under broader ones | 640,000 | 100 | 6 s | 680,000 |
+| 7 common ones, and 3 of its own | 520,000 | 1,560,000 | 2 s | 525,000 |
+| The same, with the common ones nested and 56,000 of the others merged | 520,000 | 1,560,000 | 5 s | 540,000 |
+| 10 of its own | 208,000 | 2,080,000 | 2 s | 220,000 |
+| 200 of its own | 15,000 | 3,000,000 | 2 s | 16,000 |
+
+A tag that a decision has named takes more memory and time than one that none has, and a list by thanks also holds each thanks in its two periods. slow/full_archive.stet checks the fourth row, by stories and by thanks. It takes two minutes, so `stet test` leaves it out. To run it:
+
+    stet build && stet build slow/full_archive.stet -o tmp/full_archive
+    top=$PWD; cd "$(mktemp -d)"
+    PROGRAM=$top/tmp/main PORT=8090 URL=http://127.0.0.1:8090 $top/tmp/full_archive
+
+If one caller asks for many slow reports at once, some get 429: 8 all finished, and of 40, about half did.
