@@ -1,9 +1,7 @@
 # Notes
 
 ## Open questions
-- Should a separation take a merge's tags the other way round after a promotion? For now it doesn't.
-  If Spirk was merged into Kirk/Spock and then promoted, it's still Spirk that's separated from
-  Kirk/Spock, and the reverse gets 409 `not_merged`.
+None.
 
 ## Rules that must always hold
 1. A story counts once under a broad tag, however many paths lead there, and so do its thanks.
@@ -40,7 +38,10 @@ The owner has settled these:
   stories with the same date can differ, if a decision was made between their posts.
 - Undoing a merge doesn't bring back a decision that was refused because of it.
 - Growth still shows a separated merge on the days that it stood.
-- An undated retagging beats one that arrives later with an earlier date.
+- An undated retagging, removal or restoration beats one that arrives later with an earlier date. The
+  reply to that one is still 204.
+- After a promotion, a separation still names the two tags as the merge did. The reverse gets 409
+  `not_merged`.
 
 The rest:
 - Merging a trending tag into a quiet one takes the first off the trending list, and doesn't put the

@@ -54,7 +54,7 @@ Each setting is a comma-separated list of `name:token`. The server listens on `H
 - `action` is `merge` (`tag` into `target`) or `nest` (`tag` under `target`). `separate` and `unnest` undo those, given the same two tags. `promote` makes `tag` the main tag of all its synonyms.
 - `arrangement` is a decision's number, for how the tags stood after it, or a date, for how they stood at its end. 0 is before any decision, and the default is today's.
 - `at` is an RFC 3339 time, and is now by default. `from` and `to` are dates in UTC, and both are included. By default `to` is today, and the period is seven days.
-- An archive should date all of its posts or none. An undated retagging gets the server's time, so it beats one that arrives later with an earlier date, as from an archive whose clock is behind.
+- An archive should date all of its posts or none. An undated retagging gets the server's time, so it beats one that arrives later with an earlier date, as from an archive whose clock is behind. So does an undated removal or restoration, and the later post still gets 204.
 
 **Main tags.** A tag and its synonyms have one *main tag*, which is the only one of them that can be merged into another tag, or be listed as trending or in a preview's changes. A merge keeps the target's main tag, and a promotion chooses another without changing any count, trend or growth. To go back, promote the old one.
 - Promoting a main tag gets 409 `already_main`, an unknown tag gets 404 `unknown_tag`, and a `target` that isn't null gets 400.
@@ -100,9 +100,11 @@ The numbers are those of the rules in NOTES.md.
 - **Promotions (16, 17).** In every arrangement, a tag and its synonyms have exactly one main tag, which is one of them, and looking it up never gives another. A promotion makes its tag the main one, records the one that it replaced, and leaves unrelated tags alone. It changes no tag's counts or growth, or the stories in its trend (src/promoting.stet). No decision changes an earlier arrangement's main tags. That the lookup always finishes, and that a merge keeps the target's main tag, are only tested.
 - **Growth (5, 8).** `before` and `after` are what the tag counted at the period's start and end, what's new is exactly what it earned, `removed` and `restored` are as defined above, and reorganization is the rest. What a tag had is what it really counted at the time, however it was refiled afterward, unless a merge that stood then has been separated.
 - **Previews (6).** A preview is refused just when its merge would be, for the same reason. Otherwise it lists each main tag whose counts the real merge would change, with both counts, and no other.
-- **What's saved (7).** No route removes or rewrites a tag, a publication, a thanks or a decision, apart from marking a decision as undone. None deletes a retagging, a removal or a restoration, and a request replaces at most one of each. All of that is also checked on every write. A retagging is saved under its own story and time, and a repeated thanks changes nothing. An undated thanks follows the story's retaggings, and an undated retagging never goes before the story's thanks. That the data outlasts a crash is only tested.
+- **What's saved (7).** No route removes or rewrites a tag, a publication, a thanks or a decision, apart from marking a decision as undone. None deletes a retagging, a removal or a restoration, and a request replaces at most one of each. All of that is also checked on every write. A retagging is saved under its own story and time, and a repeated thanks changes nothing. An undated thanks follows the story's retaggings. That the data outlasts a crash is only tested.
+- **Thanks and retaggings (20).** A thanks starts with the tags that the story has at its date, by the retaggings that were already posted. No later retagging changes those, unless it's dated before the thanks was posted, or replaces one with the same time. That an undated retagging doesn't wait for the thanks's date, and that one with an earlier date does come first, are only tested.
 - **Removals (13, 14).** A removal or a restoration is saved under its own story and time, and changes nothing else. The latest by time decides, and an undated one always takes effect. No removal makes a tag trend, for any period or arrangement. A restored story or a cleared mark leaves no trace in the counts, the events in a trend, or the trending tags and numbers (src/restoring.stet). That a removal or a mark doesn't change how publications, retaggings and thanks are accepted and dated is only tested.
 - **Spam (15).** Making or clearing a mark changes that mark and nothing else. Counts, trends, growth, previews and the trending list are worked out from just the publications and thanks that aren't marked.
+- **New tags (19).** No route saves a new tag that the check finds to have nothing to see. Which characters it finds so, and the 400, are only tested.
 - **Query fields (10).** No route but `/healthz` succeeds, or reads or changes the data, until its query has passed the check for unknown fields. That the check refuses just the right names is only tested.
 
 **Where the proofs stop.** These are only tested:
@@ -130,7 +132,12 @@ The proofs also rely on two things:
 - Every route that the server has is sent its own query fields, every other route's, and some near misses. Each combination of its own is also sent empty, and compared with leaving them out (18).
 - Random names with nothing to see are sent wherever a tag can be named, and have to get the reply that a space gets (19). One that an earlier release saved has to keep working.
 - Plain tests cover who may call what, how tags are spelled, which posts are refused, and that a preview saves nothing.
-- Scripts run the built server on the largest request, on 110,000 posts with idempotency keys, on a bot that thanked 20,000 stories, on 1,000 synonyms that were each promoted, on previews under hundreds of broader tags in several shapes, and on stories that were retagged 500 times, where no report may take much longer than the posting did.
+- Scripts run the built server on the largest request, on 110,000 posts with idempotency keys, on a bot that thanked 20,000 stories, on 1,000 synonyms that were each promoted, on trending lists among 250,000 stories and among 1,440,000 different tags, on previews under hundreds of broader tags in several shapes, and on stories that were retagged 500 times, where no report may take much longer than the posting did.
+
+## Limits
+- A tag keeps its first spelling, even a spammer's. Marking the story doesn't change that, and volunteers can't choose another.
+- A publication's date can't be corrected. Publishing the story again gets 409, even after removing it.
+- When memory is full, posts get 507, and so do removals and marks.
 
 ## Size
 All of the data is in memory, along with a day's idempotency keys, and each write is on disk before its reply. With 150,000 stories of ten tags each, 600,000 thanks and 56,000 decisions, the server took 200 MB on four cores. A small tag's reports took about 1 ms, and those of a tag over every story 0.3 to 1.9 s. With half of the stories, all of the thanks and all of the decisions in one week, its trending list took 1 to 2 s by stories, or 2 to 3.5 s by thanks. Nothing is cached. With 150,000 stories, marking a reader who had thanked them all took 5 ms. With 20,000 marked readers, 15,000 marked stories and 30,000 removed ones, the broadest tag's reports took up to twice as long as with none. Among 5,000 synonyms, half of which had been promoted, a promotion took 18 ms and their counts 14 ms, where they had taken 7.
