@@ -163,11 +163,11 @@ fn Stint.add_own_momenta(self, edit momenta: Map<TagId, Momentum>, start: Moment
 }
 
 // The stints' tags that a decision has named, and those of the others that are rising.
-data Sorted { named: List<TagId>, rising_alone: List<(TagId, Momentum)> }
+data Split { named: List<TagId>, rising_alone: List<(TagId, Momentum)> }
 
 // Most tags are ones that authors invented, and no decision has named. Each of those is a main tag
 // with nothing above or below it, so it needs no walk, and no memory but its two counts.
-fn Activity.sort_tags(self, arrangements: Arrangements, start: Moment) -> Sorted {
+fn Activity.split_tags(self, arrangements: Arrangements, start: Moment) -> Split {
   claim every tag: TagId {
     result.named.has(tag)
       == (arrangements.is_named(tag) and any stint in @stints { stint.has(tag) })
@@ -195,7 +195,7 @@ fn Activity.sort_tags(self, arrangements: Arrangements, start: Moment) -> Sorted
     }
   }
 
-  Sorted { named, rising_alone }
+  Split { named, rising_alone }
 }
 
 fn Activity.file(edit self, tags: [TagId]) {
@@ -384,7 +384,7 @@ pub fn rising(
 
   (start, end) = (period.start(), period.end())
   var activity = Activity.of(library, measure, start - (end - start), end)
-  Sorted { named, rising_alone } = activity.sort_tags(arrangements, start)
+  Split { named, rising_alone } = activity.split_tags(arrangements, start)
   activity.file(named)
   oldest = activity.oldest_arrangement(version)
   candidates = arrangements.main_tags_among(version, arrangements.walk(version, :up, named))
