@@ -5,10 +5,15 @@ import random { Rng }
 import tasks
 import time
 import server/scenarios {
-  Reply, TestClient, anonymous, as_user, day, kill, move_clock, power_loss, run_command, start,
-  wait,
+  Reply, anonymous, day, kill, move_clock, power_loss, run_command, start, wait,
 }
 import ./model { Event, Link, Model, Tagging, one_day, one_minute, tag_count }
+import ./scenes/helpers/requests {
+  Marked, Post, removal_or_restoration, archive, clear, client, decide, decision, make_known, mark,
+  marking, promote, promotion, publication, publish, refusal, removal, remove, restoration, restore,
+  retag, retagging, thank, thanks, unknown_field, vera,
+}
+import ./scenes/helpers/times { days_ago, noon_on, start_of }
 
 with scenarios
 
@@ -19,73 +24,31 @@ const tokens = [
 
 fn with_server(scene: fn()) { scenarios.run(main, settings: tokens, scene) }
 
-fn client(name: Str) -> TestClient {
-  as_user(name).with_header("authorization", "Bearer token-of-the-{name}")
-}
-
-fn archive() -> TestClient { client("archive") }
-
-fn refusal(reply: Reply) -> Text { "{reply.status()} {reply.text_at("error")}" }
-
-fn publish(story: Str, tags: List<Text>) {
-  body = json.object().put("story", story).put("tags", tags).finish()
-  expect archive().post("/publications", body).status() == 204
-}
-
-fn retag(story: Str, tags: List<Text>) {
-  body = json.object().put("story", story).put("tags", tags).finish()
-  expect archive().post("/retaggings", body).status() == 204
-}
-
-// Posts a publication or a retagging that happened at noon on an earlier day.
-fn post_dated(path: Str, story: Str, tags: List<Text>, date: Str) -> Reply {
-  body = json.object().put("story", story).put("tags", tags).put("at", "{date}T12:00:00Z")
-  archive().post(path, body.finish())
-}
-
-fn thank(story: Str, reader: Str) -> Reply {
-  archive().post("/thanks", json.object().put("story", story).put("reader", reader).finish())
-}
-
-fn propose(action: Str, tag: Str, target: Str) -> Reply {
-  body = json.object().put("action", action).put("tag", tag).put("target", target)
-  client("vera").post("/decisions", body.finish())
-}
-
-fn decide(action: Str, tag: Str, target: Str) {
-  expect propose(action, tag, target).status() == 201
-}
-
 fn counts(tag: Str) -> Reply { archive().get("/counts?tag={tag.percent_encode()}") }
 
 fn stories_under(tag: Str) -> Int { counts(tag).int_at("stories") }
 
 test "a story survives a crash, and can't be published again" {
   with_server(() => {
-    expect archive().post("/publications", `{"story":"s1","tags":["a"]}`).status() == 204
+    publish("s1", ["a"])
     kill()
     start([])
-    expect refusal(archive().post("/publications", `{"story":"s1","tags":["a"]}`))
-      == "409 already_published"
+    expect refusal(publication("s1", ["a"]).send()) == "409 already_published"
   })
 }
 
 test "a publication may be dated in the past, but not in the future" {
   with_server(() => {
-    future =
-      archive().post("/publications", `{"story":"s1","tags":["a"],"at":"2027-03-01T10:00:00Z"}`)
-    expect refusal(future) == "400 in_the_future"
-    past =
-      archive().post("/publications", `{"story":"s1","tags":["a"],"at":"2009-11-14T10:00:00Z"}`)
-    expect past.status() == 204
+    future = publication("s1", ["a"], start_of("2027-03-01") + 10h)
+    expect refusal(future.send()) == "400 in_the_future"
+    publish("s1", ["a"], start_of("2009-11-14") + 10h)
   })
 }
 
 test "the archive's clock may be up to a minute ahead" {
   with_server(() => {
-    body = json.object().put("story", "s1").put("tags", ["a"]).put("at", Clock.now() + 59s)
-    expect archive().post("/publications", body.finish()).status() == 204
-    expect thank("s1", "ann").status() == 200
+    publish("s1", ["a"], Clock.now() + 59s)
+    thank("s1", "ann")
     retag("s1", ["b"])
     expect counts("b").int_at("thanks") == 1
   })
@@ -93,9 +56,10 @@ test "the archive's clock may be up to a minute ahead" {
 
 test "only the archive posts publications" {
   with_server(() => {
-    expect anonymous().post("/publications", `{"story":"s1","tags":["a"]}`).status() == 401
-    expect client("stranger").post("/publications", `{"story":"s1","tags":["a"]}`).status() == 401
-    expect client("vera").post("/publications", `{"story":"s1","tags":["a"]}`).status() == 403
+    post = publication("s1", ["a"])
+    expect post.sent_by(anonymous()).send().status() == 401
+    expect post.sent_by(client("stranger")).send().status() == 401
+    expect post.sent_by(vera()).send().status() == 403
   })
 }
 
@@ -113,8 +77,8 @@ test "a story counts once under each of its tags, however they're spelled" {
 test "a refused publication leaves no tag behind" {
   with_server(() => {
     publish("s1", [])
-    expect archive().post("/publications", `{"story":"s1","tags":["a"]}`).status() == 409
-    expect archive().post("/publications", `{"story":"s2","tags":["a"," "]}`).status() == 400
+    expect publication("s1", ["a"]).send().status() == 409
+    expect publication("s2", ["a", " "]).send().status() == 400
     expect counts("a").status() == 404
   })
 }
@@ -123,22 +87,23 @@ test "a reader's thanks count once for each story" {
   with_server(() => {
     publish("s1", ["a", "b"])
     publish("s2", ["a"])
-    expect thank("s1", "ann").body == `{"counted":true}`
-    expect thank("s1", "ann").body == `{"counted":false}`
-    expect thank("s1", "bo").status() == 200 and thank("s2", "ann").status() == 200
+    expect thanks("s1", "ann").send().body == `{"counted":true}`
+    expect thanks("s1", "ann").send().body == `{"counted":false}`
+    thank("s1", "bo")
+    thank("s2", "ann")
     expect counts("a").int_at("thanks") == 3 and counts("b").int_at("thanks") == 2
   })
 }
 
 test "thanks need a story that was published by then" {
   with_server(() => {
-    expect refusal(thank("s1", "ann")) == "404 unknown_story"
+    expect refusal(thanks("s1", "ann").send()) == "404 unknown_story"
     publish("s1", ["a"])
-    early = archive().post("/thanks", `{"story":"s1","reader":"ann","at":"2027-02-28T00:00:00Z"}`)
-    expect refusal(early) == "409 before_publication"
-    late = archive().post("/thanks", `{"story":"s1","reader":"ann","at":"2027-03-02T00:00:00Z"}`)
-    expect refusal(late) == "400 in_the_future"
-    expect client("vera").post("/thanks", `{"story":"s1","reader":"ann"}`).status() == 403
+    early = thanks("s1", "ann", start_of("2027-02-28"))
+    expect refusal(early.send()) == "409 before_publication"
+    late = thanks("s1", "ann", start_of("2027-03-02"))
+    expect refusal(late.send()) == "400 in_the_future"
+    expect thanks("s1", "ann").sent_by(vera()).send().status() == 403
     expect counts("a").int_at("thanks") == 0
   })
 }
@@ -147,9 +112,9 @@ test "thanks need a story that was published by then" {
 test "whatever fails, acknowledged thanks are kept and a retry doesn't count twice" {
   with_server(() => {
     publish("s1", ["a"])
-    replies = simulate(() => tasks.map_index(3, i => thank("s1", "reader {i}")))
+    replies = simulate(() => tasks.map_index(3, i => thanks("s1", "reader {i}").send()))
     for i, reply in replies {
-      retry = thank("s1", "reader {i}")
+      retry = thanks("s1", "reader {i}").send()
       if reply.end is :status(200) { expect retry.body == `{"counted":false}` }
     }
 
@@ -160,24 +125,24 @@ test "whatever fails, acknowledged thanks are kept and a retry doesn't count twi
 test "a retagging moves a story, with its thanks" {
   with_server(() => {
     publish("s1", ["a", "b"])
-    _ = thank("s1", "ann")
+    thank("s1", "ann")
     retag("s1", ["b", "c"])
     expect ["a", "b", "c"].map(tag => stories_under(tag)) == [0, 1, 1]
     expect counts("a").int_at("thanks") == 0 and counts("c").int_at("thanks") == 1
-    expect client("vera").post("/retaggings", `{"story":"s1","tags":[]}`).status() == 403
+    expect retagging("s1", []).sent_by(vera()).send().status() == 403
   })
 }
 
 test "the latest retagging decides, in whatever order they arrive" {
   with_server(() => {
-    expect refusal(post_dated("/retaggings", "s1", [], "2027-02-01")) == "404 unknown_story"
-    expect post_dated("/publications", "s1", ["first"], "2027-02-01").status() == 204
-    expect refusal(post_dated("/retaggings", "s1", [], "2027-01-31")) == "409 before_publication"
-    expect post_dated("/retaggings", "s1", ["third"], "2027-02-03").status() == 204
-    expect post_dated("/retaggings", "s1", ["second"], "2027-02-02").status() == 204
+    expect refusal(retagging("s1", [], noon_on("2027-02-01")).send()) == "404 unknown_story"
+    publish("s1", ["first"], noon_on("2027-02-01"))
+    expect refusal(retagging("s1", [], noon_on("2027-01-31")).send()) == "409 before_publication"
+    retag("s1", ["third"], noon_on("2027-02-03"))
+    retag("s1", ["second"], noon_on("2027-02-02"))
     expect ["first", "second", "third"].map(tag => stories_under(tag)) == [0, 0, 1]
 
-    expect post_dated("/retaggings", "s1", ["tied"], "2027-02-03").status() == 204
+    retag("s1", ["tied"], noon_on("2027-02-03"))
     expect stories_under("third") == 0 and stories_under("tied") == 1
   })
 }
@@ -186,7 +151,7 @@ test "a story and its thanks count once under a broad tag, however many paths le
   with_server(() => {
     publish("s1", ["Spock", "Mr. Spock", "Vulcans", "Star Trek"])
     publish("s2", ["Mr. Spock"])
-    _ = thank("s1", "ann")
+    thank("s1", "ann")
     decide("merge", "Mr. Spock", "Spock")
     decide("nest", "Spock", "Vulcans")
     decide("nest", "Mr. Spock", "Starfleet")
@@ -205,11 +170,11 @@ test "no tag can be its own ancestor, even by way of a synonym" {
     decide("nest", "a", "b")
     decide("merge", "b", "b2")
     decide("nest", "b2", "c")
-    expect refusal(propose("nest", "a", "A")) == "409 own_ancestor"
-    expect refusal(propose("nest", "c", "a")) == "409 own_ancestor"
-    expect refusal(propose("nest", "b", "b2")) == "409 own_ancestor"
-    expect refusal(propose("merge", "c", "a")) == "409 own_ancestor"
-    expect refusal(propose("merge", "a", "c")) == "409 own_ancestor"
+    expect refusal(decision("nest", "a", "A").send()) == "409 own_ancestor"
+    expect refusal(decision("nest", "c", "a").send()) == "409 own_ancestor"
+    expect refusal(decision("nest", "b", "b2").send()) == "409 own_ancestor"
+    expect refusal(decision("merge", "c", "a").send()) == "409 own_ancestor"
+    expect refusal(decision("merge", "a", "c").send()) == "409 own_ancestor"
   })
 }
 
@@ -217,17 +182,19 @@ test "a decision that's already made is refused, and only volunteers decide" {
   with_server(() => {
     decide("merge", "a", "b")
     decide("nest", "a", "c")
-    expect refusal(propose("merge", "b", "a")) == "409 already_synonyms"
-    expect refusal(propose("merge", "a", "d")) == "409 already_merged"
-    expect refusal(propose("nest", "a", "c")) == "409 already_nested"
-    expect archive().post("/decisions", `{"action":"nest","tag":"x","target":"y"}`).status() == 403
+    expect refusal(decision("merge", "b", "a").send()) == "409 already_synonyms"
+    expect refusal(decision("merge", "a", "d").send()) == "409 already_merged"
+    expect refusal(decision("nest", "a", "c").send()) == "409 already_nested"
+    expect decision("nest", "x", "y").sent_by(archive()).send().status() == 403
   })
 }
 
 test "when three volunteers close a circle at once, one of them is refused" {
   with_server(() => {
     statuses = simulate(only: [], () => tasks.map_index(3, i => {
-      propose(if i == 0 { "merge" } else { "nest" }, "tag {i}", "tag {(i + 1) % 3}").status()
+      decision(if i == 0 { "merge" } else { "nest" }, "tag {i}", "tag {(i + 1) % 3}")
+        .send()
+        .status()
     }))
 
     expect statuses.sorted() == [201, 201, 409]
@@ -258,10 +225,10 @@ test "only a link that stands can be undone, and it can then be made the other w
   with_server(() => {
     publish("s1", ["a"])
     decide("nest", "a", "b")
-    expect refusal(propose("separate", "a", "b")) == "409 not_merged"
-    expect refusal(propose("unnest", "b", "a")) == "409 not_nested"
+    expect refusal(decision("separate", "a", "b").send()) == "409 not_merged"
+    expect refusal(decision("unnest", "b", "a").send()) == "409 not_nested"
     decide("unnest", "a", "b")
-    expect refusal(propose("unnest", "a", "b")) == "409 not_nested"
+    expect refusal(decision("unnest", "a", "b").send()) == "409 not_nested"
     decide("nest", "b", "a")
     expect stories_under("a") == 1 and stories_under("b") == 0
   })
@@ -305,9 +272,9 @@ test "decisions are listed in order, in pages and by tag" {
 
 test "a trend counts every day under one arrangement" {
   with_server(() => {
-    _ = post_dated("/publications", "s1", ["a"], "2027-02-27")
-    _ = post_dated("/publications", "s2", ["a", "b"], "2027-02-28")
-    _ = thank("s1", "ann")
+    publish("s1", ["a"], noon_on("2027-02-27"))
+    publish("s2", ["a", "b"], noon_on("2027-02-28"))
+    thank("s1", "ann")
     decide("merge", "a", "b")
     days = [
       `{"date":"2027-02-27","stories":1,"thanks":0}`,
@@ -335,13 +302,13 @@ test "a trend needs a period that runs forward, for at most a century" {
 
 test "growth is split into new writing and reorganization" {
   with_server(() => {
-    for story in ["old 1", "old 2"] { _ = post_dated("/publications", story, ["a"], "2027-01-01") }
-    _ = post_dated("/publications", "own", ["b"], "2027-01-01")
+    for story in ["old 1", "old 2"] { publish(story, ["a"], noon_on("2027-01-01")) }
+    publish("own", ["b"], noon_on("2027-01-01"))
     publish("before the merge", ["a"])
-    _ = thank("old 1", "ann")
+    thank("old 1", "ann")
     decide("merge", "a", "b")
     publish("after the merge", ["a"])
-    _ = thank("old 1", "bo")
+    thank("old 1", "bo")
     retag("own", ["c"])
     merged = archive().get("/growth?tag=b")
     expect merged.json_at("stories")
@@ -368,9 +335,9 @@ test "tags trend by how much more was written than in the week before" {
   with_server(() => {
     decide("nest", "b", "broad")
     decide("merge", "b2", "b")
-    _ = post_dated("/publications", "long ago", ["a"], "2027-02-15")
-    _ = post_dated("/publications", "last week", ["steady", "c"], "2027-02-22")
-    _ = post_dated("/publications", "this week", ["steady", "c", "a"], "2027-02-23")
+    publish("long ago", ["a"], noon_on("2027-02-15"))
+    publish("last week", ["steady", "c"], noon_on("2027-02-22"))
+    publish("this week", ["steady", "c", "a"], noon_on("2027-02-23"))
     publish("s1", ["b", "b2", "c"])
     publish("s2", ["b2"])
     expect trending() == ["b", "broad", "a", "c"] and trending("limit=1") == ["b"]
@@ -379,16 +346,16 @@ test "tags trend by how much more was written than in the week before" {
     expect trending("arrangement=0") == ["b2", "a", "b", "c"]
     expect trending("from=2027-02-15&to=2027-02-15") == ["a"]
 
-    _ = thank("last week", "ann")
+    thank("last week", "ann")
     expect trending("by=thanks") == ["c", "steady"]
   })
 }
 
 test "merging, nesting and retagging don't make a tag trend" {
   with_server(() => {
-    _ = post_dated("/publications", "old", ["a"], "2026-01-01")
+    publish("old", ["a"], noon_on("2026-01-01"))
     publish("new", ["b"])
-    _ = thank("new", "ann")
+    thank("new", "ann")
     decide("merge", "a", "quiet")
     decide("nest", "b", "quiet")
     retag("old", ["elsewhere"])
@@ -403,9 +370,7 @@ test "merging, nesting and retagging don't make a tag trend" {
 
 test "a steady tag doesn't trend when another joins it, or when an older story leaves it" {
   with_server(() => {
-    for tag in ["a", "b"] {
-      _ = post_dated("/publications", "old {tag}", [tag], "2027-02-20")
-    }
+    for tag in ["a", "b"] { publish("old {tag}", [tag], noon_on("2027-02-20")) }
 
     decide("merge", "a", "b")
     for tag in ["a", "b"] { publish("new {tag}", [tag]) }
@@ -439,7 +404,7 @@ test "a tag keeps its new writing when another is put between it and the stories
   with_server(() => {
     decide("nest", "Kirk/Spock", "Star Trek")
     for story in ["s1", "s2", "s3"] { publish(story, ["Kirk/Spock"]) }
-    for reader in ["ann", "bo"] { _ = thank("s1", reader) }
+    for reader in ["ann", "bo"] { thank("s1", reader) }
     decide("nest", "Original Series", "Star Trek")
     decide("nest", "Kirk/Spock", "Original Series")
     decide("unnest", "Kirk/Spock", "Star Trek")
@@ -505,10 +470,9 @@ test "a merge counts for what a tag had until the report's arrangement separates
 test "a story that's dated ahead, into the next day, is had by the tags over it when it was posted" {
   with_server(() => {
     decide("nest", "A", "P")
-    midnight = moment_of(one_day)
+    midnight = start_of("2027-03-02")
     wait(midnight - 30s - Clock.now())
-    body = json.object().put("story", "s1").put("tags", ["A"]).put("at", midnight + 10s)
-    expect archive().post("/publications", body.finish()).status() == 204
+    publish("s1", ["A"], midnight + 10s)
     for (action, target) in [("unnest", "P"), ("nest", "Q"), ("nest", "P")] {
       decide(action, "A", target)
     }
@@ -553,14 +517,14 @@ test "a level tag doesn't trend when only this week's stories are refiled under 
 }
 
 fn preview(tag: Str, target: Str) -> Reply {
-  client("vera").get("/merge-preview?tag={tag}&target={target}")
+  vera().get("/merge-preview?tag={tag}&target={target}")
 }
 
 test "a preview lists the counts that a merge then changes, and saves nothing" {
   with_server(() => {
     publish("s1", ["a"])
     publish("s2", ["a", "b"])
-    _ = thank("s1", "ann")
+    thank("s1", "ann")
     for (tag, target) in [("a", "both"), ("b", "both"), ("b", "over b")] {
       decide("nest", tag, target)
     }
@@ -589,10 +553,9 @@ test "a preview is refused as its merge would be" {
 test "whatever fails, a decision that's retried under its key is made once" {
   with_server(() => {
     decide("merge", "a", "b")
-    vera = client("vera").with_header("idempotency-key", "key")
-    body = `{"action":"separate","tag":"a","target":"b"}`
-    _ = simulate(() => vera.post("/decisions", body))
-    expect vera.post("/decisions", body).body == `{"arrangement":2}`
+    separation = decision("separate", "a", "b").with_key("key")
+    _ = simulate(() => separation.send())
+    expect separation.send().body == `{"arrangement":2}`
     expect counts("a").text_at("main_tag") == "a" and counts("a").int_at("arrangement") == 2
   })
 }
@@ -600,20 +563,18 @@ test "whatever fails, a decision that's retried under its key is made once" {
 // Only the retagging of the 24th, which arrives last, says that "b" had the second thanks.
 test "whatever fails, a story's earlier retaggings are kept" {
   with_server(() => {
-    _ = post_dated("/publications", "s1", ["a"], "2027-02-20")
-    for date in [23, 25, 27] {
-      body = json.object().put("story", "s1").put("reader", "r{date}")
-      _ = archive().post("/thanks", body.put("at", "2027-02-{date}T12:00:00Z").finish())
-    }
+    publish("s1", ["a"], noon_on("2027-02-20"))
+    for date in [23, 25, 27] { thank("s1", "r{date}", noon_on("2027-02-{date}")) }
 
     retag("s1", ["a", "b", "c"])
-    late = [("c", "2027-02-26"), ("b", "2027-02-24")]
-    replies =
-      simulate(() => late.map(((tag, date)) => post_dated("/retaggings", "s1", [tag], date)))
-    for i, (tag, date) in late {
-      if replies[i].end is not :status(204) {
-        expect post_dated("/retaggings", "s1", [tag], date).status() == 204
-      }
+    late = [
+      retagging("s1", ["c"], noon_on("2027-02-26")),
+      retagging("s1", ["b"], noon_on("2027-02-24")),
+    ]
+
+    replies = simulate(() => late.map(post => post.send()))
+    for i, post in late {
+      if replies[i].end is not :status(204) { expect post.send().status() == 204 }
     }
 
     power_loss()
@@ -641,10 +602,10 @@ test "undated thanks and retaggings keep their order, even if the clock stops or
     publish("s1", ["a"])
     wait(5h)
     for tag in ["b", "c"] {
-      expect thank("s1", "before {tag}").status() == 200
+      thank("s1", "before {tag}")
       move_clock(-step_back)
       retag("s1", [tag])
-      expect thank("s1", "after {tag}").status() == 200
+      thank("s1", "after {tag}")
     }
 
     retag("s1", ["a", "b", "c", "d"])
@@ -656,32 +617,32 @@ test "undated thanks and retaggings keep their order, even if the clock stops or
 test "an undated event follows one that was posted earlier and dated ahead" {
   with_server(() => {
     publish("s1", ["a"])
-    body = json.object().put("story", "s1").put("tags", ["b"]).put("at", Clock.now() + 20s)
-    expect archive().post("/retaggings", body.finish()).status() == 204
-    expect thank("s1", "ann").status() == 200
-    later = json.object().put("story", "s1").put("at", Clock.now() + 40s)
-    expect archive().post("/thanks", later.put("reader", "bo").finish()).status() == 200
+    retagged = Clock.now() + 20s
+    retag("s1", ["b"], retagged)
+    thank("s1", "ann")
+    thanked = Clock.now() + 40s
+    thank("s1", "bo", thanked)
     retag("s1", ["a", "b", "c"])
     expect trending_rows("by=thanks") == [("b", 2, 0)]
 
     // The undated retagging is after the dated one, so one with that date doesn't replace it.
-    expect archive().post("/retaggings", body.finish()).status() == 204
+    retag("s1", ["b"], retagged)
     expect stories_under("c") == 1
 
     // It didn't wait for the date of the thanks.
-    expect archive().post("/retaggings", later.put("tags", ["d"]).finish()).status() == 204
+    retag("s1", ["d"], thanked)
     expect stories_under("c") == 0 and stories_under("d") == 1
   })
 }
 
 test "an event that's dated at the very moment of a decision or a retagging comes before it" {
   with_server(() => {
-    _ = post_dated("/publications", "s1", ["a"], "2027-02-27")
+    publish("s1", ["a"], noon_on("2027-02-27"))
     decide("nest", "a", "broad")
-    at = archive().get("/decisions").text_at("decisions.0.at")
-    body = json.object().put("story", "s1").put("at", at)
-    expect archive().post("/retaggings", body.put("tags", ["a", "b"]).finish()).status() == 204
-    expect archive().post("/thanks", body.put("reader", "ann").finish()).status() == 200
+    listed = archive().get("/decisions").text_at("decisions.0.at")
+    decided = time.parse(listed) else panic("that isn't a time")
+    retag("s1", ["a", "b"], decided)
+    thank("s1", "ann", decided)
     expect trending_rows("by=thanks") == [("a", 1, 0)]
   })
 }
@@ -699,12 +660,6 @@ fn merge_spirk() {
   decide("merge", "Spirk", "Kirk/Spock")
 }
 
-// The field that a request was refused for having.
-fn unknown_field(reply: Reply) -> Text {
-  expect reply.status() == 400 and reply.text_at("error") == "unknown_name"
-  reply.text_at("field")
-}
-
 test "a query's unknown field is refused, and named" {
   with_server(() => {
     merge_spirk()
@@ -719,7 +674,7 @@ test "a query's unknown field is refused, and named" {
       ("/counts?tag=Nobody&x=1", "x"),
       ("/merge-preview?tag=Spirk&target=Kirk/Spock&x=1", "x"),
     ] {
-      expect unknown_field(client("vera").get(target)) == field
+      expect unknown_field(vera().get(target)) == field
     }
 
     expect archive().get("/merge-preview?tag=Spirk&target=Kirk/Spock&x=1").status() == 403
@@ -749,10 +704,10 @@ test "a query field's name is decoded, and one that's damaged or empty is unknow
 test "a post with a query field is refused, and saves nothing" {
   with_server(() => {
     merge_spirk()
-    body = `{"story":"3","tags":["Spirk"]}`
-    expect unknown_field(archive().post("/publications?at=2020-01-01T00:00:00Z", body)) == "at"
+    post = publication("3", ["Spirk"])
+    expect unknown_field(post.with_query("at=2020-01-01T00:00:00Z").send()) == "at"
     expect stories_under("Kirk/Spock") == 2
-    expect archive().post("/publications", body).status() == 204
+    expect post.send().status() == 204
     expect stories_under("Kirk/Spock") == 3
   })
 }
@@ -885,9 +840,9 @@ fn reported_ahead(tag: Str) -> Int? {
 test "reports say that decisions are dated ahead, until the clock has passed them" {
   with_server(() => {
     move_clock(365 * day)
-    expect propose("nest", "Fluff", "Moods").body == `{"arrangement":1}`
+    expect decision("nest", "Fluff", "Moods").send().body == `{"arrangement":1}`
     move_clock(-365 * day)
-    expect propose("nest", "Kirk/Spock", "Star Trek").body
+    expect decision("nest", "Kirk/Spock", "Star Trek").send().body
       == `{"arrangement":2,"decisions_ahead":2}`
     for story in ["s1", "s2"] { publish(story, ["Kirk/Spock"]) }
     expect stories_under("Star Trek") == 2 and growth_of("Star Trek") == [0, 0, 0, 0]
@@ -918,16 +873,15 @@ test "a decision's reply goes by the same clock as the reports, and a retry gets
     move_clock(-90s)
     decide("nest", "b", "c")
     move_clock(50s)
-    expect decisions_ahead(propose("nest", "c", "d")) is none
+    expect decisions_ahead(decision("nest", "c", "d").send()) is none
 
     // The store's clock stands still through this step.
     move_clock(-50s)
-    vera = client("vera").with_header("idempotency-key", "key")
-    body = `{"action":"unnest","tag":"a","target":"b"}`
-    first = vera.post("/decisions", body)
+    unnesting = decision("unnest", "a", "b").with_key("key")
+    first = unnesting.send()
     expect decisions_ahead(first) == 4 and reported_ahead("a") == 4
     wait(2m)
-    expect vera.post("/decisions", body).body == first.body and reported_ahead("a") is none
+    expect unnesting.send().body == first.body and reported_ahead("a") is none
   })
 }
 
@@ -937,8 +891,7 @@ test "decisions keep their wrong date after the clock has caught up" {
     decide("nest", "a", "broad")
     move_clock(-3 * day)
     publish("undated", ["a"])
-    body = json.object().put("story", "dated").put("tags", ["a"]).put("at", Clock.now())
-    expect archive().post("/publications", body.finish()).status() == 204
+    publish("dated", ["a"], Clock.now())
     expect trending_rows() == [("a", 2, 0), ("broad", 1, 0)]
 
     move_clock(4 * day)
@@ -1007,22 +960,6 @@ test "how and when a tag was first typed never changes its place in a list" (see
   })
 }
 
-fn days_ago(days: Int) -> Text { "{time.date(Clock.now() - days * day)}" }
-
-// Posts a removal or a restoration.
-fn post_change(path: Str, story: Str, at: Moment? = none) -> Reply {
-  body = json.object().put("story", story)
-  archive().post(path, (if at is some(given) { body.put("at", given) } else { body }).finish())
-}
-
-fn remove(story: Str, at: Moment? = none) {
-  expect post_change("/removals", story, at).status() == 204
-}
-
-fn restore(story: Str, at: Moment? = none) {
-  expect post_change("/restorations", story, at).status() == 204
-}
-
 // A tag's stories and thanks.
 fn both_counts(tag: Str, query: Str = "") -> (Int, Int) {
   reply = archive().get("/counts?tag={tag.percent_encode()}&{query}")
@@ -1031,12 +968,9 @@ fn both_counts(tag: Str, query: Str = "") -> (Int, Int) {
 
 // Stories 1 and 2 are ten days old, 1 was thanked nine days ago, and 3 is new.
 fn write_fluff() {
-  for story in ["1", "2"] {
-    _ = post_dated("/publications", story, ["Fluff"], days_ago(10))
-  }
+  for story in ["1", "2"] { publish(story, ["Fluff"], noon_on(days_ago(10))) }
 
-  body = json.object().put("story", "1").put("reader", "ann").put("at", Clock.now() - 9 * day)
-  _ = archive().post("/thanks", body.finish())
+  thank("1", "ann", Clock.now() - 9 * day)
   publish("3", ["Fluff"])
 }
 
@@ -1050,10 +984,9 @@ test "a removed story is in no count or trend, and comes back with what was post
 
     for story in ["2", "2", "3"] { remove(story) }
     retag("1", ["Angst"])
-    expect thank("1", "bob").body == `{"counted":true}`
-    expect thank("1", "ann").body == `{"counted":false}`
-    expect refusal(archive().post("/publications", `{"story":"1","tags":[]}`))
-      == "409 already_published"
+    thank("1", "bob")
+    expect thanks("1", "ann").send().body == `{"counted":false}`
+    expect refusal(publication("1", []).send()) == "409 already_published"
     decide("nest", "Angst", "Moods")
     expect both_counts("Moods") == (0, 0)
 
@@ -1067,7 +1000,7 @@ test "a removed story is in no count or trend, and comes back with what was post
 
 test "the latest removal or restoration decides, in whatever order they arrive" {
   with_server(() => {
-    _ = post_dated("/publications", "1", ["Fluff"], days_ago(20))
+    publish("1", ["Fluff"], noon_on(days_ago(20)))
     restored = Clock.now() - 2 * day
     restore("1", restored)
     remove("1", Clock.now() - 10 * day)
@@ -1103,19 +1036,26 @@ test "an undated removal or restoration follows the others, even if the clock st
 
 test "a removal or a restoration has a retagging's limits and refusals" {
   with_server(() => {
-    path = each("/removals", "/restorations")
+    is_removed = each(true, false)
     for story in ["1", "2"] { publish(story, ["a"]) }
     saved = scenarios.stored_rows()
-    expect client("vera").post(path, `{"story":"1"}`).status() == 403
-    expect refusal(post_change(path, "99")) == "404 unknown_story"
-    expect refusal(post_change(path, "1", Clock.now() - day)) == "409 before_publication"
-    for ahead in [61s, day] {
-      expect refusal(post_change(path, "1", Clock.now() + ahead)) == "400 in_the_future"
+    valid = removal_or_restoration(is_removed, "1")
+    expect valid.sent_by(vera()).send().status() == 403
+    expect refusal(removal_or_restoration(is_removed, "99").send()) == "404 unknown_story"
+    for (ahead, refused) in [
+      (-day, "409 before_publication"),
+      (61s, "400 in_the_future"),
+      (day, "400 in_the_future"),
+    ] {
+      expect refusal(removal_or_restoration(is_removed, "1", Clock.now() + ahead).send()) == refused
     }
 
-    expect unknown_field(archive().post("{path}?at=1", `{"story":"1"}`)) == "at"
-    expect unknown_field(archive().post(path, `{"story":"1","tags":[]}`)) == "tags"
-    for story in ["", "s".repeat(201)] { expect post_change(path, story).status() == 400 }
+    expect unknown_field(valid.with_query("at=1").send()) == "at"
+    expect unknown_field(archive().post(valid.path, `{"story":"1","tags":[]}`)) == "tags"
+    for story in ["", "s".repeat(201)] {
+      expect removal_or_restoration(is_removed, story).send().status() == 400
+    }
+
     expect scenarios.stored_rows() == saved
 
     restore("2")
@@ -1140,7 +1080,7 @@ test "a removed story earns nothing in the trending list, but still counts in th
     expect trending_rows() == []
 
     // The tag had these thanks, though their story was down.
-    for reader in ["bo", "cy"] { _ = thank("5", reader) }
+    for reader in ["bo", "cy"] { thank("5", reader) }
     expect trending_rows("by=thanks") == []
     restore("5")
     expect trending_rows() == [("Fluff", 3, 2)] and trending_rows("by=thanks") == [("Fluff", 2, 1)]
@@ -1171,7 +1111,7 @@ test "growth shows a removal apart from reorganization, and keeps the periods be
     retag("1", ["Angst"])
     expect growth_parts("Fluff") == "before 2, removed 2"
 
-    for reader in ["bob", "ann"] { _ = thank("1", reader) }
+    for reader in ["bob", "ann"] { _ = thanks("1", reader).send() }
     decide("nest", "Angst", "Moods")
     restore("1")
     expect growth_parts("Fluff") == "before 2, reorganization -1, removed 1"
@@ -1182,11 +1122,11 @@ test "growth shows a removal apart from reorganization, and keeps the periods be
 
 test "a story that was down when the period began is restored, however it came under the tag" {
   with_server(() => {
-    _ = post_dated("/publications", "1", ["Fluff"], days_ago(20))
+    publish("1", ["Fluff"], noon_on(days_ago(20)))
     restored = Clock.now() - 2 * day
     restore("1", restored)
     remove("1", Clock.now() - 10 * day)
-    _ = thank("1", "ann")
+    thank("1", "ann")
     decide("nest", "Fluff", "Moods")
     for tag in ["Fluff", "Moods"] { expect growth_parts(tag) == "restored 1, after 1" }
     expect growth_parts("Moods", "thanks") == "reorganization 1, after 1"
@@ -1199,33 +1139,22 @@ test "a story that was down when the period began is restored, however it came u
 
 test "a removal or a restoration at midnight belongs to the day that starts then" {
   with_server(() => {
-    _ = post_dated("/publications", "1", ["a"], days_ago(20))
-    remove("1", moment_of(-one_day))
-    restore("1", moment_of(0))
+    publish("1", ["a"], noon_on(days_ago(20)))
+    remove("1", start_of("2027-02-28"))
+    restore("1", start_of("2027-03-01"))
     expect [2, 1, 0].map(
       days => growth_parts("a", "stories", "from={days_ago(days)}&to={days_ago(days)}")
     ) == ["before 1, after 1", "before 1, removed 1", "restored 1, after 1"]
   })
 }
 
-// `kind` is "story" or "reader".
-fn post_mark(kind: Str, id: Str, is_spam: Bool) -> Reply {
-  archive().post("/spam", json.object().put("spam", is_spam).put(kind, id).finish())
-}
-
-fn mark(kind: Str, id: Str) { expect post_mark(kind, id, true).status() == 204 }
-
-fn clear(kind: Str, id: Str) { expect post_mark(kind, id, false).status() == 204 }
-
 test "marked stories are left out of the past too, and a mark is independent of a removal" {
   with_server(() => {
-    for story in 1..=7 {
-      _ = post_dated("/publications", "{story}", ["Fluff"], days_ago(10))
-    }
+    for story in 1..=7 { publish("{story}", ["Fluff"], noon_on(days_ago(10))) }
 
     for story in 8..=10 { publish("{story}", ["Fluff"]) }
     expect trending_rows() == []
-    for story in [1, 2, 3, 4, 5, 5] { mark("story", "{story}") }
+    for story in [1, 2, 3, 4, 5, 5] { mark(:story, "{story}") }
     expect trending_rows() == [("Fluff", 3, 2)]
     kill()
     start([])
@@ -1236,7 +1165,7 @@ test "marked stories are left out of the past too, and a mark is independent of 
       expect growth_parts("Fluff", "stories", "to={days_ago(7)}") == "new_writing 2, after 2"
     }
 
-    clear("story", "1")
+    clear(:story, "1")
     expect stories_under("Fluff") == 5 and trending_rows() == []
     expect growth_parts("Fluff") == "before 3, new_writing 3, removed 1, after 5"
 
@@ -1249,11 +1178,11 @@ test "a marked reader's thanks count nowhere until they're cleared, and nor does
   with_server(() => {
     publish("1", ["Spirk"])
     publish("2", ["Kirk/Spock"])
-    _ = thank("1", "bot")
-    _ = thank("2", "ann")
-    mark("reader", "bot")
-    expect thank("2", "bot").body == `{"counted":true}`
-    expect thank("2", "bot").body == `{"counted":false}`
+    thank("1", "bot")
+    thank("2", "ann")
+    mark(:reader, "bot")
+    thank("2", "bot")
+    expect thanks("2", "bot").send().body == `{"counted":false}`
     expect trending_rows("by=thanks") == [("Kirk/Spock", 1, 0)]
     previewed = preview("Spirk", "Kirk/Spock")
     expect changed_tags(previewed) == ["Kirk/Spock", "Spirk"]
@@ -1261,7 +1190,7 @@ test "a marked reader's thanks count nowhere until they're cleared, and nor does
       expect previewed.json_at("changes.{i}.after") == `{"stories":2,"thanks":1}`
     }
 
-    clear("reader", "bot")
+    clear(:reader, "bot")
     expect both_counts("Spirk") == (1, 1) and both_counts("Kirk/Spock") == (1, 2)
 
     decide("merge", "Spirk", "Kirk/Spock")
@@ -1279,11 +1208,11 @@ test "a marked reader's thanks count nowhere until they're cleared, and nor does
 test "a mark names one story or one reader, and nothing else" {
   with_server(() => {
     publish("1", ["a"])
-    _ = thank("1", "ann")
+    thank("1", "ann")
     saved = scenarios.stored_rows()
-    expect client("vera").post("/spam", `{"spam":true,"story":"1"}`).status() == 403
+    expect marking(:story, "1", true).sent_by(vera()).send().status() == 403
     for is_spam in [true, false] {
-      expect refusal(post_mark("story", "99", is_spam)) == "404 unknown_story"
+      expect refusal(marking(:story, "99", is_spam).send()) == "404 unknown_story"
     }
 
     for body in [
@@ -1303,8 +1232,8 @@ test "a mark names one story or one reader, and nothing else" {
     expect scenarios.stored_rows() == saved
 
     // Nobody by these names has thanked anything.
-    for reader in ["Ann", "1"] { mark("reader", reader) }
-    clear("reader", "bo")
+    for reader in ["Ann", "1"] { mark(:reader, reader) }
+    clear(:reader, "bo")
     expect both_counts("a") == (1, 1)
   })
 }
@@ -1312,26 +1241,24 @@ test "a mark names one story or one reader, and nothing else" {
 test "a marked story keeps its id and its tags, and takes posts as before" {
   with_server(() => {
     publish("1", ["Cheap Pills"])
-    mark("story", "1")
-    expect refusal(archive().post("/publications", `{"story":"1","tags":[]}`))
-      == "409 already_published"
+    mark(:story, "1")
+    expect refusal(publication("1", []).send()) == "409 already_published"
     retag("1", ["a"])
-    expect thank("1", "ann").body == `{"counted":true}`
+    thank("1", "ann")
     expect both_counts("Cheap Pills") == (0, 0) and both_counts("a") == (0, 0)
-    clear("story", "1")
+    clear(:story, "1")
     expect both_counts("a") == (1, 1)
   })
 }
 
 test "an undated retagging follows thanks that are marked, since the mark may be cleared" {
   with_server(() => {
-    (kind, id) = each(("story", "1"), ("reader", "bot"))
+    (marked, id) = each((Marked.story, "1"), (Marked.reader, "bot"))
     publish("1", ["a"])
-    mark(kind, id)
-    body = json.object().put("story", "1").put("reader", "bot").put("at", Clock.now() + 40s)
-    expect archive().post("/thanks", body.finish()).status() == 200
+    mark(marked, id)
+    thank("1", "bot", Clock.now() + 40s)
     retag("1", ["a", "b"])
-    clear(kind, id)
+    clear(marked, id)
     expect trending_rows("by=thanks") == [("a", 1, 0)]
   })
 }
@@ -1339,18 +1266,18 @@ test "an undated retagging follows thanks that are marked, since the mark may be
 test "whatever fails, removals, restorations and marks are kept, and a retry isn't made again" {
   with_server(() => {
     for story in ["1", "2", "3", "4"] { publish(story, [story]) }
-    _ = thank("4", "bot")
+    thank("4", "bot")
     remove("2")
     posts = [
-      ("/removals", `{"story":"1"}`),
-      ("/restorations", `{"story":"2"}`),
-      ("/spam", `{"spam":true,"story":"3"}`),
-      ("/spam", `{"spam":true,"reader":"bot"}`),
+      removal("1").with_key("removal"),
+      restoration("2").with_key("restoration"),
+      marking(:story, "3", true).with_key("story"),
+      marking(:reader, "bot", true).with_key("reader"),
     ]
 
-    replies = simulate(() => tasks.map_index(posts.size, i => post_keyed(posts[i], i)))
+    replies = simulate(() => tasks.map_index(posts.size, i => posts[i].send()))
     for i, post in posts {
-      if replies[i].end is not :status(204) { expect post_keyed(post, i).status() == 204 }
+      if replies[i].end is not :status(204) { expect post.send().status() == 204 }
     }
 
     power_loss()
@@ -1359,46 +1286,30 @@ test "whatever fails, removals, restorations and marks are kept, and a retry isn
 
     restore("1")
     remove("2")
-    clear("story", "3")
-    clear("reader", "bot")
-    for i, post in posts { expect post_keyed(post, i).status() == 204 }
+    clear(:story, "3")
+    clear(:reader, "bot")
+    for i, post in posts { expect post.send().status() == 204 }
     expect ["1", "2", "3", "4"].map(tag => both_counts(tag)) == [(1, 0), (0, 0), (1, 0), (1, 1)]
   })
-}
-
-// `post` is a path and a body.
-fn post_keyed(post: (Str, Str), key: Int) -> Reply {
-  archive().with_header("idempotency-key", "key-{key}").post(post.0, post.1)
 }
 
 test "a removal, a mark and a thanks that come at once each take effect" {
   with_server(() => {
     publish("1", ["a"])
     posts = [
-      ("/removals", `{"story":"1"}`),
-      ("/spam", `{"spam":true,"reader":"bot"}`),
-      ("/thanks", `{"story":"1","reader":"bot"}`),
-      ("/retaggings", `{"story":"1","tags":["b"]}`),
+      removal("1").with_key("removal"),
+      marking(:reader, "bot", true).with_key("mark"),
+      thanks("1", "bot").with_key("thanks"),
+      retagging("1", ["b"]).with_key("retagging"),
     ]
 
-    _ = simulate(only: [], () => tasks.map_index(posts.size, i => post_keyed(posts[i], i)))
+    _ = simulate(only: [], () => tasks.map_index(posts.size, i => posts[i].send()))
     expect both_counts("b") == (0, 0)
     restore("1")
     expect both_counts("b") == (1, 0)
-    clear("reader", "bot")
+    clear(:reader, "bot")
     expect both_counts("b") == (1, 1)
   })
-}
-
-fn post_promotion(tag: Str) -> Reply {
-  client("vera").post("/decisions", json.object().put("action", "promote").put("tag", tag).finish())
-}
-
-// Returns the new arrangement.
-fn promote(tag: Str) -> Int {
-  reply = post_promotion(tag)
-  expect reply.status() == 201
-  reply.int_at("arrangement")
 }
 
 fn main_tag(tag: Str) -> Text { counts(tag).text_at("main_tag") }
@@ -1408,7 +1319,7 @@ fn promote_spirk() {
   for tag in ["Spirk", "K/S"] { decide("merge", tag, "Kirk/Spock") }
   for story in ["1", "2"] { publish(story, ["Spirk"]) }
   publish("3", ["Kirk/Spock"])
-  _ = thank("1", "ann")
+  thank("1", "ann")
   expect promote("Spirk") == 4
 }
 
@@ -1457,10 +1368,10 @@ test "a promoted tag is previewed and merged as a main tag, and the old one as a
       expect previewed.int_at("changes.{i}.after.stories") == 4
     }
 
-    expect refusal(propose("merge", "Kirk/Spock", "Space Husbands")) == "409 already_merged"
+    expect refusal(decision("merge", "Kirk/Spock", "Space Husbands").send()) == "409 already_merged"
     expect refusal(preview("Kirk/Spock", "Space+Husbands")) == "409 already_merged"
 
-    merged = propose("merge", "Spirk", "Space Husbands")
+    merged = decision("merge", "Spirk", "Space Husbands").send()
     expect merged.status() == 201 and merged.int_at("arrangement") == 5
     expect main_tag("K/S") == "Space Husbands" and stories_under("K/S") == 4
     expect stories_under("Star Trek") == 4
@@ -1477,21 +1388,20 @@ test "only a volunteer promotes, and only a synonym that exists, with no target"
     expect promote("Kirk/Spock") == 6
     saved = scenarios.stored_rows()
     for tag in ["Kirk/Spock", "Star Trek"] {
-      expect refusal(post_promotion(tag)) == "409 already_main"
+      expect refusal(promotion(tag).send()) == "409 already_main"
     }
 
-    expect refusal(post_promotion("Nobody")) == "404 unknown_tag"
+    expect refusal(promotion("Nobody").send()) == "404 unknown_tag"
     expect refusal(counts("Nobody")) == "404 unknown_tag"
-    vera = client("vera")
     for tag in ["Spirk", "Nobody", "Star Trek"] {
-      reply = propose("promote", tag, "Kirk/Spock")
+      reply = decision("promote", tag, "Kirk/Spock").send()
       expect refusal(reply) == "400 bad_request" and reply.text_at("field") == "target"
     }
 
     for action in ["merge", "separate", "nest", "unnest"] {
       for (query, target) in [("", ""), ("", `,"target":null`), ("?x=1", "")] {
         reply =
-          vera.post("/decisions{query}", "\{\"action\":\"{action}\",\"tag\":\"Spirk\"{target}}")
+          vera().post("/decisions{query}", "\{\"action\":\"{action}\",\"tag\":\"Spirk\"{target}}")
         expect reply.status() == 400
         expect reply.body
           == `{"error":"bad_request","message":"target: is needed","field":"target"}`
@@ -1500,15 +1410,15 @@ test "only a volunteer promotes, and only a synonym that exists, with no target"
 
     body = `{"action":"promote","tag":"Spirk","target":null}`
     expect archive().post("/decisions", body).status() == 403
-    expect unknown_field(vera.post("/decisions?x=1", body)) == "x"
+    expect unknown_field(vera().post("/decisions?x=1", body)) == "x"
     expect scenarios.stored_rows() == saved and counts("Spirk").int_at("arrangement") == 6
-    expect vera.post("/decisions", body).body == `{"arrangement":7}`
+    expect vera().post("/decisions", body).body == `{"arrangement":7}`
   })
 }
 
 test "the trending list judges a promoted tag by its own numbers" {
   with_server(() => {
-    _ = post_dated("/publications", "1", ["Jayvik"], days_ago(10))
+    publish("1", ["Jayvik"], noon_on(days_ago(10)))
     for story in 2..=4 { publish("{story}", ["Jayvik"]) }
     decide("merge", "Jayvik", "Jayce/Viktor")
     for promoted in ["", "Jayvik", "Jayce/Viktor"] {
@@ -1524,7 +1434,7 @@ test "a merge is separated as it was made, and takes the promotions that relied 
     promote_spirk()
     decide("merge", "Space Husbands", "Kirk/Spock")
     _ = promote("Space Husbands")
-    expect refusal(propose("separate", "Kirk/Spock", "Space Husbands")) == "409 not_merged"
+    expect refusal(decision("separate", "Kirk/Spock", "Space Husbands").send()) == "409 not_merged"
     decide("separate", "Space Husbands", "Kirk/Spock")
     expect main_tag("K/S") == "Spirk" and main_tag("Space Husbands") == "Space Husbands"
     expect trending_rows() == [("Spirk", 3, 0), ("Star Trek", 3, 0)]
@@ -1540,14 +1450,13 @@ test "a merge is separated as it was made, and takes the promotions that relied 
 test "whatever fails, a promotion is kept, and a retry under its key isn't made again" {
   with_server(() => {
     decide("merge", "a", "b")
-    vera = client("vera").with_header("idempotency-key", "key")
-    body = `{"action":"promote","tag":"a"}`
-    first = simulate(() => vera.post("/decisions", body))
-    if first.end is not :status(201) { expect vera.post("/decisions", body).status() == 201 }
+    keyed = promotion("a").with_key("key")
+    first = simulate(() => keyed.send())
+    if first.end is not :status(201) { expect keyed.send().status() == 201 }
     power_loss()
     start([])
     expect main_tag("b") == "a" and promote("b") == 3
-    expect vera.post("/decisions", body).body == `{"arrangement":2}`
+    expect keyed.send().body == `{"arrangement":2}`
     expect main_tag("a") == "b" and counts("a").int_at("arrangement") == 3
   })
 }
@@ -1556,7 +1465,7 @@ test "when volunteers promote at once, each replaces the one before, and the las
   with_server(() => {
     for tag in ["a", "b"] { decide("merge", tag, "c") }
     tags = ["a", "b", "a"]
-    statuses = simulate(only: [], () => tasks.map_index(3, i => post_promotion(tags[i]).status()))
+    statuses = simulate(only: [], () => tasks.map_index(3, i => promotion(tags[i]).send().status()))
     listed = archive().get("/decisions?after=2")
     count = listed.int_at("decisions.size")
     expect statuses.sorted() == [201, 201, if count == 3 { 201 } else { 409 }]
@@ -1571,21 +1480,16 @@ test "when volunteers promote at once, each replaces the one before, and the las
   })
 }
 
-// Posts a publication or a retagging.
-fn post_tags(path: Str, story: Str, tags: List<Text>) -> Reply {
-  archive().post(path, json.object().put("story", story).put("tags", tags).finish())
-}
-
 test "a tag with nothing to see is refused, but such characters may be part of a tag" {
   with_server(() => {
-    expect refusal(post_tags("/publications", "1", ["Fluff", "\u{200b}"])) == "400 bad_request"
+    expect refusal(publication("1", ["Fluff", "\u{200b}"]).send()) == "400 bad_request"
     expect counts("Fluff").status() == 404
 
     tags: List<Text> = ["Fluff", "Fluff\u{200b}", "\u{1f469}\u{200d}\u{1f680}"]
     publish("1", tags)
     expect trending() == tags
-    expect refusal(post_tags("/retaggings", "1", ["\u{0} \u{2060}"])) == "400 bad_request"
-    expect refusal(propose("nest", "Fluff", "\u{200b}")) == "400 bad_request"
+    expect refusal(retagging("1", ["\u{0} \u{2060}"]).send()) == "400 bad_request"
+    expect refusal(decision("nest", "Fluff", "\u{200b}").send()) == "400 bad_request"
     expect refusal(preview("%E2%80%8B", "Fluff")) == "400 bad_request"
     expect refusal(counts("\u{200b}")) == "404 unknown_tag"
   })
@@ -1608,13 +1512,13 @@ fn send_everywhere(name: Str) -> List<Reply> {
   var replies: List<Reply> = [
     preview(name.percent_encode(), "new"),
     preview("new", name.percent_encode()),
-    post_promotion(name),
-    post_tags("/publications", "2", ["new", name]),
+    promotion(name).send(),
+    publication("2", ["new", name]).send(),
   ]
 
-  for story in ["1", "unknown"] { replies.push(post_tags("/retaggings", story, [name, "new"])) }
+  for story in ["1", "unknown"] { replies.push(retagging(story, [name, "new"]).send()) }
   for action in ["separate", "unnest", "merge", "nest"] {
-    replies.append([propose(action, name, "new"), propose(action, "new", name)])
+    replies.append([decision(action, name, "new").send(), decision(action, "new", name).send()])
   }
 
   replies
@@ -1669,23 +1573,13 @@ test "a tag with nothing to see that's already saved keeps working everywhere" {
   })
 }
 
-fn post_tags_at(path: Str, story: Str, tags: List<Text>, at: Moment) {
-  body = json.object().put("story", story).put("tags", tags).put("at", at)
-  expect archive().post(path, body.finish()).status() == 204
-}
-
-fn thank_at(story: Str, reader: Str, at: Moment) {
-  body = json.object().put("story", story).put("reader", reader).put("at", at)
-  expect archive().post("/thanks", body.finish()).body == `{"counted":true}`
-}
-
 test "a thanks that's dated ahead stays with the tags that had it when it was posted" {
   with_server(() => {
     decide("nest", "Kirk/Spock", "Star Trek")
     publish("1", ["Kirk/Spock"])
-    thank_at("1", "ann", Clock.now() + 30s)
+    thank("1", "ann", Clock.now() + 30s)
     decide("nest", "Spock/McCoy", "Star Trek")
-    post_tags_at("/retaggings", "1", ["Spock/McCoy"], Clock.now() + 10s)
+    retag("1", ["Spock/McCoy"], Clock.now() + 10s)
     for _ in 0..2 {
       expect growth_parts("Star Trek", "thanks") == "new_thanks 1, after 1"
       expect growth_parts("Spock/McCoy", "thanks") == "reorganization 1, after 1"
@@ -1699,10 +1593,10 @@ test "a thanks that's dated ahead stays with the tags that had it when it was po
 test "an undated retagging doesn't wait for the date of a thanks" {
   with_server(() => {
     publish("1", ["Angst"])
-    thank_at("1", "ann", Clock.now() + 50s)
+    thank("1", "ann", Clock.now() + 50s)
     retag("1", ["Fluff"])
     wait(2s)
-    post_tags_at("/retaggings", "1", ["Humor"], Clock.now())
+    retag("1", ["Humor"], Clock.now())
     expect both_counts("Humor") == (1, 1) and both_counts("Fluff") == (0, 0)
     for measure in ["stories", "thanks"] {
       expect growth_parts("Humor", measure) == "reorganization 1, after 1"
@@ -1712,13 +1606,11 @@ test "an undated retagging doesn't wait for the date of a thanks" {
 
 test "a retagging goes by its date if it was posted before a thanks, or is dated before that" {
   with_server(() => {
-    for story in ["1", "2"] {
-      post_tags_at("/publications", story, ["Angst"], Clock.now() - 1h)
-    }
+    for story in ["1", "2"] { publish(story, ["Angst"], Clock.now() - 1h) }
 
-    post_tags_at("/retaggings", "1", ["Fluff"], Clock.now() + 20s)
-    for story in ["1", "2"] { thank_at(story, "ann", Clock.now() + 30s) }
-    post_tags_at("/retaggings", "2", ["Fluff"], Clock.now() - 1m)
+    retag("1", ["Fluff"], Clock.now() + 20s)
+    for story in ["1", "2"] { thank(story, "ann", Clock.now() + 30s) }
+    retag("2", ["Fluff"], Clock.now() - 1m)
     expect growth_parts("Fluff", "thanks") == "new_thanks 2, after 2"
 
     // The first thanks is judged a microsecond after its retagging, which has to be saved exactly.
@@ -1731,9 +1623,9 @@ test "a retagging goes by its date if it was posted before a thanks, or is dated
 test "a thanks that's dated into the next day keeps that date, and the tags that had it" {
   with_server(() => {
     publish("1", ["a"])
-    midnight = moment_of(one_day)
+    midnight = start_of("2027-03-02")
     wait(midnight - 30s - Clock.now())
-    thank_at("1", "ann", midnight + 10s)
+    thank("1", "ann", midnight + 10s)
     retag("1", ["a", "b"])
     wait(1h)
     expect growth_parts("b", "stories", "to=2027-03-01") == "reorganization 1, after 1"
@@ -1783,16 +1675,15 @@ fn random_date(edit rng: Rng) -> Int {
 fn post_event(
   edit rng: Rng,
   plain: Model,
-  path: Str,
-  take body: json.Writer,
   undated: Int,
   earliest: Int,
+  post_dated: fn(Moment?) -> Post,
 ) -> Event? {
   (is_dated, posted) = (rng.below(3) == 0, time_now())
   at = if is_dated { random_date(edit rng) } else { undated }
-  reply =
-    archive().post(path, (if is_dated { body.put("at", moment_of(at)) } else { body }).finish())
-  expect reply.status() == if at < earliest { 409 } else if path == "/thanks" { 200 } else { 204 }
+  post = post_dated(if is_dated { moment_of(at) } else { none })
+  accepted = if post.path == "/thanks" { 200 } else { 204 }
+  expect post.send().status() == if at < earliest { 409 } else { accepted }
   if at < earliest { return none }
   version = if is_dated { plain.version_before(at) } else { plain.latest() }
   Event { at, version, posted }
@@ -1800,17 +1691,16 @@ fn post_event(
 
 // Publishes the story with this number, or if it's published, retags or thanks it.
 fn post_random_event(edit rng: Rng, edit plain: Model, number: Int) {
-  body = json.object().put("story", "s{number}")
+  id = "s{number}"
   tags = random_tags(edit rng)
   names = tags.map(tag => tag_name(tag))
   story = plain.stories.get(number) else {
     published = post_event(
       edit rng,
       plain,
-      "/publications",
-      body.put("tags", names),
       time_now(),
       -model.never_yet,
+      at => publication(id, names, at),
     ) else return
     return plain.stories.push(model.Story {
       published,
@@ -1821,21 +1711,15 @@ fn post_random_event(edit rng: Rng, edit plain: Model, number: Int) {
   is_retagging = rng.below(3) == 0
   (undated, earliest) = (story.time_of_undated(is_retagging, time_now()), story.published.at)
   if is_retagging {
-    event = post_event(edit rng, plain, "/retaggings", body.put("tags", names), undated, earliest)
-      else return
+    event =
+      post_event(edit rng, plain, undated, earliest, at => retagging(id, names, at)) else return
     plain.stories[number].taggings.push(Tagging { at: event.at, tags })
   } else {
     reader = rng.below(6)
-    event = post_event(
-      edit rng,
-      plain,
-      "/thanks",
-      body.put("reader", "r{reader}"),
-      undated,
-      earliest,
-    ) else return
-    thanks = Event { ..event, earlier_taggings: story.taggings.size }
-    _ = plain.stories[number].thanks.get_or_insert(reader, thanks)
+    event =
+      post_event(edit rng, plain, undated, earliest, at => thanks(id, "r{reader}", at)) else return
+    thanked = Event { ..event, earlier_taggings: story.taggings.size }
+    _ = plain.stories[number].thanks.get_or_insert(reader, thanked)
   }
 }
 
@@ -1845,13 +1729,13 @@ fn post_random_takedown(edit rng: Rng, edit plain: Model, number: Int) {
   is_spam = rng.below(3) == 0
   match rng.below(5) {
     0 => {
-      expect post_mark("story", "s{number}", is_spam).status() == 204
+      expect marking(:story, "s{number}", is_spam).send().status() == 204
       plain.stories[number].is_spam = is_spam
     }
     1 => {
       reader = rng.below(6)
       is_marked = plain.spam_readers.has(reader)
-      expect post_mark("reader", "r{reader}", not is_marked).status() == 204
+      expect marking(:reader, "r{reader}", not is_marked).send().status() == 204
       if is_marked {
         _ = plain.spam_readers.swap_remove(reader)
       } else {
@@ -1860,10 +1744,15 @@ fn post_random_takedown(edit rng: Rng, edit plain: Model, number: Int) {
     }
     else => {
       is_removed = rng.below(2) == 0
-      path = if is_removed { "/removals" } else { "/restorations" }
-      body = json.object().put("story", "s{number}")
       undated = story.time_of_undated_change(time_now())
-      event = post_event(edit rng, plain, path, body, undated, story.published.at) else return
+      event = post_event(
+        edit rng,
+        plain,
+        undated,
+        story.published.at,
+        at => removal_or_restoration(is_removed, "s{number}", at),
+      ) else return
+
       plain.stories[number].changes.push(model.Change { at: event.at, is_removed })
     }
   }
@@ -1914,8 +1803,11 @@ fn post_random_decision(edit rng: Rng, edit plain: Model) {
   reports = [("from={time.date(Clock.now())}", false, 1), ("by=thanks", true, 7)]
   listed = reports.map(report => trending(report.0))
   earlier = plain.latest()
-  reply =
-    propose(if link.is_merge { "merge" } else { "nest" }, tag_name(link.tag), tag_name(link.target))
+  reply = decision(
+    if link.is_merge { "merge" } else { "nest" },
+    tag_name(link.tag),
+    tag_name(link.target),
+  ).send()
   expect reply.status() == if plain.may_add(link) { 201 } else { 409 }
   if reply.status() == 201 { plain.toggle(link, time_now()) }
 
@@ -1936,7 +1828,7 @@ fn post_random_decision(edit rng: Rng, edit plain: Model) {
 fn post_random_promotion(edit rng: Rng, edit plain: Model) {
   (tag, earlier) = (rng.below(tag_count), plain.latest())
   if plain.is_main(earlier, tag) {
-    expect refusal(post_promotion(tag_name(tag))) == "409 already_main"
+    expect refusal(promotion(tag_name(tag)).send()) == "409 already_main"
     return
   }
 
@@ -1975,12 +1867,6 @@ fn check_reports(edit rng: Rng, plain: Model) {
     expect trending_rows("by={measure}&arrangement={version}&{period}")
       == plain.trending(version, of_thanks, from, end).map(row => (tag_name(row.0), row.1, row.2))
   }
-}
-
-// This leaves nothing counted.
-fn make_known(tags: List<Text>) {
-  _ = post_dated("/publications", "all", tags, "2020-01-01")
-  _ = post_dated("/retaggings", "all", [], "2020-01-02")
 }
 
 test "every report agrees with the model" (seed: u64) {
@@ -2048,26 +1934,21 @@ test "every report agrees with the model, for posts that are dated around each o
     var rng = random.new(seed)
     wait(moment_of(5 * one_day - 38_500) - Clock.now())
     published = Event { at: 5 * one_day - 10_000 * (1 + rng.below(10)), version: 0, posted: 0 }
-    post_tags_at("/publications", "1", ["t0"], moment_of(published.at))
+    publish("1", ["t0"], moment_of(published.at))
     var story = model.Story { published, taggings: [Tagging { at: published.at, tags: [0] }] }
     for step in 0..24 {
       wait(1s * rng.below(5))
       (posted, is_retagging, is_dated) = (time_now(), rng.below(2) == 0, rng.below(4) > 0)
       date = max(published.at, (posted / 10_000 + rng.below(9) - 3) * 10_000)
       at = if is_dated { date } else { story.time_of_undated(is_retagging, posted) }
+      sent: Moment? = if is_dated { moment_of(at) } else { none }
       if is_retagging {
         tag = rng.below(tag_count)
-        names: List<Text> = [tag_name(tag)]
-        if is_dated {
-          post_tags_at("/retaggings", "1", names, moment_of(at))
-        } else {
-          retag("1", names)
-        }
-
+        retag("1", [tag_name(tag)], sent)
         story.taggings.push(Tagging { at, tags: [tag] })
         expect stories_under(tag_name(story.tags_before(model.never_yet)[0])) == 1
       } else {
-        if is_dated { thank_at("1", "r{step}", moment_of(at)) } else { _ = thank("1", "r{step}") }
+        thank("1", "r{step}", sent)
         story.thanks[step] = Event { at, version: 0, posted, earlier_taggings: story.taggings.size }
       }
     }
@@ -2110,14 +1991,14 @@ test "once a merge is undone, nothing shows that it was made" (seed: u64) {
       if step == 8 { wait(day) }
       link = random_link(edit rng)
       action = if link.is_merge { "merge" } else { "nest" }
-      if propose(action, "x{link.tag}", "x{link.target}").status() == 201 {
+      if decision(action, "x{link.tag}", "x{link.target}").send().status() == 201 {
         decide(action, "y{link.tag}", "y{link.target}")
         if not link.is_merge { nested.push(link) }
       }
 
       // Without the merge, the tag may be a main tag already.
       promoted = rng.below(tag_count)
-      if rng.below(2) == 0 and post_promotion("x{promoted}").status() == 201 {
+      if rng.below(2) == 0 and promotion("x{promoted}").send().status() == 201 {
         if main_tag("y{promoted}") != "y{promoted}" { _ = promote("y{promoted}") }
       }
 
@@ -2131,7 +2012,7 @@ test "once a merge is undone, nothing shows that it was made" (seed: u64) {
       tags = random_tags(edit rng)
       for world in ["x", "y"] {
         publish("{world}{step}", tags.map(tag => "{world}{tag}"))
-        _ = thank("{world}{step / 2}", "r{step}")
+        thank("{world}{step / 2}", "r{step}")
       }
     }
 
@@ -2149,26 +2030,28 @@ test "once a merge is undone, nothing shows that it was made" (seed: u64) {
   })
 }
 
+type EventKind = publication | retagging | thanks
+
 // Posts the same random event for the worlds "x" and "y", which have to get the same reply. With
 // `is_spam`, it's for a story or from a reader that only "x" has.
 fn post_in_both(edit rng: Rng, is_spam: Bool) {
-  path = ["/publications", "/retaggings", "/thanks", "/thanks"][rng.below(4)]
-  is_from_bot = is_spam and path == "/thanks" and rng.below(3) > 0
+  kind = [EventKind.publication, :retagging, :thanks, :thanks][rng.below(4)]
+  is_from_bot = is_spam and kind is :thanks and rng.below(3) > 0
   story = if is_spam and not is_from_bot { "spam" } else { "{rng.below(4)}" }
   reader = if is_from_bot { "bot" } else { "{rng.below(4)}" }
   (tags, is_dated, date) = (random_tags(edit rng), rng.below(3) == 0, random_date(edit rng))
+  at: Moment? = if is_dated { moment_of(date) } else { none }
   var replies = List<(Int, Text)>()
   for world in ["x", "y"] {
     if is_spam and world == "y" { break }
-    var body = json.object().put("story", "{world}{story}")
-    if is_dated { body = body.put("at", moment_of(date)) }
-    body = if path == "/thanks" {
-      body.put("reader", "{world}{reader}")
-    } else {
-      body.put("tags", tags.map(tag => "{world}{tag}"))
+    (id, names) = ("{world}{story}", tags.map(tag => "{world}{tag}"))
+    post = match kind {
+      :publication => publication(id, names, at)
+      :retagging => retagging(id, names, at)
+      :thanks => thanks(id, "{world}{reader}", at)
     }
 
-    reply = archive().post(path, body.finish())
+    reply = post.send()
     replies.push((reply.status(), reply.body))
   }
 
@@ -2190,25 +2073,25 @@ test "marked spam, a restored story and a cleared mark leave no trace" (seed: u6
       match rng.below(6) {
         0 => for world in ["x", "y"] {
           action = if link.is_merge { "merge" } else { "nest" }
-          _ = propose(action, "{world}{link.tag}", "{world}{link.target}")
+          _ = decision(action, "{world}{link.tag}", "{world}{link.target}").send()
         }
         1 | 2 => post_in_both(edit rng, is_spam: true)
-        3 => _ = post_mark(["story", "reader"][rng.below(2)], name, rng.below(2) == 0)
-        4 => _ = post_change("/restorations", name)
+        3 => _ = marking(Marked.all[rng.below(2)], name, rng.below(2) == 0).send()
+        4 => _ = restoration(name).send()
         else => {
           // A removal never puts a tag on the trending list.
           listed = queries.map(query => trending(query))
-          _ = post_change("/removals", name)
+          _ = removal(name).send()
           for i, query in queries { expect trending(query).all(tag => listed[i].has(tag)) }
         }
       }
     }
 
-    _ = post_mark("story", "xspam", true)
-    mark("reader", "xbot")
+    _ = marking(:story, "xspam", true).send()
+    mark(:reader, "xbot")
     for number in 0..4 {
-      _ = post_change("/restorations", "x{number}")
-      for kind in ["story", "reader"] { _ = post_mark(kind, "x{number}", false) }
+      _ = restoration("x{number}").send()
+      for marked in Marked.all { _ = marking(marked, "x{number}", false).send() }
     }
 
     // Growth keeps a removal's history, but not for a period that has both it and its restoration.
@@ -2236,11 +2119,11 @@ test "promotions change no count, trend or growth, and synonyms agree on a main 
       action = ["merge", "merge", "nest", "unnest"][rng.below(4)]
       statuses = ["x", "y"].map(world => {
         name: Text = if action == "merge" { main_tag("{world}{tag}") } else { "{world}{tag}" }
-        propose(action, name, "{world}{target}").status()
+        decision(action, name, "{world}{target}").send().status()
       })
 
       expect statuses[0] == statuses[1]
-      _ = post_promotion("x{rng.below(tag_count)}")
+      _ = promotion("x{rng.below(tag_count)}").send()
     }
 
     for tag in 0..tag_count {
@@ -2265,7 +2148,7 @@ test "however the clock jumps, no report leaves out a decision in silence" (seed
   set_time_limit(120s)
   with_server(() => {
     var rng = random.new(seed)
-    for tag in few_tags { _ = post_dated("/publications", tag, [tag], "2020-01-01") }
+    for tag in few_tags { publish(tag, [tag], noon_on("2020-01-01")) }
     base = Clock.now() + 1m
     offsets = [0s, 28s, 56s, 63s, 91s, 119s, 126s, 1h, day, 365 * day]
     for step in 0..20 {
@@ -2273,7 +2156,7 @@ test "however the clock jumps, no report leaves out a decision in silence" (seed
       now = base + offsets[rng.below(if step < 8 { 7 } else { offsets.size })]
       move_clock(now - Clock.now())
       action = ["merge", "separate", "nest", "unnest"][rng.below(4)]
-      decided = propose(action, one_of_few(edit rng), one_of_few(edit rng))
+      decided = decision(action, one_of_few(edit rng), one_of_few(edit rng)).send()
       listed = archive().get("/decisions")
       dates = List.filled_by(listed.int_at("decisions.size"), i => {
         time.parse(listed.text_at("decisions.{i}.at")) else panic("that isn't a time")
@@ -2314,9 +2197,9 @@ fn watch(edit had: Map<Text, Int>, measure: Str, post: fn()) {
 fn rearrange(edit rng: Rng) {
   (tag, target) = (one_of_few(edit rng), one_of_few(edit rng))
   if rng.below(20) == 0 {
-    _ = propose("merge", tag, target)
-  } else if propose("unnest", tag, target).status() != 201 {
-    _ = propose("nest", tag, target)
+    _ = decision("merge", tag, target).send()
+  } else if decision("unnest", tag, target).send().status() != 201 {
+    _ = decision("nest", tag, target).send()
   }
 }
 
@@ -2328,17 +2211,17 @@ fn refile(edit rng: Rng, story: Str) {
 test "however a story is refiled, a tag that it's under keeps just what it had as new" (seed: u64) {
   set_time_limit(120s)
   with_server(() => {
-    var rng = random.new(seed), stories = Map<Text, Int>(), thanks = Map<Text, Int>()
+    var rng = random.new(seed), had_stories = Map<Text, Int>(), had_thanks = Map<Text, Int>()
     make_known(few_tags)
     for _ in 0..6 { rearrange(edit rng) }
-    watch(edit stories, "stories", () => publish("s1", [one_of_few(edit rng)]))
+    watch(edit had_stories, "stories", () => publish("s1", [one_of_few(edit rng)]))
     for round in 0..6 {
-      watch(edit thanks, "thanks", () => { _ = thank("s1", "r{round}") })
+      watch(edit had_thanks, "thanks", () => thank("s1", "r{round}"))
       for _ in 0..3 { refile(edit rng, "s1") }
       for tag in few_tags {
         growth = archive().get("/growth?tag={tag}")
         expect (growth.int_at("stories.new_writing"), growth.int_at("thanks.new_thanks"))
-          == if stories_under(tag) == 1 { (stories[tag], thanks[tag]) } else { (0, 0) }
+          == if stories_under(tag) == 1 { (had_stories[tag], had_thanks[tag]) } else { (0, 0) }
       }
     }
   })
@@ -2361,7 +2244,7 @@ test "however stories are refiled, a tag only trends if it had more than the day
       if number == 4 { wait(day) }
       watch(edit had[if is_second_day { 1 } else { 0 }], measure, () => {
         publish("s{number}", [one_of_few(edit rng)])
-        _ = thank("s{rng.below(number + 1)}", "r{number}")
+        thank("s{rng.below(number + 1)}", "r{number}")
       })
 
       for _ in 0..(if is_second_day { 3 } else { 1 }) {
