@@ -7,11 +7,15 @@ import time
 import server/scenarios {
   Reply, anonymous, day, kill, move_clock, power_loss, run_command, start, wait,
 }
-import ./model { Event, Link, Model, Tagging, one_day, one_minute, tag_count }
+import ./model { Event, Growth, Link, Model, Tagging, one_day, one_minute, tag_count }
+import ./scenes/helpers/reports {
+  Measure, both_counts, changed_tags, counts, decision_dates, decisions_ahead, growth_in, growth_of,
+  main_tag, preview, report, stories_under, trending, trending_tags,
+}
 import ./scenes/helpers/requests {
-  Marked, Post, removal_or_restoration, archive, clear, client, decide, decision, make_known, mark,
-  marking, promote, promotion, publication, publish, refusal, removal, remove, restoration, restore,
-  retag, retagging, thank, thanks, unknown_field, vera,
+  Marked, Post, archive, clear, client, decide, decision, make_known, mark, marking, promote,
+  promotion, publication, publish, refusal, removal, removal_or_restoration, remove, restoration,
+  restore, retag, retagging, thank, thanks, unknown_field, vera,
 }
 import ./scenes/helpers/times { days_ago, noon_on, start_of }
 
@@ -23,10 +27,6 @@ const tokens = [
 ]
 
 fn with_server(scene: fn()) { scenarios.run(main, settings: tokens, scene) }
-
-fn counts(tag: Str) -> Reply { archive().get("/counts?tag={tag.percent_encode()}") }
-
-fn stories_under(tag: Str) -> Int { counts(tag).int_at("stories") }
 
 test "a story survives a crash, and can't be published again" {
   with_server(() => {
@@ -161,7 +161,7 @@ test "a story and its thanks count once under a broad tag, however many paths le
       expect stories_under(tag) == 2 and counts(tag).int_at("thanks") == 1
     }
 
-    expect counts("Mr. Spock").text_at("main_tag") == "Spock"
+    expect main_tag("Mr. Spock") == "Spock"
   })
 }
 
@@ -213,11 +213,11 @@ test "undoing a merge restores the counts without it, and keeps what was decided
     decide("nest", "b", "over b")
     names = ["a", "b", "c", "over a", "over b"]
     expect names.map(tag => stories_under(tag)) == [4, 4, 4, 4, 4]
-    expect counts("c").text_at("main_tag") == "b"
+    expect main_tag("c") == "b"
 
     decide("separate", "a", "b")
     expect names.map(tag => stories_under(tag)) == [3, 1, 3, 3, 1]
-    expect counts("c").text_at("main_tag") == "a"
+    expect main_tag("c") == "a"
   })
 }
 
@@ -241,14 +241,14 @@ test "today's stories are counted under an earlier arrangement, by its number or
     decide("separate", "a", "b")
     publish("s1", ["a"])
     under = ["0", "1", "2", "2027-02-28", "2027-03-01", "2027-03-02", "9999-12-31"]
-    replies = under.map(wanted => archive().get("/counts?tag=b&arrangement={wanted}"))
+    replies = under.map(wanted => counts("b", "arrangement={wanted}"))
     expect replies.map(reply => reply.int_at("stories")) == [0, 1, 0, 0, 1, 0, 0]
-    expect archive().get("/counts?tag=a&arrangement=2027-03-01").body
+    expect counts("a", "arrangement=2027-03-01").body
       == `{"tag":"a","main_tag":"b","arrangement":1,"stories":1,"thanks":0}`
 
-    expect refusal(archive().get("/counts?tag=b&arrangement=3")) == "404 unknown_arrangement"
+    expect refusal(counts("b", "arrangement=3")) == "404 unknown_arrangement"
     for wanted in ["-1", "soon", "2027-02-30"] {
-      expect archive().get("/counts?tag=b&arrangement={wanted}").status() == 400
+      expect counts("b", "arrangement={wanted}").status() == 400
     }
   })
 }
@@ -326,11 +326,6 @@ test "growth is split into new writing and reorganization" {
   })
 }
 
-fn trending(query: Str = "") -> List<Text> {
-  reply = archive().get("/trending?{query}")
-  List.filled_by(reply.int_at("tags.size"), i => reply.text_at("tags.{i}.tag"))
-}
-
 test "tags trend by how much more was written than in the week before" {
   with_server(() => {
     decide("nest", "b", "broad")
@@ -340,14 +335,14 @@ test "tags trend by how much more was written than in the week before" {
     publish("this week", ["steady", "c", "a"], noon_on("2027-02-23"))
     publish("s1", ["b", "b2", "c"])
     publish("s2", ["b2"])
-    expect trending() == ["b", "broad", "a", "c"] and trending("limit=1") == ["b"]
+    expect trending_tags() == ["b", "broad", "a", "c"] and trending_tags("limit=1") == ["b"]
     expect archive().get("/trending").json_at("tags.3")
       == `{"tag":"c","recent":2,"previous":1,"rise":1}`
-    expect trending("arrangement=0") == ["b2", "a", "b", "c"]
-    expect trending("from=2027-02-15&to=2027-02-15") == ["a"]
+    expect trending_tags("arrangement=0") == ["b2", "a", "b", "c"]
+    expect trending_tags("from=2027-02-15&to=2027-02-15") == ["a"]
 
     thank("last week", "ann")
-    expect trending("by=thanks") == ["c", "steady"]
+    expect trending_tags("by=thanks") == ["c", "steady"]
   })
 }
 
@@ -360,11 +355,11 @@ test "merging, nesting and retagging don't make a tag trend" {
     decide("nest", "b", "quiet")
     retag("old", ["elsewhere"])
     retag("new", ["b", "added"])
-    expect trending() == ["b"] and trending("by=thanks") == ["b"]
+    expect trending_tags() == ["b"] and trending_tags("by=thanks") == ["b"]
     decide("merge", "b", "renamed")
-    expect trending() == []
+    expect trending_tags() == []
     decide("separate", "b", "renamed")
-    expect trending() == ["b"]
+    expect trending_tags() == ["b"]
   })
 }
 
@@ -374,30 +369,10 @@ test "a steady tag doesn't trend when another joins it, or when an older story l
 
     decide("merge", "a", "b")
     for tag in ["a", "b"] { publish("new {tag}", [tag]) }
-    expect trending() == []
+    expect trending_tags() == []
     retag("old b", [])
-    expect trending() == []
+    expect trending_tags() == []
   })
-}
-
-// Each trending tag, with its `recent` and `previous`.
-fn trending_rows(query: Str = "") -> List<(Text, Int, Int)> {
-  reply = archive().get("/trending?{query}")
-  List.filled_by(reply.int_at("tags.size"), i => {
-    (
-      reply.text_at("tags.{i}.tag"),
-      reply.int_at("tags.{i}.recent"),
-      reply.int_at("tags.{i}.previous"),
-    )
-  })
-}
-
-// Before, new, reorganization and after, where nothing was removed or restored.
-fn growth_of(tag: Str, measure: Str = "stories") -> List<Int> {
-  reply = archive().get("/growth?tag={tag.percent_encode()}")
-  for part in ["restored", "removed"] { expect reply.int_at("{measure}.{part}") == 0 }
-  new = if measure == "stories" { "new_writing" } else { "new_thanks" }
-  ["before", new, "reorganization", "after"].map(part => reply.int_at("{measure}.{part}"))
 }
 
 test "a tag keeps its new writing when another is put between it and the stories" {
@@ -408,12 +383,12 @@ test "a tag keeps its new writing when another is put between it and the stories
     decide("nest", "Original Series", "Star Trek")
     decide("nest", "Kirk/Spock", "Original Series")
     decide("unnest", "Kirk/Spock", "Star Trek")
-    expect growth_of("Star Trek") == [0, 3, 0, 3]
-    expect growth_of("Star Trek", "thanks") == [0, 2, 0, 2]
-    expect growth_of("Original Series") == [0, 0, 3, 3]
-    expect growth_of("Original Series", "thanks") == [0, 0, 2, 2]
-    expect trending_rows() == [("Kirk/Spock", 3, 0), ("Star Trek", 3, 0)]
-    expect trending_rows("by=thanks") == [("Kirk/Spock", 2, 0), ("Star Trek", 2, 0)]
+    expect growth_of("Star Trek") == Growth { new: 3, after: 3 }
+    expect growth_of("Star Trek", :thanks) == Growth { new: 2, after: 2 }
+    expect growth_of("Original Series") == Growth { reorganization: 3, after: 3 }
+    expect growth_of("Original Series", :thanks) == Growth { reorganization: 2, after: 2 }
+    expect trending() == [("Kirk/Spock", 3, 0), ("Star Trek", 3, 0)]
+    expect trending("by=thanks") == [("Kirk/Spock", 2, 0), ("Star Trek", 2, 0)]
   })
 }
 
@@ -422,14 +397,14 @@ test "a nesting that's made again brings back the new writing that the tag had, 
     decide("nest", "Kirk/Spock", "Star Trek")
     for story in ["s1", "s2", "s3"] { publish(story, ["Kirk/Spock"]) }
     decide("unnest", "Kirk/Spock", "Star Trek")
-    expect growth_of("Star Trek") == [0, 0, 0, 0] and trending_rows() == [("Kirk/Spock", 3, 0)]
+    expect growth_of("Star Trek") == Growth {} and trending() == [("Kirk/Spock", 3, 0)]
 
     publish("s4", ["Kirk/Spock"])
     decide("nest", "Kirk/Spock", "Star Trek")
-    expect growth_of("Star Trek") == [0, 3, 1, 4]
-    expect trending_rows() == [("Kirk/Spock", 4, 0), ("Star Trek", 3, 0)]
-    expect trending_rows("arrangement=1") == [("Kirk/Spock", 4, 0), ("Star Trek", 4, 0)]
-    expect trending_rows("arrangement=2") == [("Kirk/Spock", 4, 0)]
+    expect growth_of("Star Trek") == Growth { new: 3, reorganization: 1, after: 4 }
+    expect trending() == [("Kirk/Spock", 4, 0), ("Star Trek", 3, 0)]
+    expect trending("arrangement=1") == [("Kirk/Spock", 4, 0), ("Star Trek", 4, 0)]
+    expect trending("arrangement=2") == [("Kirk/Spock", 4, 0)]
   })
 }
 
@@ -439,7 +414,8 @@ test "a tag keeps a story that's retagged with one that was nested under it late
     publish("s1", ["Kirk/Spock"])
     decide("nest", "Spock/McCoy", "Star Trek")
     retag("s1", ["Spock/McCoy"])
-    expect growth_of("Star Trek") == [0, 1, 0, 1] and trending_rows() == [("Star Trek", 1, 0)]
+    expect growth_of("Star Trek") == Growth { new: 1, after: 1 }
+      and trending() == [("Star Trek", 1, 0)]
   })
 }
 
@@ -450,8 +426,8 @@ test "a merge that was separated earns a tag nothing, however the story comes ba
     decide("separate", "A", "B")
     action = each("nest", "merge")
     decide(action, "A", "B")
-    expect growth_of("B") == [0, 0, 1, 1]
-    expect trending_rows() == if action == "nest" { [("A", 1, 0)] } else { [] }
+    expect growth_of("B") == Growth { reorganization: 1, after: 1 }
+    expect trending() == if action == "nest" { [("A", 1, 0)] } else { [] }
   })
 }
 
@@ -462,8 +438,8 @@ test "a merge counts for what a tag had until the report's arrangement separates
     wait(day)
     decide("separate", "A", "B")
     decide("merge", "A", "B")
-    expect trending_rows() == [] and trending_rows("arrangement=1") == [("B", 1, 0)]
-    expect archive().get("/growth?tag=B&to=2027-03-01").int_at("stories.new_writing") == 1
+    expect trending() == [] and trending("arrangement=1") == [("B", 1, 0)]
+    expect growth_of("B", :stories, "to=2027-03-01").new == 1
   })
 }
 
@@ -478,10 +454,8 @@ test "a story that's dated ahead, into the next day, is had by the tags over it 
     }
 
     wait(1h)
-    expect ["P", "Q"].map(
-      tag => archive().get("/growth?tag={tag}&from=2027-03-02").int_at("stories.new_writing")
-    ) == [1, 0]
-    expect trending_rows("from=2027-03-02") == [("A", 1, 0), ("P", 1, 0)]
+    expect ["P", "Q"].map(tag => growth_of(tag, :stories, "from=2027-03-02").new) == [1, 0]
+    expect trending("from=2027-03-02") == [("A", 1, 0), ("P", 1, 0)]
   })
 }
 
@@ -498,11 +472,11 @@ test "a level tag doesn't trend when last week's stories are unnested from it" {
   with_server(() => {
     write_under_p_last_week()
     for story in ["new 1", "new 2"] { publish(story, ["B"]) }
-    expect trending_rows() == [("B", 2, 0)]
+    expect trending() == [("B", 2, 0)]
     decide("unnest", "A", "P")
-    expect trending_rows() == [("B", 2, 0)]
+    expect trending() == [("B", 2, 0)]
     publish("new 3", ["B"])
-    expect trending_rows() == [("B", 3, 0), ("P", 3, 2)]
+    expect trending() == [("B", 3, 0), ("P", 3, 2)]
   })
 }
 
@@ -512,12 +486,9 @@ test "a level tag doesn't trend when only this week's stories are refiled under 
     for story in ["new 1", "new 2"] { publish(story, ["A"]) }
     for story in ["new 1", "new 2"] { retag(story, ["B"]) }
     decide("unnest", "A", "P")
-    expect growth_of("P") == [2, 2, -2, 2] and trending_rows() == []
+    expect growth_of("P") == Growth { before: 2, new: 2, reorganization: -2, after: 2 }
+      and trending() == []
   })
-}
-
-fn preview(tag: Str, target: Str) -> Reply {
-  vera().get("/merge-preview?tag={tag}&target={target}")
 }
 
 test "a preview lists the counts that a merge then changes, and saves nothing" {
@@ -556,7 +527,7 @@ test "whatever fails, a decision that's retried under its key is made once" {
     separation = decision("separate", "a", "b").with_key("key")
     _ = simulate(() => separation.send())
     expect separation.send().body == `{"arrangement":2}`
-    expect counts("a").text_at("main_tag") == "a" and counts("a").int_at("arrangement") == 2
+    expect main_tag("a") == "a" and counts("a").int_at("arrangement") == 2
   })
 }
 
@@ -579,9 +550,9 @@ test "whatever fails, a story's earlier retaggings are kept" {
 
     power_loss()
     start([])
-    expect trending_rows("by=thanks") == [("a", 1, 0), ("b", 1, 0), ("c", 1, 0)]
-    expect archive().get("/growth?tag=b&from=2027-02-25&to=2027-02-25").json_at("thanks")
-      == `{"before":1,"new_thanks":1,"reorganization":0,"restored":0,"removed":0,"after":2}`
+    expect trending("by=thanks") == [("a", 1, 0), ("b", 1, 0), ("c", 1, 0)]
+    expect growth_of("b", :thanks, "from=2027-02-25&to=2027-02-25")
+      == Growth { before: 1, new: 1, after: 2 }
   })
 }
 
@@ -609,8 +580,11 @@ test "undated thanks and retaggings keep their order, even if the clock stops or
     }
 
     retag("s1", ["a", "b", "c", "d"])
-    expect ["a", "b", "c", "d"].map(tag => growth_of(tag, "thanks")[1]) == [1, 2, 1, 0]
-    expect trending_rows("by=thanks") == [("b", 2, 0), ("a", 1, 0), ("c", 1, 0)]
+    for (tag, new) in [("a", 1), ("b", 2), ("c", 1), ("d", 0)] {
+      expect growth_of(tag, :thanks) == Growth { new, reorganization: 4 - new, after: 4 }
+    }
+
+    expect trending("by=thanks") == [("b", 2, 0), ("a", 1, 0), ("c", 1, 0)]
   })
 }
 
@@ -623,7 +597,7 @@ test "an undated event follows one that was posted earlier and dated ahead" {
     thanked = Clock.now() + 40s
     thank("s1", "bo", thanked)
     retag("s1", ["a", "b", "c"])
-    expect trending_rows("by=thanks") == [("b", 2, 0)]
+    expect trending("by=thanks") == [("b", 2, 0)]
 
     // The undated retagging is after the dated one, so one with that date doesn't replace it.
     retag("s1", ["b"], retagged)
@@ -639,11 +613,10 @@ test "an event that's dated at the very moment of a decision or a retagging come
   with_server(() => {
     publish("s1", ["a"], noon_on("2027-02-27"))
     decide("nest", "a", "broad")
-    listed = archive().get("/decisions").text_at("decisions.0.at")
-    decided = time.parse(listed) else panic("that isn't a time")
+    decided = decision_dates()[0]
     retag("s1", ["a", "b"], decided)
     thank("s1", "ann", decided)
-    expect trending_rows("by=thanks") == [("a", 1, 0)]
+    expect trending("by=thanks") == [("a", 1, 0)]
   })
 }
 
@@ -716,7 +689,7 @@ test "a form's blank boxes get their defaults, unless they're required" {
   with_server(() => {
     publish("1", ["Fluff"])
     decide("nest", "Fluff", "Moods")
-    expect trending_rows("by=&limit=") == [("Fluff", 1, 0)]
+    expect trending("by=&limit=") == [("Fluff", 1, 0)]
     listed = archive().get("/decisions?after=&limit=")
     expect listed.int_at("decisions.size") == 1 and listed.int_at("decisions.0.number") == 1
     expect refusal(archive().get("/counts?tag=")) == "400 bad_request"
@@ -816,22 +789,21 @@ test "on every route, an empty query field gets the same reply as leaving it out
       }
     }
 
-    expect trending().size == 20 and archive().get("/decisions").int_at("decisions.size") == 100
+    expect trending_tags().size == 20
+      and archive().get("/decisions").int_at("decisions.size") == 100
   })
 }
 
-// A reply's `decisions_ahead`, or none if it has no such field.
-fn decisions_ahead(reply: Reply) -> Int? {
-  expect reply.status() < 300
-  if reply.body.contains("decisions_ahead") { reply.int_at("decisions_ahead") } else { none }
-}
-
-// The same for each kind of report, all of which have to agree.
+// The `decisions_ahead` of each kind of report, all of which have to agree.
 fn reported_ahead(tag: Str) -> Int? {
-  query = "tag={tag.percent_encode()}"
   found = decisions_ahead(archive().get("/trending"))
-  for report in ["counts?", "counts?arrangement=0&", "trend?", "growth?"] {
-    expect decisions_ahead(archive().get("/{report}{query}")) == found
+  for reply in [
+    counts(tag),
+    counts(tag, "arrangement=0"),
+    report("/trend", tag),
+    report("/growth", tag),
+  ] {
+    expect decisions_ahead(reply) == found
   }
 
   found
@@ -845,7 +817,7 @@ test "reports say that decisions are dated ahead, until the clock has passed the
     expect decision("nest", "Kirk/Spock", "Star Trek").send().body
       == `{"arrangement":2,"decisions_ahead":2}`
     for story in ["s1", "s2"] { publish(story, ["Kirk/Spock"]) }
-    expect stories_under("Star Trek") == 2 and growth_of("Star Trek") == [0, 0, 0, 0]
+    expect stories_under("Star Trek") == 2 and growth_of("Star Trek") == Growth {}
     expect reported_ahead("Star Trek") == 2
 
     kill()
@@ -892,27 +864,24 @@ test "decisions keep their wrong date after the clock has caught up" {
     move_clock(-3 * day)
     publish("undated", ["a"])
     publish("dated", ["a"], Clock.now())
-    expect trending_rows() == [("a", 2, 0), ("broad", 1, 0)]
+    expect trending() == [("a", 2, 0), ("broad", 1, 0)]
 
     move_clock(4 * day)
-    expect reported_ahead("broad") is none and growth_of("broad") == [0, 1, 1, 2]
-    expect archive().get("/counts?tag=broad&arrangement=2027-03-03").int_at("stories") == 0
-    expect archive().get("/growth?tag=broad&to=2027-03-03").int_at("stories.after") == 0
-    expect archive().get("/growth?tag=broad&from=2027-03-04&to=2027-03-04").json_at("stories")
-      == `{"before":0,"new_writing":0,"reorganization":2,"restored":0,"removed":0,"after":2}`
+    expect reported_ahead("broad") is none
+      and growth_of("broad") == Growth { new: 1, reorganization: 1, after: 2 }
+    expect stories_under("broad", "arrangement=2027-03-03") == 0
+    expect growth_of("broad", :stories, "to=2027-03-03").after == 0
+    expect growth_of("broad", :stories, "from=2027-03-04&to=2027-03-04")
+      == Growth { reorganization: 2, after: 2 }
   })
-}
-
-fn changed_tags(previewed: Reply) -> List<Text> {
-  List.filled_by(previewed.int_at("changes.size"), i => previewed.text_at("changes.{i}.tag"))
 }
 
 test "ties in the trending list, and a preview's changes, are in order whatever their case" {
   with_server(() => {
     publish("1", ["Zed", "alpha", "Beta"])
     for story in ["2", "3"] { publish(story, ["omega"]) }
-    expect trending_rows() == [("omega", 2, 0), ("alpha", 1, 0), ("Beta", 1, 0), ("Zed", 1, 0)]
-    expect trending("limit=2") == ["omega", "alpha"]
+    expect trending() == [("omega", 2, 0), ("alpha", 1, 0), ("Beta", 1, 0), ("Zed", 1, 0)]
+    expect trending_tags("limit=2") == ["omega", "alpha"]
 
     for target in ["Zed", "Beta"] { decide("nest", "alpha", target) }
     previewed = preview("omega", "alpha")
@@ -952,18 +921,12 @@ test "how and when a tag was first typed never changes its place in a list" (see
     publish("s1", typed)
     shown = in_order.map(name => copy name.trim())
     limit = 1 + rng.below(shown.size)
-    expect trending() == shown and trending("limit={limit}") == shown[..limit]
+    expect trending_tags() == shown and trending_tags("limit={limit}") == shown[..limit]
 
     publish("s2", ["other"])
     for name in typed { decide("nest", "narrow", name) }
     expect changed_tags(preview("narrow", "other")).filter(name => name != "narrow") == shown
   })
-}
-
-// A tag's stories and thanks.
-fn both_counts(tag: Str, query: Str = "") -> (Int, Int) {
-  reply = archive().get("/counts?tag={tag.percent_encode()}&{query}")
-  (reply.int_at("stories"), reply.int_at("thanks"))
 }
 
 // Stories 1 and 2 are ten days old, 1 was thanked nine days ago, and 3 is new.
@@ -1067,56 +1030,47 @@ test "a removed story earns nothing in the trending list, but still counts in th
   with_server(() => {
     write_fluff()
     last_week = "to={days_ago(7)}"
-    expect trending_rows(last_week) == [("Fluff", 2, 0)]
+    expect trending(last_week) == [("Fluff", 2, 0)]
     remove("1")
-    expect trending_rows(last_week) == [("Fluff", 1, 0)]
-    expect trending_rows("by=thanks&{last_week}") == []
+    expect trending(last_week) == [("Fluff", 1, 0)]
+    expect trending("by=thanks&{last_week}") == []
 
     for story in ["2", "2"] { remove(story) }
-    expect trending_rows() == []
+    expect trending() == []
     for story in ["4", "5"] { publish(story, ["Fluff"]) }
-    expect trending_rows() == [("Fluff", 3, 2)]
+    expect trending() == [("Fluff", 3, 2)]
     remove("5")
-    expect trending_rows() == []
+    expect trending() == []
 
     // The tag had these thanks, though their story was down.
     for reader in ["bo", "cy"] { thank("5", reader) }
-    expect trending_rows("by=thanks") == []
+    expect trending("by=thanks") == []
     restore("5")
-    expect trending_rows() == [("Fluff", 3, 2)] and trending_rows("by=thanks") == [("Fluff", 2, 1)]
+    expect trending() == [("Fluff", 3, 2)] and trending("by=thanks") == [("Fluff", 2, 1)]
   })
-}
-
-// A growth's numbers that aren't 0.
-fn growth_parts(tag: Str, measure: Str = "stories", query: Str = "") -> Text {
-  reply = archive().get("/growth?tag={tag.percent_encode()}&{query}")
-  new = if measure == "stories" { "new_writing" } else { "new_thanks" }
-  parts = ["before", new, "reorganization", "restored", "removed", "after"]
-  numbered = parts.map(part => "{part} {reply.int_at("{measure}.{part}")}")
-  numbered.filter(part => not part.ends_with(" 0")).join(", ")
 }
 
 test "growth shows a removal apart from reorganization, and keeps the periods before it" {
   with_server(() => {
     write_fluff()
     remove("1")
-    expect growth_parts("Fluff") == "before 2, new_writing 1, removed 1, after 2"
-    expect growth_parts("Fluff", "thanks") == "before 1, removed 1"
+    expect growth_of("Fluff") == Growth { before: 2, new: 1, removed: 1, after: 2 }
+    expect growth_of("Fluff", :thanks) == Growth { before: 1, removed: 1 }
     until_yesterday = "from={days_ago(6)}&to={days_ago(1)}"
-    expect growth_parts("Fluff", "stories", until_yesterday) == "before 2, after 2"
-    expect growth_parts("Fluff", "thanks", until_yesterday) == "before 1, after 1"
+    expect growth_of("Fluff", :stories, until_yesterday) == Growth { before: 2, after: 2 }
+    expect growth_of("Fluff", :thanks, until_yesterday) == Growth { before: 1, after: 1 }
 
     for story in ["2", "2", "3"] { remove(story) }
-    expect growth_parts("Fluff") == "before 2, removed 2"
+    expect growth_of("Fluff") == Growth { before: 2, removed: 2 }
     retag("1", ["Angst"])
-    expect growth_parts("Fluff") == "before 2, removed 2"
+    expect growth_of("Fluff") == Growth { before: 2, removed: 2 }
 
     for reader in ["bob", "ann"] { _ = thanks("1", reader).send() }
     decide("nest", "Angst", "Moods")
     restore("1")
-    expect growth_parts("Fluff") == "before 2, reorganization -1, removed 1"
-    expect growth_parts("Angst") == "reorganization 1, after 1"
-    expect growth_parts("Angst", "thanks") == "new_thanks 1, reorganization 1, after 2"
+    expect growth_of("Fluff") == Growth { before: 2, reorganization: -1, removed: 1 }
+    expect growth_of("Angst") == Growth { reorganization: 1, after: 1 }
+    expect growth_of("Angst", :thanks) == Growth { new: 1, reorganization: 1, after: 2 }
   })
 }
 
@@ -1128,12 +1082,12 @@ test "a story that was down when the period began is restored, however it came u
     remove("1", Clock.now() - 10 * day)
     thank("1", "ann")
     decide("nest", "Fluff", "Moods")
-    for tag in ["Fluff", "Moods"] { expect growth_parts(tag) == "restored 1, after 1" }
-    expect growth_parts("Moods", "thanks") == "reorganization 1, after 1"
-    expect trending_rows() == []
+    for tag in ["Fluff", "Moods"] { expect growth_of(tag) == Growth { restored: 1, after: 1 } }
+    expect growth_of("Moods", :thanks) == Growth { reorganization: 1, after: 1 }
+    expect trending() == []
 
     remove("1", restored)
-    expect growth_parts("Fluff") == "" and growth_parts("Fluff", "thanks") == ""
+    expect growth_of("Fluff") == Growth {} and growth_of("Fluff", :thanks) == Growth {}
   })
 }
 
@@ -1142,9 +1096,12 @@ test "a removal or a restoration at midnight belongs to the day that starts then
     publish("1", ["a"], noon_on(days_ago(20)))
     remove("1", start_of("2027-02-28"))
     restore("1", start_of("2027-03-01"))
-    expect [2, 1, 0].map(
-      days => growth_parts("a", "stories", "from={days_ago(days)}&to={days_ago(days)}")
-    ) == ["before 1, after 1", "before 1, removed 1", "restored 1, after 1"]
+    days = ["2027-02-27", "2027-02-28", "2027-03-01"]
+    expect days.map(date => growth_of("a", :stories, "from={date}&to={date}")) == [
+      Growth { before: 1, after: 1 },
+      Growth { before: 1, removed: 1 },
+      Growth { restored: 1, after: 1 },
+    ]
   })
 }
 
@@ -1153,21 +1110,21 @@ test "marked stories are left out of the past too, and a mark is independent of 
     for story in 1..=7 { publish("{story}", ["Fluff"], noon_on(days_ago(10))) }
 
     for story in 8..=10 { publish("{story}", ["Fluff"]) }
-    expect trending_rows() == []
+    expect trending() == []
     for story in [1, 2, 3, 4, 5, 5] { mark(:story, "{story}") }
-    expect trending_rows() == [("Fluff", 3, 2)]
+    expect trending() == [("Fluff", 3, 2)]
     kill()
     start([])
     for is_removed in [false, true] {
       if is_removed { remove("1") }
-      expect stories_under("Fluff") == 5 and trending_rows() == [("Fluff", 3, 2)]
-      expect growth_parts("Fluff") == "before 2, new_writing 3, after 5"
-      expect growth_parts("Fluff", "stories", "to={days_ago(7)}") == "new_writing 2, after 2"
+      expect stories_under("Fluff") == 5 and trending() == [("Fluff", 3, 2)]
+      expect growth_of("Fluff") == Growth { before: 2, new: 3, after: 5 }
+      expect growth_of("Fluff", :stories, "to={days_ago(7)}") == Growth { new: 2, after: 2 }
     }
 
     clear(:story, "1")
-    expect stories_under("Fluff") == 5 and trending_rows() == []
-    expect growth_parts("Fluff") == "before 3, new_writing 3, removed 1, after 5"
+    expect stories_under("Fluff") == 5 and trending() == []
+    expect growth_of("Fluff") == Growth { before: 3, new: 3, removed: 1, after: 5 }
 
     restore("2")
     expect stories_under("Fluff") == 5
@@ -1183,7 +1140,7 @@ test "a marked reader's thanks count nowhere until they're cleared, and nor does
     mark(:reader, "bot")
     thank("2", "bot")
     expect thanks("2", "bot").send().body == `{"counted":false}`
-    expect trending_rows("by=thanks") == [("Kirk/Spock", 1, 0)]
+    expect trending("by=thanks") == [("Kirk/Spock", 1, 0)]
     previewed = preview("Spirk", "Kirk/Spock")
     expect changed_tags(previewed) == ["Kirk/Spock", "Spirk"]
     for i in 0..2 {
@@ -1201,7 +1158,7 @@ test "a marked reader's thanks count nowhere until they're cleared, and nor does
       == `[{"tag":"Spirk","before":{"stories":0,"thanks":0},"after":{"stories":1,"thanks":2}}]`
     restore("1")
     expect both_counts("Spirk") == (1, 1) and both_counts("Kirk/Spock", "arrangement=1") == (2, 3)
-    expect trending_rows() == [("Kirk/Spock", 1, 0), ("Spirk", 1, 0)]
+    expect trending() == [("Kirk/Spock", 1, 0), ("Spirk", 1, 0)]
   })
 }
 
@@ -1259,7 +1216,7 @@ test "an undated retagging follows thanks that are marked, since the mark may be
     thank("1", "bot", Clock.now() + 40s)
     retag("1", ["a", "b"])
     clear(marked, id)
-    expect trending_rows("by=thanks") == [("a", 1, 0)]
+    expect trending("by=thanks") == [("a", 1, 0)]
   })
 }
 
@@ -1312,8 +1269,6 @@ test "a removal, a mark and a thanks that come at once each take effect" {
   })
 }
 
-fn main_tag(tag: Str) -> Text { counts(tag).text_at("main_tag") }
-
 fn promote_spirk() {
   decide("nest", "Kirk/Spock", "Star Trek")
   for tag in ["Spirk", "K/S"] { decide("merge", tag, "Kirk/Spock") }
@@ -1331,14 +1286,14 @@ test "a promoted tag is the main tag of its synonyms, and the new writing stays 
         expect main_tag(tag) == "Spirk" and both_counts(tag) == (3, 1)
       }
 
-      expect trending_rows() == [("Spirk", 3, 0), ("Star Trek", 3, 0)]
-      expect growth_of("Star Trek") == [0, 3, 0, 3]
+      expect trending() == [("Spirk", 3, 0), ("Star Trek", 3, 0)]
+      expect growth_of("Star Trek") == Growth { new: 3, after: 3 }
       kill()
       start([])
     }
 
-    expect archive().get("/counts?tag=Spirk&arrangement=3").text_at("main_tag") == "Kirk/Spock"
-    expect trending("arrangement=3") == ["Kirk/Spock", "Star Trek"]
+    expect main_tag("Spirk", "arrangement=3") == "Kirk/Spock"
+    expect trending_tags("arrangement=3") == ["Kirk/Spock", "Star Trek"]
   })
 }
 
@@ -1360,7 +1315,7 @@ test "a promoted tag is previewed and merged as a main tag, and the old one as a
   with_server(() => {
     promote_spirk()
     publish("4", ["Space Husbands"])
-    previewed = preview("Space+Husbands", "Kirk/Spock")
+    previewed = preview("Space Husbands", "Kirk/Spock")
     expect previewed.text_at("main_tag") == "Spirk"
     expect changed_tags(previewed) == ["Space Husbands", "Spirk", "Star Trek"]
     for i, before in [1, 3, 3] {
@@ -1369,7 +1324,7 @@ test "a promoted tag is previewed and merged as a main tag, and the old one as a
     }
 
     expect refusal(decision("merge", "Kirk/Spock", "Space Husbands").send()) == "409 already_merged"
-    expect refusal(preview("Kirk/Spock", "Space+Husbands")) == "409 already_merged"
+    expect refusal(preview("Kirk/Spock", "Space Husbands")) == "409 already_merged"
 
     merged = decision("merge", "Spirk", "Space Husbands").send()
     expect merged.status() == 201 and merged.int_at("arrangement") == 5
@@ -1377,7 +1332,7 @@ test "a promoted tag is previewed and merged as a main tag, and the old one as a
     expect stories_under("Star Trek") == 4
     expect promote(" kirk/spock") == 6
     expect main_tag("Space Husbands") == "Kirk/Spock" and stories_under("Space Husbands") == 4
-    expect trending_rows() == [("Kirk/Spock", 3, 0), ("Star Trek", 3, 0)]
+    expect trending() == [("Kirk/Spock", 3, 0), ("Star Trek", 3, 0)]
   })
 }
 
@@ -1423,7 +1378,7 @@ test "the trending list judges a promoted tag by its own numbers" {
     decide("merge", "Jayvik", "Jayce/Viktor")
     for promoted in ["", "Jayvik", "Jayce/Viktor"] {
       if promoted != "" { _ = promote(promoted) }
-      expect trending_rows() == if promoted == "Jayvik" { [("Jayvik", 3, 1)] } else { [] }
+      expect trending() == if promoted == "Jayvik" { [("Jayvik", 3, 1)] } else { [] }
       expect stories_under("Jayvik") == 4 and stories_under("Jayce/Viktor") == 4
     }
   })
@@ -1437,7 +1392,7 @@ test "a merge is separated as it was made, and takes the promotions that relied 
     expect refusal(decision("separate", "Kirk/Spock", "Space Husbands").send()) == "409 not_merged"
     decide("separate", "Space Husbands", "Kirk/Spock")
     expect main_tag("K/S") == "Spirk" and main_tag("Space Husbands") == "Space Husbands"
-    expect trending_rows() == [("Spirk", 3, 0), ("Star Trek", 3, 0)]
+    expect trending() == [("Spirk", 3, 0), ("Star Trek", 3, 0)]
     expect archive().get("/decisions?after=5").text_at("decisions.0.target") == "Spirk"
 
     decide("separate", "Spirk", "Kirk/Spock")
@@ -1487,10 +1442,10 @@ test "a tag with nothing to see is refused, but such characters may be part of a
 
     tags: List<Text> = ["Fluff", "Fluff\u{200b}", "\u{1f469}\u{200d}\u{1f680}"]
     publish("1", tags)
-    expect trending() == tags
+    expect trending_tags() == tags
     expect refusal(retagging("1", ["\u{0} \u{2060}"]).send()) == "400 bad_request"
     expect refusal(decision("nest", "Fluff", "\u{200b}").send()) == "400 bad_request"
-    expect refusal(preview("%E2%80%8B", "Fluff")) == "400 bad_request"
+    expect refusal(preview("\u{200b}", "Fluff")) == "400 bad_request"
     expect refusal(counts("\u{200b}")) == "404 unknown_tag"
   })
 }
@@ -1510,8 +1465,8 @@ fn random_chars(edit rng: Rng, chars: Str, count: Int) -> Text {
 // Sends `name` in each of the places where a request can name a new tag.
 fn send_everywhere(name: Str) -> List<Reply> {
   var replies: List<Reply> = [
-    preview(name.percent_encode(), "new"),
-    preview("new", name.percent_encode()),
+    preview(name, "new"),
+    preview("new", name),
     promotion(name).send(),
     publication("2", ["new", name]).send(),
   ]
@@ -1559,7 +1514,7 @@ test "a tag with nothing to see that's already saved keeps working everywhere" {
     unseen = "\u{200b}"
     publish("3", ["Fluff"])
     expect stories_under(unseen) == 1
-    expect changed_tags(preview("%E2%80%8B", "Fluff")) == ["Fluff", unseen]
+    expect changed_tags(preview(unseen, "Fluff")) == ["Fluff", unseen]
     decide("merge", unseen, "Fluff")
     expect stories_under("Fluff") == 2
     _ = promote(unseen)
@@ -1569,7 +1524,7 @@ test "a tag with nothing to see that's already saved keeps working everywhere" {
     publish("4", [" {unseen} "])
     retag("3", [unseen])
     decide("nest", "Angst", unseen)
-    expect stories_under(unseen) == 4 and trending() == [unseen]
+    expect stories_under(unseen) == 4 and trending_tags() == [unseen]
   })
 }
 
@@ -1581,9 +1536,9 @@ test "a thanks that's dated ahead stays with the tags that had it when it was po
     decide("nest", "Spock/McCoy", "Star Trek")
     retag("1", ["Spock/McCoy"], Clock.now() + 10s)
     for _ in 0..2 {
-      expect growth_parts("Star Trek", "thanks") == "new_thanks 1, after 1"
-      expect growth_parts("Spock/McCoy", "thanks") == "reorganization 1, after 1"
-      expect trending("by=thanks") == ["Star Trek"]
+      expect growth_of("Star Trek", :thanks) == Growth { new: 1, after: 1 }
+      expect growth_of("Spock/McCoy", :thanks) == Growth { reorganization: 1, after: 1 }
+      expect trending_tags("by=thanks") == ["Star Trek"]
       kill()
       start([])
     }
@@ -1598,8 +1553,8 @@ test "an undated retagging doesn't wait for the date of a thanks" {
     wait(2s)
     retag("1", ["Humor"], Clock.now())
     expect both_counts("Humor") == (1, 1) and both_counts("Fluff") == (0, 0)
-    for measure in ["stories", "thanks"] {
-      expect growth_parts("Humor", measure) == "reorganization 1, after 1"
+    for measure in Measure.all {
+      expect growth_of("Humor", measure) == Growth { reorganization: 1, after: 1 }
     }
   })
 }
@@ -1611,12 +1566,12 @@ test "a retagging goes by its date if it was posted before a thanks, or is dated
     retag("1", ["Fluff"], Clock.now() + 20s)
     for story in ["1", "2"] { thank(story, "ann", Clock.now() + 30s) }
     retag("2", ["Fluff"], Clock.now() - 1m)
-    expect growth_parts("Fluff", "thanks") == "new_thanks 2, after 2"
+    expect growth_of("Fluff", :thanks) == Growth { new: 2, after: 2 }
 
     // The first thanks is judged a microsecond after its retagging, which has to be saved exactly.
     kill()
     start([])
-    expect growth_parts("Fluff", "thanks") == "new_thanks 2, after 2"
+    expect growth_of("Fluff", :thanks) == Growth { new: 2, after: 2 }
   })
 }
 
@@ -1628,17 +1583,17 @@ test "a thanks that's dated into the next day keeps that date, and the tags that
     thank("1", "ann", midnight + 10s)
     retag("1", ["a", "b"])
     wait(1h)
-    expect growth_parts("b", "stories", "to=2027-03-01") == "reorganization 1, after 1"
-    expect growth_parts("a", "thanks", "to=2027-03-01") == ""
-    expect growth_parts("a", "thanks", "from=2027-03-02") == "new_thanks 1, after 1"
+    expect growth_of("b", :stories, "to=2027-03-01") == Growth { reorganization: 1, after: 1 }
+    expect growth_of("a", :thanks, "to=2027-03-01") == Growth {}
+    expect growth_of("a", :thanks, "from=2027-03-02") == Growth { new: 1, after: 1 }
     expect archive().get("/trend?tag=a&from=2027-03-02").int_at("days.0.thanks") == 1
-    expect trending_rows("by=thanks&from=2027-03-02") == [("a", 1, 0)]
+    expect trending("by=thanks&from=2027-03-02") == [("a", 1, 0)]
   })
 }
 
 test "a thanks that an earlier release saved still goes by its date" {
   with_older_data(() => {
-    expect trending_rows("by=thanks&from=2027-01-01") == [("Angst", 1, 0), ("Humor", 1, 0)]
+    expect trending("by=thanks&from=2027-01-01") == [("Angst", 1, 0), ("Humor", 1, 0)]
   })
 }
 
@@ -1800,8 +1755,8 @@ fn post_random_decision(edit rng: Rng, edit plain: Model) {
   link = random_link(edit rng)
   if link.is_merge { check_preview(plain, link) }
   end = (time_now() / one_day + 1) * one_day
-  reports = [("from={time.date(Clock.now())}", false, 1), ("by=thanks", true, 7)]
-  listed = reports.map(report => trending(report.0))
+  lists = [("from={time.date(Clock.now())}", false, 1), ("by=thanks", true, 7)]
+  listed = lists.map(((query, _, _)) => trending_tags(query))
   earlier = plain.latest()
   reply = decision(
     if link.is_merge { "merge" } else { "nest" },
@@ -1812,8 +1767,8 @@ fn post_random_decision(edit rng: Rng, edit plain: Model) {
   if reply.status() == 201 { plain.toggle(link, time_now()) }
 
   // A merge or a nesting only puts a tag on the trending list by bringing back events that it had.
-  for i, (query, of_thanks, days) in reports {
-    now_listed = trending(query)
+  for i, (query, of_thanks, days) in lists {
+    now_listed = trending_tags(query)
     for tag in 0..tag_count {
       if listed[i].has(tag_name(tag)) or not now_listed.has(tag_name(tag)) { continue }
       earned = [earlier, plain.latest()].map(version => {
@@ -1844,27 +1799,23 @@ fn check_reports(edit rng: Rng, plain: Model) {
   from = ((time_now() + one_minute) / one_day - rng.below(3)) * one_day
   end = from + (1 + rng.below(2)) * one_day
   period = "from={time.date(moment_of(from))}&to={time.date(moment_of(end - 1))}"
-  for (measure, new, of_thanks) in [
-    ("stories", "new_writing", false),
-    ("thanks", "new_thanks", true),
-  ] {
+  for measure in Measure.all {
+    of_thanks = measure is :thanks
     for tag in 0..tag_count {
-      counted = archive().get("/counts?tag=t{tag}&arrangement={version}")
-      expect counted.int_at(measure) == plain.count(links, tag, of_thanks)
+      counted = counts(tag_name(tag), "arrangement={version}")
+      expect counted.int_at(measure.name) == plain.count(links, tag, of_thanks)
       expect counted.text_at("main_tag") == tag_name(plain.main_tags(version)[tag])
-      trend = archive().get("/trend?tag=t{tag}&arrangement={version}&{period}")
+      trend = report("/trend", tag_name(tag), "arrangement={version}&{period}")
       expect trend.int_at("days.0.{measure}")
         == plain.count(links, tag, of_thanks, from, from + one_day)
-      growth = archive().get("/growth?tag=t{tag}&{period}")
-      expect ["before", new, "reorganization", "restored", "removed", "after"].map(
-        part => growth.int_at("{measure}.{part}")
-      ) == plain.growth(tag, of_thanks, from, end)
+      growth = report("/growth", tag_name(tag), period)
+      expect growth_in(growth, measure) == plain.growth(tag, of_thanks, from, end)
       for reply in [counted, trend, growth] {
         expect decisions_ahead(reply) == plain.decisions_ahead(time_now())
       }
     }
 
-    expect trending_rows("by={measure}&arrangement={version}&{period}")
+    expect trending("by={measure}&arrangement={version}&{period}")
       == plain.trending(version, of_thanks, from, end).map(row => (tag_name(row.0), row.1, row.2))
   }
 }
@@ -1962,16 +1913,21 @@ test "every report agrees with the model, for posts that are dated around each o
     story.taggings.push(Tagging { at: time_now(), tags: every_tag })
     plain = Model { stories: [story] }
     for tag in every_tag {
-      expect growth_of(tag_name(tag), "thanks")[1] == plain.growth(tag, true, 0, 6 * one_day)[1]
+      expect growth_of(tag_name(tag), :thanks) == plain.growth(tag, true, 0, 6 * one_day)
     }
 
     check_reports(edit rng, plain)
   })
 }
 
+fn expect_same_report(path: Str, tag: Int, query: Str = "") {
+  expect report(path, "x{tag}", query).body.replace(`"x`, `"y`)
+    == report(path, "y{tag}", query).body
+}
+
 // The tags "x0", "x1"… have to be listed just as "y0", "y1"… are.
 fn expect_same_trending(query: Str) {
-  listed = trending_rows(query).map(((tag, recent, previous)) => "{tag} {recent}/{previous}")
+  listed = trending(query).map(((tag, recent, previous)) => "{tag} {recent}/{previous}")
   expect listed.filter_map(row => row.strip_prefix("x"))
     == listed.filter_map(row => row.strip_prefix("y"))
 }
@@ -2018,9 +1974,12 @@ test "once a merge is undone, nothing shows that it was made" (seed: u64) {
 
     decide("separate", "x0", "x1")
     for tag in 0..tag_count {
-      expect counts("x{tag}").body.replace(`"x`, `"y`) == counts("y{tag}").body
-      for measure in ["stories", "thanks"] {
-        expect growth_of("x{tag}", measure) == growth_of("y{tag}", measure)
+      expect_same_report("/counts", tag)
+      for measure in Measure.all {
+        growth = growth_of("x{tag}", measure)
+        expect growth == growth_of("y{tag}", measure)
+          and growth.restored == 0
+          and growth.removed == 0
       }
     }
 
@@ -2080,9 +2039,9 @@ test "marked spam, a restored story and a cleared mark leave no trace" (seed: u6
         4 => _ = restoration(name).send()
         else => {
           // A removal never puts a tag on the trending list.
-          listed = queries.map(query => trending(query))
+          listed = queries.map(query => trending_tags(query))
           _ = removal(name).send()
-          for i, query in queries { expect trending(query).all(tag => listed[i].has(tag)) }
+          for i, query in queries { expect trending_tags(query).all(tag => listed[i].has(tag)) }
         }
       }
     }
@@ -2095,11 +2054,9 @@ test "marked spam, a restored story and a cleared mark leave no trace" (seed: u6
     }
 
     // Growth keeps a removal's history, but not for a period that has both it and its restoration.
-    for report in ["counts?", "counts?arrangement=0&", "trend?", "growth?"] {
-      for tag in 0..tag_count {
-        expect archive().get("/{report}tag=x{tag}").body.replace(`"x`, `"y`)
-          == archive().get("/{report}tag=y{tag}").body
-      }
+    for tag in 0..tag_count {
+      for path in ["/counts", "/trend", "/growth"] { expect_same_report(path, tag) }
+      expect_same_report("/counts", tag, "arrangement=0")
     }
 
     for query in queries { expect_same_trending(query) }
@@ -2128,9 +2085,9 @@ test "promotions change no count, trend or growth, and synonyms agree on a main 
 
     for tag in 0..tag_count {
       expect both_counts("x{tag}") == both_counts("y{tag}")
-      for report in ["trend?", "growth?", "growth?from=2027-03-02&", "growth?to=2027-03-01&"] {
-        expect archive().get("/{report}tag=x{tag}").body.replace(`"x`, `"y`)
-          == archive().get("/{report}tag=y{tag}").body
+      expect_same_report("/trend", tag)
+      for period in ["", "from=2027-03-02", "to=2027-03-01"] {
+        expect_same_report("/growth", tag, period)
       }
 
       leader = main_tag("x{tag}")
@@ -2157,12 +2114,7 @@ test "however the clock jumps, no report leaves out a decision in silence" (seed
       move_clock(now - Clock.now())
       action = ["merge", "separate", "nest", "unnest"][rng.below(4)]
       decided = decision(action, one_of_few(edit rng), one_of_few(edit rng)).send()
-      listed = archive().get("/decisions")
-      dates = List.filled_by(listed.int_at("decisions.size"), i => {
-        time.parse(listed.text_at("decisions.{i}.at")) else panic("that isn't a time")
-      })
-
-      ahead = dates.count(at => at - now > 1m)
+      ahead = decision_dates().count(at => at - now > 1m)
       expected: Int? = if ahead == 0 { none } else { ahead }
       tag = one_of_few(edit rng)
       expect reported_ahead(tag) == expected
@@ -2170,8 +2122,9 @@ test "however the clock jumps, no report leaves out a decision in silence" (seed
 
       // With no warning, the reports that go by date agree with today's counts.
       if decisions_ahead(counts(tag)) is none {
-        expect growth_of(tag)[3] == stories_under(tag)
-        by_date = archive().get("/counts?tag={tag}&arrangement={time.date(now)}")
+        growth = growth_of(tag)
+        expect growth.after == stories_under(tag) and growth.restored == 0 and growth.removed == 0
+        by_date = counts(tag, "arrangement={time.date(now)}")
         expect by_date.body == counts(tag).body
       }
     }
@@ -2185,11 +2138,11 @@ const few_tags: List<Text> = ["a", "b", "c", "d"]
 fn one_of_few(edit rng: Rng) -> Text { few_tags[rng.below(few_tags.size)] }
 
 // Adds to `had` how much `post` raises each tag's count.
-fn watch(edit had: Map<Text, Int>, measure: Str, post: fn()) {
-  before = few_tags.map(tag => counts(tag).int_at(measure))
+fn watch(edit had: Map<Text, Int>, measure: Measure, post: fn()) {
+  before = few_tags.map(tag => counts(tag).int_at(measure.name))
   post()
   for i, tag in few_tags {
-    had.get_or_insert(tag, 0) += counts(tag).int_at(measure) - before[i]
+    had.get_or_insert(tag, 0) += counts(tag).int_at(measure.name) - before[i]
   }
 }
 
@@ -2214,13 +2167,13 @@ test "however a story is refiled, a tag that it's under keeps just what it had a
     var rng = random.new(seed), had_stories = Map<Text, Int>(), had_thanks = Map<Text, Int>()
     make_known(few_tags)
     for _ in 0..6 { rearrange(edit rng) }
-    watch(edit had_stories, "stories", () => publish("s1", [one_of_few(edit rng)]))
+    watch(edit had_stories, :stories, () => publish("s1", [one_of_few(edit rng)]))
     for round in 0..6 {
-      watch(edit had_thanks, "thanks", () => thank("s1", "r{round}"))
+      watch(edit had_thanks, :thanks, () => thank("s1", "r{round}"))
       for _ in 0..3 { refile(edit rng, "s1") }
       for tag in few_tags {
-        growth = archive().get("/growth?tag={tag}")
-        expect (growth.int_at("stories.new_writing"), growth.int_at("thanks.new_thanks"))
+        growth = report("/growth", tag)
+        expect (growth_in(growth, :stories).new, growth_in(growth, :thanks).new)
           == if stories_under(tag) == 1 { (had_stories[tag], had_thanks[tag]) } else { (0, 0) }
       }
     }
@@ -2233,7 +2186,7 @@ test "however stories are refiled, a tag only trends if it had more than the day
   set_time_limit(120s)
   with_server(() => {
     var rng = random.new(seed), had = List.filled(2, Map<Text, Int>())
-    measure = if rng.below(2) == 0 { "stories" } else { "thanks" }
+    measure = Measure.all[rng.below(2)]
     make_known(few_tags)
     for (tag, target) in [("a", "c"), ("b", "c"), ("c", "d"), ("b", "d")] {
       decide("nest", tag, target)
@@ -2251,7 +2204,7 @@ test "however stories are refiled, a tag only trends if it had more than the day
         story = "s{rng.below(number + 1)}"
         refile(edit rng, story)
         if not is_second_day { continue }
-        for (tag, recent, previous) in trending_rows("by={measure}&from=2027-03-02") {
+        for (tag, recent, previous) in trending("by={measure}&from=2027-03-02") {
           expect had[0][tag] <= previous < recent <= had[1][tag]
         }
       }

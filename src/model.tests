@@ -215,14 +215,24 @@ pub fn Model.earned(
   }))
 }
 
-// Before, new, reorganization, restored, removed and after.
-pub fn Model.growth(self, tag: Int, of_thanks: Bool, start: Int, end: Int) -> List<Int> {
+// A tag's growth in stories, or in thanks. `new` is a reply's `new_writing` or `new_thanks`.
+pub data Growth {
+  before: Int = 0,
+  new: Int = 0,
+  reorganization: Int = 0,
+  restored: Int = 0,
+  removed: Int = 0,
+  after: Int = 0,
+}
+
+pub fn Model.growth(self, tag: Int, of_thanks: Bool, start: Int, end: Int) -> Growth {
   (first, last) = (@stories_before(tag, start), @stories_before(tag, end))
   (before, after) = (@count_before(first, of_thanks, start), @count_before(last, of_thanks, end))
   removed = @count_before(first.filter(story => story.is_removed_before(end)), of_thanks, start)
   restored = @count_before(last.filter(story => story.is_removed_before(start)), of_thanks, start)
   new = @earned(@version_before(end), tag, of_thanks, start, end, judged: end)
-  [before, new, after - before - new - restored + removed, restored, removed, after]
+  reorganization = after - before - new - restored + removed
+  Growth { before, new, reorganization, restored, removed, after }
 }
 
 // Each trending tag, with its recent and previous counts.
