@@ -26,41 +26,16 @@ const tokens = [
   "VOLUNTEER_TOKENS=vera:token-of-the-vera,walt:token-of-the-walt",
 ]
 
-fn with_server(scene: fn()) { scenarios.run(main, settings: tokens, scene) }
+pub fn with_server(scene: fn()) { scenarios.run(main, settings: tokens, scene) }
 
-test "a story survives a crash, and can't be published again" {
-  with_server(() => {
-    publish("s1", ["a"])
-    kill()
-    start([])
-    expect refusal(publication("s1", ["a"]).send()) == "409 already_published"
-  })
-}
+// The release at 62e59ff saved this on 2027-01-09. Story 1 is tagged U+200B. Story 2 was tagged
+// Angst, then thanked with a date 50 s ahead, and then also tagged Humor with a date 10 s ahead.
+const older_data = embed "older_data/"
 
-test "a publication may be dated in the past, but not in the future" {
-  with_server(() => {
-    future = publication("s1", ["a"], start_of("2027-03-01") + 10h)
-    expect refusal(future.send()) == "400 in_the_future"
-    publish("s1", ["a"], start_of("2009-11-14") + 10h)
-  })
-}
-
-test "the archive's clock may be up to a minute ahead" {
-  with_server(() => {
-    publish("s1", ["a"], Clock.now() + 59s)
-    thank("s1", "ann")
-    retag("s1", ["b"])
-    expect counts("b").int_at("thanks") == 1
-  })
-}
-
-test "only the archive posts publications" {
-  with_server(() => {
-    post = publication("s1", ["a"])
-    expect post.sent_by(anonymous()).send().status() == 401
-    expect post.sent_by(client("stranger")).send().status() == 401
-    expect post.sent_by(vera()).send().status() == 403
-  })
+pub fn with_older_data(scene: fn()) {
+  paths = older_data.map(file => "data/{file.0}")
+  files = List.filled_by(paths.size, i => (paths[i][..], older_data[i].1[..]))
+  scenarios.run(main, settings: tokens, files: files, scene)
 }
 
 test "a story counts once under each of its tags, however they're spelled" {
@@ -71,79 +46,6 @@ test "a story counts once under each of its tags, however they're spelled" {
     expect counts("kirk/spock").text_at("tag") == "Kirk/Spock"
     expect refusal(counts("Kirk")) == "404 unknown_tag"
     expect anonymous().get("/counts?tag=Kirk").status() == 401
-  })
-}
-
-test "a refused publication leaves no tag behind" {
-  with_server(() => {
-    publish("s1", [])
-    expect publication("s1", ["a"]).send().status() == 409
-    expect publication("s2", ["a", " "]).send().status() == 400
-    expect counts("a").status() == 404
-  })
-}
-
-test "a reader's thanks count once for each story" {
-  with_server(() => {
-    publish("s1", ["a", "b"])
-    publish("s2", ["a"])
-    expect thanks("s1", "ann").send().body == `{"counted":true}`
-    expect thanks("s1", "ann").send().body == `{"counted":false}`
-    thank("s1", "bo")
-    thank("s2", "ann")
-    expect counts("a").int_at("thanks") == 3 and counts("b").int_at("thanks") == 2
-  })
-}
-
-test "thanks need a story that was published by then" {
-  with_server(() => {
-    expect refusal(thanks("s1", "ann").send()) == "404 unknown_story"
-    publish("s1", ["a"])
-    early = thanks("s1", "ann", start_of("2027-02-28"))
-    expect refusal(early.send()) == "409 before_publication"
-    late = thanks("s1", "ann", start_of("2027-03-02"))
-    expect refusal(late.send()) == "400 in_the_future"
-    expect thanks("s1", "ann").sent_by(vera()).send().status() == 403
-    expect counts("a").int_at("thanks") == 0
-  })
-}
-
-// `simulate` runs this many times, with a crash, a power loss or a bad disk at each write in turn.
-test "whatever fails, acknowledged thanks are kept and a retry doesn't count twice" {
-  with_server(() => {
-    publish("s1", ["a"])
-    replies = simulate(() => tasks.map_index(3, i => thanks("s1", "reader {i}").send()))
-    for i, reply in replies {
-      retry = thanks("s1", "reader {i}").send()
-      if reply.end is :status(200) { expect retry.body == `{"counted":false}` }
-    }
-
-    expect counts("a").int_at("thanks") == 3
-  })
-}
-
-test "a retagging moves a story, with its thanks" {
-  with_server(() => {
-    publish("s1", ["a", "b"])
-    thank("s1", "ann")
-    retag("s1", ["b", "c"])
-    expect ["a", "b", "c"].map(tag => stories_under(tag)) == [0, 1, 1]
-    expect counts("a").int_at("thanks") == 0 and counts("c").int_at("thanks") == 1
-    expect retagging("s1", []).sent_by(vera()).send().status() == 403
-  })
-}
-
-test "the latest retagging decides, in whatever order they arrive" {
-  with_server(() => {
-    expect refusal(retagging("s1", [], noon_on("2027-02-01")).send()) == "404 unknown_story"
-    publish("s1", ["first"], noon_on("2027-02-01"))
-    expect refusal(retagging("s1", [], noon_on("2027-01-31")).send()) == "409 before_publication"
-    retag("s1", ["third"], noon_on("2027-02-03"))
-    retag("s1", ["second"], noon_on("2027-02-02"))
-    expect ["first", "second", "third"].map(tag => stories_under(tag)) == [0, 0, 1]
-
-    retag("s1", ["tied"], noon_on("2027-02-03"))
-    expect stories_under("third") == 0 and stories_under("tied") == 1
   })
 }
 
@@ -443,22 +345,6 @@ test "a merge counts for what a tag had until the report's arrangement separates
   })
 }
 
-test "a story that's dated ahead, into the next day, is had by the tags over it when it was posted" {
-  with_server(() => {
-    decide("nest", "A", "P")
-    midnight = start_of("2027-03-02")
-    wait(midnight - 30s - Clock.now())
-    publish("s1", ["A"], midnight + 10s)
-    for (action, target) in [("unnest", "P"), ("nest", "Q"), ("nest", "P")] {
-      decide(action, "A", target)
-    }
-
-    wait(1h)
-    expect ["P", "Q"].map(tag => growth_of(tag, :stories, "from=2027-03-02").new) == [1, 0]
-    expect trending("from=2027-03-02") == [("A", 1, 0), ("P", 1, 0)]
-  })
-}
-
 // Nests A and B under P on 1 March, publishes two stories tagged A on the 3rd, and waits for the
 // 10th.
 fn write_under_p_last_week() {
@@ -528,95 +414,6 @@ test "whatever fails, a decision that's retried under its key is made once" {
     _ = simulate(() => separation.send())
     expect separation.send().body == `{"arrangement":2}`
     expect main_tag("a") == "a" and counts("a").int_at("arrangement") == 2
-  })
-}
-
-// Only the retagging of the 24th, which arrives last, says that "b" had the second thanks.
-test "whatever fails, a story's earlier retaggings are kept" {
-  with_server(() => {
-    publish("s1", ["a"], noon_on("2027-02-20"))
-    for date in [23, 25, 27] { thank("s1", "r{date}", noon_on("2027-02-{date}")) }
-
-    retag("s1", ["a", "b", "c"])
-    late = [
-      retagging("s1", ["c"], noon_on("2027-02-26")),
-      retagging("s1", ["b"], noon_on("2027-02-24")),
-    ]
-
-    replies = simulate(() => late.map(post => post.send()))
-    for i, post in late {
-      if replies[i].end is not :status(204) { expect post.send().status() == 204 }
-    }
-
-    power_loss()
-    start([])
-    expect trending("by=thanks") == [("a", 1, 0), ("b", 1, 0), ("c", 1, 0)]
-    expect growth_of("b", :thanks, "from=2027-02-25&to=2027-02-25")
-      == Growth { before: 1, new: 1, after: 2 }
-  })
-}
-
-test "a retagging still takes effect after the clock is set back" {
-  with_server(() => {
-    publish("s1", ["a"])
-    move_clock(-1h)
-    retag("s1", ["b"])
-    expect stories_under("a") == 0 and stories_under("b") == 1
-  })
-}
-
-// The store's clock stands still through a step back of up to a minute, and follows a larger one.
-// So with the small step, every request here has the same millisecond.
-test "undated thanks and retaggings keep their order, even if the clock stops or goes back" {
-  with_server(() => {
-    step_back = each(0s, 10s, 1h)
-    publish("s1", ["a"])
-    wait(5h)
-    for tag in ["b", "c"] {
-      thank("s1", "before {tag}")
-      move_clock(-step_back)
-      retag("s1", [tag])
-      thank("s1", "after {tag}")
-    }
-
-    retag("s1", ["a", "b", "c", "d"])
-    for (tag, new) in [("a", 1), ("b", 2), ("c", 1), ("d", 0)] {
-      expect growth_of(tag, :thanks) == Growth { new, reorganization: 4 - new, after: 4 }
-    }
-
-    expect trending("by=thanks") == [("b", 2, 0), ("a", 1, 0), ("c", 1, 0)]
-  })
-}
-
-test "an undated event follows one that was posted earlier and dated ahead" {
-  with_server(() => {
-    publish("s1", ["a"])
-    retagged = Clock.now() + 20s
-    retag("s1", ["b"], retagged)
-    thank("s1", "ann")
-    thanked = Clock.now() + 40s
-    thank("s1", "bo", thanked)
-    retag("s1", ["a", "b", "c"])
-    expect trending("by=thanks") == [("b", 2, 0)]
-
-    // The undated retagging is after the dated one, so one with that date doesn't replace it.
-    retag("s1", ["b"], retagged)
-    expect stories_under("c") == 1
-
-    // It didn't wait for the date of the thanks.
-    retag("s1", ["d"], thanked)
-    expect stories_under("c") == 0 and stories_under("d") == 1
-  })
-}
-
-test "an event that's dated at the very moment of a decision or a retagging comes before it" {
-  with_server(() => {
-    publish("s1", ["a"], noon_on("2027-02-27"))
-    decide("nest", "a", "broad")
-    decided = decision_dates()[0]
-    retag("s1", ["a", "b"], decided)
-    thank("s1", "ann", decided)
-    expect trending("by=thanks") == [("a", 1, 0)]
   })
 }
 
@@ -961,42 +758,6 @@ test "a removed story is in no count or trend, and comes back with what was post
   })
 }
 
-test "the latest removal or restoration decides, in whatever order they arrive" {
-  with_server(() => {
-    publish("1", ["Fluff"], noon_on(days_ago(20)))
-    restored = Clock.now() - 2 * day
-    restore("1", restored)
-    remove("1", Clock.now() - 10 * day)
-    decide("nest", "Fluff", "Moods")
-    expect stories_under("Fluff") == 1
-
-    remove("1", restored)
-    expect stories_under("Fluff") == 0
-    restore("1", restored)
-    expect stories_under("Fluff") == 1
-  })
-}
-
-test "an undated removal or restoration follows the others, even if the clock stops or goes back" {
-  with_server(() => {
-    step_back = each(0s, 10s, 1h)
-    publish("1", ["a"])
-    ahead = Clock.now() + 30s
-    restore("1", ahead)
-    for _ in 0..2 {
-      move_clock(-step_back)
-      remove("1")
-      expect stories_under("a") == 0
-      restore("1")
-      expect stories_under("a") == 1
-    }
-
-    wait(3h)
-    remove("1", ahead)
-    expect stories_under("a") == 1
-  })
-}
-
 test "a removal or a restoration has a retagging's limits and refusals" {
   with_server(() => {
     is_removed = each(true, false)
@@ -1205,18 +966,6 @@ test "a marked story keeps its id and its tags, and takes posts as before" {
     expect both_counts("Cheap Pills") == (0, 0) and both_counts("a") == (0, 0)
     clear(:story, "1")
     expect both_counts("a") == (1, 1)
-  })
-}
-
-test "an undated retagging follows thanks that are marked, since the mark may be cleared" {
-  with_server(() => {
-    (marked, id) = each((Marked.story, "1"), (Marked.reader, "bot"))
-    publish("1", ["a"])
-    mark(marked, id)
-    thank("1", "bot", Clock.now() + 40s)
-    retag("1", ["a", "b"])
-    clear(marked, id)
-    expect trending("by=thanks") == [("a", 1, 0)]
   })
 }
 
@@ -1499,16 +1248,6 @@ test "a new tag is refused as a space is, just when it has nothing to see" (seed
   })
 }
 
-// The release at 62e59ff saved this on 2027-01-09. Story 1 is tagged U+200B. Story 2 was tagged
-// Angst, then thanked with a date 50 s ahead, and then also tagged Humor with a date 10 s ahead.
-const older_data = embed "older_data/"
-
-fn with_older_data(scene: fn()) {
-  paths = older_data.map(file => "data/{file.0}")
-  files = List.filled_by(paths.size, i => (paths[i][..], older_data[i].1[..]))
-  scenarios.run(main, settings: tokens, files: files, scene)
-}
-
 test "a tag with nothing to see that's already saved keeps working everywhere" {
   with_older_data(() => {
     unseen = "\u{200b}"
@@ -1525,75 +1264,6 @@ test "a tag with nothing to see that's already saved keeps working everywhere" {
     retag("3", [unseen])
     decide("nest", "Angst", unseen)
     expect stories_under(unseen) == 4 and trending_tags() == [unseen]
-  })
-}
-
-test "a thanks that's dated ahead stays with the tags that had it when it was posted" {
-  with_server(() => {
-    decide("nest", "Kirk/Spock", "Star Trek")
-    publish("1", ["Kirk/Spock"])
-    thank("1", "ann", Clock.now() + 30s)
-    decide("nest", "Spock/McCoy", "Star Trek")
-    retag("1", ["Spock/McCoy"], Clock.now() + 10s)
-    for _ in 0..2 {
-      expect growth_of("Star Trek", :thanks) == Growth { new: 1, after: 1 }
-      expect growth_of("Spock/McCoy", :thanks) == Growth { reorganization: 1, after: 1 }
-      expect trending_tags("by=thanks") == ["Star Trek"]
-      kill()
-      start([])
-    }
-  })
-}
-
-test "an undated retagging doesn't wait for the date of a thanks" {
-  with_server(() => {
-    publish("1", ["Angst"])
-    thank("1", "ann", Clock.now() + 50s)
-    retag("1", ["Fluff"])
-    wait(2s)
-    retag("1", ["Humor"], Clock.now())
-    expect both_counts("Humor") == (1, 1) and both_counts("Fluff") == (0, 0)
-    for measure in Measure.all {
-      expect growth_of("Humor", measure) == Growth { reorganization: 1, after: 1 }
-    }
-  })
-}
-
-test "a retagging goes by its date if it was posted before a thanks, or is dated before that" {
-  with_server(() => {
-    for story in ["1", "2"] { publish(story, ["Angst"], Clock.now() - 1h) }
-
-    retag("1", ["Fluff"], Clock.now() + 20s)
-    for story in ["1", "2"] { thank(story, "ann", Clock.now() + 30s) }
-    retag("2", ["Fluff"], Clock.now() - 1m)
-    expect growth_of("Fluff", :thanks) == Growth { new: 2, after: 2 }
-
-    // The first thanks is judged a microsecond after its retagging, which has to be saved exactly.
-    kill()
-    start([])
-    expect growth_of("Fluff", :thanks) == Growth { new: 2, after: 2 }
-  })
-}
-
-test "a thanks that's dated into the next day keeps that date, and the tags that had it" {
-  with_server(() => {
-    publish("1", ["a"])
-    midnight = start_of("2027-03-02")
-    wait(midnight - 30s - Clock.now())
-    thank("1", "ann", midnight + 10s)
-    retag("1", ["a", "b"])
-    wait(1h)
-    expect growth_of("b", :stories, "to=2027-03-01") == Growth { reorganization: 1, after: 1 }
-    expect growth_of("a", :thanks, "to=2027-03-01") == Growth {}
-    expect growth_of("a", :thanks, "from=2027-03-02") == Growth { new: 1, after: 1 }
-    expect archive().get("/trend?tag=a&from=2027-03-02").int_at("days.0.thanks") == 1
-    expect trending("by=thanks&from=2027-03-02") == [("a", 1, 0)]
-  })
-}
-
-test "a thanks that an earlier release saved still goes by its date" {
-  with_older_data(() => {
-    expect trending("by=thanks&from=2027-01-01") == [("Angst", 1, 0), ("Humor", 1, 0)]
   })
 }
 
