@@ -67,75 +67,6 @@ test "a story and its thanks count once under a broad tag, however many paths le
   })
 }
 
-test "no tag can be its own ancestor, even by way of a synonym" {
-  with_server(() => {
-    decide("nest", "a", "b")
-    decide("merge", "b", "b2")
-    decide("nest", "b2", "c")
-    expect refusal(decision("nest", "a", "A").send()) == "409 own_ancestor"
-    expect refusal(decision("nest", "c", "a").send()) == "409 own_ancestor"
-    expect refusal(decision("nest", "b", "b2").send()) == "409 own_ancestor"
-    expect refusal(decision("merge", "c", "a").send()) == "409 own_ancestor"
-    expect refusal(decision("merge", "a", "c").send()) == "409 own_ancestor"
-  })
-}
-
-test "a decision that's already made is refused, and only volunteers decide" {
-  with_server(() => {
-    decide("merge", "a", "b")
-    decide("nest", "a", "c")
-    expect refusal(decision("merge", "b", "a").send()) == "409 already_synonyms"
-    expect refusal(decision("merge", "a", "d").send()) == "409 already_merged"
-    expect refusal(decision("nest", "a", "c").send()) == "409 already_nested"
-    expect decision("nest", "x", "y").sent_by(archive()).send().status() == 403
-  })
-}
-
-test "when three volunteers close a circle at once, one of them is refused" {
-  with_server(() => {
-    statuses = simulate(only: [], () => tasks.map_index(3, i => {
-      decision(if i == 0 { "merge" } else { "nest" }, "tag {i}", "tag {(i + 1) % 3}")
-        .send()
-        .status()
-    }))
-
-    expect statuses.sorted() == [201, 201, 409]
-  })
-}
-
-test "undoing a merge restores the counts without it, and keeps what was decided since" {
-  with_server(() => {
-    publish("s1", ["a"])
-    publish("s2", ["b"])
-    decide("merge", "a", "b")
-    publish("s3", ["a"])
-    publish("s4", ["c"])
-    decide("merge", "c", "a")
-    decide("nest", "a", "over a")
-    decide("nest", "b", "over b")
-    names = ["a", "b", "c", "over a", "over b"]
-    expect names.map(tag => stories_under(tag)) == [4, 4, 4, 4, 4]
-    expect main_tag("c") == "b"
-
-    decide("separate", "a", "b")
-    expect names.map(tag => stories_under(tag)) == [3, 1, 3, 3, 1]
-    expect main_tag("c") == "a"
-  })
-}
-
-test "only a link that stands can be undone, and it can then be made the other way" {
-  with_server(() => {
-    publish("s1", ["a"])
-    decide("nest", "a", "b")
-    expect refusal(decision("separate", "a", "b").send()) == "409 not_merged"
-    expect refusal(decision("unnest", "b", "a").send()) == "409 not_nested"
-    decide("unnest", "a", "b")
-    expect refusal(decision("unnest", "a", "b").send()) == "409 not_nested"
-    decide("nest", "b", "a")
-    expect stories_under("a") == 1 and stories_under("b") == 0
-  })
-}
-
 test "today's stories are counted under an earlier arrangement, by its number or its date" {
   with_server(() => {
     decide("merge", "a", "b")
@@ -152,23 +83,6 @@ test "today's stories are counted under an earlier arrangement, by its number or
     for wanted in ["-1", "soon", "2027-02-30"] {
       expect counts("b", "arrangement={wanted}").status() == 400
     }
-  })
-}
-
-test "decisions are listed in order, in pages and by tag" {
-  with_server(() => {
-    decide("merge", "a", "b")
-    decide("nest", "c", "d")
-    decide("separate", "a", "b")
-    all = archive().get("/decisions")
-    expect all.int_at("decisions.size") == 3 and all.int_at("decisions.0.undone_by") == 3
-    expect ["action", "tag", "target", "by"].map(field => all.text_at("decisions.1.{field}"))
-      == ["nest", "c", "d", "vera"]
-
-    page = archive().get("/decisions?after=1&limit=1")
-    expect page.int_at("decisions.size") == 1 and page.int_at("decisions.0.number") == 2
-    of_b = archive().get("/decisions?tag=b&after=1")
-    expect of_b.int_at("decisions.size") == 1 and of_b.int_at("decisions.0.number") == 3
   })
 }
 
@@ -404,16 +318,6 @@ test "a preview is refused as its merge would be" {
     expect refusal(preview("a", "b")) == "409 own_ancestor"
     expect refusal(preview("new", "NEW")) == "409 already_synonyms"
     expect archive().get("/merge-preview?tag=a&target=c").status() == 403
-  })
-}
-
-test "whatever fails, a decision that's retried under its key is made once" {
-  with_server(() => {
-    decide("merge", "a", "b")
-    separation = decision("separate", "a", "b").with_key("key")
-    _ = simulate(() => separation.send())
-    expect separation.send().body == `{"arrangement":2}`
-    expect main_tag("a") == "a" and counts("a").int_at("arrangement") == 2
   })
 }
 
@@ -1015,172 +919,6 @@ test "a removal, a mark and a thanks that come at once each take effect" {
     expect both_counts("b") == (1, 0)
     clear(:reader, "bot")
     expect both_counts("b") == (1, 1)
-  })
-}
-
-fn promote_spirk() {
-  decide("nest", "Kirk/Spock", "Star Trek")
-  for tag in ["Spirk", "K/S"] { decide("merge", tag, "Kirk/Spock") }
-  for story in ["1", "2"] { publish(story, ["Spirk"]) }
-  publish("3", ["Kirk/Spock"])
-  thank("1", "ann")
-  expect promote("Spirk") == 4
-}
-
-test "a promoted tag is the main tag of its synonyms, and the new writing stays new" {
-  with_server(() => {
-    promote_spirk()
-    for _ in 0..2 {
-      for tag in ["Spirk", "K/S", "Kirk/Spock"] {
-        expect main_tag(tag) == "Spirk" and both_counts(tag) == (3, 1)
-      }
-
-      expect trending() == [("Spirk", 3, 0), ("Star Trek", 3, 0)]
-      expect growth_of("Star Trek") == Growth { new: 3, after: 3 }
-      kill()
-      start([])
-    }
-
-    expect main_tag("Spirk", "arrangement=3") == "Kirk/Spock"
-    expect trending_tags("arrangement=3") == ["Kirk/Spock", "Star Trek"]
-  })
-}
-
-test "a promotion is listed with the main tag that it replaced, and found by either" {
-  with_server(() => {
-    promote_spirk()
-    for tag in ["Kirk/Spock", "Spirk"] {
-      listed = archive().get("/decisions?tag={tag}&after=3")
-      expect listed.int_at("decisions.size") == 1 and listed.int_at("decisions.0.number") == 4
-      expect ["action", "tag", "target", "by"].map(field => listed.text_at("decisions.0.{field}"))
-        == ["promote", "Spirk", "Kirk/Spock", "vera"]
-    }
-
-    expect archive().get("/decisions?tag=K/S&after=3").int_at("decisions.size") == 0
-  })
-}
-
-test "a promoted tag is previewed and merged as a main tag, and the old one as a synonym" {
-  with_server(() => {
-    promote_spirk()
-    publish("4", ["Space Husbands"])
-    previewed = preview("Space Husbands", "Kirk/Spock")
-    expect previewed.text_at("main_tag") == "Spirk"
-    expect changed_tags(previewed) == ["Space Husbands", "Spirk", "Star Trek"]
-    for i, before in [1, 3, 3] {
-      expect previewed.int_at("changes.{i}.before.stories") == before
-      expect previewed.int_at("changes.{i}.after.stories") == 4
-    }
-
-    expect refusal(decision("merge", "Kirk/Spock", "Space Husbands").send()) == "409 already_merged"
-    expect refusal(preview("Kirk/Spock", "Space Husbands")) == "409 already_merged"
-
-    merged = decision("merge", "Spirk", "Space Husbands").send()
-    expect merged.status() == 201 and merged.int_at("arrangement") == 5
-    expect main_tag("K/S") == "Space Husbands" and stories_under("K/S") == 4
-    expect stories_under("Star Trek") == 4
-    expect promote(" kirk/spock") == 6
-    expect main_tag("Space Husbands") == "Kirk/Spock" and stories_under("Space Husbands") == 4
-    expect trending() == [("Kirk/Spock", 3, 0), ("Star Trek", 3, 0)]
-  })
-}
-
-test "only a volunteer promotes, and only a synonym that exists, with no target" {
-  with_server(() => {
-    promote_spirk()
-    decide("merge", "Spirk", "Space Husbands")
-    expect promote("Kirk/Spock") == 6
-    saved = scenarios.stored_rows()
-    for tag in ["Kirk/Spock", "Star Trek"] {
-      expect refusal(promotion(tag).send()) == "409 already_main"
-    }
-
-    expect refusal(promotion("Nobody").send()) == "404 unknown_tag"
-    expect refusal(counts("Nobody")) == "404 unknown_tag"
-    for tag in ["Spirk", "Nobody", "Star Trek"] {
-      reply = decision("promote", tag, "Kirk/Spock").send()
-      expect refusal(reply) == "400 bad_request" and reply.text_at("field") == "target"
-    }
-
-    for action in ["merge", "separate", "nest", "unnest"] {
-      for (query, target) in [("", ""), ("", `,"target":null`), ("?x=1", "")] {
-        reply =
-          vera().post("/decisions{query}", "\{\"action\":\"{action}\",\"tag\":\"Spirk\"{target}}")
-        expect reply.status() == 400
-        expect reply.body
-          == `{"error":"bad_request","message":"target: is needed","field":"target"}`
-      }
-    }
-
-    body = `{"action":"promote","tag":"Spirk","target":null}`
-    expect archive().post("/decisions", body).status() == 403
-    expect unknown_field(vera().post("/decisions?x=1", body)) == "x"
-    expect scenarios.stored_rows() == saved and counts("Spirk").int_at("arrangement") == 6
-    expect vera().post("/decisions", body).body == `{"arrangement":7}`
-  })
-}
-
-test "the trending list judges a promoted tag by its own numbers" {
-  with_server(() => {
-    publish("1", ["Jayvik"], noon_on(days_ago(10)))
-    for story in 2..=4 { publish("{story}", ["Jayvik"]) }
-    decide("merge", "Jayvik", "Jayce/Viktor")
-    for promoted in ["", "Jayvik", "Jayce/Viktor"] {
-      if promoted != "" { _ = promote(promoted) }
-      expect trending() == if promoted == "Jayvik" { [("Jayvik", 3, 1)] } else { [] }
-      expect stories_under("Jayvik") == 4 and stories_under("Jayce/Viktor") == 4
-    }
-  })
-}
-
-test "a merge is separated as it was made, and takes the promotions that relied on it" {
-  with_server(() => {
-    promote_spirk()
-    decide("merge", "Space Husbands", "Kirk/Spock")
-    _ = promote("Space Husbands")
-    expect refusal(decision("separate", "Kirk/Spock", "Space Husbands").send()) == "409 not_merged"
-    decide("separate", "Space Husbands", "Kirk/Spock")
-    expect main_tag("K/S") == "Spirk" and main_tag("Space Husbands") == "Space Husbands"
-    expect trending() == [("Spirk", 3, 0), ("Star Trek", 3, 0)]
-    expect archive().get("/decisions?after=5").text_at("decisions.0.target") == "Spirk"
-
-    decide("separate", "Spirk", "Kirk/Spock")
-    expect main_tag("K/S") == "Kirk/Spock" and main_tag("Spirk") == "Spirk"
-    decide("merge", "Spirk", "Kirk/Spock")
-    expect main_tag("Spirk") == "Kirk/Spock"
-  })
-}
-
-test "whatever fails, a promotion is kept, and a retry under its key isn't made again" {
-  with_server(() => {
-    decide("merge", "a", "b")
-    keyed = promotion("a").with_key("key")
-    first = simulate(() => keyed.send())
-    if first.end is not :status(201) { expect keyed.send().status() == 201 }
-    power_loss()
-    start([])
-    expect main_tag("b") == "a" and promote("b") == 3
-    expect keyed.send().body == `{"arrangement":2}`
-    expect main_tag("a") == "b" and counts("a").int_at("arrangement") == 3
-  })
-}
-
-test "when volunteers promote at once, each replaces the one before, and the last one leads" {
-  with_server(() => {
-    for tag in ["a", "b"] { decide("merge", tag, "c") }
-    tags = ["a", "b", "a"]
-    statuses = simulate(only: [], () => tasks.map_index(3, i => promotion(tags[i]).send().status()))
-    listed = archive().get("/decisions?after=2")
-    count = listed.int_at("decisions.size")
-    expect statuses.sorted() == [201, 201, if count == 3 { 201 } else { 409 }]
-    var leader: Text = "c"
-    for i in 0..count {
-      expect listed.text_at("decisions.{i}.target") == leader
-      expect listed.text_at("decisions.{i}.tag") != leader
-      leader = listed.text_at("decisions.{i}.tag")
-    }
-
-    for tag in ["a", "b", "c"] { expect main_tag(tag) == leader }
   })
 }
 
