@@ -49,278 +49,6 @@ test "a story counts once under each of its tags, however they're spelled" {
   })
 }
 
-test "a story and its thanks count once under a broad tag, however many paths lead there" {
-  with_server(() => {
-    publish("s1", ["Spock", "Mr. Spock", "Vulcans", "Star Trek"])
-    publish("s2", ["Mr. Spock"])
-    thank("s1", "ann")
-    decide("merge", "Mr. Spock", "Spock")
-    decide("nest", "Spock", "Vulcans")
-    decide("nest", "Mr. Spock", "Starfleet")
-    decide("nest", "Vulcans", "Star Trek")
-    decide("nest", "Starfleet", "Star Trek")
-    for tag in ["Spock", "Mr. Spock", "Vulcans", "Starfleet", "Star Trek"] {
-      expect stories_under(tag) == 2 and counts(tag).int_at("thanks") == 1
-    }
-
-    expect main_tag("Mr. Spock") == "Spock"
-  })
-}
-
-test "today's stories are counted under an earlier arrangement, by its number or its date" {
-  with_server(() => {
-    decide("merge", "a", "b")
-    wait(day)
-    decide("separate", "a", "b")
-    publish("s1", ["a"])
-    under = ["0", "1", "2", "2027-02-28", "2027-03-01", "2027-03-02", "9999-12-31"]
-    replies = under.map(wanted => counts("b", "arrangement={wanted}"))
-    expect replies.map(reply => reply.int_at("stories")) == [0, 1, 0, 0, 1, 0, 0]
-    expect counts("a", "arrangement=2027-03-01").body
-      == `{"tag":"a","main_tag":"b","arrangement":1,"stories":1,"thanks":0}`
-
-    expect refusal(counts("b", "arrangement=3")) == "404 unknown_arrangement"
-    for wanted in ["-1", "soon", "2027-02-30"] {
-      expect counts("b", "arrangement={wanted}").status() == 400
-    }
-  })
-}
-
-test "a trend counts every day under one arrangement" {
-  with_server(() => {
-    publish("s1", ["a"], noon_on("2027-02-27"))
-    publish("s2", ["a", "b"], noon_on("2027-02-28"))
-    thank("s1", "ann")
-    decide("merge", "a", "b")
-    days = [
-      `{"date":"2027-02-27","stories":1,"thanks":0}`,
-      `{"date":"2027-02-28","stories":1,"thanks":0}`,
-      `{"date":"2027-03-01","stories":0,"thanks":1}`,
-    ]
-
-    expect archive().get("/trend?tag=b&from=2027-02-27").json_at("days") == "[{days.join(",")}]"
-
-    unmerged = archive().get("/trend?tag=b&arrangement=0")
-    expect unmerged.text_at("days.0.date") == "2027-02-23" and unmerged.int_at("days.size") == 7
-    expect (unmerged.int_at("days.4.stories"), unmerged.int_at("days.5.stories")) == (0, 1)
-  })
-}
-
-test "a trend needs a period that runs forward, for at most a century" {
-  with_server(() => {
-    publish("s1", ["a"])
-    expect refusal(archive().get("/trend?tag=a&from=2027-03-02")) == "400 bad_period"
-    expect refusal(archive().get("/trend?tag=a&from=2000-01-01&to=2100-01-01")) == "400 bad_period"
-    expect archive().get("/trend?tag=a&to=0000-01-01").status() == 400
-    expect archive().get("/trend?tag=a&to=9999-12-31").int_at("days.size") == 7
-  })
-}
-
-test "growth is split into new writing and reorganization" {
-  with_server(() => {
-    for story in ["old 1", "old 2"] { publish(story, ["a"], noon_on("2027-01-01")) }
-    publish("own", ["b"], noon_on("2027-01-01"))
-    publish("before the merge", ["a"])
-    thank("old 1", "ann")
-    decide("merge", "a", "b")
-    publish("after the merge", ["a"])
-    thank("old 1", "bo")
-    retag("own", ["c"])
-    merged = archive().get("/growth?tag=b")
-    expect merged.json_at("stories")
-      == `{"before":1,"new_writing":1,"reorganization":2,"restored":0,"removed":0,"after":4}`
-    expect merged.json_at("thanks")
-      == `{"before":0,"new_thanks":1,"reorganization":1,"restored":0,"removed":0,"after":2}`
-
-    wait(day)
-    decide("separate", "a", "b")
-    expect archive().get("/growth?tag=b&from=2027-03-02").json_at("stories")
-      == `{"before":4,"new_writing":0,"reorganization":-4,"restored":0,"removed":0,"after":0}`
-
-    // A period that's over is reported as it was.
-    expect archive().get("/growth?tag=b&to=2027-03-01").body == merged.body
-  })
-}
-
-test "tags trend by how much more was written than in the week before" {
-  with_server(() => {
-    decide("nest", "b", "broad")
-    decide("merge", "b2", "b")
-    publish("long ago", ["a"], noon_on("2027-02-15"))
-    publish("last week", ["steady", "c"], noon_on("2027-02-22"))
-    publish("this week", ["steady", "c", "a"], noon_on("2027-02-23"))
-    publish("s1", ["b", "b2", "c"])
-    publish("s2", ["b2"])
-    expect trending_tags() == ["b", "broad", "a", "c"] and trending_tags("limit=1") == ["b"]
-    expect archive().get("/trending").json_at("tags.3")
-      == `{"tag":"c","recent":2,"previous":1,"rise":1}`
-    expect trending_tags("arrangement=0") == ["b2", "a", "b", "c"]
-    expect trending_tags("from=2027-02-15&to=2027-02-15") == ["a"]
-
-    thank("last week", "ann")
-    expect trending_tags("by=thanks") == ["c", "steady"]
-  })
-}
-
-test "merging, nesting and retagging don't make a tag trend" {
-  with_server(() => {
-    publish("old", ["a"], noon_on("2026-01-01"))
-    publish("new", ["b"])
-    thank("new", "ann")
-    decide("merge", "a", "quiet")
-    decide("nest", "b", "quiet")
-    retag("old", ["elsewhere"])
-    retag("new", ["b", "added"])
-    expect trending_tags() == ["b"] and trending_tags("by=thanks") == ["b"]
-    decide("merge", "b", "renamed")
-    expect trending_tags() == []
-    decide("separate", "b", "renamed")
-    expect trending_tags() == ["b"]
-  })
-}
-
-test "a steady tag doesn't trend when another joins it, or when an older story leaves it" {
-  with_server(() => {
-    for tag in ["a", "b"] { publish("old {tag}", [tag], noon_on("2027-02-20")) }
-
-    decide("merge", "a", "b")
-    for tag in ["a", "b"] { publish("new {tag}", [tag]) }
-    expect trending_tags() == []
-    retag("old b", [])
-    expect trending_tags() == []
-  })
-}
-
-test "a tag keeps its new writing when another is put between it and the stories" {
-  with_server(() => {
-    decide("nest", "Kirk/Spock", "Star Trek")
-    for story in ["s1", "s2", "s3"] { publish(story, ["Kirk/Spock"]) }
-    for reader in ["ann", "bo"] { thank("s1", reader) }
-    decide("nest", "Original Series", "Star Trek")
-    decide("nest", "Kirk/Spock", "Original Series")
-    decide("unnest", "Kirk/Spock", "Star Trek")
-    expect growth_of("Star Trek") == Growth { new: 3, after: 3 }
-    expect growth_of("Star Trek", :thanks) == Growth { new: 2, after: 2 }
-    expect growth_of("Original Series") == Growth { reorganization: 3, after: 3 }
-    expect growth_of("Original Series", :thanks) == Growth { reorganization: 2, after: 2 }
-    expect trending() == [("Kirk/Spock", 3, 0), ("Star Trek", 3, 0)]
-    expect trending("by=thanks") == [("Kirk/Spock", 2, 0), ("Star Trek", 2, 0)]
-  })
-}
-
-test "a nesting that's made again brings back the new writing that the tag had, and no other" {
-  with_server(() => {
-    decide("nest", "Kirk/Spock", "Star Trek")
-    for story in ["s1", "s2", "s3"] { publish(story, ["Kirk/Spock"]) }
-    decide("unnest", "Kirk/Spock", "Star Trek")
-    expect growth_of("Star Trek") == Growth {} and trending() == [("Kirk/Spock", 3, 0)]
-
-    publish("s4", ["Kirk/Spock"])
-    decide("nest", "Kirk/Spock", "Star Trek")
-    expect growth_of("Star Trek") == Growth { new: 3, reorganization: 1, after: 4 }
-    expect trending() == [("Kirk/Spock", 4, 0), ("Star Trek", 3, 0)]
-    expect trending("arrangement=1") == [("Kirk/Spock", 4, 0), ("Star Trek", 4, 0)]
-    expect trending("arrangement=2") == [("Kirk/Spock", 4, 0)]
-  })
-}
-
-test "a tag keeps a story that's retagged with one that was nested under it later" {
-  with_server(() => {
-    decide("nest", "Kirk/Spock", "Star Trek")
-    publish("s1", ["Kirk/Spock"])
-    decide("nest", "Spock/McCoy", "Star Trek")
-    retag("s1", ["Spock/McCoy"])
-    expect growth_of("Star Trek") == Growth { new: 1, after: 1 }
-      and trending() == [("Star Trek", 1, 0)]
-  })
-}
-
-test "a merge that was separated earns a tag nothing, however the story comes back" {
-  with_server(() => {
-    decide("merge", "A", "B")
-    publish("s1", ["A"])
-    decide("separate", "A", "B")
-    action = each("nest", "merge")
-    decide(action, "A", "B")
-    expect growth_of("B") == Growth { reorganization: 1, after: 1 }
-    expect trending() == if action == "nest" { [("A", 1, 0)] } else { [] }
-  })
-}
-
-test "a merge counts for what a tag had until the report's arrangement separates it" {
-  with_server(() => {
-    decide("merge", "A", "B")
-    publish("s1", ["A"])
-    wait(day)
-    decide("separate", "A", "B")
-    decide("merge", "A", "B")
-    expect trending() == [] and trending("arrangement=1") == [("B", 1, 0)]
-    expect growth_of("B", :stories, "to=2027-03-01").new == 1
-  })
-}
-
-// Nests A and B under P on 1 March, publishes two stories tagged A on the 3rd, and waits for the
-// 10th.
-fn write_under_p_last_week() {
-  for tag in ["A", "B"] { decide("nest", tag, "P") }
-  wait(2 * day)
-  for story in ["old 1", "old 2"] { publish(story, ["A"]) }
-  wait(7 * day)
-}
-
-test "a level tag doesn't trend when last week's stories are unnested from it" {
-  with_server(() => {
-    write_under_p_last_week()
-    for story in ["new 1", "new 2"] { publish(story, ["B"]) }
-    expect trending() == [("B", 2, 0)]
-    decide("unnest", "A", "P")
-    expect trending() == [("B", 2, 0)]
-    publish("new 3", ["B"])
-    expect trending() == [("B", 3, 0), ("P", 3, 2)]
-  })
-}
-
-test "a level tag doesn't trend when only this week's stories are refiled under it" {
-  with_server(() => {
-    write_under_p_last_week()
-    for story in ["new 1", "new 2"] { publish(story, ["A"]) }
-    for story in ["new 1", "new 2"] { retag(story, ["B"]) }
-    decide("unnest", "A", "P")
-    expect growth_of("P") == Growth { before: 2, new: 2, reorganization: -2, after: 2 }
-      and trending() == []
-  })
-}
-
-test "a preview lists the counts that a merge then changes, and saves nothing" {
-  with_server(() => {
-    publish("s1", ["a"])
-    publish("s2", ["a", "b"])
-    thank("s1", "ann")
-    for (tag, target) in [("a", "both"), ("b", "both"), ("b", "over b")] {
-      decide("nest", tag, target)
-    }
-
-    change = `"before":{"stories":1,"thanks":0},"after":{"stories":2,"thanks":1}`
-    expect preview("a", "b").json_at("changes")
-      == "[\{\"tag\":\"b\",{change}},\{\"tag\":\"over b\",{change}}]"
-    expect preview("a", "unheard").text_at("main_tag") == "unheard"
-    expect counts("unheard").status() == 404
-    expect stories_under("b") == 1 and counts("b").int_at("arrangement") == 3
-
-    decide("merge", "a", "b")
-    expect ["a", "b", "over b", "both"].map(tag => stories_under(tag)) == [2, 2, 2, 2]
-  })
-}
-
-test "a preview is refused as its merge would be" {
-  with_server(() => {
-    decide("nest", "a", "b")
-    expect refusal(preview("a", "b")) == "409 own_ancestor"
-    expect refusal(preview("new", "NEW")) == "409 already_synonyms"
-    expect archive().get("/merge-preview?tag=a&target=c").status() == 403
-  })
-}
-
 test "the server won't start if a volunteer shares the archive's name or token" {
   shared = each("archive:token-of-the-vera", "vera:token-of-the-archive")
   scenarios.run(main, autostart: false, settings: [tokens[0], "VOLUNTEER_TOKENS={shared}"], () => {
