@@ -36,6 +36,15 @@ test "thanks need a story that was published by then" {
   })
 }
 
+test "a repeated thanks keeps the time that was posted first, even if it's dated earlier" {
+  with_server(() => {
+    publish("1", ["Fluff"], Clock.now() - 20 * day)
+    thank("1", "ann")
+    expect thanks("1", "ann", Clock.now() - 10 * day).send().body == `{"counted":false}`
+    expect trending("by=thanks") == [("Fluff", 1, 0)]
+  })
+}
+
 test "the latest retagging decides, in whatever order they arrive" {
   with_server(() => {
     expect refusal(retagging("s1", [], noon_on("2027-02-01")).send()) == "404 unknown_story"
@@ -235,6 +244,32 @@ test "a retagging goes by its date if it was posted before a thanks, or is dated
     kill()
     start([])
     expect growth_of("Fluff", :thanks) == Growth { new: 2, after: 2 }
+  })
+}
+
+test "a retagging that replaces another takes its place before a thanks that followed it" {
+  with_server(() => {
+    publish("1", ["Angst"])
+    retagged = Clock.now() + 20s
+    retag("1", ["Fluff"], retagged)
+    thank("1", "ann", Clock.now() + 30s)
+    retag("1", ["Humor"], retagged)
+    expect both_counts("Fluff") == (0, 0)
+    expect growth_of("Humor") == Growth { reorganization: 1, after: 1 }
+    expect growth_of("Humor", :thanks) == Growth { new: 1, after: 1 }
+  })
+}
+
+test "a retagging with the publication's own date doesn't get in before an undated thanks" {
+  with_server(() => {
+    published = Clock.now() + 30s
+    publish("1", ["Angst"], published)
+    thank("1", "ann")
+    retag("1", ["Angst", "Fluff"], published)
+    for measure in Measure.all {
+      expect growth_of("Angst", measure) == Growth { new: 1, after: 1 }
+      expect growth_of("Fluff", measure) == Growth { reorganization: 1, after: 1 }
+    }
   })
 }
 

@@ -3,7 +3,7 @@ import tasks
 import server/scenarios
 import ../main { with_server }
 import ./helpers/reports { counts, main_tag, stories_under }
-import ./helpers/requests { archive, decide, decision, publish, refusal }
+import ./helpers/requests { archive, client, decide, decision, publish, refusal }
 
 with scenarios
 
@@ -73,6 +73,23 @@ test "only a link that stands can be undone, and it can then be made the other w
     expect refusal(decision("unnest", "a", "b").send()) == "409 not_nested"
     decide("nest", "b", "a")
     expect stories_under("a") == 1 and stories_under("b") == 0
+  })
+}
+
+test "any volunteer may undo a merge, which doesn't bring back a decision that it refused" {
+  with_server(() => {
+    decide("merge", "A", "B")
+    expect refusal(decision("nest", "A", "B").send()) == "409 own_ancestor"
+    publish("1", ["A"])
+    expect decision("separate", "A", "B").sent_by(client("walt")).send().status() == 201
+    expect stories_under("B") == 0
+
+    listed = archive().get("/decisions")
+    expect listed.int_at("decisions.size") == 2 and listed.int_at("decisions.0.undone_by") == 2
+    for i, (action, by) in [("merge", "vera"), ("separate", "walt")] {
+      expect listed.text_at("decisions.{i}.action") == action
+      expect listed.text_at("decisions.{i}.by") == by
+    }
   })
 }
 

@@ -38,6 +38,20 @@ test "a refused publication leaves no tag behind" {
   })
 }
 
+test "a publication has limits on its tags, their length, and the bytes in its story's id" {
+  with_server(() => {
+    for post in [
+      publication("1", List.filled_by(201, tag => "t{tag}")),
+      publication("1", ["t".repeat(201)]),
+      publication("\u{e9}".repeat(101), ["a"]),
+    ] {
+      expect refusal(post.send()) == "400 bad_request"
+    }
+
+    publish("\u{e9}".repeat(100), ["a"])
+  })
+}
+
 test "a reader's thanks count once for each story" {
   with_server(() => {
     publish("s1", ["a", "b"])

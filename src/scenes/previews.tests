@@ -1,8 +1,8 @@
 // The preview of a merge.
 import server/scenarios
 import ../main { with_server }
-import ./helpers/reports { counts, preview, stories_under }
-import ./helpers/requests { archive, decide, publish, refusal, thank }
+import ./helpers/reports { Measure, changed_tags, counts, preview, stories_under }
+import ./helpers/requests { archive, decide, mark, publish, refusal, remove, thank }
 
 with scenarios
 
@@ -24,6 +24,30 @@ test "a preview lists the counts that a merge then changes, and saves nothing" {
 
     decide("merge", "a", "b")
     expect ["a", "b", "over b", "both"].map(tag => stories_under(tag)) == [2, 2, 2, 2]
+  })
+}
+
+test "a preview counts a broad tag's stories once, without removed ones or spam" {
+  with_server(() => {
+    for tag in ["Spock", "Kirk"] { decide("nest", tag, "Star Trek") }
+    publish("1", ["Spock"])
+    publish("2", ["Mr. Spock", "Kirk"])
+    for story in ["3", "4"] { publish(story, ["Mr. Spock"]) }
+    publish("5", ["Kirk"])
+    for story in 1..=5 {
+      for reader in ["ann", "bot"] { thank("{story}", reader) }
+    }
+
+    mark(:reader, "bot")
+    remove("4")
+    previewed = preview("Mr. Spock", "Spock")
+    expect changed_tags(previewed) == ["Mr. Spock", "Spock", "Star Trek"]
+    for i, (before, after) in [(2, 3), (1, 3), (3, 4)] {
+      for measure in Measure.all {
+        expect previewed.int_at("changes.{i}.before.{measure}") == before
+        expect previewed.int_at("changes.{i}.after.{measure}") == after
+      }
+    }
   })
 }
 

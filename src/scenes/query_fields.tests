@@ -1,4 +1,4 @@
-// Query fields that are unknown, damaged or empty, on every route.
+// Query fields that are unknown, empty, out of range or repeated.
 import server/scenarios { anonymous }
 import ../main { with_server }
 import ./helpers/reports { stories_under, trending, trending_tags }
@@ -176,5 +176,26 @@ test "on every route, an empty query field gets the same reply as leaving it out
 
     expect trending_tags().size == 20
       and archive().get("/decisions").int_at("decisions.size") == 100
+  })
+}
+
+// Fields that are out of range, or repeated
+
+test "a list's limit is from 1 to 1,000" {
+  with_server(() => {
+    path = each("/trending", "/decisions")
+    for limit in [0, 1001] {
+      expect refusal(archive().get("{path}?limit={limit}")) == "400 bad_request"
+    }
+
+    expect archive().get("{path}?limit=1000").status() == 200
+  })
+}
+
+test "a query field that's sent twice is refused, even if one of the two is empty" {
+  with_server(() => {
+    for query in ["limit=1&limit=1", "limit=&limit=1", "limit=1&limit="] {
+      expect refusal(archive().get("/trending?{query}")) == "400 bad_request"
+    }
   })
 }

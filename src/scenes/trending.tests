@@ -3,7 +3,7 @@ import server/scenarios { day, wait }
 import ../main { with_server }
 import ../model { Growth }
 import ./helpers/reports { growth_of, trending, trending_tags }
-import ./helpers/requests { archive, decide, publish, retag, thank }
+import ./helpers/requests { archive, decide, publish, remove, retag, thank }
 import ./helpers/times { noon_on }
 
 with scenarios
@@ -86,5 +86,20 @@ test "a level tag doesn't trend when only this week's stories are refiled under 
     decide("unnest", "A", "P")
     expect growth_of("P") == Growth { before: 2, new: 2, reorganization: -2, after: 2 }
       and trending() == []
+  })
+}
+
+// The two are counted in different ways, since a decision has named only Fluff.
+test "a tag that no decision has named trends just as one that was nested and unnested" {
+  with_server(() => {
+    for action in ["nest", "unnest"] { decide(action, "Fluff", "Moods") }
+    both: List<Text> = ["Angst", "Fluff"]
+    publish("1", both, Clock.now() - 10 * day)
+    for story in 2..=6 { publish("{story}", both) }
+    publish("7", ["Humor"])
+    retag("7", both)
+    retag("6", [])
+    for story in ["1", "5"] { remove(story) }
+    expect trending() == [("Angst", 3, 1), ("Fluff", 3, 1)]
   })
 }
