@@ -1,5 +1,5 @@
 // What the archive has posted. No decision changes any of it.
-part stories/events, stories/tagging, proofs/stories
+part stories/dating, stories/events, stories/tagging, proofs/stories
 
 import server/store
 import ./arrangements { Version }
@@ -19,7 +19,9 @@ pub type StoryNumber = Int
 pub data Event {
   at: Moment,
   arrangement: Version,
-  judged_early_by: Duration = 0s,  // only for a thanks that's dated ahead
+  // This is 0 except for a thanks that's dated ahead. It isn't an optional moment, since that would
+  // make an event 32 bytes and not 24, and the trending list holds each one in its two periods.
+  judged_early_by: Duration = 0s,
 }
 
 // The event belongs to the tags that its story had just before this moment.
@@ -122,9 +124,6 @@ spec fn Library.agrees_with_retaggings(self, number: StoryNumber, story: Story) 
 
 pub type Refusal = already_published | unknown_story | in_the_future | before_publication
 
-// The archive's clock may be a little ahead of this machine's.
-fn is_in_the_future(at: Moment, now: Moment) -> Bool { at > now + 1m }
-
 pub fn Library.publish(
   edit self,
   id: ArchiveId,
@@ -141,8 +140,7 @@ pub fn Library.publish(
   }
 
   if @stories.find(it => it.id, id) is not none { fail Refusal.already_published }
-  if at is some(given) and is_in_the_future(given, now) { fail Refusal.in_the_future }
-  published = Event { at: at else now, arrangement }
+  published = Event { at: time_of_publication(at, now), arrangement }
   story = Story { id, published, first_tags: tags, tags, tagged: published.at }
   @stories.insert(@stories.size() + 1, story)
 }
@@ -159,7 +157,7 @@ pub fn Library.retag(edit self, id: ArchiveId, tags: [TagId], at: Moment?, now: 
         and @retaggings.row((number, then)) == tags
         and @retaggings.differs_only_at(earlier.retaggings, (number, then))
         // An undated retagging leaves each earlier thanks with the tags that had it.
-        and if at is none { earlier.has_no_thanks_after(number, then) }
+        and if at is none { earlier.judges_no_thanks_after(number, then) }
     }
   }
 
@@ -175,7 +173,7 @@ pub fn Library.retag(edit self, id: ArchiveId, tags: [TagId], at: Moment?, now: 
   }
 
   (number, story) = @stories.find(it => it.id, id) else fail Refusal.unknown_story
-  tagged = story.time_of_event(at, if at is none { @after_thanks(number, now) } else { now })
+  tagged = @time_of_retagging(number, story, at, now)
   @retaggings.put((number, tagged), tags)
   if tagged >= story.tagged { @stories.put(number, Story { ..story, tags, tagged }) }
   prove every other: StoryNumber, moment: Moment {
@@ -187,44 +185,10 @@ pub fn Library.retag(edit self, id: ArchiveId, tags: [TagId], at: Moment?, now: 
   }
 }
 
-// Whether a thanks is judged by the time that it was posted, or else just after a retagging. Either
-// way, there's no room before it for a new retagging that isn't dated before its posting.
-spec fn Library.is_settled(self, number: StoryNumber, judged: Moment, posted: Moment) -> Bool {
-  judged <= posted or any then: Moment {
-    @retaggings.row((number, then)) is not none and then < judged <= then + 1us
-  }
-}
-
 // Whether a retagging has no date, or else has a new one that isn't before `posted`.
 spec fn Library.comes_after(self, number: StoryNumber, at: Moment?, posted: Moment) -> Bool {
   given = at else return true
   given >= posted and @retaggings.row((number, given)) is none
-}
-
-// Now, or else just after the last moment at which one of the story's thanks is judged. A retagging
-// that went before that would give the thanks to tags that never had it. That goes for spam too,
-// since its mark may be cleared.
-fn Library.after_thanks(self, number: StoryNumber, now: Moment) -> Moment {
-  claim @has_no_thanks_after(number, result)
-
-  var latest = now
-  for row in @thanks.all().under(number) {
-    invariant every reader: Text {
-      if @thanks.row((number, reader)) is some(event) {
-        event.judged_at() <= latest or _rest.rows_left().has((number, reader))
-      }
-    }
-
-    latest = max(latest, row.value().judged_at() + 1us)
-  }
-
-  latest
-}
-
-spec fn Library.has_no_thanks_after(self, number: StoryNumber, moment: Moment) -> Bool {
-  every reader: Text {
-    if @thanks.row((number, reader)) is some(event) { event.judged_at() <= moment }
-  }
 }
 
 // Whether a thanks has its date, or else follows all of the story's retaggings. Nothing can follow
@@ -273,48 +237,11 @@ pub fn Library.thank(
   }
 
   (number, story) = @stories.find(it => it.id, id) else fail Refusal.unknown_story
-  given = story.time_of_event(at, now)
+  thanked = story.time_of_thanks(at, now)
   if @thanks.has((number, reader)) { return false }
-  judged_early_by = given - @time_to_judge(number, given, now)
-  @thanks.insert((number, reader), Event { at: given, arrangement, judged_early_by })
+  judged_early_by = thanked - @time_to_judge(number, thanked, now)
+  @thanks.insert((number, reader), Event { at: thanked, arrangement, judged_early_by })
   true
-}
-
-// A thanks that's dated ahead is judged when it's posted, so that a later retagging can't get in
-// before it. It still follows the retaggings that were already posted with a date before its own.
-fn Library.time_to_judge(self, number: StoryNumber, at: Moment, now: Moment) -> Moment {
-  claim result <= at and @is_settled(number, result, now)
-  claim every then: Moment {
-    if @retaggings.row((number, then)) is not none and then < at { then < result }
-  }
-
-  if at <= now { return at }
-  last = @retaggings.all().under(number).before((number, at)).reversed().limit(1).keys()
-  prove every key in last {
-    key.0 == number and key.1 < at and @retaggings.row(key) is not none
-  }
-
-  prove every then: Moment {
-    if then < at and @retaggings.row((number, then)) is not none {
-      last.size == 1 and then <= last[0].1
-    }
-  }
-
-  if last is [(_, retagged)] { max(now, retagged + 1us) } else { now }
-}
-
-// An event with no time of its own happens now. It still follows the story's publication and
-// retaggings, if one of those has the same millisecond or a later one. An event at the very moment
-// of a retagging would come before it.
-fn Story.time_of_event(self, at: Moment?, now: Moment) -> Moment {
-  given = at else return max(now, @tagged + 1us)
-  @checked_date(given, now)
-}
-
-fn Story.checked_date(self, given: Moment, now: Moment) -> Moment {
-  if is_in_the_future(given, now) { fail Refusal.in_the_future }
-  if given < @published.at { fail Refusal.before_publication }
-  given
 }
 
 // Takes a story down, or puts it back. These may arrive in any order, as retaggings may.
@@ -339,13 +266,7 @@ pub fn Library.set_removed(edit self, id: ArchiveId, is_removed: Bool, at: Momen
   }
 
   (number, story) = @stories.find(it => it.id, id) else fail Refusal.unknown_story
-  then = if at is some(given) {
-    story.checked_date(given, now)
-  } else {
-    max(now, (@removals.latest(number)?.0 else story.published.at) + 1us)
-  }
-
-  @removals.record(number, then, is_removed)
+  @removals.record(number, @time_of_removal(number, story, at, now), is_removed)
 }
 
 pub fn Library.mark_story(edit self, id: ArchiveId, is_spam: Bool) {
