@@ -1,5 +1,6 @@
 // When each story was taken down, and when it was put back.
 import server/store
+import ./history_tables { replaces_at_most_one_row }
 import ./stories { StoryNumber }
 
 // A row is true for a removal, and false for a restoration.
@@ -82,10 +83,6 @@ pub fn Removals.had_before(self, number: StoryNumber, moment: Moment) -> Bool {
   last is [(_, true)]
 }
 
-// As with retaggings, a change may replace one row, and may remove none.
 pub fn Removals.keeps_all_of(self, earlier: Removals) -> Bool {
-  @changes.all_changes(earlier.changes, (key, old_row, new_row) => {
-    if old_row is none { return true }
-    new_row is not none and @changes.all_changes(earlier.changes, (other, _, _) => other == key)
-  })
+  replaces_at_most_one_row(@changes, earlier.changes)
 }

@@ -7,6 +7,7 @@ part stories/posting, stories/dating, stories/events, stories/tagging, proofs/st
 
 import server/store
 import ./arrangements { Version }
+import ./history_tables { replaces_at_most_one_row }
 import ./removals { Removals }
 import ./spam { Spam }
 import ./sums
@@ -143,16 +144,8 @@ pub fn Library.keeps_all_of(self, earlier: Library) -> Bool {
     new_story is some(story) and story == Story { ..was, tags: story.tags, tagged: story.tagged }
   })
 
-  // A retagging with the same time replaces one, but no change may rewrite a story's past
-  // wholesale.
-  keeps_retaggings = @retaggings.all_changes(earlier.retaggings, (key, old_tags, new_tags) => {
-    if old_tags is none { return true }
-    new_tags is not none
-      and @retaggings.all_changes(earlier.retaggings, (other, _, _) => other == key)
-  })
-
   keeps_stories
-    and keeps_retaggings
+    and replaces_at_most_one_row(@retaggings, earlier.retaggings)
     and @thanks.all_old_rows(earlier.thanks, _ => false)
     and @removals.keeps_all_of(earlier.removals)
 }
