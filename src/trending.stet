@@ -3,7 +3,7 @@
 // Every doubt counts against the tag. The recent count has only what the tag earned. The previous
 // one has all that it had, and all that the report's arrangement puts under it, so a merge adds a
 // tag's past along with its present, and an unnesting doesn't take it away. Nor does a removal.
-part proofs/trending
+part trending/lone_tags, proofs/trending, proofs/trending_lone_tags
 
 import ./arrangements { Arrangements, Version, is_found }
 import ./credit { Scope }
@@ -56,19 +56,6 @@ fn Stint.momentum(self, scope: Scope, start: Moment) -> Momentum {
   }
 
   momentum
-}
-
-// For one of the stint's tags, then or now, if no other tag was ever under it.
-fn Stint.own_momentum(self, tag: TagId, start: Moment) -> Momentum {
-  proved require @has(tag)
-  claim result.recent == @own_count(tag, start, :recent)
-  claim result.previous == @own_count(tag, start, :previous)
-
-  is_kept = @earlier_tags is none or (@tags_then().has(tag) and @tags_now.has(tag))
-  Momentum {
-    recent: if is_kept and not @is_removed { @events.count(event => event.at >= start) } else { 0 },
-    previous: @events.count(event => event.at < start),
-  }
 }
 
 // For some tags, `tagged` has the positions of the stints that had each, or whose stories have it
@@ -130,72 +117,6 @@ fn Activity.add_story(edit self, library: Library, story: StoryNumber, events: [
     earlier_tags: List<TagId>? = if then == now { none } else { copy then }
     @stints.push(Stint { story, is_removed, tags_now: now, earlier_tags, events: run })
   }
-}
-
-// The momentum of each tag that a stint has, as if no other tag were ever under it.
-fn Activity.own_momenta(self, start: Moment) -> Map<TagId, Momentum> {
-  claim every tag: TagId { are_own_counts(result.get(tag), @stints, tag, start) }
-
-  var momenta = Map<TagId, Momentum>()
-  for stint in @stints { stint.add_own_momenta(edit momenta, start) }
-  momenta
-}
-
-fn Stint.add_own_momenta(self, edit momenta: Map<TagId, Momentum>, start: Moment) {
-  spec earlier = old momenta
-  claim every tag: TagId {
-    @adds_own_counts(earlier.get(tag), momenta.get(tag), tag, start)
-  }
-
-  var tags = Set.of(@tags_now)
-  if @earlier_tags is some(then) { tags.extend(then) }
-  for tag in tags {
-    invariant every other: TagId {
-      if _rest.has(other) {
-        momenta.get(other) == earlier.get(other)
-      } else {
-        @adds_own_counts(earlier.get(other), momenta.get(other), other, start)
-      }
-    }
-
-    momenta.get_or_insert(tag, Momentum {}).add(@own_momentum(tag, start))
-  }
-}
-
-// The stints' tags that a decision has named, and those of the others that are rising.
-data Split { named: List<TagId>, rising_alone: List<(TagId, Momentum)> }
-
-// Most tags are ones that authors invented, and no decision has named. Each of those is a main tag
-// with nothing above or below it, so it needs no walk, and no memory but its two counts.
-fn Activity.split_tags(self, arrangements: Arrangements, start: Moment) -> Split {
-  claim every tag: TagId {
-    result.named.has(tag)
-      == (arrangements.is_named(tag) and any stint in @stints { stint.has(tag) })
-  }
-
-  claim result.rising_alone.all_distinct(listed => listed.0)
-  claim every (tag, momentum) in result.rising_alone {
-    are_own_counts(momentum, @stints, tag, start)
-  }
-
-  claim every tag: TagId {
-    (any listed in result.rising_alone { listed.0 == tag })
-      == (not arrangements.is_named(tag)
-        and own_total(@stints, tag, start, :recent) > own_total(@stints, tag, start, :previous))
-  }
-
-  own = @own_momenta(start)
-  var named = List<TagId>(), rising_alone = List<(TagId, Momentum)>()
-  rising_alone.reserve(own.size)
-  for tag, momentum in own {
-    if arrangements.names(tag) {
-      named.push(tag)
-    } else if momentum.rise() > 0 {
-      rising_alone.push((tag, momentum))
-    }
-  }
-
-  Split { named, rising_alone }
 }
 
 fn Activity.file(edit self, tags: [TagId]) {
@@ -384,7 +305,8 @@ pub fn rising(
 
   (start, end) = (period.start(), period.end())
   var activity = Activity.of(library, measure, start - (end - start), end)
-  Split { named, rising_alone } = activity.split_tags(arrangements, start)
+  FirstPass { rising_lone, named } = activity.first_pass(arrangements, start)
+  proof activity.lone_tags_are_listed(subject, rising_lone)
   activity.file(named)
   oldest = activity.oldest_arrangement(version)
   candidates = arrangements.main_tags_among(version, arrangements.walk(version, :up, named))
@@ -416,16 +338,6 @@ pub fn rising(
   }
 
   prove every tag: TagId {
-    if not arrangements.is_named(tag) {
-      arrangements.is_main(version, tag)
-        and own_total(activity.stints, tag, start, :recent) == subject.recent(tag)
-        and own_total(activity.stints, tag, start, :previous) == subject.previous(tag)
-    }
-  } by {
-    activity.own_counts_are_whole(subject, tag)
-  }
-
-  prove every tag: TagId {
     if subject.is_rising(tag) {
       subject.has_news_under(tag)
         and subject.count_had(tag, start, end) > subject.count_had(tag, subject.earliest, start)
@@ -434,5 +346,5 @@ pub fn rising(
     subject.a_rise_is_news(tag)
   }
 
-  found + rising_alone
+  found + rising_lone
 }

@@ -40,6 +40,25 @@ spec fn Activity.mirrors(
   }
 }
 
+// Whether this has the events of the subject's two periods.
+spec fn Activity.is_for(self, subject: Subject) -> Bool {
+  subject.earliest <= subject.start <= subject.end
+    and @mirrors(subject.library, subject.measure, subject.earliest, subject.end)
+}
+
+// Whether these are the rising tags that a decision has named, or else those that none has, each
+// once and with the right numbers.
+spec fn Subject.lists_rising(self, listed: [(TagId, Momentum)], are_named: Bool) -> Bool {
+  listed.all_distinct(row => row.0)
+    and (every (tag, momentum) in listed {
+      momentum.recent == @recent(tag) and momentum.previous == @previous(tag)
+    })
+    and every tag: TagId {
+      (@is_rising(tag) and @arrangements.is_named(tag) == are_named)
+        == any row in listed { row.0 == tag }
+    }
+}
+
 // Which of the two periods an event is in.
 spec type Half = previous | recent
 
@@ -239,82 +258,6 @@ proof fn Subject.a_rise_is_news(self, tag: TagId) {
   prove @recent(tag) <= @count_had(tag, @start, @end)
   prove @previous(tag) >= @count_had(tag, @earliest, @start)
   prove @count_had(tag, @earliest, @start) >= 0
-}
-
-// What the stint adds to a half for `tag`, if no other tag was ever under that one.
-spec fn Stint.own_count(self, tag: TagId, start: Moment, half: Half) -> Int {
-  is_earned = @tags_then().has(tag) and @tags_now.has(tag) and not @is_removed
-  match half {
-    :recent => if is_earned { @events.count(event => event.at >= start) } else { 0 }
-    :previous => if @has(tag) { @events.count(event => event.at < start) } else { 0 }
-  }
-}
-
-spec fn own_total(stints: [Stint], tag: TagId, start: Moment, half: Half) -> Int {
-  stints.sum(stint => stint.own_count(tag, start, half))
-}
-
-// A tag that none of the stints has gets no momentum.
-spec fn are_own_counts(momentum: Momentum?, stints: [Stint], tag: TagId, start: Moment) -> Bool {
-  (momentum is not none) == (any stint in stints { stint.has(tag) })
-    and (momentum?.recent else 0) == own_total(stints, tag, start, :recent)
-    and (momentum?.previous else 0) == own_total(stints, tag, start, :previous)
-}
-
-spec fn Stint.adds_own_counts(
-  self,
-  before: Momentum?,
-  after: Momentum?,
-  tag: TagId,
-  start: Moment,
-) -> Bool {
-  (after is not none) == (before is not none or @has(tag))
-    and (after?.recent else 0) == (before?.recent else 0) + @own_count(tag, start, :recent)
-    and (after?.previous else 0) == (before?.previous else 0) + @own_count(tag, start, :previous)
-}
-
-proof fn Stint.own_count_is_share(self, subject: Subject, tag: TagId, half: Half) {
-  require @mirrors(subject.library), not subject.arrangements.is_named(tag)
-  require every event in @events { subject.earliest <= event.at < subject.end }
-  claim @own_count(tag, subject.start, half) == subject.share(tag, half, @story, @events)
-
-  subject.arrangements.unnamed_tag_is_alone(tag)
-  prove every then: Int, tags: List<TagId> {
-    credit.counted(subject.arrangements, then, subject.version, tags, tag) == tags.has(tag)
-  }
-}
-
-// A tag that no decision has named counts just the stints that have it.
-proof fn Activity.own_counts_are_whole(self, subject: Subject, tag: TagId) {
-  require @mirrors(subject.library, subject.measure, subject.earliest, subject.end)
-  require subject.earliest <= subject.start <= subject.end, not subject.arrangements.is_named(tag)
-  claim own_total(@stints, tag, subject.start, :recent) == subject.recent(tag)
-  claim own_total(@stints, tag, subject.start, :previous) == subject.previous(tag)
-
-  prove every position in 0..@stints.size {
-    every event in @stints[position].events { subject.earliest <= event.at < subject.end }
-  } by {
-    stint_is_in_its_story(@stints, position)
-  }
-
-  // In each half, every stint adds just its share.
-  prove every stint in @stints {
-    stint.own_count(tag, subject.start, :recent)
-      == subject.share(tag, :recent, stint.story, stint.events)
-  } by {
-    stint.own_count_is_share(subject, tag, :recent)
-  }
-
-  prove every stint in @stints {
-    stint.own_count(tag, subject.start, :previous)
-      == subject.share(tag, :previous, stint.story, stint.events)
-  } by {
-    stint.own_count_is_share(subject, tag, :previous)
-  }
-
-  @has_every_share(subject, tag, :recent)
-  @has_every_share(subject, tag, :previous)
-  subject.shares_add_up(tag)
 }
 
 // Whether each of the stints' tags that was ever in the scope is filed.
