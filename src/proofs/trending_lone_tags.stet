@@ -62,8 +62,7 @@ proof fn Stint.lone_count_is_share(self, subject: Subject, tag: TagId, half: Hal
 
 // A tag that no decision has named counts just the stints that have it.
 proof fn Activity.lone_counts_are_whole(self, subject: Subject, tag: TagId) {
-  require @mirrors(subject.library, subject.measure, subject.earliest, subject.end)
-  require subject.earliest <= subject.start <= subject.end, not subject.arrangements.is_named(tag)
+  require @is_for(subject), not subject.arrangements.is_named(tag)
   claim lone_total(@stints, tag, subject.start, :recent) == subject.recent(tag)
   claim lone_total(@stints, tag, subject.start, :previous) == subject.previous(tag)
 

@@ -10,11 +10,7 @@ part of trending
 data FirstPass { rising_lone: List<(TagId, Momentum)>, named: List<TagId> }
 
 fn Activity.first_pass(self, arrangements: Arrangements, start: Moment) -> FirstPass {
-  claim every tag: TagId {
-    result.named.has(tag)
-      == (arrangements.is_named(tag) and any stint in @stints { stint.has(tag) })
-  }
-
+  claim @has_named_tags(result.named, arrangements)
   claim @are_rising_lone(result.rising_lone, arrangements, start)
 
   momenta = @lone_momenta(start)
