@@ -24,8 +24,14 @@ type TagNames = List<TagName> where it.size <= 200, "can have at most 200 tags"
 // A publication, or a retagging, which replaces all of the story's tags.
 data Tagging is Json { story: ArchiveId, tags: TagNames, at: Moment? }
 
+// Returns each tag once, however often it's named.
 fn Tagging.tag_ids(self, edit known: Tags) -> List<TagId> {
-  known.find_or_add_all(@tags) catch refused { fail blank_tag("tags[{refused.position}]") }
+  var ids = List<TagId>()
+  for position, name in @tags {
+    ids.push_unique(known.find_or_add(name) catch _ { fail blank_tag("tags[{position}]") })
+  }
+
+  ids
 }
 
 fn publish(archive: Archive, request: Request, posted: Tagging) -> Response {
@@ -117,4 +123,9 @@ fn explain(refusal: Refusal) -> error.Error {
     :before_publication => error.conflict("The story was published later.", code: "{refusal}")
     :in_the_future => error.bad_request("That time hasn't come yet.", code: "{refusal}")
   }
+}
+
+test "a story has each of its tags once, however it's spelled" {
+  var known = Tags.new()
+  expect Tagging { story: "1", tags: ["a", "b", " A"], at: none }.tag_ids(edit known) == [1, 2]
 }

@@ -6,8 +6,10 @@ import ./periods { Period }
 import ./state { State }
 import ./tags { TagId }
 
-pub fn known_tag(state: State, name: Str) -> TagId {
-  state.tags.find(name) else fail error.new(404, "Nobody has used that tag.", code: "unknown_tag")
+pub fn known_tag(state: State, name: Str) -> TagId { state.tags.find(name) else fail unknown_tag() }
+
+pub fn unknown_tag() -> error.Error {
+  error.new(404, "Nobody has used that tag.", code: "unknown_tag")
 }
 
 // A new tag with nothing to see is refused just as the server library refuses a TagName that's only

@@ -12,7 +12,7 @@ fn is_allowed(before: State, after: State) -> Bool {
 // Returns a state in which one story has one tag, and maybe thanks.
 fn with_story(tag: Str, is_thanked: Bool) -> State {
   var state = State {}
-  state.library.publish("s1", state.tags.find_or_add_all([tag]), none, now, 0)
+  state.library.publish("s1", [state.tags.find_or_add(tag)], none, now, 0)
   if is_thanked { _ = state.library.thank("s1", "ann", none, now, 0) }
   state
 }

@@ -7,7 +7,7 @@ pub type TagName = Text
 
 // Whether it has nothing but spaces, control characters and format characters. This isn't a rule of
 // TagName, since some such tags were saved before they were refused.
-pub fn has_nothing_to_see(name: Str) -> Bool {
+fn has_nothing_to_see(name: Str) -> Bool {
   name.chars.all(char => char.is_space() or unicode.category(char) is :control | :format)
 }
 
@@ -31,26 +31,21 @@ pub fn Tags.find(self, name: Str) -> TagId? {
   id
 }
 
-// Returns none if the tag would be new, and has nothing to see.
-pub fn Tags.find_or_add(edit self, name: TagName) -> TagId? {
+// The name isn't a tag's yet, and can't become one.
+pub data NothingToSee {}
+
+// As `find`, for a request that may not name a new tag with nothing to see.
+pub fn Tags.find_or_refuse(self, name: TagName) -> TagId? {
   if @find(name) is some(known) { return known }
-  shown = unicode.trim(name)
-  if has_nothing_to_see(shown) { return none }
-  id = @names.size() + 1
-  @names.insert(id, shown)
-  id
+  if has_nothing_to_see(unicode.trim(name)) { fail NothingToSee {} }
+  none
 }
 
-pub data NothingToSee { position: Int }
-
-// Returns each tag once, however often it's named.
-pub fn Tags.find_or_add_all(edit self, names: [TagName]) -> List<TagId> {
-  var ids = List<TagId>()
-  for position, name in names {
-    ids.push_unique(@find_or_add(name) else fail NothingToSee { position })
-  }
-
-  ids
+pub fn Tags.find_or_add(edit self, name: TagName) -> TagId {
+  if @find_or_refuse(name) is some(known) { return known }
+  id = @names.size() + 1
+  @names.insert(id, unicode.trim(name))
+  id
 }
 
 // The spelling that was used first.
@@ -72,7 +67,7 @@ pub fn Tags.adds_only_visible_to(self, earlier: Tags) -> Bool {
 
 test "spellings that differ in case, outer space or how an accent was typed are one tag" {
   var tags = Tags.new()
-  ids = tags.find_or_add_all([" Café AU", "café au ", "Cafe\u{301} AU", "Cafe AU"])
-  expect ids.map(id => tags.name(id)) == ["Café AU", "Cafe AU"]
+  ids = [" Café AU", "café au ", "Cafe\u{301} AU", "Cafe AU"].map(name => tags.find_or_add(name))
+  expect ids == [1, 1, 1, 2] and [1, 2].map(id => tags.name(id)) == ["Café AU", "Cafe AU"]
   expect tags.find("CAFÉ AU") == ids[0] and tags.find("Café") is none
 }

@@ -7,10 +7,10 @@ import ./arrangements { Action, Refusal, Version }
 import ./callers { Volunteer }
 import ./counts { Counts }
 import ./preview
-import ./queries { blank_tag, blank_tag_in_query, known_tag }
+import ./queries { blank_tag, blank_tag_in_query, unknown_tag }
 import ./query_fields
 import ./state { database }
-import ./tags { TagName, has_nothing_to_see }
+import ./tags { TagName }
 
 pub fn add_routes(edit router: http.Router<Text>) {
   router.write("POST /decisions", decide)
@@ -39,15 +39,14 @@ fn decide(volunteer: Volunteer, request: Request, posted: NewDecision) -> Respon
   query_fields.refuse_all(request)
   database.write(request, volunteer.caller, (state, tx) => {
     arrangement = if posted.target is some(target_name) {
-      tag = state.tags.find_or_add(posted.tag) else fail blank_tag("tag")
-      target = state.tags.find_or_add(target_name) else fail blank_tag("target")
+      tag = state.tags.find_or_add(posted.tag) catch _ { fail blank_tag("tag") }
+      target = state.tags.find_or_add(target_name) catch _ { fail blank_tag("target") }
       state.arrangements.decide(posted.action, tag, target, tx.user_id, tx.now) catch refusal {
         fail explain(refusal)
       }
     } else {
-      is_new = state.tags.find(posted.tag) is none
-      if is_new and has_nothing_to_see(posted.tag) { fail blank_tag("tag") }
-      tag = known_tag(state, posted.tag)
+      found = state.tags.find_or_refuse(posted.tag) catch _ { fail blank_tag("tag") }
+      tag = found else fail unknown_tag()
       state.arrangements.promote(tag, tx.user_id, tx.now) catch refusal { fail explain(refusal) }
     }
 
@@ -67,8 +66,8 @@ fn preview_merge(_: Volunteer, request: Request, proposed: ProposedMerge) -> Pre
     var tags = copy state.tags
 
     // allow(lost-edit): a merge may name a new tag, which a preview mustn't save.
-    tag = tags.find_or_add(proposed.tag) else fail blank_tag_in_query("tag")
-    target = tags.find_or_add(proposed.target) else fail blank_tag_in_query("target")
+    tag = tags.find_or_add(proposed.tag) catch _ { fail blank_tag_in_query("tag") }
+    target = tags.find_or_add(proposed.target) catch _ { fail blank_tag_in_query("target") }
     found = preview.merge(state.library, state.arrangements, tag, target) catch refusal {
       fail explain(refusal)
     }
