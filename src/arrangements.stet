@@ -14,6 +14,26 @@ pub type Version = Int
 
 pub type Action = merge | separate | nest | unnest | promote
 
+// The actions that make or undo a link.
+pub table LinkAction | action: Action {
+  merge              | :merge
+  separate           | :separate
+  nest               | :nest
+  unnest             | :unnest
+}
+
+// A decision that a volunteer asks for. It makes or undoes a link between two tags, or else makes
+// one tag the main tag of its synonyms. A request gives its tags by name, and `decide` by id.
+pub type Proposal<Tag> = link(change: LinkAction, tag: Tag, target: Tag) | promotion(tag: Tag)
+
+// A proposal's action, tag and target. For the claims, a promotion's target is its own tag.
+pub spec fn terms_of(proposal: Proposal<TagId>) -> (Action, TagId, TagId) {
+  match proposal {
+    :link(change, tag, target) => (change.action, tag, target)
+    :promotion(tag) => (:promote, tag, tag)
+  }
+}
+
 // `tag` is merged into `target` or nested under it, or else that link is undone. A promotion's
 // `target` is the main tag that it replaced at the time, and is only for showing.
 pub data Decision {
@@ -216,7 +236,7 @@ pub spec fn Arrangements.is_named(self, tag: TagId) -> Bool {
   }
 }
 
-pub fn Arrangements.names(self, tag: TagId) -> Bool {
+pub fn Arrangements.has_decision_on(self, tag: TagId) -> Bool {
   claim result == @is_named(tag)
 
   not @decisions.all_with_key(it => it.names, tag).limit(1).keys().is_empty()
@@ -583,15 +603,12 @@ fn Arrangements.nest_refusal(self, tag: TagId, target: TagId) -> Refusal? {
 }
 
 // Returns the decision's number.
-pub fn Arrangements.decide(
-  edit self,
-  action: Action,
-  tag: TagId,
-  target: TagId,
-  by: Str,
-  now: Moment,
-) -> Version {
+pub fn Arrangements.decide(edit self, proposal: Proposal<TagId>, by: Str, now: Moment) -> Version {
   spec earlier = old self
+  spec today = earlier.latest()
+  spec action = terms_of(proposal).0
+  spec tag = terms_of(proposal).1
+  spec target = terms_of(proposal).2
   claim if fails { identical(self, earlier) }
   claim if succeeds { result == earlier.latest() + 1 and result == @latest() }
 
@@ -639,47 +656,16 @@ pub fn Arrangements.decide(
     }
   }
 
-  number = @latest() + 1
-  match action {
-    :merge => if @merge_refusal(tag, target) is some(refusal) { fail refusal }
-    :nest => if @nest_refusal(tag, target) is some(refusal) { fail refusal }
-    :separate => @undo(@find_link(:merge, tag, target) else fail Refusal.not_merged, number)
-    :unnest => @undo(@find_link(:nest, tag, target) else fail Refusal.not_nested, number)
-    :promote => if @is_main_today(tag) { fail Refusal.already_main }
+  // A promotion is recorded with the main tag that it replaced.
+  claim if succeeds and action is :promote {
+    @decisions.row(result) is some(saved)
+      and earlier.is_main(today, saved.target)
+      and earlier.are_synonyms(today, today, tag, saved.target)
   }
 
-  // `before` relies on the times being in order, even if the clock is set back.
-  at = if @decisions.get(number - 1) is some(previous) { max(now, previous.at) } else { now }
-  @decisions.insert(number, Decision { action, tag, target, by, at })
-  proof if earlier.is_valid() {
-    @still_merges_only_main_tags(earlier, action, tag, target)
-    @stays_valid(earlier, action, tag, target)
-  }
-
-  number
-}
-
-// Makes `tag` the main tag of its synonyms, and returns the decision's number.
-pub fn Arrangements.promote(edit self, tag: TagId, by: Str, now: Moment) -> Version {
-  spec earlier = old self
-  spec today = earlier.latest()
-  claim succeeds == not earlier.is_main(today, tag)
-  claim if fails reason { reason == :already_main and identical(self, earlier) }
-  claim if earlier.is_valid() { @is_valid() }
-
-  // It's recorded with the main tag that it replaced.
-  claim if succeeds {
-    result == today + 1
-      and @decisions.row(result) is some(decision)
-      and earlier.is_main(today, decision.target)
-      and earlier.are_synonyms(today, today, tag, decision.target)
-  }
-
-  claim if succeeds and earlier.is_valid() { @records(earlier, :promote, tag, tag) }
-
-  // The tag leads all of its synonyms, and every other tag is as it was.
+  // Its tag leads all of its synonyms, and every other tag is as it was.
   claim every other: TagId {
-    if succeeds and earlier.is_valid() {
+    if succeeds and earlier.is_valid() and action is :promote {
       @is_main(result, other)
         == if earlier.are_synonyms(today, today, tag, other) {
           other == tag
@@ -689,9 +675,45 @@ pub fn Arrangements.promote(edit self, tag: TagId, by: Str, now: Moment) -> Vers
     }
   }
 
-  number = @decide(:promote, tag, @main_tag(@latest(), tag), by, now)
-  proof if earlier.is_valid() { @promotion_moves_one_lead(earlier, tag) }
+  number = @latest() + 1
+
+  // `before` relies on the times being in order, even if the clock is set back.
+  at = if @decisions.get(number - 1) is some(previous) { max(now, previous.at) } else { now }
+  decision = match proposal {
+    :link(change, lower, upper) => {
+      @prepare_link(change, lower, upper, number)
+      Decision { action: change.action, tag: lower, target: upper, by, at }
+    }
+    :promotion(promoted) => {
+      if @is_main_today(promoted) { fail Refusal.already_main }
+      Decision { action: :promote, tag: promoted, target: @main_tag(@latest(), promoted), by, at }
+    }
+  }
+
+  @decisions.insert(number, decision)
+  proof if earlier.is_valid() {
+    @still_merges_only_main_tags(earlier, action, tag, target)
+    @stays_valid(earlier, action, tag, target)
+    if action is :promote { @promotion_moves_one_lead(earlier, tag) }
+  }
+
   number
+}
+
+// Fails if the decision `number` is refused. If it's an undoing, this marks the link as undone.
+fn Arrangements.prepare_link(
+  edit self,
+  change: LinkAction,
+  tag: TagId,
+  target: TagId,
+  number: Version,
+) {
+  match change {
+    :merge => if @merge_refusal(tag, target) is some(refusal) { fail refusal }
+    :nest => if @nest_refusal(tag, target) is some(refusal) { fail refusal }
+    :separate => @undo(@find_link(:merge, tag, target) else fail Refusal.not_merged, number)
+    :unnest => @undo(@find_link(:nest, tag, target) else fail Refusal.not_nested, number)
+  }
 }
 
 fn Arrangements.undo(edit self, link: Version, by: Version) {
@@ -712,8 +734,8 @@ pub fn Arrangements.keeps_all_of(self, earlier: Arrangements) -> Bool {
 test "decisions stay in order when the clock is set back" {
   var arrangements = Arrangements.new()
   start = Moment.epoch()
-  _ = arrangements.decide(:nest, 1, 2, "vera", start + 2h)
-  _ = arrangements.decide(:nest, 2, 3, "vera", start)
+  _ = arrangements.decide(:link(:nest, 1, 2), "vera", start + 2h)
+  _ = arrangements.decide(:link(:nest, 2, 3), "vera", start)
   expect [1h, 2h, 3h].map(passed => arrangements.before(start + passed)) == [0, 0, 2]
 }
 
@@ -721,7 +743,7 @@ test "a decision is ahead if it's dated more than a minute after the clock" {
   var arrangements = Arrangements.new()
   start = Moment.epoch()
   for tag, at in [start, start + 1h, start + 1h] {
-    _ = arrangements.decide(:nest, tag, 9, "vera", at)
+    _ = arrangements.decide(:link(:nest, tag, 9), "vera", at)
   }
 
   expect [-1m - 1us, -1m, 59m - 1us, 59m].map(

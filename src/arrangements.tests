@@ -9,15 +9,15 @@ test "every arrangement's main tags agree with the model" (seed: u64) {
   for _ in 0..60 {
     (tag, target) = (rng.below(tag_count), rng.below(tag_count))
     if rng.below(6) == 0 and rng.choice(plain.links(plain.latest())) is some(link) {
-      _ = real.decide(:separate, link.tag, link.target, "vera", now)
+      _ = real.decide(:link(:separate, link.tag, link.target), "vera", now)
       plain.toggle(link, 0)
     } else if rng.below(3) > 0 {
       merge = Link { is_merge: true, tag, target }
       if plain.may_add(merge) { plain.toggle(merge, 0) }
-      _ = real.decide(:merge, tag, target, "vera", now) catch _ {}
+      _ = real.decide(:link(:merge, tag, target), "vera", now) catch _ {}
     } else {
       if not plain.is_main(plain.latest(), tag) { plain.promote(tag, 0) }
-      _ = real.promote(tag, "vera", now) catch _ {}
+      _ = real.decide(:promotion(tag), "vera", now) catch _ {}
     }
 
     expect real.latest() == plain.latest()

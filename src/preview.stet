@@ -65,7 +65,7 @@ pub fn merge(library: Library, today: Arrangements, tag: TagId, target: TagId) -
   var merged = copy today
 
   // allow(lost-edit): this is a dry run.
-  version = merged.decide(:merge, tag, target, by: "", now: Moment.epoch())
+  version = merged.decide(:link(:merge, tag, target), by: "", now: Moment.epoch())
   (one, other) = (Side.of(library, today, tag), Side.of(library, today, target))
   over_tag = changes_above(library, today, one, other)
   over_target = changes_above(library, today, other, one)

@@ -51,7 +51,7 @@ pub fn with_promotion(earlier: Arrangements, promoted: TagId) -> Arrangements {
   }
 
   var after = copy earlier
-  _ = after.promote(promoted, by: "", now: Moment.epoch())
+  _ = after.decide(:promotion(promoted), by: "", now: Moment.epoch())
   prove every way: Way, from: TagId, to: TagId {
     after.reaches(way, from, to) == earlier.reaches(way.up_to(earlier.latest()), from, to)
   } by {
@@ -103,8 +103,8 @@ proof fn growth_stays(
 
 test "a promotion leaves the same tags under each" {
   var earlier = Arrangements.new()
-  _ = earlier.decide(:nest, 2, 3, "vera", Moment.epoch())
-  _ = earlier.decide(:merge, 1, 2, "vera", Moment.epoch())
+  _ = earlier.decide(:link(:nest, 2, 3), "vera", Moment.epoch())
+  _ = earlier.decide(:link(:merge, 1, 2), "vera", Moment.epoch())
   after = with_promotion(earlier, 1)
   expect after.main_tag(3, 2) == 1
   expect [1, 2, 3].map(tag => after.tags_under(3, tag).sorted()) == [[1, 2], [1, 2], [1, 2, 3]]

@@ -81,9 +81,12 @@ test "no removal is lost or moved, and a change may replace just one" {
   expect not is_allowed(before, after)
 }
 
-fn with_decisions(actions: [arrangements.Action]) -> State {
+fn with_decisions(actions: [arrangements.LinkAction]) -> State {
   var state = State {}
-  for action in actions { _ = state.arrangements.decide(action, 1, 2, "vera", now) }
+  for action in actions {
+    _ = state.arrangements.decide(:link(action, 1, 2), "vera", now)
+  }
+
   state
 }
 

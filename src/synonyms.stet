@@ -294,19 +294,20 @@ pub fn Arrangements.main_tag(self, version: Version, tag: TagId) -> TagId {
   main
 }
 
-// Each decision is an action, a tag and a target.
-fn arranged(decisions: [(Action, TagId, TagId)]) -> Arrangements {
+fn arranged(proposals: [Proposal<TagId>]) -> Arrangements {
   var arrangements = Arrangements.new()
-  for (action, tag, target) in decisions {
-    _ = arrangements.decide(action, tag, target, "vera", Moment.epoch())
-  }
-
+  for proposal in proposals { _ = arrangements.decide(proposal, "vera", Moment.epoch()) }
   arrangements
 }
 
 test "synonyms are joined by the merges that were made by then, and haven't been separated" {
-  arrangements =
-    arranged([(:merge, 1, 2), (:nest, 2, 9), (:merge, 3, 1), (:merge, 2, 4), (:separate, 1, 2)])
+  arrangements = arranged([
+    :link(:merge, 1, 2),
+    :link(:nest, 2, 9),
+    :link(:merge, 3, 1),
+    :link(:merge, 2, 4),
+    :link(:separate, 1, 2),
+  ])
   expect arrangements.synonyms(4, 4, [2]).sorted() == [1, 2, 3, 4]
   expect arrangements.synonyms(3, 4, [2]).sorted() == [1, 2, 3]
   expect arrangements.synonyms(3, 5, [2]) == [2]
@@ -319,12 +320,12 @@ fn Arrangements.first_main_tags(self, version: Version) -> List<TagId> {
 }
 
 test "a promoted tag leads its synonyms, until it's merged or another is promoted" {
-  var arrangements = arranged([(:merge, 1, 2), (:merge, 2, 3)])
-  expect arrangements.promote(3, "vera", Moment.epoch()) fails :already_main
-  expect arrangements.promote(1, "vera", Moment.epoch()) == 3
-  expect arrangements.decide(:merge, 3, 4, "vera", Moment.epoch()) fails :already_merged
-  _ = arrangements.decide(:merge, 1, 4, "vera", Moment.epoch())
-  _ = arrangements.promote(3, "vera", Moment.epoch())
+  var arrangements = arranged([:link(:merge, 1, 2), :link(:merge, 2, 3)])
+  expect arrangements.decide(:promotion(3), "vera", Moment.epoch()) fails :already_main
+  expect arrangements.decide(:promotion(1), "vera", Moment.epoch()) == 3
+  expect arrangements.decide(:link(:merge, 3, 4), "vera", Moment.epoch()) fails :already_merged
+  _ = arrangements.decide(:link(:merge, 1, 4), "vera", Moment.epoch())
+  _ = arrangements.decide(:promotion(3), "vera", Moment.epoch())
   expect [2, 3, 4, 5].map(version => arrangements.first_main_tags(version))
     == [[3, 3, 3, 4], [1, 1, 1, 4], [4, 4, 4, 4], [3, 3, 3, 3]]
   expect arrangements.main_tags_among(3, [1, 2, 3, 4]) == [1, 4]
@@ -333,14 +334,14 @@ test "a promoted tag leads its synonyms, until it's merged or another is promote
 
 test "a separation leaves the main tags that there would have been without the merge" {
   arrangements = arranged([
-    (:merge, 1, 2),
-    (:promote, 1, 2),
-    (:merge, 3, 4),
-    (:merge, 4, 2),
-    (:promote, 3, 1),
-    (:separate, 4, 2),
-    (:separate, 3, 4),
-    (:merge, 3, 4),
+    :link(:merge, 1, 2),
+    :promotion(1),
+    :link(:merge, 3, 4),
+    :link(:merge, 4, 2),
+    :promotion(3),
+    :link(:separate, 4, 2),
+    :link(:separate, 3, 4),
+    :link(:merge, 3, 4),
   ])
 
   expect [5, 6, 7, 8].map(version => arrangements.first_main_tags(version))

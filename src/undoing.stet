@@ -1,21 +1,14 @@
 // The claim that an undone merge leaves no trace. The server never runs this code.
 part proofs/reports_restored
 
-import ./arrangements { Action, Arrangements, Version, renumbered }
+import ./arrangements { Arrangements, Proposal, Version, renumbered, terms_of }
 import ./counts { totals }
 import ./stories { Event, Library, Measure, StoryNumber }
 import ./tags { TagId }
 import ./trending { Subject }
 
-// A promotion's `target` isn't used.
-pub data Proposal { action: Action, tag: TagId, target: TagId }
-
-fn make(edit arrangements: Arrangements, action: Action, tag: TagId, target: TagId) {
-  _ = if action is :promote {
-    arrangements.promote(tag, by: "", now: Moment.epoch())
-  } else {
-    arrangements.decide(action, tag, target, by: "", now: Moment.epoch())
-  }
+fn make(edit arrangements: Arrangements, proposal: Proposal<TagId>) {
+  _ = arrangements.decide(proposal, by: "", now: Moment.epoch())
 }
 
 // `undone` has had a merge, and has just separated it. `plain` never had it. `extra` has the
@@ -83,7 +76,7 @@ pub fn with_and_without_merge(
   start: Arrangements,
   tag: TagId,
   target: TagId,
-  later: [Proposal],
+  later: [Proposal<TagId>],
 ) -> Outcomes {
   proved require start.is_valid()
 
@@ -115,20 +108,23 @@ pub fn with_and_without_merge(
   }
 
   var merged = copy start, plain = copy start
-  make(edit merged, :merge, tag, target)
+  make(edit merged, :link(:merge, tag, target))
   spec merge = merged.latest()
   var extra: List<Version> = [merged.latest()]
   proof merged.merge_is_extra(plain, tag, target)
-  for Proposal { action, tag: lower, target: upper } in later {
+  for proposal in later {
     // The merge, and the promotions that only it made possible, stay the only difference.
     invariant merged.has_extra_merge(plain, extra, merge, tag, target)
 
-    if (action, lower, upper) == (:separate, tag, target) { break }
+    if proposal == :link(:separate, tag, target) { break }
+    spec action = terms_of(proposal).0
+    spec lower = terms_of(proposal).1
+    spec upper = terms_of(proposal).2
     spec earlier = merged
     spec earlier_plain = plain
     proof merged.merge_only_refuses(plain, extra, merge, tag, target, action, lower, upper)
-    make(edit merged, action, lower, upper) catch _ { continue }
-    make(edit plain, action, lower, upper) catch :already_main {
+    make(edit merged, proposal) catch _ { continue }
+    make(edit plain, proposal) catch :already_main {
       proof merged.promotion_is_extra(earlier, plain, extra, merge, tag, target, lower)
       extra.push(merged.latest())
       continue
@@ -140,7 +136,7 @@ pub fn with_and_without_merge(
   }
 
   spec unseparated = merged
-  make(edit merged, :separate, tag, target)
+  make(edit merged, :link(:separate, tag, target))
   spec so_far = extra
   extra.push(merged.latest())
   proof merged.separation_leaves_no_trace(unseparated, plain, so_far, extra, merge, tag, target)
@@ -163,26 +159,22 @@ pub fn with_and_without_merge(
 }
 
 test "both histories make the decisions that were accepted beside the merge" {
-  later = [(Action.nest, 1, 3), (:nest, 1, 2), (:merge, 4, 1), (:separate, 1, 2), (:nest, 2, 5)]
-  outcomes = with_and_without_merge(
-    Arrangements.new(),
-    1,
-    2,
-    later.map(((action, tag, target)) => Proposal { action, tag, target }),
-  )
+  later: List<Proposal<TagId>> = [
+    :link(:nest, 1, 3),
+    :link(:nest, 1, 2),
+    :link(:merge, 4, 1),
+    :link(:separate, 1, 2),
+    :link(:nest, 2, 5),
+  ]
+  outcomes = with_and_without_merge(Arrangements.new(), 1, 2, later)
   expect (outcomes.undone.latest(), outcomes.plain.latest()) == (4, 2) and outcomes.extra == [1, 4]
   expect outcomes.undone.tags_under(4, 3).sorted() == [1, 3, 4]
   expect outcomes.plain.tags_under(2, 3).sorted() == [1, 3, 4]
 }
 
 test "the history without the merge skips a promotion that it doesn't need" {
-  later = [(Action.promote, 1, 0), (:merge, 3, 2), (:promote, 3, 0), (:promote, 1, 0)]
-  outcomes = with_and_without_merge(
-    Arrangements.new(),
-    1,
-    2,
-    later.map(((action, tag, target)) => Proposal { action, tag, target }),
-  )
+  later: List<Proposal<TagId>> = [:promotion(1), :link(:merge, 3, 2), :promotion(3), :promotion(1)]
+  outcomes = with_and_without_merge(Arrangements.new(), 1, 2, later)
   expect outcomes.extra == [1, 2, 5, 6]
   expect outcomes.undone.main_tags_among(6, [1, 2, 3]) == [1, 3]
   expect outcomes.plain.main_tags_among(2, [1, 2, 3]) == [1, 3]

@@ -3,14 +3,14 @@ import error
 import json { Json }
 import server/http { Request, Response }
 import server/verbs { Verbs }
-import ./arrangements { Action, Refusal, Version }
+import ./arrangements { Action, LinkAction, Proposal, Refusal, Version }
 import ./callers { Volunteer }
 import ./counts { Counts }
 import ./preview
 import ./queries { blank_tag, blank_tag_in_query, unknown_tag }
 import ./query_fields
 import ./state { database }
-import ./tags { TagName }
+import ./tags { TagId, TagName, Tags }
 
 pub fn add_routes(edit router: http.Router<Text>) {
   router.write("POST /decisions", decide)
@@ -24,30 +24,47 @@ pub fn add_routes(edit router: http.Router<Text>) {
 data NewDecision is Json { action: Action, tag: TagName, target: TagName? }
 data Decided is Json { arrangement: Version, decisions_ahead: Int? }
 
-fn NewDecision.check_target(self) {
+fn NewDecision.proposal(self) -> Proposal<TagName> {
   claim succeeds == ((@action is :promote) == (@target is none))
 
-  if @action is not :promote {
-    _ = error.check_field("target", @target, "is needed")
-  } else if @target is not none {
-    fail error.with_field(error.bad_request("must be left out of a promotion"), "target")
+  match @action {
+    :merge => @link(:merge)
+    :separate => @link(:separate)
+    :nest => @link(:nest)
+    :unnest => @link(:unnest)
+    :promote if @target is none => :promotion(@tag)
+    :promote =>
+      fail error.with_field(error.bad_request("must be left out of a promotion"), "target")
+  }
+}
+
+fn NewDecision.link(self, change: LinkAction) -> Proposal<TagName> {
+  :link(change, @tag, error.check_field("target", @target, "is needed"))
+}
+
+// A link may name new tags, which this adds. A promotion's tag has to exist already.
+fn with_tag_ids(proposal: Proposal<TagName>, edit tags: Tags) -> Proposal<TagId> {
+  match proposal {
+    :link(change, tag_name, target_name) => {
+      tag = tags.find_or_add(tag_name) catch _ { fail blank_tag("tag") }
+      target = tags.find_or_add(target_name) catch _ { fail blank_tag("target") }
+      :link(change, tag, target)
+    }
+    :promotion(name) => {
+      found = tags.find_or_refuse(name) catch _ { fail blank_tag("tag") }
+      :promotion(found else fail unknown_tag())
+    }
   }
 }
 
 fn decide(volunteer: Volunteer, request: Request, posted: NewDecision) -> Response {
-  posted.check_target()  // A fault in the body comes before one in the query, as on every route.
+  // A fault in the body comes before one in the query, as on every route.
+  named = posted.proposal()
   query_fields.refuse_all(request)
   database.write(request, volunteer.caller, (state, tx) => {
-    arrangement = if posted.target is some(target_name) {
-      tag = state.tags.find_or_add(posted.tag) catch _ { fail blank_tag("tag") }
-      target = state.tags.find_or_add(target_name) catch _ { fail blank_tag("target") }
-      state.arrangements.decide(posted.action, tag, target, tx.user_id, tx.now) catch refusal {
-        fail explain(refusal)
-      }
-    } else {
-      found = state.tags.find_or_refuse(posted.tag) catch _ { fail blank_tag("tag") }
-      tag = found else fail unknown_tag()
-      state.arrangements.promote(tag, tx.user_id, tx.now) catch refusal { fail explain(refusal) }
+    proposal = with_tag_ids(named, edit state.tags)
+    arrangement = state.arrangements.decide(proposal, tx.user_id, tx.now) catch refusal {
+      fail explain(refusal)
     }
 
     // This goes by the reports' clock, since `tx.now` stands still through a small step back.

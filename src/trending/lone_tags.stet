@@ -17,7 +17,7 @@ fn Activity.first_pass(self, arrangements: Arrangements, start: Moment) -> First
   var named = List<TagId>(), rising_lone = List<(TagId, Momentum)>()
   rising_lone.reserve(momenta.size)
   for tag, momentum in momenta {
-    if arrangements.names(tag) {
+    if arrangements.has_decision_on(tag) {
       named.push(tag)
     } else if momentum.rise() > 0 {
       rising_lone.push((tag, momentum))
