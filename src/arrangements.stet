@@ -3,7 +3,8 @@
 // A merge or a nesting is a link between the two tags that it named. Nothing is ever rewritten to
 // point at a main tag, so a link that's undone leaves no trace in any other. A promotion isn't a
 // link, and only changes which synonym is the main tag (synonyms.stet).
-part synonyms, proofs/arrangements, proofs/cycles, proofs/synonyms, proofs/main_tags, proofs/undoing
+part synonyms
+part proofs/arrangements, proofs/cycles, proofs/synonyms, proofs/main_tags, proofs/separation_paths
 
 import server/store
 import ./spans { Span, SpanSet }

@@ -3,7 +3,7 @@ import json { Json }
 import ./arrangements { Arrangements, Version }
 import ./periods { Period }
 import ./stories { Event, Library, Measure, StoryNumber }
-import ./sums
+import ./proofs/sums
 import ./tags { TagId }
 
 pub data Counts { stories: Int, thanks: Int }

@@ -10,7 +10,7 @@ import ./arrangements { Version }
 import ./history_tables { replaces_at_most_one_row }
 import ./removals { Removals }
 import ./spam { Spam }
-import ./sums
+import ./proofs/sums
 import ./tags { TagId }
 import ./timelines { Timeline }
 

@@ -1,7 +1,8 @@
-// Why two arrangements with the same paths give the same counts and the same trending list.
-part of undoing
+// Why a history whose merge was separated has the same counts and trending list as one without that
+// merge, given that it has the same paths.
+part of separation
 
-proof fn counts_are_restored(
+proof fn counts_match_without_merge(
   library: Library,
   undone: Arrangements,
   plain: Arrangements,
@@ -99,7 +100,7 @@ proof fn tag_trends_alike(undone: Subject, plain: Subject, extra: [Version], tag
   prove undone.previous(tag) == plain.previous(tag)
 }
 
-proof fn Outcomes.trends_are_restored(self, library: Library, plain_library: Library) {
+proof fn Outcomes.trending_matches_without_merge(self, library: Library, plain_library: Library) {
   require @undone.looks_like(@plain, @extra), has_same_posts(library, plain_library, @extra)
   claim @trend_alike(library, plain_library)
 

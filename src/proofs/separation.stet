@@ -1,11 +1,12 @@
-// The claim that an undone merge leaves no trace. The server never runs this code.
-part proofs/reports_restored
+// The claim that a separated merge leaves no trace. The server never runs this code. Its lemmas are
+// in separation_paths.stet and separation_reports.stet.
+part separation_reports
 
-import ./arrangements { Arrangements, Proposal, Version, renumbered, terms_of }
-import ./counts { totals }
-import ./stories { Event, Library, Measure, StoryNumber }
-import ./tags { TagId }
-import ./trending { Subject }
+import ../arrangements { Arrangements, Proposal, Version, renumbered, terms_of }
+import ../counts { totals }
+import ../stories { Event, Library, Measure, StoryNumber }
+import ../tags { TagId }
+import ../trending { Subject }
 
 fn make(edit arrangements: Arrangements, proposal: Proposal<TagId>) {
   _ = arrangements.decide(proposal, by: "", now: Moment.epoch())
@@ -143,7 +144,7 @@ pub fn with_and_without_merge(
   prove every library: Library, broad: TagId {
     totals(library, merged, merged.latest(), broad) == totals(library, plain, plain.latest(), broad)
   } by {
-    counts_are_restored(library, merged, plain, extra, broad)
+    counts_match_without_merge(library, merged, plain, extra, broad)
   }
 
   outcomes = Outcomes { undone: merged, plain, extra }
@@ -152,7 +153,7 @@ pub fn with_and_without_merge(
       outcomes.trend_alike(library, plain_library)
     }
   } by {
-    outcomes.trends_are_restored(library, plain_library)
+    outcomes.trending_matches_without_merge(library, plain_library)
   }
 
   outcomes

@@ -1,10 +1,10 @@
 // The claims about what a promotion may never do. The server never runs this code.
-import ./arrangements { Arrangements, Way }
-import ./counts { is_counted, totals }
-import ./credit
-import ./growth
-import ./stories { Event, Library, Measure, StoryNumber }
-import ./tags { TagId }
+import ../arrangements { Arrangements, Way }
+import ../counts { is_counted, totals }
+import ../credit
+import ../growth
+import ../stories { Event, Library, Measure, StoryNumber }
+import ../tags { TagId }
 
 // Whether every path is as it was in `earlier`, whose latest arrangement stands in for a later one.
 pub spec fn has_same_paths(after: Arrangements, earlier: Arrangements) -> Bool {

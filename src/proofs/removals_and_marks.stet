@@ -1,10 +1,10 @@
 // The claims about what a removal or a mark may never do. The server never runs this code.
-import ./arrangements { Arrangements, Version }
-import ./counts { is_counted, totals }
-import ./stories { Event, Library, Measure, StoryNumber }
-import ./tags { TagId }
-import ./trending { Subject }
-import ./undoing { agree_on }
+import ../arrangements { Arrangements, Version }
+import ../counts { is_counted, totals }
+import ../stories { Event, Library, Measure, StoryNumber }
+import ../tags { TagId }
+import ../trending { Subject }
+import ./separation { agree_on }
 
 // Whether both have the same posts and marks, whatever was marked and cleared before.
 pub spec fn differ_only_in_removals(library: Library, other: Library) -> Bool {
