@@ -4,7 +4,8 @@
 // point at a main tag, so a link that's undone leaves no trace in any other. A promotion isn't a
 // link, and only changes which synonym is the main tag (synonyms.stet).
 part synonyms
-part proofs/arrangements, proofs/cycles, proofs/synonyms, proofs/main_tags, proofs/separation_paths
+part proofs/arrangements, proofs/cycles, proofs/synonyms, proofs/main_tags
+part proofs/preview_paths, proofs/separation_paths
 
 import server/store
 import ./spans { Span, SpanSet }

@@ -3,7 +3,8 @@
 // This file has the tables, and the rules that every change to them keeps. The rest is in stories/:
 // - posting.stet saves each kind of post, and dating.stet says when it happens.
 // - events.stet reads the publications and thanks for a report, and tagging.stet the stories' tags.
-part stories/posting, stories/dating, stories/events, stories/tagging, proofs/stories
+part stories/posting, stories/dating, stories/events, stories/tagging
+part proofs/stories, proofs/retaggings
 
 import server/store
 import ./arrangements { Version }

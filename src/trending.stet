@@ -14,6 +14,7 @@ part proofs/trending, proofs/trending_lone_tags, proofs/trending_named_tags
 import ./arrangements { Arrangements, Version, is_found }
 import ./credit { Scope }
 import ./periods { Period }
+import ./proofs/sums
 import ./stories { Event, Library, Measure, StoryNumber }
 import ./tags { TagId }
 

@@ -137,14 +137,14 @@ proof fn merged_totals(
       totals(library, today, today.latest(), broad)
     }
 
+  merged.merge_joins_both(today, tag, target, broad)
   if today.is_under(today.latest(), tag, broad) == today.is_under(today.latest(), target, broad) {
-    merged.merge_is_local(today, tag, target, broad)
+    today.under_is_transitive(today.latest(), broad)
     counts.same_tags_same_totals(library, today, merged, broad)
     return
   }
 
   joining = if is_above_only(today, tag, target, broad) { target } else { tag }
-  merged.merge_joins_both(today, tag, target, broad)
   prove every number: StoryNumber {
     counts_today(library, merged, broad, number)
       == (counts_today(library, today, broad, number)

@@ -25,17 +25,6 @@ spec fn sum_at(counts: [Int], positions: [Int]) -> Int {
   positions.sum(position => counts.get(position) else 0)
 }
 
-proof fn zeros_add_nothing(counts: [Int], positions: [Int]) {
-  require positions.all_distinct(position => position)
-  require every i in 0..counts.size { counts[i] == 0 or positions.has(i) }
-  claim sum_at(counts, positions) == counts.sum()
-
-  last = positions.last() else return
-  others = positions[..positions.size - 1]
-  rest = if 0 <= last < counts.size { counts.with_item_at(last, 0) } else { counts }
-  zeros_add_nothing(rest, others)
-}
-
 spec fn Subject.is_shown_by(self, scope: Scope, oldest: Int, tag: TagId) -> Bool {
   scope.version == @version and oldest <= @version and every then: Version, tags: List<TagId> {
     scope.covers(then, tags)

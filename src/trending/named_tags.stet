@@ -137,8 +137,14 @@ fn StintsByTag.momentum(self, scope: Scope, start: Moment) -> Momentum {
     total.add(@stints[position].momentum(scope, start))
   }
 
-  proof zeros_add_nothing(recent, positions)
-  proof zeros_add_nothing(previous, positions)
+  spec all = range_list(0, @stints.size)
+  prove every position in 0..@stints.size { all[position] == position and all.has(position) }
+  prove every position in 0..@stints.size {
+    positions.has(position) or (recent[position] == 0 and previous[position] == 0)
+  }
+
+  proof sums.zeros_add_nothing(positions, all, position => recent.get(position) else 0)
+  proof sums.zeros_add_nothing(positions, all, position => previous.get(position) else 0)
   total
 }
 
