@@ -1,9 +1,8 @@
 // However the tags over a merge are arranged, its preview is quick, and shows what it then does.
 // Each shape has its own tags, on the same stories.
-import json { Json }
 import tasks
 import web
-import ./service { decide, publish, thank }
+import ./service { Change, counts, decide, preview, publish, thank }
 
 const stories = 20_000
 const fandoms = 600
@@ -15,10 +14,6 @@ type Sizes = big_and_small | small_and_big | both_big
 type Layout = flat | chained | overlapping
 
 data Shape { sizes: Sizes, layout: Layout }
-
-data Counts is Json { stories: Int, thanks: Int }
-data Change is Json { tag: Text, before: Counts, after: Counts }
-data Preview is Json { changes: List<Change> }
 
 fn Shape.tag(self, name: Str) -> Text { "{@sizes} {@layout} {name}" }
 
@@ -48,15 +43,15 @@ fn Shape.check(self, volunteer: web.Client) -> Duration {
   var slowest = 0s, changes = List<Change>()
   for (tag, target) in [(nested, other), (other, nested)] {
     asked = Clock.monotonic()
-    changes = volunteer.get_json<Preview>("/merge-preview?tag={tag}&target={target}").changes
+    changes = preview(volunteer, tag, target).changes
     slowest = max(slowest, Clock.monotonic() - asked)
   }
 
   sample = [nested, other, @fandom(0), @fandom(fandoms / 2), @fandom(fandoms - 1)]
-  before = sample.map(tag => volunteer.get_json<Counts>("/counts?tag={tag}"))
+  before = sample.map(tag => counts(volunteer, tag))
   decide(volunteer, "merge", other, nested)
   for i, tag in sample {
-    after = volunteer.get_json<Counts>("/counts?tag={tag}")
+    after = counts(volunteer, tag)
     if not changes.has(Change { tag, before: before[i], after }) { panic("the preview is wrong") }
   }
 
@@ -80,7 +75,7 @@ fn main() -> u8 {
     // suits a slow machine too.
     started = Clock.monotonic()
     big = shape.tag(if shape.sizes is :small_and_big { "other" } else { "nested" })
-    for _ in 0..fandoms / 10 { _ = volunteer.get("/counts?tag={big}") }
+    for _ in 0..fandoms / 10 { _ = counts(volunteer, big) }
     limit = (Clock.monotonic() - started) * 5 + 1s
     taken = shape.check(volunteer)
     if taken > limit {

@@ -1,11 +1,6 @@
 // A merge into a popular tag that's under many broader ones is previewed within seconds.
-import json { Json }
 import tasks
-import ./service { decide, publish, thank }
-
-data Counts is Json { stories: Int, thanks: Int }
-data Change is Json { tag: Text, before: Counts, after: Counts }
-data Preview is Json { changes: List<Change> }
+import ./service { Change, Counts, decide, preview, publish, thank, within_ten_seconds }
 
 fn change(tag: Str, before: (Int, Int), after: (Int, Int)) -> Change {
   Change {
@@ -16,8 +11,7 @@ fn change(tag: Str, before: (Int, Int), after: (Int, Int)) -> Change {
 }
 
 fn check(tag: Str, target: Str, expected: [Change]) {
-  path: Url = "/merge-preview?tag={tag}&target={target}"
-  if service.report<Preview>(service.volunteer(), path).changes != expected {
+  if within_ten_seconds(() => preview(service.volunteer(), tag, target)).changes != expected {
     panic("the preview is wrong")
   }
 }

@@ -1,8 +1,7 @@
 // An author may retag a story as often as they like, and that mustn't hold up everyone's reports.
 // Each kind of history gets a new server, and then every report is timed.
-import json
 import web
-import ./service
+import ./service { decide, publish, retag, thank }
 
 const retaggings = 500
 const most_tags = 200
@@ -18,37 +17,26 @@ type Age = today | long_ago
 
 data History { dropped: Dropped, thanked: Thanked, age: Age }
 
-fn post(archive: web.Client, path: Url, take body: json.Writer, at: Moment?) {
-  _ = archive.post(
-    path,
-    :json((if at is some(given) { body.put("at", given) } else { body }).finish()),
-  )
-}
-
-fn tagging(story: Str, round: Int) -> json.Writer {
-  json.object().put("story", story).put("tags", List.filled_by(most_tags, i => "t{round}-{i}"))
-}
-
-fn thanks(reader: Str) -> json.Writer { json.object().put("story", "s1").put("reader", reader) }
+fn tags_in(round: Int) -> List<Text> { List.filled_by(most_tags, i => "t{round}-{i}") }
 
 fn History.post(self, archive: web.Client) {
   for round in 0..=retaggings {
     at = if @age is :long_ago { some(Moment.epoch() + 1h * round) } else { none }
-    post(
-      archive,
-      if round == 0 { "/publications" } else { "/retaggings" },
-      tagging("s1", round),
-      at,
-    )
-    if @thanked is :after_each_retagging { post(archive, "/thanks", thanks("r{round}"), at) }
+    if round == 0 {
+      publish(archive, "s1", tags_in(round), at)
+    } else {
+      retag(archive, "s1", tags_in(round), at)
+    }
+
+    if @thanked is :after_each_retagging { thank(archive, "s1", "r{round}", at) }
     if @dropped is :used and round < retaggings {
       other = "other {round}"
-      post(archive, "/publications", tagging(other, round), none)
-      post(archive, "/thanks", json.object().put("story", other).put("reader", "ann"), none)
+      publish(archive, other, tags_in(round))
+      thank(archive, other, "ann")
     }
   }
 
-  post(archive, "/thanks", thanks("last"), none)
+  thank(archive, "s1", "last")
 }
 
 // Returns a line for each report that took too long.
@@ -56,7 +44,7 @@ fn History.slow_reports(self) -> List<Text> {
   server = service.start("{@dropped}-{@thanked}-{@age}")
   volunteer = service.volunteer()
   tag = "t{retaggings}-0"
-  for nested in ["t0-0", tag] { service.decide(volunteer, "nest", nested, "broad") }
+  for nested in ["t0-0", tag] { decide(volunteer, "nest", nested, "broad") }
   started = Clock.monotonic()
   @post(service.archive())
 

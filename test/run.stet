@@ -1,20 +1,13 @@
 // A short check of the built server, on real sockets and files: the largest request, a hierarchy
 // with too many paths to follow one by one, a link below it that's often remade, and a restart
 // after a kill.
-import exec
-import json { Json }
-import ./service { decide, start }
+import ./service { Counts, counts, decide, preview, publish, thank, trending }
 
 const layers = 200
 const remakings = 200
 
-data Counts is Json { stories: Int, thanks: Int }
-data Listed is Json { tag: Text }
-data Trending is Json { tags: List<Listed> }
-data Preview is Json { changes: List<Listed> }
-
 fn main() {
-  var server = start()
+  var server = service.start()
   (archive, volunteer) = (service.archive(), service.volunteer())
 
   // Each layer doubles the number of paths from the bottom to the top.
@@ -29,35 +22,28 @@ fn main() {
   tags = List.filled_by(200, i => i.zero_pad(3) + "🚀".repeat(197))
   decide(volunteer, "nest", tags[199], "layer0")
   story = "s".repeat(200)
-  _ = archive.post(
-    "/publications",
-    :json(json.object().put("story", story).put("tags", tags).finish()),
-  )
-  _ = archive.post(
-    "/thanks",
-    :json(json.object().put("story", story).put("reader", story).finish()),
-  )
+  publish(archive, story, tags)
+  thank(archive, story, reader: story)
 
   // Every tag in the hierarchy has to keep the story as new, though its only link there is remade.
   for _ in 0..remakings {
     for action in ["unnest", "nest"] { decide(volunteer, action, tags[199], "layer0") }
   }
 
-  _ = exec.stop(server, :kill, 0s)
-  server = start()
+  server = service.kill_and_restart(server)
   for tag in [tags[0], "layer{layers}"] {
-    if archive.get_json<Counts>("/counts?tag={tag}") != (Counts { stories: 1, thanks: 1 }) {
+    if counts(archive, tag) != (Counts { stories: 1, thanks: 1 }) {
       panic("the story doesn't count exactly once")
     }
   }
 
   hierarchy_size = 3 * layers + 1
-  if archive.get_json<Trending>("/trending?limit=1000").tags.size != tags.size + hierarchy_size {
+  if trending(archive, limit: 1000).size != tags.size + hierarchy_size {
     panic("not every tag over the story is trending")
   }
 
-  preview = volunteer.get_json<Preview>("/merge-preview?tag=new&target=layer0")
-  if preview.changes != [Listed { tag: "new" }] { panic("the preview is wrong") }
+  changed = preview(volunteer, "new", "layer0").changes.map(change => change.tag)
+  if changed != ["new"] { panic("the preview is wrong") }
   _ = archive.get("/trend?tag=layer0&from=2000-01-01&to=2099-12-31")
   _ = archive.get("/growth?tag=layer{layers}&from=0000-01-01&to=9999-12-31")
   _ = archive.get("/trending?by=thanks&from=0000-01-01&to=9999-12-31")
