@@ -1,7 +1,6 @@
 # Notes
-
-## Open questions
-None.
+README.md explains the words that these rules use, and says what checks each numbered one. A *post*
+is anything that the archive sends, and an *event* is a publication or a thanks.
 
 ## Rules that must always hold
 1. A story counts once under a broad tag, however many paths lead there, and so do its thanks.
@@ -33,76 +32,123 @@ None.
     posting or replaces one with the same time.
 
 ## Other rules
-The owner has settled these:
-- An event that's dated ahead is judged by the decisions that stood when it was posted. So two
-  stories with the same date can differ, if a decision was made between their posts.
-- Undoing a merge doesn't bring back a decision that was refused because of it.
-- Growth still shows a separated merge on the days that it stood.
-- An undated retagging, removal or restoration beats one that arrives later with an earlier date. The
-  reply to that one is still 204.
-- After a promotion, a separation still names the two tags as the merge did. The reverse gets 409
-  `not_merged`.
 
-The rest:
-- Merging a trending tag into a quiet one takes the first off the trending list, and doesn't put the
-  second on it for events that it never had.
-- An undoing can list a tag that did rise. Nesting a tag adds its past to the broad one's `previous`,
-  and unnesting it takes back what the broad one never had.
-- An earlier arrangement counts today's stories, with today's tags and thanks, by the decisions that
-  stood then. Growth gives the counts that a tag really had on earlier days.
-- Nothing is erased by a removal or a mark, and a single thanks can't be withdrawn. A story that's
-  retagged with no tags counts nowhere.
-- A removed story keeps its id and its tags. Its retaggings and thanks are accepted as before, and
-  count once it's restored. What a tag had takes no notice of removals.
-- Removals and restorations may arrive in any order. The latest by `at` decides, even if it's dated
-  ahead, and of two with the same time, the last to arrive. A repeat is kept under its own time.
-- An undated removal or restoration follows the story's publication and the removals and
-  restorations that were already posted. It neither waits for retaggings and thanks nor delays them.
-- A removal or a restoration at midnight belongs to the day that starts then.
-- A mark has no date, and the last to arrive decides. A reader may be marked before thanking
-  anything. A `story` or a `reader` that's null is taken as left out, as an `at` is.
-- Marks change no reply to any post, so `counted` is false only for a repeat. Tags that only spam
-  named still exist.
-- Marks and removals are independent. Clearing one never clears another.
-- Tags that differ only in case, in outer spaces or in how an accent was typed are one tag, which is
-  shown as it was first spelled.
+### Requests
+- The 400 for an unknown field comes after a 401 or a 403, and before any 404 or 409. Its `field`
+  names the first one, unless that has an empty name, as in `?=1`. Names match exactly, case
+  included, and a POST takes no query fields.
+- A query field gets 400 if it's required and empty, or if it's sent twice, even with one empty.
+- An optional field of a body that's null is taken as left out.
+
+### Tags
+- Tags that differ only in case, in outer spaces or in how an accent was typed are one tag.
+- A tag exists once a story or a decision has named it, even a story that's spam. A report on any
+  other gets 404.
+- A new name that breaks rule 19 (Unicode's Cc and Cf) gets 400 `bad_request` in a post, a decision
+  or a preview, and nothing of the request is saved. Other characters that may show nothing, such as
+  U+3164 or a lone accent, make a tag.
 - Trending tags with the same rise, and a preview's changes, go in the order of the lower-case form
   by which two spellings are one tag. It's compared character by character, in no language's own
   alphabet, so "é" comes after "z". `limit` cuts the list after that.
-- A tag exists once a story or a decision has named it. A report on any other gets 404.
-- Promoting an unknown tag with nothing to see gets 400, as any decision on it does, and a report on
-  it gets 404. Other characters that may show nothing, such as U+3164 or a lone accent, make a tag.
-- Synonyms have the same counts, whichever of them a story or a nesting named.
-- Only a main tag can be merged, and it takes its synonyms along. Merging it into a synonym is
-  allowed, and it goes with that synonym if they're separated from the rest.
+
+### Decisions
+- A merge takes the tag's synonyms along, and keeps the target's main tag. The target may be a
+  synonym, and the tag goes with that synonym if they're separated from the rest. A tag can't be
+  merged with one that's above or below it, until it's unnested.
+- Any volunteer may undo any merge or nesting. The undoing has to name the same two tags in the same
+  order, whichever has been promoted since, or it gets 409 `not_merged` or `not_nested`. It doesn't
+  bring back a decision that was refused in between.
 - After a separation, each side has the main tag that it would have had without that merge (rule 2).
   So a promotion only holds among the tags that were its synonyms then by merges that still stand,
-  and an earlier promotion on the other side comes back.
-- A promotion isn't undone, and a listed one keeps the `target` that it replaced at the time, even
-  after a separation. An earlier arrangement keeps the main tags that it had.
-- A promotion may put its tag on the trending list, or take the old main tag off, but each tag's
-  `recent` and `previous` stay as they were.
-- A tag can't be merged with one that's above or below it, until it's unnested.
-- An undoing has to name the same two tags as the decision did, in the same order, and not their
-  synonyms, whichever has been promoted since. Any volunteer may undo any merge or nesting.
+  and an earlier promotion may come back.
+- Promoting a main tag gets 409 `already_main`, an unknown tag gets 404 `unknown_tag`, and a
+  promotion with a `target` gets 400. A promotion isn't undone. To go back, promote the old tag.
+- `GET /decisions` finds a promotion by either tag. Its `target` is the main tag that it replaced at
+  the time, even after a separation.
+- An earlier arrangement counts today's stories, tags and thanks, by the decisions that stood then.
+
+### When a post happens
+- A reader's thanks for a story count once, at the time that was posted first, and can't be
+  withdrawn. A story that's retagged with no tags counts nowhere.
+- A post can't be dated before its story's publication, or more than a minute ahead of the server.
+- Retaggings may arrive in any order, and so may removals and restorations. The latest by `at`
+  decides, even if it's dated ahead, and of two with the same time, the last to arrive. A repeat is
+  kept under its own time, and one that's already outdone gets 204 too.
+- An undated post gets the server's time, so it beats one that arrives later with an earlier date.
+  It also follows some of its story's earlier posts, even in the same millisecond, after the clock
+  was set back, or if they were dated ahead:
+  - A thanks follows the publication and the retaggings.
+  - A retagging follows those and the thanks, even marked ones, but doesn't wait for the date of
+    a thanks.
+  - A removal or a restoration follows the publication and the other removals and restorations. It
+    neither waits for retaggings and thanks nor delays them.
+- An event that's dated at the very moment of a decision or a retagging comes before it. A removal
+  or a restoration at midnight belongs to the day that starts then.
+- An event that's dated ahead keeps its date in trends and periods, but is judged by the decisions
+  that stood when it was posted. So two stories with the same date can differ.
+- A thanks that's dated ahead is also judged by its story's tags when it was posted. A retagging
+  that was posted before it goes by its date. One that's posted after it comes after it, unless it's
+  dated before the thanks was posted, or replaces one with the same time, whose place it takes.
 - Decisions can't be backdated, so stories that are imported with earlier times reach a broad tag by
   reorganization.
-- A story is published once. A reader's thanks for it count once, at the time that was posted first.
-- Retaggings may arrive in any order. The latest by `at` decides, and of two with the same time, the
-  last to arrive.
-- An event can't be before its story's publication, or more than a minute ahead of the server.
-- An event that's dated at the very moment of a decision or a retagging comes before it.
-- An undated thanks or retagging follows the story's retaggings that were already posted, even in the
-  same millisecond, after the clock was set back, or if they were dated ahead. An undated retagging
-  follows its thanks too, but doesn't wait for their dates. That includes marked thanks, since the
-  mark may be cleared.
-- A retagging that replaces one with the same time takes its place before any thanks that followed it.
-- A thanks that was saved before rule 20 still goes by its date alone.
-- Any rise of 1 or more is trending. A period that ends today is compared with a whole one, though
-  today isn't over.
-- A query field with an empty name, as in `?=1`, is unknown too. Its refusal has no `field`.
-- A query field that's sent twice gets 400, even if one of the two is empty.
-- Limits: 200 characters in a tag as it's sent, 200 tags on a story, 200 bytes in a story's or
-  reader's id, a century in a trend, and 1,000 rows in a list (by default 20 trending tags, or 100
-  decisions). Only memory limits a story's retaggings, removals and restorations, the marks, or a
-  day's posts and their keys.
+
+### What's new, and what's trending
+- A tag *had* an event if the story counted under it at that moment, by the story's tags and the
+  decisions that stood then, and whether or not it was removed. A nesting that was undone later
+  still counts for this. A merge that has been separated in the report's arrangement doesn't, even
+  if the same two tags were merged again. If the report's arrangement is older than the event, it
+  stands in for the one at that moment.
+- A tag *earns* an event if it had it, and the story counts under it in the end, by any path, even
+  if it was out of the tag in between. For growth, the end is the tags and the arrangement at the
+  period's end. For trending, it's the story's present tags and the report's arrangement.
+- In growth, what's new is what the tag earned. `before` and `after` are the counts that it really
+  had then, so they show a separated merge on the days that it stood.
+- In the trending list, `recent` is what the tag earned in the period. `previous` counts each event
+  of the equally long period before, if the tag had it, or if the story's tags, then or now, are
+  under the tag in the report's arrangement. Any rise of 1 or more is trending, and a period that
+  ends today is compared with a whole one.
+- So a decision can change which tags are listed, though it never credits one with an event that
+  happened outside it:
+  - A merge or a nesting can return a tag to the list, by bringing back stories whose events it had.
+  - Merging a trending tag into a quiet one takes the first off, and doesn't put the second on.
+  - An undoing can list a tag that did rise, by taking out of `previous` what the tag never had.
+  - A promotion may list its tag, or take the old main tag off, with the same numbers for each.
+
+### Removals and spam
+- Nothing is erased by a removal or a mark, and clearing one never clears another. The story keeps
+  its id and its tags, and takes retaggings and thanks, which count once it's back. So `counted` is
+  false only for a repeat.
+- A removed story and its thanks are in no count, trend or preview, under any arrangement. It earns
+  nothing in the trending list, whatever the period, but it still counts in `previous`.
+- Growth keeps the history of removals. `before` and `after` leave out the stories that stood
+  removed at those moments, and what's new leaves out those that stood removed at the end.
+  - `removed` is the part of `before` whose story stands removed at the period's end, whatever
+    became of its tags.
+  - `restored` is the part of `after` that's dated before the period, and whose story stood removed
+    at its start, however it came under the tag.
+- Spam is a marked story with its thanks, and all of a marked reader's thanks, earlier or later.
+  It's left out of past growth and `previous` too, so a mark may list a tag that really rose.
+- A mark has no date, and the last to arrive decides. A reader may be marked before thanking
+  anything. A mark that names both a story and a reader, or neither, gets 400 `bad_mark`.
+
+### After a wrong clock
+- A decision is dated by the server's clock, but never before the previous decision. So if one is
+  made while the clock is ahead, every later one gets that date too, until the clock catches up.
+- The warning of rule 11 is `decisions_ahead`, which is the number of such decisions, whatever was
+  asked for. It's in a successful `POST /decisions` too, where a retry under an idempotency key gets
+  the number as it first was. With no such decisions, the field is absent.
+- Those decisions are in today's arrangement, and in one that's asked for by number. They're left
+  out of whatever goes by an earlier date:
+  - growth for a period that ends before their date, so a tag may count 2 stories with no growth;
+  - an `arrangement` that's given as a date before theirs, even today's;
+  - what a tag had at an event whose `at` is before their date. An undated event is judged with
+    them.
+- Once the clock has caught up, the warning goes, but they keep their wrong date, and are still left
+  out in those three ways. Growth shows all that they had moved by then as reorganization on that
+  date, even stories that were written after they were really made.
+- An undated post that was made while the clock was ahead keeps its wrong date too, and
+  `decisions_ahead` never counts it.
+
+### Older saved data
+- A tag with nothing to see that was saved before rule 19 keeps working everywhere.
+- A thanks that was saved before rule 20 is judged by its story's tags at its date alone.

@@ -1,5 +1,5 @@
-// A slow, plain version of the service, written from README.md. It calls none of the real code.
-// Its time is a count of milliseconds since 2027-03-01T00:00Z, and its tags are numbers.
+// A slow, plain version of the service, written from README.md and NOTES.md. It calls none of the
+// real code. Its time is a count of milliseconds since 2027-03-01T00:00Z, and its tags are numbers.
 
 pub const tag_count = 6
 pub const one_minute = 60_000
