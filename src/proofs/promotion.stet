@@ -58,10 +58,6 @@ pub fn with_promotion(earlier: Arrangements, promoted: TagId) -> Arrangements {
     after.promotion_leaves_paths(earlier, promoted, way)
   }
 
-  prove every own: TagId, tag: TagId {
-    after.is_under(after.latest(), own, tag) == earlier.is_under(earlier.latest(), own, tag)
-  }
-
   prove every library: Library, tag: TagId {
     totals(library, after, after.latest(), tag) == totals(library, earlier, earlier.latest(), tag)
   } by {

@@ -196,7 +196,6 @@ proof fn Arrangements.paths_correspond(
       if @crosses(way, link, from, to) { plain.has_step(plain_way, from, to) }
     } by {
       @link_is_in_both(plain, extra, link)
-      prove plain.crosses(plain_way, renumbered(link, extra), from, to)
     }
 
     @reach_stays(way, plain, plain_way)
@@ -304,17 +303,10 @@ proof fn Arrangements.plain_main_is_main_tag(
         @idle_promotion_is_of_a_leader(plain, extra, link, promotion.tag)
         plain.no_two_synonyms_lead(then, plain.latest(), promotion.tag, tag)
       }
-    } else {
-      @link_is_in_both(plain, extra, link)
     }
 
     @promotions_correspond(plain, extra, link, tag)
   }
-}
-
-proof fn Arrangements.extends_itself(self) {
-  require @is_valid()
-  claim @extends(self, [])
 }
 
 // One more decision that only this history makes.
@@ -361,7 +353,6 @@ pub proof fn Arrangements.merge_is_extra(self, plain: Arrangements, tag: TagId, 
 
   claim @has_extra_merge(plain, [@latest()], @latest(), tag, target)
 
-  plain.extends_itself()
   @decision_is_extra(plain, plain, [], :merge, tag, target)
   prove every link: Version {
     if @is_standing(link, :merge, tag, target) { link == @latest() }

@@ -84,7 +84,7 @@ proof fn Activity.lone_counts_are_whole(self, subject: Subject, tag: TagId) {
     stint.lone_count(tag, subject.start, :previous)
       == subject.share(tag, :previous, stint.story, stint.events)
   } by {
-    stint.lone_count_is_share(subject, tag, :previous)
+    stint.lone_count_is_share(subject, tag, :previous)  // as for the recent half
   }
 
   @has_every_share(subject, tag, :recent)

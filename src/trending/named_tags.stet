@@ -22,16 +22,12 @@ fn Activity.rising_named(
   prove every tag: TagId {
     if candidates.has(tag) { arrangements.is_named(tag) }
   } by {
-    arrangements.unnamed_tag_is_alone(tag)
+    arrangements.unnamed_tag_is_alone(tag)  // No walk from a named tag comes to a lone one.
   }
 
   var found = List<(TagId, Momentum)>()
   for done, tag in candidates {
     invariant found.all_distinct(listed => listed.0)
-    invariant every (other, momentum) in found {
-      momentum.recent == subject.recent(other) and momentum.previous == subject.previous(other)
-    }
-
     invariant every other: TagId {
       (candidates[..done].has(other) and subject.is_rising(other))
         == any listed in found { listed.0 == other }
@@ -86,8 +82,6 @@ fn StintsByTag.of(stints: [Stint], tags: [TagId]) -> StintsByTag {
   var tagged = Map<TagId, List<Int>>()
   for tag in tags { tagged[tag] = [] }
   for position, stint in stints {
-    invariant every tag: TagId { tagged.has(tag) == tags.has(tag) }
-
     file_under(edit tagged, stint.tags_now, position)
     if stint.earlier_tags is some(earlier) { file_under(edit tagged, earlier, position) }
   }
