@@ -1,9 +1,10 @@
 // Query fields that are unknown, empty, out of range or repeated.
-import server/scenarios { anonymous }
+import server/scenarios { TestClient, anonymous }
 import ../main { with_server }
 import ./helpers/reports { stories_under, trending, trending_tags }
 import ./helpers/requests {
-  archive, client, decide, publication, publish, refusal, unknown_field, vera,
+  Post, archive, client, decide, decision, marking, publication, publish, refusal, removal,
+  restoration, retagging, thanks, unknown_field, vera,
 }
 
 with scenarios
@@ -15,26 +16,29 @@ fn merge_spirk() {
 }
 
 // A request that works, with every query field that README.md gives its route.
-data Sample { caller: Text, query: List<Text> = [], body: Text = "" }
+data Sample { caller: TestClient, query: List<Text> = [], body: Text = "" }
+
+fn Sample.posting(post: Post) -> Sample { Sample { caller: post.caller, body: post.body } }
 
 fn sample_for(route: Str) -> Sample {
   (tag, from, to) = ("tag=Spirk", "from=2027-02-01", "to=2027-03-01")
   match route {
-    "POST /publications" => Sample { caller: "archive", body: `{"story":"3","tags":["new"]}` }
-    "POST /retaggings" => Sample { caller: "archive", body: `{"story":"1","tags":["new"]}` }
-    "POST /thanks" => Sample { caller: "archive", body: `{"story":"1","reader":"ann"}` }
-    "POST /removals" | "POST /restorations" => Sample { caller: "archive", body: `{"story":"1"}` }
-    "POST /spam" => Sample { caller: "archive", body: `{"spam":true,"reader":"bot"}` }
-    "POST /decisions" => Sample { caller: "vera", body: `{"action":"nest","tag":"a","target":"b"}` }
-    "GET /merge-preview" => Sample { caller: "vera", query: ["tag=a", "target=Spirk"] }
-    "GET /counts" => Sample { caller: "vera", query: [tag, "arrangement=0"] }
-    "GET /trend" => Sample { caller: "vera", query: [tag, from, to, "arrangement=0"] }
-    "GET /growth" => Sample { caller: "vera", query: [tag, from, to] }
+    "POST /publications" => Sample.posting(publication("3", ["new"]))
+    "POST /retaggings" => Sample.posting(retagging("1", ["new"]))
+    "POST /thanks" => Sample.posting(thanks("1", "ann"))
+    "POST /removals" => Sample.posting(removal("1"))
+    "POST /restorations" => Sample.posting(restoration("1"))
+    "POST /spam" => Sample.posting(marking(:reader, "bot", true))
+    "POST /decisions" => Sample.posting(decision("nest", "a", "b"))
+    "GET /merge-preview" => Sample { caller: vera(), query: ["tag=a", "target=Spirk"] }
+    "GET /counts" => Sample { caller: vera(), query: [tag, "arrangement=0"] }
+    "GET /trend" => Sample { caller: vera(), query: [tag, from, to, "arrangement=0"] }
+    "GET /growth" => Sample { caller: vera(), query: [tag, from, to] }
     "GET /trending" => Sample {
-      caller: "vera",
+      caller: vera(),
       query: ["by=thanks", from, to, "arrangement=0", "limit=1"],
     }
-    "GET /decisions" => Sample { caller: "vera", query: [tag, "after=0", "limit=1"] }
+    "GET /decisions" => Sample { caller: vera(), query: [tag, "after=0", "limit=1"] }
     else => panic("{route} needs a sample")
   }
 }
@@ -108,7 +112,7 @@ test "every route takes its own query fields, and refuses any other" {
 
     for (method, path) in routes {
       Sample { caller, query, body } = sample_for("{method} {path}")
-      keyed = client(caller).with_header("idempotency-key", path)
+      keyed = caller.with_header("idempotency-key", path)
       saved = scenarios.stored_rows()
       for i, name in names.keys() {
         if query.any(pair => field_name(pair) == name) { continue }
@@ -164,8 +168,8 @@ test "on every route, an empty query field gets the same reply as leaving it out
           }
         }
 
-        left_out = client(caller).call(method, "{path}?{filled.join("&")}", body)
-        sent = client(caller).call(method, "{path}?{(empty + filled).join("&")}", body)
+        left_out = caller.call(method, "{path}?{filled.join("&")}", body)
+        sent = caller.call(method, "{path}?{(empty + filled).join("&")}", body)
         if left_out.status() < 300 {
           expect sent.status() == left_out.status() and sent.body == left_out.body
         } else {
